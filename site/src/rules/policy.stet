@@ -1,0 +1,31 @@
+// A policy is its main terms and the endorsements that alter them.
+import json { Json }
+import ./money { Dollars }
+import ./terms { Id, Term }
+
+// As on paper, an endorsement changes a term by deleting it and adding another. So the order in
+// which endorsements are attached makes no difference to which terms are in force.
+pub data Endorsement { key id: Id, name: Text, deletes: List<Id> = [], adds: List<Term> = [] }
+pub Endorsement is Json
+
+pub data Policy {
+  insurer: Text = "",
+  premium: Dollars = 0,
+  terms: List<Term> = [],
+  endorsements: List<Endorsement> = [],
+}
+
+pub Policy is Json
+
+// Every term that's written in the policy, including those that an endorsement deletes.
+pub fn Policy.written(self) -> List<Term> {
+  @terms + @endorsements.flat_map(endorsement => endorsement.adds)
+}
+
+pub fn Policy.deleter_of(self, id: Id) -> read Endorsement? {
+  @endorsements.first_where(endorsement => endorsement.deletes.has(id))
+}
+
+pub fn Policy.in_force(self) -> List<Term> {
+  @written().filter(term => @deleter_of(term.id) is none)
+}

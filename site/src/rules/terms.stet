@@ -1,0 +1,141 @@
+// The terms that a policy is made of, and which of them governs a given kind of damage.
+import json { Json }
+import ./money { Dollars }
+
+pub type Id = Int
+
+pub table Peril | label: Str            | event: Str {
+  fire          | "Fire"                | "fire"
+  wind          | "Wind and hail"       | "windstorm"
+  flood         | "Flood"               | "flood"
+  sewer         | "Sewer backup"        | "sewer backup"
+  pipe          | "Burst pipe"          | "burst pipe"
+  earthquake    | "Earthquake"          | "earthquake"
+  theft         | "Theft"               | "theft"
+  vandalism     | "Vandalism"           | "act of vandalism"
+  breakdown     | "Equipment breakdown" | "equipment breakdown"
+  outage        | "Power outage"        | "power outage"
+}
+
+// Something that the client could lose, such as a building or a year's income. Both policies name
+// the same items, which is how they can be compared whatever their coverages are called. With no
+// perils listed, any peril can damage it.
+pub data Item { key id: Id, name: Text, value: Dollars, perils: List<Peril> = [] }
+pub Item is Json
+
+pub fn Item.is_at_risk_from(self, peril: Peril) -> Bool {
+  @value > 0 and (@perils.is_empty() or @perils.has(peril))
+}
+
+// What a term applies to. An empty list stands for every peril, or for every item.
+pub data Scope { perils: List<Peril> = [], items: List<Id> = [] }
+
+pub fn Scope.has_peril(self, peril: Peril) -> Bool { @perils.is_empty() or @perils.has(peril) }
+
+pub fn Scope.has_item(self, item: Id) -> Bool { @items.is_empty() or @items.has(item) }
+
+pub fn Scope.has(self, peril: Peril, item: Id) -> Bool { @has_peril(peril) and @has_item(item) }
+
+// Perils count before items, so a flood deductible on everything is narrower than an all-peril
+// deductible on signs.
+fn Scope.breadth(self) -> (Int, Int) {
+  perils = if @perils.is_empty() { Peril.all.size } else { @perils.size }
+  items = if @items.is_empty() { Int.max_value() } else { @items.size }
+  (perils, items)
+}
+
+pub const hours_in_year = 8760
+
+// Hundredths of a percent.
+pub type Rate = Int where 0 <= it <= 10_000
+pub type Hours = Int where 0 <= it <= hours_in_year
+
+pub type Deductible = flat(Dollars) | percent(rate: Rate, minimum: Dollars) | waiting(Hours)
+
+// `value` is the full value of the damaged items, and not the damage. That's why a percentage can
+// be far more than it sounds. A waiting period takes the value to be a year's income.
+pub fn Deductible.amount(self, value: Int) -> Int {
+  claim if value >= 0 { result >= 0 }
+
+  match self {
+    :flat(amount) => amount
+    :percent(rate, minimum) => max(minimum, value * rate / 10_000)
+    :waiting(hours) => value * hours / hours_in_year
+  }
+}
+
+pub type Rule =
+  | coverage(limit: Dollars)
+  | shared_limit(Dollars)
+  | deductible(Deductible)
+  | exclusion
+
+pub data Term { key id: Id, name: Text, rule: Rule, scope: Scope = Scope {} }
+pub Term is Json
+
+pub fn Term.limit(self) -> Dollars? {
+  match @rule {
+    :coverage(limit) | :shared_limit(limit) => limit
+    else => none
+  }
+}
+
+pub fn Term.is_coverage(self) -> Bool { @rule is :coverage(_) }
+
+pub fn Term.is_deductible(self) -> Bool { @rule is :deductible(_) }
+
+// A deductible's amount for damage to items of this value. Any other term takes nothing.
+pub fn Term.deducts(self, value: Int) -> Int {
+  if @rule is :deductible(deductible) { deductible.amount(value) } else { 0 }
+}
+
+pub fn find(terms: [Term], id: Id) -> read Term? { terms.first_where(term => term.id == id) }
+
+// How a policy answers for one peril's damage to one item.
+pub type Cover = under(coverage: Id) | excluded(by: Id) | missing
+
+// An exclusion beats every coverage. Of several coverages the narrowest answers, and of equally
+// narrow ones the largest.
+pub fn cover_for(terms: [Term], peril: Peril, item: Id) -> Cover {
+  claim (result is :under(_)) == is_covered(terms, peril, item)
+  claim if result is :under(id) {
+    any term in terms {
+      term.id == id and term.is_coverage() and term.scope.has(peril, item)
+    }
+  }
+
+  if terms.first_where(term => term.rule is :exclusion and term.scope.has(peril, item))
+      is some(ban) {
+    return :excluded(ban.id)
+  }
+
+  found = narrowest(terms, term => term.is_coverage() and term.scope.has(peril, item), 0)
+  if found is some(at) { :under(terms[at].id) } else { :missing }
+}
+
+pub spec fn is_covered(terms: [Term], peril: Peril, item: Id) -> Bool {
+  terms.any(term => term.rule is :coverage(_) and term.scope.has(peril, item))
+    and not terms.any(term => term.rule is :exclusion and term.scope.has(peril, item))
+}
+
+// Of several deductibles the narrowest applies, and of equally narrow ones the largest.
+pub fn deductible_for(terms: [Term], peril: Peril, item: Id, value: Dollars) -> Id? {
+  at = try narrowest(terms, term => term.is_deductible() and term.scope.has(peril, item), value)
+  terms[at].id
+}
+
+fn narrowest(terms: [Term], applies: fn(Term) -> Bool, value: Dollars) -> Size? {
+  var best: Size? = none
+  for at, term in terms {
+    if not applies(term) { continue }
+    if best is some(rival) and rank(terms[rival], value) <= rank(term, value) { continue }
+    best = at
+  }
+
+  best
+}
+
+fn rank(term: Term, value: Dollars) -> ((Int, Int), Int) {
+  amount: Int = term.limit() else term.deducts(value)
+  (term.scope.breadth(), -amount)
+}
