@@ -1,0 +1,150 @@
+// Works out what one policy pays for one loss.
+import ./loss { Damage, Loss }
+import ./money { Dollars }
+import ./terms { Cover, Id, Peril, Term, cover_for, deductible_for, find, is_covered }
+
+// What became of the damage to one item.
+pub data Line {
+  damage: Damage,
+  cover: Cover,
+  deductible: Id? = none,
+  deducted: Dollars = 0,
+  paid: Dollars = 0,
+  // The limit that ran out, if one kept this line from being paid in full.
+  capped_by: Id? = none,
+}
+
+pub fn Line.uncovered(self) -> Int {
+  if @cover is :under(_) { 0 } else { @damage.amount }
+}
+
+pub fn Line.over_limit(self) -> Int { @damage.amount - @uncovered() - @deducted - @paid }
+
+// Whether what's paid for this line uses up the term's limit.
+pub fn Line.draws_on(self, term: Term, peril: Peril) -> Bool {
+  match term.rule {
+    :coverage(_) => @cover == :under(term.id)
+    :shared_limit(_) => term.scope.has(peril, @damage.item)
+    else => false
+  }
+}
+
+pub fn total_paid(lines: [Line]) -> Int { lines.sum(line => line.paid) }
+
+pub fn paid_from(lines: [Line], term: Term, peril: Peril) -> Int {
+  claim result == used_of(term, lines, peril)
+
+  lines.sum(line => if line.draws_on(term, peril) { line.paid } else { 0 })
+}
+
+pub fn deducted_by(lines: [Line], deductible: Id) -> Int {
+  lines.sum(line => if line.deductible == deductible { line.deducted } else { 0 })
+}
+
+// A deductible is taken once for the whole loss, and before any limit. Deductibles and limits are
+// both used up in the order of the damages.
+pub fn settle(terms: [Term], loss: Loss) -> List<Line> {
+  claim result.map(line => line.damage) == loss.damages
+
+  // The payout never exceeds the loss, for any item or in all.
+  claim every line in result { line.paid + line.deducted <= line.damage.amount }
+  claim result.sum(line => line.paid) <= loss.damages.sum(damage => damage.amount)
+
+  // Nothing is paid unless a coverage answers for it, and no exclusion applies.
+  claim every line in result {
+    line.cover == cover_for(terms, loss.peril, line.damage.item)
+      and (line.paid == 0 or is_covered(terms, loss.peril, line.damage.item))
+  }
+
+  // No coverage pays more than its limit, and nor does all that's within a shared limit.
+  claim is_within_limits(result, terms, loss.peril)
+
+  // Covered damage is paid in full after its deductible, unless one of its limits is used up.
+  claim every line in result { is_paid_all_it_can_be(line, result, terms, loss.peril) }
+
+  unpaid = loss.damages.map(damage => classify(terms, loss.peril, damage))
+  var lines = List<Line>()
+  for blank in unpaid {
+    invariant is_within_limits(lines, terms, loss.peril)
+    invariant every line in lines { is_paid_all_it_can_be(line, lines, terms, loss.peril) }
+
+    var line = blank
+    if line.cover is :under(_) {
+      line.deducted = min(line.damage.amount, deductible_left(terms, line, unpaid, lines))
+      (line.paid, line.capped_by) = payable(line, terms, loss.peril, lines)
+    }
+
+    lines.push(line)
+  }
+
+  lines
+}
+
+pub spec fn is_within_limits(lines: [Line], terms: [Term], peril: Peril) -> Bool {
+  every term in terms {
+    if term.rule is :coverage(limit) | :shared_limit(limit) { used_of(term, lines, peril) <= limit }
+  }
+}
+
+spec fn is_paid_all_it_can_be(line: Line, lines: [Line], terms: [Term], peril: Peril) -> Bool {
+  line.cover is not :under(_)
+    or line.paid + line.deducted == line.damage.amount
+    or any term in terms {
+      counts_toward(term, line, peril)
+        and term.limit() is some(limit)
+        and used_of(term, lines, peril) == limit
+    }
+}
+
+spec fn used_of(term: Term, lines: [Line], peril: Peril) -> Int {
+  lines.sum(line => if counts_toward(term, line, peril) { line.paid } else { 0 })
+}
+
+spec fn counts_toward(term: Term, line: Line, peril: Peril) -> Bool {
+  (term.rule is :coverage(_) and line.cover == :under(term.id))
+    or (term.rule is :shared_limit(_) and term.scope.has(peril, line.damage.item))
+}
+
+// Finds the terms that govern some damage, and pays nothing yet.
+pub fn classify(terms: [Term], peril: Peril, damage: Damage) -> Line {
+  cover = cover_for(terms, peril, damage.item)
+  if cover is not :under(_) { return Line { damage, cover } }
+  Line { damage, cover, deductible: deductible_for(terms, peril, damage.item, damage.value) }
+}
+
+// The whole of a deductible for this loss, which may depend on the value of all that it governs.
+pub fn full_deductible(term: Term, lines: [Line]) -> Int {
+  term.deducts(lines.sum(line => if line.deductible == term.id { line.damage.value } else { 0 }))
+}
+
+fn deductible_left(terms: [Term], line: Line, all_lines: [Line], settled: [Line]) -> Int {
+  id = line.deductible else return 0
+  term = find(terms, id) else panic("a line's deductible is one of the terms")
+  max(0, full_deductible(term, all_lines) - deducted_by(settled, id))
+}
+
+// How much of a line can be paid, and the limit that stops it from being more.
+fn payable(line: Line, terms: [Term], peril: Peril, settled: [Line]) -> (Dollars, Id?) {
+  claim result.0 <= line.damage.amount - line.deducted
+  claim every term in terms {
+    if counts_toward(term, line, peril) and term.limit() is some(limit) {
+      used_of(term, settled, peril) + result.0 <= limit
+    }
+  }
+
+  claim result.0 == line.damage.amount - line.deducted or any term in terms {
+    counts_toward(term, line, peril)
+      and term.limit() is some(limit)
+      and used_of(term, settled, peril) + result.0 == limit
+  }
+
+  var paid: Dollars = line.damage.amount - line.deducted, capped_by: Id? = none
+  for term in terms {
+    limit = term.limit() else continue
+    if not line.draws_on(term, peril) { continue }
+    left = limit - paid_from(settled, term, peril)
+    if left < paid { (paid, capped_by) = (left, term.id) }
+  }
+
+  (paid, capped_by)
+}

@@ -1,0 +1,55 @@
+import ./fixtures { building, coverage, exclusion, flat, shared, signs, stock }
+import ./terms { Scope }
+
+fn flood(to_building: Dollars, to_stock: Dollars) -> Loss {
+  damages: List<Damage> = [
+    Damage { item: building, value: 1_000_000, amount: to_building },
+    Damage { item: stock, value: 250_000, amount: to_stock },
+  ]
+  Loss { peril: :flood, damages: damages.filter(damage => damage.amount > 0) }
+}
+
+fn payouts(terms: [Term], loss: Loss) -> List<Int> {
+  settle(terms, loss).map(line => Int(line.paid))
+}
+
+const separate: List<Term> = [coverage(10, 60_000, [building]), coverage(11, 80_000, [stock])]
+
+// These are the two examples that the standard commercial property form gives.
+test "a deductible is taken once, and before the limit" {
+  terms = separate + [flat(12, 250)]
+  expect payouts(terms, flood(60_100, 90_000)) == [59_850, 80_000]
+  expect payouts(terms, flood(70_000, 90_000)) == [60_000, 80_000]
+}
+
+test "what one item can't meet of a deductible comes off the next" {
+  expect payouts(separate + [flat(12, 5000)], flood(2000, 10_000)) == [0, 7000]
+}
+
+test "separate deductibles are each taken" {
+  terms = separate + [flat(12, 5000), flat(13, 1000, on: [stock])]
+  expect payouts(terms, flood(20_000, 10_000)) == [15_000, 9000]
+}
+
+test "a percentage is of the value of just the items that are damaged and covered" {
+  percent = Term { id: 12, name: "2%", rule: :deductible(:percent(200, 0)) }
+  expect payouts(separate + [percent], flood(50_000, 10_000)) == [25_000, 10_000]
+  expect payouts(separate + [percent], flood(0, 10_000)) == [5000]
+  expect payouts(separate + [percent, exclusion(13, on: [building])], flood(1, 10_000)) == [0, 5000]
+}
+
+test "a shared limit is used up across coverages, for its own perils alone" {
+  terms = separate + [shared(12, 70_000, perils: [:flood]), shared(13, 5, perils: [:fire])]
+  lines = settle(terms, flood(65_000, 30_000))
+  expect lines.map(line => (Int(line.paid), line.over_limit()))
+    == [(60_000, 5000), (10_000, 20_000)]
+  expect lines.map(line => line.capped_by) == [some(10), some(12)]
+}
+
+test "damage that isn't covered uses up no deductible" {
+  terms = [coverage(11, 80_000, [stock]), flat(12, 5000)]
+  lines = settle(terms, flood(50_000, 10_000))
+  expect lines.map(line => (line.uncovered(), Int(line.paid))) == [(50_000, 0), (0, 5000)]
+}
+
+test "a policy with no terms pays nothing" { expect payouts([], flood(1, 1)) == [0, 0] }
