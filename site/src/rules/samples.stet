@@ -1,0 +1,87 @@
+// Builds sample losses around the sizes at which the two payouts part or change course.
+//
+// As a loss grows, a payout runs in a straight line until a deductible is met or a limit runs out.
+// So the policies can only begin or cease to diverge at such turning points.
+import ./loss { Event }
+import ./money { round_up }
+import ./settlement { Line, deducted_by, full_deductible, paid_from, settle, total_paid }
+import ./terms { Peril, Term }
+import ./trial { Sides, Trial }
+
+pub type Side = expiring | renewal
+
+// The smallest loss at which one side's deductible is met, or its limit runs out.
+pub data Turn { size: Int, side: Side, term: Term }
+
+// `turns` is empty for a loss that lies between turning points.
+pub data Sample { trial: Trial, turns: List<Turn> }
+
+// Gives a loss at each turning point, one before it, one after it, and the total loss.
+pub fn samples(sides: Sides, event: Event) -> List<Sample> {
+  turns = turns_of(sides, event)
+  var sizes = List<Int>(), previous = 0
+  for size in turns.map(turn => turn.size) + [event.worst()] {
+    if size == previous { continue }
+    between = round_up((previous + size) / 2)
+    if previous < between < size { sizes.push(between) }
+    sizes.push(size)
+    previous = size
+  }
+
+  sizes.map(size => Sample {
+    trial: Trial(sides, event.of_size(size)),
+    turns: turns.filter(turn => turn.size == size),
+  })
+}
+
+// The sample on which the renewal falls furthest short, or the smallest of several.
+pub fn worst_sample(sides: Sides, event: Event) -> Trial? {
+  tried = samples(sides, event).map(sample => sample.trial)
+  tried.min_by(trial => (-trial.shortfall(), trial.loss.total()))
+}
+
+pub fn turns_of(sides: Sides, event: Event) -> List<Turn> {
+  both = turns_in(sides.expiring, :expiring, event) + turns_in(sides.renewal, :renewal, event)
+  both.sorted_by(turn => turn.size)
+}
+
+fn turns_in(terms: [Term], side: Side, event: Event) -> List<Turn> {
+  total_loss = settle(terms, event.of_size(event.worst()))
+  var turns = List<Turn>()
+  for term in terms {
+    if not is_used_up(term, total_loss, event.peril) { continue }
+    size = first_size(
+      event.worst(),
+      size => is_used_up(term, settle(terms, event.of_size(size)), event.peril),
+    )
+    if term.is_deductible() or is_still_rising(terms, event, size) {
+      turns.push(Turn { size, side, term })
+    }
+  }
+
+  turns
+}
+
+fn is_used_up(term: Term, lines: [Line], peril: Peril) -> Bool {
+  if term.limit() is some(limit) { return limit > 0 and paid_from(lines, term, peril) == limit }
+  taken = deducted_by(lines, term.id)
+  taken > 0 and taken == full_deductible(term, lines)
+}
+
+// A limit that runs out after a wider one has stopped the payout changes nothing.
+fn is_still_rising(terms: [Term], event: Event, size: Int) -> Bool {
+  just_before = size - size.ceil_div(100)
+  total_paid(settle(terms, event.of_size(just_before)))
+    < total_paid(settle(terms, event.of_size(size)))
+}
+
+// Finds the first size from 1 to `last` that passes a test, given that `last` does.
+pub fn first_size(last: Int, passes: fn(Int) -> Bool) -> Int {
+  var too_small = 0, enough = last
+  while enough - too_small > 1 {
+    middle = (too_small + enough) / 2
+    if passes(middle) { enough = middle } else { too_small = middle }
+  }
+
+  enough
+}

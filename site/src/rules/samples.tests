@@ -1,0 +1,59 @@
+import ./fixtures { building, coverage, flat, items, shared, stock }
+import ./money { Dollars }
+import ./terms { Item }
+
+fn table_of(sides: Sides, event: Event) -> List<(Int, Int, Int)> {
+  samples(sides, event)
+    .map(it => (it.trial.loss.total(), it.trial.expiring_pays(), it.trial.renewal_pays()))
+}
+
+test "losses are built at and around each deductible and limit" {
+  sides = Sides {
+    expiring: [coverage(10, 500_000, [building]), flat(11, 5000)],
+    renewal: [coverage(10, 200_000, [building]), flat(11, 25_000)],
+  }
+
+  expect table_of(sides, Event(:fire, items[..1])) == [
+    (2500, 0, 0),
+    (5000, 0, 0),
+    (15_000, 10_000, 0),
+    (25_000, 20_000, 0),
+    (130_000, 125_000, 105_000),
+    (225_000, 220_000, 200_000),
+    (370_000, 365_000, 200_000),
+    (505_000, 500_000, 200_000),
+    (760_000, 500_000, 200_000),
+    (1_000_000, 500_000, 200_000),
+  ]
+  expect worst_sample(sides, Event(:fire, items[..1]))?.loss.total() == 505_000
+}
+
+test "a shared limit turns the payout though no coverage has reached its own" {
+  separate: List<Term> = [coverage(10, 900_000, [building]), coverage(11, 900_000, [stock])]
+  sides = Sides { expiring: separate, renewal: separate + [shared(12, 950_000)] }
+  turns = turns_of(sides, Event(:fire, items))
+  expect turns.map(turn => (turn.size, turn.side, turn.term.id))
+    == [(950_000, Side.renewal, 12), (1_125_000, Side.expiring, 10)]
+}
+
+test "an event that can damage nothing has no samples" {
+  expect samples(Sides { expiring: [], renewal: [] }, Event(:fire, [])).is_empty()
+}
+
+data Figures { limit: u8, sublimit: u8, deductible: u8 }
+
+fn Figures.terms(self) -> List<Term> {
+  [coverage(10, @limit, [building]), shared(11, @sublimit), flat(12, @deductible)]
+}
+
+test "no loss to one item falls further short than the worst sample" (
+  before: Figures,
+  after: Figures,
+) {
+  sides = Sides { expiring: before.terms(), renewal: after.terms() }
+  event = Event(:fire, [Item { id: building, name: "Shed", value: 400 }])
+  sampled = worst_sample(sides, event)?.shortfall() else 0
+  for size in 1..=400 {
+    expect Trial(sides, event.of_size(size)).shortfall() <= max(sampled, 0)
+  }
+}
