@@ -1,6 +1,6 @@
 // Short ways to write terms in tests.
 import ./money { Dollars }
-import ./terms { Id, Item, Peril, Scope, Term }
+import ./terms { Id, Item, Peril, Rule, Scope, Term }
 
 pub const building = 1
 pub const stock = 2
@@ -31,4 +31,38 @@ pub fn flat(id: Id, amount: Dollars, on: List<Id> = [], perils: List<Peril> = []
 
 pub fn exclusion(id: Id, on: List<Id> = [], perils: List<Peril> = []) -> Term {
   Term { id, name: "Exclusion {id}", rule: :exclusion, scope: Scope { perils, items: on } }
+}
+
+// Generated terms have few items, perils and amounts to choose from, so that they often overlap.
+pub type Amount = Int where 0 <= it <= 12
+pub type Kind = coverage | also_coverage | shared_limit | flat | percent | exclusion
+pub data Sketch { kind: Kind, amount: Amount, on: (Bool, Bool, Bool), perils: (Bool, Bool) }
+
+pub const small_items: List<Item> = [
+  Item { id: building, name: "Building", value: 100, perils: [:fire, :flood] },
+  Item { id: stock, name: "Stock", value: 60, perils: [:fire, :flood] },
+  Item { id: signs, name: "Signs", value: 20, perils: [:fire] },
+]
+
+pub fn sketched(sketches: [Sketch]) -> List<Term> {
+  var terms = List<Term>()
+  for at, sketch in sketches[..min(sketches.size, 8)] {
+    on = chosen([(sketch.on.0, building), (sketch.on.1, stock), (sketch.on.2, signs)])
+    perils = chosen([(sketch.perils.0, Peril.fire), (sketch.perils.1, Peril.flood)])
+    rule: Rule = match sketch.kind {
+      :coverage | :also_coverage => :coverage(sketch.amount * 15)
+      :shared_limit => :shared_limit(sketch.amount * 15)
+      :flat => :deductible(:flat(sketch.amount * 3))
+      :percent => :deductible(:percent(sketch.amount * 200, 2))
+      :exclusion => :exclusion
+    }
+
+    terms.push(Term { id: 10 + at, name: "Term {at}", rule, scope: Scope { perils, items: on } })
+  }
+
+  terms
+}
+
+fn chosen<T: Copy + Owned>(choices: [(Bool, T)]) -> List<T> {
+  choices.filter(choice => choice.0).map(choice => choice.1)
 }
