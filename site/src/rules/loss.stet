@@ -3,40 +3,42 @@ import ./money { Dollars }
 import ./terms { Id, Item, Peril }
 
 // `value` is the item's full value, which a percentage deductible needs.
-pub data Damage { item: Id, value: Dollars, amount: Dollars }
+pub data Damage { item: Id, value: Dollars, amount: Dollars } where amount <= value
 
 pub data Loss { peril: Peril, damages: List<Damage> }
 
 pub fn Loss.total(self) -> Int { @damages.sum(damage => damage.amount) }
 
-// A family of losses: one peril striking the same items, from a scratch to their destruction.
-pub data Event { peril: Peril, items: List<Item> }
+// A family of losses: one peril striking the same items, from a scratch up to `ceilings`.
+pub data Event { peril: Peril, ceilings: List<Damage> }
 
-// Leaves out the items that the peril can't damage.
+// The event that can destroy all of these items, but for those that the peril can't damage.
 pub fn Event.new(peril: Peril, items: [Item]) -> Event {
-  Event { peril, items: items.filter(item => item.is_at_risk_from(peril)) }
+  at_risk = items.filter(item => item.is_at_risk_from(peril))
+  Event {
+    peril,
+    ceilings: at_risk.map(item => Damage { item: item.id, value: item.value, amount: item.value }),
+  }
 }
 
-pub fn Event.worst(self) -> Int { @items.sum(item => item.value) }
+pub fn Event.worst(self) -> Int { @ceilings.sum(ceiling => ceiling.amount) }
 
-// Shares a loss among the items in proportion to their values, to the dollar.
+pub fn Event.strikes(self, item: Id) -> Bool { @ceilings.any(ceiling => ceiling.item == item) }
+
+// Shares a loss among the items in proportion to their ceilings, to the dollar.
 pub fn Event.of_size(self, size: Int) -> Loss {
   require 0 <= size <= @worst()
-  claim result.peril == @peril and result.total() == size
-  claim every damage in result.damages { damage.amount <= damage.value }
+  claim result.peril == @peril and result.damages.sum(it => it.amount) == size
 
-  var damages = List<Damage>(), size_left = size, value_left = @worst()
-  for at, item in @items {
-    invariant value_left == @worst() - @items[..at].sum(it => it.value)
-    invariant 0 <= size_left <= value_left and damages.sum(it => it.amount) + size_left == size
+  var damages = List<Damage>(), size_left = size, room_left = @worst()
+  for at, ceiling in @ceilings {
+    invariant room_left == @worst() - @ceilings[..at].sum(it => it.amount)
+    invariant 0 <= size_left <= room_left and damages.sum(it => it.amount) + size_left == size
 
-    amount = share(size_left, item.value, value_left)
-    if amount > 0 {
-      damages.push(Damage { item: item.id, value: item.value, amount })
-    }
-
+    amount = share(size_left, ceiling.amount, room_left)
+    if amount > 0 { damages.push(Damage { ..ceiling, amount }) }
     size_left -= amount
-    value_left -= item.value
+    room_left -= ceiling.amount
   }
 
   Loss { peril: @peril, damages }

@@ -14,8 +14,10 @@ pub data Line {
   capped_by: Id? = none,
 }
 
+pub fn Line.is_covered(self) -> Bool { @cover is :under(_) }
+
 pub fn Line.uncovered(self) -> Int {
-  if @cover is :under(_) { 0 } else { @damage.amount }
+  if @is_covered() { 0 } else { @damage.amount }
 }
 
 pub fn Line.over_limit(self) -> Int { @damage.amount - @uncovered() - @deducted - @paid }

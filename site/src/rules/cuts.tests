@@ -1,0 +1,99 @@
+import ./fixtures {
+  Sketch, building, coverage, exclusion, flat, items, shared, signs, sketched, small_items, stock,
+}
+
+// Each cut's cause and term, with its example's size and shortfall.
+fn found(expiring: List<Term>, renewal: List<Term>) -> List<(Cause, Id, Int, Int)> {
+  find_cuts(Sides { expiring, renewal }, items).map(cut => {
+    (cut.cause, cut.term.id, cut.example?.size else 0, cut.shortfall)
+  })
+}
+
+const apart: List<Term> = [coverage(1, 1_000_000, [building]), coverage(2, 250_000, [stock])]
+
+test "regrouping is no cut unless the new limit is short of what was paid" {
+  expect found(apart, [coverage(3, 1_250_000, [building, stock])]).is_empty()
+  expect found(apart, [coverage(3, 1_100_000, [building, stock])])
+    == [(:limit, 3, 1_250_000, 150_000)]
+}
+
+test "a limit that keeps its amount is a cut once more has to share it" {
+  before = apart + [shared(3, 100_000, on: [building], perils: [:flood])]
+  after = apart + [shared(3, 100_000, perils: [:flood])]
+  expect found(before, after) == [(:limit, 3, 1_250_000, 250_000)]
+  expect find_cuts(Sides { expiring: before, renewal: after }, items)[0].perils == [:flood]
+}
+
+test "a percentage deductible is shown at its size in dollars" {
+  percent = Term { id: 4, name: "2%", rule: :deductible(:percent(200, 0)) }
+  expect found(apart + [flat(3, 5000)], apart + [percent]) == [(:deductible, 4, 25_000, 20_000)]
+}
+
+test "two deductibles in place of one are a cut, though neither is larger" {
+  after = apart + [flat(3, 5000), flat(4, 5000, on: [stock])]
+  expect found(apart + [flat(3, 5000)], after) == [(:stacked, 3, 25_000, 5000)]
+}
+
+test "an exclusion is blamed, and not the deductible that now falls on another item" {
+  before = apart + [flat(3, 5000)]
+  after = before + [exclusion(4, on: [building], perils: [:sewer])]
+  expect found(before, after) == [(:excluded, 4, 1_000_000, 995_000)]
+}
+
+test "a coverage that lists fewer perils is narrowed" {
+  after: List<Term> = [apart[0], coverage(2, 250_000, [stock], perils: [:fire])]
+  expect found(apart, after) == [(:narrowed, 2, 250_000, 250_000)]
+}
+
+test "a removed coverage is a cut even if it could never have paid" {
+  expect found(apart + [coverage(3, 1, [signs])], apart) == [(:removed, 3, 1, 1)]
+  expect found(apart + [coverage(3, 0, [signs])], apart) == [(:removed, 3, 0, 0)]
+}
+
+test "a lower limit is no cut while the item is worth less" {
+  expect found([coverage(1, 900_000, [stock])], [coverage(1, 250_000, [stock])]).is_empty()
+}
+
+test "an unchanged policy has no cuts" (sketches: List<Sketch>) {
+  terms = sketched(sketches)
+  expect find_cuts(Sides { expiring: terms, renewal: terms }, small_items).is_empty()
+}
+
+test "every example really pays less" (before: List<Sketch>, after: List<Sketch>) {
+  sides = Sides { expiring: sketched(before), renewal: sketched(after) }
+  for cut in find_cuts(sides, small_items) {
+    example = cut.example else continue
+    expect example.run(sides).shortfall() == cut.shortfall and cut.shortfall > 0
+  }
+}
+
+test "excluding an item that's worth less than the deductible is still a cut" {
+  before = apart + [coverage(3, 10_000, [signs]), flat(4, 20_000)]
+  expect found(before, before + [exclusion(5, on: [signs])]) == [(:excluded, 5, 1_260_000, 10_000)]
+}
+
+test "covering one more item is a cut if its value swells a percentage deductible" {
+  percent = Term { id: 4, name: "10%", rule: :deductible(:percent(1000, 0)) }
+  expect found([apart[0], percent], apart + [percent]).map(it => (it.0, it.1)) == [(:deductible, 4)]
+}
+
+// The renewal keeps all the expiring terms but one, so that cuts are scarce and one can't stand in
+// for another that was missed.
+test "no loss to one item pays less without a cut that names it" (
+  kept: List<Sketch>,
+  dropped: Sketch,
+  added: Sketch,
+) {
+  common = kept[..min(kept.size, 7)]
+  sides = Sides { expiring: sketched(common + [dropped]), renewal: sketched(common + [added]) }
+  cuts = find_cuts(sides, small_items)
+  for peril in [Peril.fire, :flood] {
+    for item in small_items {
+      event = Event(peril, [item])
+      for size in 1..=event.worst() {
+        if Trial(sides, event.of_size(size)).shortfall() <= 0 { continue }
+        expect cuts.any(cut => cut.perils.has(peril) and cut.items.has(item.id))
+      }
+    }
+  }
+}

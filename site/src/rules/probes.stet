@@ -1,0 +1,168 @@
+// Tests one term at a time for a cut, with losses to just the items that it governs. A loss to
+// anything else would bring in other terms, and the wrong one might be blamed.
+import json { Json }
+import ./loss { Damage, Event }
+import ./pairing { is_removed }
+import ./samples { samples }
+import ./settlement { Line, classify, deducted_by, full_deductible, total_paid }
+import ./terms { Id, Item, Peril, Term }
+import ./trial { Sides, Trial }
+
+// Why the renewal pays less. The first three are about a term of the expiring policy, and the rest
+// about a term of the renewal.
+pub type Cause =
+  | removed     // A coverage has no counterpart.
+  | narrowed    // A coverage's counterparts don't reach all that it did.
+  | stacked     // Several deductibles apply where this one did.
+  | excluded    // An exclusion takes away what was covered.
+  | deductible  // A deductible is larger.
+  | limit       // A limit is less than what was paid.
+
+pub Cause is Json
+
+pub data Suspect { cause: Cause, term: Term }
+
+pub fn suspects(sides: Sides, items: [Item]) -> List<Suspect> {
+  var found = List<Suspect>()
+  for term in sides.expiring {
+    if term.is_deductible() { found.push(Suspect { cause: :stacked, term }) }
+    if term.is_coverage() {
+      found.push(Suspect {
+        cause: if is_removed(sides, items, term) { :removed } else { :narrowed },
+        term,
+      })
+    }
+  }
+
+  for term in sides.renewal {
+    cause: Cause = match term.rule {
+      :exclusion => :excluded
+      :deductible(_) => :deductible
+      :coverage(_) | :shared_limit(_) => :limit
+    }
+
+    found.push(Suspect { cause, term })
+  }
+
+  found
+}
+
+// The destruction of one item by one peril, with the terms of each policy that govern it.
+pub data Stake { peril: Peril, before: Line, after: Line, is_orphaned: Bool }
+
+pub fn stakes(sides: Sides, items: [Item]) -> List<Stake> {
+  removed = sides.expiring.filter(term => is_removed(sides, items, term))
+  Peril.all.flat_map(peril => Event(peril, items).ceilings.map(damage => {
+    before = classify(sides.expiring, peril, damage)
+    is_orphaned = removed.any(term => before.cover == :under(term.id))
+    Stake { peril, before, after: classify(sides.renewal, peril, damage), is_orphaned }
+  }))
+}
+
+// Where a coverage has been removed, the cut is put down to that and not to an exclusion too.
+fn Suspect.governs(self, stake: Stake) -> Bool {
+  (before, after) = (stake.before, stake.after)
+  before.is_covered() and match @cause {
+    :removed => before.cover == :under(@term.id)
+    :narrowed => before.cover == :under(@term.id) and after.cover == :missing
+    :stacked => before.deductible == @term.id and after.is_covered()
+    :excluded => after.cover == :excluded(@term.id) and not stake.is_orphaned
+    :deductible => after.deductible == @term.id
+    :limit => after.is_covered() and after.draws_on(@term, stake.peril)
+  }
+}
+
+// An event to try a suspect on, and those of its items that the suspect governs.
+pub data Probe { suspect: Suspect, event: Event, governed: List<Id> }
+
+// A loss on which a suspect costs the client money, and how much of the shortfall is its doing.
+pub data Bite { probe: Probe, trial: Trial, amount: Int }
+
+pub fn Suspect.bites(self, sides: Sides, at_stake: [Stake]) -> List<Bite> {
+  var found = List<Bite>()
+  for peril in Peril.all {
+    exposed = at_stake.filter(stake => stake.peril == peril)
+    governed = exposed.filter(stake => @governs(stake)).map(stake => stake.after.damage)
+    if governed.is_empty() { continue }
+
+    direct = @direct_probes(peril, governed).filter_map(probe => probe.bite(sides))
+    if direct.is_empty() and @wide_probe(peril, governed, exposed)?.bite(sides) is some(bite) {
+      found.push(bite)
+    }
+
+    found.append(direct)
+  }
+
+  found
+}
+
+// Strikes all the items that the suspect governs, and each of them alone.
+fn Suspect.direct_probes(self, peril: Peril, governed: [Damage]) -> List<Probe> {
+  together = @probe(peril, governed, governed)
+  if governed.size == 1 { return [together] }
+  [together] + governed.map(damage => @probe(peril, [damage], [damage]))
+}
+
+// Two kinds of cut only show when other items are struck too. An item that's worth less than the
+// deductible was only ever paid for along with others. And a percentage deductible grows with the
+// value of a newly covered item, however lightly that's damaged.
+fn Suspect.wide_probe(self, peril: Peril, governed: [Damage], exposed: [Stake]) -> Probe? {
+  if @cause == :stacked { return none }
+  struck = exposed.filter_map(stake => {
+    damage = stake.after.damage
+    if governed.has(damage) or @cause != :deductible { return damage }
+    if stake.after.deductible != @term.id { return none }
+    Damage { ..damage, amount: damage.value.ceil_div(20) }
+  })
+
+  if struck.size > governed.size { @probe(peril, struck, governed) } else { none }
+}
+
+fn Suspect.probe(self, peril: Peril, struck: [Damage], governed: [Damage]) -> Probe {
+  Probe {
+    suspect: self,
+    event: Event { peril, ceilings: struck },
+    governed: governed.map(it => it.item),
+  }
+}
+
+fn Probe.bite(self, sides: Sides) -> Bite? {
+  trial = try @trials(sides).min_by(trial => -@blame(trial))
+  amount = @blame(trial)
+  if amount > 0 { Bite { probe: self, trial, amount } } else { none }
+}
+
+// The losses on which the suspect would do the most harm.
+fn Probe.trials(self, sides: Sides) -> List<Trial> {
+  total = Trial(sides, @event.of_size(@event.worst()))
+  match @suspect.cause {
+    // The renewal pays nothing up to its deductible, and keeps pace from there.
+    :deductible => {
+      size = min(full_deductible(@suspect.term, total.renewal), @event.worst())
+      [Trial(sides, @event.of_size(size))]
+    }
+    :stacked if total.renewal.all(line => line.deductible == total.renewal[0].deductible) => []
+    :stacked => samples(sides, @event).map(sample => sample.trial)
+    else => [total]
+  }
+}
+
+// How much of a trial's shortfall the suspect would cause by itself.
+pub fn Probe.blame(self, trial: Trial) -> Int {
+  paid_before = total_paid(trial.expiring.filter(line => @governed.has(line.damage.item)))
+  at_most = match @suspect.cause {
+    :limit => paid_before - (@suspect.term.limit() else panic("only a limit is suspected as one"))
+    :stacked => cost_of_stacking(trial)
+    else => paid_before
+  }
+
+  min(at_most, trial.shortfall())
+}
+
+// What the renewal deducts beyond the old deductible and beyond the largest of its own.
+fn cost_of_stacking(trial: Trial) -> Int {
+  each_one =
+    trial.renewal.filter_map(line => line.deductible).map(id => deducted_by(trial.renewal, id))
+  before = trial.expiring.sum(line => line.deducted)
+  trial.renewal.sum(line => line.deducted) - max(before, each_one.max() else 0)
+}
