@@ -41,9 +41,11 @@ fn cut_from(suspect: Suspect, bites: [Bite], sides: Sides, items: [Item]) -> Cut
   if bites.is_empty() and suspect.cause != :removed { return none }
 
   // Of equal bites, the clearest is the one to which other terms add the least.
-  example = bites
-    .min_by(bite => (-bite.amount, bite.trial.shortfall()))
-    .map(bite => smallest_example(bite, sides))
+  var example: Example? = none
+  if bites.min_by(bite => (-bite.amount, bite.trial.shortfall())) is some(clearest) {
+    example = smallest_example(clearest, sides)
+  }
+
   Cut {
     cause: suspect.cause,
     term: suspect.term,

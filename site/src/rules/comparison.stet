@@ -1,0 +1,90 @@
+// All that a broker enters and decides for one client. Everything else is worked out from it.
+import json { Json }
+import ./cuts { Cut }
+import ./money { Dollars }
+import ./policy { Endorsement, Policy }
+import ./probes { Cause }
+import ./terms { Id, Item, Peril }
+import ./trial { Sides }
+
+// An endorsement that the insurer will attach to the renewal for an extra premium.
+pub data PricedOption { endorsement: Endorsement, price: Dollars, is_chosen: Bool = false }
+
+pub fn PricedOption.id(self) -> Id { @endorsement.id }
+
+// Options that replace the same term are alternatives, such as two sizes of flood limit.
+pub fn PricedOption.is_alternative_to(self, other: PricedOption) -> Bool {
+  @id() != other.id() and @endorsement.deletes.any(id => other.endorsement.deletes.has(id))
+}
+
+// A cut as it stood when the broker accepted it.
+pub data Acceptance { cause: Cause, term: Id, perils: List<Peril>, items: List<Id>, shortfall: Int }
+
+fn Acceptance.is_about(self, cut: Cut) -> Bool { @cause == cut.cause and @term == cut.term.id }
+
+pub data Comparison {
+  client: Text = "",
+  broker: Text = "",
+  advice: Text = "",
+  items: List<Item> = [],
+  expiring: Policy,
+  renewal: Policy,
+  options: List<PricedOption> = [],
+  accepted: List<Acceptance> = [],
+}
+
+pub Comparison is Json
+
+pub fn Comparison.blank() -> Comparison { Comparison { expiring: Policy {}, renewal: Policy {} } }
+
+pub fn Comparison.chosen_options(self) -> List<PricedOption> {
+  @options.filter(option => option.is_chosen)
+}
+
+pub fn Comparison.options_price(self) -> Int { @chosen_options().sum(option => option.price) }
+
+pub fn Comparison.renewal_premium(self) -> Int { @renewal.premium + @options_price() }
+
+pub fn Comparison.as_quoted(self) -> Sides { @with_options([]) }
+
+pub fn Comparison.as_chosen(self) -> Sides { @with_options(@chosen_options()) }
+
+pub fn Comparison.with_options(self, options: [PricedOption]) -> Sides {
+  endorsements = @renewal.endorsements + options.map(option => option.endorsement)
+  Sides { expiring: @expiring.in_force(), renewal: Policy { ..@renewal, endorsements }.in_force() }
+}
+
+// Choosing an option drops its alternatives, so that the client never pays for both.
+pub fn Comparison.choose(edit self, id: Id, is_chosen: Bool) {
+  picked = copy (@options.first_where(option => option.id() == id) else return)
+  for edit option in @options {
+    if option.id() == id {
+      option.is_chosen = is_chosen
+    } else if is_chosen and option.is_alternative_to(picked) {
+      option.is_chosen = false
+    }
+  }
+}
+
+// An acceptance lapses if a later edit makes the cut deeper, or spreads it to more perils or items.
+pub fn Comparison.has_accepted(self, cut: Cut) -> Bool {
+  @accepted.any(
+    it => it.is_about(cut)
+      and cut.shortfall <= it.shortfall
+      and cut.perils.all(peril => it.perils.has(peril))
+      and cut.items.all(item => it.items.has(item))
+  )
+}
+
+pub fn Comparison.accept(edit self, cut: Cut) {
+  @reopen(cut)
+  @accepted.push(Acceptance {
+    cause: cut.cause,
+    term: cut.term.id,
+    perils: cut.perils,
+    items: cut.items,
+    shortfall: cut.shortfall,
+  })
+}
+
+pub fn Comparison.reopen(edit self, cut: Cut) { @accepted.retain(it => not it.is_about(cut)) }

@@ -1,0 +1,94 @@
+// Follows each cut in the quote through the broker's decisions.
+import ./comparison { Comparison, PricedOption }
+import ./cuts { Cut, find_cuts }
+import ./policy { Endorsement }
+
+pub table Status | label: Str {
+  open           | "To decide"
+  reduced        | "Partly restored"
+  accepted       | "Accepted"
+  restored       | "Restored"
+}
+
+// A cut that needs a decision, and what's left of it once the chosen options are attached.
+pub data Change { cut: Cut, left: List<Cut>, status: Status }
+
+pub fn Change.is_decided(self) -> Bool { @status is :accepted | :restored }
+
+pub fn review(comparison: Comparison) -> List<Change> {
+  quoted = find_cuts(comparison.as_quoted(), comparison.items)
+  if comparison.chosen_options().is_empty() { return follow(quoted, quoted, comparison) }
+  follow(quoted, find_cuts(comparison.as_chosen(), comparison.items), comparison)
+}
+
+// An option can bring a cut of its own. That's taken as what's left of the one that it replaced, or
+// else is a change by itself.
+fn follow(quoted: [Cut], current: [Cut], comparison: Comparison) -> List<Change> {
+  // No option makes a cut drop out of sight, and none is called restored while some of it is left.
+  claim every cut in quoted { result.any(change => change.cut == cut) }
+  claim every cut in current { result.any(change => change.left.has(cut)) }
+  claim every change in result { (change.status == :restored) == change.left.is_empty() }
+
+  fresh = current.filter(cut => not quoted.any(it => it.is_same_as(cut)))
+  followed = quoted.map(cut => {
+    same = current.filter(it => it.is_same_as(cut))
+    change(
+      cut,
+      if same.is_empty() { fresh.filter(it => continues(it, cut)) } else { same },
+      comparison,
+    )
+  })
+
+  unclaimed = current.filter(cut => not followed.any(it => it.left.has(cut)))
+  followed + unclaimed.map(cut => change(cut, [cut], comparison))
+}
+
+// Cover that's bought back may come with any new term, but a limit is only replaced by a limit.
+fn continues(fresh: Cut, replaced: Cut) -> Bool {
+  is_like = match replaced.cause {
+    :removed | :narrowed | :excluded => true
+    :deductible | :stacked => fresh.cause is :deductible | :stacked
+    :limit => fresh.cause == :limit
+  }
+
+  is_like
+    and fresh.perils.any(peril => replaced.perils.has(peril))
+    and fresh.items.any(item => replaced.items.has(item))
+}
+
+fn change(cut: Cut, left: List<Cut>, comparison: Comparison) -> Change {
+  status: Status = if left.is_empty() {
+    :restored
+  } else if left.all(it => comparison.has_accepted(it)) {
+    :accepted
+  } else if left.sum(it => it.shortfall) < cut.shortfall {
+    :reduced
+  } else {
+    :open
+  }
+
+  Change { cut, left, status }
+}
+
+// An option that bears on a cut, and how much more it pays by itself on the cut's example.
+pub data Remedy { option: PricedOption, gain: Int }
+
+pub fn remedies(comparison: Comparison, cut: Cut) -> List<Remedy> {
+  quoted = comparison.as_quoted()
+  comparison.options.filter_map(option => {
+    amended = comparison.with_options([option])
+    gain =
+      cut.example.map(it => it.run(amended).renewal_pays() - it.run(quoted).renewal_pays()) else 0
+    if gain > 0 or is_aimed_at(option, cut) { Remedy { option, gain } } else { none }
+  })
+}
+
+// Another cut can keep an option from paying anything more, until that one is restored too.
+fn is_aimed_at(option: PricedOption, cut: Cut) -> Bool {
+  Endorsement { deletes, adds, .. } = option.endorsement
+  match cut.cause {
+    :removed | :narrowed => adds.any(term => term.is_coverage() and term.scope == cut.term.scope)
+    :stacked => false
+    :excluded | :deductible | :limit => deletes.has(cut.term.id) or adds.has(cut.term)
+  }
+}

@@ -1,0 +1,74 @@
+import ./bakery { bakery }
+import ./fixtures { flat }
+
+// Each change's term, with the shortfall that's left and its status.
+fn summary(comparison: Comparison) -> List<(Text, Int, Status)> {
+  review(comparison).map(it => (it.cut.term.name, it.left.sum(cut => cut.shortfall), it.status))
+}
+
+fn choosing(ids: [Int]) -> Comparison {
+  var comparison = bakery()
+  for id in ids { comparison.choose(id, true) }
+  comparison
+}
+
+test "the bakery's quote has six cuts" {
+  expect summary(bakery()) == [
+    ("Flood limit", 500_000, :open),
+    ("Blanket property", 295_000, :open),
+    ("Flood deductible", 125_000, :open),
+    ("Sewer backup exclusion", 100_000, :open),
+    ("Spoilage", 50_000, :open),
+    ("Outdoor signs", 2500, :open),
+  ]
+}
+
+test "options restore their own cuts, in full or in part, and add to the premium" {
+  comparison = choosing([50, 57, 59, 61])
+  expect summary(comparison) == [
+    ("Flood limit", 0, :restored),
+    ("Blanket property", 295_000, :open),
+    ("Flood deductible", 50_000, :reduced),
+    ("Sewer backup exclusion", 50_000, :reduced),
+    ("Spoilage", 0, :restored),
+    ("Outdoor signs", 2500, :open),
+  ]
+  expect comparison.renewal_premium() == 26_900 + 1900 + 600 + 380 + 260
+}
+
+test "choosing an option drops its alternative and no other" {
+  expect choosing([50, 55, 57]).chosen_options().map(option => option.id()) == [50, 57]
+}
+
+test "a cut that an option brings needs a decision too" {
+  var comparison = choosing([53])
+  comparison.options[1].endorsement.adds.push(flat(99, 9000, perils: [:theft]))
+  expect summary(comparison).last() == ("Deductible 99", 4000, :open)
+}
+
+test "an acceptance lapses when the cut gets deeper or wider, but not when it eases" {
+  var comparison = bakery()
+  for change in review(bakery()) { comparison.accept(change.cut) }
+  expect review(comparison).all(change => change.status == :accepted)
+
+  comparison.renewal.terms[0].rule = :coverage(3_400_000)
+  expect summary(comparison)[1] == ("Blanket property", 195_000, :accepted)
+  comparison.renewal.terms[0].rule = :coverage(3_299_999)
+  expect summary(comparison)[1] == ("Blanket property", 295_001, :open)
+
+  comparison.items[4].perils.push(:theft)
+  expect summary(comparison)[5] == ("Outdoor signs", 2500, :open)
+}
+
+test "a cut is offered just the options that bear on it" {
+  offered = review(bakery())
+    .map(change => remedies(bakery(), change.cut).map(it => (it.option.id(), it.gain)))
+  expect offered == [
+    [(50, 434_000)],  // The larger flood deductible keeps back the other 66,000.
+    [(53, 297_500)],
+    [(55, 125_000), (57, 75_000)],
+    [(59, 50_000)],
+    [(61, 50_000)],
+    [],
+  ]
+}
