@@ -1,5 +1,4 @@
 import ./fixtures { building, coverage, flat, items, shared, stock }
-import ./money { Dollars }
 import ./terms { Item }
 
 fn table_of(sides: Sides, event: Event) -> List<(Int, Int, Int)> {

@@ -5,16 +5,16 @@ import ./money { Dollars }
 pub type Id = Int
 
 pub table Peril | label: Str            | event: Str {
-  fire          | "Fire"                | "fire"
-  wind          | "Wind and hail"       | "windstorm"
-  flood         | "Flood"               | "flood"
-  sewer         | "Sewer backup"        | "sewer backup"
-  pipe          | "Burst pipe"          | "burst pipe"
-  earthquake    | "Earthquake"          | "earthquake"
-  theft         | "Theft"               | "theft"
-  vandalism     | "Vandalism"           | "act of vandalism"
-  breakdown     | "Equipment breakdown" | "equipment breakdown"
-  outage        | "Power outage"        | "power outage"
+  fire          | "Fire"                | "a fire"
+  wind          | "Wind and hail"       | "a windstorm"
+  flood         | "Flood"               | "a flood"
+  sewer         | "Sewer backup"        | "a sewer backup"
+  pipe          | "Burst pipe"          | "a burst pipe"
+  earthquake    | "Earthquake"          | "an earthquake"
+  theft         | "Theft"               | "a theft"
+  vandalism     | "Vandalism"           | "an act of vandalism"
+  breakdown     | "Equipment breakdown" | "an equipment breakdown"
+  outage        | "Power outage"        | "a power outage"
 }
 
 // Something that the client could lose, such as a building or a year's income. Both policies name

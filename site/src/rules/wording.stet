@@ -1,0 +1,58 @@
+// Puts terms and figures into a client's words.
+import ./cuts { Cut }
+import ./money { dollars, from_hundredths }
+import ./terms { Id, Item, Peril, Rule, Scope }
+
+// Joins names as "A, B and C".
+pub fn listed(names: [Text]) -> Text {
+  last = names.last() else return ""
+  if names.size == 1 { last } else { "{names[..names.size - 1].join(", ")} and {last}" }
+}
+
+pub fn item_name(items: [Item], id: Id) -> Text {
+  items.first_where(item => item.id == id)?.name else "A deleted item"
+}
+
+pub fn item_names(items: [Item], ids: [Id]) -> Text {
+  if ids.is_empty() { "Everything" } else { listed(ids.map(id => item_name(items, id))) }
+}
+
+pub fn peril_names(perils: [Peril]) -> Text {
+  others = Peril.all.filter(peril => not perils.has(peril))
+  if perils.is_empty() or others.is_empty() { return "Any peril" }
+  if others.size <= 3 { return "Any peril but {lower_names(others).join(", ")}" }
+  capitalized(lower_names(perils).join(", "))
+}
+
+fn lower_names(perils: [Peril]) -> List<Text> { perils.map(peril => peril.label.lower_ascii()) }
+
+fn capitalized(words: Str) -> Text { words[..1].upper_ascii() + words[1..] }
+
+pub fn scope_text(scope: Scope, items: [Item]) -> Text {
+  "{peril_names(scope.perils)} · {item_names(items, scope.items)}"
+}
+
+pub fn rule_text(rule: Rule) -> Text {
+  match rule {
+    :coverage(limit) | :shared_limit(limit) => dollars(limit)
+    :deductible(:flat(amount)) => dollars(amount)
+    :deductible(:percent(rate, 0)) => "{from_hundredths(rate)}% of value"
+    :deductible(:percent(rate, minimum)) =>
+      "{from_hundredths(rate)}% of value, at least {dollars(minimum)}"
+    :deductible(:waiting(hours)) => "{hours.with_noun("hour", "hours")} of income"
+    :exclusion => "Not covered"
+  }
+}
+
+// Says how a figure compares with the expiring policy's, as in "$500 less".
+pub fn more_or_less(difference: Int) -> Text {
+  if difference == 0 { return "the same" }
+  "{dollars(difference.abs())} {if difference < 0 { "less" } else { "more" }}"
+}
+
+// The worst that a client could be told about these cuts, if any has an example.
+pub fn worst_news(cuts: [Cut]) -> Text? {
+  cut = try cuts.min_by(cut => -cut.shortfall)
+  example = try cut.example
+  "After {example.event.peril.event} that costs {dollars(example.size)}, it pays {more_or_less(-cut.shortfall)}."
+}
