@@ -55,7 +55,45 @@ h1, h2, h3 { font-family: var(--font-heading) }
 .term-amount { text-align: right; font-variant-numeric: tabular-nums }
 .term small { grid-column: 1 / -1; color: var(--muted-foreground); font-size: 0.8rem }
 
+.before-after { display: grid; grid-template-columns: 1fr 1fr; gap: 0.75rem 1.5rem; font-size: 0.9rem }
+.before-after > div { padding-left: 0.75rem; border-left: 3px solid var(--side) }
+.before-after h4 { margin: 0 0 0.2rem; font: 600 0.7rem var(--font-sans); letter-spacing: 0.06em; text-transform: uppercase; color: var(--side) }
+
+/* Changes */
+
+.changes { display: grid; grid-template-columns: 19rem minmax(0, 1fr); gap: 1.25rem; align-items: start }
+.change-list { display: grid; gap: 0.4rem }
+.change-list h2 { display: flex; align-items: baseline; justify-content: space-between; margin: 0.9rem 0 0.1rem; font-size: 1.1rem }
+.change-list h2:first-child { margin-top: 0 }
+h2 small { font: 400 0.85rem var(--font-sans); color: var(--muted-foreground) }
+.change {
+  display: grid; grid-template-columns: minmax(0, 1fr) auto; gap: 0.15rem 0.5rem; align-items: center; justify-items: start;
+  width: 100%; padding: 0.55rem 0.75rem; border: 1px solid var(--border); border-radius: 10px; background: var(--card); text-align: left;
+}
+.change:hover { border-color: var(--input) }
+.change[aria-current="true"] { border-color: var(--primary); box-shadow: inset 3px 0 0 var(--primary), 0 0 0 1px var(--primary) }
+.change-name { font-weight: 600; overflow-wrap: anywhere }
+.change-amount { justify-self: end; font-weight: 600; font-variant-numeric: tabular-nums }
+.change small { color: var(--muted-foreground) }
+.change .badge { justify-self: end; font-size: 0.72rem }
+.detail { display: grid; grid-template-columns: minmax(0, 1fr); gap: 1.1rem }
+.detail > h2 { margin: 0; font-size: 1.35rem }
+
+/* Worked examples */
+
+.outcome { margin: 0; font: 1.15rem var(--font-heading) }
+.damages { margin: 0.15rem 0 0.4rem; font-size: 0.82rem; color: var(--muted-foreground) }
+.figure { white-space: nowrap }
+.reason { display: block; font-size: 0.75rem; color: var(--muted-foreground) }
+.total { font-weight: 700 }
+.worked td { vertical-align: top }
+
+@media (max-width: 56rem) {
+  .changes { grid-template-columns: minmax(0, 1fr) }
+}
+
 @media (max-width: 40rem) {
+  .before-after { grid-template-columns: 1fr }
   .page { padding: 0 0.9rem 3rem }
   .sheet { padding: 0.9rem }
 }

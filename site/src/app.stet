@@ -1,6 +1,7 @@
 // Compares an insurance renewal with the expiring policy, by running the same losses through both.
 import icons { Icon }
 import ./desk
+import ./views/changes { Changes }
 import ./views/coverages { Coverages }
 import ./views/verdict { Verdict }
 
@@ -12,6 +13,7 @@ view Page() {
     </header>
     <main>
       <Verdict/>
+      <Changes/>
       <section class="block">
         <h2>"Coverages, paired"</h2>
         <div class="sheet"><Coverages/></div>

@@ -11,7 +11,10 @@ pub table Status | label: Str {
 }
 
 // A cut that needs a decision, and what's left of it once the chosen options are attached.
-pub data Change { cut: Cut, left: List<Cut>, status: Status }
+// `is_quoted` is false for a cut that only an option brings.
+pub data Change { cut: Cut, left: List<Cut>, status: Status, is_quoted: Bool = true }
+
+pub fn Change.shortfall_left(self) -> Int { @left.map(cut => cut.shortfall).max() else 0 }
 
 pub fn Change.is_decided(self) -> Bool { @status is :accepted | :restored }
 
@@ -40,7 +43,7 @@ fn follow(quoted: [Cut], current: [Cut], comparison: Comparison) -> List<Change>
   })
 
   unclaimed = current.filter(cut => not followed.any(it => it.left.has(cut)))
-  followed + unclaimed.map(cut => change(cut, [cut], comparison))
+  followed + unclaimed.map(cut => Change { ..change(cut, [cut], comparison), is_quoted: false })
 }
 
 // Cover that's bought back may come with any new term, but a limit is only replaced by a limit.
@@ -61,7 +64,7 @@ fn change(cut: Cut, left: List<Cut>, comparison: Comparison) -> Change {
     :restored
   } else if left.all(it => comparison.has_accepted(it)) {
     :accepted
-  } else if left.sum(it => it.shortfall) < cut.shortfall {
+  } else if left.all(it => it.shortfall < cut.shortfall and not it.is_same_as(cut)) {
     :reduced
   } else {
     :open

@@ -3,7 +3,7 @@ import ./fixtures { flat }
 
 // Each change's term, with the shortfall that's left and its status.
 fn summary(comparison: Comparison) -> List<(Text, Int, Status)> {
-  review(comparison).map(it => (it.cut.term.name, it.left.sum(cut => cut.shortfall), it.status))
+  review(comparison).map(it => (it.cut.term.name, it.shortfall_left(), it.status))
 }
 
 fn choosing(ids: [Int]) -> Comparison {

@@ -1,0 +1,64 @@
+// Tells a cut as the terms that it's between: what the expiring policy said, and what the renewal
+// does.
+import ./cuts { Cut }
+import ./probes { Cause }
+import ./settlement { Line }
+import ./terms { Peril, Term }
+import ./trial { Sides, Trial }
+
+pub fn terms_behind(cut: Cut, sides: Sides) -> Sides {
+  example = cut.example else return Sides { expiring: [cut.term], renewal: [] }
+  peril = example.event.peril
+  total = Trial(sides, example.event.of_size(example.event.worst()))
+  before = total.expiring.filter(line => cut.items.has(line.damage.item))
+  after = total.renewal.filter(line => cut.items.has(line.damage.item))
+  match cut.cause {
+    :removed | :narrowed => Sides {
+      expiring: [cut.term],
+      renewal: exclusions(sides.renewal, after),
+    }
+    :stacked => Sides { expiring: [cut.term], renewal: deductibles(sides.renewal, after) }
+    :deductible => Sides { expiring: deductibles(sides.expiring, before), renewal: [cut.term] }
+    :excluded | :limit => Sides {
+      expiring: ceilings(sides.expiring, before, peril),
+      renewal: [cut.term],
+    }
+  }
+}
+
+fn exclusions(terms: [Term], lines: [Line]) -> List<Term> {
+  terms.filter(term => lines.any(line => line.cover == :excluded(term.id)))
+}
+
+fn deductibles(terms: [Term], lines: [Line]) -> List<Term> {
+  terms.filter(term => lines.any(line => line.deductible == term.id))
+}
+
+// For each line, that's a limit that ran out, or else the coverage that paid it.
+fn ceilings(terms: [Term], lines: [Line], peril: Peril) -> List<Term> {
+  ran_out = terms.filter(term => lines.any(line => line.capped_by == term.id))
+  unlimited = lines.filter(line => not ran_out.any(term => line.draws_on(term, peril)))
+  terms.filter(term => ran_out.has(term) or unlimited.any(line => line.cover == :under(term.id)))
+}
+
+pub fn cut_kind(cut: Cut, sides: Sides) -> Text {
+  match cut.cause {
+    :removed => "Coverage removed"
+    :narrowed => "Coverage narrowed"
+    :stacked => "Extra deductible"
+    :excluded => "Now excluded"
+    :deductible => "Higher deductible"
+    :limit if terms_behind(cut, sides).expiring.size > 1 => "Limit now shared"
+    :limit => "Lower limit"
+  }
+}
+
+// An improvement is a cut that's found with the sides swapped.
+pub table improvement_kind(cause: Cause) -> Str {
+  :removed    => "Coverage added"
+  :narrowed   => "Coverage widened"
+  :stacked    => "Fewer deductibles"
+  :excluded   => "No longer excluded"
+  :deductible => "Lower deductible"
+  :limit      => "Higher limit"
+}

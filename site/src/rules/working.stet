@@ -1,0 +1,48 @@
+// Sets out a settlement as the steps of a worked example.
+import ./settlement { Line, total_paid }
+import ./terms { Id, Term, find }
+
+pub table Step | label: Str {
+  loss         | "The loss"
+  uncovered    | "Not covered"
+  deductible   | "Deductible"
+  over_limit   | "Over the limit"
+  paid         | "The policy pays"
+  unpaid       | "The client bears"
+}
+
+pub fn Step.is_subtracted(self) -> Bool { self is :uncovered | :deductible | :over_limit }
+
+pub fn Step.amount(self, lines: [Line]) -> Int {
+  match self {
+    :loss => lines.sum(line => line.damage.amount)
+    :uncovered => lines.sum(line => line.uncovered())
+    :deductible => lines.sum(line => line.deducted)
+    :over_limit => lines.sum(line => line.over_limit())
+    :paid => total_paid(lines)
+    :unpaid => lines.sum(line => line.damage.amount - line.paid)
+  }
+}
+
+// The names of the terms that take something off at this step.
+pub fn Step.reasons(self, lines: [Line], terms: [Term]) -> List<Text> {
+  var names = List<Text>()
+  for line in lines {
+    name = @reason(line, terms) else continue
+    if not names.has(name) { names.push(name) }
+  }
+
+  names
+}
+
+fn Step.reason(self, line: Line, terms: [Term]) -> Text? {
+  match (self, line.cover) {
+    (:uncovered, :missing) => "No coverage applies"
+    (:uncovered, :excluded(id)) => name_of(terms, id)
+    (:deductible, _) if line.deducted > 0 => name_of(terms, try line.deductible)
+    (:over_limit, _) => name_of(terms, try line.capped_by)
+    else => none
+  }
+}
+
+fn name_of(terms: [Term], id: Id) -> Text? { find(terms, id)?.name }
