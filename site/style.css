@@ -34,7 +34,7 @@ h1, h2, h3 { font-family: var(--font-heading) }
 .block > h2 { margin: 0 0 0.75rem; font-size: 1.35rem }
 .block > h2:has(+ .lead) { margin-bottom: 0.15rem }
 .lead { margin: 0 0 0.9rem; color: var(--muted-foreground) }
-.sheet { padding: 1.25rem; border: 1px solid var(--border); border-radius: 12px; background: var(--card) }
+.sheet { --background: var(--card); padding: 1.25rem; border: 1px solid var(--border); border-radius: 12px; background: var(--card) }
 
 /* The verdict */
 
@@ -79,6 +79,42 @@ h2 small { font: 400 0.85rem var(--font-sans); color: var(--muted-foreground) }
 .detail { display: grid; grid-template-columns: minmax(0, 1fr); gap: 1.1rem }
 .detail > h2 { margin: 0; font-size: 1.35rem }
 
+.detail h3 { margin: 0 0 0.4rem; font-size: 1.05rem }
+h3 small { margin-left: 0.4rem; font: 400 0.78rem var(--font-sans); color: var(--muted-foreground) }
+
+/* The chart and its samples */
+
+.explorer { display: grid; grid-template-columns: minmax(0, 5fr) minmax(0, 3fr); gap: 1rem 1.5rem }
+.explorer figure { margin: 0 }
+.explorer figcaption { font-size: 0.78rem; text-align: center; color: var(--muted-foreground) }
+.legend { display: flex; flex-wrap: wrap; gap: 0.1rem 1.1rem; margin: 0 0 0.3rem; padding: 0; list-style: none; font-size: 0.8rem }
+.legend li { display: flex; align-items: center; gap: 0.4rem; margin: 0 }
+.legend li::before { content: ""; width: 1.2rem; border-top: 3px solid var(--side) }
+.legend .quoted::before { border-top: 2px dashed var(--side) }
+.chart { display: block; width: 100%; overflow: visible; cursor: ew-resize; touch-action: pan-y; user-select: none }
+.chart text { font-size: 12px; fill: var(--muted-foreground) }
+.chart .rule { stroke: var(--border) }
+.chart .marker { stroke: var(--foreground); stroke-dasharray: 2 3; opacity: 0.55 }
+.chart polyline { fill: none; stroke: var(--side); stroke-width: 2.25; stroke-linejoin: round }
+/* The expiring line is the wider, so that it still shows where the renewal's lies on top of it. */
+.chart polyline.expiring { stroke-width: 4.5 }
+.chart polyline.quoted { stroke-width: 1.5; stroke-dasharray: 5 4 }
+.chart circle { fill: var(--side); stroke: var(--card); stroke-width: 1.5 }
+.chart .shortfall { fill: var(--destructive); opacity: 0.14 }
+.chart .surplus { fill: var(--success); opacity: 0.16 }
+.chart .gap { font-size: 15px; font-weight: 700; fill: currentColor; stroke: var(--card); stroke-width: 3; paint-order: stroke }
+
+.samples { display: flex; flex-wrap: wrap; gap: 0.35rem }
+.sample {
+  position: relative; display: grid; justify-items: center; gap: 0; flex: 0 1 4.4rem; width: auto; padding: 0.3rem 0.25rem;
+  border: 1px solid var(--border); border-radius: 8px; font-size: 0.85rem; font-weight: 600; white-space: nowrap;
+}
+.sample small { font-size: 0.75rem; font-weight: 400 }
+.sample:hover { border-color: var(--input) }
+.sample[aria-pressed="true"] { border-color: var(--primary); background: var(--selected) }
+.sample.turning::before { content: ""; position: absolute; top: -4px; width: 7px; height: 7px; border-radius: 50%; background: var(--foreground) }
+.turn { margin: 0.45rem 0 0; font-size: 0.85rem; color: var(--muted-foreground) }
+
 /* Worked examples */
 
 .outcome { margin: 0; font: 1.15rem var(--font-heading) }
@@ -86,7 +122,10 @@ h2 small { font: 400 0.85rem var(--font-sans); color: var(--muted-foreground) }
 .figure { white-space: nowrap }
 .reason { display: block; font-size: 0.75rem; color: var(--muted-foreground) }
 .total { font-weight: 700 }
-.worked td { vertical-align: top }
+
+@media (max-width: 68rem) {
+  .explorer { grid-template-columns: minmax(0, 1fr) }
+}
 
 @media (max-width: 56rem) {
   .changes { grid-template-columns: minmax(0, 1fr) }
@@ -96,4 +135,6 @@ h2 small { font: 400 0.85rem var(--font-sans); color: var(--muted-foreground) }
   .before-after { grid-template-columns: 1fr }
   .page { padding: 0 0.9rem 3rem }
   .sheet { padding: 0.9rem }
+  .chart text { font-size: 16px }
+  .chart .gap { font-size: 20px }
 }

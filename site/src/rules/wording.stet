@@ -1,6 +1,7 @@
 // Puts terms and figures into a client's words.
 import ./cuts { Cut }
-import ./money { dollars, from_hundredths }
+import ./money { brief, dollars, from_hundredths }
+import ./samples { Turn }
 import ./terms { Id, Item, Peril, Rule, Scope }
 
 // Joins names as "A, B and C".
@@ -48,6 +49,22 @@ pub fn rule_text(rule: Rule) -> Text {
 pub fn more_or_less(difference: Int) -> Text {
   if difference == 0 { return "the same" }
   "{dollars(difference.abs())} {if difference < 0 { "less" } else { "more" }}"
+}
+
+pub fn brief_difference(difference: Int) -> Text {
+  if difference == 0 {
+    "same"
+  } else if difference > 0 {
+    "+{brief(difference)}"
+  } else {
+    brief(difference)
+  }
+}
+
+pub fn turn_text(turn: Turn) -> Text {
+  whose = if turn.side == :expiring { "expiring policy's" } else { "renewal's" }
+  what = if turn.term.is_deductible() { "is met" } else { "runs out" }
+  "At {dollars(turn.size)}, the {whose} “{turn.term.name}” {what}."
 }
 
 // The worst that a client could be told about these cuts, if any has an example.

@@ -7,8 +7,8 @@ import ../rules/review { Change, Status }
 import ../rules/story { cut_kind, improvement_kind, terms_behind }
 import ../rules/terms { Id }
 import ../rules/trial { Sides }
+import ./explorer { Explorer }
 import ./term_summary { TermSummaries }
-import ./worked_example { WorkedExample }
 
 // A row is remembered by its cause and term, since its place moves as the policies are edited.
 type Choice = cut(Cause, Id) | improvement(Cause, Id)
@@ -91,16 +91,19 @@ pub fn kind_of(change: Change) -> Text { cut_kind(change.cut, desk.sides_of(chan
 view CutDetail(change: Change) {
   <h2>"{change.cut.term.name} " <small>{kind_of(change)}</small></h2>
   <BeforeAndAfter terms={terms_behind(change.cut, desk.sides_of(change))}/>
-  if change.cut.example is some(example) {
-    <WorkedExample loss={example.event.of_size(example.size)}/>
-  }
+  if change.cut.example is some(example) { <Explorer example={example}></Explorer> }
 }
 
 view ImprovementDetail(gain: Cut) {
   <h2>"{gain.term.name} " <small>{improvement_kind(gain.cause)}</small></h2>
   <BeforeAndAfter terms={terms_behind(gain, desk.sides.swapped()).swapped()}/>
   if gain.example is some(example) {
-    <WorkedExample loss={example.event.of_size(example.size)}/>
+    <Explorer example={example}>
+      <h3>"Nothing to decide"</h3>
+      <p class="muted">
+        "The renewal pays more here. The client's report says so, beside the cuts."
+      </p>
+    </Explorer>
   }
 }
 
