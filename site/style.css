@@ -29,6 +29,7 @@ h1, h2, h3 { font-family: var(--font-heading) }
   margin: 0; padding-left: 1rem; border-left: 1px solid var(--border); color: var(--muted-foreground);
   overflow: hidden; text-overflow: ellipsis; white-space: nowrap;
 }
+.tools { display: flex; gap: 0.15rem; margin-left: auto }
 
 .block { margin-top: 2.25rem }
 .block > h2 { margin: 0 0 0.75rem; font-size: 1.35rem }
@@ -81,6 +82,18 @@ h2 small { font: 400 0.85rem var(--font-sans); color: var(--muted-foreground) }
 
 .detail h3 { margin: 0 0 0.4rem; font-size: 1.05rem }
 h3 small { margin-left: 0.4rem; font: 400 0.78rem var(--font-sans); color: var(--muted-foreground) }
+
+.decision { display: grid; gap: 0.5rem; align-content: start }
+.decision h3, .decision p { margin: 0 }
+.standing { font-size: 0.88rem }
+.option {
+  display: flex; gap: 0.6rem; align-items: start; padding: 0.6rem 0.7rem;
+  border: 1px solid var(--border); border-radius: 10px; cursor: pointer;
+}
+.option input { flex: none; margin-top: 0.15rem }
+.option small { display: block; font-weight: 400; color: var(--muted-foreground) }
+.option:hover { border-color: var(--input) }
+.option:has(:checked) { border-color: var(--success); background: var(--success-soft) }
 
 /* The chart and its samples */
 

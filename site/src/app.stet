@@ -1,16 +1,33 @@
 // Compares an insurance renewal with the expiring policy, by running the same losses through both.
 import icons { Icon }
+import widgets/shortcuts
+import widgets/tooltips
 import ./desk
 import ./views/changes { Changes }
 import ./views/coverages { Coverages }
 import ./views/verdict { Verdict }
 
+type Shortcut = undo | redo
+
+const commands: List<shortcuts.Command<Shortcut>> = [
+  shortcuts.Command { id: :undo, label: "Undo", keys: "mod+z" },
+  shortcuts.Command { id: :redo, label: "Redo", keys: "mod+shift+z" },
+]
+
 view Page() {
-  <div class="page">
-    <header class="top">
-      <h1><Icon name={icons.scale}/>"Like for Like"</h1>
-      <p class="client">{desk.comparison.client}</p>
-    </header>
+  var listener = shortcuts.Listener()
+
+  <div
+    class="page"
+    on.keydown={
+      shortcut = @listener.press(event, commands) else return
+      match shortcut {
+        :undo => desk.step_back()
+        :redo => desk.step_forward()
+      }
+    }
+  >
+    <TopBar/>
     <main>
       <Verdict/>
       <Changes/>
@@ -19,5 +36,33 @@ view Page() {
         <div class="sheet"><Coverages/></div>
       </section>
     </main>
+    <tooltips.Tooltips/>
   </div>
+}
+
+view TopBar() {
+  <header class="top">
+    <h1><Icon name={icons.scale}/>"Like for Like"</h1>
+    <p class="client">{desk.comparison.client}</p>
+    <div class="tools">
+      <button
+        class="ghost icon"
+        aria-label="Undo"
+        data-tip="Undo"
+        disabled={not desk.can_undo}
+        on.click={desk.step_back()}
+      >
+        <Icon name={icons.undo_2}/>
+      </button>
+      <button
+        class="ghost icon"
+        aria-label="Redo"
+        data-tip="Redo"
+        disabled={not desk.can_redo}
+        on.click={desk.step_forward()}
+      >
+        <Icon name={icons.redo_2}/>
+      </button>
+    </div>
+  </header>
 }

@@ -1,11 +1,17 @@
 // The comparison that's open, which is saved in the browser, and all that follows from it.
 import storage
+import extra/undo
 import ./rules/bakery { bakery }
+import ./rules/comparison { Comparison }
 import ./rules/cuts { find_cuts }
 import ./rules/review { Change, review }
+import ./rules/terms { Id }
 import ./rules/trial { Sides }
 
-live store = storage.slot("comparison", bakery())
+var history = undo.History<Comparison>.new(max_steps: 200)
+
+// Undoing past another tab's change would erase its work.
+live store = storage.slot("comparison", bakery(), on.outside_change: @history.clear())
 
 pub live comparison = @store.value
 pub live items = @comparison.items
@@ -14,10 +20,49 @@ pub live items = @comparison.items
 pub live sides = @comparison.as_chosen()
 pub live quoted = @comparison.as_quoted()
 
-pub live changes = review(@comparison)
+// The searches depend on the terms alone, so a new name or an acceptance doesn't run them again.
+live quoted_cuts = find_cuts(@quoted, @items)
+live current_cuts = if @sides == @quoted { @quoted_cuts } else { find_cuts(@sides, @items) }
+
 pub live improvements = find_cuts(@sides.swapped(), @items)
+pub live changes = review(@quoted_cuts, @current_cuts, @comparison)
+pub live undecided = @changes.count(change => not change.is_decided())
+
+pub live can_undo = @history.can_undo()
+pub live can_redo = @history.can_redo()
 
 // The policies in which a change's cut was found.
 pub fn sides_of(change: Change) -> Sides {
   if change.is_quoted { @quoted } else { @sides }
+}
+
+// Makes a change to the comparison, as one step that can be undone.
+pub fn update(make_change: pure fn(edit Comparison)) {
+  before = @store.change(it => {
+    was = copy it
+    make_change(edit it)
+    was
+  })
+
+  if before != @store.value { @history.record(before) }
+}
+
+pub fn step_back() {
+  var restored = copy @store.value
+  if @history.undo(edit restored) { @store.set(restored) }
+}
+
+pub fn step_forward() {
+  var restored = copy @store.value
+  if @history.redo(edit restored) { @store.set(restored) }
+}
+
+pub fn choose(option: Id, is_chosen: Bool) { update(it => it.choose(option, is_chosen)) }
+
+pub fn accept(change: Change) {
+  update(it => for cut in change.left { it.accept(cut) })
+}
+
+pub fn reopen(change: Change) {
+  update(it => for cut in change.left { it.reopen(cut) })
 }

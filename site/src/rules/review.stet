@@ -1,6 +1,6 @@
 // Follows each cut in the quote through the broker's decisions.
 import ./comparison { Comparison, PricedOption }
-import ./cuts { Cut, find_cuts }
+import ./cuts { Cut }
 import ./policy { Endorsement }
 
 pub table Status | label: Str {
@@ -18,15 +18,10 @@ pub fn Change.shortfall_left(self) -> Int { @left.map(cut => cut.shortfall).max(
 
 pub fn Change.is_decided(self) -> Bool { @status is :accepted | :restored }
 
-pub fn review(comparison: Comparison) -> List<Change> {
-  quoted = find_cuts(comparison.as_quoted(), comparison.items)
-  if comparison.chosen_options().is_empty() { return follow(quoted, quoted, comparison) }
-  follow(quoted, find_cuts(comparison.as_chosen(), comparison.items), comparison)
-}
-
-// An option can bring a cut of its own. That's taken as what's left of the one that it replaced, or
-// else is a change by itself.
-fn follow(quoted: [Cut], current: [Cut], comparison: Comparison) -> List<Change> {
+// `quoted` has the cuts in the renewal as it was quoted, and `current` those with the chosen
+// options. An option can bring a cut of its own. That's taken as what's left of the one that it
+// replaced, or else is a change by itself.
+pub fn review(quoted: [Cut], current: [Cut], comparison: Comparison) -> List<Change> {
   // No option makes a cut drop out of sight, and none is called restored while some of it is left.
   claim every cut in quoted { result.any(change => change.cut == cut) }
   claim every cut in current { result.any(change => change.left.has(cut)) }

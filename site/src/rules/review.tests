@@ -1,9 +1,15 @@
 import ./bakery { bakery }
+import ./cuts { find_cuts }
 import ./fixtures { flat }
+
+fn changes_in(comparison: Comparison) -> List<Change> {
+  quoted = find_cuts(comparison.as_quoted(), comparison.items)
+  review(quoted, find_cuts(comparison.as_chosen(), comparison.items), comparison)
+}
 
 // Each change's term, with the shortfall that's left and its status.
 fn summary(comparison: Comparison) -> List<(Text, Int, Status)> {
-  review(comparison).map(it => (it.cut.term.name, it.shortfall_left(), it.status))
+  changes_in(comparison).map(it => (it.cut.term.name, it.shortfall_left(), it.status))
 }
 
 fn choosing(ids: [Int]) -> Comparison {
@@ -48,8 +54,8 @@ test "a cut that an option brings needs a decision too" {
 
 test "an acceptance lapses when the cut gets deeper or wider, but not when it eases" {
   var comparison = bakery()
-  for change in review(bakery()) { comparison.accept(change.cut) }
-  expect review(comparison).all(change => change.status == :accepted)
+  for change in changes_in(bakery()) { comparison.accept(change.cut) }
+  expect changes_in(comparison).all(change => change.status == :accepted)
 
   comparison.renewal.terms[0].rule = :coverage(3_400_000)
   expect summary(comparison)[1] == ("Blanket property", 195_000, :accepted)
@@ -61,7 +67,7 @@ test "an acceptance lapses when the cut gets deeper or wider, but not when it ea
 }
 
 test "a cut is offered just the options that bear on it" {
-  offered = review(bakery())
+  offered = changes_in(bakery())
     .map(change => remedies(bakery(), change.cut).map(it => (it.option.id(), it.gain)))
   expect offered == [
     [(50, 434_000)],  // The larger flood deductible keeps back the other 66,000.

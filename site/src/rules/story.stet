@@ -1,7 +1,6 @@
 // Tells a cut as the terms that it's between: what the expiring policy said, and what the renewal
 // does.
 import ./cuts { Cut }
-import ./probes { Cause }
 import ./settlement { Line }
 import ./terms { Peril, Term }
 import ./trial { Sides, Trial }
@@ -54,11 +53,26 @@ pub fn cut_kind(cut: Cut, sides: Sides) -> Text {
 }
 
 // An improvement is a cut that's found with the sides swapped.
-pub table improvement_kind(cause: Cause) -> Str {
-  :removed    => "Coverage added"
-  :narrowed   => "Coverage widened"
-  :stacked    => "Fewer deductibles"
-  :excluded   => "No longer excluded"
-  :deductible => "Lower deductible"
-  :limit      => "Higher limit"
+pub fn improvement_kind(gain: Cut, sides: Sides) -> Text {
+  match gain.cause {
+    :removed => "Coverage added"
+    :narrowed => "Coverage widened"
+    :stacked => "Fewer deductibles"
+    :excluded => "No longer excluded"
+    :deductible => "Lower deductible"
+    :limit if is_now_shared(gain, sides) => "Higher limit, but shared"
+    :limit => "Higher limit"
+  }
+}
+
+// A wider limit only pays more for some items while the others leave it unused.
+fn is_now_shared(gain: Cut, sides: Sides) -> Bool {
+  trial = (gain.example else return false).run(sides)
+  sides.renewal.any(term => {
+    is_wider = not gain.term.scope.items.is_empty()
+      and (term.scope.items.is_empty()
+        or term.scope.items.any(it => not gain.term.scope.has_item(it)))
+    is_new = not sides.expiring.any(it => it.limit() is not none and it.scope == term.scope)
+    is_wider and is_new and trial.renewal.any(line => line.draws_on(term, trial.loss.peril))
+  })
 }

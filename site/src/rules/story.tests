@@ -21,3 +21,9 @@ test "each of the bakery's cuts is told by the terms on both sides" {
     ("Coverage removed", [13], []),
   ]
 }
+
+test "a limit that's only higher because it's shared is said to be" {
+  sides = bakery().as_quoted()
+  expect find_cuts(sides.swapped(), bakery().items).map(gain => improvement_kind(gain, sides))
+    == ["Higher limit, but shared", "Coverage added", "Lower deductible"]
+}

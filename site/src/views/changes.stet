@@ -7,6 +7,7 @@ import ../rules/review { Change, Status }
 import ../rules/story { cut_kind, improvement_kind, terms_behind }
 import ../rules/terms { Id }
 import ../rules/trial { Sides }
+import ./decision { Decision }
 import ./explorer { Explorer }
 import ./term_summary { TermSummaries }
 
@@ -25,7 +26,14 @@ live open = @rows.first_where(row => row == @choice) else @rows.first()
 pub view Changes() {
   <div class="changes">
     <div class="change-list">
-      <h2>"Cuts"</h2>
+      <h2>
+        "Cuts "
+        if not desk.changes.is_empty() {
+          <small class="progress">
+            "{desk.changes.size - desk.undecided} of {desk.changes.size} decided"
+          </small>
+        }
+      </h2>
       if desk.changes.is_empty() { <p class="muted">"No sample loss pays less."</p> }
       for change in desk.changes key as_cut(change.cut) {
         <Row
@@ -42,7 +50,7 @@ pub view Changes() {
         <Row
           row={as_improvement(gain)}
           name={gain.term.name}
-          kind={improvement_kind(gain.cause)}
+          kind={improvement_kind(gain, desk.sides)}
           difference={gain.shortfall}
         ></Row>
       }
@@ -91,11 +99,18 @@ pub fn kind_of(change: Change) -> Text { cut_kind(change.cut, desk.sides_of(chan
 view CutDetail(change: Change) {
   <h2>"{change.cut.term.name} " <small>{kind_of(change)}</small></h2>
   <BeforeAndAfter terms={terms_behind(change.cut, desk.sides_of(change))}/>
-  if change.cut.example is some(example) { <Explorer example={example}></Explorer> }
+  if change.cut.example is some(example) {
+    <Explorer example={example}><Decision change={change}/></Explorer>
+  } else {
+    <p class="muted">
+      "This coverage has no counterpart, though none of the sample losses pays less for it."
+    </p>
+    <Decision change={change}/>
+  }
 }
 
 view ImprovementDetail(gain: Cut) {
-  <h2>"{gain.term.name} " <small>{improvement_kind(gain.cause)}</small></h2>
+  <h2>"{gain.term.name} " <small>{improvement_kind(gain, desk.sides)}</small></h2>
   <BeforeAndAfter terms={terms_behind(gain, desk.sides.swapped()).swapped()}/>
   if gain.example is some(example) {
     <Explorer example={example}>

@@ -1,0 +1,63 @@
+// What the broker can do about a cut: buy the cover back, or accept it.
+import icons { Icon }
+import ../desk
+import ../rules/cuts { Cut }
+import ../rules/money { dollars }
+import ../rules/review { Change, Remedy, remedies }
+import ../rules/wording { more_or_less, rule_text }
+
+pub view Decision(change: Change) {
+  live offered = remedies(desk.comparison, change.cut)
+
+  <div class="decision">
+    <h3>"Restore it, or accept it"</h3>
+    for remedy in @offered key remedy.option.id() { <OptionBox remedy={remedy}/> }
+    if @offered.is_empty() { <p class="muted">"No option has been priced for this."</p> }
+    <Standing change={change}/>
+    <div class="row">
+      if change.status == :accepted {
+        <button on.click={desk.reopen(change)}>"Reopen"</button>
+      } else if change.status != :restored {
+        <button on.click={desk.accept(change)}>
+          <Icon name={icons.check}/>
+          if change.status == :reduced { "Accept the rest" } else { "Accept this cut" }
+        </button>
+      }
+    </div>
+  </div>
+}
+
+view OptionBox(remedy: Remedy) {
+  option = remedy.option
+
+  <label class="option">
+    <input
+      type="checkbox"
+      aria-label={option.endorsement.name}
+      checked={option.is_chosen}
+      on.change={desk.choose(option.id(), checked)}
+    />
+    <span>
+      <strong>{option.endorsement.name}</strong>
+      <small>
+        "{dollars(option.price)} a year. By itself, it pays {more_or_less(remedy.gain)} in the example."
+      </small>
+    </span>
+  </label>
+}
+
+view Standing(change: Change) {
+  <div class="standing" role="status">
+    if change.status == :restored {
+      <p class="good">"Restored. Any gap that's left on the chart comes from another cut."</p>
+    }
+    for cut in change.left key (cut.cause, cut.term.id) {
+      if not cut.is_same_as(change.cut) { <p class="bad">{what_is_left(cut)}</p> }
+    }
+    if change.status == :accepted { <p>"Accepted. The client's report will say so."</p> }
+  </div>
+}
+
+pub fn what_is_left(cut: Cut) -> Text {
+  "“{cut.term.name}” ({rule_text(cut.term.rule)}) can still pay {dollars(cut.shortfall)} less."
+}
