@@ -128,6 +128,28 @@ h3 small { margin-left: 0.4rem; font: 400 0.78rem var(--font-sans); color: var(-
 .sample.turning::before { content: ""; position: absolute; top: -4px; width: 7px; height: 7px; border-radius: 50%; background: var(--foreground) }
 .turn { margin: 0.45rem 0 0; font-size: 0.85rem; color: var(--muted-foreground) }
 
+/* Entering the policies */
+
+.heading { display: flex; flex-wrap: wrap; align-items: center; justify-content: space-between; gap: 0.25rem 1rem; margin-bottom: 0.5rem }
+.heading h2, .heading h3 { margin: 0 }
+.heading h2 { font-size: 1.35rem }
+.fields { display: grid; grid-template-columns: repeat(auto-fit, minmax(min(11rem, 100%), 1fr)); gap: 0.75rem; align-items: start }
+.client-sheet { display: grid; grid-template-columns: minmax(0, 1fr); gap: 0.9rem }
+.client-sheet > label { max-width: 24rem }
+
+dialog.editor { width: min(42rem, 100vw - 1.5rem); max-width: none }
+.editor form { display: grid; grid-template-columns: minmax(0, 1fr); gap: 1rem }
+.editor h2, .editor p { margin: 0 }
+.editor footer { display: flex; flex-wrap: wrap; justify-content: end; gap: 0.5rem }
+.editor footer .remove { margin-right: auto; color: var(--destructive) }
+fieldset.toggles { display: flex; flex-flow: row wrap; gap: 0.35rem; min-width: 0; margin: 0; padding: 0; border: 0 }
+.toggles legend { margin-bottom: 0.35rem; padding: 0 }
+.toggles label {
+  display: flex; align-items: center; gap: 0.4rem; margin: 0; padding: 0.25rem 0.7rem 0.25rem 0.5rem;
+  border: 1px solid var(--border); border-radius: 1rem; font-size: 0.85rem; font-weight: 400; cursor: pointer;
+}
+.toggles label:has(:checked) { border-color: var(--primary); background: var(--selected) }
+
 /* Worked examples */
 
 .outcome { margin: 0; font: 1.15rem var(--font-heading) }

@@ -1,9 +1,12 @@
 // Compares an insurance renewal with the expiring policy, by running the same losses through both.
 import icons { Icon }
 import widgets/shortcuts
+import widgets/tabs
 import widgets/tooltips
 import ./desk
+import ./screens { Screen }
 import ./views/changes { Changes }
+import ./views/client { Client }
 import ./views/coverages { Coverages }
 import ./views/verdict { Verdict }
 
@@ -28,16 +31,39 @@ view Page() {
     }
   >
     <TopBar/>
+    <tabs.Tabs
+      id="screens"
+      aria-label="Steps"
+      items={Screen.all}
+      selected={screens.current}
+      on.select={screens.show(value)}
+    >
+      view label(screen) { {screen.label} }
+    </tabs.Tabs>
     <main>
-      <Verdict/>
-      <Changes/>
-      <section class="block">
-        <h2>"Coverages, paired"</h2>
-        <div class="sheet"><Coverages/></div>
-      </section>
+      <tabs.Panel id="screens">
+        match screens.current {
+          :policies => <Policies/>
+          :changes => <ChangesScreen/>
+        }
+      </tabs.Panel>
     </main>
     <tooltips.Tooltips/>
   </div>
+}
+
+view ChangesScreen() {
+  <Verdict/>
+  <Changes/>
+  <section class="block">
+    <h2>"Coverages, paired"</h2>
+    <p class="lead">"Coverages are matched by what they pay for, whatever they're called."</p>
+    <div class="sheet"><Coverages/></div>
+  </section>
+}
+
+view Policies() {
+  <Client/>
 }
 
 view TopBar() {

@@ -36,8 +36,11 @@ pub fn sides_of(change: Change) -> Sides {
   if change.is_quoted { @quoted } else { @sides }
 }
 
+// Ids are drawn at random, so that two tabs never hand out the same one.
+pub fn new_id() -> Id { Random.below(1 << 48) }
+
 // Makes a change to the comparison, as one step that can be undone.
-pub fn update(make_change: pure fn(edit Comparison)) {
+pub fn update<E>(make_change: pure fn(edit Comparison) fails E) fails E {
   before = @store.change(it => {
     was = copy it
     make_change(edit it)

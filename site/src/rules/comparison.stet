@@ -4,8 +4,8 @@ import ./cuts { Cut }
 import ./money { Dollars }
 import ./policy { Endorsement, Policy }
 import ./probes { Cause }
-import ./terms { Id, Item, Peril }
-import ./trial { Sides }
+import ./terms { Id, Item, Peril, Term }
+import ./trial { Side, Sides }
 
 // An endorsement that the insurer will attach to the renewal for an extra premium.
 pub data PricedOption { endorsement: Endorsement, price: Dollars, is_chosen: Bool = false }
@@ -36,6 +36,15 @@ pub data Comparison {
 pub Comparison is Json
 
 pub fn Comparison.blank() -> Comparison { Comparison { expiring: Policy {}, renewal: Policy {} } }
+
+pub fn Comparison.policy(self, side: Side) -> edit Policy {
+  if side == :expiring { @expiring } else { @renewal }
+}
+
+// Every term that's written anywhere, whether or not it's in force.
+pub fn Comparison.all_terms(self) -> List<Term> {
+  @expiring.written() + @renewal.written() + @options.flat_map(option => option.endorsement.adds)
+}
 
 pub fn Comparison.chosen_options(self) -> List<PricedOption> {
   @options.filter(option => option.is_chosen)

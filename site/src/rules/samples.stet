@@ -6,9 +6,7 @@ import ./loss { Event }
 import ./money { round_up }
 import ./settlement { Line, deducted_by, full_deductible, paid_from, settle, total_paid }
 import ./terms { Peril, Term }
-import ./trial { Sides, Trial }
-
-pub type Side = expiring | renewal
+import ./trial { Side, Sides, Trial }
 
 // The smallest loss at which one side's deductible is met, or its limit runs out.
 pub data Turn { size: Int, side: Side, term: Term }

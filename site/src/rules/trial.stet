@@ -3,6 +3,11 @@ import ./loss { Loss }
 import ./settlement { Line, is_within_limits, settle, total_paid }
 import ./terms { Term }
 
+pub table Side | label: Str {
+  expiring     | "Expiring policy"
+  renewal      | "Renewal"
+}
+
 // The terms that are in force in each policy.
 pub data Sides { expiring: List<Term>, renewal: List<Term> }
 

@@ -1,0 +1,10 @@
+// Which of the page's tabs is showing.
+
+pub table Screen | label: Str {
+  policies       | "Policies"
+  changes        | "Changes"
+}
+
+pub var current = Screen.changes
+
+pub fn show(screen: Screen) { @current = screen }

@@ -1,0 +1,65 @@
+import test_tabs { BrowserTab, css, open_tab, role }
+
+with test_tabs
+
+fn open_policies() -> BrowserTab {
+  tab = open_tab("/")
+  tab.click("Policies")
+  tab
+}
+
+test "a new item is listed with its perils and value" {
+  tab = open_policies()
+  tab.click("Add an item")
+  tab.type("Name", " Cash ")
+  tab.type("Full value", "8k")
+  tab.click("Theft")
+  tab.click("Fire")
+  tab.click("Save")
+  expect tab.texts(css(".items tbody tr:last-child td")) == ["Cash", "Fire, theft", "$8,000"]
+}
+
+test "a mistake is explained, and Cancel keeps nothing" {
+  tab = open_policies()
+  tab.click("Add an item")
+  for (name, value, message) in [
+    ("", "5", "Give the item a name."),
+    ("stock", "5", "There's already an item called “stock”."),
+    ("Cash", "lots", "Enter the value in whole dollars"),
+    ("Cash", "0", "has to be worth something"),
+  ] {
+    tab.type("Name", name)
+    tab.type("Full value", value)
+    tab.click("Save")
+    expect tab.has_text(css("dialog .alert"), message)
+  }
+
+  tab.click("Cancel")
+  expect tab.count(css(".items tbody tr")) == 6 and tab.is_disabled("Undo")
+}
+
+test "a lower value shrinks the cuts that depend on it" {
+  tab = open_policies()
+  tab.click("Edit item Building")
+  tab.type("Full value", "2.2m")
+  tab.click("Save")
+  tab.click("Changes")
+  expect tab.texts(css(".change-amount"))[..4]
+    == ["−$500,000", "−$119,000", "−$100,000", "−$95,000"]
+}
+
+test "an item can only be deleted if no term names it" {
+  tab = open_policies()
+  tab.click("Edit item Outdoor signs")
+  tab.click("Delete")
+  expect tab.has_text(css("dialog .alert"), "“Outdoor signs” names this item.")
+  tab.click("Cancel")
+
+  tab.click("Add an item")
+  tab.type("Name", "Cash")
+  tab.type("Full value", "1")
+  tab.click("Save")
+  tab.click("Edit item Cash")
+  tab.click("Delete")
+  expect tab.count(css(".items tbody tr")) == 6 and tab.count(css("dialog")) == 0
+}

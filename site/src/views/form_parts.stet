@@ -1,0 +1,48 @@
+// The pieces that the forms share.
+import widgets/dialog
+import ../rules/entry { toggled }
+import ../rules/terms { Peril }
+
+// A stray click outside would lose a half-filled form, so only Cancel and Escape close it.
+pub view Editor(
+  title: Str,
+  problem: Text?,
+  can_delete: Bool,
+  children: view(),
+  on.save,
+  on.delete,
+  on.close,
+) {
+  <dialog.AlertDialog class="editor" aria-label={title} on.close={on.close()}>
+    <form on.submit={on.save()}>
+      <h2>{title}</h2>
+      children()
+      if problem is some(message) { <p class="alert danger" role="alert">{message}</p> }
+      <footer>
+        if can_delete {
+          <button type="button" class="ghost remove" on.click={on.delete()}>"Delete"</button>
+        }
+        <button type="button" on.click={on.close()}>"Cancel"</button>
+        <button class="primary">"Save"</button>
+      </footer>
+    </form>
+  </dialog.AlertDialog>
+}
+
+pub view PerilToggles(legend: Str, edit perils: List<Peril>) {
+  <fieldset class="toggles">
+    <legend>{legend}</legend>
+    <Toggle label="Any peril" is_on={@perils.is_empty()} on.toggle={@perils = []}/>
+    for peril in Peril.all {
+      <Toggle
+        label={peril.label}
+        is_on={@perils.has(peril)}
+        on.toggle={@perils = toggled(Peril.all, @perils, peril, value)}
+      />
+    }
+  </fieldset>
+}
+
+pub view Toggle(label: Str, is_on: Bool, on.toggle: Bool) {
+  <label><input type="checkbox" checked={is_on} on.change={on.toggle(checked)}/>{label}</label>
+}
