@@ -137,6 +137,17 @@ h3 small { margin-left: 0.4rem; font: 400 0.78rem var(--font-sans); color: var(-
 .client-sheet { display: grid; grid-template-columns: minmax(0, 1fr); gap: 0.9rem }
 .client-sheet > label { max-width: 24rem }
 
+.policies { display: grid; grid-template-columns: repeat(auto-fit, minmax(min(24rem, 100%), 1fr)); gap: 1.25rem }
+.policy { display: grid; grid-template-columns: minmax(0, 1fr); gap: 1rem; align-content: start; border-top: 4px solid var(--side) }
+.policy > h2 { margin: 0; font-size: 1.35rem; color: var(--side) }
+.group .heading { margin-bottom: 0.15rem; border-bottom: 1px solid var(--border) }
+.group h3 { font-size: 1rem }
+.group p { margin: 0.3rem 0 0; font-size: 0.9rem }
+.entry { display: block; width: calc(100% + 1rem); margin: 0 -0.5rem; padding: 0.4rem 0.5rem; border-radius: 8px; font-size: 0.92rem; text-align: left }
+.entry:hover { background: var(--secondary) }
+.entry del { display: block; color: var(--muted-foreground); background: none }
+.deleter { display: block; font-size: 0.8rem; color: var(--warning) }
+
 dialog.editor { width: min(42rem, 100vw - 1.5rem); max-width: none }
 .editor form { display: grid; grid-template-columns: minmax(0, 1fr); gap: 1rem }
 .editor h2, .editor p { margin: 0 }

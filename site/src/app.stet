@@ -2,12 +2,14 @@
 import icons { Icon }
 import widgets/shortcuts
 import widgets/tabs
+import widgets/toasts
 import widgets/tooltips
 import ./desk
 import ./screens { Screen }
 import ./views/changes { Changes }
 import ./views/client { Client }
 import ./views/coverages { Coverages }
+import ./views/policy_card { PolicyCard }
 import ./views/verdict { Verdict }
 
 type Shortcut = undo | redo
@@ -48,6 +50,7 @@ view Page() {
         }
       </tabs.Panel>
     </main>
+    <toasts.ToastList/>
     <tooltips.Tooltips/>
   </div>
 }
@@ -64,6 +67,10 @@ view ChangesScreen() {
 
 view Policies() {
   <Client/>
+  <div class="block policies">
+    <PolicyCard side={:expiring}/>
+    <PolicyCard side={:renewal}/>
+  </div>
 }
 
 view TopBar() {

@@ -4,9 +4,10 @@ import extra/undo
 import ./rules/bakery { bakery }
 import ./rules/comparison { Comparison }
 import ./rules/cuts { find_cuts }
+import ./rules/policy { Policy }
 import ./rules/review { Change, review }
 import ./rules/terms { Id }
-import ./rules/trial { Sides }
+import ./rules/trial { Side, Sides }
 
 var history = undo.History<Comparison>.new(max_steps: 200)
 
@@ -68,4 +69,8 @@ pub fn accept(change: Change) {
 
 pub fn reopen(change: Change) {
   update(it => for cut in change.left { it.reopen(cut) })
+}
+
+pub fn update_policy(side: Side, make_change: pure fn(edit Policy)) {
+  update(it => make_change(edit it.policy(side)))
 }

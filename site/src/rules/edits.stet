@@ -1,7 +1,8 @@
 // The changes that the forms make to a comparison.
 import ./comparison { Comparison }
 import ./entry { Mistake }
-import ./terms { Id, Item }
+import ./policy { Policy }
+import ./terms { Id, Item, Term }
 
 // Replaces the row that has the same id, or else adds this one at the end.
 pub fn put<T: Owned>(edit rows: List<T>, take row: T, id_of: fn(T) -> Id) {
@@ -23,4 +24,14 @@ pub fn remove_item(edit comparison: Comparison, id: Id) {
   }
 
   comparison.items.retain(item => item.id != id)
+}
+
+pub fn put_term(edit policy: Policy, term: Term) { put(edit policy.terms, term, it => it.id) }
+
+pub fn remove_term(edit policy: Policy, id: Id) { policy.terms.retain(term => term.id != id) }
+
+// Most of a renewal is usually unchanged, so it's quickest to enter by editing a copy.
+pub fn copy_expiring(edit comparison: Comparison) {
+  comparison.renewal.terms = comparison.expiring.terms
+  comparison.renewal.endorsements = comparison.expiring.endorsements
 }

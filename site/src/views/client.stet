@@ -56,7 +56,9 @@ pub view Client() {
       </div>
     </div>
   </section>
-  if @editing is some(start) { <ItemEditor start={start} on.close={@editing = none}/> }
+  if @editing is some(start) {
+    <ItemEditor key={start.id} start={start} on.close={@editing = none}/>
+  }
 }
 
 view ItemEditor(start: ItemEntry, on.close) {

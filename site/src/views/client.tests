@@ -1,15 +1,10 @@
-import test_tabs { BrowserTab, css, open_tab, role }
+import test_tabs { css }
+import ./helpers { open_at }
 
 with test_tabs
 
-fn open_policies() -> BrowserTab {
-  tab = open_tab("/")
-  tab.click("Policies")
-  tab
-}
-
 test "a new item is listed with its perils and value" {
-  tab = open_policies()
+  tab = open_at("Policies")
   tab.click("Add an item")
   tab.type("Name", " Cash ")
   tab.type("Full value", "8k")
@@ -20,7 +15,7 @@ test "a new item is listed with its perils and value" {
 }
 
 test "a mistake is explained, and Cancel keeps nothing" {
-  tab = open_policies()
+  tab = open_at("Policies")
   tab.click("Add an item")
   for (name, value, message) in [
     ("", "5", "Give the item a name."),
@@ -39,7 +34,7 @@ test "a mistake is explained, and Cancel keeps nothing" {
 }
 
 test "a lower value shrinks the cuts that depend on it" {
-  tab = open_policies()
+  tab = open_at("Policies")
   tab.click("Edit item Building")
   tab.type("Full value", "2.2m")
   tab.click("Save")
@@ -49,7 +44,7 @@ test "a lower value shrinks the cuts that depend on it" {
 }
 
 test "an item can only be deleted if no term names it" {
-  tab = open_policies()
+  tab = open_at("Policies")
   tab.click("Edit item Outdoor signs")
   tab.click("Delete")
   expect tab.has_text(css("dialog .alert"), "“Outdoor signs” names this item.")

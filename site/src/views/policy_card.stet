@@ -1,0 +1,102 @@
+// One policy, with its terms to add to and edit.
+import icons { Icon }
+import widgets/toasts
+import ../desk
+import ../rules/edits { copy_expiring }
+import ../rules/entry { read_sum }
+import ../rules/money { dollars }
+import ../rules/policy { Policy }
+import ../rules/term_entry { Kind, TermEntry }
+import ../rules/terms { Term }
+import ../rules/trial { Side }
+import ./term_form { TermEditor }
+import ./term_summary { TermSummary }
+
+pub view PolicyCard(side: Side) {
+  var editing: TermEntry? = none
+  live policy = desk.comparison.policy(side)
+
+  <section class="sheet policy {side.name}" aria-label={side.label}>
+    <h2>{side.label}</h2>
+    <Particulars side={side} policy={@policy}/>
+    if side == :renewal and @policy.written().is_empty() and not desk.sides.expiring.is_empty() {
+      <button class="primary" on.click={desk.update(it => copy_expiring(edit it))}>
+        <Icon name={icons.copy_plus}/>"Start from a copy of the expiring terms"
+      </button>
+    }
+    for kind in Kind.all {
+      listed = @policy.terms.filter(term => Kind.of(term.rule) == kind)
+      <Group
+        title={kind.plural}
+        add_label="{side.label}: add {kind.label}"
+        is_empty={listed.is_empty()}
+        on.add={@editing = TermEntry { id: desk.new_id(), kind }}
+      >
+        for term in listed {
+          <button
+            class="plain entry"
+            aria-label="{side.label}: edit {term.name}"
+            on.click={@editing = TermEntry.of(term)}
+          >
+            <WrittenTerm term={term} policy={@policy}/>
+          </button>
+        }
+      </Group>
+    }
+  </section>
+  if @editing is some(start) {
+    <TermEditor key={start.id} side={side} start={start} on.close={@editing = none}/>
+  }
+}
+
+view Particulars(side: Side, policy: Policy) {
+  fn set_premium(typed: Str) {
+    premium = read_sum(typed, "premium") catch mistake {
+      toasts.show(mistake.message, kind: :error)
+      return
+    }
+
+    desk.update_policy(side, it => it.premium = premium)
+  }
+
+  <div class="fields">
+    <label>
+      "Insurer"
+      <input
+        aria-label="{side.label}: insurer"
+        value={policy.insurer}
+        on.change={desk.update_policy(side, it => it.insurer = value.trim())}
+      />
+    </label>
+    <label>
+      "Yearly premium"
+      <input
+        aria-label="{side.label}: yearly premium"
+        value={dollars(policy.premium)}
+        on.change={set_premium(value)}
+      />
+    </label>
+  </div>
+}
+
+view Group(title: Str, add_label: Str, is_empty: Bool, children: view(), on.add) {
+  <div class="group">
+    <div class="heading">
+      <h3>{title}</h3>
+      <button class="ghost small" aria-label={add_label} on.click={on.add()}>
+        <Icon name={icons.plus}/>"Add"
+      </button>
+    </div>
+    children()
+    if is_empty { <p class="muted">"None"</p> }
+  </div>
+}
+
+view WrittenTerm(term: Term, policy: Policy) {
+  if policy.deleter_of(term.id) is some(endorsement) {
+    <del><TermSummary term={term}/></del>
+    <small class="deleter">"Deleted by “{endorsement.name}”"</small>
+  } else {
+    <TermSummary term={term}/>
+  }
+}
