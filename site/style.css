@@ -35,7 +35,8 @@ h1, h2, h3 { font-family: var(--font-heading) }
 .block > h2 { margin: 0 0 0.75rem; font-size: 1.35rem }
 .block > h2:has(+ .lead) { margin-bottom: 0.15rem }
 .lead { margin: 0 0 0.9rem; color: var(--muted-foreground) }
-.sheet { --background: var(--card); padding: 1.25rem; border: 1px solid var(--border); border-radius: 12px; background: var(--card) }
+.sheet { padding: 1.25rem; border: 1px solid var(--border); border-radius: 12px; background: var(--card) }
+.sheet table, .sheet tr, .sheet th, .sheet td, .sheet :has(> table) { background: none }
 
 /* The verdict */
 
@@ -147,12 +148,23 @@ h3 small { margin-left: 0.4rem; font: 400 0.78rem var(--font-sans); color: var(-
 .entry:hover { background: var(--secondary) }
 .entry del { display: block; color: var(--muted-foreground); background: none }
 .deleter { display: block; font-size: 0.8rem; color: var(--warning) }
+.amendments { gap: 0.25rem }
+.entry .amendments { margin-top: 0.2rem; padding-left: 0.75rem; border-left: 2px solid var(--border) }
 
-dialog.editor { width: min(42rem, 100vw - 1.5rem); max-width: none }
+dialog.editor { width: min(42rem, 100vw - 1.5rem); max-width: none; padding: 1.5rem }
 .editor form { display: grid; grid-template-columns: minmax(0, 1fr); gap: 1rem }
 .editor h2, .editor p { margin: 0 }
-.editor footer { display: flex; flex-wrap: wrap; justify-content: end; gap: 0.5rem }
+/* An endorsement's form can be long, so its buttons and any mistake stay in sight. */
+.editor footer {
+  position: sticky; bottom: -1.5rem; display: flex; flex-wrap: wrap; justify-content: end; gap: 0.5rem;
+  margin: 0 -1.5rem -1.5rem; padding: 0.9rem 1.5rem; border-top: 1px solid var(--border); background: var(--popover);
+}
+.editor footer .alert { flex: 1 0 100% }
 .editor footer .remove { margin-right: auto; color: var(--destructive) }
+.added { display: grid; gap: 0.75rem; padding: 0.75rem 1rem 1rem; border: 1px solid var(--border); border-radius: 10px }
+.added .heading { margin-bottom: -0.6rem }
+.added h3 { font-size: 1.05rem }
+.deleted-terms { display: grid; gap: 0.35rem }
 fieldset.toggles { display: flex; flex-flow: row wrap; gap: 0.35rem; min-width: 0; margin: 0; padding: 0; border: 0 }
 .toggles legend { margin-bottom: 0.35rem; padding: 0 }
 .toggles label {

@@ -9,6 +9,7 @@ import ./screens { Screen }
 import ./views/changes { Changes }
 import ./views/client { Client }
 import ./views/coverages { Coverages }
+import ./views/options { Options }
 import ./views/policy_card { PolicyCard }
 import ./views/verdict { Verdict }
 
@@ -71,6 +72,7 @@ view Policies() {
     <PolicyCard side={:expiring}/>
     <PolicyCard side={:renewal}/>
   </div>
+  <Options/>
 }
 
 view TopBar() {

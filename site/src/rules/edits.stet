@@ -1,8 +1,10 @@
 // The changes that the forms make to a comparison.
-import ./comparison { Comparison }
-import ./entry { Mistake }
+import ./comparison { Comparison, PricedOption }
+import ./endorsement_entry { EndorsementEntry }
+import ./entry { Mistake, read_sum }
 import ./policy { Policy }
 import ./terms { Id, Item, Term }
+import ./trial { Side }
 
 // Replaces the row that has the same id, or else adds this one at the end.
 pub fn put<T: Owned>(edit rows: List<T>, take row: T, id_of: fn(T) -> Id) {
@@ -34,4 +36,42 @@ pub fn remove_term(edit policy: Policy, id: Id) { policy.terms.retain(term => te
 pub fn copy_expiring(edit comparison: Comparison) {
   comparison.renewal.terms = comparison.expiring.terms
   comparison.renewal.endorsements = comparison.expiring.endorsements
+}
+
+// Where an endorsement belongs: in a policy, or among the renewal's priced options.
+pub type Place = policy(Side) | options
+
+pub fn Place.has(self, comparison: Comparison, id: Id) -> Bool {
+  match self {
+    :policy(side) => comparison.policy(side).endorsements.any(it => it.id == id)
+    :options => comparison.options.any(it => it.id() == id)
+  }
+}
+
+// The terms that an endorsement in this place could delete, which leaves out its own.
+pub fn Place.deletable(self, comparison: Comparison, id: Id) -> List<Term> {
+  policy = comparison.policy(if self is :policy(side) { side } else { :renewal })
+  Policy { ..policy, endorsements: policy.endorsements.filter(it => it.id != id) }.in_force()
+}
+
+pub fn put_endorsement(edit comparison: Comparison, place: Place, entry: EndorsementEntry) {
+  endorsement = entry.read()
+  match place {
+    :policy(side) => put(edit comparison.policy(side).endorsements, endorsement, it => it.id)
+    :options => {
+      price = read_sum(entry.price, "price")
+      was_chosen = comparison.chosen_options().any(it => it.id() == entry.id)
+      put(edit comparison.options, PricedOption { endorsement, price }, it => it.id())
+
+      // The edit may have made it an alternative to another that's chosen.
+      comparison.choose(entry.id, was_chosen)
+    }
+  }
+}
+
+pub fn remove_endorsement(edit comparison: Comparison, place: Place, id: Id) {
+  match place {
+    :policy(side) => comparison.policy(side).endorsements.retain(it => it.id != id)
+    :options => comparison.options.retain(it => it.id() != id)
+  }
 }

@@ -17,8 +17,8 @@ pub view Editor(
     <form on.submit={on.save()}>
       <h2>{title}</h2>
       children()
-      if problem is some(message) { <p class="alert danger" role="alert">{message}</p> }
       <footer>
+        if problem is some(message) { <p class="alert danger" role="alert">{message}</p> }
         if can_delete {
           <button type="button" class="ghost remove" on.click={on.delete()}>"Delete"</button>
         }

@@ -3,14 +3,15 @@ import icons { Icon }
 import widgets/toasts
 import ../desk
 import ../rules/edits { copy_expiring }
+import ../rules/endorsement_entry { EndorsementEntry }
 import ../rules/entry { read_sum }
 import ../rules/money { dollars }
 import ../rules/policy { Policy }
 import ../rules/term_entry { Kind, TermEntry }
-import ../rules/terms { Term }
 import ../rules/trial { Side }
+import ./endorsement_form { EndorsementEditor }
 import ./term_form { TermEditor }
-import ./term_summary { TermSummary }
+import ./term_summary { Amendments, WrittenTerm }
 
 pub view PolicyCard(side: Side) {
   var editing: TermEntry? = none
@@ -43,9 +44,40 @@ pub view PolicyCard(side: Side) {
         }
       </Group>
     }
+    <Endorsements side={side} policy={@policy}/>
   </section>
   if @editing is some(start) {
     <TermEditor key={start.id} side={side} start={start} on.close={@editing = none}/>
+  }
+}
+
+view Endorsements(side: Side, policy: Policy) {
+  var editing: EndorsementEntry? = none
+
+  <Group
+    title="Endorsements"
+    add_label="{side.label}: add endorsement"
+    is_empty={policy.endorsements.is_empty()}
+    on.add={@editing = EndorsementEntry { id: desk.new_id() }}
+  >
+    for endorsement in policy.endorsements {
+      <button
+        class="plain entry"
+        aria-label="{side.label}: edit {endorsement.name}"
+        on.click={@editing = EndorsementEntry.of(endorsement)}
+      >
+        <strong>{endorsement.name}</strong>
+        <Amendments endorsement={endorsement} policy={policy}/>
+      </button>
+    }
+  </Group>
+  if @editing is some(start) {
+    <EndorsementEditor
+      key={start.id}
+      place={:policy(side)}
+      start={start}
+      on.close={@editing = none}
+    />
   }
 }
 
@@ -90,13 +122,4 @@ view Group(title: Str, add_label: Str, is_empty: Bool, children: view(), on.add)
     children()
     if is_empty { <p class="muted">"None"</p> }
   </div>
-}
-
-view WrittenTerm(term: Term, policy: Policy) {
-  if policy.deleter_of(term.id) is some(endorsement) {
-    <del><TermSummary term={term}/></del>
-    <small class="deleter">"Deleted by “{endorsement.name}”"</small>
-  } else {
-    <TermSummary term={term}/>
-  }
 }

@@ -87,7 +87,7 @@ view DeductibleFields(edit entry: TermEntry) {
       <label>
         "Percentage"
         <input aria-label="Percentage" inputmode="decimal" value={edit @entry.percent}/>
-        <small>"Of the damaged items' full value."</small>
+        <small>"Of damaged items' value."</small>
       </label>
       <label>"Minimum" <input placeholder="None" value={edit @entry.amount}/></label>
     }

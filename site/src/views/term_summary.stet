@@ -1,6 +1,7 @@
 import ../desk
+import ../rules/policy { Endorsement, Policy }
 import ../rules/terms { Term }
-import ../rules/wording { rule_text, scope_text }
+import ../rules/wording { listed, rule_text, scope_text }
 
 // A term's name and amount, over what it applies to.
 pub view TermSummary(term: Term) {
@@ -17,5 +18,27 @@ pub view TermSummaries(terms: [Term], empty: Str) {
   <div class="terms">
     for term in terms { <TermSummary term={term}/> }
     if terms.is_empty() { <span class="muted">{empty}</span> }
+  </div>
+}
+
+// A term as it's written in a policy, struck out if an endorsement deletes it.
+pub view WrittenTerm(term: Term, policy: Policy) {
+  if policy.deleter_of(term.id) is some(endorsement) {
+    <del><TermSummary term={term}/></del>
+    <small class="deleter">"Deleted by “{endorsement.name}”"</small>
+  } else {
+    <TermSummary term={term}/>
+  }
+}
+
+// What an endorsement does to a policy.
+pub view Amendments(endorsement: Endorsement, policy: Policy) {
+  deleted = policy.written().filter(term => endorsement.deletes.has(term.id))
+
+  <div class="terms amendments">
+    if not deleted.is_empty() {
+      <small class="deleter">"Deletes {listed(deleted.map(term => "“{term.name}”"))}"</small>
+    }
+    for term in endorsement.adds { <WrittenTerm term={term} policy={policy}/> }
   </div>
 }
