@@ -2,12 +2,20 @@
 import icons { Icon }
 import ../desk
 import ../rules/cuts { Cut }
+import ../rules/endorsement_entry { EndorsementEntry }
 import ../rules/money { dollars }
+import ../rules/restoring { restoring }
 import ../rules/review { Change, Remedy, remedies }
 import ../rules/wording { more_or_less, rule_text }
+import ./endorsement_form { EndorsementEditor }
 
 pub view Decision(change: Change) {
+  var drafted: EndorsementEntry? = none
   live offered = remedies(desk.comparison, change.cut)
+
+  fn draft_option() {
+    @drafted = EndorsementEntry.of(restoring(change.cut, desk.quoted, desk.items, desk.new_id()))
+  }
 
   <div class="decision">
     <h3>"Restore it, or accept it"</h3>
@@ -23,8 +31,16 @@ pub view Decision(change: Change) {
           if change.status == :reduced { "Accept the rest" } else { "Accept this cut" }
         </button>
       }
+      if change.is_quoted and change.status != :restored {
+        <button class="ghost" on.click={draft_option()}>
+          <Icon name={icons.plus}/>"Price an option"
+        </button>
+      }
     </div>
   </div>
+  if @drafted is some(start) {
+    <EndorsementEditor key={start.id} place={:options} start={start} on.close={@drafted = none}/>
+  }
 }
 
 view OptionBox(remedy: Remedy) {

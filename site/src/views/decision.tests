@@ -66,3 +66,16 @@ test "two tabs keep each other's decisions, and neither can undo the other's" {
   expect statuses(first) == statuses(second) and first.texts(css(".progress")) == ["2 of 6 decided"]
   expect first.is_disabled("Undo")
 }
+
+test "an option is drafted for a cut that has none, and only needs its price" {
+  tab = open_tab("/")
+  tab.click("Coverage removed: Outdoor signs")
+  expect tab.is_visible("No option has been priced for this.")
+  tab.click("Price an option")
+  expect tab.value("Limit") == "$2,500"
+  tab.type("Price for the year", "45")
+  tab.click("Save")
+  tab.click("Restore Outdoor signs")
+  expect statuses(tab)[5] == "Restored" and tab.texts(css(".premiums .renewal dd"))[0] == "$26,945"
+  expect tab.texts(css(".coverages .badge")).count(badge => badge == "Removed") == 1
+}

@@ -1,0 +1,67 @@
+// Drafts the endorsement that would undo a cut, for the broker to take to the insurer.
+import ./cuts { Cut }
+import ./policy { Endorsement }
+import ./story { terms_behind }
+import ./terms { Id, Item, Peril, Rule, Scope, Term }
+import ./money { Dollars, max_dollars }
+import ./trial { Sides }
+
+// The endorsement takes the id `first_id`, and its terms take those that follow.
+pub fn restoring(cut: Cut, sides: Sides, items: [Item], first_id: Id) -> Endorsement {
+  behind = terms_behind(cut, sides)
+  var adds: List<Term> = match cut.cause {
+    :removed => [cut.term]
+    :narrowed => [Term { ..cut.term, scope: Scope { perils: cut.perils, items: cut.items } }]
+    :stacked => [cut.term]
+    :excluded =>
+      behind.expiring.filter(term => term.rule is :shared_limit(_) and not is_kept(term, sides))
+    :deductible => [Term { ..cut.term, rule: lowest_deductible(behind.expiring, items) }]
+    :limit => [Term { ..cut.term, rule: raised_limit(cut, sides) }]
+  }
+
+  for term in behind.renewal {
+    if term.rule is :exclusion { adds.append(rest_of(term, cut, items)) }
+  }
+
+  for at, edit term in adds { term.id = first_id + 1 + at }
+  name = "Restore {behind.expiring.first()?.name else cut.term.name}"
+  Endorsement { id: first_id, name, deletes: behind.renewal.map(term => term.id), adds }
+}
+
+fn is_kept(term: Term, sides: Sides) -> Bool {
+  sides.renewal.any(it => it.rule == term.rule and it.scope == term.scope)
+}
+
+fn lowest_deductible(terms: [Term], items: [Item]) -> Rule {
+  value = items.sum(item => item.value)
+  terms.min_by(term => term.deducts(value))?.rule else :deductible(:flat(0))
+}
+
+fn raised_limit(cut: Cut, sides: Sides) -> Rule {
+  paid = cut.example?.run(sides).expiring_pays() else panic("a lower limit has an example")
+  limit: Dollars = min(paid, max_dollars)
+  if cut.term.is_coverage() { :coverage(limit) } else { :shared_limit(limit) }
+}
+
+// Deleting an exclusion could buy more than was lost, so this puts back the parts that weren't a
+// cut: its other perils, and its other items that the cut's perils can damage.
+fn rest_of(exclusion: Term, cut: Cut, items: [Item]) -> List<Term> {
+  excluded = Peril.all.filter(peril => exclusion.scope.has_peril(peril))
+  other_perils = excluded.filter(peril => not cut.perils.has(peril))
+  freed = excluded.filter(peril => cut.perils.has(peril))
+  other_items =
+    items.filter(item => exclusion.scope.has_item(item.id) and not cut.items.has(item.id))
+  still_out =
+    other_items.filter(item => freed.any(peril => item.is_at_risk_from(peril))).map(item => item.id)
+
+  var rest = List<Term>()
+  if not other_perils.is_empty() {
+    rest.push(Term { ..exclusion, scope: Scope { ..exclusion.scope, perils: other_perils } })
+  }
+
+  if not still_out.is_empty() {
+    rest.push(Term { ..exclusion, scope: Scope { perils: freed, items: still_out } })
+  }
+
+  rest
+}

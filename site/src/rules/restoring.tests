@@ -1,0 +1,35 @@
+import ./bakery { bakery }
+import ./comparison { PricedOption }
+import ./cuts { find_cuts }
+import ./fixtures { building, coverage, exclusion, flat, items, stock }
+import ./policy { Policy }
+
+test "the draft for each of the bakery's cuts undoes just that one" {
+  comparison = bakery()
+  cuts = find_cuts(comparison.as_quoted(), comparison.items)
+  cut = cuts[each(0..6)]
+  endorsement = restoring(cut, comparison.as_quoted(), comparison.items, 1000)
+  amended = comparison.with_options([PricedOption { endorsement, price: 0 }])
+  left = find_cuts(amended, comparison.items)
+  expect left.map(it => it.term.id) == cuts.filter(it => it != cut).map(it => it.term.id)
+}
+
+const both: List<Term> = [coverage(1, 1_250_000, [building, stock]), flat(2, 5000)]
+
+fn restored(expiring: List<Term>, renewal: List<Term>) -> Sides {
+  sides = Sides { expiring, renewal }
+  endorsement = restoring(find_cuts(sides, items)[0], sides, items, 1000)
+  Sides { expiring, renewal: Policy { terms: renewal, endorsements: [endorsement] }.in_force() }
+}
+
+test "a widened exclusion is only rolled back as far as it was" {
+  before = both + [exclusion(3, perils: [:flood]), exclusion(4, on: [stock], perils: [:sewer])]
+  sides = restored(before, both + [exclusion(3, perils: [:flood, :sewer])])
+  expect find_cuts(sides, items).is_empty() and find_cuts(sides.swapped(), items).is_empty()
+}
+
+test "narrowed coverages and extra deductibles are restored" {
+  narrowed: List<Term> = [coverage(1, 1_250_000, [building]), flat(2, 5000)]
+  expect find_cuts(restored(both, narrowed), items).is_empty()
+  expect find_cuts(restored(both, both + [flat(3, 5000, on: [stock])]), items).is_empty()
+}
