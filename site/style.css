@@ -129,6 +129,22 @@ h3 small { margin-left: 0.4rem; font: 400 0.78rem var(--font-sans); color: var(-
 .sample.turning::before { content: ""; position: absolute; top: -4px; width: 7px; height: 7px; border-radius: 50%; background: var(--foreground) }
 .turn { margin: 0.45rem 0 0; font-size: 0.85rem; color: var(--muted-foreground) }
 
+/* The grid of perils and items */
+
+.survey td, .survey th { height: auto; padding: 2px; border: 0; text-align: center }
+.survey th { padding-bottom: 0.4rem }
+.survey :is(td, th):first-child { padding-right: 0.5rem; text-align: left; white-space: nowrap }
+.survey .cell {
+  display: block; width: 100%; min-width: 6rem; padding: 0.4rem 0.3rem; border-radius: 6px;
+  font-size: 0.85rem; text-align: center; white-space: nowrap; font-variant-numeric: tabular-nums;
+}
+.survey button.cell { background: var(--muted); color: var(--muted-foreground) }
+.survey .cell.more { background: var(--success-soft); color: var(--success) }
+.survey .cell.less { background: var(--destructive-soft); color: var(--destructive); font-weight: 600 }
+.survey .cell.deep { background: light-dark(#b4372f, #a3322b); color: #fff }
+.survey button.cell:hover { box-shadow: 0 0 0 1px var(--input) }
+.survey button.cell[aria-pressed="true"] { box-shadow: 0 0 0 2px var(--foreground) }
+
 /* Entering the policies */
 
 .heading { display: flex; flex-wrap: wrap; align-items: center; justify-content: space-between; gap: 0.25rem 1rem; margin-bottom: 0.5rem }

@@ -9,6 +9,7 @@ import ./screens { Screen }
 import ./views/changes { Changes }
 import ./views/client { Client }
 import ./views/coverages { Coverages }
+import ./views/losses { Losses }
 import ./views/options { Options }
 import ./views/policy_card { PolicyCard }
 import ./views/verdict { Verdict }
@@ -48,6 +49,7 @@ view Page() {
         match screens.current {
           :policies => <Policies/>
           :changes => <ChangesScreen/>
+          :losses => <Losses/>
         }
       </tabs.Panel>
     </main>

@@ -3,6 +3,7 @@
 pub table Screen | label: Str {
   policies       | "Policies"
   changes        | "Changes"
+  losses         | "Losses"
 }
 
 pub var current = Screen.changes

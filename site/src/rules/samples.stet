@@ -32,12 +32,6 @@ pub fn samples(sides: Sides, event: Event) -> List<Sample> {
   })
 }
 
-// The sample on which the renewal falls furthest short, or the smallest of several.
-pub fn worst_sample(sides: Sides, event: Event) -> Trial? {
-  tried = samples(sides, event).map(sample => sample.trial)
-  tried.min_by(trial => (-trial.shortfall(), trial.loss.total()))
-}
-
 pub fn turns_of(sides: Sides, event: Event) -> List<Turn> {
   both = turns_in(sides.expiring, :expiring, event) + turns_in(sides.renewal, :renewal, event)
   both.sorted_by(turn => turn.size)

@@ -1,5 +1,4 @@
 import ./fixtures { building, coverage, flat, items, shared, stock }
-import ./terms { Item }
 
 fn table_of(sides: Sides, event: Event) -> List<(Int, Int, Int)> {
   samples(sides, event)
@@ -24,7 +23,6 @@ test "losses are built at and around each deductible and limit" {
     (760_000, 500_000, 200_000),
     (1_000_000, 500_000, 200_000),
   ]
-  expect worst_sample(sides, Event(:fire, items[..1]))?.loss.total() == 505_000
 }
 
 test "a shared limit turns the payout though no coverage has reached its own" {
@@ -37,22 +35,4 @@ test "a shared limit turns the payout though no coverage has reached its own" {
 
 test "an event that can damage nothing has no samples" {
   expect samples(Sides { expiring: [], renewal: [] }, Event(:fire, [])).is_empty()
-}
-
-data Figures { limit: u8, sublimit: u8, deductible: u8 }
-
-fn Figures.terms(self) -> List<Term> {
-  [coverage(10, @limit, [building]), shared(11, @sublimit), flat(12, @deductible)]
-}
-
-test "no loss to one item falls further short than the worst sample" (
-  before: Figures,
-  after: Figures,
-) {
-  sides = Sides { expiring: before.terms(), renewal: after.terms() }
-  event = Event(:fire, [Item { id: building, name: "Shed", value: 400 }])
-  sampled = worst_sample(sides, event)?.shortfall() else 0
-  for size in 1..=400 {
-    expect Trial(sides, event.of_size(size)).shortfall() <= max(sampled, 0)
-  }
 }

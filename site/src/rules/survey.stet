@@ -1,0 +1,29 @@
+// Sums up an event's sample losses in one finding, for the grid of every peril against every item.
+import ./cuts { Example }
+import ./loss { Event }
+import ./samples { samples }
+import ./trial { Sides }
+
+// A renewal that pays less on one sample and more on another is reported as paying less.
+pub type Outcome = less(by: Int) | more(by: Int) | same | never_paid
+
+// `example` is the smallest sample with that outcome.
+pub data Finding { outcome: Outcome, example: Example }
+
+// This is none if the event can damage nothing.
+pub fn survey(sides: Sides, event: Event) -> Finding? {
+  trials = samples(sides, event).map(sample => sample.trial)
+  worst = try trials.min_by(trial => -trial.shortfall())
+  best = try trials.min_by(trial => trial.shortfall())
+  (outcome, size) = if worst.shortfall() > 0 {
+    (Outcome.less(worst.shortfall()), worst.loss.total())
+  } else if best.shortfall() < 0 {
+    (Outcome.more(-best.shortfall()), best.loss.total())
+  } else if trials.any(trial => trial.expiring_pays() > 0) {
+    (Outcome.same, event.worst())
+  } else {
+    (Outcome.never_paid, event.worst())
+  }
+
+  Finding { outcome, example: Example { event, size } }
+}
