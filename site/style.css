@@ -145,6 +145,11 @@ h3 small { margin-left: 0.4rem; font: 400 0.78rem var(--font-sans); color: var(-
 .survey button.cell:hover { box-shadow: 0 0 0 1px var(--input) }
 .survey button.cell[aria-pressed="true"] { box-shadow: 0 0 0 2px var(--foreground) }
 
+.workbench { display: grid; grid-template-columns: repeat(auto-fit, minmax(min(28rem, 100%), 1fr)); gap: 1.25rem; align-items: start }
+.workbench .explorer { display: block }
+.own-loss > p { margin: 0 }
+.own-loss .fields { grid-template-columns: repeat(auto-fill, minmax(9rem, 1fr)) }
+
 /* Entering the policies */
 
 .heading { display: flex; flex-wrap: wrap; align-items: center; justify-content: space-between; gap: 0.25rem 1rem; margin-bottom: 0.5rem }

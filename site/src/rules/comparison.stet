@@ -2,6 +2,7 @@
 import json { Json }
 import ./cuts { Cut }
 import ./money { Dollars }
+import ./own_loss { OwnLoss }
 import ./policy { Endorsement, Policy }
 import ./probes { Cause }
 import ./terms { Id, Item, Peril, Term }
@@ -31,6 +32,7 @@ pub data Comparison {
   renewal: Policy,
   options: List<PricedOption> = [],
   accepted: List<Acceptance> = [],
+  own_losses: List<OwnLoss> = [],
 }
 
 pub Comparison is Json

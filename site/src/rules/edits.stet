@@ -26,6 +26,9 @@ pub fn remove_item(edit comparison: Comparison, id: Id) {
   }
 
   comparison.items.retain(item => item.id != id)
+  comparison.own_losses.retain(
+    own => own.amounts.any(it => comparison.items.any(item => item.id == it.item))
+  )
 }
 
 pub fn put_term(edit policy: Policy, term: Term) { put(edit policy.terms, term, it => it.id) }

@@ -6,6 +6,7 @@ import ../rules/survey { Finding, Outcome, survey }
 import ../rules/terms { Id, Peril }
 import ../rules/wording { item_name, more_or_less }
 import ./explorer { Explorer }
+import ./own_loss_form { OwnLossForm }
 import ./plain_table { PlainTable, figures, words }
 
 var peril = Peril.flood
@@ -48,17 +49,15 @@ pub view Losses() {
       </PlainTable>
     </div>
   </section>
-  if @finding is some(found) {
-    <section class="block sheet detail" id="picked-event">
-      <h2>"{@peril.label} " <small>{name_of(@item)}</small></h2>
-      <Explorer example={found.example}>
-        <h3>"How the loss is built"</h3>
-        <p class="muted">
-          "The loss is shared among the items by their values, and the very same damage goes through both policies. Each takes off its deductible, and then pays up to its limits."
-        </p>
-      </Explorer>
-    </section>
-  }
+  <div class="block workbench">
+    if @finding is some(found) {
+      <section class="sheet detail" id="picked-event">
+        <h2>"{@peril.label} " <small>{name_of(@item)}</small></h2>
+        <Explorer example={found.example}></Explorer>
+      </section>
+    }
+    <OwnLossForm/>
+  </div>
 }
 
 view Cell(cause: Peril, struck: Id?) {

@@ -1,0 +1,38 @@
+// A loss that the broker makes up, such as one that the client has really had.
+import json { Json }
+import ./entry { Mistake, read_sum }
+import ./loss { Damage, Loss }
+import ./money { Dollars, dollars }
+import ./terms { Id, Item, Peril }
+
+pub data Amount { item: Id, amount: Dollars }
+
+pub data OwnLoss { peril: Peril, amounts: List<Amount> }
+pub OwnLoss is Json
+
+// `typed` has the text for each item's id. An item that's left blank is undamaged.
+pub fn OwnLoss.read(peril: Peril, typed: Map<Id, Text>, items: [Item]) -> OwnLoss {
+  var amounts = List<Amount>()
+  for item in items {
+    text = typed.get(item.id) else continue
+    if text.is_blank() or not item.is_at_risk_from(peril) { continue }
+    amount = read_sum(text, "damage to {item.name}")
+    if amount > item.value {
+      fail Mistake { message: "{item.name} is only worth {dollars(item.value)}." }
+    }
+
+    if amount > 0 { amounts.push(Amount { item: item.id, amount }) }
+  }
+
+  OwnLoss { peril, amounts }
+}
+
+// An item may have been deleted or marked down since the loss was saved.
+pub fn OwnLoss.to_loss(self, items: [Item]) -> Loss {
+  damages = items.filter_map(item => {
+    amount = try @amounts.first_where(it => it.item == item.id)?.amount
+    Damage { item: item.id, value: item.value, amount: min(amount, item.value) }
+  })
+
+  Loss { peril: @peril, damages }
+}
