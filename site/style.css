@@ -36,7 +36,7 @@ h1, h2, h3 { font-family: var(--font-heading) }
 .block > h2:has(+ .lead) { margin-bottom: 0.15rem }
 .lead { margin: 0 0 0.9rem; color: var(--muted-foreground) }
 .sheet { padding: 1.25rem; border: 1px solid var(--border); border-radius: 12px; background: var(--card) }
-.sheet table, .sheet tr, .sheet th, .sheet td, .sheet :has(> table) { background: none }
+:is(.sheet, .paper) :is(table, tr, th, td, :has(> table)) { background: none }
 
 /* The verdict */
 
@@ -59,7 +59,7 @@ h1, h2, h3 { font-family: var(--font-heading) }
 
 .before-after { display: grid; grid-template-columns: 1fr 1fr; gap: 0.75rem 1.5rem; font-size: 0.9rem }
 .before-after > div { padding-left: 0.75rem; border-left: 3px solid var(--side) }
-.before-after h4 { margin: 0 0 0.2rem; font: 600 0.7rem var(--font-sans); letter-spacing: 0.06em; text-transform: uppercase; color: var(--side) }
+.before-after .side { margin: 0 0 0.2rem; font: 600 0.7rem var(--font-sans); letter-spacing: 0.06em; text-transform: uppercase; color: var(--side) }
 
 /* Changes */
 
@@ -201,16 +201,54 @@ fieldset.toggles { display: flex; flex-flow: row wrap; gap: 0.35rem; min-width: 
 .figure { white-space: nowrap }
 .reason { display: block; font-size: 0.75rem; color: var(--muted-foreground) }
 .total { font-weight: 700 }
+.worked :is(td, th), .paper :is(td, th) { min-width: 0; white-space: normal }
+.coverages .terms { padding-right: 1rem }
 
-@media (max-width: 68rem) {
+/* The client's report */
+
+.report-controls { display: grid; grid-template-columns: 1fr 2fr auto; gap: 0.75rem; align-items: start; max-width: 54rem; margin: 1.5rem auto 1.25rem }
+.report-controls > button { margin-top: 1.6rem }
+.report-controls textarea { min-height: 0 }
+.report-controls .alert { grid-column: 1 / -1; margin: 0 }
+.paper { max-width: 54rem; margin: 0 auto; padding: 3rem 3.25rem; border-radius: 4px; background: #fff; color: var(--foreground); box-shadow: 0 1px 3px #0002, 0 10px 30px #0001 }
+.paper > header { padding-bottom: 0.75rem; border-bottom: 2px solid var(--foreground) }
+.paper h2 { margin: 0; font-size: 1.8rem }
+.paper h3 { margin: 1.9rem 0 0.3rem; font-size: 1.25rem; break-after: avoid }
+.paper .headline { flex-basis: 100%; font-size: 1.3rem }
+.paper > footer { margin-top: 2rem; font-size: 0.78rem; color: var(--muted-foreground); break-inside: avoid }
+.byline { margin: 0.25rem 0 0; color: var(--muted-foreground) }
+.advice { margin: 0; white-space: pre-wrap; overflow-wrap: anywhere }
+.case { margin: 0.5rem 0 1.75rem }
+.case > * + * { margin-top: 0.7rem }
+.case h4 { display: flex; flex-wrap: wrap; align-items: baseline; gap: 0 0.5rem; margin: 0; font-size: 1.05rem }
+.case h4 small { font: 400 0.85rem var(--font-sans); color: var(--muted-foreground) }
+.case h4 .badge { margin-left: auto; font-family: var(--font-sans) }
+.case .outcome { font-size: 1.05rem }
+.aftermath { margin-bottom: 0; font-size: 0.88rem }
+.aftermath + .aftermath { margin-top: 0.1rem }
+.case, .whole, .paper tr { break-inside: avoid }
+
+@page { margin: 16mm }
+
+@media print {
+  html { background: none; font-size: 13px }
+  .top, [role="tablist"], .report-controls, .screen-only { display: none }
+  .page, .paper { max-width: none; padding: 0; box-shadow: none }
+  .paper td { height: auto; padding-block: 0.25rem }
+}
+
+@media screen and (max-width: 68rem) {
   .explorer { grid-template-columns: minmax(0, 1fr) }
 }
 
-@media (max-width: 56rem) {
+@media screen and (max-width: 56rem) {
   .changes { grid-template-columns: minmax(0, 1fr) }
 }
 
-@media (max-width: 40rem) {
+@media screen and (max-width: 40rem) {
+  .paper { padding: 1.25rem 1rem }
+  .report-controls { grid-template-columns: 1fr }
+  .report-controls > button { margin: 0 }
   .before-after { grid-template-columns: 1fr }
   .page { padding: 0 0.9rem 3rem }
   .sheet { padding: 0.9rem }

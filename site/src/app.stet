@@ -12,6 +12,7 @@ import ./views/coverages { Coverages }
 import ./views/losses { Losses }
 import ./views/options { Options }
 import ./views/policy_card { PolicyCard }
+import ./views/report { Report }
 import ./views/verdict { Verdict }
 
 type Shortcut = undo | redo
@@ -50,6 +51,7 @@ view Page() {
           :policies => <Policies/>
           :changes => <ChangesScreen/>
           :losses => <Losses/>
+          :report => <Report/>
         }
       </tabs.Panel>
     </main>

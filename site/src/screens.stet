@@ -4,6 +4,7 @@ pub table Screen | label: Str {
   policies       | "Policies"
   changes        | "Changes"
   losses         | "Losses"
+  report         | "Client report"
 }
 
 pub var current = Screen.changes

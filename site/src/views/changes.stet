@@ -125,11 +125,11 @@ view ImprovementDetail(gain: Cut) {
 pub view BeforeAndAfter(terms: Sides) {
   <div class="before-after">
     <div class="expiring">
-      <h4>"Expiring"</h4>
+      <p class="side">"Expiring"</p>
       <TermSummaries terms={terms.expiring} empty="No such term"/>
     </div>
     <div class="renewal">
-      <h4>"Renewal"</h4>
+      <p class="side">"Renewal"</p>
       <TermSummaries terms={terms.renewal} empty="No such term"/>
     </div>
   </div>

@@ -1,0 +1,88 @@
+import test_tabs { BrowserTab, css, open_tab }
+import ./helpers { open_at }
+
+with test_tabs
+
+fn decided() -> BrowserTab {
+  tab = open_tab("/")
+  tab.click("Separate flood limit for income")
+  tab.click("Higher deductible: Flood deductible")
+  tab.click("Flat $75,000 flood deductible")
+  tab.click("Accept the rest")
+  tab.click("Coverage removed: Outdoor signs")
+  tab.click("Accept this cut")
+  tab.click("Client report")
+  tab
+}
+
+test "the report lists every cut with its decision, including those that have none" {
+  tab = decided()
+  expect tab.texts(css(".summary td:nth-child(3)"))
+    == ["−$500,000", "−$295,000", "−$125,000", "−$100,000", "−$50,000", "−$2,500"]
+  expect tab.texts(css(".summary td:nth-child(4)")) == [
+    "Restored",
+    "To decide",
+    "Accepted Can still pay $50,000 less",
+    "To decide",
+    "To decide",
+    "Accepted",
+  ]
+  expect tab.has_text(css(".report-controls .alert"), "3 cuts are still to decide")
+  expect tab.texts(css(".gains td:nth-child(3)")) == ["+$25,000", "+$2,500"]
+  expect tab.texts(css(".paper .coverages .badge"))[..3] == ["Removed", "Removed", "Added"]
+}
+
+test "the report prices just the chosen options" {
+  expect decided().texts(css(".charges tbody tr")) == [
+    "Renewal as quoted $26,900",
+    "Option: Separate flood limit for income +$1,900",
+    "Option: Flat $75,000 flood deductible +$600",
+    "Renewal in all $29,400",
+    "Expiring policy $31,400",
+  ]
+}
+
+// With both flood options, the property's 1,584,000 less 75,000 still reaches its limit.
+test "each cut has a worked example, with the options beside the quote where they matter" {
+  expect decided().texts(css(".case .figure.total")) == [
+    "$2,000,000", "$1,500,000", "$2,000,000",
+    "$3,595,000", "$3,300,000",
+    "$125,000", "$0", "$75,000",
+    "$100,000", "$0",
+    "$50,000", "$0",
+    "$2,500", "$0",
+  ]
+}
+
+test "a restored cut whose example still falls short says why" {
+  tab = open_tab("/")
+  tab.click("Separate flood limit for income")
+  tab.click("Client report")
+  expect tab.texts(css(".aftermath")) == [
+    "Option chosen: Separate flood limit for income, at $1,900 a year.",
+    "This cut is restored. What's still short here comes from another in this report.",
+  ]
+}
+
+test "the broker's name, advice and own losses are in the report" {
+  tab = open_at("Losses")
+  tab.type("Damage to Stock", "40k")
+  tab.click("Add to the report")
+  tab.click("Client report")
+  tab.type("Prepared by", "Ines Ward")
+  tab.type("Your advice to the client", "Buy back the flood cover.")
+  tab.focus("Print")
+  expect tab.has_text(css(".byline"), "For Millrace Bakery · Prepared by Ines Ward")
+  expect tab.texts(css(".advice")) == ["Buy back the flood cover."]
+  expect tab.texts(css(".case.own .figure.total")) == ["$15,000", "$15,000"]
+  tab.click("Leave this out")
+  expect tab.count(css(".case.own")) == 0
+}
+
+test "a printout has the report and none of the controls" {
+  tab = open_at("Client report")
+  expect ["Print", "Policies", "Undo"].all(control => tab.is_visible(control))
+  tab.set_printing(true)
+  expect not ["Print", "Policies", "Undo"].any(control => tab.is_visible(control))
+  expect tab.is_visible("Worked examples")
+}
