@@ -37,6 +37,7 @@ h1, h2, h3 { font-family: var(--font-heading) }
 .lead { margin: 0 0 0.9rem; color: var(--muted-foreground) }
 .sheet { padding: 1.25rem; border: 1px solid var(--border); border-radius: 12px; background: var(--card) }
 :is(.sheet, .paper) :is(table, tr, th, td, :has(> table)) { background: none }
+.nothing-yet { display: grid; justify-items: center; padding-block: 4rem; text-align: center }
 
 /* The verdict */
 

@@ -1,10 +1,11 @@
 // Compares an insurance renewal with the expiring policy, by running the same losses through both.
-import icons { Icon }
+import widgets/dialog
 import widgets/shortcuts
 import widgets/tabs
 import widgets/toasts
 import widgets/tooltips
 import ./desk
+import ./rules/bakery { bakery }
 import ./screens { Screen }
 import ./views/changes { Changes }
 import ./views/client { Client }
@@ -13,6 +14,7 @@ import ./views/losses { Losses }
 import ./views/options { Options }
 import ./views/policy_card { PolicyCard }
 import ./views/report { Report }
+import ./views/top_bar { TopBar }
 import ./views/verdict { Verdict }
 
 type Shortcut = undo | redo
@@ -46,18 +48,34 @@ view Page() {
       view label(screen) { {screen.label} }
     </tabs.Tabs>
     <main>
+      if desk.is_unreadable {
+        <p class="block alert warning" role="alert">
+          "The comparison that was saved in this browser couldn't be read, so this is the example."
+        </p>
+      }
       <tabs.Panel id="screens">
         match screens.current {
-          :policies => <Policies/>
+          :policies => <PoliciesScreen/>
+          _ if not desk.comparison.is_ready() => <NothingYet/>
           :changes => <ChangesScreen/>
           :losses => <Losses/>
           :report => <Report/>
         }
       </tabs.Panel>
     </main>
+    <dialog.ConfirmDialog/>
     <toasts.ToastList/>
     <tooltips.Tooltips/>
   </div>
+}
+
+view PoliciesScreen() {
+  <Client/>
+  <div class="block policies">
+    <PolicyCard side={:expiring}/>
+    <PolicyCard side={:renewal}/>
+  </div>
+  <Options/>
 }
 
 view ChangesScreen() {
@@ -70,38 +88,13 @@ view ChangesScreen() {
   </section>
 }
 
-view Policies() {
-  <Client/>
-  <div class="block policies">
-    <PolicyCard side={:expiring}/>
-    <PolicyCard side={:renewal}/>
-  </div>
-  <Options/>
-}
-
-view TopBar() {
-  <header class="top">
-    <h1><Icon name={icons.scale}/>"Like for Like"</h1>
-    <p class="client">{desk.comparison.client}</p>
-    <div class="tools">
-      <button
-        class="ghost icon"
-        aria-label="Undo"
-        data-tip="Undo"
-        disabled={not desk.can_undo}
-        on.click={desk.step_back()}
-      >
-        <Icon name={icons.undo_2}/>
-      </button>
-      <button
-        class="ghost icon"
-        aria-label="Redo"
-        data-tip="Redo"
-        disabled={not desk.can_redo}
-        on.click={desk.step_forward()}
-      >
-        <Icon name={icons.redo_2}/>
-      </button>
+view NothingYet() {
+  <section class="block sheet nothing-yet">
+    <h2>"There's nothing to compare yet"</h2>
+    <p class="lead">"List what the client could lose, and enter each policy's coverages."</p>
+    <div class="row">
+      <button class="primary" on.click={screens.show(:policies)}>"Enter the policies"</button>
+      <button on.click={top_bar.start_on(bakery(), :changes)}>"See the example"</button>
     </div>
-  </header>
+  </section>
 }

@@ -6,15 +6,22 @@ import ./rules/comparison { Comparison }
 import ./rules/cuts { find_cuts }
 import ./rules/policy { Policy }
 import ./rules/review { Change, review }
+import ./rules/saving { read_comparison }
 import ./rules/terms { Id }
 import ./rules/trial { Side, Sides }
 
 var history = undo.History<Comparison>.new(max_steps: 200)
 
 // Undoing past another tab's change would erase its work.
-live store = storage.slot("comparison", bakery(), on.outside_change: @history.clear())
+live store = storage.slot(
+  "comparison",
+  bakery(),
+  from_text: read_comparison,
+  on.outside_change: @history.clear(),
+)
 
 pub live comparison = @store.value
+pub live is_unreadable = @store.is_unreadable
 pub live items = @comparison.items
 
 // The policies with the chosen options attached, and without them.

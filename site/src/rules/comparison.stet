@@ -39,6 +39,12 @@ pub Comparison is Json
 
 pub fn Comparison.blank() -> Comparison { Comparison { expiring: Policy {}, renewal: Policy {} } }
 
+// One coverage on either side is enough, since it has to be shown as removed or added.
+pub fn Comparison.is_ready(self) -> Bool {
+  sides = @as_chosen()
+  (sides.expiring + sides.renewal).any(term => term.is_coverage())
+}
+
 pub fn Comparison.policy(self, side: Side) -> edit Policy {
   if side == :expiring { @expiring } else { @renewal }
 }

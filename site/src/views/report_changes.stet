@@ -108,7 +108,9 @@ view Aftermath(change: Change) {
   for remedy in remedies(desk.comparison, change.cut) key remedy.option.id() {
     option = remedy.option
     if option.is_chosen {
-      <p class="aftermath chosen">"Option chosen: {option.endorsement.name}, at {dollars(option.price)} a year."</p>
+      <p class="aftermath chosen">
+        "Option chosen: {option.endorsement.name}, at {dollars(option.price)} a year."
+      </p>
     }
   }
   for cut in change.left key (cut.cause, cut.term.id) {
