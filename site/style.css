@@ -56,7 +56,7 @@ h1, h2, h3 { font-family: var(--font-heading) }
 .term { display: grid; grid-template-columns: 1fr auto; gap: 0 0.75rem; text-align: left; overflow-wrap: anywhere }
 .term-name { font-weight: 550 }
 .term-amount { text-align: right; font-variant-numeric: tabular-nums }
-.term small { grid-column: 1 / -1; color: var(--muted-foreground); font-size: 0.8rem }
+.term small { grid-column: 1 / -1; font-weight: 400; color: var(--muted-foreground); font-size: 0.8rem }
 
 .before-after { display: grid; grid-template-columns: 1fr 1fr; gap: 0.75rem 1.5rem; font-size: 0.9rem }
 .before-after > div { padding-left: 0.75rem; border-left: 3px solid var(--side) }
@@ -119,9 +119,9 @@ h3 small { margin-left: 0.4rem; font: 400 0.78rem var(--font-sans); color: var(-
 .chart .surplus { fill: var(--success); opacity: 0.16 }
 .chart .gap { font-size: 15px; font-weight: 700; fill: currentColor; stroke: var(--card); stroke-width: 3; paint-order: stroke }
 
-.samples { display: flex; flex-wrap: wrap; gap: 0.35rem }
+.samples { display: grid; grid-template-columns: repeat(auto-fill, minmax(3.9rem, 1fr)); gap: 0.5rem 0.3rem }
 .sample {
-  position: relative; display: grid; justify-items: center; gap: 0; flex: 0 1 4.4rem; width: auto; padding: 0.3rem 0.25rem;
+  position: relative; display: grid; justify-items: center; gap: 0; padding: 0.3rem 0;
   border: 1px solid var(--border); border-radius: 8px; font-size: 0.85rem; font-weight: 600; white-space: nowrap;
 }
 .sample small { font-size: 0.75rem; font-weight: 400 }
@@ -202,7 +202,7 @@ fieldset.toggles { display: flex; flex-flow: row wrap; gap: 0.35rem; min-width: 
 .figure { white-space: nowrap }
 .reason { display: block; font-size: 0.75rem; color: var(--muted-foreground) }
 .total { font-weight: 700 }
-.worked :is(td, th), .paper :is(td, th) { min-width: 0; white-space: normal }
+:is(.worked, .items, .paper) :is(td, th) { min-width: 0; white-space: normal }
 .coverages .terms { padding-right: 1rem }
 
 /* The client's report */
@@ -252,7 +252,15 @@ fieldset.toggles { display: flex; flex-flow: row wrap; gap: 0.35rem; min-width: 
   .report-controls > button { margin: 0 }
   .before-after { grid-template-columns: 1fr }
   .page { padding: 0 0.9rem 3rem }
+  .top { gap: 0 }
+  .top h1 span { position: absolute; clip-path: inset(50%) }
+  .top .client { padding-inline: 0.5rem; border: 0 }
+  .tools { gap: 0 }
   .sheet { padding: 0.9rem }
+  .worked :is(td, th) { padding-inline: 0.2rem; font-size: 0.78rem }
+  .worked .reason { font-size: 0.68rem }
+  .survey :is(td, th) { min-width: 0; font-size: 0.8rem }
+  .survey .cell { min-width: 5.2rem; font-size: 0.78rem }
   .chart text { font-size: 16px }
   .chart .gap { font-size: 20px }
 }

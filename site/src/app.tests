@@ -21,3 +21,21 @@ test "coverages are paired, and those with no counterpart come first" {
   expect tab.texts(css(".coverages td:last-child"))
     == ["−$2,500", "−$50,000", "+$25,000", "−$300,000", "$0"]
 }
+
+test "every screen fits a phone, with no figure cut off" {
+  tab = open_tab("/")
+  tab.resize(375, 800)
+  tab.click("Separate flood limit for income")
+  expect not tab.overflows_horizontally(css(".worked :has(> table)"))
+  for screen in ["Policies", "Changes", "Losses", "Client report"] {
+    tab.click(screen)
+    expect not tab.overflows_horizontally(css("html"))
+  }
+}
+
+test "no run of clicks and typing breaks the page" {
+  set_time_limit(3m)
+  tab = open_tab("/")
+  tab.click(each("Policies", "Changes", "Losses", "Client report"))
+  tab.run_random_steps(40)
+}

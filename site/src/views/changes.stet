@@ -23,6 +23,13 @@ fn as_improvement(gain: Cut) -> Choice { :improvement(gain.cause, gain.term.id) 
 live rows = desk.changes.map(change => as_cut(change.cut)) + desk.improvements.map(as_improvement)
 live open = @rows.first_where(row => row == @choice) else @rows.first()
 
+fn open_row(row: Choice) {
+  @choice = row
+
+  // On a narrow screen the detail is below the list, where the click would seem to do nothing.
+  if Window.matches_media("(max-width: 56rem)") { Window.scroll_to("detail") }
+}
+
 pub view Changes() {
   <div class="changes">
     <div class="change-list">
@@ -72,7 +79,7 @@ view Row(row: Choice, name: Str, kind: Str, difference: Int, children: view()) {
     class="plain change"
     aria-label="{kind}: {name}"
     aria-current={row == @open}
-    on.click={@choice = row}
+    on.click={open_row(row)}
   >
     <span class="change-name">{name}</span>
     <span class="change-amount" class.bad={difference < 0} class.good={difference > 0}>

@@ -94,13 +94,19 @@ view Marker(frame: Frame, trial: Trial) {
   <circle class="expiring" cx={x} cy={before} r="5.5"/>
   <circle class="renewal" cx={x} cy={after} r="4"/>
   if trial.shortfall() != 0 {
+    // The label goes in the gap if that's wide enough, and otherwise under both lines.
+    y = if (before - after).abs() > 30.0 {
+      (before + after) / 2.0 + 5.0
+    } else {
+      max(before, after) + 22.0
+    }
     is_near_end = x > right - 80.0
     <text
       class="gap"
       class.bad={trial.shortfall() > 0}
       class.good={trial.shortfall() < 0}
       x={if is_near_end { x - 10.0 } else { x + 10.0 }}
-      y={min((before + after) / 2.0 + 5.0, bottom - 6.0)}
+      y={min(y, bottom - 6.0)}
       text-anchor={if is_near_end { "end" } else { "start" }}
     >
       {brief_difference(-trial.shortfall())}

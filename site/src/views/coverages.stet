@@ -28,8 +28,8 @@ pub view Coverages() {
 
 view Cell(group: Group, field: Str) {
   match field {
-    "expiring" => <TermSummaries terms={group.expiring} empty="No counterpart"/>
-    "renewal" => <TermSummaries terms={group.renewal} empty="No counterpart"/>
+    "expiring" => <TermSummaries terms={group.expiring} empty="Not in the expiring policy"/>
+    "renewal" => <TermSummaries terms={group.renewal} empty="Not in the renewal"/>
     "pairing" => {
       pairing = group.pairing()
       <span
@@ -41,6 +41,8 @@ view Cell(group: Group, field: Str) {
         {pairing.label}
       </span>
     }
-    else => "{signed(total_limit(group.renewal) - total_limit(group.expiring))}"
+    else => <span class="figure">
+      {signed(total_limit(group.renewal) - total_limit(group.expiring))}
+    </span>
   }
 }

@@ -23,6 +23,7 @@ pub view CutSummary() {
       class="summary"
       size={desk.changes.size}
       columns={@columns}
+      cards={true}
       empty="No cuts were found."
     >
       view cell(row, field) {
@@ -31,7 +32,7 @@ pub view CutSummary() {
           "change" => <Titled name={change.cut.term.name} kind={kind_of(change)}/>
           "example" => <ExampleLine example={change.cut.example}/>
           "quoted" => if change.is_quoted {
-            "{signed(-change.cut.shortfall)}"
+            <span class="figure">{signed(-change.cut.shortfall)}</span>
           } else {
             "From an option"
           }
@@ -58,13 +59,19 @@ pub view Improvements() {
   if desk.improvements.is_empty() { return }
   <section class="whole">
     <h3>"Where it pays more"</h3>
-    <PlainTable label="Improvements" class="gains" size={desk.improvements.size} columns={@columns}>
+    <PlainTable
+      label="Improvements"
+      class="gains"
+      size={desk.improvements.size}
+      columns={@columns}
+      cards={true}
+    >
       view cell(row, field) {
         gain = desk.improvements[row]
         match field {
           "change" => <Titled name={gain.term.name} kind={improvement_kind(gain, desk.sides)}/>
           "example" => <ExampleLine example={gain.example}/>
-          else => "{signed(gain.shortfall)}"
+          else => <span class="figure">{signed(gain.shortfall)}</span>
         }
       }
     </PlainTable>
@@ -77,8 +84,10 @@ view Titled(name: Str, kind: Str) {
 
 view ExampleLine(example: Example?) {
   if example is some(Example { event, size }) {
-    "{event.peril.label}, {dollars(size)} "
-    <small class="reason">{item_names(desk.items, event.ceilings.map(it => it.item))}</small>
+    <div>
+      "{event.peril.label}, {dollars(size)} "
+      <small class="reason">{item_names(desk.items, event.ceilings.map(it => it.item))}</small>
+    </div>
   } else {
     "No sample loss pays differently"
   }
