@@ -41,12 +41,13 @@ pub fn review(quoted: [Cut], current: [Cut], comparison: Comparison) -> List<Cha
   followed + unclaimed.map(cut => Change { ..change(cut, [cut], comparison), is_quoted: false })
 }
 
-// Cover that's bought back may come with any new term, but a limit is only replaced by a limit.
+// A limit is only continued by a limit, and a deductible by a deductible. But cover that's bought
+// back may come with any new term, and taking cover away is no way to restore it.
 fn continues(fresh: Cut, replaced: Cut) -> Bool {
-  is_like = match replaced.cause {
-    :removed | :narrowed | :excluded => true
-    :deductible | :stacked => fresh.cause is :deductible | :stacked
-    :limit => fresh.cause == :limit
+  is_like = match (replaced.cause, fresh.cause) {
+    (:removed | :narrowed | :excluded, _) | (_, :removed | :narrowed | :excluded) => true
+    (:deductible | :stacked, :deductible | :stacked) | (:limit, :limit) => true
+    else => false
   }
 
   is_like

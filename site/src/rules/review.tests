@@ -78,3 +78,9 @@ test "a cut is offered just the options that bear on it" {
     [],
   ]
 }
+
+test "an option that deletes a low limit's whole coverage hasn't restored it" {
+  var comparison = choosing([53])
+  comparison.options[1].endorsement.adds.clear()
+  expect summary(comparison)[1].2 == :open
+}

@@ -73,3 +73,14 @@ pub fn worst_news(cuts: [Cut]) -> Text? {
   example = try cut.example
   "After {example.event.peril.event} that costs {dollars(example.size)}, it pays {more_or_less(-cut.shortfall)}."
 }
+
+// Describes a cut that remains once an option has replaced the one that was quoted.
+pub fn what_is_left(cut: Cut) -> Text {
+  reason = match cut.cause {
+    :removed | :narrowed | :stacked => "Against the expiring “{cut.term.name}”"
+    :excluded => "With “{cut.term.name}”"
+    :deductible | :limit => "With “{cut.term.name}” at {rule_text(cut.term.rule)}"
+  }
+
+  "{reason}, the renewal can still pay {dollars(cut.shortfall)} less."
+}

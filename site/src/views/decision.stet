@@ -1,12 +1,11 @@
 // What the broker can do about a cut: buy the cover back, or accept it.
 import icons { Icon }
 import ../desk
-import ../rules/cuts { Cut }
 import ../rules/endorsement_entry { EndorsementEntry }
 import ../rules/money { dollars }
 import ../rules/restoring { restoring }
 import ../rules/review { Change, Remedy, remedies }
-import ../rules/wording { more_or_less, rule_text }
+import ../rules/wording { more_or_less, what_is_left }
 import ./endorsement_form { EndorsementEditor }
 
 pub view Decision(change: Change) {
@@ -72,8 +71,4 @@ view Standing(change: Change) {
     }
     if change.status == :accepted { <p>"Accepted. The client's report will say so."</p> }
   </div>
-}
-
-pub fn what_is_left(cut: Cut) -> Text {
-  "“{cut.term.name}” ({rule_text(cut.term.rule)}) can still pay {dollars(cut.shortfall)} less."
 }

@@ -28,7 +28,8 @@ test "a cheaper option replaces its alternative, and what's left still needs a d
   expect not tab.is_checked("Flat $25,000 flood deductible")
   expect tab.texts(css(".premiums .renewal dd"))[0] == "$27,500"
   expect statuses(tab)[2] == "Partly restored"
-  expect tab.texts(css(".standing")) == ["“Flood deductible” ($75,000) can still pay $50,000 less."]
+  expect tab.texts(css(".standing"))
+    == ["With “Flood deductible” at $75,000, the renewal can still pay $50,000 less."]
   tab.click("Accept the rest")
   expect statuses(tab)[2] == "Accepted"
 

@@ -4,9 +4,8 @@ import ../rules/cuts { Example }
 import ../rules/money { dollars, signed }
 import ../rules/review { Change, remedies }
 import ../rules/story { improvement_kind, terms_behind }
-import ../rules/wording { item_names }
+import ../rules/wording { item_names, what_is_left }
 import ./changes { BeforeAndAfter, StatusBadge, kind_of }
-import ./decision { what_is_left }
 import ./plain_table { PlainTable, figures, words }
 import ./worked_example { WorkedExample }
 
