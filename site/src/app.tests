@@ -1,4 +1,7 @@
-import test_tabs { css, open_tab }
+import test_tabs { BrowserTab, css, open_tab }
+import ./rules/comparison { Comparison }
+import ./rules/money { max_dollars }
+import ./rules/saving { write_comparison }
 
 with test_tabs
 
@@ -38,4 +41,46 @@ test "no run of clicks and typing breaks the page" {
   tab = open_tab("/")
   tab.click(each("Policies", "Changes", "Losses", "Client report"))
   tab.run_random_steps(40)
+}
+
+fn open_with(comparison: Comparison) -> BrowserTab {
+  tab = open_tab("/")
+  tab.store(:local, "comparison", write_comparison(comparison))
+  tab.reload()
+  tab
+}
+
+// The flood deductible is then 3% of four items of ten billion each.
+test "the largest values are worked out exactly" {
+  var comparison = bakery()
+  for edit item in comparison.items { item.value = max_dollars }
+  tab = open_with(comparison)
+  tab.click("Higher deductible: Flood deductible")
+  expect tab.texts(css(".outcome"))
+    == ["After a flood that costs $2,100,000, the renewal pays $2,000,000 less."]
+  tab.click("Loss of $40,000,000,000")
+  expect tab.texts(css(".worked .figure"))[2..4] == ["−$25,000", "−$1,200,000,000"]
+  tab.click("Losses")
+  expect tab.texts(css("[aria-label='Flood, Everything']")) == ["−$2M"]
+}
+
+test "a coverage that could never pay is still a cut to decide" {
+  var comparison = bakery()
+  comparison.expiring.terms[3].rule = :coverage(0)
+  tab = open_with(comparison)
+  tab.click("Coverage removed: Outdoor signs")
+  expect tab.count(css(".chart")) == 0
+  tab.click("Accept this cut")
+  tab.click("Client report")
+  expect tab.texts(css(".summary tbody tr")).last()
+    == "Outdoor signs Coverage removed No sample loss pays differently $0 Accepted"
+}
+
+test "the headline says so once every cut is restored" {
+  var comparison = bakery()
+  comparison.expiring.terms.retain(term => term.name != "Outdoor signs")
+  comparison.options[4].endorsement.adds[0].rule = :shared_limit(100_000)
+  for option in [50, 53, 55, 59, 61] { comparison.choose(option, true) }
+  expect open_with(comparison).texts(css(".headline"))
+    == ["The renewal costs $90 less. Every cut that was found is restored."]
 }

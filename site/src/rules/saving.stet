@@ -1,7 +1,6 @@
 // A comparison as text, for the browser's storage and for files.
 import json
 import ./comparison { Comparison }
-import ./terms { Id }
 
 // Text may have been edited by hand. Rows are told apart by their ids, so a repeated one is
 // refused.
@@ -14,10 +13,11 @@ pub fn read_comparison(text: Str) -> Comparison? {
     and are_distinct(renewal_terms.map(term => term.id))
     and are_distinct(comparison.expiring.endorsements.map(it => it.id))
     and are_distinct((comparison.renewal.endorsements + offered).map(it => it.id))
+    and are_distinct(comparison.own_losses)
   if is_sound { comparison } else { none }
 }
 
-fn are_distinct(ids: [Id]) -> Bool { Set.of(ids).size == ids.size }
+fn are_distinct<T: Equal>(keys: [T]) -> Bool { keys.all(key => keys.count(it => it == key) == 1) }
 
 pub fn write_comparison(comparison: Comparison) -> Text { json.encode(comparison) }
 

@@ -1,4 +1,6 @@
-import ./fixtures { building, coverage, exclusion, flat, shared, signs, stock }
+import ./fixtures {
+  Sketch, building, coverage, exclusion, flat, shared, signs, sketched, small_items, stock,
+}
 import ./terms { Scope }
 
 fn flood(to_building: Dollars, to_stock: Dollars) -> Loss {
@@ -53,3 +55,56 @@ test "damage that isn't covered uses up no deductible" {
 }
 
 test "a policy with no terms pays nothing" { expect payouts([], flood(1, 1)) == [0, 0] }
+
+// A slow model, which takes the loss a dollar at a time and keeps a tally for each term.
+fn dollar_by_dollar(terms: [Term], loss: Loss) -> List<Int> {
+  var used = Map<Id, Int>()
+  var payouts_so_far = List<Int>()
+  for damage in loss.damages {
+    var paid = 0
+    if cover_for(terms, loss.peril, damage.item) is :under(coverage_id) {
+      own = deductible_for(terms, loss.peril, damage.item, damage.value)
+      owed = owed_under(terms, loss, own)
+      limits = terms.filter(
+        term => term.id == coverage_id
+          or (term.rule is :shared_limit(_) and term.scope.has(loss.peril, damage.item))
+      )
+      for _ in 0..damage.amount {
+        if own is some(id) and (used.get(id) else 0) < owed {
+          used.get_or_insert(id, 0) += 1
+        } else if limits.all(term => (used.get(term.id) else 0) < (term.limit() else 0)) {
+          for term in limits { used.get_or_insert(term.id, 0) += 1 }
+          paid += 1
+        }
+      }
+    }
+
+    payouts_so_far.push(paid)
+  }
+
+  payouts_so_far
+}
+
+fn owed_under(terms: [Term], loss: Loss, deductible: Id?) -> Int {
+  term = terms.first_where(it => it.id == deductible) else return 0
+  governed = loss.damages.filter(
+    damage => cover_for(terms, loss.peril, damage.item) is :under(_)
+      and deductible_for(terms, loss.peril, damage.item, damage.value) == deductible
+  )
+  term.deducts(governed.sum(damage => damage.value))
+}
+
+test "a settlement matches paying a dollar at a time" (sketches: List<Sketch>, amounts: [u8; 3]) {
+  terms = sketched(sketches) + [coverage(9, 150, [building, stock, signs])]
+  var damages = List<Damage>()
+  for at, item in small_items {
+    damages.push(Damage {
+      item: item.id,
+      value: item.value,
+      amount: min(Int(amounts[at]), item.value),
+    })
+  }
+
+  loss = Loss { peril: :fire, damages }
+  expect payouts(terms, loss) == dollar_by_dollar(terms, loss)
+}
