@@ -84,3 +84,12 @@ test "an option that deletes a low limit's whole coverage hasn't restored it" {
   comparison.options[1].endorsement.adds.clear()
   expect summary(comparison)[1].2 == :open
 }
+
+test "an acceptance lapses when the cut reaches another item, though its example is no worse" {
+  var comparison = bakery()
+  comparison.items[1].perils.retain(peril => peril != :sewer)
+  comparison.accept(changes_in(comparison)[3].cut)
+  expect summary(comparison)[3] == ("Sewer backup exclusion", 100_000, :accepted)
+  comparison.items[1].perils.push(:sewer)
+  expect summary(comparison)[3] == ("Sewer backup exclusion", 100_000, :open)
+}

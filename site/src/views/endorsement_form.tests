@@ -66,3 +66,11 @@ test "an added term can be taken out again before saving" {
   tab.click("Save")
   expect tab.count(css("dialog")) == 0
 }
+
+test "each option is listed with its price and what it does" {
+  tab = open_at("Policies")
+  expect tab.texts(css(".options td:nth-child(3)"))
+    == ["$1,900", "$420", "$1,450", "$600", "$380", "$260"]
+  expect tab.texts(css(".options .amendments"))[5]
+    == "Deletes “Power failure exclusion” Spoilage $50,000 Power outage · Stock"
+}

@@ -1,4 +1,4 @@
-import test_tabs { css, open_tab }
+import test_tabs { BrowserTab, css, open_tab }
 
 with test_tabs
 
@@ -46,4 +46,15 @@ test "dragging across the chart moves the loss, and hovering doesn't" {
   tab.pointer_up()
   tab.point_at(chart, width * 0.2, 50.0)
   expect tab.has_text(css(".outcome"), "costs $4,000,000")
+}
+
+fn points(tab: BrowserTab, shape: Str) -> Text { tab.attribute(css(shape), "points") else "" }
+
+test "the shading lies between the lines, and an option lifts the renewal's off the quote's" {
+  tab = open_tab("/")
+  expect points(tab, ".shortfall").contains(" 498.0,10.0 498.0,73.5 ")
+  expect points(tab, ".surplus").contains(" 498.0,73.5 498.0,73.5 ")
+  tab.click("Separate flood limit for income")
+  expect points(tab, "polyline.quoted").ends_with(" 498.0,73.5")
+  expect points(tab, "polyline.renewal:not(.quoted)").ends_with(" 498.0,10.0")
 }
