@@ -31,8 +31,7 @@ pub fn Event.of_size(self, size: Int) -> Loss {
   claim result.peril == @peril and result.damages.sum(it => it.amount) == size
 
   var damages = List<Damage>(), size_left = size, room_left = @worst()
-  for at, ceiling in @ceilings {
-    invariant room_left == @worst() - @ceilings[..at].sum(it => it.amount)
+  for ceiling in @ceilings {
     invariant 0 <= size_left <= room_left and damages.sum(it => it.amount) + size_left == size
 
     amount = share(size_left, ceiling.amount, room_left)

@@ -67,6 +67,7 @@ pub fn settle(terms: [Term], loss: Loss) -> List<Line> {
   unpaid = loss.damages.map(damage => classify(terms, loss.peril, damage))
   var lines = List<Line>()
   for blank in unpaid {
+    // Each line takes only the room that earlier ones left, so a limit that's used up stays so.
     invariant is_within_limits(lines, terms, loss.peril)
     invariant every line in lines { is_paid_all_it_can_be(line, lines, terms, loss.peril) }
 
