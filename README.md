@@ -24,7 +24,7 @@ It's written in Stet, whose pages are experimental, and has only been tried in C
 4. **Client report.** Add your advice, and print.
 
 The browser keeps one comparison, and Save and Open keep others as files. Changes can be undone
-until the page is reloaded.
+until the page is reloaded or another tab makes one.
 
 ## How it reads a policy
 
