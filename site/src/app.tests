@@ -1,7 +1,6 @@
-import test_tabs { BrowserTab, css, open_tab }
-import ./rules/comparison { Comparison }
+import test_tabs { css, open_tab }
 import ./rules/money { max_dollars }
-import ./rules/saving { write_comparison }
+import ./views/helpers { open_with }
 
 with test_tabs
 
@@ -41,13 +40,6 @@ test "no run of clicks and typing breaks the page" {
   tab = open_tab("/")
   tab.click(each("Policies", "Changes", "Losses", "Client report"))
   tab.run_random_steps(40)
-}
-
-fn open_with(comparison: Comparison) -> BrowserTab {
-  tab = open_tab("/")
-  tab.store(:local, "comparison", write_comparison(comparison))
-  tab.reload()
-  tab
 }
 
 // The flood deductible is then 3% of four items of ten billion each.

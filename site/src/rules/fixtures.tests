@@ -16,6 +16,10 @@ pub fn coverage(id: Id, limit: Dollars, on: List<Id>, perils: List<Peril> = []) 
   Term { id, name: "Coverage {id}", rule: :coverage(limit), scope: Scope { perils, items: on } }
 }
 
+pub fn named(id: Id, name: Str, limit: Dollars, on: List<Id> = [building]) -> Term {
+  Term { ..coverage(id, limit, on), name }
+}
+
 pub fn shared(id: Id, limit: Dollars, on: List<Id> = [], perils: List<Peril> = []) -> Term {
   Term { id, name: "Limit {id}", rule: :shared_limit(limit), scope: Scope { perils, items: on } }
 }

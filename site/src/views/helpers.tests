@@ -1,8 +1,17 @@
 import test_tabs { BrowserTab, css, open_tab }
+import ../rules/comparison { Comparison }
+import ../rules/saving { write_comparison }
 
 pub fn open_at(screen: Str) -> BrowserTab {
   tab = open_tab("/")
   tab.click(screen)
+  tab
+}
+
+pub fn open_with(comparison: Comparison) -> BrowserTab {
+  tab = open_tab("/")
+  tab.store(:local, "comparison", write_comparison(comparison))
+  tab.reload()
   tab
 }
 

@@ -1,0 +1,149 @@
+import test_tabs { BrowserTab, css }
+import ../rules/bakery { bakery }
+import ../rules/comparison { Comparison }
+import ../rules/fixtures { building, named }
+import ../rules/policy { Endorsement, Policy }
+import ../rules/terms { Item, Term }
+import ./helpers { change_rows, open_with }
+
+with test_tabs
+
+const main_cover = named(10, "Building", 1_000_000)
+const debris = named(11, "Debris removal", 25_000)
+
+fn shop(renewal: List<Term>) -> Comparison {
+  Comparison {
+    items: [Item { id: building, name: "Shop", value: 1_000_000 }],
+    expiring: Policy { premium: 5000, terms: [main_cover, debris] },
+    renewal: Policy { premium: 5000, terms: renewal },
+  }
+}
+
+// Reads each row of the pairs: its coverages, what happened, and the change in limits.
+fn pairs(tab: BrowserTab) -> List<Text> {
+  figures = tab.texts(css(".coverages .figure"))
+  var rows = List<Text>()
+  for at, badge in tab.texts(css(".coverages .badge")) {
+    names = tab.texts(css(".coverages tbody tr:nth-child({at + 1}) .term-name"))
+    rows.push("{names.join(", ")}: {badge} {figures[at]}")
+  }
+
+  rows
+}
+
+test "a coverage that's dropped from beside a larger one is removed, and is a cut to decide" {
+  tab = open_with(shop([main_cover]))
+  shown: List<Text> = ["Debris removal: Removed −$25,000", "Building, Building: Unchanged $0"]
+  expect pairs(tab) == shown
+  expect change_rows(tab) == ["Debris removal $0 Coverage removed To decide"]
+  expect tab.texts(css(".headline")) == [
+    "The renewal costs the same. It drops a coverage, though none of the sample losses pays less.",
+  ]
+
+  tab.click("Client report")
+  expect pairs(tab) == shown
+  expect tab.texts(css(".summary tbody tr"))
+    == ["Debris removal Coverage removed No sample loss pays differently $0 To decide"]
+
+  tab.click("Losses")
+  tab.type("Damage to Shop", "1m")
+  tab.click("Add to the report")
+  tab.click("Client report")
+  expect tab.has_text(css(".case.own"), "a fire")
+  expect tab.texts(css(".case.own .figure.total")) == ["$1,000,000", "$1,000,000"]
+}
+
+test "a drafted option restores a dropped twin" {
+  tab = open_with(shop([main_cover]))
+  tab.click("Price an option")
+  tab.type("Price for the year", "100")
+  tab.click("Save")
+  tab.click("Restore Debris removal")
+  expect change_rows(tab) == ["Debris removal $0 Coverage removed Restored"]
+  expect pairs(tab)
+    == ["Building, Building: Unchanged $0", "Debris removal, Debris removal: Unchanged $0"]
+}
+
+test "twins pair by name, in any case" {
+  tab = open_with(shop([]))
+  tab.click("Policies")
+  tab.click("Start from a copy of the expiring terms")
+  expect change_rows(tab).is_empty()
+  expect pairs(tab)
+    == ["Building, Building: Unchanged $0", "Debris removal, Debris removal: Unchanged $0"]
+
+  tab.click("Policies")
+  tab.click("Renewal: edit Debris removal")
+  tab.type("Name", "DEBRIS REMOVAL")
+  tab.type("Limit", "10k")
+  tab.click("Save")
+  tab.click("Changes")
+  expect pairs(tab)
+    == ["Building, Building: Unchanged $0", "Debris removal, DEBRIS REMOVAL: Lower limit −$15,000"]
+}
+
+test "with no name in common, only the twins that pay are paired" {
+  tab = open_with(shop([named(20, "Premises", 1_000_000), named(21, "Pollutant cleanup", 25_000)]))
+  expect pairs(tab) == [
+    "Debris removal: Removed −$25,000",
+    "Pollutant cleanup: Added +$25,000",
+    "Building, Premises: Renamed $0",
+  ]
+  expect change_rows(tab)
+    == ["Debris removal $0 Coverage removed To decide", "Pollutant cleanup $0 Coverage added"]
+}
+
+test "a twin that an endorsement brings is added" {
+  var comparison = shop([main_cover, debris])
+  comparison.renewal.endorsements = [
+    Endorsement { id: 20, name: "Codes", adds: [named(21, "Ordinance or law", 100_000)] },
+  ]
+  tab = open_with(comparison)
+  expect pairs(tab) == [
+    "Ordinance or law: Added +$100,000",
+    "Building, Building: Unchanged $0",
+    "Debris removal, Debris removal: Unchanged $0",
+  ]
+  expect change_rows(tab) == ["Ordinance or law $0 Coverage added"]
+
+  tab.click("Client report")
+  expect tab.texts(css(".gains tbody tr"))
+    == ["Ordinance or law Coverage added No sample loss pays differently $0"]
+}
+
+test "of two equal twins the one that's gone is removed, whichever was entered first" {
+  papers = named(10, "Valuable papers", 25_000)
+  accounts = named(11, "Accounts receivable", 25_000)
+  tab = open_with(Comparison {
+    items: [Item { id: building, name: "Records", value: 40_000 }],
+    expiring: Policy {
+      terms: if each(true, false) { [papers, accounts] } else { [accounts, papers] },
+    },
+    renewal: Policy { terms: [accounts] },
+  })
+
+  expect pairs(tab) == [
+    "Valuable papers: Removed −$25,000",
+    "Accounts receivable, Accounts receivable: Unchanged $0",
+  ]
+  expect change_rows(tab) == ["Valuable papers $0 Coverage removed To decide"]
+}
+
+test "a dropped twin leaves the bakery's other pairs and its headline as they were" {
+  var comparison = bakery()
+  comparison.expiring.terms.push(named(19, "Extra expense", 50_000, on: [comparison.items[3].id]))
+  tab = open_with(comparison)
+  expect pairs(tab) == [
+    "Outdoor signs: Removed −$2,500",
+    "Extra expense: Removed −$50,000",
+    "Spoilage: Removed −$50,000",
+    "Data restoration: Added +$25,000",
+    "Building, Business personal property, Blanket property: Merged −$300,000",
+    "Business income, Time element: Renamed $0",
+  ]
+  expect tab.texts(css(".progress")) == ["0 of 7 decided"]
+  expect change_rows(tab)[6] == "Extra expense $0 Coverage removed To decide"
+  expect tab.texts(css(".headline")) == [
+    "The renewal costs $4,500 less. After a flood that costs $2,200,000, it pays $500,000 less.",
+  ]
+}
