@@ -41,16 +41,26 @@ fn one_for_one(before: Term, after: Term) -> Pairing {
 
 pub fn total_limit(coverages: [Term]) -> Int { coverages.sum(term => term.limit() else 0) }
 
-// Two coverages are counterparts if each is the one that answers for the same damage. So a small
-// coverage isn't lost inside a broad one that names its item but excludes its peril. Coverages with
-// the very same scope are counterparts too, even if an exclusion keeps one from ever answering.
-pub fn are_counterparts(sides: Sides, items: [Item], before: Term, after: Term) -> Bool {
-  claim if result {
-    before.is_coverage()
-      and after.is_coverage()
-      and items.any(item => before.scope.has_item(item.id) and after.scope.has_item(item.id))
+// A coverage of the expiring policy, and a counterpart of it in the renewal.
+pub data Link { before: Term, after: Term }
+
+pub fn counterparts(sides: Sides, items: [Item]) -> List<Link> {
+  claim every link in result {
+    link.before.is_coverage()
+      and link.after.is_coverage()
+      and items.any(
+        item => link.before.scope.has_item(item.id) and link.after.scope.has_item(item.id)
+      )
   }
 
+  all = sides.expiring.flat_map(before => sides.renewal.map(after => Link { before, after }))
+  all.filter(link => answer_alike(sides, items, link.before, link.after))
+}
+
+// Whether each is the one that answers for the same damage. So a small coverage isn't lost inside a
+// broad one that names its item but excludes its peril. Coverages with the very same scope count
+// too, even if an exclusion keeps one from ever answering.
+fn answer_alike(sides: Sides, items: [Item], before: Term, after: Term) -> Bool {
   before.is_coverage()
     and after.is_coverage()
     and items.any(
@@ -67,14 +77,17 @@ fn both_answer(sides: Sides, peril: Peril, item: Id, before: Term, after: Term) 
     and cover_for(sides.renewal, peril, item) == :under(after.id)
 }
 
-pub fn is_removed(sides: Sides, items: [Item], before: Term) -> Bool {
-  before.is_coverage()
-    and not sides.renewal.any(after => are_counterparts(sides, items, before, after))
+pub fn removed_coverages(sides: Sides, items: [Item]) -> List<Term> {
+  links = counterparts(sides, items)
+  sides.expiring.filter(term => is_removed(links, term))
 }
 
-fn is_added(sides: Sides, items: [Item], after: Term) -> Bool {
-  after.is_coverage()
-    and not sides.expiring.any(before => are_counterparts(sides, items, before, after))
+fn is_removed(links: [Link], before: Term) -> Bool {
+  before.is_coverage() and not links.any(link => link.before == before)
+}
+
+fn is_added(links: [Link], after: Term) -> Bool {
+  after.is_coverage() and not links.any(link => link.after == after)
 }
 
 // Lists the removed coverages first, then the added ones, and then the rest.
@@ -83,41 +96,41 @@ pub fn pair(sides: Sides, items: [Item]) -> List<Group> {
   claim every before in sides.expiring {
     if before.is_coverage() {
       result.any(group => group.renewal.is_empty() and group.expiring.has(before))
-        == every after in sides.renewal { not are_counterparts(sides, items, before, after) }
+        == every link in counterparts(sides, items) { link.before != before }
     }
   }
 
   claim every after in sides.renewal {
     if after.is_coverage() {
       result.any(group => group.expiring.is_empty() and group.renewal.has(after))
-        == every before in sides.expiring { not are_counterparts(sides, items, before, after) }
+        == every link in counterparts(sides, items) { link.after != after }
     }
   }
 
-  removed = sides.expiring.filter(term => is_removed(sides, items, term))
-  added = sides.renewal.filter(term => is_added(sides, items, term))
+  links = counterparts(sides, items)
+  removed = sides.expiring.filter(term => is_removed(links, term))
+  added = sides.renewal.filter(term => is_added(links, term))
   removed.map(term => Group { expiring: [term], renewal: [] })
     + added.map(term => Group { expiring: [], renewal: [term] })
-    + linked(sides, items)
+    + linked(sides, links)
 }
 
-fn linked(sides: Sides, items: [Item]) -> List<Group> {
+fn linked(sides: Sides, links: [Link]) -> List<Group> {
+  proved require every link in links {
+    sides.expiring.has(link.before) and sides.renewal.has(link.after)
+  }
+
   claim every group in result {
     not group.expiring.is_empty() and not group.renewal.is_empty()
   }
 
   var groups = List<Group>()
-  for before in sides.expiring {
-    for after in sides.renewal {
-      if are_counterparts(sides, items, before, after) { link(edit groups, sides, before, after) }
-    }
-  }
-
+  for link in links { join(edit groups, sides, link.before, link.after) }
   groups
 }
 
 // Puts two counterparts in one group, along with all that either was already grouped with.
-fn link(edit groups: List<Group>, sides: Sides, before: Term, after: Term) {
+fn join(edit groups: List<Group>, sides: Sides, before: Term, after: Term) {
   joined = groups.filter(group => group.expiring.has(before) or group.renewal.has(after))
   groups.retain(group => not joined.has(group))
   groups.push(Group {

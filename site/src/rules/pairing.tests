@@ -56,11 +56,7 @@ test "every coverage is in just one group, with all its counterparts" (
     == sides.expiring.filter(it => it.is_coverage())
   expect groups.flat_map(it => it.renewal).sorted_by(it => it.id)
     == sides.renewal.filter(it => it.is_coverage())
-  for group in groups {
-    for before in group.expiring {
-      counterparts =
-        sides.renewal.filter(after => are_counterparts(sides, small_items, before, after))
-      expect counterparts.all(after => group.renewal.has(after))
-    }
+  for link in counterparts(sides, small_items) {
+    expect groups.any(group => group.expiring.has(link.before) and group.renewal.has(link.after))
   }
 }

@@ -2,7 +2,7 @@
 // anything else would bring in other terms, and the wrong one might be blamed.
 import json { Json }
 import ./loss { Damage, Event }
-import ./pairing { is_removed }
+import ./pairing { removed_coverages }
 import ./samples { samples }
 import ./settlement { Line, classify, deducted_by, full_deductible, total_paid }
 import ./terms { Id, Item, Peril, Term }
@@ -23,14 +23,12 @@ pub Cause is Json
 pub data Suspect { cause: Cause, term: Term }
 
 pub fn suspects(sides: Sides, items: [Item]) -> List<Suspect> {
+  removed = removed_coverages(sides, items)
   var found = List<Suspect>()
   for term in sides.expiring {
     if term.is_deductible() { found.push(Suspect { cause: :stacked, term }) }
     if term.is_coverage() {
-      found.push(Suspect {
-        cause: if is_removed(sides, items, term) { :removed } else { :narrowed },
-        term,
-      })
+      found.push(Suspect { cause: if removed.has(term) { :removed } else { :narrowed }, term })
     }
   }
 
@@ -51,7 +49,7 @@ pub fn suspects(sides: Sides, items: [Item]) -> List<Suspect> {
 pub data Stake { peril: Peril, before: Line, after: Line, is_orphaned: Bool }
 
 pub fn stakes(sides: Sides, items: [Item]) -> List<Stake> {
-  removed = sides.expiring.filter(term => is_removed(sides, items, term))
+  removed = removed_coverages(sides, items)
   Peril.all.flat_map(peril => Event(peril, items).ceilings.map(damage => {
     before = classify(sides.expiring, peril, damage)
     is_orphaned = removed.any(term => before.cover == :under(term.id))
