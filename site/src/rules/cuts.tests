@@ -1,6 +1,8 @@
 import ./fixtures {
-  Sketch, building, coverage, exclusion, flat, items, shared, signs, sketched, small_items, stock,
+  Choice, Crowded, Sketch, building, coverage, crowded, exclusion, flat, items, shared, signs,
+  sketched, small_items, stock,
 }
+import ./pairing { pair }
 
 // Each cut's cause and term, with its example's size and shortfall.
 fn found(expiring: List<Term>, renewal: List<Term>) -> List<(Cause, Id, Int, Int)> {
@@ -96,4 +98,37 @@ test "no loss to one item pays less without a cut that names it" (
       }
     }
   }
+}
+
+// With the sides swapped, this is also how an added coverage becomes an improvement.
+test "a coverage that's dropped from beside one of the same scope is removed, and is a cut" (
+  first: Crowded,
+  others: List<Crowded>,
+  limit: Choice,
+) {
+  kept = crowded([first] + others)
+  dropped = Term { ..kept[0], id: 99, name: "Dropped", rule: :coverage(limit * 40) }
+  expiring = if each(true, false) { kept + [dropped] } else { [dropped] + kept }
+  sides = Sides { expiring, renewal: kept }
+  expect removed_in(sides) == [dropped]
+  expect pair(sides, small_items).any(it => it.expiring == [dropped] and it.pairing() == :removed)
+  expect pair(sides.swapped(), small_items)
+    .any(it => it.renewal == [dropped] and it.pairing() == :added)
+}
+
+test "the pairs remove and add the same coverages as the list of changes" (
+  before: List<Crowded>,
+  after: List<Crowded>,
+) {
+  sides = Sides { expiring: crowded(before), renewal: crowded(after) }
+  groups = pair(sides, small_items)
+  expect groups.filter(it => it.pairing() == :removed).flat_map(it => it.expiring)
+    == removed_in(sides)
+  expect groups.filter(it => it.pairing() == :added).flat_map(it => it.renewal)
+    == removed_in(sides.swapped())
+}
+
+fn removed_in(sides: Sides) -> List<Term> {
+  cuts = find_cuts(sides, small_items).filter(cut => cut.cause == :removed)
+  cuts.map(cut => cut.term).sorted_by(term => term.id)
 }

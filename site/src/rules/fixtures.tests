@@ -67,6 +67,28 @@ pub fn sketched(sketches: [Sketch]) -> List<Term> {
   terms
 }
 
+// Generated coverages with so few names, limits and scopes that many are twins, and many tie.
+pub type Choice = Int where 0 <= it <= 3
+pub data Crowded { name: Choice, limit: Choice, scope: Choice }
+
+const crowded_names: List<Text> = ["Débris", "DÉBRIS", "Papers", "Building"]
+
+const crowded_scopes: List<Scope> = [
+  Scope { items: [building] },
+  Scope { items: [building, stock] },
+  Scope { items: [building], perils: [:flood] },
+  Scope { items: [stock] },
+]
+
+pub fn crowded(drawn: [Crowded], first_id: Id = 10) -> List<Term> {
+  List.filled_by(min(drawn.size, 8), at => Term {
+    id: first_id + at,
+    name: crowded_names[drawn[at].name],
+    rule: :coverage(drawn[at].limit * 40),
+    scope: crowded_scopes[drawn[at].scope],
+  })
+}
+
 fn chosen<T: Copy + Owned>(choices: [(Bool, T)]) -> List<T> {
   choices.filter(choice => choice.0).map(choice => choice.1)
 }

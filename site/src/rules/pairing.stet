@@ -53,8 +53,22 @@ pub fn counterparts(sides: Sides, items: [Item]) -> List<Link> {
       )
   }
 
+  // Twins never share a counterpart, so one can't be dropped or added under cover of another.
+  claim every a in result {
+    every b in result {
+      if a != b and (a.before == b.before or a.after == b.after) {
+        not (list_the_same(a.before, b.before) and list_the_same(a.after, b.after))
+      }
+    }
+  }
+
   all = sides.expiring.flat_map(before => sides.renewal.map(after => Link { before, after }))
   all.filter(link => answer_alike(sides, items, link.before, link.after))
+}
+
+spec fn list_the_same(a: Term, b: Term) -> Bool {
+  (every peril: Peril { a.scope.has_peril(peril) == b.scope.has_peril(peril) })
+    and (every item: Id { a.scope.items.has(item) == b.scope.items.has(item) })
 }
 
 // Whether each is the one that answers for the same damage. So a small coverage isn't lost inside a

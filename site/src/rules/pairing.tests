@@ -1,5 +1,6 @@
 import ./fixtures {
-  Sketch, building, coverage, exclusion, items, signs, sketched, small_items, stock,
+  Crowded, Sketch, building, coverage, crowded, exclusion, items, signs, sketched, small_items,
+  stock,
 }
 
 fn pairs(expiring: List<Term>, renewal: List<Term>) -> List<Text> {
@@ -59,4 +60,14 @@ test "every coverage is in just one group, with all its counterparts" (
   for link in counterparts(sides, small_items) {
     expect groups.any(group => group.expiring.has(link.before) and group.renewal.has(link.after))
   }
+}
+
+test "every coverage of an exact copy is unchanged, in whatever order it's entered" (
+  drawn: List<Crowded>,
+) {
+  expiring = crowded(drawn)
+  renewal = crowded(drawn, first_id: 50)
+  sides = Sides { expiring, renewal: if each(true, false) { renewal } else { renewal.reversed() } }
+  expect pair(sides, small_items).map(group => group.pairing())
+    == expiring.map(_ => Pairing.unchanged)
 }
