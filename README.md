@@ -40,9 +40,32 @@ The brief leaves these open, so they're this page's choices. Check them against 
 - An endorsement deletes terms and adds others. An option is an endorsement with a price, and of two
   that delete the same term, only one can be chosen.
 - Two coverages are counterparts if each answers for the same peril's damage to the same item, or
-  if they list the very same perils and items. Names play no part.
+  if they list the very same perils and items. Names play no part, except for twins.
 - A change that makes no difference at the client's values isn't a cut, unless it removes a coverage.
 - An acceptance lapses if the cut's example gets worse, or it spreads to other perils or items.
+
+### Twins
+
+Coverages in force in one policy are twins if they list the very same perils and items, such as
+Building and Debris removal on one shop. Only the largest pays, or the first entered of equal ones.
+The entries can't always settle which coverage became which, so twins follow a simple rule.
+
+1. Twins never share a counterpart.
+2. A twin pairs first with a coverage of the other policy that has its name, ignoring case, and an
+   item in common. Where a name repeats, the largest pair first, one for one.
+3. Failing that, only the twin that pays may pair as any other coverage does.
+4. Any twin left over is Removed or Added, in the pairs, the list of changes and the client's report.
+
+The rule has its limits.
+
+- A twin that doesn't pay is shown as Removed, and another as Added, if it was only renamed. It's
+  also Removed if it was really folded into a larger coverage. Between equal twins with no namesake,
+  the order of entry decides which one pairs.
+- A name is trusted. A twin pairs with its namesake even if their perils differ, and can then be
+  shown as merged with others that the namesake answers for.
+- A twin that has a namesake pairs with nothing else. So if it was also split, or took in another
+  coverage, the other part is shown as Added or Removed.
+- A lower limit on a twin that doesn't pay shows in the pairs, but isn't a cut, as no payout changes.
 
 ## The rules that it keeps
 

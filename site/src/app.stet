@@ -83,7 +83,9 @@ view ChangesScreen() {
   <Changes/>
   <section class="block">
     <h2>"Coverages, paired"</h2>
-    <p class="lead">"Coverages are matched by what they pay for, whatever they're called."</p>
+    <p class="lead">
+      "Coverages are matched by what they pay for. Where a policy has several for the very same perils and items, those are matched by name first."
+    </p>
     <div class="sheet"><Coverages/></div>
   </section>
 }

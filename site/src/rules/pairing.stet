@@ -1,5 +1,7 @@
-// Pairs the two policies' coverages by what they answer for. Their names play no part.
-import ./terms { Id, Item, Peril, Term, cover_for }
+// Pairs the two policies' coverages by what they answer for. That can't tell twins apart, so they
+// go by their names first.
+import unicode
+import ./terms { Id, Item, Peril, Term, are_twins, cover_for, has_twin, is_idle_twin }
 import ./trial { Sides }
 
 // Coverages that stand for each other. One side is empty for a coverage with no counterpart.
@@ -44,6 +46,7 @@ pub fn total_limit(coverages: [Term]) -> Int { coverages.sum(term => term.limit(
 // A coverage of the expiring policy, and a counterpart of it in the renewal.
 pub data Link { before: Term, after: Term }
 
+// Improvements are found with the sides swapped, so that has to give the same links in reverse.
 pub fn counterparts(sides: Sides, items: [Item]) -> List<Link> {
   claim every link in result {
     link.before.is_coverage()
@@ -63,12 +66,100 @@ pub fn counterparts(sides: Sides, items: [Item]) -> List<Link> {
   }
 
   all = sides.expiring.flat_map(before => sides.renewal.map(after => Link { before, after }))
-  all.filter(link => answer_alike(sides, items, link.before, link.after))
+  named = namesakes(sides, items, all)
+  links = all.filter(link => named.has(link) or pairs_unnamed(sides, items, named, link))
+  prove every link in links {
+    sides.expiring.has(link.before) and sides.renewal.has(link.after)
+  }
+
+  prove every link in links { link.before.is_coverage() and link.after.is_coverage() }
+  prove every a in links {
+    every b in links {
+      if a.after == b.after and a.before != b.before { not list_the_same(a.before, b.before) }
+    }
+  } by {
+    one_twin_pays(sides.expiring, a.before, b.before)
+  }
+
+  prove every a in links {
+    every b in links {
+      if a.before == b.before and a.after != b.after { not list_the_same(a.after, b.after) }
+    }
+  } by {
+    one_twin_pays(sides.renewal, a.after, b.after)
+  }
+
+  links
+}
+
+proof fn one_twin_pays(terms: [Term], a: Term, b: Term) {
+  claim if a != b and a.is_coverage() and b.is_coverage() and list_the_same(a, b) {
+    are_twins(a, b) and are_twins(b, a)
+  }
+
+  claim if terms.has(a) and terms.has(b) and are_twins(a, b) {
+    has_twin(terms, a) and has_twin(terms, b) and (is_idle_twin(terms, a) or is_idle_twin(terms, b))
+  }
 }
 
 spec fn list_the_same(a: Term, b: Term) -> Bool {
   (every peril: Peril { a.scope.has_peril(peril) == b.scope.has_peril(peril) })
     and (every item: Id { a.scope.items.has(item) == b.scope.items.has(item) })
+}
+
+// Pairs coverages of the same name one for one, from the largest down. Two that have no twins only
+// count if they'd pair anyway, which keeps a smaller twin from taking one's place.
+fn namesakes(sides: Sides, items: [Item], all: [Link]) -> List<Link> {
+  claim every link in result { are_namesakes(items, link.before, link.after) }
+  claim every a in result {
+    every b in result { (a.before == b.before) == (a.after == b.after) }
+  }
+
+  candidates = all.filter(
+    link => are_namesakes(items, link.before, link.after)
+      and (has_twin(sides.expiring, link.before)
+        or has_twin(sides.renewal, link.after)
+        or answer_alike(sides, items, link.before, link.after))
+  )
+
+  var named = List<Link>()
+  for link in candidates.sorted_by(it => it.precedence()) {
+    if not named.any(it => it.before == link.before or it.after == link.after) { named.push(link) }
+  }
+
+  named
+}
+
+fn are_namesakes(items: [Item], before: Term, after: Term) -> Bool {
+  before.is_coverage()
+    and after.is_coverage()
+    and items.any(item => before.scope.has_item(item.id) and after.scope.has_item(item.id))
+    and unicode.name_key(before.name) == unicode.name_key(after.name)
+}
+
+// Of equally large pairs the most alike comes first, so that a coverage finds its own copy.
+fn Link.precedence(self) -> (Int, Int, Bool, Bool) {
+  (
+    -total_limit([@before]),
+    -total_limit([@after]),
+    @before.scope != @after.scope,
+    @before.name != @after.name,
+  )
+}
+
+// Coverages otherwise pair by what they answer for, though never with their own twin's namesake.
+fn pairs_unnamed(sides: Sides, items: [Item], named: [Link], link: Link) -> Bool {
+  Link { before, after } = link
+  answer_alike(sides, items, before, after)
+    and is_free(sides.expiring, before, named.any(it => it.before == before))
+    and is_free(sides.renewal, after, named.any(it => it.after == after))
+    and not named.any(it => it.after == after and are_twins(it.before, before))
+    and not named.any(it => it.before == before and are_twins(it.after, after))
+}
+
+// A twin only pairs by what it answers for if it has no namesake, and is the one that pays.
+fn is_free(terms: [Term], term: Term, has_namesake: Bool) -> Bool {
+  not has_twin(terms, term) or not (has_namesake or is_idle_twin(terms, term))
 }
 
 // Whether each is the one that answers for the same damage. So a small coverage isn't lost inside a

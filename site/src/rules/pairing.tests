@@ -1,6 +1,6 @@
 import ./fixtures {
-  Crowded, Sketch, building, coverage, crowded, exclusion, items, signs, sketched, small_items,
-  stock,
+  Crowded, Sketch, building, coverage, crowded, exclusion, items, named, signs, sketched,
+  small_items, stock,
 }
 
 fn pairs(expiring: List<Term>, renewal: List<Term>) -> List<Text> {
@@ -45,6 +45,75 @@ test "a single pair says what changed" {
   expect pairs(before, [coverage(1, 899, [building])]) == ["1>1 lowered"]
   expect pairs(before, [coverage(1, 901, [building])]) == ["1>1 raised"]
   expect pairs(before, [coverage(1, 900, [building], perils: [:fire])]) == ["1>1 rescoped"]
+}
+
+const twins: List<Term> = [named(1, "Building", 900), named(2, "Débris", 25)]
+
+test "a twin pairs by name, in any case, with a coverage that has an item in common" {
+  expect pairs(twins, [named(3, "DÉBRIS", 25)]) == ["1> removed", "2>3 renamed"]
+  expect pairs(twins, [twins[0], named(3, "Débris", 25, on: [building, stock])])
+    == ["1>1 unchanged", "2>3 rescoped"]
+  expect pairs(twins, [twins[0], named(3, "Débris", 25, on: [stock])])
+    == ["2> removed", ">3 added", "1>1 unchanged"]
+}
+
+test "where a name repeats, the largest pair first" {
+  small_first: List<Term> = [named(1, "Debris", 10), named(2, "Debris", 25)]
+  expect pairs(small_first, [named(3, "Debris", 10)]) == ["1> removed", "2>3 lowered"]
+  expect pairs(small_first, [named(3, "Debris", 30), named(4, "Debris", 20)])
+    == ["1>4 raised", "2>3 raised"]
+}
+
+test "a dropped twin isn't merged into a larger namesake that has its own counterpart" {
+  for_flood = Term { ..coverage(3, 50, [building], perils: [:flood]), name: "Débris" }
+  expect pairs(twins + [for_flood], [twins[0], for_flood])[0] == "2> removed"
+}
+
+test "a namesake that has no twin, and wouldn't pair, doesn't keep a twin from pairing" {
+  for_flood = Term { ..coverage(3, 50, [building], perils: [:flood]), name: "Débris" }
+  for_fire = Term { ..coverage(4, 25, [building], perils: [:fire]), name: "Débris" }
+  expect pairs(twins + [for_flood], [twins[0], for_fire]).has("2>4 rescoped")
+}
+
+test "the twin that pays may merge or split, unless it has a namesake" {
+  contents = named(3, "Contents", 200, on: [stock])
+  expect pairs(twins + [contents], [named(4, "Blanket", 1100, on: [building, stock])])
+    == ["2> removed", "1+3>4 merged"]
+
+  wide = twins.map(term => Term { ..term, scope: blanket[0].scope })
+  expect pairs(wide, [named(4, "Premises", 700), contents]) == ["2> removed", "1>4+3 split"]
+  expect pairs(wide, [named(4, "Building", 700), contents])
+    == ["2> removed", ">3 added", "1>4 rescoped"]
+}
+
+test "a twin's namesake can still take in a coverage that has no twin" {
+  contents = named(3, "Contents", 200, on: [stock])
+  expect pairs(twins + [contents], [named(4, "Building", 1100, on: [building, stock])])
+    == ["2> removed", "1+3>4 merged"]
+}
+
+test "a twin that doesn't pay isn't paired by scope, even once the one that pays has a namesake" {
+  expect pairs(twins, [twins[0], named(3, "Cleanup", 25)])
+    == ["2> removed", ">3 added", "1>1 unchanged"]
+}
+
+test "twins may list their items in any order" {
+  listed: List<Term> = [blanket[0], coverage(4, 25, [stock, building])]
+  expect pairs(listed, [coverage(5, 1000, [stock, building])]) == ["4> removed", "3>5 rescoped"]
+}
+
+test "names play no part where neither policy has twins" (a: List<Crowded>, b: List<Crowded>) {
+  sides = Sides { expiring: without_twins(crowded(a)), renewal: without_twins(crowded(b)) }
+  renamed = Sides { ..sides, renewal: sides.renewal.map(term => Term { ..term, name: "Other" }) }
+  expect linked_ids(sides) == linked_ids(renamed)
+}
+
+fn without_twins(terms: [Term]) -> List<Term> {
+  terms.filter(term => not terms.any(it => it.id < term.id and it.scope == term.scope))
+}
+
+fn linked_ids(sides: Sides) -> List<(Id, Id)> {
+  counterparts(sides, small_items).map(link => (link.before.id, link.after.id))
 }
 
 test "every coverage is in just one group, with all its counterparts" (

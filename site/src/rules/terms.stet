@@ -36,6 +36,12 @@ pub fn Scope.has_item(self, item: Id) -> Bool { @items.is_empty() or @items.has(
 
 pub fn Scope.has(self, peril: Peril, item: Id) -> Bool { @has_peril(peril) and @has_item(item) }
 
+fn Scope.lists_same_as(self, other: Scope) -> Bool {
+  @items.all(item => other.items.has(item))
+    and other.items.all(item => @items.has(item))
+    and Peril.all.all(peril => @has_peril(peril) == other.has_peril(peril))
+}
+
 // Perils count before items, so a flood deductible on everything is narrower than an all-peril
 // deductible on signs.
 fn Scope.breadth(self) -> (Int, Int) {
@@ -116,6 +122,20 @@ pub fn cover_for(terms: [Term], peril: Peril, item: Id) -> Cover {
 pub spec fn is_covered(terms: [Term], peril: Peril, item: Id) -> Bool {
   terms.any(term => term.rule is :coverage(_) and term.scope.has(peril, item))
     and not terms.any(term => term.rule is :exclusion and term.scope.has(peril, item))
+}
+
+// Two coverages of one policy are twins if they list the very same perils and items.
+pub fn are_twins(a: Term, b: Term) -> Bool {
+  a != b and a.is_coverage() and b.is_coverage() and a.scope.lists_same_as(b.scope)
+}
+
+pub fn has_twin(terms: [Term], term: Term) -> Bool { terms.any(other => are_twins(other, term)) }
+
+// Only the largest of some twins ever pays, or the first of those that are equally large.
+pub fn is_idle_twin(terms: [Term], term: Term) -> Bool {
+  at = terms.find(term) else return false
+  terms[..at].any(earlier => are_twins(earlier, term) and rank(earlier, 0) <= rank(term, 0))
+    or terms[at..].any(later => are_twins(later, term) and rank(later, 0) < rank(term, 0))
 }
 
 // Of several deductibles the narrowest applies, and of equally narrow ones the largest.

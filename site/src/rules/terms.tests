@@ -1,4 +1,4 @@
-import ./fixtures { building, coverage, exclusion, flat, signs, stock }
+import ./fixtures { Crowded, building, coverage, crowded, exclusion, flat, signs, stock }
 
 test "the narrowest coverage answers, wherever it's listed" {
   listed = [coverage(10, 900, [building, stock]), coverage(11, 5, [stock], perils: [:outage])]
@@ -11,6 +11,17 @@ test "the narrowest coverage answers, wherever it's listed" {
 
 test "of two coverages with the same scope, the larger answers" {
   expect cover_for([coverage(10, 5, [signs]), coverage(11, 9, [signs])], :wind, signs) == :under(11)
+}
+
+test "a twin is idle just when it doesn't answer, even with no other scope in the way" (
+  drawn: List<Crowded>,
+) {
+  terms = crowded(drawn)
+  for term in terms {
+    alike = terms.filter(it => it.scope == term.scope)
+    answers = cover_for(alike, :flood, term.scope.items[0]) == :under(term.id)
+    expect is_idle_twin(terms, term) == not answers
+  }
 }
 
 test "an exclusion beats even a coverage that names the peril" {

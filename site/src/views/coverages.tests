@@ -46,6 +46,7 @@ test "a coverage that's dropped from beside a larger one is removed, and is a cu
     == ["Debris removal Coverage removed No sample loss pays differently $0 To decide"]
 
   tab.click("Losses")
+  tab.type("Peril", "Fire")
   tab.type("Damage to Shop", "1m")
   tab.click("Add to the report")
   tab.click("Client report")
