@@ -130,7 +130,7 @@ fn namesakes(sides: Sides, items: [Item], all: [Link]) -> List<Link> {
   named
 }
 
-fn are_namesakes(items: [Item], before: Term, after: Term) -> Bool {
+pub fn are_namesakes(items: [Item], before: Term, after: Term) -> Bool {
   before.is_coverage()
     and after.is_coverage()
     and items.any(item => before.scope.has_item(item.id) and after.scope.has_item(item.id))

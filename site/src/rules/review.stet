@@ -1,7 +1,10 @@
 // Follows each cut in the quote through the broker's decisions.
 import ./comparison { Comparison, PricedOption }
 import ./cuts { Cut }
+import ./pairing { Link, are_namesakes, counterparts }
 import ./policy { Endorsement }
+import ./terms { Item, Term, has_twin }
+import ./trial { Sides }
 
 pub table Status | label: Str {
   open           | "To decide"
@@ -78,16 +81,29 @@ pub fn remedies(comparison: Comparison, cut: Cut) -> List<Remedy> {
     amended = comparison.with_options([option])
     gain =
       cut.example.map(it => it.run(amended).renewal_pays() - it.run(quoted).renewal_pays()) else 0
-    if gain > 0 or is_aimed_at(option, cut) { Remedy { option, gain } } else { none }
+    if gain > 0 or is_aimed_at(option, cut, amended, comparison.items) {
+      Remedy { option, gain }
+    } else {
+      none
+    }
   })
 }
 
 // Another cut can keep an option from paying anything more, until that one is restored too.
-fn is_aimed_at(option: PricedOption, cut: Cut) -> Bool {
+fn is_aimed_at(option: PricedOption, cut: Cut, amended: Sides, items: [Item]) -> Bool {
   Endorsement { deletes, adds, .. } = option.endorsement
   match cut.cause {
-    :removed | :narrowed => adds.any(term => term.is_coverage() and term.scope == cut.term.scope)
+    :removed => adds.any(term => brings_back(term, cut.term, amended, items))
+    :narrowed => adds.any(term => term.is_coverage() and term.scope == cut.term.scope)
     :stacked => false
     :excluded | :deductible | :limit => deletes.has(cut.term.id) or adds.has(cut.term)
   }
+}
+
+// The same scope isn't enough, since the added coverage could be for one of the removed one's
+// twins.
+fn brings_back(added: Term, removed: Term, amended: Sides, items: [Item]) -> Bool {
+  if has_twin(amended.expiring, removed) and are_namesakes(items, removed, added) { return true }
+  added.scope == removed.scope
+    and counterparts(amended, items).has(Link { before: removed, after: added })
 }

@@ -1,6 +1,7 @@
 import ./bakery { bakery }
 import ./cuts { find_cuts }
-import ./fixtures { flat }
+import ./fixtures { building, flat, items, named, stock }
+import ./policy { Policy }
 
 fn changes_in(comparison: Comparison) -> List<Change> {
   quoted = find_cuts(comparison.as_quoted(), comparison.items)
@@ -77,6 +78,52 @@ test "a cut is offered just the options that bear on it" {
     [(61, 50_000)],
     [],
   ]
+}
+
+fn option(id: Int, adds: Term, deletes: List<Int> = []) -> PricedOption {
+  PricedOption { endorsement: Endorsement { id, name: "Option", deletes, adds: [adds] }, price: 1 }
+}
+
+test "a removed twin isn't offered the options that are for its twins" {
+  kept = named(1, "Building", 1_000_000)
+  comparison = Comparison {
+    items,
+    expiring: Policy { terms: [kept, named(2, "Debris", 25_000), named(3, "Ordinance", 9000)] },
+    renewal: Policy { terms: [kept] },
+    options: [
+      option(10, named(11, "Building", 2_000_000), deletes: [1]),
+      option(12, named(13, "DEBRIS", 25_000)),
+      option(14, named(15, "Ordinance", 9000, on: [building, stock])),
+    ],
+  }
+
+  expect offers(comparison) == [[12], [14]]
+}
+
+test "a removed twin is offered a copy of itself, even if a larger namesake would pair with it first" {
+  comparison = Comparison {
+    items,
+    expiring: Policy { terms: [named(1, "Debris", 25_000), named(2, "Debris", 9000)] },
+    renewal: Policy {},
+    options: [option(10, named(11, "Debris", 9000))],
+  }
+
+  expect offers(comparison).all(it => it == [10]) and offers(comparison).size == 2
+}
+
+test "a removed coverage is offered one of its scope under another name, if that would pair" {
+  comparison = Comparison {
+    items,
+    expiring: Policy { terms: [named(1, "Debris", 0)] },
+    renewal: Policy {},
+    options: [option(10, named(11, "Cleanup", 0))],
+  }
+
+  expect offers(comparison) == [[10]]
+}
+
+fn offers(comparison: Comparison) -> List<List<Int>> {
+  changes_in(comparison).map(change => remedies(comparison, change.cut).map(it => it.option.id()))
 }
 
 test "an option that deletes a low limit's whole coverage hasn't restored it" {
