@@ -66,6 +66,8 @@ The rule has its limits.
 - A twin that has a namesake pairs with nothing else. So if it was also split, or took in another
   coverage, the other part is shown as Added or Removed.
 - A lower limit on a twin that doesn't pay shows in the pairs, but isn't a cut, as no payout changes.
+- If the twin that paid is removed and a smaller one pays in its place, the same shortfall is listed
+  twice: for the removal, and for the smaller one's limit.
 
 ## The rules that it keeps
 

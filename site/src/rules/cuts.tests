@@ -1,6 +1,6 @@
 import ./fixtures {
-  Choice, Crowded, Sketch, building, coverage, crowded, exclusion, flat, items, shared, signs,
-  sketched, small_items, stock,
+  Choice, Crowded, Sketch, building, coverage, crowded, exclusion, flat, items, named, shared,
+  signs, sketched, small_items, stock,
 }
 import ./pairing { pair }
 
@@ -50,6 +50,19 @@ test "a coverage that lists fewer perils is narrowed" {
 test "a removed coverage is a cut even if it could never have paid" {
   expect found(apart + [coverage(3, 1, [signs])], apart) == [(:removed, 3, 1, 1)]
   expect found(apart + [coverage(3, 0, [signs])], apart) == [(:removed, 3, 0, 0)]
+}
+
+test "a removed twin isn't blamed for a deductible when one as large takes its place" {
+  (papers, accounts) = (named(1, "Papers", 1_000_000), named(2, "Accounts", 1_000_000))
+  before: List<Term> = if each(true, false) { [papers, accounts] } else { [accounts, papers] }
+  expect found(before, [accounts, flat(3, 5000)])
+    == [(:deductible, 3, 5000, 5000), (:removed, 1, 0, 0)]
+}
+
+test "removing the twin that pays costs what the smaller one can't" {
+  debris = named(2, "Debris", 25_000)
+  expect found([named(1, "Building", 1_000_000), debris], [debris])
+    == [(:removed, 1, 1_000_000, 975_000), (:limit, 2, 1_000_000, 975_000)]
 }
 
 test "a lower limit is no cut while the item is worth less" {

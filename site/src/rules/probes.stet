@@ -45,15 +45,22 @@ pub fn suspects(sides: Sides, items: [Item]) -> List<Suspect> {
   found
 }
 
-// The destruction of one item by one peril, with the terms of each policy that govern it.
+// The destruction of one item by one peril, with the terms of each policy that govern it. It's
+// orphaned if the coverage that paid for it is removed, and none as large pays in its place.
 pub data Stake { peril: Peril, before: Line, after: Line, is_orphaned: Bool }
 
 pub fn stakes(sides: Sides, items: [Item]) -> List<Stake> {
   removed = removed_coverages(sides, items)
   Peril.all.flat_map(peril => Event(peril, items).ceilings.map(damage => {
     before = classify(sides.expiring, peril, damage)
-    is_orphaned = removed.any(term => before.cover == :under(term.id))
-    Stake { peril, before, after: classify(sides.renewal, peril, damage), is_orphaned }
+    after = classify(sides.renewal, peril, damage)
+    is_orphaned = removed.any(
+      term => before.cover == :under(term.id)
+        and not sides.renewal.any(
+          heir => after.cover == :under(heir.id) and heir.is_as_large_as(term)
+        )
+    )
+    Stake { peril, before, after, is_orphaned }
   }))
 }
 
@@ -61,7 +68,7 @@ pub fn stakes(sides: Sides, items: [Item]) -> List<Stake> {
 fn Suspect.governs(self, stake: Stake) -> Bool {
   (before, after) = (stake.before, stake.after)
   before.is_covered() and match @cause {
-    :removed => before.cover == :under(@term.id)
+    :removed => before.cover == :under(@term.id) and stake.is_orphaned
     :narrowed => before.cover == :under(@term.id) and after.cover == :missing
     :stacked => before.deductible == @term.id and after.is_covered()
     :excluded => after.cover == :excluded(@term.id) and not stake.is_orphaned

@@ -86,6 +86,10 @@ pub fn Term.limit(self) -> Dollars? {
   }
 }
 
+pub fn Term.is_as_large_as(self, other: Term) -> Bool {
+  (@limit() else 0) >= (other.limit() else 0)
+}
+
 pub fn Term.is_coverage(self) -> Bool { @rule is :coverage(_) }
 
 pub fn Term.is_deductible(self) -> Bool { @rule is :deductible(_) }
