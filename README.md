@@ -48,6 +48,9 @@ The brief leaves these open, so they're this page's choices. Check them against 
 
 Coverages in force in one policy are twins if they list the very same perils and items, such as
 Building and Debris removal on one shop. Only the largest pays, or the first entered of equal ones.
+The Policies tab says beside each other twin that it pays nothing in the examples until it has an
+item of its own. The renewal's twins are counted with the chosen options attached.
+
 The entries can't always settle which coverage became which, so twins follow a simple rule.
 
 1. Twins never share a counterpart.

@@ -11,6 +11,8 @@ pub table Side | label: Str {
 // The terms that are in force in each policy.
 pub data Sides { expiring: List<Term>, renewal: List<Term> }
 
+pub fn Sides.of(self, side: Side) -> [Term] { if side == :expiring { @expiring } else { @renewal } }
+
 pub fn Sides.swapped(self) -> Sides { Sides { expiring: @renewal, renewal: @expiring } }
 
 // Only this file can make or change a Trial, so no view can put together two different losses.

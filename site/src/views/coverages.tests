@@ -1,6 +1,6 @@
 import test_tabs { BrowserTab, css }
 import ../rules/bakery { bakery }
-import ../rules/comparison { Comparison }
+import ../rules/comparison { Comparison, PricedOption }
 import ../rules/fixtures { building, named }
 import ../rules/policy { Endorsement, Policy }
 import ../rules/terms { Item, Term }
@@ -147,4 +147,46 @@ test "a dropped twin leaves the bakery's other pairs and its headline as they we
   expect tab.texts(css(".headline")) == [
     "The renewal costs $4,500 less. After a flood that costs $2,200,000, it pays $500,000 less.",
   ]
+}
+
+// The names of the terms in one part of the Policies tab that are said to pay nothing.
+fn idle_in(tab: BrowserTab, part: Str) -> List<Text> {
+  tab.texts(css("{part} .term:has(+ .idle) .term-name"))
+}
+
+test "a twin that doesn't pay says so, in the policy where it has a twin" {
+  tab = open_with(shop([debris]))
+  tab.click("Policies")
+  expect idle_in(tab, ".policy.expiring") == ["Debris removal"]
+  expect tab.texts(css(".idle")) == [
+    "Another coverage pays for the same perils and items, so this one pays nothing in the examples until it has an item of its own.",
+  ]
+
+  tab.click("Add an item")
+  tab.type("Name", "Rubble")
+  tab.type("Full value", "50k")
+  tab.click("Save")
+  tab.click("Expiring policy: edit Debris removal")
+  tab.click(css("dialog label", text: "Rubble"))
+  tab.click(css("dialog label", text: "Shop"))
+  tab.click("Save")
+  expect tab.count(css(".idle")) == 0
+}
+
+test "only the twins in force are said to pay nothing, whatever brings them" {
+  var comparison = shop([main_cover, debris])
+  comparison.renewal.endorsements = [
+    Endorsement { id: 20, name: "Codes", deletes: [11], adds: [named(21, "Ordinance", 100_000)] },
+  ]
+  adds: List<Term> = [named(31, "Premises", 2_000_000), named(32, "Cleanup", 5000)]
+  comparison.options = [
+    PricedOption { endorsement: Endorsement { id: 30, name: "More", adds }, price: 100 },
+  ]
+  tab = open_with(comparison)
+  tab.click("Policies")
+  expect idle_in(tab, ".policy.renewal") == ["Ordinance"] and idle_in(tab, ".options").is_empty()
+
+  tab.click("Choose More")
+  expect idle_in(tab, ".policy.renewal") == ["Building", "Ordinance"]
+  expect idle_in(tab, ".options") == ["Cleanup"]
 }

@@ -42,10 +42,7 @@ pub view Options() {
             >
               {name}
             </button>
-            "terms" => <Amendments
-              endorsement={option.endorsement}
-              policy={desk.comparison.renewal}
-            />
+            "terms" => <Amendments endorsement={option.endorsement} side={:renewal}/>
             "price" => "{dollars(option.price)}"
             else => <input
               type="checkbox"

@@ -39,7 +39,7 @@ pub view PolicyCard(side: Side) {
             aria-label="{side.label}: edit {term.name}"
             on.click={@editing = TermEntry.of(term)}
           >
-            <WrittenTerm term={term} policy={@policy}/>
+            <WrittenTerm term={term} side={side}/>
           </button>
         }
       </Group>
@@ -67,7 +67,7 @@ view Endorsements(side: Side, policy: Policy) {
         on.click={@editing = EndorsementEntry.of(endorsement)}
       >
         <strong>{endorsement.name}</strong>
-        <Amendments endorsement={endorsement} policy={policy}/>
+        <Amendments endorsement={endorsement} side={side}/>
       </button>
     }
   </Group>

@@ -1,6 +1,7 @@
 import ../desk
-import ../rules/policy { Endorsement, Policy }
-import ../rules/terms { Term }
+import ../rules/policy { Endorsement }
+import ../rules/terms { Term, is_idle_twin }
+import ../rules/trial { Side }
 import ../rules/wording { listed, rule_text, scope_text }
 
 // A term's name and amount, over what it applies to.
@@ -22,23 +23,28 @@ pub view TermSummaries(terms: [Term], empty: Str) {
 }
 
 // A term as it's written in a policy, struck out if an endorsement deletes it.
-pub view WrittenTerm(term: Term, policy: Policy) {
-  if policy.deleter_of(term.id) is some(endorsement) {
+pub view WrittenTerm(term: Term, side: Side) {
+  if desk.comparison.policy(side).deleter_of(term.id) is some(endorsement) {
     <del><TermSummary term={term}/></del>
     <small class="deleter">"Deleted by “{endorsement.name}”"</small>
   } else {
     <TermSummary term={term}/>
+    if is_idle_twin(desk.sides.of(side), term) {
+      <small class="idle">
+        "Another coverage pays for the same perils and items, so this one pays nothing in the examples until it has an item of its own."
+      </small>
+    }
   }
 }
 
 // What an endorsement does to a policy.
-pub view Amendments(endorsement: Endorsement, policy: Policy) {
-  deleted = policy.written().filter(term => endorsement.deletes.has(term.id))
+pub view Amendments(endorsement: Endorsement, side: Side) {
+  deleted = desk.comparison.policy(side).written().filter(term => endorsement.deletes.has(term.id))
 
   <div class="terms amendments">
     if not deleted.is_empty() {
       <small class="deleter">"Deletes {listed(deleted.map(term => "“{term.name}”"))}"</small>
     }
-    for term in endorsement.adds { <WrittenTerm term={term} policy={policy}/> }
+    for term in endorsement.adds { <WrittenTerm term={term} side={side}/> }
   </div>
 }
