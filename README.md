@@ -83,9 +83,15 @@ applies, and which terms the endorsements leave in force are only tested.
 **Both policies always face identical losses.** Payouts are compared through a `Trial`, and it's
 proved that both of its settlements are of exactly the damages in its one loss.
 
-**A coverage with no counterpart is shown as removed or added, however small.** It's proved that the
-pairing sets a coverage apart exactly when it has no counterpart, and that counterparts have an item
-in common. The rest of what makes a counterpart, and how the others are grouped, is only tested.
+**A coverage with no counterpart is shown as removed or added, however small,** even beside a larger
+one on the same items. It's proved that the pairing sets a coverage apart exactly when it has no
+counterpart, that counterparts have an item in common, that twins never share a counterpart, and
+that names play no part between two coverages that have no twins. The rest of what makes a
+counterpart, including which twin gets one, is only tested. So is how the others are grouped, and
+that a removed coverage becomes a cut.
+
+**When the renewal is an exact copy, nothing is removed or added, and twins are Unchanged.** This is
+only tested, on generated policies that are full of twins, repeated names and equal limits.
 
 It's also proved that every cut that's found, with or without the chosen options, is in the list to
 decide.

@@ -65,8 +65,28 @@ pub fn counterparts(sides: Sides, items: [Item]) -> List<Link> {
     }
   }
 
+  // Two coverages that have no twins pair just by what they answer for.
+  claim every before in sides.expiring {
+    every after in sides.renewal {
+      if not has_twin(sides.expiring, before) and not has_twin(sides.renewal, after) {
+        result.any(link => link.before == before and link.after == after)
+          == answer_alike(sides, items, before, after)
+      }
+    }
+  }
+
   all = sides.expiring.flat_map(before => sides.renewal.map(after => Link { before, after }))
   named = namesakes(sides, items, all)
+  prove every link in named {
+    sides.expiring.has(link.before) and sides.renewal.has(link.after)
+  }
+
+  prove every before in sides.expiring {
+    every after in sides.renewal {
+      all.any(link => link.before == before and link.after == after)
+    }
+  }
+
   links = all.filter(link => named.has(link) or pairs_unnamed(sides, items, named, link))
   prove every link in links {
     sides.expiring.has(link.before) and sides.renewal.has(link.after)
@@ -107,27 +127,29 @@ spec fn list_the_same(a: Term, b: Term) -> Bool {
     and (every item: Id { a.scope.items.has(item) == b.scope.items.has(item) })
 }
 
-// Pairs coverages of the same name one for one, from the largest down. Two that have no twins only
-// count if they'd pair anyway, which keeps a smaller twin from taking one's place.
+// Pairs coverages of the same name one for one, from the largest down.
 fn namesakes(sides: Sides, items: [Item], all: [Link]) -> List<Link> {
-  claim every link in result { are_namesakes(items, link.before, link.after) }
+  claim every link in result { all.has(link) and may_pair_by_name(sides, items, link) }
   claim every a in result {
     every b in result { (a.before == b.before) == (a.after == b.after) }
   }
 
-  candidates = all.filter(
-    link => are_namesakes(items, link.before, link.after)
-      and (has_twin(sides.expiring, link.before)
-        or has_twin(sides.renewal, link.after)
-        or answer_alike(sides, items, link.before, link.after))
-  )
-
+  candidates = all.filter(link => may_pair_by_name(sides, items, link))
   var named = List<Link>()
   for link in candidates.sorted_by(it => it.precedence()) {
     if not named.any(it => it.before == link.before or it.after == link.after) { named.push(link) }
   }
 
   named
+}
+
+// Names never join two coverages that have no twins. But if those pair anyway, they take their turn
+// here too, so that a smaller twin of that name can't hide behind one of them.
+fn may_pair_by_name(sides: Sides, items: [Item], link: Link) -> Bool {
+  are_namesakes(items, link.before, link.after)
+    and (has_twin(sides.expiring, link.before)
+      or has_twin(sides.renewal, link.after)
+      or answer_alike(sides, items, link.before, link.after))
 }
 
 pub fn are_namesakes(items: [Item], before: Term, after: Term) -> Bool {

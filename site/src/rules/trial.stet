@@ -11,7 +11,9 @@ pub table Side | label: Str {
 // The terms that are in force in each policy.
 pub data Sides { expiring: List<Term>, renewal: List<Term> }
 
-pub fn Sides.of(self, side: Side) -> [Term] { if side == :expiring { @expiring } else { @renewal } }
+pub fn Sides.of(self, side: Side) -> [Term] {
+  if side == :expiring { @expiring } else { @renewal }
+}
 
 pub fn Sides.swapped(self) -> Sides { Sides { expiring: @renewal, renewal: @expiring } }
 
