@@ -3,7 +3,7 @@ import ./comparison { Comparison, PricedOption }
 import ./cuts { Cut }
 import ./pairing { Link, are_namesakes, counterparts }
 import ./policy { Endorsement }
-import ./terms { Item, Term, has_twin }
+import ./terms { Item, Term, has_twin, is_idle_twin }
 import ./trial { Sides }
 
 pub table Status | label: Str {
@@ -105,5 +105,6 @@ fn is_aimed_at(option: PricedOption, cut: Cut, amended: Sides, items: [Item]) ->
 fn brings_back(added: Term, removed: Term, amended: Sides, items: [Item]) -> Bool {
   if has_twin(amended.expiring, removed) and are_namesakes(items, removed, added) { return true }
   added.scope == removed.scope
+    and not is_idle_twin(amended.expiring, removed)  // It pairs by name or not at all.
     and counterparts(amended, items).has(Link { before: removed, after: added })
 }
