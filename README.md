@@ -67,7 +67,8 @@ The rule has its limits.
 - A name is trusted. A twin pairs with its namesake even if their perils differ, and can then be
   shown as merged with others that the namesake answers for.
 - A twin that has a namesake pairs with nothing else. So if it was also split, or took in another
-  coverage, the other part is shown as Added or Removed.
+  coverage, the other part is shown as Added or Removed, even if that has the same name too.
+- Two twins can still be in one "Regrouped" row, if other coverages link their two counterparts.
 - A lower limit on a twin that doesn't pay shows in the pairs, but isn't a cut, as no payout changes.
 - If the twin that paid is removed and a smaller one pays in its place, the same shortfall is listed
   twice: for the removal, and for the smaller one's limit.

@@ -93,6 +93,9 @@ pub fn counterparts(sides: Sides, items: [Item]) -> List<Link> {
   }
 
   prove every link in links { link.before.is_coverage() and link.after.is_coverage() }
+
+  // Of two twins on one counterpart, both can't be its namesake, and both can't be the one that
+  // pays.
   prove every a in links {
     every b in links {
       if a.after == b.after and a.before != b.before { not list_the_same(a.before, b.before) }
