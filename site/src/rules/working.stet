@@ -14,6 +14,9 @@ pub table Step | label: Str {
 pub fn Step.is_subtracted(self) -> Bool { self is :uncovered | :deductible | :over_limit }
 
 pub fn Step.amount(self, lines: [Line]) -> Int {
+  claim if self == :loss { result == lines.sum(line => line.damage.amount) }
+  claim if self == :paid { result == lines.sum(line => line.paid) }
+
   match self {
     :loss => lines.sum(line => line.damage.amount)
     :uncovered => lines.sum(line => line.uncovered())
@@ -22,6 +25,16 @@ pub fn Step.amount(self, lines: [Line]) -> Int {
     :paid => total_paid(lines)
     :unpaid => lines.sum(line => line.damage.amount - line.paid)
   }
+}
+
+// A client who checks a worked example's arithmetic finds no dollar missing.
+pub proof fn steps_add_up(lines: [Line]) {
+  claim Step.loss.amount(lines)
+      - Step.uncovered.amount(lines)
+      - Step.deductible.amount(lines)
+      - Step.over_limit.amount(lines)
+    == Step.paid.amount(lines)
+  claim Step.paid.amount(lines) + Step.unpaid.amount(lines) == Step.loss.amount(lines)
 }
 
 // The names of the terms that take something off at this step.
