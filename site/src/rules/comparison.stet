@@ -3,7 +3,7 @@ import json { Json }
 import ./cuts { Cut }
 import ./money { Dollars }
 import ./own_loss { OwnLoss }
-import ./policy { Endorsement, Policy }
+import ./policy { Endorsement, Policy, is_in_force }
 import ./probes { Cause }
 import ./terms { Id, Item, Peril, Term }
 import ./trial { Side, Sides }
@@ -60,11 +60,33 @@ pub fn Comparison.chosen_options(self) -> List<PricedOption> {
 
 pub fn Comparison.options_price(self) -> Int { @chosen_options().sum(option => option.price) }
 
-pub fn Comparison.renewal_premium(self) -> Int { @renewal.premium + @options_price() }
+pub fn Comparison.renewal_premium(self) -> Int {
+  claim result == @renewal.premium + @options.sum(it => if it.is_chosen { it.price } else { 0 })
 
-pub fn Comparison.as_quoted(self) -> Sides { @with_options([]) }
+  @renewal.premium + @options_price()
+}
 
-pub fn Comparison.as_chosen(self) -> Sides { @with_options(@chosen_options()) }
+pub fn Comparison.as_quoted(self) -> Sides {
+  claim result.expiring == @expiring.in_force() and result.renewal == @renewal.in_force()
+
+  @with_options([])
+}
+
+pub fn Comparison.as_chosen(self) -> Sides {
+  claim result.expiring == @expiring.in_force()
+
+  // A chosen option counts as an endorsement of the renewal, and any other counts for nothing.
+  claim every term: Term {
+    result.renewal.has(term) == is_in_force(
+      term,
+      @renewal.terms,
+      @renewal.endorsements
+        + @options.filter(option => option.is_chosen).map(option => option.endorsement),
+    )
+  }
+
+  @with_options(@chosen_options())
+}
 
 pub fn Comparison.with_options(self, options: [PricedOption]) -> Sides {
   endorsements = @renewal.endorsements + options.map(option => option.endorsement)

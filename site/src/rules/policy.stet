@@ -27,5 +27,18 @@ pub fn Policy.deleter_of(self, id: Id) -> read Endorsement? {
 }
 
 pub fn Policy.in_force(self) -> List<Term> {
+  claim every term: Term { result.has(term) == is_in_force(term, @terms, @endorsements) }
+
+  // Ties go to the term that was entered first, so the order matters too.
+  claim result == (@terms + @endorsements.flat_map(it => it.adds)).filter(
+    term => not @endorsements.any(it => it.deletes.has(term.id))
+  )
+
   @written().filter(term => @deleter_of(term.id) is none)
+}
+
+// A term is in force if it's a main term or an endorsement adds it, and no endorsement deletes it.
+pub spec fn is_in_force(term: Term, main_terms: [Term], endorsements: [Endorsement]) -> Bool {
+  (main_terms.has(term) or endorsements.any(it => it.adds.has(term)))
+    and not endorsements.any(it => it.deletes.has(term.id))
 }
