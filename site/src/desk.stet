@@ -4,9 +4,10 @@ import extra/undo
 import ./rules/bakery { bakery }
 import ./rules/comparison { Comparison }
 import ./rules/cuts { find_cuts }
+import ./rules/entry { Mistake }
 import ./rules/policy { Policy }
 import ./rules/review { Change, review }
-import ./rules/saving { read_comparison }
+import ./rules/saving { check_savable, read_comparison }
 import ./rules/terms { Id }
 import ./rules/trial { Side, Sides }
 
@@ -47,11 +48,12 @@ pub fn sides_of(change: Change) -> Sides {
 // Ids are drawn at random, so that two tabs never hand out the same one.
 pub fn new_id() -> Id { Random.below(1 << 48) }
 
-// Makes a change to the comparison, as one step that can be undone.
-pub fn update<E>(make_change: pure fn(edit Comparison) fails E) fails E {
+// Makes a change to the comparison, as one step that can be undone. One that fails changes nothing.
+pub fn update(make_change: pure fn(edit Comparison) fails Mistake) fails Mistake {
   before = @store.change(it => {
     was = copy it
     make_change(edit it)
+    check_savable(it)
     was
   })
 

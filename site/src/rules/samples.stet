@@ -38,6 +38,8 @@ pub fn turns_of(sides: Sides, event: Event) -> List<Turn> {
 }
 
 fn turns_in(terms: [Term], side: Side, event: Event) -> List<Turn> {
+  proved require terms.all_distinct(term => term.id)
+
   total_loss = settle(terms, event.of_size(event.worst()))
   var turns = List<Turn>()
   for term in terms {
@@ -62,6 +64,8 @@ fn is_used_up(term: Term, lines: [Line], peril: Peril) -> Bool {
 
 // A limit that runs out after a wider one has stopped the payout changes nothing.
 fn is_still_rising(terms: [Term], event: Event, size: Int) -> Bool {
+  proved require terms.all_distinct(term => term.id)
+
   just_before = size - size.ceil_div(100)
   total_paid(settle(terms, event.of_size(just_before)))
     < total_paid(settle(terms, event.of_size(size)))

@@ -1,23 +1,47 @@
 // A comparison as text, for the browser's storage and for files.
 import json
 import ./comparison { Comparison }
+import ./entry { Mistake }
+import ./ids { are_distinct }
 
-// Text may have been edited by hand. Rows are told apart by their ids, so a repeated one is
-// refused.
+// Text may have been edited by hand.
 pub fn read_comparison(text: Str) -> Comparison? {
+  claim if result is some(comparison) { is_sound(comparison) }
+
   comparison = try json.try_decode<Comparison>(text)
-  offered = comparison.options.map(option => option.endorsement)
-  renewal_terms = comparison.renewal.written() + offered.flat_map(endorsement => endorsement.adds)
-  is_sound = are_distinct(comparison.items.map(item => item.id))
-    and are_distinct(comparison.expiring.written().map(term => term.id))
-    and are_distinct(renewal_terms.map(term => term.id))
-    and are_distinct(comparison.expiring.endorsements.map(it => it.id))
-    and are_distinct((comparison.renewal.endorsements + offered).map(it => it.id))
-    and are_distinct(comparison.own_losses)
-  if is_sound { comparison } else { none }
+  if is_sound(comparison) { comparison } else { none }
 }
 
-fn are_distinct<T: Equal>(keys: [T]) -> Bool { keys.all(key => keys.count(it => it == key) == 1) }
+// A comparison that couldn't be read back mustn't be saved, since all the work would be lost. The
+// page draws its ids at random, but an edit can still repeat one from a hand-written file.
+pub fn check_savable(comparison: Comparison) {
+  claim succeeds == is_sound(comparison)
+
+  if not is_sound(comparison) {
+    fail Mistake { message: "Nothing was changed, as two entries would have had the same id." }
+  }
+}
+
+// Rows are told apart by their ids, so none may be repeated.
+fn is_sound(comparison: Comparison) -> Bool {
+  // Whichever options are chosen, an id names one term of a policy.
+  claim if result {
+    comparison.expiring.written().all_distinct(term => term.id)
+      and (
+        comparison.renewal.written() + comparison.options.flat_map(it => it.endorsement.adds)
+      ).all_distinct(term => term.id)
+  }
+
+  offered = comparison.options.map(option => option.endorsement)
+  renewal_terms =
+    comparison.renewal.written() + comparison.options.flat_map(it => it.endorsement.adds)
+  are_distinct(comparison.items, item => item.id)
+    and are_distinct(comparison.expiring.written(), term => term.id)
+    and are_distinct(renewal_terms, term => term.id)
+    and are_distinct(comparison.expiring.endorsements, it => it.id)
+    and are_distinct(comparison.renewal.endorsements + offered, it => it.id)
+    and are_distinct(comparison.own_losses, own => own)
+}
 
 pub fn write_comparison(comparison: Comparison) -> Text { json.encode(comparison) }
 

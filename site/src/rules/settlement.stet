@@ -46,6 +46,7 @@ pub fn deducted_by(lines: [Line], deductible: Id) -> Int {
 // A deductible is taken once for the whole loss, and before any limit. Deductibles and limits are
 // both used up in the order of the damages.
 pub fn settle(terms: [Term], loss: Loss) -> List<Line> {
+  proved require terms.all_distinct(term => term.id)
   claim result.map(line => line.damage) == loss.damages
 
   // The payout never exceeds the loss, for any item or in all.

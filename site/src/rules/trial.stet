@@ -1,4 +1,5 @@
 // Runs one loss through both policies. Every pair of payouts that the page shows is from a Trial.
+import ./ids { are_distinct }
 import ./loss { Loss }
 import ./settlement { Line, is_within_limits, settle, total_paid }
 import ./terms { Term }
@@ -8,8 +9,9 @@ pub table Side | label: Str {
   renewal      | "Renewal"
 }
 
-// The terms that are in force in each policy.
+// The terms that are in force in each policy. Within a policy, an id names one term.
 pub data Sides { expiring: List<Term>, renewal: List<Term> }
+  where are_distinct(expiring, term => term.id), are_distinct(renewal, term => term.id)
 
 pub fn Sides.of(self, side: Side) -> [Term] {
   claim if side == :expiring { result == @expiring }

@@ -21,7 +21,7 @@ pub view PolicyCard(side: Side) {
     <h2>{side.label}</h2>
     <Particulars side={side} policy={@policy}/>
     if side == :renewal and @policy.written().is_empty() and not desk.sides.expiring.is_empty() {
-      <button class="primary" on.click={desk.update(it => copy_expiring(edit it))}>
+      <button class="primary" on.click={start_from_copy()}>
         <Icon name={icons.copy_plus}/>"Start from a copy of the expiring terms"
       </button>
     }
@@ -48,6 +48,12 @@ pub view PolicyCard(side: Side) {
   </section>
   if @editing is some(start) {
     <TermEditor key={start.id} side={side} start={start} on.close={@editing = none}/>
+  }
+}
+
+fn start_from_copy() {
+  desk.update(it => copy_expiring(edit it)) catch mistake {
+    toasts.show(mistake.message, kind: :error)
   }
 }
 

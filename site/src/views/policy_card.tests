@@ -1,5 +1,8 @@
 import test_tabs { css }
-import ./helpers { change_rows, open_at }
+import ../rules/bakery { bakery }
+import ../rules/comparison { Comparison }
+import ../rules/policy { Policy }
+import ./helpers { change_rows, open_at, open_with }
 
 with test_tabs
 
@@ -69,4 +72,17 @@ test "a premium is read as it's typed, and one that can't be is put back" {
   expect tab.has_text(css(".toast"), "Enter the premium in whole dollars")
   tab.click("Changes")
   expect tab.has_text(css(".headline"), "The renewal costs $1,600 more.")
+}
+
+// The copy used to be saved, and then couldn't be read back, so the work was lost.
+test "a copy that would repeat an id from a hand-written file is refused, and the work is kept" {
+  var comparison = Comparison { ..bakery(), client: "By hand", renewal: Policy {} }
+  comparison.options[0].endorsement.adds[0].id = comparison.expiring.terms[0].id
+  tab = open_with(comparison)
+  tab.click("Policies")
+  tab.click("Start from a copy of the expiring terms")
+  expect tab.has_text(css(".toast"), "two entries would have had the same id")
+  expect tab.count(css(".policy.renewal .term-name")) == 0
+  tab.reload()
+  expect tab.texts(css(".client")) == ["By hand"]
 }

@@ -12,12 +12,12 @@ pub view TermEditor(side: Side, start: TermEntry, on.close) {
   live is_saved = desk.comparison.policy(side).terms.any(term => term.id == start.id)
 
   fn save() {
-    term = @entry.read() catch mistake {
+    (to, typed) = (side, @entry)
+    desk.update(it => put_term(edit it.policy(to), typed.read())) catch mistake {
       @problem = mistake.message
       return
     }
 
-    desk.update_policy(side, it => put_term(edit it, term))
     on.close()
   }
 
