@@ -34,7 +34,11 @@ pub fn Scope.has_peril(self, peril: Peril) -> Bool { @perils.is_empty() or @peri
 
 pub fn Scope.has_item(self, item: Id) -> Bool { @items.is_empty() or @items.has(item) }
 
-pub fn Scope.has(self, peril: Peril, item: Id) -> Bool { @has_peril(peril) and @has_item(item) }
+pub fn Scope.has(self, peril: Peril, item: Id) -> Bool {
+  claim result == ((@perils == [] or @perils.has(peril)) and (@items == [] or @items.has(item)))
+
+  @has_peril(peril) and @has_item(item)
+}
 
 fn Scope.lists_same_as(self, other: Scope) -> Bool {
   @items.all(item => other.items.has(item))
@@ -62,11 +66,21 @@ pub type Deductible = flat(Dollars) | percent(rate: Rate, minimum: Dollars) | wa
 // be far more than it sounds. A waiting period takes the value to be a year's income.
 pub fn Deductible.amount(self, value: Int) -> Int {
   claim if value >= 0 { result >= 0 }
+  claim result == amount_of(self, value)
 
   match self {
     :flat(amount) => amount
     :percent(rate, minimum) => max(minimum, value * rate / 10_000)
     :waiting(hours) => value * hours / hours_in_year
+  }
+}
+
+// Any part of a dollar is dropped.
+pub spec fn amount_of(deductible: Deductible, value: Int) -> Int {
+  match deductible {
+    :flat(amount) => amount
+    :percent(hundredths, minimum) => max(value * hundredths / (100 * 100), minimum)
+    :waiting(hours) => value * hours / (365 * 24)
   }
 }
 
@@ -109,9 +123,12 @@ pub type Cover = under(coverage: Id) | excluded(by: Id) | missing
 pub fn cover_for(terms: [Term], peril: Peril, item: Id) -> Cover {
   claim (result is :under(_)) == is_covered(terms, peril, item)
   claim if result is :under(id) {
-    any term in terms {
-      term.id == id and term.is_coverage() and term.scope.has(peril, item)
-    }
+    any at, term in terms { term.id == id and is_payer(terms, at, peril, item) }
+  }
+
+  claim (result is :excluded(_)) == terms.any(term => excludes(term, peril, item))
+  claim if result is :excluded(id) {
+    any term in terms { term.id == id and excludes(term, peril, item) }
   }
 
   if terms.first_where(term => term.rule is :exclusion and term.scope.has(peril, item))
@@ -126,6 +143,62 @@ pub fn cover_for(terms: [Term], peril: Peril, item: Id) -> Cover {
 pub spec fn is_covered(terms: [Term], peril: Peril, item: Id) -> Bool {
   terms.any(term => term.rule is :coverage(_) and term.scope.has(peril, item))
     and not terms.any(term => term.rule is :exclusion and term.scope.has(peril, item))
+}
+
+spec fn excludes(term: Term, peril: Peril, item: Id) -> Bool {
+  term.rule is :exclusion and term.scope.has(peril, item)
+}
+
+// Whether the term at this position is the coverage that comes first for some damage.
+pub spec fn is_payer(terms: [Term], at: Int, peril: Peril, item: Id) -> Bool {
+  0 <= at < terms.size
+    and terms[at].rule is :coverage(_)
+    and terms[at].scope.has(peril, item)
+    and every other, rival in terms {
+      if rival.rule is :coverage(_) and rival.scope.has(peril, item) {
+        comes_first(terms, at, other, 0)
+      }
+    }
+}
+
+// The same for a deductible, whose size is taken at the item's value.
+pub spec fn is_deducter(terms: [Term], at: Int, peril: Peril, item: Id, value: Int) -> Bool {
+  0 <= at < terms.size
+    and terms[at].rule is :deductible(_)
+    and terms[at].scope.has(peril, item)
+    and every other, rival in terms {
+      if rival.rule is :deductible(_) and rival.scope.has(peril, item) {
+        comes_first(terms, at, other, value)
+      }
+    }
+}
+
+// Fewer perils come first, then fewer items, then the larger amount, and then the first entered.
+spec fn comes_first(terms: [Term], at: Int, other: Int, value: Int) -> Bool {
+  require 0 <= at < terms.size, 0 <= other < terms.size
+
+  (a, b) = (terms[at], terms[other])
+  if peril_count(a.scope) != peril_count(b.scope) {
+    peril_count(a.scope) < peril_count(b.scope)
+  } else if a.scope.items.size != b.scope.items.size {
+    b.scope.items.size == 0 or 0 < a.scope.items.size < b.scope.items.size
+  } else if size_of(a.rule, value) != size_of(b.rule, value) {
+    size_of(a.rule, value) > size_of(b.rule, value)
+  } else {
+    at <= other
+  }
+}
+
+spec fn peril_count(scope: Scope) -> Int {
+  if scope.perils.size == 0 { Peril.all.size } else { scope.perils.size }
+}
+
+spec fn size_of(rule: Rule, value: Int) -> Int {
+  match rule {
+    :coverage(limit) | :shared_limit(limit) => limit
+    :deductible(deductible) => amount_of(deductible, value)
+    :exclusion => 0
+  }
 }
 
 // Two coverages of one policy are twins if they list the very same perils and items.
@@ -144,11 +217,26 @@ pub fn is_idle_twin(terms: [Term], term: Term) -> Bool {
 
 // Of several deductibles the narrowest applies, and of equally narrow ones the largest.
 pub fn deductible_for(terms: [Term], peril: Peril, item: Id, value: Dollars) -> Id? {
+  claim (result is none) == every term in terms {
+    not (term.rule is :deductible(_) and term.scope.has(peril, item))
+  }
+
+  claim if result is some(id) {
+    any at, term in terms { term.id == id and is_deducter(terms, at, peril, item, value) }
+  }
+
   at = try narrowest(terms, term => term.is_deductible() and term.scope.has(peril, item), value)
   terms[at].id
 }
 
 fn narrowest(terms: [Term], applies: fn(Term) -> Bool, value: Dollars) -> Size? {
+  claim (result is none) == every term in terms { not applies(term) }
+  claim if result is some(at) {
+    at < terms.size and applies(terms[at]) and every other, rival in terms {
+      if applies(rival) { comes_first(terms, at, other, value) }
+    }
+  }
+
   var best: Size? = none
   for at, term in terms {
     if not applies(term) { continue }
