@@ -1,7 +1,7 @@
 // Works out what one policy pays for one loss.
 import ./loss { Damage, Loss }
 import ./money { Dollars }
-import ./terms { Cover, Id, Peril, Term, cover_for, deductible_for, find, is_covered }
+import ./terms { Cover, Id, Peril, Term, amount_of, cover_for, deductible_for, find, is_covered }
 
 // What became of the damage to one item.
 pub data Line {
@@ -65,12 +65,53 @@ pub fn settle(terms: [Term], loss: Loss) -> List<Line> {
   // Covered damage is paid in full after its deductible, unless one of its limits is used up.
   claim every line in result { is_paid_all_it_can_be(line, result, terms, loss.peril) }
 
+  // Only covered damage bears a deductible, and then just the one that governs it.
+  claim every line in result {
+    line.deductible
+      == if line.cover is :under(_) {
+        deductible_for(terms, loss.peril, line.damage.item, line.damage.value)
+      } else {
+        none
+      }
+  }
+
+  claim every line in result {
+    if line.deductible is none { line.deducted == 0 }
+  }
+
+  // A deductible is taken once for the whole loss: all of it, or all the damage if that's less.
+  claim every term in terms {
+    taken_by(term, result) == min(owed_to(term, result), damage_under(term, result))
+  }
+
+  // Each item bears what the damage to those before it couldn't, whatever the limits are.
+  claim every at, line in result { bears_its_part(line, result[..at], result, terms) }
+
+  // Nor is an item paid less to leave some of a limit for a later one.
+  claim every at, line in result {
+    is_paid_all_it_can_be(line, result[..at + 1], terms, loss.peril)
+  }
+
   unpaid = loss.damages.map(damage => classify(terms, loss.peril, damage))
   var lines = List<Line>()
-  for blank in unpaid {
+  for done, blank in unpaid {
     // Each line takes only the room that earlier ones left, so a limit that's used up stays so.
     invariant is_within_limits(lines, terms, loss.peril)
     invariant every line in lines { is_paid_all_it_can_be(line, lines, terms, loss.peril) }
+    invariant every at, line in lines {
+      is_paid_all_it_can_be(line, lines[..at + 1], terms, loss.peril)
+    }
+
+    // Settling a line leaves its value and its deductible as they were, and so what's owed.
+    invariant every term in terms {
+      value_under(term, lines) == value_under(term, unpaid[..done])
+    }
+
+    invariant every term in terms {
+      taken_by(term, lines) == min(owed_to(term, unpaid), damage_under(term, lines))
+    }
+
+    invariant every at, line in lines { bears_its_part(line, lines[..at], unpaid, terms) }
 
     var line = blank
     if line.cover is :under(_) {
@@ -81,6 +122,9 @@ pub fn settle(terms: [Term], loss: Loss) -> List<Line> {
     lines.push(line)
   }
 
+  prove unpaid[..unpaid.size] == unpaid
+  prove every term in terms { value_under(term, lines) == value_under(term, unpaid) }
+  prove every term in terms { owed_to(term, lines) == owed_to(term, unpaid) }
   lines
 }
 
@@ -109,6 +153,32 @@ spec fn counts_toward(term: Term, line: Line, peril: Peril) -> Bool {
     or (term.rule is :shared_limit(_) and term.scope.has(peril, line.damage.item))
 }
 
+spec fn bears_its_part(line: Line, earlier: [Line], all_lines: [Line], terms: [Term]) -> Bool {
+  every term in terms {
+    if line.deductible == term.id {
+      unmet = max(0, owed_to(term, all_lines) - damage_under(term, earlier))
+      line.deducted == min(line.damage.amount, unmet)
+    }
+  }
+}
+
+// A percentage or a waiting period is of the full value of the items that the deductible governs.
+spec fn owed_to(term: Term, lines: [Line]) -> Int {
+  if term.rule is :deductible(kind) { amount_of(kind, value_under(term, lines)) } else { 0 }
+}
+
+spec fn value_under(term: Term, lines: [Line]) -> Int {
+  lines.sum(line => if line.deductible == term.id { line.damage.value } else { 0 })
+}
+
+spec fn damage_under(term: Term, lines: [Line]) -> Int {
+  lines.sum(line => if line.deductible == term.id { line.damage.amount } else { 0 })
+}
+
+spec fn taken_by(term: Term, lines: [Line]) -> Int {
+  lines.sum(line => if line.deductible == term.id { line.deducted } else { 0 })
+}
+
 // Finds the terms that govern some damage, and pays nothing yet.
 pub fn classify(terms: [Term], peril: Peril, damage: Damage) -> Line {
   cover = cover_for(terms, peril, damage.item)
@@ -122,6 +192,14 @@ pub fn full_deductible(term: Term, lines: [Line]) -> Int {
 }
 
 fn deductible_left(terms: [Term], line: Line, all_lines: [Line], settled: [Line]) -> Int {
+  proved require terms.all_distinct(term => term.id)
+  claim if line.deductible is none { result == 0 }
+  claim every term in terms {
+    if line.deductible == term.id {
+      result == max(0, owed_to(term, all_lines) - taken_by(term, settled))
+    }
+  }
+
   id = line.deductible else return 0
   term = find(terms, id) else panic("a line's deductible is one of the terms")
   max(0, full_deductible(term, all_lines) - deducted_by(settled, id))
