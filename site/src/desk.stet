@@ -3,7 +3,7 @@ import storage
 import extra/undo
 import ./rules/bakery { bakery }
 import ./rules/comparison { Comparison }
-import ./rules/cuts { find_cuts }
+import ./rules/cuts { find_cuts, find_improvements }
 import ./rules/entry { Mistake }
 import ./rules/policy { Policy }
 import ./rules/review { Change, review }
@@ -33,7 +33,7 @@ pub live quoted = @comparison.as_quoted()
 live quoted_cuts = find_cuts(@quoted, @items)
 live current_cuts = if @sides == @quoted { @quoted_cuts } else { find_cuts(@sides, @items) }
 
-pub live improvements = find_cuts(@sides.swapped(), @items)
+pub live improvements = find_improvements(@sides, @items)
 pub live changes = review(@quoted_cuts, @current_cuts, @comparison)
 pub live undecided = @changes.count(change => not change.is_decided())
 

@@ -1,6 +1,7 @@
 // Finds the terms that make the renewal pay less, each with a loss that shows it.
 import ./loss { Event }
 import ./money { round_up }
+import ./pairing { added_coverages, counterparts, removed_coverages }
 import ./probes { Bite, Cause, Suspect, stakes, suspects }
 import ./samples { first_size }
 import ./terms { Id, Item, Peril, Term }
@@ -27,10 +28,39 @@ pub fn Cut.is_same_as(self, other: Cut) -> Bool {
   @cause == other.cause and @term.id == other.term.id
 }
 
-// The costliest come first. With the sides swapped, this finds where the renewal pays more.
 pub fn find_cuts(sides: Sides, items: [Item]) -> List<Cut> {
-  at_stake = stakes(sides, items)
-  cuts = suspects(sides, items).filter_map(suspect => {
+  // A coverage is listed as removed exactly when it has no counterpart, even if it never paid.
+  claim every before in sides.expiring {
+    if before.is_coverage() {
+      result.any(cut => cut.cause == :removed and cut.term == before)
+        == every link in counterparts(sides, items) { link.before != before }
+    }
+  }
+
+  search(sides, items, removed_coverages(sides, items))
+}
+
+// An improvement is a cut with the sides swapped, so an added coverage has the cause `:removed`.
+pub fn find_improvements(sides: Sides, items: [Item]) -> List<Cut> {
+  claim every after in sides.renewal {
+    if after.is_coverage() {
+      result.any(gain => gain.cause == :removed and gain.term == after)
+        == every link in counterparts(sides, items) { link.after != after }
+    }
+  }
+
+  search(sides.swapped(), items, added_coverages(sides, items))
+}
+
+// The costliest come first.
+fn search(sides: Sides, items: [Item], removed: [Term]) -> List<Cut> {
+  claim every term in sides.expiring {
+    result.any(cut => cut.cause == :removed and cut.term == term)
+      == (term.is_coverage() and removed.has(term))
+  }
+
+  at_stake = stakes(sides, items, removed)
+  cuts = suspects(sides, removed).filter_map(suspect => {
     cut_from(suspect, suspect.bites(sides, at_stake), sides, items)
   })
 
@@ -38,6 +68,9 @@ pub fn find_cuts(sides: Sides, items: [Item]) -> List<Cut> {
 }
 
 fn cut_from(suspect: Suspect, bites: [Bite], sides: Sides, items: [Item]) -> Cut? {
+  claim if suspect.cause == :removed { result is not none }
+  claim if result is some(cut) { cut.cause == suspect.cause and cut.term == suspect.term }
+
   if bites.is_empty() and suspect.cause != :removed { return none }
 
   // Of equal bites, the clearest is the one to which other terms add the least.

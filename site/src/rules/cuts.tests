@@ -113,7 +113,6 @@ test "no loss to one item pays less without a cut that names it" (
   }
 }
 
-// With the sides swapped, this is also how an added coverage becomes an improvement.
 test "a coverage that's dropped from beside one of the same scope is removed, and is a cut" (
   first: Crowded,
   others: List<Crowded>,
@@ -139,6 +138,14 @@ test "the pairs remove and add the same coverages as the list of changes" (
     == removed_in(sides)
   expect groups.filter(it => it.pairing() == :added).flat_map(it => it.renewal)
     == removed_in(sides.swapped())
+}
+
+test "what's an improvement one way round is a cut the other" (
+  before: List<Crowded>,
+  after: List<Crowded>,
+) {
+  sides = Sides { expiring: crowded(before), renewal: crowded(after) }
+  expect find_improvements(sides, small_items) == find_cuts(sides.swapped(), small_items)
 }
 
 fn removed_in(sides: Sides) -> List<Term> {

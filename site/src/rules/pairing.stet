@@ -46,7 +46,6 @@ pub fn total_limit(coverages: [Term]) -> Int { coverages.sum(term => term.limit(
 // A coverage of the expiring policy, and a counterpart of it in the renewal.
 pub data Link { before: Term, after: Term }
 
-// Improvements are found with the sides swapped, so that has to give the same links in reverse.
 pub fn counterparts(sides: Sides, items: [Item]) -> List<Link> {
   claim every link in result {
     link.before.is_coverage()
@@ -210,6 +209,11 @@ fn both_answer(sides: Sides, peril: Peril, item: Id, before: Term, after: Term) 
 pub fn removed_coverages(sides: Sides, items: [Item]) -> List<Term> {
   links = counterparts(sides, items)
   sides.expiring.filter(term => is_removed(links, term))
+}
+
+pub fn added_coverages(sides: Sides, items: [Item]) -> List<Term> {
+  links = counterparts(sides, items)
+  sides.renewal.filter(term => is_added(links, term))
 }
 
 fn is_removed(links: [Link], before: Term) -> Bool {

@@ -2,7 +2,6 @@
 // anything else would bring in other terms, and the wrong one might be blamed.
 import json { Json }
 import ./loss { Damage, Event }
-import ./pairing { removed_coverages }
 import ./samples { samples }
 import ./settlement { Line, classify, deducted_by, full_deductible, total_paid }
 import ./terms { Id, Item, Peril, Term }
@@ -22,8 +21,11 @@ pub Cause is Json
 
 pub data Suspect { cause: Cause, term: Term }
 
-pub fn suspects(sides: Sides, items: [Item]) -> List<Suspect> {
-  removed = removed_coverages(sides, items)
+pub fn suspects(sides: Sides, removed: [Term]) -> List<Suspect> {
+  claim every term in sides.expiring {
+    result.has(Suspect { cause: :removed, term }) == (term.is_coverage() and removed.has(term))
+  }
+
   var found = List<Suspect>()
   for term in sides.expiring {
     if term.is_deductible() { found.push(Suspect { cause: :stacked, term }) }
@@ -49,8 +51,7 @@ pub fn suspects(sides: Sides, items: [Item]) -> List<Suspect> {
 // orphaned if the coverage that paid for it is removed, and none as large pays in its place.
 pub data Stake { peril: Peril, before: Line, after: Line, is_orphaned: Bool }
 
-pub fn stakes(sides: Sides, items: [Item]) -> List<Stake> {
-  removed = removed_coverages(sides, items)
+pub fn stakes(sides: Sides, items: [Item], removed: [Term]) -> List<Stake> {
   Peril.all.flat_map(peril => Event(peril, items).ceilings.map(damage => {
     before = classify(sides.expiring, peril, damage)
     after = classify(sides.renewal, peril, damage)

@@ -1,5 +1,5 @@
 import ./bakery { bakery }
-import ./cuts { find_cuts }
+import ./cuts { find_cuts, find_improvements }
 
 test "each of the bakery's cuts is told by the terms on both sides" {
   sides = bakery().as_quoted()
@@ -24,6 +24,6 @@ test "each of the bakery's cuts is told by the terms on both sides" {
 
 test "a limit that's only higher because it's shared is said to be" {
   sides = bakery().as_quoted()
-  expect find_cuts(sides.swapped(), bakery().items).map(gain => improvement_kind(gain, sides))
+  expect find_improvements(sides, bakery().items).map(gain => improvement_kind(gain, sides))
     == ["Higher limit, but shared", "Coverage added", "Lower deductible"]
 }
