@@ -23,12 +23,22 @@ pub fn Change.is_decided(self) -> Bool { @status is :accepted | :restored }
 
 // `quoted` has the cuts in the renewal as it was quoted, and `current` those with the chosen
 // options. An option can bring a cut of its own. That's taken as what's left of the one that it
-// replaced, or else is a change by itself.
+// replaced, or else is a change by itself. A removed coverage is a change by itself in either case.
 pub fn review(quoted: [Cut], current: [Cut], comparison: Comparison) -> List<Change> {
   // No option makes a cut drop out of sight, and none is called restored while some of it is left.
   claim every cut in quoted { result.any(change => change.cut == cut) }
   claim every cut in current { result.any(change => change.left.has(cut)) }
   claim every change in result { (change.status == :restored) == change.left.is_empty() }
+
+  // A removed coverage has a row under its own name, and isn't just what's left of another cut.
+  claim every cut in current {
+    if cut.cause == :removed { result.any(change => is_removal_of(change, cut.term)) }
+  }
+
+  // What's left of a cut is never called accepted unless the broker has accepted all of it.
+  claim every change in result {
+    if change.status == :accepted { change.left.all(cut => comparison.has_accepted(cut)) }
+  }
 
   fresh = current.filter(cut => not quoted.any(it => it.is_same_as(cut)))
   followed = quoted.map(cut => {
@@ -40,8 +50,13 @@ pub fn review(quoted: [Cut], current: [Cut], comparison: Comparison) -> List<Cha
     )
   })
 
-  unclaimed = current.filter(cut => not followed.any(it => it.left.has(cut)))
-  followed + unclaimed.map(cut => Change { ..change(cut, [cut], comparison), is_quoted: false })
+  apart = fresh.filter(cut => cut.cause == :removed or not followed.any(it => it.left.has(cut)))
+  followed + apart.map(cut => Change { ..change(cut, [cut], comparison), is_quoted: false })
+}
+
+// Whether this row says "Coverage removed" of a term, and doesn't say that it's restored.
+pub spec fn is_removal_of(change: Change, term: Term) -> Bool {
+  change.cut.cause == :removed and change.cut.term.id == term.id and change.status != :restored
 }
 
 // A limit is only continued by a limit, and a deductible by a deductible. But cover that's bought

@@ -190,3 +190,20 @@ test "only the twins in force are said to pay nothing, whatever brings them" {
   expect idle_in(tab, ".policy.renewal") == ["Building", "Ordinance"]
   expect idle_in(tab, ".options") == ["Cleanup"]
 }
+
+// These used to be shown only as what was left of the blanket's lower limit.
+test "coverages that an option takes away are each listed as removed" {
+  var comparison = bakery()
+  comparison.options[1].endorsement.adds.clear()
+  comparison.choose(53, true)
+  tab = open_with(comparison)
+  expect pairs(tab)[..2]
+    == ["Building: Removed −$2,400,000", "Business personal property: Removed −$1,200,000"]
+  expect change_rows(tab)[6..8] == [
+    "Building −$2,395,000 Coverage removed To decide",
+    "Business personal property −$1,195,000 Coverage removed To decide",
+  ]
+
+  tab.click("Client report")
+  expect tab.texts(css(".summary tbody tr")).count(row => row.contains("Coverage removed")) == 4
+}
