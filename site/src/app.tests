@@ -9,6 +9,7 @@ test "the first screen sets the saving against the worst cut" {
   expect tab.texts(css(".headline")) == [
     "The renewal costs $4,500 less. After a flood that costs $2,200,000, it pays $500,000 less.",
   ]
+  expect tab.count(css(".headline .bad")) == 1
   expect tab.texts(css(".premiums dd"))
     == ["$31,400", "Harbor Mutual", "$26,900", "Keystone Casualty"]
 }
@@ -73,6 +74,8 @@ test "the headline says so once every cut is restored" {
   comparison.expiring.terms.retain(term => term.name != "Outdoor signs")
   comparison.options[4].endorsement.adds[0].rule = :shared_limit(100_000)
   for option in [50, 53, 55, 59, 61] { comparison.choose(option, true) }
-  expect open_with(comparison).texts(css(".headline"))
+  tab = open_with(comparison)
+  expect tab.texts(css(".headline"))
     == ["The renewal costs $90 less. Every cut that was found is restored."]
+  expect tab.count(css(".headline .good")) == 1
 }

@@ -5,6 +5,7 @@ import ./rules/bakery { bakery }
 import ./rules/comparison { Comparison }
 import ./rules/cuts { find_cuts, find_improvements }
 import ./rules/entry { Mistake }
+import ./rules/pairing { added_coverages, removed_coverages }
 import ./rules/policy { Policy }
 import ./rules/review { Change, review }
 import ./rules/saving { check_savable, read_comparison }
@@ -36,6 +37,17 @@ live current_cuts = if @sides == @quoted { @quoted_cuts } else { find_cuts(@side
 pub live improvements = find_improvements(@sides, @items)
 pub live changes = review(@quoted_cuts, @current_cuts, @comparison)
 pub live undecided = @changes.count(change => not change.is_decided())
+
+// The proofs stop at the rules, so these check that each rule is given the right policies.
+tested claim every term in removed_coverages(@sides, @items) {
+  @changes.any(
+    it => it.cut.cause == :removed and it.cut.term.id == term.id and it.status != :restored
+  )
+}
+
+tested claim every term in added_coverages(@sides, @items) {
+  @improvements.any(gain => gain.cause == :removed and gain.term == term)
+}
 
 pub live can_undo = @history.can_undo()
 pub live can_redo = @history.can_redo()

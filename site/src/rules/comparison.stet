@@ -41,6 +41,10 @@ pub fn Comparison.blank() -> Comparison { Comparison { expiring: Policy {}, rene
 
 // One coverage on either side is enough, since it has to be shown as removed or added.
 pub fn Comparison.is_ready(self) -> Bool {
+  claim result
+    == (@as_chosen().expiring.any(term => term.rule is :coverage(_))
+      or @as_chosen().renewal.any(term => term.rule is :coverage(_)))
+
   sides = @as_chosen()
   (sides.expiring + sides.renewal).any(term => term.is_coverage())
 }

@@ -1,5 +1,6 @@
 // Puts terms and figures into a client's words.
-import ./cuts { Cut }
+import ./cuts { Cut, Example }
+import ./headline { Headline }
 import ./money { brief, dollars, from_hundredths }
 import ./samples { Turn }
 import ./terms { Id, Item, Peril, Rule, Scope }
@@ -67,11 +68,14 @@ pub fn turn_text(turn: Turn) -> Text {
   "At {dollars(turn.size)}, the {whose} “{turn.term.name}” {what}."
 }
 
-// The worst that a client could be told about these cuts, if any has an example.
-pub fn worst_news(cuts: [Cut]) -> Text? {
-  cut = try cuts.min_by(cut => -cut.shortfall)
-  example = try cut.example
-  "After {example.event.peril.event} that costs {dollars(example.size)}, it pays {more_or_less(-cut.shortfall)}."
+pub fn headline_text(headline: Headline) -> Text {
+  match headline {
+    :pays_less(Example { event, size }, shortfall) =>
+      "After {event.peril.event} that costs {dollars(size)}, it pays {more_or_less(-shortfall)}."
+    :drops_coverage => "It drops a coverage, though none of the sample losses pays less."
+    :no_cuts => "No cuts were found."
+    :all_restored => "Every cut that was found is restored."
+  }
 }
 
 // Describes a cut that remains once an option has replaced the one that was quoted.

@@ -1,0 +1,59 @@
+// What the headline says about cover, on the Changes screen and in the client's report.
+import ./comparison { Comparison }
+import ./cuts { Cut, Example, find_cuts, find_improvements }
+import ./pairing { pair }
+import ./review { Change, is_removal_of, review }
+import ./terms { Item, Term }
+import ./trial { Sides }
+
+pub type Headline =
+  | pays_less(example: Example, shortfall: Int)
+  | drops_coverage
+  | no_cuts
+  | all_restored
+
+pub fn Headline.is_good_news(self) -> Bool { self is :no_cuts | :all_restored }
+
+pub fn headline(changes: [Change]) -> Headline {
+  // The client is never told that all is well while any cut is left, even one that's accepted.
+  claim result.is_good_news() == every change in changes { change.left.is_empty() }
+  claim (result == :no_cuts) == changes.is_empty()
+
+  // The loss that it names is the example of the costliest cut that's left.
+  claim if result is :pays_less(example, shortfall) {
+    changes.any(it => it.left.any(cut => cut.example == example and cut.shortfall == shortfall))
+      and changes.all(it => it.left.all(cut => cut.shortfall <= shortfall))
+  }
+
+  worst = changes.flat_map(change => change.left).min_by(cut => -cut.shortfall)
+    else return if changes.is_empty() { :no_cuts } else { :all_restored }
+  if worst.example is some(example) {
+    :pays_less(example, worst.shortfall)
+  } else {
+    :drops_coverage
+  }
+}
+
+// A coverage that the pairs show as removed has a row in the list of changes, and keeps the
+// headline from being good news. That's so whatever was quoted, and whatever has been accepted.
+pub proof fn removal_is_shown(sides: Sides, quoted: [Cut], comparison: Comparison, before: Term) {
+  require before.is_coverage() and sides.expiring.has(before)
+
+  claim if pair(sides, comparison.items) returns groups
+      and groups.any(group => group.renewal.is_empty() and group.expiring.has(before))
+      and find_cuts(sides, comparison.items) returns current
+      and review(quoted, current, comparison) returns changes
+      and headline(changes) returns news {
+    changes.any(change => is_removal_of(change, before)) and not news.is_good_news()
+  }
+}
+
+pub proof fn addition_is_shown(sides: Sides, items: [Item], after: Term) {
+  require after.is_coverage() and sides.renewal.has(after)
+
+  claim if pair(sides, items) returns groups
+      and groups.any(group => group.expiring.is_empty() and group.renewal.has(after))
+      and find_improvements(sides, items) returns gains {
+    gains.any(gain => gain.cause == :removed and gain.term == after)
+  }
+}
