@@ -1,7 +1,9 @@
 // Pairs the two policies' coverages by what they answer for. That can't tell twins apart, so they
 // go by their names first.
 import unicode
-import ./terms { Id, Item, Peril, Term, are_twins, cover_for, has_twin, is_idle_twin }
+import ./terms {
+  Id, Item, Peril, Term, are_twins, cover_for, has_twin, is_idle_twin, list_the_same,
+}
 import ./trial { Sides }
 
 // Coverages that stand for each other. One side is empty for a coverage with no counterpart.
@@ -59,7 +61,8 @@ pub fn counterparts(sides: Sides, items: [Item]) -> List<Link> {
   claim every a in result {
     every b in result {
       if a != b and (a.before == b.before or a.after == b.after) {
-        not (list_the_same(a.before, b.before) and list_the_same(a.after, b.after))
+        not (list_the_same(a.before.scope, b.before.scope)
+          and list_the_same(a.after.scope, b.after.scope))
       }
     }
   }
@@ -69,7 +72,7 @@ pub fn counterparts(sides: Sides, items: [Item]) -> List<Link> {
     every after in sides.renewal {
       if not has_twin(sides.expiring, before) and not has_twin(sides.renewal, after) {
         result.any(link => link.before == before and link.after == after)
-          == answer_alike(sides, items, before, after)
+          == stand_for_each_other(sides, items, before, after)
       }
     }
   }
@@ -87,6 +90,14 @@ pub fn counterparts(sides: Sides, items: [Item]) -> List<Link> {
   }
 
   links = all.filter(link => named.has(link) or pairs_unnamed(sides, items, named, link))
+  prove every before in sides.expiring {
+    every after in sides.renewal {
+      if not has_twin(sides.expiring, before) and not has_twin(sides.renewal, after) {
+        not named.any(it => are_twins(it.before, before) or are_twins(it.after, after))
+      }
+    }
+  }
+
   prove every link in links {
     sides.expiring.has(link.before) and sides.renewal.has(link.after)
   }
@@ -97,7 +108,9 @@ pub fn counterparts(sides: Sides, items: [Item]) -> List<Link> {
   // pays.
   prove every a in links {
     every b in links {
-      if a.after == b.after and a.before != b.before { not list_the_same(a.before, b.before) }
+      if a.after == b.after and a.before != b.before {
+        not list_the_same(a.before.scope, b.before.scope)
+      }
     }
   } by {
     one_twin_pays(sides.expiring, a.before, b.before)
@@ -105,7 +118,9 @@ pub fn counterparts(sides: Sides, items: [Item]) -> List<Link> {
 
   prove every a in links {
     every b in links {
-      if a.before == b.before and a.after != b.after { not list_the_same(a.after, b.after) }
+      if a.before == b.before and a.after != b.after {
+        not list_the_same(a.after.scope, b.after.scope)
+      }
     }
   } by {
     one_twin_pays(sides.renewal, a.after, b.after)
@@ -114,19 +129,25 @@ pub fn counterparts(sides: Sides, items: [Item]) -> List<Link> {
   links
 }
 
+// Each pays for the same damage to one of the client's items, or they list the very same.
+spec fn stand_for_each_other(sides: Sides, items: [Item], before: Term, after: Term) -> Bool {
+  before.rule is :coverage(_) and after.rule is :coverage(_) and any item in items {
+    (list_the_same(before.scope, after.scope) and before.scope.has_item(item.id))
+      or any peril: Peril {
+        cover_for(sides.expiring, peril, item.id) == :under(before.id)
+          and cover_for(sides.renewal, peril, item.id) == :under(after.id)
+      }
+  }
+}
+
 proof fn one_twin_pays(terms: [Term], a: Term, b: Term) {
-  claim if a != b and a.is_coverage() and b.is_coverage() and list_the_same(a, b) {
+  claim if a != b and a.is_coverage() and b.is_coverage() and list_the_same(a.scope, b.scope) {
     are_twins(a, b) and are_twins(b, a)
   }
 
   claim if terms.has(a) and terms.has(b) and are_twins(a, b) {
     has_twin(terms, a) and has_twin(terms, b) and (is_idle_twin(terms, a) or is_idle_twin(terms, b))
   }
-}
-
-spec fn list_the_same(a: Term, b: Term) -> Bool {
-  (every peril: Peril { a.scope.has_peril(peril) == b.scope.has_peril(peril) })
-    and (every item: Id { a.scope.items.has(item) == b.scope.items.has(item) })
 }
 
 // Pairs coverages of the same name one for one, from the largest down.
@@ -155,9 +176,7 @@ fn may_pair_by_name(sides: Sides, items: [Item], link: Link) -> Bool {
 }
 
 pub fn are_namesakes(items: [Item], before: Term, after: Term) -> Bool {
-  before.is_coverage()
-    and after.is_coverage()
-    and items.any(item => before.scope.has_item(item.id) and after.scope.has_item(item.id))
+  cover_an_item_in_common(items, before, after)
     and unicode.name_key(before.name) == unicode.name_key(after.name)
 }
 
@@ -171,8 +190,24 @@ fn Link.precedence(self) -> (Int, Int, Bool, Bool) {
   )
 }
 
+// A twin is hindered by having a namesake, or by not being the one that pays. And no coverage can
+// pair with its own twin's namesake.
+spec fn is_unhindered(sides: Sides, named: [Link], link: Link) -> Bool {
+  not is_idle_twin(sides.expiring, link.before)
+    and not is_idle_twin(sides.renewal, link.after)
+    and every other in named {
+      not (other.before == link.before and has_twin(sides.expiring, link.before))
+        and not (other.after == link.after and has_twin(sides.renewal, link.after))
+        and not (other.after == link.after and are_twins(other.before, link.before))
+        and not (other.before == link.before and are_twins(other.after, link.after))
+    }
+}
+
 // Coverages otherwise pair by what they answer for, though never with their own twin's namesake.
 fn pairs_unnamed(sides: Sides, items: [Item], named: [Link], link: Link) -> Bool {
+  claim result
+    == (answer_alike(sides, items, link.before, link.after) and is_unhindered(sides, named, link))
+
   Link { before, after } = link
   answer_alike(sides, items, before, after)
     and is_free(sides.expiring, before, named.any(it => it.before == before))
@@ -190,15 +225,30 @@ fn is_free(terms: [Term], term: Term, has_namesake: Bool) -> Bool {
 // broad one that names its item but excludes its peril. Coverages with the very same scope count
 // too, even if an exclusion keeps one from ever answering.
 fn answer_alike(sides: Sides, items: [Item], before: Term, after: Term) -> Bool {
+  claim if sides.expiring.has(before) and sides.renewal.has(after) {
+    result == stand_for_each_other(sides, items, before, after)
+  }
+
+  claim if result { cover_an_item_in_common(items, before, after) }
+
+  if not before.is_coverage() or not after.is_coverage() { return false }
+  if before.scope.lists_same_as(after.scope) {
+    return cover_an_item_in_common(items, before, after)
+  }
+
+  items.any(
+    item => Peril.all.any(
+      peril => before.scope.has(peril, item.id)
+        and after.scope.has(peril, item.id)
+        and both_answer(sides, peril, item.id, before, after)
+    )
+  )
+}
+
+fn cover_an_item_in_common(items: [Item], before: Term, after: Term) -> Bool {
   before.is_coverage()
     and after.is_coverage()
-    and items.any(
-      item => Peril.all.any(
-        peril => before.scope.has(peril, item.id)
-          and after.scope.has(peril, item.id)
-          and (before.scope == after.scope or both_answer(sides, peril, item.id, before, after))
-      )
-    )
+    and items.any(item => before.scope.has_item(item.id) and after.scope.has_item(item.id))
 }
 
 fn both_answer(sides: Sides, peril: Peril, item: Id, before: Term, after: Term) -> Bool {

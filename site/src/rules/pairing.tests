@@ -102,6 +102,11 @@ test "twins may list their items in any order" {
   expect pairs(listed, [coverage(5, 1000, [stock, building])]) == ["4> removed", "3>5 rescoped"]
 }
 
+test "coverages that never answer still pair if they list the same, in whatever order" {
+  banned = exclusion(9, on: [building, stock])
+  expect pairs(blanket + [banned], [coverage(4, 1000, [stock, building]), banned]).size == 1
+}
+
 test "names play no part where neither policy has twins" (a: List<Crowded>, b: List<Crowded>) {
   sides = Sides { expiring: without_twins(crowded(a)), renewal: without_twins(crowded(b)) }
   renamed = Sides { ..sides, renewal: sides.renewal.map(term => Term { ..term, name: "Other" }) }

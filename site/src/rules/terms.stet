@@ -40,10 +40,17 @@ pub fn Scope.has(self, peril: Peril, item: Id) -> Bool {
   @has_peril(peril) and @has_item(item)
 }
 
-fn Scope.lists_same_as(self, other: Scope) -> Bool {
+pub fn Scope.lists_same_as(self, other: Scope) -> Bool {
+  claim result == list_the_same(self, other)
+
   @items.all(item => other.items.has(item))
     and other.items.all(item => @items.has(item))
     and Peril.all.all(peril => @has_peril(peril) == other.has_peril(peril))
+}
+
+pub spec fn list_the_same(a: Scope, b: Scope) -> Bool {
+  (every peril: Peril { a.has_peril(peril) == b.has_peril(peril) })
+    and (every item: Id { a.items.has(item) == b.items.has(item) })
 }
 
 // Perils count before items, so a flood deductible on everything is narrower than an all-peril
@@ -203,16 +210,40 @@ spec fn size_of(rule: Rule, value: Int) -> Int {
 
 // Two coverages of one policy are twins if they list the very same perils and items.
 pub fn are_twins(a: Term, b: Term) -> Bool {
+  claim result
+    == (a != b
+      and a.rule is :coverage(_)
+      and b.rule is :coverage(_)
+      and list_the_same(a.scope, b.scope))
+
   a != b and a.is_coverage() and b.is_coverage() and a.scope.lists_same_as(b.scope)
 }
 
-pub fn has_twin(terms: [Term], term: Term) -> Bool { terms.any(other => are_twins(other, term)) }
+pub fn has_twin(terms: [Term], term: Term) -> Bool {
+  claim result == any other in terms { are_twins(other, term) }
+
+  terms.any(other => are_twins(other, term))
+}
 
 // Only the largest of some twins ever pays, or the first of those that are equally large.
 pub fn is_idle_twin(terms: [Term], term: Term) -> Bool {
+  claim if terms.find(term) is some(own) {
+    result
+      == any other, twin in terms { are_twins(twin, term) and comes_first(terms, other, own, 0) }
+  }
+
+  claim if result { has_twin(terms, term) }
+
   at = terms.find(term) else return false
   terms[..at].any(earlier => are_twins(earlier, term) and rank(earlier, 0) <= rank(term, 0))
     or terms[at..].any(later => are_twins(later, term) and rank(later, 0) < rank(term, 0))
+}
+
+// The Policies tab says so beside it.
+pub proof fn idle_twin_never_pays(terms: [Term], term: Term, peril: Peril, item: Id) {
+  require terms.all_distinct(it => it.id)
+
+  claim if is_idle_twin(terms, term) { cover_for(terms, peril, item) != :under(term.id) }
 }
 
 // Of several deductibles the narrowest applies, and of equally narrow ones the largest.
