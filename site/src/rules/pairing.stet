@@ -77,25 +77,40 @@ pub fn counterparts(sides: Sides, items: [Item]) -> List<Link> {
     }
   }
 
-  all = sides.expiring.flat_map(before => sides.renewal.map(after => Link { before, after }))
-  named = namesakes(sides, items, all)
-  prove every link in named {
+  // Twins pair by name first. Failing that, only those that pay pair as other coverages do.
+  claim every before in sides.expiring {
+    every after in sides.renewal {
+      link = Link { before, after }
+      by_name = namesakes(sides, items, all_links(sides))
+      result.has(link)
+        == (by_name.has(link)
+          or (stand_for_each_other(sides, items, before, after)
+            and is_unhindered(sides, by_name, link)))
+    }
+  }
+
+  claim every link in result {
     sides.expiring.has(link.before) and sides.renewal.has(link.after)
   }
 
-  prove every before in sides.expiring {
-    every after in sides.renewal {
-      all.any(link => link.before == before and link.after == after)
-    }
+  all = all_links(sides)
+  named = namesakes(sides, items, all)
+  prove every link in named {
+    sides.expiring.has(link.before) and sides.renewal.has(link.after)
   }
 
   links = all.filter(link => named.has(link) or pairs_unnamed(sides, items, named, link))
   prove every before in sides.expiring {
     every after in sides.renewal {
       if not has_twin(sides.expiring, before) and not has_twin(sides.renewal, after) {
-        not named.any(it => are_twins(it.before, before) or are_twins(it.after, after))
+        links.any(link => link.before == before and link.after == after)
+          == stand_for_each_other(sides, items, before, after)
       }
     }
+  } by {
+    prove is_unhindered(sides, named, Link { before, after })
+    prove all.has(Link { before, after })
+    prove links.has(Link { before, after }) == stand_for_each_other(sides, items, before, after)
   }
 
   prove every link in links {
@@ -129,6 +144,18 @@ pub fn counterparts(sides: Sides, items: [Item]) -> List<Link> {
   links
 }
 
+fn all_links(sides: Sides) -> List<Link> {
+  claim every link in result {
+    sides.expiring.has(link.before) and sides.renewal.has(link.after)
+  }
+
+  claim every before in sides.expiring {
+    every after in sides.renewal { result.has(Link { before, after }) }
+  }
+
+  sides.expiring.flat_map(before => sides.renewal.map(after => Link { before, after }))
+}
+
 // Each pays for the same damage to one of the client's items, or they list the very same.
 spec fn stand_for_each_other(sides: Sides, items: [Item], before: Term, after: Term) -> Bool {
   before.rule is :coverage(_) and after.rule is :coverage(_) and any item in items {
@@ -153,22 +180,60 @@ proof fn one_twin_pays(terms: [Term], a: Term, b: Term) {
 // Pairs coverages of the same name one for one, from the largest down.
 fn namesakes(sides: Sides, items: [Item], all: [Link]) -> List<Link> {
   claim every link in result { all.has(link) and may_pair_by_name(sides, items, link) }
-  claim every a in result {
-    every b in result { (a.before == b.before) == (a.after == b.after) }
+  claim result.all_distinct(link => link.before) and result.all_distinct(link => link.after)
+
+  // Namesakes are only left apart if one of them has paired with another that's at least as good.
+  claim every link in all {
+    if may_pair_by_name(sides, items, link) { is_settled(link, result) }
   }
 
   candidates = all.filter(link => may_pair_by_name(sides, items, link))
+  in_turn = candidates.sorted_by(it => it.precedence())
   var named = List<Link>()
-  for link in candidates.sorted_by(it => it.precedence()) {
+  for done, link in in_turn {
+    invariant every it in named { in_turn[..done].has(it) }
+    invariant every it in in_turn[..done] { is_settled(it, named) }
+
     if not named.any(it => it.before == link.before or it.after == link.after) { named.push(link) }
   }
 
   named
 }
 
+spec fn is_settled(link: Link, named: [Link]) -> Bool {
+  any rival in named {
+    (rival.before == link.before or rival.after == link.after) and is_as_good(rival, link)
+  }
+}
+
+// The larger limits are better, and then having the same scope, and then the same spelling.
+spec fn is_as_good(a: Link, b: Link) -> Bool {
+  if limit_of(a.before) != limit_of(b.before) {
+    limit_of(a.before) > limit_of(b.before)
+  } else if limit_of(a.after) != limit_of(b.after) {
+    limit_of(a.after) > limit_of(b.after)
+  } else if (a.before.scope == a.after.scope) != (b.before.scope == b.after.scope) {
+    a.before.scope == a.after.scope
+  } else {
+    a.before.name == a.after.name or b.before.name != b.after.name
+  }
+}
+
+spec fn limit_of(term: Term) -> Int {
+  if term.rule is :coverage(limit) | :shared_limit(limit) { limit } else { 0 }
+}
+
 // Names never join two coverages that have no twins. But if those pair anyway, they take their turn
 // here too, so that a smaller twin of that name can't hide behind one of them.
 fn may_pair_by_name(sides: Sides, items: [Item], link: Link) -> Bool {
+  claim if sides.expiring.has(link.before) and sides.renewal.has(link.after) {
+    result
+      == (are_namesakes(items, link.before, link.after)
+        and (has_twin(sides.expiring, link.before)
+          or has_twin(sides.renewal, link.after)
+          or stand_for_each_other(sides, items, link.before, link.after)))
+  }
+
   are_namesakes(items, link.before, link.after)
     and (has_twin(sides.expiring, link.before)
       or has_twin(sides.renewal, link.after)
@@ -176,12 +241,22 @@ fn may_pair_by_name(sides: Sides, items: [Item], link: Link) -> Bool {
 }
 
 pub fn are_namesakes(items: [Item], before: Term, after: Term) -> Bool {
+  claim result
+    == (before.rule is :coverage(_)
+      and after.rule is :coverage(_)
+      and unicode.name_key(before.name) == unicode.name_key(after.name)
+      and any item in items {
+        before.scope.has_item(item.id) and after.scope.has_item(item.id)
+      })
+
   cover_an_item_in_common(items, before, after)
     and unicode.name_key(before.name) == unicode.name_key(after.name)
 }
 
 // Of equally large pairs the most alike comes first, so that a coverage finds its own copy.
 fn Link.precedence(self) -> (Int, Int, Bool, Bool) {
+  claim result.0 == -limit_of(@before) and result.1 == -limit_of(@after)
+
   (
     -total_limit([@before]),
     -total_limit([@after]),
