@@ -25,6 +25,12 @@ pub table Pairing | label: Str {
 pub fn Group.pairing(self) -> Pairing {
   claim (result == :removed) == @renewal.is_empty()
   claim (result == :added) == (@expiring.is_empty() and not @renewal.is_empty())
+  claim (result == :unchanged)
+    == (@expiring.size == 1
+      and @renewal.size == 1
+      and @expiring[0].name == @renewal[0].name
+      and @expiring[0].scope == @renewal[0].scope
+      and limit_of(@expiring[0]) == limit_of(@renewal[0]))
 
   match (@expiring.size, @renewal.size) {
     (_, 0) => :removed
@@ -366,12 +372,42 @@ pub fn pair(sides: Sides, items: [Item]) -> List<Group> {
     }
   }
 
+  // Counterparts are in the same row, and two that have no others have it to themselves.
+  claim every link in counterparts(sides, items) {
+    is_together(link, result)
+      and if is_exclusive(link, counterparts(sides, items)) { is_by_itself(link, result) }
+  }
+
   links = counterparts(sides, items)
   removed = sides.expiring.filter(term => is_removed(links, term))
   added = sides.renewal.filter(term => is_added(links, term))
   removed.map(term => Group { expiring: [term], renewal: [] })
     + added.map(term => Group { expiring: [], renewal: [term] })
     + linked(sides, links)
+}
+
+// Whether two coverages are each other's only counterpart.
+spec fn is_exclusive(link: Link, links: [Link]) -> Bool {
+  every other in links { (other.before == link.before) == (other.after == link.after) }
+}
+
+spec fn is_together(link: Link, groups: [Group]) -> Bool {
+  any group in groups {
+    group.expiring.has(link.before) and group.renewal.has(link.after)
+  }
+}
+
+spec fn is_by_itself(link: Link, groups: [Group]) -> Bool {
+  every group in groups {
+    if group.expiring.has(link.before) or group.renewal.has(link.after) {
+      group.expiring == [link.before] and group.renewal == [link.after]
+    }
+  }
+}
+
+spec fn is_drawn_from(group: Group, sides: Sides) -> Bool {
+  group.expiring.all(term => sides.expiring.has(term))
+    and group.renewal.all(term => sides.renewal.has(term))
 }
 
 fn linked(sides: Sides, links: [Link]) -> List<Group> {
@@ -383,19 +419,63 @@ fn linked(sides: Sides, links: [Link]) -> List<Group> {
     not group.expiring.is_empty() and not group.renewal.is_empty()
   }
 
+  claim every link in links { is_together(link, result) }
+  claim every link in links {
+    if is_exclusive(link, links) { is_by_itself(link, result) }
+  }
+
   var groups = List<Group>()
-  for link in links { join(edit groups, sides, link.before, link.after) }
+  for done, link in links {
+    invariant every group in groups { is_drawn_from(group, sides) }
+    invariant every it in links[..done] { is_together(it, groups) }
+    invariant every it in links {
+      if is_exclusive(it, links) { is_by_itself(it, groups) }
+    }
+
+    join(edit groups, sides, link)
+  }
+
   groups
 }
 
 // Puts two counterparts in one group, along with all that either was already grouped with.
-fn join(edit groups: List<Group>, sides: Sides, before: Term, after: Term) {
+fn join(edit groups: List<Group>, sides: Sides, link: Link) {
+  proved require sides.expiring.has(link.before) and sides.renewal.has(link.after)
+  proved require every group in groups { is_drawn_from(group, sides) }
+  claim every group in groups { is_drawn_from(group, sides) }
+  claim every group in groups {
+    (old groups).has(group) or (not group.expiring.is_empty() and not group.renewal.is_empty())
+  }
+
+  claim is_together(link, groups)
+  claim every other: Link {
+    if is_together(other, old groups) { is_together(other, groups) }
+  }
+
+  claim every other: Link {
+    if is_by_itself(other, old groups)
+        and (other.before == link.before) == (other.after == link.after) {
+      is_by_itself(other, groups)
+    }
+  }
+
+  Link { before, after } = link
   joined = groups.filter(group => group.expiring.has(before) or group.renewal.has(after))
   groups.retain(group => not joined.has(group))
-  groups.push(Group {
+  group = Group {
     expiring: sides.expiring.filter(
       term => term == before or joined.any(it => it.expiring.has(term))
     ),
     renewal: sides.renewal.filter(term => term == after or joined.any(it => it.renewal.has(term))),
-  })
+  }
+
+  proof is_one_term(group.expiring, before)
+  proof is_one_term(group.renewal, after)
+  groups.push(group)
+}
+
+proof fn is_one_term(terms: [Term], term: Term) {
+  require terms.all_distinct(it => it.id), terms.has(term)
+
+  claim if terms.all(it => it == term) { terms == [term] }
 }
