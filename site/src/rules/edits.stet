@@ -37,6 +37,9 @@ pub fn remove_term(edit policy: Policy, id: Id) { policy.terms.retain(term => te
 
 // Most of a renewal is usually unchanged, so it's quickest to enter by editing a copy.
 pub fn copy_expiring(edit comparison: Comparison) {
+  claim comparison.expiring == old comparison.expiring
+  claim comparison.renewal.in_force() == comparison.expiring.in_force()
+
   comparison.renewal.terms = comparison.expiring.terms
   comparison.renewal.endorsements = comparison.expiring.endorsements
 }

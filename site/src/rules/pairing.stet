@@ -1,10 +1,13 @@
 // Pairs the two policies' coverages by what they answer for. That can't tell twins apart, so they
 // go by their names first.
 import unicode
+import ./money { max_dollars }
 import ./terms {
   Id, Item, Peril, Term, are_twins, cover_for, has_twin, is_idle_twin, list_the_same,
 }
 import ./trial { Sides }
+
+part proofs/exact_copy
 
 // Coverages that stand for each other. One side is empty for a coverage with no counterpart.
 pub data Group { expiring: List<Term>, renewal: List<Term> }
@@ -99,6 +102,10 @@ pub fn counterparts(sides: Sides, items: [Item]) -> List<Link> {
     sides.expiring.has(link.before) and sides.renewal.has(link.after)
   }
 
+  // In an exact copy every coverage pairs with its own copy, and a twin with nothing else.
+  claim if is_exact_copy(sides, items) { have_copies(sides, result, 0) }
+  claim if is_exact_copy(sides, items) { twins_have_only_copies(sides, result) }
+
   all = all_links(sides)
   named = namesakes(sides, items, all)
   prove every link in named {
@@ -147,6 +154,12 @@ pub fn counterparts(sides: Sides, items: [Item]) -> List<Link> {
     one_twin_pays(sides.renewal, a.after, b.after)
   }
 
+  prove if is_exact_copy(sides, items) {
+    have_copies(sides, links, 0) and twins_have_only_copies(sides, links)
+  } by {
+    copies_are_counterparts(sides, items, named, links)
+  }
+
   links
 }
 
@@ -193,6 +206,10 @@ fn namesakes(sides: Sides, items: [Item], all: [Link]) -> List<Link> {
     if may_pair_by_name(sides, items, link) { is_settled(link, result) }
   }
 
+  claim every link in all {
+    if is_to_a_copy(link, items) { is_settled(link, result) }
+  }
+
   candidates = all.filter(link => may_pair_by_name(sides, items, link))
   in_turn = candidates.sorted_by(it => it.precedence())
   var named = List<Link>()
@@ -232,6 +249,7 @@ spec fn limit_of(term: Term) -> Int {
 // Names never join two coverages that have no twins. But if those pair anyway, they take their turn
 // here too, so that a smaller twin of that name can't hide behind one of them.
 fn may_pair_by_name(sides: Sides, items: [Item], link: Link) -> Bool {
+  claim if is_to_a_copy(link, items) { result }
   claim if sides.expiring.has(link.before) and sides.renewal.has(link.after) {
     result
       == (are_namesakes(items, link.before, link.after)
@@ -311,6 +329,7 @@ fn answer_alike(sides: Sides, items: [Item], before: Term, after: Term) -> Bool 
   }
 
   claim if result { cover_an_item_in_common(items, before, after) }
+  claim if is_to_a_copy(Link { before, after }, items) { result }
 
   if not before.is_coverage() or not after.is_coverage() { return false }
   if before.scope.lists_same_as(after.scope) {
@@ -357,33 +376,114 @@ fn is_added(links: [Link], after: Term) -> Bool {
 
 // Lists the removed coverages first, then the added ones, and then the rest.
 pub fn pair(sides: Sides, items: [Item]) -> List<Group> {
-  // A coverage stands alone exactly when it has no counterpart, whatever its limit.
-  claim every before in sides.expiring {
-    if before.is_coverage() {
-      result.any(group => group.renewal.is_empty() and group.expiring.has(before))
-        == every link in counterparts(sides, items) { link.before != before }
+  claim sets_apart(sides, counterparts(sides, items), result)
+  claim keeps_together(sides, counterparts(sides, items), result)
+
+  // When the renewal is an exact copy, nothing is removed or added, and twins are Unchanged.
+  claim if is_exact_copy(sides, items) {
+    every group in result {
+      not group.expiring.is_empty() and not group.renewal.is_empty()
     }
   }
 
-  claim every after in sides.renewal {
-    if after.is_coverage() {
-      result.any(group => group.expiring.is_empty() and group.renewal.has(after))
-        == every link in counterparts(sides, items) { link.after != after }
+  claim if is_exact_copy(sides, items) {
+    every group in result {
+      every term in group.expiring {
+        if has_twin(sides.expiring, term) { group.pairing() == :unchanged }
+      }
     }
-  }
-
-  // Counterparts are in the same row, and two that have no others have it to themselves.
-  claim every link in counterparts(sides, items) {
-    is_together(link, result)
-      and if is_exclusive(link, counterparts(sides, items)) { is_by_itself(link, result) }
   }
 
   links = counterparts(sides, items)
+  groups = grouped(sides, links)
+  prove if is_exact_copy(sides, items) {
+    every group in groups {
+      not group.expiring.is_empty() and not group.renewal.is_empty()
+    } and every group in groups { shows_twins_unchanged(group, sides) }
+  } by {
+    copies_share_rows(sides, links, groups)
+  }
+
+  groups
+}
+
+fn grouped(sides: Sides, links: [Link]) -> List<Group> {
+  proved require every link in links { joins_coverages(link, sides) }
+  claim sets_apart(sides, links, result) and keeps_together(sides, links, result)
+
   removed = sides.expiring.filter(term => is_removed(links, term))
   added = sides.renewal.filter(term => is_added(links, term))
   removed.map(term => Group { expiring: [term], renewal: [] })
     + added.map(term => Group { expiring: [], renewal: [term] })
     + linked(sides, links)
+}
+
+// A coverage stands alone exactly when it has no counterpart, whatever its limit.
+spec fn sets_apart(sides: Sides, links: [Link], groups: [Group]) -> Bool {
+  (every before in sides.expiring {
+    if before.is_coverage() {
+      groups.any(group => group.renewal.is_empty() and group.expiring.has(before))
+        == every link in links { link.before != before }
+    }
+  })
+    and (every after in sides.renewal {
+      if after.is_coverage() {
+        groups.any(group => group.expiring.is_empty() and group.renewal.has(after))
+          == every link in links { link.after != after }
+      }
+    })
+}
+
+// A row has only the policies' coverages. Counterparts are in the same row, and two that have no
+// others have it to themselves.
+spec fn keeps_together(sides: Sides, links: [Link], groups: [Group]) -> Bool {
+  (every group in groups {
+    is_drawn_from(group, sides) and not (group.expiring.is_empty() and group.renewal.is_empty())
+  })
+    and (every link in links {
+      is_together(link, groups) and if is_exclusive(link, links) { is_by_itself(link, groups) }
+    })
+}
+
+spec fn shows_twins_unchanged(group: Group, sides: Sides) -> Bool {
+  every term in group.expiring {
+    if has_twin(sides.expiring, term) {
+      group.expiring == [term] and group.renewal.size == 1 and read_the_same(term, group.renewal[0])
+    }
+  }
+}
+
+// The copy may have been typed in again, with other ids and in another order. Each coverage has to
+// be on one of the client's items, as the form makes sure that it is.
+pub spec fn is_exact_copy(sides: Sides, items: [Item]) -> Bool {
+  (every term in sides.expiring { is_matched(term, sides, items) })
+    and (every term in sides.renewal { is_matched(term, sides, items) })
+}
+
+// Starting from a copy of the expiring terms gives one.
+pub proof fn same_terms_are_a_copy(sides: Sides, items: [Item]) {
+  require sides.renewal == sides.expiring
+  require every term in sides.expiring {
+    if term.is_coverage() {
+      any item in items { term.scope.has_item(item.id) }
+    }
+  }
+
+  claim is_exact_copy(sides, items)
+}
+
+spec fn is_matched(term: Term, sides: Sides, items: [Item]) -> Bool {
+  if term.rule is :coverage(_) {
+    sides.expiring.count(it => read_the_same(it, term))
+        == sides.renewal.count(it => read_the_same(it, term))
+      and any item in items { term.scope.has_item(item.id) }
+  } else {
+    true
+  }
+}
+
+spec fn read_the_same(a: Term, b: Term) -> Bool {
+  a.name == b.name and a.rule == b.rule and a.scope == b.scope
 }
 
 // Whether two coverages are each other's only counterpart.
@@ -405,20 +505,26 @@ spec fn is_by_itself(link: Link, groups: [Group]) -> Bool {
   }
 }
 
+spec fn joins_coverages(link: Link, sides: Sides) -> Bool {
+  sides.expiring.has(link.before)
+    and sides.renewal.has(link.after)
+    and link.before.is_coverage()
+    and link.after.is_coverage()
+}
+
 spec fn is_drawn_from(group: Group, sides: Sides) -> Bool {
-  group.expiring.all(term => sides.expiring.has(term))
-    and group.renewal.all(term => sides.renewal.has(term))
+  group.expiring.all(term => sides.expiring.has(term) and term.is_coverage())
+    and group.renewal.all(term => sides.renewal.has(term) and term.is_coverage())
 }
 
 fn linked(sides: Sides, links: [Link]) -> List<Group> {
-  proved require every link in links {
-    sides.expiring.has(link.before) and sides.renewal.has(link.after)
-  }
+  proved require every link in links { joins_coverages(link, sides) }
 
   claim every group in result {
     not group.expiring.is_empty() and not group.renewal.is_empty()
   }
 
+  claim every group in result { is_drawn_from(group, sides) }
   claim every link in links { is_together(link, result) }
   claim every link in links {
     if is_exclusive(link, links) { is_by_itself(link, result) }
@@ -440,7 +546,7 @@ fn linked(sides: Sides, links: [Link]) -> List<Group> {
 
 // Puts two counterparts in one group, along with all that either was already grouped with.
 fn join(edit groups: List<Group>, sides: Sides, link: Link) {
-  proved require sides.expiring.has(link.before) and sides.renewal.has(link.after)
+  proved require joins_coverages(link, sides)
   proved require every group in groups { is_drawn_from(group, sides) }
   claim every group in groups { is_drawn_from(group, sides) }
   claim every group in groups {
