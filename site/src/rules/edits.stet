@@ -31,7 +31,23 @@ pub fn remove_item(edit comparison: Comparison, id: Id) {
   )
 }
 
-pub fn put_term(edit policy: Policy, term: Term) { put(edit policy.terms, term, it => it.id) }
+// Another tab can delete an item while a form has it ticked.
+fn check_items(term: Term, items: [Item]) {
+  claim succeeds == every id in term.scope.items {
+    any item in items { item.id == id }
+  }
+
+  if not term.scope.items.all(id => items.any(item => item.id == id)) {
+    fail Mistake {
+      message: "“{term.name}” names an item that has been deleted. Choose its items again.",
+    }
+  }
+}
+
+pub fn put_term(edit comparison: Comparison, side: Side, term: Term) {
+  check_items(term, comparison.items)
+  put(edit comparison.policy(side).terms, term, it => it.id)
+}
 
 pub fn remove_term(edit policy: Policy, id: Id) { policy.terms.retain(term => term.id != id) }
 
@@ -62,6 +78,7 @@ pub fn Place.deletable(self, comparison: Comparison, id: Id) -> List<Term> {
 
 pub fn put_endorsement(edit comparison: Comparison, place: Place, entry: EndorsementEntry) {
   endorsement = entry.read()
+  for term in endorsement.adds { check_items(term, comparison.items) }
   match place {
     :policy(side) => put(edit comparison.policy(side).endorsements, endorsement, it => it.id)
     :options => {

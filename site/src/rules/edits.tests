@@ -16,7 +16,7 @@ type Edit =
 
 fn apply(edit comparison: Comparison, change: Edit) {
   match change {
-    :save_term(side, id) => put_term(edit comparison.policy(side), flat(id, 1))
+    :save_term(side, id) => put_term(edit comparison, side, flat(id, 1))
     :delete_term(side, id) => remove_term(edit comparison.policy(side), id)
     :save_endorsement(place, id, adds, deletes) =>
       put_endorsement(edit comparison, place, replacing(id, deletes, adds))
@@ -61,4 +61,11 @@ test "an edit can't repeat an id of its own policy, where options count as the r
   expect is_saved(:save_term(:expiring, 41))
   expect is_saved(:save_endorsement(:options, id: 50, adds: 51, deletes: 36))
   expect is_saved(:start_from_copy)
+}
+
+test "an endorsement can't add a term on an item that's gone" {
+  var comparison = bakery(), entry = replacing(98, 30, 99)
+  entry.adds[0].scope.items = [1, 77]
+  place = each(Place.options, :policy(:expiring))
+  expect put_endorsement(edit comparison, place, entry) fails Mistake { .. }
 }

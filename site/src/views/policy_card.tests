@@ -86,3 +86,27 @@ test "a copy that would repeat an id from a hand-written file is refused, and th
   tab.reload()
   expect tab.texts(css(".client")) == ["By hand"]
 }
+
+// Such a coverage paid for nothing, and was both Removed and Added in an exact copy.
+test "a form can't save a term on an item that another tab has deleted meanwhile" {
+  first = open_at("Policies")
+  first.click("Add an item")
+  first.type("Name", "Cash")
+  first.type("Full value", "100")
+  first.click("Save")
+  first.click("Expiring policy: add coverage")
+  first.type("Name", "Petty cash")
+  first.type("Limit", "1")
+  first.click(css("dialog label", text: "Cash"))
+
+  second = open_at("Policies")
+  second.click("Edit item Cash")
+  second.click("Delete")
+  first.click("Save")
+  expect first.texts(css("dialog .alert"))
+    == ["“Petty cash” names an item that has been deleted. Choose its items again."]
+
+  first.click(css("dialog label", text: "Stock"))
+  first.click("Save")
+  expect second.count(css(".policy.expiring .term-name", text: "Petty cash")) == 1
+}

@@ -13,7 +13,7 @@ pub view TermEditor(side: Side, start: TermEntry, on.close) {
 
   fn save() {
     (to, typed) = (side, @entry)
-    desk.update(it => put_term(edit it.policy(to), typed.read())) catch mistake {
+    desk.update(it => put_term(edit it, to, typed.read())) catch mistake {
       @problem = mistake.message
       return
     }
