@@ -15,6 +15,10 @@ pub fn PricedOption.id(self) -> Id { @endorsement.id }
 
 // Options that replace the same term are alternatives, such as two sizes of flood limit.
 pub fn PricedOption.is_alternative_to(self, other: PricedOption) -> Bool {
+  claim result
+    == (@endorsement.id != other.endorsement.id
+      and any id in @endorsement.deletes { other.endorsement.deletes.has(id) })
+
   @id() != other.id() and @endorsement.deletes.any(id => other.endorsement.deletes.has(id))
 }
 
@@ -97,8 +101,20 @@ pub fn Comparison.with_options(self, options: [PricedOption]) -> Sides {
   Sides { expiring: @expiring.in_force(), renewal: Policy { ..@renewal, endorsements }.in_force() }
 }
 
+pub fn Comparison.has_chosen_alternatives(self) -> Bool {
+  @options.any(a => @options.any(b => a.is_chosen and b.is_chosen and a.is_alternative_to(b)))
+}
+
 // Choosing an option drops its alternatives, so that the client never pays for both.
 pub fn Comparison.choose(edit self, id: Id, is_chosen: Bool) {
+  claim if (old @options).all_distinct(it => it.id()) and not (old self).has_chosen_alternatives() {
+    not @has_chosen_alternatives()
+  }
+
+  claim every option in @options {
+    if option.id() == id { option.is_chosen == is_chosen }
+  }
+
   picked = copy (@options.first_where(option => option.id() == id) else return)
   for edit option in @options {
     if option.id() == id {

@@ -36,6 +36,7 @@ test "whatever is saved can be read back and compared" (edits: List<Edit>) {
   for change in edits {
     var edited = copy comparison
     apply(edit edited, change)
+    expect not edited.has_chosen_alternatives()
     check_savable(edited) catch _ { continue }
     comparison = edited
   }

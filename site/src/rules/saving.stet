@@ -3,6 +3,7 @@ import json
 import ./comparison { Comparison }
 import ./entry { Mistake }
 import ./ids { are_distinct }
+import ./terms { Scope }
 
 // Text may have been edited by hand.
 pub fn read_comparison(text: Str) -> Comparison? {
@@ -22,7 +23,8 @@ pub fn check_savable(comparison: Comparison) {
   }
 }
 
-// Rows are told apart by their ids, so none may be repeated.
+// Rows are told apart by their ids, so none may be repeated. Nor may a scope repeat a peril or an
+// item, since it would seem broader than it is, and lose its turn to pay.
 fn is_sound(comparison: Comparison) -> Bool {
   // Whichever options are chosen, an id names one term of a policy.
   claim if result {
@@ -31,6 +33,8 @@ fn is_sound(comparison: Comparison) -> Bool {
         comparison.renewal.written() + comparison.options.flat_map(it => it.endorsement.adds)
       ).all_distinct(term => term.id)
   }
+
+  claim if result { not comparison.has_chosen_alternatives() }
 
   offered = comparison.options.map(option => option.endorsement)
   renewal_terms =
@@ -41,6 +45,12 @@ fn is_sound(comparison: Comparison) -> Bool {
     and are_distinct(comparison.expiring.endorsements, it => it.id)
     and are_distinct(comparison.renewal.endorsements + offered, it => it.id)
     and are_distinct(comparison.own_losses, own => own)
+    and comparison.all_terms().all(term => has_no_repeats(term.scope))
+    and not comparison.has_chosen_alternatives()
+}
+
+fn has_no_repeats(scope: Scope) -> Bool {
+  are_distinct(scope.perils, peril => peril) and are_distinct(scope.items, item => item)
 }
 
 pub fn write_comparison(comparison: Comparison) -> Text { json.encode(comparison) }

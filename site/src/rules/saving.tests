@@ -19,3 +19,18 @@ test "an id can't be repeated in any kind of row" {
   expect read_comparison(text.replace(`"id":` + "{id},", `"id":` + "{repeated},")) is none
   expect read_comparison(text.replace(`"id":` + "{id},", `"id":99,`)) is not none
 }
+
+test "a scope that repeats a peril or an item is refused" {
+  var comparison = bakery()
+  comparison.options[0].endorsement.adds[0].scope =
+    each(Scope { items: [1, 2, 1] }, Scope { perils: [:flood, :flood] })
+  expect read_comparison(write_comparison(comparison)) is none
+}
+
+test "two options that replace the same term can't both be chosen in a file" {
+  var comparison = bakery()
+  for at in [0, 2] { comparison.options[at].is_chosen = true }
+  expect read_comparison(write_comparison(comparison)) == comparison
+  comparison.options[3].is_chosen = true
+  expect read_comparison(write_comparison(comparison)) is none
+}
