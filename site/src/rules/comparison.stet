@@ -115,6 +115,14 @@ pub fn Comparison.choose(edit self, id: Id, is_chosen: Bool) {
     if option.id() == id { option.is_chosen == is_chosen }
   }
 
+  // Nothing else is dropped, as when an option that isn't chosen is edited.
+  claim @options.size == old @options.size
+  claim every at, was in old @options {
+    is_replaced =
+      is_chosen and (old @options).any(it => it.id() == id and was.is_alternative_to(it))
+    if was.id() != id and not is_replaced { @options[at] == was }
+  }
+
   picked = copy (@options.first_where(option => option.id() == id) else return)
   for edit option in @options {
     if option.id() == id {

@@ -1,4 +1,5 @@
 import ./bakery { bakery }
+import ./own_loss { Amount, OwnLoss }
 
 expect read_comparison(write_comparison(bakery())) == bakery()
 
@@ -32,5 +33,14 @@ test "two options that replace the same term can't both be chosen in a file" {
   for at in [0, 2] { comparison.options[at].is_chosen = true }
   expect read_comparison(write_comparison(comparison)) == comparison
   comparison.options[3].is_chosen = true
+  expect read_comparison(write_comparison(comparison)) is none
+}
+
+test "a loss of the broker's own can't be repeated" {
+  var comparison = bakery()
+  own = OwnLoss { peril: :fire, amounts: [Amount { item: 1, amount: 5 }] }
+  comparison.own_losses.push(own)
+  expect read_comparison(write_comparison(comparison)) == comparison
+  comparison.own_losses.push(own)
   expect read_comparison(write_comparison(comparison)) is none
 }

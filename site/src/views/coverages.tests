@@ -1,7 +1,7 @@
 import test_tabs { BrowserTab, css }
 import ../rules/bakery { bakery }
 import ../rules/comparison { Comparison, PricedOption }
-import ../rules/fixtures { building, named }
+import ../rules/fixtures { building, exclusion, named }
 import ../rules/policy { Endorsement, Policy }
 import ../rules/terms { Item, Term }
 import ./helpers { change_rows, open_with }
@@ -44,6 +44,7 @@ test "a coverage that's dropped from beside a larger one is removed, and is a cu
   expect pairs(tab) == shown
   expect tab.texts(css(".summary tbody tr"))
     == ["Debris removal Coverage removed No sample loss pays differently $0 To decide"]
+  expect tab.texts(css(".case h4")) == ["1. Debris removal Coverage removed To decide"]
 
   tab.click("Losses")
   tab.type("Peril", "Fire")
@@ -206,4 +207,15 @@ test "coverages that an option takes away are each listed as removed" {
 
   tab.click("Client report")
   expect tab.texts(css(".summary tbody tr")).count(row => row.contains("Coverage removed")) == 4
+}
+
+test "the headline tells of a coverage that only an option takes away" {
+  var comparison = shop([main_cover])
+  comparison.expiring.terms = [main_cover]
+  endorsement = Endorsement { id: 20, name: "No shop", deletes: [10], adds: [exclusion(21)] }
+  comparison.options.push(PricedOption { endorsement, price: 0, is_chosen: true })
+  tab = open_with(comparison)
+  expect tab.texts(css(".headline .bad"))
+    == ["After a fire that costs $1,000,000, it pays $1,000,000 less."]
+  expect tab.texts(css(".before-after .term-name")) == ["Building", "Exclusion 21"]
 }
