@@ -1,7 +1,8 @@
 // Finds the terms that make the renewal pay less, each with a loss that shows it.
+import ./counterparts { counterparts }
 import ./loss { Event }
 import ./money { round_up }
-import ./pairing { added_coverages, counterparts, removed_coverages }
+import ./pairing { added_coverages, removed_coverages }
 import ./probes { Bite, Cause, Suspect, stakes, suspects }
 import ./samples { first_size }
 import ./terms { Id, Item, Peril, Term }

@@ -2,6 +2,7 @@ import ./fixtures {
   Crowded, Sketch, building, coverage, crowded, exclusion, items, named, signs, sketched,
   small_items, stock,
 }
+import ./terms { Id }
 
 fn pairs(expiring: List<Term>, renewal: List<Term>) -> List<Text> {
   pair(Sides { expiring, renewal }, items).map(group => {

@@ -1,7 +1,7 @@
 // Follows each cut in the quote through the broker's decisions.
 import ./comparison { Comparison, PricedOption }
+import ./counterparts { Link, are_namesakes, counterparts }
 import ./cuts { Cut }
-import ./pairing { Link, are_namesakes, counterparts }
 import ./policy { Endorsement }
 import ./terms { Item, Term, has_twin, is_idle_twin }
 import ./trial { Sides }

@@ -3,7 +3,7 @@
 // Pairs are made by name from the largest down. So by the time that a limit comes up, every larger
 // coverage has been taken by its copy, and each that has this limit likes a copy best. There are as
 // many of those on one side as on the other, so none is left over.
-part of pairing
+part of counterparts
 
 // `named` are the pairs that are made by name, and `links` are all the counterparts.
 proof fn copies_are_counterparts(sides: Sides, items: [Item], named: [Link], links: [Link]) {
@@ -40,36 +40,6 @@ proof fn copies_are_counterparts(sides: Sides, items: [Item], named: [Link], lin
   }
 }
 
-proof fn copies_share_rows(sides: Sides, links: [Link], groups: [Group]) {
-  require have_copies(sides, links, 0), twins_have_only_copies(sides, links)
-  require sets_apart(sides, links, groups), keeps_together(sides, links, groups)
-  claim every group in groups {
-    not group.expiring.is_empty() and not group.renewal.is_empty()
-  }
-
-  claim every group in groups { shows_twins_unchanged(group, sides) }
-
-  prove every group in groups {
-    every term in group.expiring { has_copy_after(term, links) and not group.renewal.is_empty() }
-  }
-
-  prove every group in groups {
-    every term in group.renewal {
-      has_copy_before(term, links) and not group.expiring.is_empty()
-    }
-  }
-
-  prove every group in groups {
-    not group.expiring.is_empty() and not group.renewal.is_empty()
-  } by {
-    if group.expiring.is_empty() {
-      prove group.renewal.has(group.renewal[0])
-    } else {
-      prove group.expiring.has(group.expiring[0])
-    }
-  }
-}
-
 proof fn copies_of_twins_are_twins(sides: Sides, named: [Link], link: Link) {
   require is_one_for_one(sides, named), have_copies(sides, named, 0)
   require named.has(link), read_the_same(link.before, link.after)
@@ -83,20 +53,6 @@ proof fn copies_of_twins_are_twins(sides: Sides, named: [Link], link: Link) {
       prove are_twins(other.after, link.after)
     }
   }
-}
-
-spec fn twins_have_only_copies(sides: Sides, links: [Link]) -> Bool {
-  every link in links {
-    if has_twin(sides.expiring, link.before) {
-      read_the_same(link.before, link.after) and is_exclusive(link, links)
-    }
-  }
-}
-
-spec fn is_to_a_copy(link: Link, items: [Item]) -> Bool {
-  link.before.is_coverage()
-    and read_the_same(link.before, link.after)
-    and any item in items { link.before.scope.has_item(item.id) }
 }
 
 // What `namesakes` claims, as far as it bears on copies.
@@ -114,28 +70,6 @@ spec fn is_one_for_one(sides: Sides, named: [Link]) -> Bool {
   named.all_distinct(link => link.before)
     and named.all_distinct(link => link.after)
     and every link in named { joins_coverages(link, sides) }
-}
-
-spec fn has_copy_after(before: Term, links: [Link]) -> Bool {
-  any link in links {
-    link.before == before and read_the_same(link.before, link.after)
-  }
-}
-
-spec fn has_copy_before(after: Term, links: [Link]) -> Bool {
-  any link in links {
-    link.after == after and read_the_same(link.before, link.after)
-  }
-}
-
-// Whether each coverage with at least this limit is linked to a copy of itself.
-spec fn have_copies(sides: Sides, links: [Link], least: Int) -> Bool {
-  (every term in sides.expiring {
-    if term.is_coverage() and limit_of(term) >= least { has_copy_after(term, links) }
-  })
-    and (every term in sides.renewal {
-      if term.is_coverage() and limit_of(term) >= least { has_copy_before(term, links) }
-    })
 }
 
 proof fn larger_have_copies(sides: Sides, items: [Item], named: [Link], least: Int) {
