@@ -365,7 +365,7 @@ pub spec fn has_copy_after(before: Term, links: [Link]) -> Bool {
   }
 }
 
-pub spec fn has_copy_before(after: Term, links: [Link]) -> Bool {
+spec fn has_copy_before(after: Term, links: [Link]) -> Bool {
   any link in links {
     link.after == after and read_the_same(link.before, link.after)
   }

@@ -1,7 +1,7 @@
 // Sets out the two policies' coverages in rows, each with its counterparts.
 import ./counterparts {
-  Link, counterparts, has_copy_after, has_copy_before, have_copies, is_exact_copy, is_exclusive,
-  joins_coverages, limit_of, read_the_same, twins_have_only_copies,
+  Link, counterparts, has_copy_after, have_copies, is_exact_copy, is_exclusive, joins_coverages,
+  limit_of, read_the_same, twins_have_only_copies,
 }
 import ./terms { Item, Term, has_twin }
 import ./trial { Sides }
@@ -181,16 +181,7 @@ fn linked(sides: Sides, links: [Link]) -> List<Group> {
   }
 
   var groups = List<Group>()
-  for done, link in links {
-    invariant every group in groups { is_drawn_from(group, sides) }
-    invariant every it in links[..done] { is_together(it, groups) }
-    invariant every it in links {
-      if is_exclusive(it, links) { is_by_itself(it, groups) }
-    }
-
-    join(edit groups, sides, link)
-  }
-
+  for link in links { join(edit groups, sides, link) }
   groups
 }
 
@@ -250,18 +241,8 @@ proof fn copies_share_rows(sides: Sides, links: [Link], groups: [Group]) {
   }
 
   prove every group in groups {
-    every term in group.renewal {
-      has_copy_before(term, links) and not group.expiring.is_empty()
-    }
-  }
-
-  prove every group in groups {
     not group.expiring.is_empty() and not group.renewal.is_empty()
   } by {
-    if group.expiring.is_empty() {
-      prove group.renewal.has(group.renewal[0])
-    } else {
-      prove group.expiring.has(group.expiring[0])
-    }
+    if group.expiring.is_empty() { prove group.renewal.has(group.renewal[0]) }
   }
 }

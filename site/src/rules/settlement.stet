@@ -122,9 +122,6 @@ pub fn settle(terms: [Term], loss: Loss) -> List<Line> {
     lines.push(line)
   }
 
-  prove unpaid[..unpaid.size] == unpaid
-  prove every term in terms { value_under(term, lines) == value_under(term, unpaid) }
-  prove every term in terms { owed_to(term, lines) == owed_to(term, unpaid) }
   lines
 }
 

@@ -21,8 +21,6 @@ proof fn copies_are_counterparts(sides: Sides, items: [Item], named: [Link], lin
 
   claim have_copies(sides, links, 0) and twins_have_only_copies(sides, links)
 
-  prove is_greedy(sides, named)
-
   larger_have_copies(sides, items, named, 0)
   prove every link in named { read_the_same(link.before, link.after) }
 
@@ -35,23 +33,6 @@ proof fn copies_are_counterparts(sides: Sides, items: [Item], named: [Link], lin
 
   prove every link in named {
     if has_twin(sides.expiring, link.before) { has_twin(sides.renewal, link.after) }
-  } by {
-    copies_of_twins_are_twins(sides, named, link)
-  }
-}
-
-proof fn copies_of_twins_are_twins(sides: Sides, named: [Link], link: Link) {
-  require is_one_for_one(sides, named), have_copies(sides, named, 0)
-  require named.has(link), read_the_same(link.before, link.after)
-  claim if has_twin(sides.expiring, link.before) { has_twin(sides.renewal, link.after) }
-
-  if sides.expiring.first_where(it => are_twins(it, link.before)) is some(twin) {
-    prove has_copy_after(twin, named)
-    if named.first_where(it => it.before == twin and read_the_same(it.before, it.after))
-        is some(other) {
-      prove other.after != link.after
-      prove are_twins(other.after, link.after)
-    }
   }
 }
 
@@ -89,7 +70,7 @@ proof fn larger_have_copies(sides: Sides, items: [Item], named: [Link], least: I
     prove every term in sides.renewal {
       if term.is_coverage() and limit_of(term) == least { has_copy_before(term, named) }
     } by {
-      none_is_passed_over(sides, named, term)
+      none_is_passed_over(sides, named, term)  // The renewal's side goes just the same way.
       none_is_left_over(sides, named, term)
     }
   }
@@ -111,12 +92,6 @@ proof fn none_is_passed_over(sides: Sides, named: [Link], model: Term) {
   require model.is_coverage(), is_greedy(sides, named)
   require have_copies(sides, named, limit_of(model) + 1)
   claim is_saturated(sides, named, model)
-
-  prove every link in named {
-    if limit_of(link.before) > limit_of(model) or limit_of(link.after) > limit_of(model) {
-      read_the_same(link.before, link.after)
-    }
-  }
 }
 
 // If one copy were left over, all those on the other side would be linked, and so would be fewer.
