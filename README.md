@@ -41,6 +41,8 @@ The brief leaves these open, so they're this page's choices. Check them against 
   that delete the same term, only one can be chosen.
 - Two coverages are counterparts if each answers for the same peril's damage to the same item, or
   if they list the very same perils and items. Names play no part, except for twins.
+- A coverage that a chosen option takes away has its own row in the list of changes. It may also be
+  given as what's left of the cut that the option was for.
 - A change that makes no difference at the client's values isn't a cut, unless it removes a coverage.
 - An acceptance lapses if the cut's example gets worse, or it spreads to other perils or items.
 
@@ -75,31 +77,62 @@ The rule has its limits.
 
 ## The rules that it keeps
 
-**A payout never exceeds the loss or any limit that applies.** This is proved for any terms and any
-loss: for each item, for each coverage's limit and for each shared limit. It's also proved that
-nothing excluded or uncovered is paid, and that covered damage is paid in full, apart from what's
-deducted, unless one of its limits is used up. How much is deducted, which of two overlapping terms
-applies, and which terms the endorsements leave in force are only tested.
+Each proof is about the answer that a rule gives, and none says that the page can't panic. No proof
+covers what's drawn, which page tests read back.
 
-**Both policies always face identical losses.** Payouts are compared through a `Trial`, and it's
-proved that both of its settlements are of exactly the damages in its one loss.
+**A payout never exceeds the loss or any limit that applies.** This is proved for any policy and any
+loss: for each item, for each coverage's limit and for each shared limit. The rest of a settlement
+is proved too, as it's described above:
+
+- Which terms the endorsements and the chosen options leave in force.
+- Which of two overlapping coverages or deductibles applies, and that only one of some twins pays.
+- How much a deductible is, that it's taken once, and which items bear it.
+- That nothing excluded or uncovered is paid, and that covered damage is paid in full, apart from
+  what's deducted, unless it or an earlier item has used up one of its limits.
+- That a worked example's steps add up.
+
+Reading what's typed in a form is only tested, and so is which limit an example names.
+
+**Both policies always face identical losses.** Payouts are compared through a `Trial`. It's proved
+that both of its settlements are of exactly the damages in its one loss, and that each is its own
+policy's. That a screen runs its trials on the right policies, with or without options, is only
+tested.
 
 **A coverage with no counterpart is shown as removed or added, however small,** even beside a larger
-one on the same items. It's proved that the pairing sets a coverage apart exactly when it has no
-counterpart, that counterparts have an item in common, that twins never share a counterpart, and
-that names play no part between two coverages that have no twins. The rest of what makes a
-counterpart, including which twin gets one, is only tested. So is how the others are grouped, and
-that a removed coverage becomes a cut.
+one on the same items, and even if it's an option that takes it away. It's proved:
+
+- Which coverages are counterparts, by the rules above, twins included. Only the last tie-break
+  between namesakes, by order of entry, is left open. Names are compared by Stet's own library.
+- That the pairs set a coverage apart exactly when it has no counterpart.
+- That a removed coverage has a row of its own in the list of changes, which isn't "Restored", and
+  that an added one is in the list of improvements.
+- That every other cut that's found, with or without the chosen options, is in the list to decide.
+- That the headline is never good news while any cut is left, and that a loss which it names is the
+  example of the costliest.
+
+These proofs stop at site/src/desk.stet, which passes each rule's answer to the next. Two tested
+claims check that for removed and added coverages, after each step of the page tests. It's proved
+that counterparts share a row of the pairs. That a merged, split or regrouped row has nothing more
+in it is only tested, and so is every label but Removed, Added and Unchanged.
 
 **When the renewal is an exact copy, nothing is removed or added, and twins are Unchanged.** This is
-only tested, on generated policies that are full of twins, repeated names and equal limits.
+proved of the pairs, even for a copy that's typed in again in another order. It takes each coverage
+to be on at least one of the client's items. The forms check that, but opening a file doesn't, and a
+coverage on no item is shown as both Removed and Added. That a copy has no other cuts is only
+tested.
 
-It's also proved that every cut that's found, with or without the chosen options, is in the list to
-decide.
+**An id names one term of a policy.** This is checked at run time: when a comparison is loaded,
+before each edit is saved, and when two policies are put side by side. It's proved that nothing is
+settled without that last check. A file is also refused if a term repeats a peril or an item, or if
+it has two alternative options chosen. An edit faces the same check, so that what's saved can be
+loaded again. That a valid file or edit passes is only tested.
 
-Everything else is only tested, including the search for cuts and all that's drawn. Settlements are
-compared with a model that pays a dollar at a time, and page tests read back the figures, the lists
-and the chart. The printout's styles are tested, but not its page breaks.
+**The client never pays for two options that replace the same term.** It's proved that choosing one
+drops its alternatives and no others, and that the premium adds just the chosen ones' prices.
+
+Everything else is only tested, including the search for cuts other than a removed coverage, each
+cut's example, and when an acceptance lapses. Settlements are also compared with a model that pays a
+dollar at a time. The printout's styles are tested, but not its page breaks.
 
 The search samples losses, and isn't exhaustive. On generated policies, the tests check that every
 loss to a single item that pays less has a cut that names it. But an uneven loss to several items
@@ -109,8 +142,8 @@ shared limit. "Try a loss of your own" settles any such loss exactly.
 ## The code
 
 site/src/rules has the rules, with no state or views. Read terms, settlement and trial first, and
-then pairing, samples, probes, cuts and review. site/src/desk.stet has the state, and site/src/views
-the screens.
+then counterparts, pairing, samples, probes, cuts, review and headline. site/src/desk.stet has the
+state, and site/src/views the screens.
 
 It uses Stet's look, data_table, undo, tabs, dialog, menus, toasts, tooltips, shortcuts, MultiSelect,
 uploads and icons. MultiSelect was left for perils and items, which are checkboxes, since there are
