@@ -1,5 +1,9 @@
 import test_tabs { BrowserTab, css }
-import ./helpers { open_at }
+import ../rules/comparison { Comparison }
+import ../rules/fixtures { building, flat, items, named, stock }
+import ../rules/policy { Policy }
+import ../rules/terms { Term }
+import ./helpers { change_rows, open_at, open_with }
 
 with test_tabs
 
@@ -26,4 +30,22 @@ test "the grid follows the chosen options" {
   tab.click("Choose Spoilage to $50,000")
   tab.click("Losses")
   expect grid_row(tab, 10) == "Power outage +$2.5K · · +$2.5K · · ·"
+}
+
+// The building is worth $1,000,000, so the damage that's over its limit absorbs a deductible.
+fn split_deductible() -> Comparison {
+  kept: List<Term> = [named(10, "Building", 900_000), named(11, "Stock", 250_000, on: [stock])]
+  Comparison {
+    items: items[..2],
+    expiring: Policy { terms: kept + [flat(12, 10_000)] },
+    renewal: Policy { terms: kept + [flat(13, 5000, on: [building]), flat(14, 5000, on: [stock])] },
+  }
+}
+
+test "a split deductible that only pays less when everything is hit is a cut" {
+  tab = open_with(split_deductible())
+  tab.click("Losses")
+  expect grid_row(tab, 1) == "Fire −$5K +$5K +$5K"
+  expect change_rows(tab)[0] == "Stock −$5,000 Less when several items are hit To decide"
+  expect tab.count(css(".headline .bad")) == 1
 }
