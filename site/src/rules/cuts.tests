@@ -1,8 +1,9 @@
 import ./fixtures {
-  Choice, Crowded, Sketch, building, coverage, crowded, exclusion, flat, items, named, shared,
-  signs, sketched, small_items, stock,
+  Amount, Choice, Crowded, Sketch, building, coverage, crowded, exclusion, flat, items, named,
+  shared, signs, sketched, small_items, stock,
 }
 import ./pairing { pair }
+import ./survey { survey }
 
 // Each cut's cause and term, with its example's size and shortfall.
 fn found(expiring: List<Term>, renewal: List<Term>) -> List<(Cause, Id, Int, Int)> {
@@ -109,6 +110,49 @@ test "no loss to one item pays less without a cut that names it" (
         if Trial(sides, event.of_size(size)).shortfall() <= 0 { continue }
         expect cuts.any(cut => cut.perils.has(peril) and cut.items.has(item.id))
       }
+    }
+  }
+}
+
+// The renewal splits a deductible without raising it, which no loss to one item shows as a cut.
+test "no sample in the grid pays less without a cut for its peril" (
+  limits: (Amount, Amount, Amount),
+  parts: (Amount, Amount),
+  added: List<Sketch>,
+) {
+  kept: List<Term> = [
+    coverage(1, limits.0 * 10, [building]),
+    coverage(2, limits.1 * 10, [stock]),
+    coverage(3, limits.2 * 10, [signs]),
+  ]
+  split: List<Term> = [flat(5, parts.0, on: [building]), flat(6, parts.1, on: [stock, signs])]
+  sides = Sides {
+    expiring: kept + [flat(4, parts.0 + parts.1)],
+    renewal: kept + split + sketched(added[..min(added.size, each(0, 1))]),
+  }
+
+  expect_no_sample_is_missed(sides)
+  expect_no_sample_is_missed(sides.swapped())
+}
+
+test "nor does one pay less without a cut when any one term is replaced" (
+  kept: List<Sketch>,
+  dropped: Sketch,
+  added: Sketch,
+) {
+  common = kept[..min(kept.size, 7)]
+  expect_no_sample_is_missed(Sides {
+    expiring: sketched(common + [dropped]),
+    renewal: sketched(common + [added]),
+  })
+}
+
+fn expect_no_sample_is_missed(sides: Sides) {
+  cuts = find_cuts(sides, small_items)
+  for peril in [Peril.fire, :flood] {
+    for struck in [small_items] + small_items.map(item => [item][..].list()) {
+      pays_less = survey(sides, Event(peril, struck))?.outcome is some(:less(_))
+      expect not pays_less or cuts.any(cut => cut.perils.has(peril))
     }
   }
 }
