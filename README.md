@@ -43,6 +43,8 @@ The brief leaves these open, so they're this page's choices. Check them against 
   if they list the very same perils and items. Names play no part, except for twins.
 - A coverage that a chosen option takes away has its own row in the list of changes. It may also be
   given as what's left of the cut that the option was for.
+- If a loss pays less and no one term is to blame, the cut is "Less when several items are hit". It's
+  listed under the expiring coverage whose payout falls the most.
 - A change that makes no difference at the client's values isn't a cut, unless it removes a coverage.
 - An acceptance lapses if the cut's example gets worse, or it spreads to other perils or items.
 
@@ -135,14 +137,15 @@ cut's example, and when an acceptance lapses. Settlements are also compared with
 dollar at a time. The printout's styles are tested, but not its page breaks.
 
 The search samples losses, and isn't exhaustive. On generated policies, the tests check that every
-loss to a single item that pays less has a cut that names it. But an uneven loss to several items
-can pay less with no cut listed, when that turns on which item bears a deductible or uses up a
-shared limit. "Try a loss of your own" settles any such loss exactly.
+loss to a single item that pays less has a cut that names it, and that whenever a cell on the Losses
+tab pays less, some cut names its peril. But a loss to just some of the items, or one that's uneven
+among them, can pay less with no cut listed, when that turns on which item bears a deductible or
+uses up a shared limit. "Try a loss of your own" settles any such loss exactly.
 
 ## The code
 
 site/src/rules has the rules, with no state or views. Read terms, settlement and trial first, and
-then counterparts, pairing, samples, probes, cuts, review and headline. site/src/desk.stet has the
+then counterparts, pairing, samples, probes, sweep, cuts, review and headline. site/src/desk.stet has the
 state, and site/src/views the screens.
 
 It uses Stet's look, data_table, undo, tabs, dialog, menus, toasts, tooltips, shortcuts, MultiSelect,

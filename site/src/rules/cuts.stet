@@ -5,6 +5,7 @@ import ./money { round_up }
 import ./pairing { added_coverages, removed_coverages }
 import ./probes { Bite, Cause, Suspect, stakes, suspects }
 import ./samples { first_size }
+import ./sweep { sweep }
 import ./terms { Id, Item, Peril, Term }
 import ./trial { Sides, Trial }
 
@@ -65,7 +66,15 @@ fn search(sides: Sides, items: [Item], removed: [Term]) -> List<Cut> {
     cut_from(suspect, suspect.bites(sides, at_stake), sides, items)
   })
 
-  cuts.sorted_by(cut => -cut.shortfall)
+  (cuts + combined_cuts(sides, items, cuts)).sorted_by(cut => -cut.shortfall)
+}
+
+fn combined_cuts(sides: Sides, items: [Item], found: [Cut]) -> List<Cut> {
+  bites = sweep(sides, items, found)
+  sides.expiring.filter_map(term => {
+    suspect = Suspect { cause: :combined, term }
+    cut_from(suspect, bites.filter(bite => bite.probe.suspect == suspect), sides, items)
+  })
 }
 
 fn cut_from(suspect: Suspect, bites: [Bite], sides: Sides, items: [Item]) -> Cut? {

@@ -7,15 +7,16 @@ import ./settlement { Line, classify, deducted_by, full_deductible, total_paid }
 import ./terms { Id, Item, Peril, Term }
 import ./trial { Sides, Trial }
 
-// Why the renewal pays less. The first three are about a term of the expiring policy, and the rest
+// Why the renewal pays less. The first four are about a term of the expiring policy, and the rest
 // about a term of the renewal.
 pub type Cause =
-  | removed     // A coverage has no counterpart.
-  | narrowed    // A coverage's counterparts don't reach all that it did.
-  | stacked     // Several deductibles apply where this one did.
-  | excluded    // An exclusion takes away what was covered.
+  | removed  // A coverage has no counterpart.
+  | narrowed  // A coverage's counterparts don't reach all that it did.
+  | stacked  // Several deductibles apply where this one did.
+  | combined  // No one term is to blame, but a loss to several items pays less under this coverage.
+  | excluded  // An exclusion takes away what was covered.
   | deductible  // A deductible is larger.
-  | limit       // A limit is less than what was paid.
+  | limit  // A limit is less than what was paid.
 
 pub Cause is Json
 
@@ -72,6 +73,7 @@ fn Suspect.governs(self, stake: Stake) -> Bool {
     :removed => before.cover == :under(@term.id) and stake.is_orphaned
     :narrowed => before.cover == :under(@term.id) and after.cover == :missing
     :stacked => before.deductible == @term.id and after.is_covered()
+    :combined => panic("only the sweep suspects this")
     :excluded => after.cover == :excluded(@term.id) and not stake.is_orphaned
     :deductible => after.deductible == @term.id
     :limit => after.is_covered() and after.draws_on(@term, stake.peril)

@@ -60,10 +60,12 @@ pub spec fn is_removal_of(change: Change, term: Term) -> Bool {
 }
 
 // A limit is only continued by a limit, and a deductible by a deductible. But cover that's bought
-// back may come with any new term, and taking cover away is no way to restore it.
+// back may come with any new term, and taking cover away is no way to restore it. A cut that's put
+// down to no one term may be hidden by any other.
 fn continues(fresh: Cut, replaced: Cut) -> Bool {
   is_like = match (replaced.cause, fresh.cause) {
     (:removed | :narrowed | :excluded, _) | (_, :removed | :narrowed | :excluded) => true
+    (:combined, _) | (_, :combined) => true
     (:deductible | :stacked, :deductible | :stacked) | (:limit, :limit) => true
     else => false
   }
@@ -110,7 +112,7 @@ fn is_aimed_at(option: PricedOption, cut: Cut, amended: Sides, items: [Item]) ->
   match cut.cause {
     :removed => adds.any(term => brings_back(term, cut.term, amended, items))
     :narrowed => adds.any(term => term.is_coverage() and term.scope == cut.term.scope)
-    :stacked => false
+    :stacked | :combined => false
     :excluded | :deductible | :limit => deletes.has(cut.term.id) or adds.has(cut.term)
   }
 }

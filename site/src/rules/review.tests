@@ -126,6 +126,19 @@ fn offers(comparison: Comparison) -> List<List<Int>> {
   changes_in(comparison).map(change => remedies(comparison, change.cut).map(it => it.option.id()))
 }
 
+test "a cut that only shows once another is restored is what's left of that one" {
+  (premises, contents) = (named(1, "Building", 900_000), named(2, "Stock", 250_000, on: [stock]))
+  split: List<Term> = [flat(4, 5000, on: [building]), flat(5, 5000, on: [stock])]
+  comparison = Comparison {
+    items,
+    expiring: Policy { terms: [premises, contents, flat(3, 10_000)] },
+    renewal: Policy { terms: split + [named(6, "Building", 800_000), contents] },
+    options: [PricedOption { ..option(10, premises, deletes: [6]), is_chosen: true }],
+  }
+
+  expect summary(comparison) == [("Building", 5000, :reduced)]
+}
+
 test "an option that deletes a low limit's whole coverage hasn't restored it" {
   var comparison = choosing([53])
   comparison.options[1].endorsement.adds.clear()

@@ -17,6 +17,7 @@ pub fn terms_behind(cut: Cut, sides: Sides) -> Sides {
       renewal: exclusions(sides.renewal, after),
     }
     :stacked => Sides { expiring: [cut.term], renewal: deductibles(sides.renewal, after) }
+    :combined => differences(sides, total)
     :deductible => Sides { expiring: deductibles(sides.expiring, before), renewal: [cut.term] }
     :excluded | :limit => Sides {
       expiring: ceilings(sides.expiring, before, peril),
@@ -33,6 +34,28 @@ fn deductibles(terms: [Term], lines: [Line]) -> List<Term> {
   terms.filter(term => lines.any(line => line.deductible == term.id))
 }
 
+// The deductibles that differ between the two settlements, or if none does, the limits.
+fn differences(sides: Sides, trial: Trial) -> Sides {
+  deducting = Sides {
+    expiring: unmatched(deductibles(sides.expiring, trial.expiring), sides.renewal),
+    renewal: unmatched(deductibles(sides.renewal, trial.renewal), sides.expiring),
+  }
+
+  if not deducting.expiring.is_empty() or not deducting.renewal.is_empty() { return deducting }
+  Sides {
+    expiring: unmatched(limits(sides.expiring, trial.expiring, trial.loss.peril), sides.renewal),
+    renewal: unmatched(limits(sides.renewal, trial.renewal, trial.loss.peril), sides.expiring),
+  }
+}
+
+fn limits(terms: [Term], lines: [Line], peril: Peril) -> List<Term> {
+  terms.filter(term => lines.any(line => line.is_covered() and line.draws_on(term, peril)))
+}
+
+fn unmatched(terms: [Term], others: [Term]) -> List<Term> {
+  terms.filter(term => not others.any(it => it.rule == term.rule and it.scope == term.scope))
+}
+
 // For each line, that's a limit that ran out, or else the coverage that paid it.
 fn ceilings(terms: [Term], lines: [Line], peril: Peril) -> List<Term> {
   ran_out = terms.filter(term => lines.any(line => line.capped_by == term.id))
@@ -45,6 +68,7 @@ pub fn cut_kind(cut: Cut, sides: Sides) -> Text {
     :removed => "Coverage removed"
     :narrowed => "Coverage narrowed"
     :stacked => "Extra deductible"
+    :combined => "Less when several items are hit"
     :excluded => "Now excluded"
     :deductible => "Higher deductible"
     :limit if terms_behind(cut, sides).expiring.size > 1 => "Limit now shared"
@@ -58,6 +82,7 @@ pub fn improvement_kind(gain: Cut, sides: Sides) -> Text {
     :removed => "Coverage added"
     :narrowed => "Coverage widened"
     :stacked => "Fewer deductibles"
+    :combined => "More when several items are hit"
     :excluded => "No longer excluded"
     :deductible => "Lower deductible"
     :limit if is_now_shared(gain, sides) => "Higher limit, but shared"

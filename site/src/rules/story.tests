@@ -1,5 +1,6 @@
 import ./bakery { bakery }
 import ./cuts { find_cuts, find_improvements }
+import ./fixtures { building, coverage, items, shared, signs, stock }
 
 test "each of the bakery's cuts is told by the terms on both sides" {
   sides = bakery().as_quoted()
@@ -26,4 +27,18 @@ test "a limit that's only higher because it's shared is said to be" {
   sides = bakery().as_quoted()
   expect find_improvements(sides, bakery().items).map(gain => improvement_kind(gain, sides))
     == ["Higher limit, but shared", "Coverage added", "Lower deductible"]
+}
+
+// The building is listed first, and now uses up both the limits that the others are paid from.
+test "a higher limit that crowds out other items is told by that limit" {
+  kept: List<Term> = [
+    coverage(1, 260_000, [stock, signs]),
+    shared(2, 10_000, on: [building, stock]),
+    shared(3, 10_000, on: [building, signs]),
+  ]
+  (before, after) = (coverage(4, 1000, [building]), coverage(5, 10_000, [building]))
+  sides = Sides { expiring: kept + [before], renewal: kept + [after] }
+  cuts = find_cuts(sides, items)
+  expect cuts.map(cut => (cut.cause, cut.perils, cut.shortfall)) == [(:combined, [:wind], 9000)]
+  expect terms_behind(cuts[0], sides) == Sides { expiring: [before], renewal: [after] }
 }

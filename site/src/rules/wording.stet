@@ -81,7 +81,7 @@ pub fn headline_text(headline: Headline) -> Text {
 // Describes a cut that remains once an option has replaced the one that was quoted.
 pub fn what_is_left(cut: Cut) -> Text {
   reason = match cut.cause {
-    :removed | :narrowed | :stacked => "Against the expiring “{cut.term.name}”"
+    :removed | :narrowed | :stacked | :combined => "Against the expiring “{cut.term.name}”"
     :excluded => "With “{cut.term.name}”"
     :deductible | :limit => "With “{cut.term.name}” at {rule_text(cut.term.rule)}"
   }

@@ -49,3 +49,16 @@ test "a split deductible that only pays less when everything is hit is a cut" {
   expect change_rows(tab)[0] == "Stock −$5,000 Less when several items are hit To decide"
   expect tab.count(css(".headline .bad")) == 1
 }
+
+test "such a cut shows the deductibles behind it, and can be accepted or restored" {
+  tab = open_with(split_deductible())
+  expect tab.texts(css(".before-after .term-amount")) == ["$10,000", "$5,000", "$5,000"]
+  tab.click("Accept this cut")
+  tab.reload()
+  expect tab.texts(css(".change .badge")) == ["Accepted"]
+  tab.click("Price an option")
+  tab.type("Price for the year", "45")
+  tab.click("Save")
+  tab.click("Restore Deductible 12")
+  expect tab.texts(css(".change .badge")) == ["Restored"]
+}
