@@ -1,7 +1,7 @@
 import test_tabs { BrowserTab, css }
 import ../rules/bakery { bakery }
 import ../rules/comparison { Comparison, PricedOption }
-import ../rules/fixtures { building, exclusion, named }
+import ../rules/fixtures { building, coverage, exclusion, named }
 import ../rules/policy { Endorsement, Policy }
 import ../rules/terms { Item, Term }
 import ./helpers { change_rows, open_with }
@@ -218,4 +218,14 @@ test "the headline tells of a coverage that only an option takes away" {
   expect tab.texts(css(".headline .bad"))
     == ["After a fire that costs $1,000,000, it pays $1,000,000 less."]
   expect tab.texts(css(".before-after .term-name")) == ["Building", "Exclusion 21"]
+}
+
+// The bakery's signs can only be lost to wind and vandalism.
+test "a dropped coverage isn't paired with one for a peril that can't damage its item" {
+  var comparison = bakery()
+  breakdown = coverage(99, 900_000, [2, 5], perils: [:breakdown])
+  comparison.renewal.terms.push(Term { ..breakdown, name: "Equipment breakdown" })
+  tab = open_with(comparison)
+  expect pairs(tab)[0] == "Outdoor signs: Removed −$2,500"
+  expect change_rows(tab).has("Outdoor signs −$2,500 Coverage removed To decide")
 }
