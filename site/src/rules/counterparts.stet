@@ -21,6 +21,20 @@ pub fn counterparts(sides: Sides, items: [Item]) -> List<Link> {
       )
   }
 
+  // A coverage is never hidden behind one that's of no use for any loss that it could have paid,
+  // unless that one lists the same or has its name.
+  claim every link in result {
+    list_the_same(link.before.scope, link.after.scope)
+      or are_namesakes(items, link.before, link.after)
+      or any item in items {
+        any peril: Peril {
+          (item.perils == [] or item.perils.has(peril))
+            and link.before.scope.has(peril, item.id)
+            and link.after.scope.has(peril, item.id)
+        }
+      }
+  }
+
   // Twins never share a counterpart, so one can't be dropped or added under cover of another.
   claim every a in result {
     every b in result {
