@@ -40,7 +40,8 @@ The brief leaves these open, so they're this page's choices. Check them against 
 - An endorsement deletes terms and adds others. An option is an endorsement with a price, and of two
   that delete the same term, only one can be chosen.
 - Two coverages are counterparts if each answers for the same peril's damage to the same item, or
-  if they list the very same perils and items. Names play no part, except for twins.
+  if they list the very same perils and items. A peril that can't damage the item doesn't count.
+  Names play no part, except for twins.
 - A coverage that a chosen option takes away has its own row in the list of changes. It may also be
   given as what's left of the cut that the option was for.
 - If a loss pays less and no one term is to blame, the cut is "Less when several items are hit". It's

@@ -147,12 +147,14 @@ fn all_links(sides: Sides) -> List<Link> {
   sides.expiring.flat_map(before => sides.renewal.map(after => Link { before, after }))
 }
 
-// Each pays for the same damage to one of the client's items, or they list the very same.
+// Each pays for the same damage that one of the client's items can suffer, or they list the very
+// same.
 spec fn stand_for_each_other(sides: Sides, items: [Item], before: Term, after: Term) -> Bool {
   before.rule is :coverage(_) and after.rule is :coverage(_) and any item in items {
     (list_the_same(before.scope, after.scope) and before.scope.has_item(item.id))
       or any peril: Peril {
-        cover_for(sides.expiring, peril, item.id) == :under(before.id)
+        item.is_at_risk_from(peril)
+          and cover_for(sides.expiring, peril, item.id) == :under(before.id)
           and cover_for(sides.renewal, peril, item.id) == :under(after.id)
       }
   }
@@ -310,7 +312,8 @@ fn answer_alike(sides: Sides, items: [Item], before: Term, after: Term) -> Bool 
 
   items.any(
     item => Peril.all.any(
-      peril => before.scope.has(peril, item.id)
+      peril => item.is_at_risk_from(peril)
+        and before.scope.has(peril, item.id)
         and after.scope.has(peril, item.id)
         and both_answer(sides, peril, item.id, before, after)
     )
