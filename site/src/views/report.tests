@@ -79,6 +79,15 @@ test "the broker's name, advice and own losses are in the report" {
   expect tab.count(css(".case.own")) == 0
 }
 
+test "advice is printed and kept, even if its field still has the focus" {
+  tab = open_at("Client report")
+  tab.type("Your advice to the client", "Buy back the flood cover.")
+  expect tab.texts(css(".advice")) == ["Buy back the flood cover."]
+  tab.reload()
+  tab.click("Client report")
+  expect tab.value("Your advice to the client") == "Buy back the flood cover."
+}
+
 test "a printout has the report and none of the controls" {
   tab = open_at("Client report")
   expect ["Print", "Policies", "Undo"].all(control => tab.is_visible(control))
