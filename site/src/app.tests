@@ -43,6 +43,25 @@ test "no run of clicks and typing breaks the page" {
   tab.run_random_steps(40)
 }
 
+// A premium is left out, since half of one is another figure.
+const focused_words = "main :is(textarea, input:not([type=checkbox], [aria-label$=premium])):focus"
+
+test "every field of words on a screen is saved as it's typed" {
+  (screen, field_count) = each(("Policies", 3), ("Changes", 0), ("Client report", 2))
+  tab = open_tab("/")
+  tab.click(screen)
+  var typed = 0
+  for _ in 0..tab.count(css("main :is(button, input, textarea, [tabindex='0'])")) {
+    tab.press("tab")
+    if tab.count(css(focused_words)) == 0 { continue }
+    typed += 1
+    tab.type(css(focused_words), "Words {typed}")
+    expect (tab.stored(:local, "comparison") else "").contains("Words {typed}")
+  }
+
+  expect typed == field_count
+}
+
 // The flood deductible is then 3% of four items of ten billion each.
 test "the largest values are worked out exactly" {
   var comparison = bakery()
