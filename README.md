@@ -23,8 +23,9 @@ It's written in Stet, whose pages are experimental, and has only been tried in C
 3. **Losses.** See every peril against every item, or try a loss of your own.
 4. **Client report.** Add your advice, and print.
 
-The browser keeps one comparison, and Save and Open keep others as files. Changes can be undone
-until the page is reloaded or another tab makes one.
+The browser keeps one comparison, and Save and Open keep others as files. Names and advice are kept
+as they're typed, a premium when you leave its field, and a form when you save it. Changes can be
+undone until the page is reloaded or another tab makes one.
 
 ## How it reads a policy
 

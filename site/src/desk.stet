@@ -2,7 +2,7 @@
 import storage
 import extra/undo
 import ./rules/bakery { bakery }
-import ./rules/comparison { Comparison }
+import ./rules/comparison { Comparison, Words }
 import ./rules/cuts { find_cuts, find_improvements }
 import ./rules/entry { Mistake }
 import ./rules/pairing { added_coverages, removed_coverages }
@@ -62,14 +62,30 @@ pub fn new_id() -> Id { Random.below(1 << 48) }
 
 // Makes a change to the comparison, as one step that can be undone. One that fails changes nothing.
 pub fn update(make_change: pure fn(edit Comparison) fails Mistake) fails Mistake {
-  before = @store.change(it => {
+  before = save(make_change)
+  if before != @store.value { @history.record(before) }
+}
+
+// Returns the comparison as it was.
+fn save(make_change: pure fn(edit Comparison) fails Mistake) -> Comparison fails Mistake {
+  @store.change(it => {
     was = copy it
     make_change(edit it)
     check_savable(it)
     was
   })
+}
 
-  if before != @store.value { @history.record(before) }
+// Every keystroke is saved, but all those of one visit to a field are undone together.
+var has_typed = false
+
+pub fn enter_field() { @has_typed = false }
+
+pub fn set_words(which: Words, typed: Str) {
+  before = save(it => it.words(which) = typed)
+  if @has_typed or before == @store.value { return }
+  @history.record(before)
+  @has_typed = true
 }
 
 pub fn step_back() {

@@ -57,6 +57,18 @@ pub fn Comparison.policy(self, side: Side) -> edit Policy {
   if side == :expiring { @expiring } else { @renewal }
 }
 
+// The parts of a comparison that can be any text.
+pub type Words = client | broker | advice | insurer(Side)
+
+pub fn Comparison.words(self, which: Words) -> edit Text {
+  match which {
+    :client => @client
+    :broker => @broker
+    :advice => @advice
+    :insurer(side) => @policy(side).insurer
+  }
+}
+
 // Every term that's written anywhere, whether or not it's in force.
 pub fn Comparison.all_terms(self) -> List<Term> {
   @expiring.written() + @renewal.written() + @options.flat_map(option => option.endorsement.adds)

@@ -5,7 +5,7 @@ import ../rules/edits { put_item, remove_item }
 import ../rules/entry { ItemEntry }
 import ../rules/money { dollars }
 import ../rules/wording { peril_names }
-import ./form_parts { Editor, PerilToggles }
+import ./form_parts { Editor, PerilToggles, WordsField }
 import ./plain_table { PlainTable, figures, words }
 
 pub view Client() {
@@ -20,13 +20,7 @@ pub view Client() {
       "Sample losses are built from these items, and both policies' terms refer to them."
     </p>
     <div class="sheet client-sheet">
-      <label>
-        "Client"
-        <input
-          value={desk.comparison.client}
-          on.change={desk.update(it => it.client = value.trim())}
-        />
-      </label>
+      <label>"Client" <WordsField which={:client} label="Client"/></label>
       <PlainTable
         label="Items"
         class="items"

@@ -1,5 +1,7 @@
 // The pieces that the forms share.
 import widgets/dialog
+import ../desk
+import ../rules/comparison { Words }
 import ../rules/entry { toggled }
 import ../rules/terms { Peril }
 
@@ -27,6 +29,30 @@ pub view Editor(
       </footer>
     </form>
   </dialog.AlertDialog>
+}
+
+// Spaces are only trimmed at the end, since the next word may be still to come.
+pub view WordsField(which: Words, label: Str) {
+  live words = desk.comparison.words(which)
+
+  if which == :advice {
+    <textarea
+      rows="1"
+      aria-label={label}
+      value={@words}
+      on.focus={desk.enter_field()}
+      on.input={desk.set_words(which, value)}
+      on.change={desk.set_words(which, value.trim())}
+    ></textarea>
+  } else {
+    <input
+      aria-label={label}
+      value={@words}
+      on.focus={desk.enter_field()}
+      on.input={desk.set_words(which, value)}
+      on.change={desk.set_words(which, value.trim())}
+    />
+  }
 }
 
 pub view PerilToggles(legend: Str, edit perils: List<Peril>) {

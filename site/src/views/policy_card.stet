@@ -10,6 +10,7 @@ import ../rules/policy { Policy }
 import ../rules/term_entry { Kind, TermEntry }
 import ../rules/trial { Side }
 import ./endorsement_form { EndorsementEditor }
+import ./form_parts { WordsField }
 import ./term_form { TermEditor }
 import ./term_summary { Amendments, WrittenTerm }
 
@@ -98,14 +99,7 @@ view Particulars(side: Side, policy: Policy) {
   }
 
   <div class="fields">
-    <label>
-      "Insurer"
-      <input
-        aria-label="{side.label}: insurer"
-        value={policy.insurer}
-        on.change={desk.update_policy(side, it => it.insurer = value.trim())}
-      />
-    </label>
+    <label>"Insurer" <WordsField which={:insurer(side)} label="{side.label}: insurer"/></label>
     <label>
       "Yearly premium"
       <input

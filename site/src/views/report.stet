@@ -5,6 +5,7 @@ import ../desk
 import ../rules/money { dollars, signed }
 import ../screens
 import ./coverages { Coverages }
+import ./form_parts { WordsField }
 import ./plain_table { PlainTable, figures, words }
 import ./report_changes { CutExamples, CutSummary, Improvements }
 import ./verdict { Verdict }
@@ -42,20 +43,10 @@ pub view Report() {
 
 view Controls() {
   <div class="block report-controls">
-    <label>
-      "Prepared by"
-      <input
-        value={desk.comparison.broker}
-        on.change={desk.update(it => it.broker = value.trim())}
-      />
-    </label>
+    <label>"Prepared by" <WordsField which={:broker} label="Prepared by"/></label>
     <label>
       "Your advice to the client"
-      <textarea
-        rows="1"
-        value={desk.comparison.advice}
-        on.change={desk.update(it => it.advice = value.trim())}
-      ></textarea>
+      <WordsField which={:advice} label="Your advice to the client"/>
     </label>
     <button class="primary" on.click={Window.print()}><Icon name={icons.printer}/>"Print"</button>
     if desk.undecided > 0 {

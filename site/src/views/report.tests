@@ -88,6 +88,26 @@ test "advice is printed and kept, even if its field still has the focus" {
   expect tab.value("Your advice to the client") == "Buy back the flood cover."
 }
 
+test "each visit to a field is one step to undo, and spaces are kept until it ends" {
+  tab = open_at("Client report")
+  for field in ["Prepared by", "Your advice to the client"] {
+    for typed in ["Ines", "Ines ", "Ines Ward "] {
+      tab.type(field, typed)
+      expect tab.value(field) == typed
+    }
+  }
+
+  tab.focus("Print")
+  expect tab.value("Your advice to the client") == "Ines Ward"
+  tab.type("Your advice to the client", "")
+  for left in [("Ines Ward", "Ines Ward"), ("Ines Ward", ""), ("", "")] {
+    tab.click("Undo")
+    expect (tab.value("Prepared by"), tab.value("Your advice to the client")) == left
+  }
+
+  expect tab.is_disabled("Undo")
+}
+
 test "a printout has the report and none of the controls" {
   tab = open_at("Client report")
   expect ["Print", "Policies", "Undo"].all(control => tab.is_visible(control))
