@@ -29,6 +29,16 @@ test "a limit that's only higher because it's shared is said to be" {
     == ["Higher limit, but shared", "Coverage added", "Lower deductible"]
 }
 
+test "a blanket limit that's lowered beside a sublimit isn't said to be newly shared" {
+  (before, after) =
+    (coverage(1, 1_250_000, [building, stock]), coverage(1, 600_000, [building, stock]))
+  sublimit = shared(2, 50_000, on: [stock])
+  sides = Sides { expiring: [before, sublimit], renewal: [after, sublimit] }
+  cuts = find_cuts(sides, items)
+  expect cuts.map(cut => cut_kind(cut, sides)) == ["Lower limit"]
+  expect terms_behind(cuts[0], sides) == Sides { expiring: [before], renewal: [after] }
+}
+
 // The building is listed first, and now uses up both the limits that the others are paid from.
 test "a higher limit that crowds out other items is told by that limit" {
   kept: List<Term> = [
