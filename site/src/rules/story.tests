@@ -1,6 +1,8 @@
 import ./bakery { bakery }
 import ./cuts { find_cuts, find_improvements }
-import ./fixtures { building, coverage, items, shared, signs, stock }
+import ./fixtures {
+  Amount, Sketch, building, coverage, items, shared, signs, sketched, small_items, stock,
+}
 
 test "each of the bakery's cuts is told by the terms on both sides" {
   sides = bakery().as_quoted()
@@ -37,6 +39,24 @@ test "a blanket limit that's lowered beside a sublimit isn't said to be newly sh
   cuts = find_cuts(sides, items)
   expect cuts.map(cut => cut_kind(cut, sides)) == ["Lower limit"]
   expect terms_behind(cuts[0], sides) == Sides { expiring: [before], renewal: [after] }
+}
+
+test "if all that changes is one limit, its cut or improvement is told by that limit" (
+  drawn: List<Sketch>,
+  limits: (Amount, Amount),
+) {
+  (high, low) = (max(limits.0, limits.1) * 15, min(limits.0, limits.1) * 15)
+  (before, after) = each(
+    (coverage(1, high, [building, stock]), coverage(1, low, [building, stock])),
+    (shared(1, high, perils: [:fire]), shared(1, low, perils: [:fire])),
+  )
+  kept = sketched(drawn)
+  sides = Sides { expiring: kept + [before], renewal: kept + [after] }
+  for cut in find_cuts(sides, small_items).filter(cut => cut.term == after) {
+    expect cut_kind(cut, sides) == "Lower limit"
+    expect improvement_kind(cut, sides.swapped()) == "Higher limit"
+    expect terms_behind(cut, sides) == Sides { expiring: [before], renewal: [after] }
+  }
 }
 
 // The building is listed first, and now uses up both the limits that the others are paid from.
