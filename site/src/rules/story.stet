@@ -19,6 +19,10 @@ pub fn terms_behind(cut: Cut, sides: Sides) -> Sides {
     :stacked => Sides { expiring: [cut.term], renewal: deductibles(sides.renewal, after) }
     :combined => differences(sides, total)
     :deductible => Sides { expiring: deductibles(sides.expiring, before), renewal: [cut.term] }
+    :limit if forerunner(cut.term, sides.expiring, before, peril) is some(earlier) => Sides {
+      expiring: [earlier],
+      renewal: [cut.term],
+    }
     :excluded | :limit => Sides {
       expiring: ceilings(sides.expiring, before, peril),
       renewal: [cut.term],
@@ -54,6 +58,14 @@ fn limits(terms: [Term], lines: [Line], peril: Peril) -> List<Term> {
 
 fn unmatched(terms: [Term], others: [Term]) -> List<Term> {
   terms.filter(term => not others.any(it => it.rule == term.rule and it.scope == term.scope))
+}
+
+// An expiring limit that already held these same lines together, whether or not it ran out.
+fn forerunner(limit: Term, terms: [Term], lines: [Line], peril: Peril) -> Term? {
+  terms
+    .filter(term => term.scope.lists_same_as(limit.scope))
+    .filter(term => lines.all(line => not line.is_covered() or line.draws_on(term, peril)))
+    .min_by(term => (term.name != limit.name, term.limit() else 0))
 }
 
 // For each line, that's a limit that ran out, or else the coverage that paid it.
