@@ -33,3 +33,12 @@ test "narrowed coverages and extra deductibles are restored" {
   expect find_cuts(restored(both, narrowed), items).is_empty()
   expect find_cuts(restored(both, both + [flat(3, 5000, on: [stock])]), items).is_empty()
 }
+
+// When the building burns too, it bears the deductible, and the stock is paid in full.
+test "a lowered limit is drafted at all that it used to pay, with no deductible taken off" {
+  kept: List<Term> = [coverage(1, 1_000_000, [building]), flat(2, 5000)]
+  before = kept + [coverage(3, 250_000, [stock])]
+  sides = restored(before, kept + [coverage(3, 100_000, [stock])])
+  expect sides.renewal.last()?.rule == :coverage(250_000)
+  expect find_cuts(sides, items).is_empty()
+}
