@@ -1,8 +1,12 @@
 import ./bakery { bakery }
 import ./comparison { PricedOption }
 import ./cuts { find_cuts }
-import ./fixtures { building, coverage, exclusion, flat, items, stock }
+import ./fixtures {
+  Amount, building, coverage, exclusion, flat, items, shared, signs, small_items, stock,
+}
+import ./loss { Damage, Loss }
 import ./policy { Policy }
+import ./trial { Trial }
 
 test "the draft for each of the bakery's cuts undoes just that one" {
   comparison = bakery()
@@ -41,4 +45,36 @@ test "a lowered limit is drafted at all that it used to pay, with no deductible 
   sides = restored(before, kept + [coverage(3, 100_000, [stock])])
   expect sides.renewal.last()?.rule == :coverage(250_000)
   expect find_cuts(sides, items).is_empty()
+}
+
+test "once a lowered limit's draft is attached, no loss pays less" (
+  limits: (Amount, Amount, Amount),
+  deductible: Amount,
+  twelfths: (Amount, Amount, Amount),
+) {
+  (high, low) = (max(limits.0, limits.1) * 5, min(limits.0, limits.1) * 5)
+  kept: List<Term> = [
+    coverage(1, limits.2 * 10, [building]),
+    coverage(2, 80, [stock, signs]),
+    flat(3, deductible),
+  ]
+  (before, after) = each(
+    (coverage(4, high, [stock]), coverage(4, low, [stock])),
+    (shared(4, high, on: [stock, signs]), shared(4, low, on: [stock, signs])),
+  )
+  sides = Sides { expiring: kept + [before], renewal: kept + [after] }
+  cut = find_cuts(sides, small_items).first() else return
+  draft = restoring(cut, sides, small_items, 1000)
+  amended = Sides {
+    ..sides,
+    renewal: Policy { terms: sides.renewal, endorsements: [draft] }.in_force(),
+  }
+
+  shares = [twelfths.0, twelfths.1, twelfths.2]
+  damages = List.filled_by(3, at => {
+    Item { id, value, .. } = small_items[at]
+    Damage { item: id, value, amount: value * shares[at] / 12 }
+  })
+
+  expect Trial(amended, Loss { peril: :fire, damages }).shortfall() <= 0
 }
