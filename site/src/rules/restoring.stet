@@ -1,10 +1,12 @@
 // Drafts the endorsement that would undo a cut, for the broker to take to the insurer.
 import ./cuts { Cut }
+import ./loss { Event, Loss }
 import ./policy { Endorsement }
+import ./settlement { classify }
 import ./story { terms_behind }
 import ./terms { Id, Item, Peril, Rule, Scope, Term }
 import ./money { Dollars, max_dollars }
-import ./trial { Sides }
+import ./trial { Sides, Trial }
 
 // The endorsement takes the id `first_id`, and its terms take those that follow.
 pub fn restoring(cut: Cut, sides: Sides, items: [Item], first_id: Id) -> Endorsement {
@@ -17,7 +19,7 @@ pub fn restoring(cut: Cut, sides: Sides, items: [Item], first_id: Id) -> Endorse
     :excluded =>
       behind.expiring.filter(term => term.rule is :shared_limit(_) and not is_kept(term, sides))
     :deductible => [Term { ..cut.term, rule: lowest_deductible(behind.expiring, items) }]
-    :limit => [Term { ..cut.term, rule: raised_limit(cut, sides) }]
+    :limit => [Term { ..cut.term, rule: raised_limit(cut, sides, items) }]
   }
 
   for term in behind.renewal {
@@ -38,9 +40,19 @@ fn lowest_deductible(terms: [Term], items: [Item]) -> Rule {
   terms.min_by(term => term.deducts(value))?.rule else :deductible(:flat(0))
 }
 
-fn raised_limit(cut: Cut, sides: Sides) -> Rule {
-  paid = cut.example?.run(sides).expiring_pays() else panic("a lower limit has an example")
-  limit: Dollars = min(paid, max_dollars)
+// No deductible is taken off what the expiring policy paid, since another item could have borne it.
+fn raised_limit(cut: Cut, sides: Sides, items: [Item]) -> Rule {
+  undeducted = Sides { ..sides, expiring: sides.expiring.filter(term => not term.is_deductible()) }
+  payouts = cut.perils.map(peril => {
+    damages = Event(peril, items).ceilings.filter(damage => {
+      line = classify(sides.renewal, peril, damage)
+      line.is_covered() and line.draws_on(cut.term, peril)
+    })
+
+    Trial(undeducted, Loss { peril, damages }).expiring_pays()
+  })
+
+  limit: Dollars = min(payouts.max() else panic("a lower limit has a peril"), max_dollars)
   if cut.term.is_coverage() { :coverage(limit) } else { :shared_limit(limit) }
 }
 
