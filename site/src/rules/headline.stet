@@ -25,6 +25,16 @@ pub fn headline(changes: [Change]) -> Headline {
       and changes.all(it => it.left.all(cut => cut.shortfall <= shortfall))
   }
 
+  // It only names no loss if the costliest cut has no example.
+  claim if result == :drops_coverage {
+    any change in changes {
+      any dropped in change.left {
+        dropped.example is none
+          and changes.all(it => it.left.all(cut => cut.shortfall <= dropped.shortfall))
+      }
+    }
+  }
+
   worst = changes.flat_map(change => change.left).min_by(cut => -cut.shortfall)
     else return if changes.is_empty() { :no_cuts } else { :all_restored }
   if worst.example is some(example) {

@@ -24,6 +24,8 @@ pub data Item { key id: Id, name: Text, value: Dollars, perils: List<Peril> = []
 pub Item is Json
 
 pub fn Item.is_at_risk_from(self, peril: Peril) -> Bool {
+  claim result == (@value != 0 and (@perils == [] or @perils.has(peril)))
+
   @value > 0 and (@perils.is_empty() or @perils.has(peril))
 }
 
