@@ -12,6 +12,22 @@ It's written in Stet, whose pages are experimental, and has only been tried in C
     stet prove          # proves the claims
     stet release        # writes the site to site/dist
 
+## Open questions for the owner
+
+1. **Should a loss of the broker's own count as a cut?** Today it doesn't, so a report can say "No
+   cuts were found" above one that pays less. Say that both policies deduct 2% of value, and only the
+   expiring one has a flat $20,000 on the building instead. With a $1,000,000 building and $250,000
+   of stock, damage of $1,000 and $60,000 pays $19,000 less, and no sample is that uneven.
+2. **Should a lower limit on a twin that doesn't pay be a cut?** If Debris removal falls from $25,000
+   to $1,000 beside Building, the pairs show it, but the headline is "No cuts were found".
+3. **Should a small, narrow coverage pay on top of a broad one?** Today it pays in its place. So a
+   blanket limit with $25,000 of Debris removal on one building pays $25,000 when that burns down.
+   Only the form's hint warns of it, as the two aren't twins.
+4. **Should two options that only add the same coverage be alternatives?** They delete no term in
+   common, so the client can be charged for both, though only the larger pays.
+5. **Should a file with a coverage on a missing item be refused or mended?** It opens, so that no
+   work is lost, but even an exact copy then reads "It drops a coverage".
+
 ## Using it
 
 1. **Policies.** List what the client could lose. Then enter each policy's coverages, shared limits,
@@ -19,7 +35,8 @@ It's written in Stet, whose pages are experimental, and has only been tried in C
    can start as a copy of the expiring policy.
 2. **Changes.** Each cut comes with the terms behind it, a chart of both payouts, sample losses and
    a worked example. Accept it, or choose an option that restores it. If there's none, "Price an
-   option" drafts one. The coverages are paired underneath, however they've been regrouped.
+   option" drafts one. Check a draft against the terms: where deductibles overlap, it may leave some
+   of the cut. The coverages are paired underneath, however they've been regrouped.
 3. **Losses.** See every peril against every item, or try a loss of your own.
 4. **Client report.** Add your advice, and print.
 
@@ -107,12 +124,13 @@ one on the same items, and even if it's an option that takes it away. It's prove
 
 - Which coverages are counterparts, by the rules above, twins included. Only the last tie-break
   between namesakes, by order of entry, is left open. Names are compared by Stet's own library.
+- That counterparts both cover a loss that can happen, unless they list the same or share a name.
 - That the pairs set a coverage apart exactly when it has no counterpart.
 - That a removed coverage has a row of its own in the list of changes, which isn't "Restored", and
   that an added one is in the list of improvements.
 - That every other cut that's found, with or without the chosen options, is in the list to decide.
-- That the headline is never good news while any cut is left, and that a loss which it names is the
-  example of the costliest.
+- That the headline is never good news while any cut is left, and that it names the example of the
+  costliest, if that has one.
 
 These proofs stop at site/src/desk.stet, which passes each rule's answer to the next. Two tested
 claims check that for removed and added coverages, after each step of the page tests. It's proved
