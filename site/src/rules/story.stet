@@ -19,7 +19,7 @@ pub fn terms_behind(cut: Cut, sides: Sides) -> Sides {
     :stacked => Sides { expiring: [cut.term], renewal: deductibles(sides.renewal, after) }
     :combined => differences(sides, total)
     :deductible => Sides { expiring: deductibles(sides.expiring, before), renewal: [cut.term] }
-    :limit if forerunner(cut.term, sides.expiring, before, peril) is some(earlier) => Sides {
+    :limit if forerunner(cut.term, sides.expiring, total) is some(earlier) => Sides {
       expiring: [earlier],
       renewal: [cut.term],
     }
@@ -60,11 +60,15 @@ fn unmatched(terms: [Term], others: [Term]) -> List<Term> {
   terms.filter(term => not others.any(it => it.rule == term.rule and it.scope == term.scope))
 }
 
-// An expiring limit that already held these same lines together, whether or not it ran out.
-fn forerunner(limit: Term, terms: [Term], lines: [Line], peril: Peril) -> Term? {
-  terms
+// An expiring limit that already held together what the renewal's does, whether or not it ran out.
+fn forerunner(limit: Term, expiring: [Term], trial: Trial) -> Term? {
+  peril = trial.loss.peril
+  held = trial.renewal.filter(line => line.is_covered() and line.draws_on(limit, peril))
+  before =
+    trial.expiring.filter(line => line.is_covered() and held.any(it => it.damage == line.damage))
+  expiring
     .filter(term => term.scope.lists_same_as(limit.scope))
-    .filter(term => lines.all(line => not line.is_covered() or line.draws_on(term, peril)))
+    .filter(term => before.all(line => line.draws_on(term, peril)))
     .min_by(term => (term.name != limit.name, term.limit() else 0))
 }
 

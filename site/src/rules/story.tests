@@ -1,7 +1,7 @@
 import ./bakery { bakery }
 import ./cuts { find_cuts, find_improvements }
 import ./fixtures {
-  Amount, Sketch, building, coverage, items, shared, signs, sketched, small_items, stock,
+  Amount, Sketch, building, coverage, flat, items, shared, signs, sketched, small_items, stock,
 }
 
 test "each of the bakery's cuts is told by the terms on both sides" {
@@ -39,6 +39,17 @@ test "a blanket limit that's lowered beside a sublimit isn't said to be newly sh
   cuts = find_cuts(sides, items)
   expect cuts.map(cut => cut_kind(cut, sides)) == ["Lower limit"]
   expect terms_behind(cuts[0], sides) == Sides { expiring: [before], renewal: [after] }
+}
+
+// The example is a fire in which the building, under its own coverage, bears the deductible.
+test "nor is one whose items aren't all paid by it for every peril" {
+  kept: List<Term> = [flat(2, 30), coverage(3, 0, [building], perils: [:fire])]
+  sides = Sides {
+    expiring: kept + [coverage(1, 45, [building, stock])],
+    renewal: kept + [coverage(1, 30, [building, stock])],
+  }
+
+  expect find_cuts(sides, small_items).map(cut => cut_kind(cut, sides)) == ["Lower limit"]
 }
 
 test "if all that changes is one limit, its cut or improvement is told by that limit" (
