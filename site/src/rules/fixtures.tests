@@ -1,5 +1,7 @@
 // Short ways to write terms in tests.
+import ./comparison { Comparison }
 import ./money { Dollars }
+import ./policy { Policy }
 import ./terms { Id, Item, Peril, Rule, Scope, Term }
 
 pub const building = 1
@@ -35,6 +37,22 @@ pub fn flat(id: Id, amount: Dollars, on: List<Id> = [], perils: List<Peril> = []
 
 pub fn exclusion(id: Id, on: List<Id> = [], perils: List<Peril> = []) -> Term {
   Term { id, name: "Exclusion {id}", rule: :exclusion, scope: Scope { perils, items: on } }
+}
+
+// The renewal drops the building's own deductible, which only costs the client anything when the
+// building is damaged far more lightly than the stock. No sample is that uneven.
+pub fn uneven_renewal() -> Comparison {
+  kept: List<Term> = [
+    named(10, "Building", 1_000_000),
+    named(11, "Stock", 250_000, on: [stock]),
+    Term { id: 12, name: "2% of value", rule: :deductible(:percent(200, 0)) },
+  ]
+
+  Comparison {
+    items: items[..2],
+    expiring: Policy { terms: kept + [flat(13, 20_000, on: [building])] },
+    renewal: Policy { terms: kept },
+  }
 }
 
 // Generated terms have few items, perils and amounts to choose from, so that they often overlap.

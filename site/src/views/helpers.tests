@@ -20,3 +20,5 @@ pub fn change_rows(tab: BrowserTab) -> List<Text> {
   tab.click("Changes")
   tab.texts(css(".change"))
 }
+
+pub fn headline_of(tab: BrowserTab) -> Text { tab.texts(css(".headline"))[0] }

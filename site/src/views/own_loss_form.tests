@@ -1,5 +1,8 @@
-import test_tabs { css }
-import ./helpers { open_at }
+import test_tabs { BrowserTab, css }
+import ../rules/comparison { PricedOption }
+import ../rules/fixtures { building, flat, uneven_renewal }
+import ../rules/policy { Endorsement }
+import ./helpers { change_rows, headline_of, open_at, open_with }
 
 with test_tabs
 
@@ -31,4 +34,51 @@ test "what was typed for an item is left out while the peril can't damage it" {
   tab.type("Damage to Stock", "20k")
   tab.type("Peril", "Theft")
   expect tab.texts(css(".own-loss .damages")) == ["Stock $20,000"]
+}
+
+fn add_fire(tab: BrowserTab, to_building: Str, to_stock: Str) {
+  tab.click("Losses")
+  tab.type("Peril", "Fire")
+  tab.type("Damage to Building", to_building)
+  tab.type("Damage to Stock", to_stock)
+  tab.click("Add to the report")
+}
+
+test "a loss in the report that pays less is a cut, until it's left out" {
+  tab = open_with(uneven_renewal())
+  expect headline_of(tab) == "The renewal costs the same. No cuts were found."
+  add_fire(tab, "1,000", "60,000")
+  expect change_rows(tab) == ["Stock −$19,000 Less when several items are hit To decide"]
+  expect tab.texts(css(".damages")) == ["Building $1,000 · Stock $60,000"]
+
+  tab.click("Client report")
+  expect headline_of(tab)
+    == "The renewal costs the same. After a fire that costs $61,000, it pays $19,000 less."
+  expect tab.texts(css(".summary tbody tr"))
+    == ["Stock Less when several items are hit Fire, $61,000 Building and Stock −$19,000 To decide"]
+  expect tab.texts(css(".case .figure.total")) == ["$55,000", "$36,000", "$55,000", "$36,000"]
+
+  tab.click("Leave this out")
+  expect headline_of(tab) == "The renewal costs the same. No cuts were found."
+}
+
+test "losses under one coverage are one cut, which can be accepted or restored" {
+  var comparison = uneven_renewal()
+  endorsement = Endorsement { id: 20, name: "Flat", adds: [flat(21, 20_000, on: [building])] }
+  comparison.options.push(PricedOption { endorsement, price: 200 })
+  tab = open_with(comparison)
+  add_fire(tab, "1,000", "60,000")
+  add_fire(tab, "10,000", "60,000")
+  expect change_rows(tab) == ["Stock −$19,000 Less when several items are hit To decide"]
+  tab.click("Accept this cut")
+
+  tab.click("Client report")
+  expect tab.texts(css(".case.own .figure.total")) == ["$55,000", "$36,000", "$55,000", "$45,000"]
+  tab.click(css(".case.own:first-of-type button"))
+  expect headline_of(tab).ends_with("After a fire that costs $70,000, it pays $10,000 less.")
+  expect change_rows(tab) == ["Stock −$10,000 Less when several items are hit Accepted"]
+
+  tab.click("Flat")
+  expect change_rows(tab) == ["Stock $0 Less when several items are hit Restored"]
+  expect headline_of(tab) == "The renewal costs $200 more. Every cut that was found is restored."
 }
