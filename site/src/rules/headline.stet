@@ -4,7 +4,7 @@ import ./cuts { Cut, Example, find_cuts, find_improvements }
 import ./pairing { pair }
 import ./review { Change, is_removal_of, review }
 import ./terms { Item, Term }
-import ./trial { Sides }
+import ./trial { Sides, Trial }
 
 pub type Headline =
   | pays_less(example: Example, shortfall: Int)
@@ -41,6 +41,23 @@ pub fn headline(changes: [Change]) -> Headline {
     :pays_less(example, worst.shortfall)
   } else {
     :drops_coverage
+  }
+}
+
+// The headline is never good news while a loss in the report pays less with the chosen options, be
+// it the broker's own or a cut's example. That's so whatever the samples found or missed.
+pub proof fn shortfall_is_shown(quoted: [Cut], current: [Cut], comparison: Comparison) {
+  claim if review(quoted, current, comparison) returns changes
+      and headline(changes) returns news
+      and news.is_good_news() {
+    (every own in comparison.own_losses {
+      Trial(comparison.as_chosen(), own.to_loss(comparison.items)).shortfall() <= 0
+    })
+      and (every change in changes {
+        if change.cut.example is some(example) {
+          example.run(comparison.as_chosen()).shortfall() <= 0
+        }
+      })
   }
 }
 

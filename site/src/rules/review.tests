@@ -1,7 +1,14 @@
 import ./bakery { bakery }
 import ./cuts { find_cuts }
-import ./fixtures { building, flat, items, named, stock }
+import ./fixtures {
+  Amount, Sketch, building, coverage, flat, items, named, shared, signs, sketched, small_items,
+  stock,
+}
+import ./headline { headline }
+import ./ids { are_distinct }
+import ./own_loss { OwnLoss }
 import ./policy { Policy }
+import ./trial { Trial }
 
 fn changes_in(comparison: Comparison) -> List<Change> {
   quoted = find_cuts(comparison.as_quoted(), comparison.items)
@@ -152,4 +159,62 @@ test "an acceptance lapses when the cut reaches another item, though its example
   expect summary(comparison)[3] == ("Sewer backup exclusion", 100_000, :accepted)
   comparison.items[1].perils.push(:sewer)
   expect summary(comparison)[3] == ("Sewer backup exclusion", 100_000, :open)
+}
+
+data DrawnLoss { is_flood: Bool, twelfths: (Amount, Amount, Amount) }
+
+fn DrawnLoss.own(self) -> OwnLoss {
+  twelfths = [@twelfths.0, @twelfths.1, @twelfths.2]
+  amounts = List.filled_by(3, at => own_loss.Amount {
+    item: small_items[at].id,
+    amount: small_items[at].value * twelfths[at] / 12,
+  })
+
+  OwnLoss { peril: if @is_flood { :flood } else { :fire }, amounts }
+}
+
+// The renewal splits a deductible and covers one more item, whose payout hides the harm from the
+// samples. It may be quoted with another term, which an option takes off again.
+test "the headline is never good news above a loss in the report that pays less" (
+  limits: (Amount, Amount),
+  parts: (Amount, Amount),
+  quirk: Sketch,
+  drawn: List<DrawnLoss>,
+) {
+  kept: List<Term> = [coverage(1, limits.0 * 10, [building]), coverage(2, limits.1 * 10, [stock])]
+  split: List<Term> = [flat(5, parts.0, on: [building]), flat(6, parts.1, on: [stock, signs])]
+  extra = each(sketched([quirk])[0], shared(10, quirk.amount * 10, on: [building, stock]))
+  offer = PricedOption { endorsement: Endorsement { id: 20, name: "Off", deletes: [10] }, price: 1 }
+  comparison = Comparison {
+    items: small_items,
+    expiring: Policy { terms: kept + [flat(4, parts.0 + parts.1)] },
+    renewal: Policy { terms: kept + split + [coverage(3, 20, [signs]), extra] },
+    options: [PricedOption { ..offer, is_chosen: each(true, false) }],
+    own_losses: drawn[..min(drawn.size, each(0, 4))].map(it => it.own()),
+  }
+
+  changes = changes_in(comparison)
+  examples = changes.filter_map(it => it.cut.example).map(it => it.event.of_size(it.size))
+  for loss in examples + comparison.own_losses.map(own => own.to_loss(small_items)) {
+    pays_less = Trial(comparison.as_chosen(), loss).shortfall() > 0
+    expect not (pays_less and headline(changes).is_good_news())
+  }
+
+  expect are_distinct(changes, change => (change.cut.cause, change.cut.term.id))
+}
+
+// The shared limit's example strikes just two of the items, and no sample does once it's gone.
+test "a cut isn't restored while its own example pays less for no cut that's listed" {
+  kept: List<Term> = [coverage(1, 80, [building]), coverage(2, 60, [stock])]
+  split: List<Term> = [flat(5, 5, on: [building]), flat(6, 5, on: [stock, signs])]
+  comparison = Comparison {
+    items: small_items.map(item => Item { ..item, perils: [:fire] }),
+    expiring: Policy { terms: kept + [flat(4, 10)] },
+    renewal: Policy { terms: kept + split + [shared(7, 90, on: [building, stock])] },
+    options: [
+      PricedOption { ..option(10, coverage(11, 20, [signs]), deletes: [7]), is_chosen: true },
+    ],
+  }
+
+  expect summary(comparison) == [("Limit 7", 5, :reduced)]
 }
