@@ -14,18 +14,14 @@ It's written in Stet, whose pages are experimental, and has only been tried in C
 
 ## Open questions for the owner
 
-1. **Should a loss of the broker's own count as a cut?** Today it doesn't, so a report can say "No
-   cuts were found" above one that pays less. Say that both policies deduct 2% of value, and only the
-   expiring one has a flat $20,000 on the building instead. With a $1,000,000 building and $250,000
-   of stock, damage of $1,000 and $60,000 pays $19,000 less, and no sample is that uneven.
-2. **Should a lower limit on a twin that doesn't pay be a cut?** If Debris removal falls from $25,000
+1. **Should a lower limit on a twin that doesn't pay be a cut?** If Debris removal falls from $25,000
    to $1,000 beside Building, the pairs show it, but the headline is "No cuts were found".
-3. **Should a small, narrow coverage pay on top of a broad one?** Today it pays in its place. So a
+2. **Should a small, narrow coverage pay on top of a broad one?** Today it pays in its place. So a
    blanket limit with $25,000 of Debris removal on one building pays $25,000 when that burns down.
    Only the form's hint warns of it, as the two aren't twins.
-4. **Should two options that only add the same coverage be alternatives?** They delete no term in
+3. **Should two options that only add the same coverage be alternatives?** They delete no term in
    common, so the client can be charged for both, though only the larger pays.
-5. **Should a file with a coverage on a missing item be refused or mended?** It opens, so that no
+4. **Should a file with a coverage on a missing item be refused or mended?** It opens, so that no
    work is lost, but even an exact copy then reads "It drops a coverage".
 
 ## Using it
@@ -37,7 +33,7 @@ It's written in Stet, whose pages are experimental, and has only been tried in C
    a worked example. Accept it, or choose an option that restores it. If there's none, "Price an
    option" drafts one. Check a draft against the terms: where deductibles overlap, it may leave some
    of the cut. The coverages are paired underneath, however they've been regrouped.
-3. **Losses.** See every peril against every item, or try a loss of your own.
+3. **Losses.** See every peril against every item, or try a loss of your own and add it to the report.
 4. **Client report.** Add your advice, and print.
 
 The browser keeps one comparison, and Save and Open keep others as files. Names and advice are kept
@@ -64,6 +60,11 @@ The brief leaves these open, so they're this page's choices. Check them against 
   given as what's left of the cut that the option was for.
 - If a loss pays less and no one term is to blame, the cut is "Less when several items are hit". It's
   listed under the expiring coverage whose payout falls the most.
+- A loss that you add to the report is such a cut if the renewal pays less on it, unless the samples
+  already give a cut, not restored, for its peril and one of its damaged items. That loss is the
+  example, or the costliest of several under one coverage. The cut goes when you leave the loss out.
+- If a cut's own example still pays less with the options, and no other cut is for its peril and
+  one of its items, that's listed in the same way, as what's left of the cut.
 - A change that makes no difference at the client's values isn't a cut, unless it removes a coverage.
 - An acceptance lapses if the cut's example gets worse, or it spreads to other perils or items.
 
@@ -119,6 +120,11 @@ that both of its settlements are of exactly the damages in its one loss, and tha
 policy's. That a screen runs its trials on the right policies, with or without options, is only
 tested.
 
+**The headline is never good news while a loss in the report pays less** under the renewal with its
+chosen options. This is proved for your own losses and for every cut's example, whatever the samples
+found. Which row such a loss is listed in is only tested, and so is that an improvement's example
+pays more.
+
 **A coverage with no counterpart is shown as removed or added, however small,** even beside a larger
 one on the same items, and even if it's an option that takes it away. It's proved:
 
@@ -160,13 +166,14 @@ The search samples losses, and isn't exhaustive. On generated policies, the test
 loss to a single item that pays less has a cut that names it, and that whenever a cell on the Losses
 tab pays less, some cut names its peril. But a loss to just some of the items, or one that's uneven
 among them, can pay less with no cut listed, when that turns on which item bears a deductible or
-uses up a shared limit. "Try a loss of your own" settles any such loss exactly.
+uses up a shared limit. "Try a loss of your own" settles any such loss exactly, and adding it to the
+report makes it a cut.
 
 ## The code
 
 site/src/rules has the rules, with no state or views. Read terms, settlement and trial first, and
-then counterparts, pairing, samples, probes, sweep, cuts, review and headline. site/src/desk.stet has the
-state, and site/src/views the screens.
+then counterparts, pairing, samples, probes, sweep, cuts, report_losses, review and headline.
+site/src/desk.stet has the state, and site/src/views the screens.
 
 It uses Stet's look, data_table, undo, tabs, dialog, menus, toasts, tooltips, shortcuts, MultiSelect,
 uploads and icons. MultiSelect was left for perils and items, which are checkboxes, since there are

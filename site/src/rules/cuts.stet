@@ -1,6 +1,6 @@
 // Finds the terms that make the renewal pay less, each with a loss that shows it.
 import ./counterparts { counterparts }
-import ./loss { Event }
+import ./loss { Event, Loss }
 import ./money { round_up }
 import ./pairing { added_coverages, removed_coverages }
 import ./probes { Bite, Cause, Suspect, stakes, suspects }
@@ -12,7 +12,9 @@ import ./trial { Sides, Trial }
 // One loss out of an event's range.
 pub data Example { event: Event, size: Int }
 
-pub fn Example.run(self, sides: Sides) -> Trial { Trial(sides, @event.of_size(@size)) }
+pub fn Example.loss(self) -> Loss { @event.of_size(@size) }
+
+pub fn Example.run(self, sides: Sides) -> Trial { Trial(sides, @loss()) }
 
 pub data Cut {
   cause: Cause,

@@ -2,9 +2,10 @@
 import ./comparison { Comparison }
 import ./cuts { Cut, Example, find_cuts, find_improvements }
 import ./pairing { pair }
+import ./report_losses { is_paid, own_losses_are_paid }
 import ./review { Change, is_removal_of, review }
 import ./terms { Item, Term }
-import ./trial { Sides, Trial }
+import ./trial { Sides }
 
 pub type Headline =
   | pays_less(example: Example, shortfall: Int)
@@ -50,14 +51,7 @@ pub proof fn shortfall_is_shown(quoted: [Cut], current: [Cut], comparison: Compa
   claim if review(quoted, current, comparison) returns changes
       and headline(changes) returns news
       and news.is_good_news() {
-    (every own in comparison.own_losses {
-      Trial(comparison.as_chosen(), own.to_loss(comparison.items)).shortfall() <= 0
-    })
-      and (every change in changes {
-        if change.cut.example is some(example) {
-          example.run(comparison.as_chosen()).shortfall() <= 0
-        }
-      })
+    own_losses_are_paid(comparison) and changes.all(change => is_paid(change.cut, comparison))
   }
 }
 

@@ -27,12 +27,13 @@ pub fn OwnLoss.read(peril: Peril, typed: Map<Id, Text>, items: [Item]) -> OwnLos
   OwnLoss { peril, amounts }
 }
 
-// An item may have been deleted or marked down since the loss was saved.
+// An item may have been deleted or marked down since the loss was saved. A hand-written file may
+// list one with no damage, whose value mustn't swell a percentage deductible.
 pub fn OwnLoss.to_loss(self, items: [Item]) -> Loss {
   damages = items.filter_map(item => {
     amount = try @amounts.first_where(it => it.item == item.id)?.amount
     Damage { item: item.id, value: item.value, amount: min(amount, item.value) }
   })
 
-  Loss { peril: @peril, damages }
+  Loss { peril: @peril, damages: damages.filter(damage => damage.amount > 0) }
 }

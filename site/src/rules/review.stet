@@ -3,6 +3,7 @@ import ./comparison { Comparison, PricedOption }
 import ./counterparts { Link, are_namesakes, counterparts }
 import ./cuts { Cut }
 import ./policy { Endorsement }
+import ./report_losses { is_paid, own_losses_are_paid, stands_for, with_report_losses }
 import ./terms { Item, Term, has_twin, is_idle_twin }
 import ./trial { Sides }
 
@@ -21,13 +22,15 @@ pub fn Change.shortfall_left(self) -> Int { @left.map(cut => cut.shortfall).max(
 
 pub fn Change.is_decided(self) -> Bool { @status is :accepted | :restored }
 
-// `quoted` has the cuts in the renewal as it was quoted, and `current` those with the chosen
-// options. An option can bring a cut of its own. That's taken as what's left of the one that it
-// replaced, or else is a change by itself. A removed coverage is a change by itself in either case.
+// `quoted` has the cuts that the samples found in the renewal as it was quoted, and `current` those
+// with the chosen options. The report's own losses may show more.
 pub fn review(quoted: [Cut], current: [Cut], comparison: Comparison) -> List<Change> {
   // No option makes a cut drop out of sight, and none is called restored while some of it is left.
-  claim every cut in quoted { result.any(change => change.cut == cut) }
-  claim every cut in current { result.any(change => change.left.has(cut)) }
+  claim every cut in quoted { result.any(change => stands_for(change.cut, cut)) }
+  claim every cut in current {
+    result.any(change => change.left.any(it => stands_for(it, cut)))
+  }
+
   claim every change in result { (change.status == :restored) == change.left.is_empty() }
 
   // A removed coverage has a row under its own name, and isn't just what's left of another cut.
@@ -39,6 +42,31 @@ pub fn review(quoted: [Cut], current: [Cut], comparison: Comparison) -> List<Cha
   claim every change in result {
     if change.status == :accepted { change.left.all(cut => comparison.has_accepted(cut)) }
   }
+
+  // If no cut is left, then none of the report's losses pays less.
+  claim if result.all(change => change.left.is_empty()) {
+    own_losses_are_paid(comparison) and result.all(change => is_paid(change.cut, comparison))
+  }
+
+  (all_quoted, all_current) = with_report_losses(quoted, current, comparison)
+  prove every cut in current {
+    if cut.cause == :removed { all_current.has(cut) }
+  }
+
+  prove if not all_current.is_empty() { all_current.has(all_current[0]) }
+  follow(all_quoted, all_current, comparison)
+}
+
+// An option can bring a cut of its own. That's taken as what's left of the one that it replaced, or
+// else is a change by itself. A removed coverage is a change by itself in either case.
+fn follow(quoted: [Cut], current: [Cut], comparison: Comparison) -> List<Change> {
+  claim every cut in quoted { result.any(change => change.cut == cut) }
+  claim every cut in current { result.any(change => change.left.has(cut)) }
+  claim every cut in current {
+    if cut.cause == :removed { result.any(change => is_removal_of(change, cut.term)) }
+  }
+
+  claim if current.is_empty() { result.all(change => quoted.has(change.cut)) }
 
   fresh = current.filter(cut => not quoted.any(it => it.is_same_as(cut)))
   followed = quoted.map(cut => {

@@ -2,12 +2,15 @@ import ./bakery { bakery }
 import ./cuts { find_cuts }
 import ./fixtures {
   Amount, Sketch, building, coverage, flat, items, named, shared, signs, sketched, small_items,
-  stock,
+  stock, uneven_renewal,
 }
 import ./headline { headline }
 import ./ids { are_distinct }
+import ./money { Dollars }
 import ./own_loss { OwnLoss }
 import ./policy { Policy }
+import ./restoring { restoring }
+import ./terms { Peril }
 import ./trial { Trial }
 
 fn changes_in(comparison: Comparison) -> List<Change> {
@@ -194,7 +197,7 @@ test "the headline is never good news above a loss in the report that pays less"
   }
 
   changes = changes_in(comparison)
-  examples = changes.filter_map(it => it.cut.example).map(it => it.event.of_size(it.size))
+  examples = changes.filter_map(it => it.cut.example).map(it => it.loss())
   for loss in examples + comparison.own_losses.map(own => own.to_loss(small_items)) {
     pays_less = Trial(comparison.as_chosen(), loss).shortfall() > 0
     expect not (pays_less and headline(changes).is_good_news())
@@ -217,4 +220,60 @@ test "a cut isn't restored while its own example pays less for no cut that's lis
   }
 
   expect summary(comparison) == [("Limit 7", 5, :reduced)]
+}
+
+fn own(peril: Peril, to_building: Dollars, to_stock: Dollars) -> OwnLoss {
+  amounts: List<own_loss.Amount> = [
+    own_loss.Amount { item: building, amount: to_building },
+    own_loss.Amount { item: stock, amount: to_stock },
+  ]
+  OwnLoss { peril, amounts }
+}
+
+test "the broker's loss is only a cut of its own once the samples' cut for it is restored" {
+  var comparison = uneven_renewal()
+  comparison.own_losses = [own(:fire, 1000, 60_000)]
+  comparison.renewal.terms[0].rule = :coverage(500_000)
+  comparison.options = [option(20, named(21, "Building", 1_000_000), deletes: [10])]
+  expect summary(comparison) == [("Building", 480_000, :open)]
+
+  comparison.choose(20, true)
+  expect summary(comparison) == [("Building", 0, :restored), ("Stock", 19_000, :open)]
+  expect changes_in(comparison).all(change => change.is_quoted)
+}
+
+test "a loss that's restored along with the samples' cut never gets a row" {
+  var comparison = choosing([53])
+  comparison.own_losses = [own(:fire, 2_400_000, 900_000)]
+  comparison.own_losses[0].amounts.push(own_loss.Amount { item: 3, amount: 300_000 })
+  expect summary(comparison) == summary(choosing([53]))
+}
+
+test "a cut for another peril doesn't hide the broker's loss" {
+  var comparison = uneven_renewal()
+  comparison.own_losses = [own(:fire, 1000, 60_000)]
+  comparison.renewal.terms.push(shared(14, 1_200_000, perils: [:flood]))
+  expect summary(comparison) == [("Limit 14", 25_000, :open), ("Stock", 19_000, :open)]
+}
+
+test "an acceptance of the broker's loss lapses when another is for a new peril" {
+  var comparison = uneven_renewal()
+  comparison.own_losses = [own(:fire, 1000, 60_000)]
+  comparison.accept(changes_in(comparison)[0].cut)
+  comparison.own_losses.push(own(:wind, 10_000, 60_000))
+  expect summary(comparison) == [("Stock", 19_000, :open)]
+}
+
+test "the draft for the broker's loss restores it" {
+  var comparison = uneven_renewal()
+  comparison.own_losses = [own(:fire, 1000, 60_000)]
+  draft = restoring(changes_in(comparison)[0].cut, comparison.as_quoted(), comparison.items, 90)
+  comparison.options.push(PricedOption { endorsement: draft, price: 1, is_chosen: true })
+  expect summary(comparison) == [("Stock", 0, :restored)]
+}
+
+test "an item with no damage is no part of the broker's loss" {
+  var comparison = uneven_renewal()
+  comparison.own_losses = [own(:fire, 0, 60_000)]
+  expect summary(comparison).is_empty()
 }

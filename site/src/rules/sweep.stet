@@ -40,7 +40,7 @@ fn worst_bite(sides: Sides, event: Event) -> Bite? {
 }
 
 // The expiring coverage that paid for the item whose payout falls the most.
-fn hardest_hit(sides: Sides, trial: Trial) -> Term {
+pub fn hardest_hit(sides: Sides, trial: Trial) -> Term {
   falls = List.filled_by(trial.expiring.size, at => {
     (trial.expiring[at].paid - trial.renewal[at].paid, trial.expiring[at].cover)
   })

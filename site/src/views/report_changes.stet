@@ -104,7 +104,7 @@ pub view CutExamples() {
         </h4>
         <BeforeAndAfter terms={terms_behind(change.cut, desk.sides_of(change))}/>
         if change.cut.example is some(example) {
-          <WorkedExample loss={example.event.of_size(example.size)}/>
+          <WorkedExample loss={example.loss()}/>
         }
         <Aftermath change={change}/>
       </div>
