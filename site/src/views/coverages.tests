@@ -4,7 +4,7 @@ import ../rules/comparison { Comparison, PricedOption }
 import ../rules/fixtures { building, coverage, exclusion, named }
 import ../rules/policy { Endorsement, Policy }
 import ../rules/terms { Item, Term }
-import ./helpers { change_rows, open_with }
+import ./helpers { change_rows, headline_of, open_with }
 
 with test_tabs
 
@@ -228,4 +228,53 @@ test "a dropped coverage isn't paired with one for a peril that can't damage its
   tab = open_with(comparison)
   expect pairs(tab)[0] == "Outdoor signs: Removed −$2,500"
   expect change_rows(tab).has("Outdoor signs −$2,500 Coverage removed To decide")
+}
+
+const less_debris = named(11, "Debris removal", 1000)
+
+fn swapped(comparison: Comparison) -> Comparison {
+  Comparison { ..comparison, expiring: comparison.renewal, renewal: comparison.expiring }
+}
+
+test "a lower limit on a twin that doesn't pay is a cut to decide" {
+  tab = open_with(shop([main_cover, less_debris]))
+  expect change_rows(tab) == ["Debris removal $0 Lower limit To decide"]
+  expect tab.texts(css(".before-after .term-amount")) == ["$25,000", "$1,000"]
+  expect tab.is_visible("This limit is lower, though none of the sample losses pays less for it.")
+  expect headline_of(tab)
+    == "The renewal costs the same. It lowers a limit, though none of the sample losses pays less."
+  expect tab.count(css(".headline .bad")) == 1
+
+  tab.click("Client report")
+  expect tab.texts(css(".summary tbody tr"))
+    == ["Debris removal Lower limit No sample loss pays differently $0 To decide"]
+  expect tab.texts(css(".case .term-amount")) == ["$25,000", "$1,000"]
+}
+
+test "a higher limit on a twin that doesn't pay is an improvement" {
+  tab = open_with(swapped(shop([main_cover, less_debris])))
+  expect change_rows(tab) == ["Debris removal $0 Higher limit"]
+  expect tab.texts(css(".before-after .term-amount")) == ["$1,000", "$25,000"]
+  expect headline_of(tab) == "The renewal costs the same. No cuts were found."
+}
+
+test "a twin's lower limit stays accepted until it falls further, and its draft restores it" {
+  tab = open_with(shop([main_cover, less_debris]))
+  tab.click("Accept this cut")
+  for (limit, status) in [("2,000", "Accepted"), ("500", "To decide")] {
+    tab.click("Policies")
+    tab.click("Renewal: edit Debris removal")
+    tab.type("Limit", limit)
+    tab.click("Save")
+    expect change_rows(tab) == ["Debris removal $0 Lower limit {status}"]
+  }
+
+  tab.click("Price an option")
+  expect tab.value("Limit") == "$25,000"
+  tab.type("Price for the year", "100")
+  tab.click("Save")
+  tab.click("Restore Debris removal")
+  expect change_rows(tab) == ["Debris removal $0 Lower limit Restored"]
+  expect pairs(tab)
+    == ["Building, Building: Unchanged $0", "Debris removal, Debris removal: Unchanged $0"]
 }
