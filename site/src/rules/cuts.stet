@@ -1,12 +1,12 @@
 // Finds the terms that make the renewal pay less, each with a loss that shows it.
-import ./counterparts { counterparts }
+import ./counterparts { counterparts, limit_of }
 import ./loss { Event, Loss }
 import ./money { round_up }
 import ./pairing { added_coverages, removed_coverages }
 import ./probes { Bite, Cause, Suspect, stakes, suspects }
 import ./samples { first_size }
 import ./sweep { sweep }
-import ./terms { Id, Item, Peril, Term }
+import ./terms { Id, Item, Peril, Term, is_idle_twin }
 import ./trial { Sides, Trial }
 
 // One loss out of an event's range.
@@ -38,6 +38,14 @@ pub fn find_cuts(sides: Sides, items: [Item]) -> List<Cut> {
     if before.is_coverage() {
       result.any(cut => cut.cause == :removed and cut.term == before)
         == every link in counterparts(sides, items) { link.before != before }
+    }
+  }
+
+  // No loss can show that a twin which doesn't pay has lost some of its limit, so that's listed
+  // too.
+  claim every link in counterparts(sides, items) {
+    if is_idle_twin(sides.expiring, link.before) and limit_of(link.after) < limit_of(link.before) {
+      result.any(cut => cut.cause == :limit and cut.term == link.after)
     }
   }
 

@@ -3,6 +3,8 @@ import ./fixtures {
   shared, signs, sketched, small_items, stock,
 }
 import ./pairing { pair }
+import ./restoring { restoring }
+import ./story { cut_kind, terms_behind }
 import ./survey { survey }
 
 // Each cut's cause and term, with its example's size and shortfall.
@@ -195,4 +197,24 @@ test "what's an improvement one way round is a cut the other" (
 fn removed_in(sides: Sides) -> List<Term> {
   cuts = find_cuts(sides, small_items).filter(cut => cut.cause == :removed)
   cuts.map(cut => cut.term).sorted_by(term => term.id)
+}
+
+test "a twin that doesn't pay and whose limit falls is one cut, told and drafted by its old limit" (
+  before: List<Crowded>,
+  after: List<Crowded>,
+) {
+  sides = Sides { expiring: crowded(before), renewal: crowded(after) }
+  cuts = find_cuts(sides, small_items)
+  for link in counterparts(sides, small_items) {
+    if not is_idle_twin(sides.expiring, link.before) or link.after.is_as_large_as(link.before) {
+      continue
+    }
+
+    listed = cuts.filter(cut => cut.cause == :limit and cut.term == link.after)
+    expect listed.map(cut => cut_kind(cut, sides)) == ["Lower limit"]
+    expect terms_behind(listed[0], sides)
+      == Sides { expiring: [link.before], renewal: [link.after] }
+    draft = restoring(listed[0], sides, small_items, 100)
+    expect draft.deletes == [link.after.id] and draft.adds.map(it => it.rule) == [link.before.rule]
+  }
 }
