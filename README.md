@@ -14,14 +14,12 @@ It's written in Stet, whose pages are experimental, and has only been tried in C
 
 ## Open questions for the owner
 
-1. **Should a lower limit on a twin that doesn't pay be a cut?** If Debris removal falls from $25,000
-   to $1,000 beside Building, the pairs show it, but the headline is "No cuts were found".
-2. **Should a small, narrow coverage pay on top of a broad one?** Today it pays in its place. So a
+1. **Should a small, narrow coverage pay on top of a broad one?** Today it pays in its place. So a
    blanket limit with $25,000 of Debris removal on one building pays $25,000 when that burns down.
    Only the form's hint warns of it, as the two aren't twins.
-3. **Should two options that only add the same coverage be alternatives?** They delete no term in
+2. **Should two options that only add the same coverage be alternatives?** They delete no term in
    common, so the client can be charged for both, though only the larger pays.
-4. **Should a file with a coverage on a missing item be refused or mended?** It opens, so that no
+3. **Should a file with a coverage on a missing item be refused or mended?** It opens, so that no
    work is lost, but even an exact copy then reads "It drops a coverage".
 
 ## Using it
@@ -65,7 +63,8 @@ The brief leaves these open, so they're this page's choices. Check them against 
   example, or the costliest of several under one coverage. The cut goes when you leave the loss out.
 - If a cut's own example still pays less with the options, and no other cut is for its peril and
   one of its items, that's listed in the same way, as what's left of the cut.
-- A change that makes no difference at the client's values isn't a cut, unless it removes a coverage.
+- A change that makes no difference at the client's values isn't a cut, unless it removes a coverage
+  or lowers the limit of a twin that doesn't pay.
 - An acceptance lapses if the cut's example gets worse, or it spreads to other perils or items.
 
 ### Twins
@@ -83,7 +82,15 @@ The entries can't always settle which coverage became which, so twins follow a s
 3. Failing that, only the twin that pays may pair as any other coverage does.
 4. Any twin left over is Removed or Added, in the pairs, the list of changes and the client's report.
 
-The rule has its limits.
+If an expiring twin that doesn't pay has a counterpart with a lower limit, that's one cut, "Lower
+limit", even at $0. The reverse is an improvement, "Higher limit".
+
+- "Price an option" drafts the old limit, and an option with less than that only partly restores it.
+- An acceptance lapses if the limit falls further: to less than was accepted, or by more.
+- If only such cuts are left, and none has an example, the headline ends "It lowers a limit, though
+  none of the sample losses pays less."
+
+The rule for pairing twins has its limits.
 
 - A twin that doesn't pay is shown as Removed, and another as Added, if it was only renamed. It's
   also Removed if it was really folded into a larger coverage. Between equal twins with no namesake,
@@ -93,7 +100,6 @@ The rule has its limits.
 - A twin that has a namesake pairs with nothing else. So if it was also split, or took in another
   coverage, the other part is shown as Added or Removed, even if that has the same name too.
 - Two twins can still be in one "Regrouped" row, if other coverages link their two counterparts.
-- A lower limit on a twin that doesn't pay shows in the pairs, but isn't a cut, as no payout changes.
 - If the twin that paid is removed and a smaller one pays in its place, the same shortfall is listed
   twice: for the removal, and for the smaller one's limit.
 
@@ -134,6 +140,7 @@ one on the same items, and even if it's an option that takes it away. It's prove
 - That the pairs set a coverage apart exactly when it has no counterpart.
 - That a removed coverage has a row of its own in the list of changes, which isn't "Restored", and
   that an added one is in the list of improvements.
+- That a lower limit on an expiring twin that doesn't pay is a cut, and the reverse an improvement.
 - That every other cut that's found, with or without the chosen options, is in the list to decide.
 - That the headline is never good news while any cut is left, and that it names the example of the
   costliest, if that has one.
@@ -158,7 +165,7 @@ loaded again. That a valid file or edit passes is only tested.
 **The client never pays for two options that replace the same term.** It's proved that choosing one
 drops its alternatives and no others, and that the premium adds just the chosen ones' prices.
 
-Everything else is only tested, including the search for cuts other than a removed coverage, each
+Everything else is only tested, including the search for any other kind of cut, each
 cut's example, and when an acceptance lapses. Settlements are also compared with a model that pays a
 dollar at a time. The printout's styles are tested, but not its page breaks.
 

@@ -1,6 +1,6 @@
 // All that a broker enters and decides for one client. Everything else is worked out from it.
 import json { Json }
-import ./cuts { Cut }
+import ./cuts { Cut, Fall }
 import ./money { Dollars }
 import ./own_loss { OwnLoss }
 import ./policy { Endorsement, Policy, is_in_force }
@@ -23,9 +23,23 @@ pub fn PricedOption.is_alternative_to(self, other: PricedOption) -> Bool {
 }
 
 // A cut as it stood when the broker accepted it.
-pub data Acceptance { cause: Cause, term: Id, perils: List<Peril>, items: List<Id>, shortfall: Int }
+pub data Acceptance {
+  cause: Cause,
+  term: Id,
+  perils: List<Peril>,
+  items: List<Id>,
+  shortfall: Int,
+  fall: Fall? = none,
+}
 
 fn Acceptance.is_about(self, cut: Cut) -> Bool { @cause == cut.cause and @term == cut.term.id }
+
+// One that was given before the cut was a twin's has no fall, and can only go by the example.
+fn Acceptance.allows_fall_of(self, cut: Cut) -> Bool {
+  fall = cut.fall() else return true
+  accepted = @fall else return cut.example is not none
+  fall.to >= accepted.to and fall.by <= accepted.by
+}
 
 pub data Comparison {
   client: Text = "",
@@ -150,6 +164,7 @@ pub fn Comparison.has_accepted(self, cut: Cut) -> Bool {
   @accepted.any(
     it => it.is_about(cut)
       and cut.shortfall <= it.shortfall
+      and it.allows_fall_of(cut)
       and cut.perils.all(peril => it.perils.has(peril))
       and cut.items.all(item => it.items.has(item))
   )
@@ -163,6 +178,7 @@ pub fn Comparison.accept(edit self, cut: Cut) {
     perils: cut.perils,
     items: cut.items,
     shortfall: cut.shortfall,
+    fall: cut.fall(),
   })
 }
 

@@ -1,8 +1,8 @@
 // Finds the terms that make the renewal pay less, each with a loss that shows it.
-import ./counterparts { counterparts, limit_of }
+import ./counterparts { Link, counterparts, limit_of }
 import ./loss { Event, Loss }
-import ./money { round_up }
-import ./pairing { added_coverages, removed_coverages }
+import ./money { Dollars, round_up }
+import ./pairing { is_removed }
 import ./probes { Bite, Cause, Suspect, stakes, suspects }
 import ./samples { first_size }
 import ./sweep { sweep }
@@ -22,10 +22,21 @@ pub data Cut {
   // The perils and the items of the losses on which it pays less.
   perils: List<Peril>,
   items: List<Id>,
-  // Only a removed coverage can lack an example, since it's listed even if it never paid.
+  // Only a removed coverage or a twin's lower limit can lack an example, since those are listed
+  // even if they never paid.
   example: Example?,
   // How much less the renewal pays in the example.
   shortfall: Int,
+  // For a lower limit, the expiring twin that doesn't pay and has this term as its counterpart.
+  twin: Term? = none,
+}
+
+// How far a twin's limit has fallen.
+pub data Fall { to: Dollars, by: Int }
+
+pub fn Cut.fall(self) -> Fall? {
+  (was, now) = (try @twin?.limit(), try @term.limit())
+  Fall { to: now, by: was - now }
 }
 
 pub fn Cut.is_same_as(self, other: Cut) -> Bool {
@@ -49,7 +60,7 @@ pub fn find_cuts(sides: Sides, items: [Item]) -> List<Cut> {
     }
   }
 
-  search(sides, items, removed_coverages(sides, items))
+  search(sides, items, counterparts(sides, items))
 }
 
 // An improvement is a cut with the sides swapped, so an added coverage has the cause `:removed`.
@@ -61,22 +72,56 @@ pub fn find_improvements(sides: Sides, items: [Item]) -> List<Cut> {
     }
   }
 
-  search(sides.swapped(), items, added_coverages(sides, items))
+  claim every link in counterparts(sides, items) {
+    if is_idle_twin(sides.renewal, link.after) and limit_of(link.before) < limit_of(link.after) {
+      result.any(gain => gain.cause == :limit and gain.term == link.before)
+    }
+  }
+
+  links = counterparts(sides, items).map(link => Link { before: link.after, after: link.before })
+  search(sides.swapped(), items, links)
 }
 
 // The costliest come first.
-fn search(sides: Sides, items: [Item], removed: [Term]) -> List<Cut> {
+fn search(sides: Sides, items: [Item], links: [Link]) -> List<Cut> {
   claim every term in sides.expiring {
-    result.any(cut => cut.cause == :removed and cut.term == term)
-      == (term.is_coverage() and removed.has(term))
+    result.any(cut => cut.cause == :removed and cut.term == term) == is_removed(links, term)
   }
 
+  claim every link in links {
+    if sides.renewal.has(link.after) and link.after.is_coverage() and is_lowered_twin(link, sides) {
+      result.any(cut => cut.cause == :limit and cut.term == link.after)
+    }
+  }
+
+  removed = sides.expiring.filter(term => is_removed(links, term))
   at_stake = stakes(sides, items, removed)
   cuts = suspects(sides, removed).filter_map(suspect => {
-    cut_from(suspect, suspect.bites(sides, at_stake), sides, items)
+    twin = lowered_twin(suspect, sides, links)
+    cut_from(suspect, suspect.bites(sides, at_stake), sides, items, twin: twin)
   })
 
+  prove every link in links {
+    if sides.renewal.has(link.after) and link.after.is_coverage() and is_lowered_twin(link, sides) {
+      lowered_twin(Suspect { cause: :limit, term: link.after }, sides, links) is not none
+        and cuts.any(cut => cut.cause == :limit and cut.term == link.after)
+    }
+  }
+
   (cuts + combined_cuts(sides, items, cuts)).sorted_by(cut => -cut.shortfall)
+}
+
+fn lowered_twin(suspect: Suspect, sides: Sides, links: [Link]) -> Term? {
+  claim (result is not none)
+    == (suspect.cause == :limit
+      and links.any(link => link.after == suspect.term and is_lowered_twin(link, sides)))
+
+  if suspect.cause != :limit { return none }
+  links.first_where(link => link.after == suspect.term and is_lowered_twin(link, sides))?.before
+}
+
+fn is_lowered_twin(link: Link, sides: Sides) -> Bool {
+  not link.after.is_as_large_as(link.before) and is_idle_twin(sides.expiring, link.before)
 }
 
 fn combined_cuts(sides: Sides, items: [Item], found: [Cut]) -> List<Cut> {
@@ -87,11 +132,17 @@ fn combined_cuts(sides: Sides, items: [Item], found: [Cut]) -> List<Cut> {
   })
 }
 
-fn cut_from(suspect: Suspect, bites: [Bite], sides: Sides, items: [Item]) -> Cut? {
-  claim if suspect.cause == :removed { result is not none }
+fn cut_from(
+  suspect: Suspect,
+  bites: [Bite],
+  sides: Sides,
+  items: [Item],
+  twin: Term? = none,
+) -> Cut? {
+  claim if suspect.cause == :removed or twin is not none { result is not none }
   claim if result is some(cut) { cut.cause == suspect.cause and cut.term == suspect.term }
 
-  if bites.is_empty() and suspect.cause != :removed { return none }
+  if bites.is_empty() and suspect.cause != :removed and twin is none { return none }
 
   // Of equal bites, the clearest is the one to which other terms add the least.
   var example: Example? = none
@@ -108,6 +159,7 @@ fn cut_from(suspect: Suspect, bites: [Bite], sides: Sides, items: [Item]) -> Cut
       .map(item => item.id),
     shortfall: example.map(it => it.run(sides).shortfall()) else 0,
     example,
+    twin,
   }
 }
 

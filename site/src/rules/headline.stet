@@ -10,6 +10,7 @@ import ./trial { Sides }
 pub type Headline =
   | pays_less(example: Example, shortfall: Int)
   | drops_coverage
+  | lowers_limit
   | no_cuts
   | all_restored
 
@@ -27,7 +28,7 @@ pub fn headline(changes: [Change]) -> Headline {
   }
 
   // It only names no loss if the costliest cut has no example.
-  claim if result == :drops_coverage {
+  claim if result is :drops_coverage | :lowers_limit {
     any change in changes {
       any dropped in change.left {
         dropped.example is none
@@ -36,10 +37,18 @@ pub fn headline(changes: [Change]) -> Headline {
     }
   }
 
-  worst = changes.flat_map(change => change.left).min_by(cut => -cut.shortfall)
+  // A dropped coverage is never passed off as a lower limit.
+  claim if result is :drops_coverage | :lowers_limit {
+    (result == :lowers_limit) == changes.all(it => it.left.all(cut => cut.twin is not none))
+  }
+
+  left = changes.flat_map(change => change.left)
+  worst = left.min_by(cut => -cut.shortfall)
     else return if changes.is_empty() { :no_cuts } else { :all_restored }
   if worst.example is some(example) {
     :pays_less(example, worst.shortfall)
+  } else if left.all(cut => cut.twin is not none) {
+    :lowers_limit
   } else {
     :drops_coverage
   }

@@ -61,7 +61,7 @@ pub fn added_coverages(sides: Sides, items: [Item]) -> List<Term> {
   sides.renewal.filter(term => is_added(links, term))
 }
 
-fn is_removed(links: [Link], before: Term) -> Bool {
+pub fn is_removed(links: [Link], before: Term) -> Bool {
   before.is_coverage() and not links.any(link => link.before == before)
 }
 

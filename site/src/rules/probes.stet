@@ -27,6 +27,10 @@ pub fn suspects(sides: Sides, removed: [Term]) -> List<Suspect> {
     result.has(Suspect { cause: :removed, term }) == (term.is_coverage() and removed.has(term))
   }
 
+  claim every term in sides.renewal {
+    if term.is_coverage() { result.has(Suspect { cause: :limit, term }) }
+  }
+
   var found = List<Suspect>()
   for term in sides.expiring {
     if term.is_deductible() { found.push(Suspect { cause: :stacked, term }) }

@@ -91,6 +91,9 @@ pub spec fn is_removal_of(change: Change, term: Term) -> Bool {
 // back may come with any new term, and taking cover away is no way to restore it. A cut that's put
 // down to no one term may be hidden by any other.
 fn continues(fresh: Cut, replaced: Cut) -> Bool {
+  // These may have no loss to go by, but are about the same expiring coverage.
+  if lost_coverage(fresh) is some(lost) and lost_coverage(replaced) == lost { return true }
+
   is_like = match (replaced.cause, fresh.cause) {
     (:removed | :narrowed | :excluded, _) | (_, :removed | :narrowed | :excluded) => true
     (:combined, _) | (_, :combined) => true
@@ -103,12 +106,22 @@ fn continues(fresh: Cut, replaced: Cut) -> Bool {
     and fresh.items.any(item => replaced.items.has(item))
 }
 
+fn lost_coverage(cut: Cut) -> Term? {
+  if cut.cause == :removed { cut.term } else { cut.twin }
+}
+
+// With no example to go by, a twin's cut is milder if it leaves more of the limit.
+fn is_milder(left: Cut, cut: Cut) -> Bool {
+  left.shortfall < cut.shortfall
+    or (left.example is none and (left.fall()?.to else 0) > (cut.fall()?.to else 0))
+}
+
 fn change(cut: Cut, left: List<Cut>, comparison: Comparison) -> Change {
   status: Status = if left.is_empty() {
     :restored
   } else if left.all(it => comparison.has_accepted(it)) {
     :accepted
-  } else if left.all(it => it.shortfall < cut.shortfall and not it.is_same_as(cut)) {
+  } else if left.all(it => is_milder(it, cut) and not it.is_same_as(cut)) {
     :reduced
   } else {
     :open
@@ -137,6 +150,7 @@ pub fn remedies(comparison: Comparison, cut: Cut) -> List<Remedy> {
 // Another cut can keep an option from paying anything more, until that one is restored too.
 fn is_aimed_at(option: PricedOption, cut: Cut, amended: Sides, items: [Item]) -> Bool {
   Endorsement { deletes, adds, .. } = option.endorsement
+  if cut.twin is some(twin) and adds.any(term => are_namesakes(items, twin, term)) { return true }
   match cut.cause {
     :removed => adds.any(term => brings_back(term, cut.term, amended, items))
     :narrowed => adds.any(term => term.is_coverage() and term.scope == cut.term.scope)

@@ -12,6 +12,7 @@ import ./policy { Policy }
 import ./restoring { restoring }
 import ./terms { Peril }
 import ./trial { Trial }
+import ./wording { what_is_left }
 
 fn changes_in(comparison: Comparison) -> List<Change> {
   quoted = find_cuts(comparison.as_quoted(), comparison.items)
@@ -276,4 +277,71 @@ test "an item with no damage is no part of the broker's loss" {
   var comparison = uneven_renewal()
   comparison.own_losses = [own(:fire, 0, 60_000)]
   expect summary(comparison).is_empty()
+}
+
+// Debris removal was $25,000, as a twin of Building.
+fn with_debris(limit: Dollars?, options: List<PricedOption> = []) -> Comparison {
+  kept: List<Term> = [named(1, "Building", 1_000_000)]
+  var renewal = copy kept
+  if limit is some(lower) { renewal.push(named(2, "Debris", lower)) }
+  Comparison {
+    items,
+    expiring: Policy { terms: kept + [named(2, "Debris", 25_000)] },
+    renewal: Policy { terms: renewal },
+    options: options.map(it => PricedOption { ..it, is_chosen: true }),
+  }
+}
+
+test "an option that brings back only some of a twin's limit hasn't restored it" {
+  comparison = with_debris(each(some(1000), none), options: [
+    option(10, named(11, "Debris", 10_000), deletes: [2]),
+  ])
+  expect summary(comparison) == [("Debris", 0, :reduced)]
+  expect changes_in(comparison)[0].left.map(what_is_left)
+    == ["With “Debris” at $10,000, the limit is still lower than the expiring $25,000."]
+}
+
+test "nor has one that lowers it further, or takes the coverage away" {
+  lower = with_debris(1000, options: [option(10, named(11, "Debris", 500), deletes: [2])])
+  expect summary(lower) == [("Debris", 0, :open)] and headline(changes_in(lower)) == :lowers_limit
+
+  gone = changes_in(with_debris(1000, options: [option(10, flat(11, 0), deletes: [2])]))
+  expect gone.map(it => (it.cut.cause, it.status)) == [(:limit, :open), (:removed, :open)]
+  expect gone[0].left.map(what_is_left) == ["The expiring “Debris” now has no counterpart."]
+  expect headline(gone) == :drops_coverage
+}
+
+test "a twin's lower limit is offered an option that only adds its namesake" {
+  comparison = with_debris(1000, options: [option(10, named(11, "DEBRIS", 25_000))])
+  expect offers(comparison) == [[10]] and summary(comparison) == [("Debris", 0, :restored)]
+}
+
+test "the headline tells of a dropped coverage before a lower limit" {
+  var comparison = with_debris(1000)
+  comparison.expiring.terms.push(named(3, "Ordinance", 9000))
+  expect headline(changes_in(comparison)) == :drops_coverage
+}
+
+test "a twin's acceptance lapses when its limit ends lower, or falls by more" {
+  var comparison = with_debris(1000)
+  comparison.accept(changes_in(comparison)[0].cut)
+  (was, now, status) = each(
+    (25_000, 1000, Status.accepted),
+    (30_000, 6000, Status.accepted),
+    (25_001, 1000, Status.open),
+    (10_000, 999, Status.open),
+  )
+  comparison.expiring.terms[1].rule = :coverage(was)
+  comparison.renewal.terms[1].rule = :coverage(now)
+  expect summary(comparison) == [("Debris", 0, status)]
+}
+
+test "an acceptance that was saved with no fall only holds for a cut that has an example" {
+  var comparison = with_debris(1000)
+  comparison.renewal.terms[1].scope.perils = [:flood]
+  comparison.accept(changes_in(comparison)[0].cut)
+  comparison.accepted[0].fall = none
+  expect summary(comparison) == [("Debris", 999_000, :accepted)]
+  comparison.renewal.terms[1].scope.perils = []
+  expect summary(comparison) == [("Debris", 0, :open)]
 }

@@ -6,6 +6,7 @@ import ./terms { Peril, Term }
 import ./trial { Sides, Trial }
 
 pub fn terms_behind(cut: Cut, sides: Sides) -> Sides {
+  if cut.twin is some(twin) { return Sides { expiring: [twin], renewal: [cut.term] } }
   example = cut.example else return Sides { expiring: [cut.term], renewal: [] }
   peril = example.event.peril
   total = Trial(sides, example.event.of_size(example.event.worst()))
@@ -101,7 +102,7 @@ pub fn improvement_kind(gain: Cut, sides: Sides) -> Text {
     :combined => "More when several items are hit"
     :excluded => "No longer excluded"
     :deductible => "Lower deductible"
-    :limit if is_now_shared(gain, sides) => "Higher limit, but shared"
+    :limit if gain.twin is none and is_now_shared(gain, sides) => "Higher limit, but shared"
     :limit => "Higher limit"
   }
 }

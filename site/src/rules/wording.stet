@@ -73,6 +73,7 @@ pub fn headline_text(headline: Headline) -> Text {
     :pays_less(Example { event, size }, shortfall) =>
       "After {event.peril.event} that costs {dollars(size)}, it pays {more_or_less(-shortfall)}."
     :drops_coverage => "It drops a coverage, though none of the sample losses pays less."
+    :lowers_limit => "It lowers a limit, though none of the sample losses pays less."
     :no_cuts => "No cuts were found."
     :all_restored => "Every cut that was found is restored."
   }
@@ -86,5 +87,11 @@ pub fn what_is_left(cut: Cut) -> Text {
     :deductible | :limit => "With “{cut.term.name}” at {rule_text(cut.term.rule)}"
   }
 
-  "{reason}, the renewal can still pay {dollars(cut.shortfall)} less."
+  if cut.example is not none {
+    "{reason}, the renewal can still pay {dollars(cut.shortfall)} less."
+  } else if cut.twin is some(twin) {
+    "{reason}, the limit is still lower than the expiring {rule_text(twin.rule)}."
+  } else {
+    "The expiring “{cut.term.name}” now has no counterpart."
+  }
 }

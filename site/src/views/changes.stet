@@ -109,9 +109,8 @@ view CutDetail(change: Change) {
   if change.cut.example is some(example) {
     <Explorer example={example}><Decision change={change}/></Explorer>
   } else {
-    <p class="muted">
-      "This coverage has no counterpart, though none of the sample losses pays less for it."
-    </p>
+    what = if change.cut.twin is none { "coverage has no counterpart" } else { "limit is lower" }
+    <p class="muted">"This {what}, though none of the sample losses pays less for it."</p>
     <Decision change={change}/>
   }
 }
