@@ -1,7 +1,7 @@
 import test_tabs { BrowserTab, css }
 import ../rules/bakery { bakery }
 import ../rules/comparison { Comparison, PricedOption }
-import ../rules/fixtures { building, coverage, exclusion, named }
+import ../rules/fixtures { building, coverage, exclusion, named, stock }
 import ../rules/policy { Endorsement, Policy }
 import ../rules/terms { Item, Term }
 import ./helpers { change_rows, headline_of, open_with }
@@ -277,4 +277,28 @@ test "a twin's lower limit stays accepted until it falls further, and its draft 
   expect change_rows(tab) == ["Debris removal $0 Lower limit Restored"]
   expect pairs(tab)
     == ["Building, Building: Unchanged $0", "Debris removal, Debris removal: Unchanged $0"]
+}
+
+fn merged_into_twins() -> Comparison {
+  var comparison = shop([
+    named(10, "Building", 1_300_000, on: [building, stock]),
+    named(11, "Debris removal", 25_000, on: [building, stock]),
+  ])
+  comparison.items.push(Item { id: stock, name: "Stock", value: 300_000 })
+  comparison.expiring.terms.push(named(12, "Stock", 300_000, on: [stock]))
+  comparison
+}
+
+test "a coverage that's merged into the twin that pays isn't removed" {
+  tab = open_with(merged_into_twins())
+  expect pairs(tab).sorted()
+    == ["Building, Stock, Building: Merged $0", "Debris removal, Debris removal: Scope changed $0"]
+  expect headline_of(tab) == "The renewal costs the same. No cuts were found."
+}
+
+test "a coverage that's split from the twin that pays isn't added" {
+  tab = open_with(swapped(merged_into_twins()))
+  expect pairs(tab).sorted()
+    == ["Building, Building, Stock: Split $0", "Debris removal, Debris removal: Scope changed $0"]
+  expect change_rows(tab).is_empty()
 }
