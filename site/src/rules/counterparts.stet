@@ -263,14 +263,15 @@ fn Link.precedence(self) -> (Int, Int, Bool, Bool) {
   )
 }
 
-// A twin is hindered by having a namesake, or by not being the one that pays. And no coverage can
-// pair with its own twin's namesake.
+// A twin is hindered by having a namesake that lists the same, or by not being the one that pays.
+// And no coverage can pair with its own twin's namesake.
 spec fn is_unhindered(sides: Sides, named: [Link], link: Link) -> Bool {
   not is_idle_twin(sides.expiring, link.before)
     and not is_idle_twin(sides.renewal, link.after)
     and every other in named {
-      not (other.before == link.before and has_twin(sides.expiring, link.before))
-        and not (other.after == link.after and has_twin(sides.renewal, link.after))
+      is_kept = list_the_same(other.before.scope, other.after.scope)
+      not (is_kept and other.before == link.before and has_twin(sides.expiring, link.before))
+        and not (is_kept and other.after == link.after and has_twin(sides.renewal, link.after))
         and not (other.after == link.after and are_twins(other.before, link.before))
         and not (other.before == link.before and are_twins(other.after, link.after))
     }

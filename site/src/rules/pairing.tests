@@ -1,5 +1,5 @@
 import ./fixtures {
-  Crowded, Sketch, building, coverage, crowded, exclusion, items, named, signs, sketched,
+  Choice, Crowded, Sketch, building, coverage, crowded, exclusion, items, named, signs, sketched,
   small_items, stock,
 }
 import ./terms { Id }
@@ -145,4 +145,18 @@ test "every coverage of an exact copy is unchanged, in whatever order it's enter
   sides = Sides { expiring, renewal: if each(true, false) { renewal } else { renewal.reversed() } }
   expect pair(sides, small_items).map(group => group.pairing())
     == expiring.map(_ => Pairing.unchanged)
+}
+
+test "when twins take in another coverage's item, nothing is removed, or added the other way" (
+  first: Crowded,
+  others: List<Crowded>,
+  limit: Choice,
+) {
+  narrow = crowded([first] + others).map(term => Term { ..term, scope: apart[0].scope })
+  wide = narrow.map(term => Term { ..term, scope: blanket[0].scope })
+  sides = Sides { expiring: narrow + [named(1, "Stock", limit * 40, on: [stock])], renewal: wide }
+  for compared in [sides, sides.swapped()] {
+    expect pair(compared, small_items).all(group => group.pairing() is not :removed | :added)
+    expect pair(compared, small_items).size == wide.size
+  }
 }
