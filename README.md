@@ -79,7 +79,8 @@ The entries can't always settle which coverage became which, so twins follow a s
 1. Twins never share a counterpart.
 2. A twin pairs first with a coverage of the other policy that has its name, ignoring case, and an
    item in common. Where a name repeats, the largest pair first, one for one.
-3. Failing that, only the twin that pays may pair as any other coverage does.
+3. The twin that pays also pairs as any other coverage does, if it has no namesake, or one whose
+   perils or items differ from its own.
 4. Any twin left over is Removed or Added, in the pairs, the list of changes and the client's report.
 
 If an expiring twin that doesn't pay has a counterpart with a lower limit, that's one cut, "Lower
@@ -97,8 +98,9 @@ The rule for pairing twins has its limits.
   the order of entry decides which one pairs.
 - A name is trusted. A twin pairs with its namesake even if their perils differ, and can then be
   shown as merged with others that the namesake answers for.
-- A twin that has a namesake pairs with nothing else. So if it was also split, or took in another
-  coverage, the other part is shown as Added or Removed, even if that has the same name too.
+- A twin pairs with nothing but its namesake if it doesn't pay, or if the two list the same. So if it
+  was also split, or took in another coverage, the other part is shown as Added or Removed, even if
+  that has the same name too.
 - Two twins can still be in one "Regrouped" row, if other coverages link their two counterparts.
 - If the twin that paid is removed and a smaller one pays in its place, the same shortfall is listed
   twice: for the removal, and for the smaller one's limit.

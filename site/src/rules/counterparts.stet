@@ -122,7 +122,7 @@ pub fn counterparts(sides: Sides, items: [Item]) -> List<Link> {
   links
 }
 
-// Twins pair by name first. Failing that, only those that pay pair as other coverages do.
+// Twins pair by name first. Beyond that, only those that pay pair as other coverages do.
 spec fn follow_the_rule(sides: Sides, items: [Item], named: [Link], links: [Link]) -> Bool {
   every before in sides.expiring {
     every after in sides.renewal {
@@ -284,15 +284,18 @@ fn pairs_unnamed(sides: Sides, items: [Item], named: [Link], link: Link) -> Bool
 
   Link { before, after } = link
   answer_alike(sides, items, before, after)
-    and is_free(sides.expiring, before, named.any(it => it.before == before))
-    and is_free(sides.renewal, after, named.any(it => it.after == after))
+    and is_free(sides.expiring, before, named.any(it => it.before == before and it.keeps_scope()))
+    and is_free(sides.renewal, after, named.any(it => it.after == after and it.keeps_scope()))
     and not named.any(it => it.after == after and are_twins(it.before, before))
     and not named.any(it => it.before == before and are_twins(it.after, after))
 }
 
-// A twin only pairs by what it answers for if it has no namesake, and is the one that pays.
-fn is_free(terms: [Term], term: Term, has_namesake: Bool) -> Bool {
-  not has_twin(terms, term) or not (has_namesake or is_idle_twin(terms, term))
+fn Link.keeps_scope(self) -> Bool { @before.scope.lists_same_as(@after.scope) }
+
+// A twin only pairs by what it answers for if it's the one that pays, and has no namesake that
+// lists the same.
+fn is_free(terms: [Term], term: Term, is_kept: Bool) -> Bool {
+  not has_twin(terms, term) or not (is_kept or is_idle_twin(terms, term))
 }
 
 // Whether each is the one that answers for the same damage. So a small coverage isn't lost inside a

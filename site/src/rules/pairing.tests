@@ -76,14 +76,15 @@ test "a namesake that has no twin, and wouldn't pair, doesn't keep a twin from p
   expect pairs(twins + [for_flood], [twins[0], for_fire]).has("2>4 rescoped")
 }
 
-test "the twin that pays may merge or split, unless it has a namesake" {
+test "the twin that pays may merge or split, unless it has a namesake that lists the same" {
   contents = named(3, "Contents", 200, on: [stock])
   expect pairs(twins + [contents], [named(4, "Blanket", 1100, on: [building, stock])])
     == ["2> removed", "1+3>4 merged"]
 
   wide = twins.map(term => Term { ..term, scope: blanket[0].scope })
   expect pairs(wide, [named(4, "Premises", 700), contents]) == ["2> removed", "1>4+3 split"]
-  expect pairs(wide, [named(4, "Building", 700), contents])
+  expect pairs(wide, [named(4, "Building", 700), contents]) == ["2> removed", "1>4+3 split"]
+  expect pairs(wide, [named(4, "Building", 700, on: [stock, building]), contents])
     == ["2> removed", ">3 added", "1>4 rescoped"]
 }
 

@@ -24,7 +24,7 @@ proof fn copies_are_counterparts(sides: Sides, items: [Item], named: [Link], lin
   larger_have_copies(sides, items, named, 0)
   prove every link in named { read_the_same(link.before, link.after) }
 
-  // Every twin now has a namesake, and so pairs with nothing else.
+  // Every twin now has a namesake that lists the same, and so pairs with nothing else.
   prove every link in links {
     if has_twin(sides.expiring, link.before) or has_twin(sides.renewal, link.after) {
       named.has(link)
