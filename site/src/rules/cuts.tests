@@ -65,7 +65,17 @@ test "a removed twin isn't blamed for a deductible when one as large takes its p
 test "removing the twin that pays costs what the smaller one can't" {
   debris = named(2, "Debris", 25_000)
   expect found([named(1, "Building", 1_000_000), debris], [debris])
-    == [(:removed, 1, 1_000_000, 975_000), (:limit, 2, 1_000_000, 975_000)]
+    == [(:removed, 1, 1_000_000, 975_000)]
+}
+
+// The blanket is larger than what's removed, so it only runs out when both items are lost.
+test "a removal answers for using up an unchanged limit that pays in its place" {
+  kept: List<Term> = [
+    named(1, "Blanket", 1_000_000, on: [building, stock]),
+    named(2, "Debris", 25_000, on: [building, stock]),
+  ]
+  expect found(kept + [named(3, "Stock", 250_000, on: [stock])], kept)
+    == [(:removed, 3, 1_250_000, 250_000)]
 }
 
 test "a lower limit is no cut while the item is worth less" {

@@ -302,3 +302,11 @@ test "a coverage that's split from the twin that pays isn't added" {
     == ["Building, Building, Stock: Split $0", "Debris removal, Debris removal: Scope changed $0"]
   expect change_rows(tab).is_empty()
 }
+
+test "an unchanged limit isn't a cut for paying in place of a removed coverage" {
+  tab = open_with(shop([debris]))
+  expect change_rows(tab) == ["Building −$975,000 Coverage removed To decide"]
+  expect pairs(tab)
+    == ["Building: Removed −$1,000,000", "Debris removal, Debris removal: Unchanged $0"]
+  expect headline_of(tab).ends_with("After a fire that costs $1,000,000, it pays $975,000 less.")
+}
