@@ -228,3 +228,21 @@ test "a twin that doesn't pay and whose limit falls is one cut, told and drafted
     expect draft.deletes == [link.after.id] and draft.adds.map(it => it.rule) == [link.before.rule]
   }
 }
+
+test "if all that changes is that one coverage is removed, that's the one cut for all that's lost" (
+  drawn: List<Crowded>,
+  extra: Crowded,
+) {
+  kept = crowded(drawn)
+  dropped = Term { ..crowded([extra], first_id: 99)[0], name: "Dropped" }
+  sides = Sides { expiring: kept + [dropped], renewal: kept }
+  if removed_in(sides) != [dropped] { return }
+
+  cuts = find_cuts(sides, small_items)
+  expect cuts.map(cut => cut.term) == [dropped]
+  for peril in [Peril.fire, :flood] {
+    if survey(sides, Event(peril, small_items))?.outcome is some(:less(shortfall)) {
+      expect cuts[0].perils.has(peril) and cuts[0].shortfall >= shortfall
+    }
+  }
+}
