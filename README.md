@@ -56,6 +56,8 @@ The brief leaves these open, so they're this page's choices. Check them against 
   Names play no part, except for twins.
 - A coverage that a chosen option takes away has its own row in the list of changes. It may also be
   given as what's left of the cut that the option was for.
+- A coverage whose limit hasn't fallen isn't a cut just because it pays in place of a removed one.
+  That shortfall belongs to the removal.
 - If a loss pays less and no one term is to blame, the cut is "Less when several items are hit". It's
   listed under the expiring coverage whose payout falls the most.
 - A loss that you add to the report is such a cut if the renewal pays less on it, unless the samples
@@ -102,8 +104,8 @@ The rule for pairing twins has its limits.
   was also split, or took in another coverage, the other part is shown as Added or Removed, even if
   that has the same name too.
 - Two twins can still be in one "Regrouped" row, if other coverages link their two counterparts.
-- If the twin that paid is removed and a smaller one pays in its place, the same shortfall is listed
-  twice: for the removal, and for the smaller one's limit.
+- If a twin pays in place of a removed one and its own limit has fallen too, both cuts show the whole
+  shortfall.
 
 ## The rules that it keeps
 

@@ -95,7 +95,7 @@ fn search(sides: Sides, items: [Item], links: [Link]) -> List<Cut> {
   }
 
   removed = sides.expiring.filter(term => is_removed(links, term))
-  at_stake = stakes(sides, items, removed)
+  at_stake = stakes(sides, items, removed, links)
   cuts = suspects(sides, removed).filter_map(suspect => {
     twin = lowered_twin(suspect, sides, links)
     cut_from(suspect, suspect.bites(sides, at_stake), sides, items, twin: twin)

@@ -246,3 +246,16 @@ test "if all that changes is that one coverage is removed, that's the one cut fo
     }
   }
 }
+
+test "a twin whose limit has fallen is still one cut when it pays in place of a removed one" {
+  expiring: List<Term> = [named(1, "Building", 1_000_000), named(2, "Debris", 25_000)]
+  expect found(expiring, [named(2, "Debris", 1000)]).map(it => (it.0, it.1))
+    == [(:removed, 1), (:limit, 2)]
+}
+
+test "each removal answers for its own part of an unchanged limit" {
+  all: List<Id> = [building, stock, signs]
+  kept: List<Term> = [named(1, "Blanket", 1_000_000, on: all), named(2, "Debris", 9, on: all)]
+  expect found(kept + [coverage(3, 250_000, [stock]), coverage(4, 10_000, [signs])], kept)
+    == [(:removed, 3, 1_250_000, 250_000), (:removed, 4, 1_010_000, 10_000)]
+}

@@ -1,6 +1,7 @@
 // Tests one term at a time for a cut, with losses to just the items that it governs. A loss to
 // anything else would bring in other terms, and the wrong one might be blamed.
 import json { Json }
+import ./counterparts { Link }
 import ./loss { Damage, Event }
 import ./samples { samples }
 import ./settlement { Line, classify, deducted_by, full_deductible, total_paid }
@@ -53,10 +54,12 @@ pub fn suspects(sides: Sides, removed: [Term]) -> List<Suspect> {
 }
 
 // The destruction of one item by one peril, with the terms of each policy that govern it. It's
-// orphaned if the coverage that paid for it is removed, and none as large pays in its place.
-pub data Stake { peril: Peril, before: Line, after: Line, is_orphaned: Bool }
+// orphaned if the coverage that paid for it is removed, and none as large pays in its place. It's
+// inherited if that coverage is removed, and one whose limit hasn't fallen pays in its place.
+pub data Stake { peril: Peril, before: Line, after: Line, is_orphaned: Bool, is_inherited: Bool }
 
-pub fn stakes(sides: Sides, items: [Item], removed: [Term]) -> List<Stake> {
+pub fn stakes(sides: Sides, items: [Item], removed: [Term], links: [Link]) -> List<Stake> {
+  fallen = links.filter(link => not link.after.is_as_large_as(link.before))
   Peril.all.flat_map(peril => Event(peril, items).ceilings.map(damage => {
     before = classify(sides.expiring, peril, damage)
     after = classify(sides.renewal, peril, damage)
@@ -66,11 +69,15 @@ pub fn stakes(sides: Sides, items: [Item], removed: [Term]) -> List<Stake> {
           heir => after.cover == :under(heir.id) and heir.is_as_large_as(term)
         )
     )
-    Stake { peril, before, after, is_orphaned }
+    is_inherited = removed.any(term => before.cover == :under(term.id))
+      and after.is_covered()
+      and not fallen.any(link => after.cover == :under(link.after.id))
+    Stake { peril, before, after, is_orphaned, is_inherited }
   }))
 }
 
-// Where a coverage has been removed, the cut is put down to that and not to an exclusion too.
+// Where a coverage has been removed, the cut is put down to that, and not to an exclusion too, or to
+// the coverage that inherits its items.
 fn Suspect.governs(self, stake: Stake) -> Bool {
   (before, after) = (stake.before, stake.after)
   before.is_covered() and match @cause {
@@ -80,6 +87,7 @@ fn Suspect.governs(self, stake: Stake) -> Bool {
     :combined => panic("only the sweep suspects this")
     :excluded => after.cover == :excluded(@term.id) and not stake.is_orphaned
     :deductible => after.deductible == @term.id
+    :limit if @term.is_coverage() and stake.is_inherited => false
     :limit => after.is_covered() and after.draws_on(@term, stake.peril)
   }
 }
@@ -95,17 +103,35 @@ pub fn Suspect.bites(self, sides: Sides, at_stake: [Stake]) -> List<Bite> {
   for peril in Peril.all {
     exposed = at_stake.filter(stake => stake.peril == peril)
     governed = exposed.filter(stake => @governs(stake)).map(stake => stake.after.damage)
-    if governed.is_empty() { continue }
+    if not governed.is_empty() {
+      direct = @direct_probes(peril, governed).filter_map(probe => probe.bite(sides))
+      if direct.is_empty() and @wide_probe(peril, governed, exposed)?.bite(sides) is some(bite) {
+        found.push(bite)
+      }
 
-    direct = @direct_probes(peril, governed).filter_map(probe => probe.bite(sides))
-    if direct.is_empty() and @wide_probe(peril, governed, exposed)?.bite(sides) is some(bite) {
-      found.push(bite)
+      found.append(direct)
     }
 
-    found.append(direct)
+    if @cause == :removed { found.append(crowding(@term, sides, peril, exposed)) }
   }
 
   found
+}
+
+// A removed coverage's items can use up an heir's limit that's enough for the heir's own items.
+fn crowding(removed: Term, sides: Sides, peril: Peril, exposed: [Stake]) -> List<Bite> {
+  left = exposed.filter(stake => stake.is_inherited and stake.before.cover == :under(removed.id))
+  sides.renewal.filter_map(term => {
+    inherited = left.filter(stake => stake.after.cover == :under(term.id))
+    if inherited.is_empty() { return none }
+
+    heir = Suspect { cause: :limit, term }
+    own = exposed.filter(stake => heir.governs(stake)).map(stake => stake.after.damage)
+    if heir.probe(peril, own, own).bite(sides) is not none { return none }
+
+    all = exposed.filter(it => heir.governs(it) or inherited.has(it)).map(it => it.after.damage)
+    heir.probe(peril, all, all).bite(sides)
+  })
 }
 
 // Strikes all the items that the suspect governs, and each of them alone.
