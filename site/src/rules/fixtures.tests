@@ -1,7 +1,7 @@
 // Short ways to write terms in tests.
-import ./comparison { Comparison }
+import ./comparison { Comparison, PricedOption }
 import ./money { Dollars }
-import ./policy { Policy }
+import ./policy { Endorsement, Policy }
 import ./terms { Id, Item, Peril, Rule, Scope, Term }
 
 pub const building = 1
@@ -37,6 +37,10 @@ pub fn flat(id: Id, amount: Dollars, on: List<Id> = [], perils: List<Peril> = []
 
 pub fn exclusion(id: Id, on: List<Id> = [], perils: List<Peril> = []) -> Term {
   Term { id, name: "Exclusion {id}", rule: :exclusion, scope: Scope { perils, items: on } }
+}
+
+pub fn adding(id: Id, price: Dollars, adds: List<Term>, is_chosen: Bool = false) -> PricedOption {
+  PricedOption { endorsement: Endorsement { id, name: "Option {id}", adds }, price, is_chosen }
 }
 
 // The renewal drops the building's own deductible, which only costs the client anything when the
