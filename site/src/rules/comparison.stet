@@ -1,11 +1,12 @@
 // All that a broker enters and decides for one client. Everything else is worked out from it.
 import json { Json }
+import unicode
 import ./cuts { Cut, Fall }
 import ./money { Dollars }
 import ./own_loss { OwnLoss }
 import ./policy { Endorsement, Policy, is_in_force }
 import ./probes { Cause }
-import ./terms { Id, Item, Peril, Term }
+import ./terms { Id, Item, Peril, Term, list_the_same }
 import ./trial { Side, Sides }
 
 // An endorsement that the insurer will attach to the renewal for an extra premium.
@@ -13,11 +14,20 @@ pub data PricedOption { endorsement: Endorsement, price: Dollars, is_chosen: Boo
 
 pub fn PricedOption.id(self) -> Id { @endorsement.id }
 
-// Options that replace the same term are alternatives, such as two sizes of flood limit.
+// Options that replace the same term are alternatives, such as two sizes of flood limit. So are
+// options that add the same coverage, since only the larger would pay.
 pub fn PricedOption.is_alternative_to(self, other: PricedOption) -> Bool {
   claim result
     == (@endorsement.id != other.endorsement.id
-      and any id in @endorsement.deletes { other.endorsement.deletes.has(id) })
+      and ((any id in @endorsement.deletes { other.endorsement.deletes.has(id) })
+        or any a in @endorsement.adds {
+          any b in other.endorsement.adds {
+            a.rule is :coverage(_)
+              and b.rule is :coverage(_)
+              and unicode.name_key(a.name) == unicode.name_key(b.name)
+              and list_the_same(a.scope, b.scope)
+          }
+        }))
 
   @id() != other.id() and @endorsement.deletes.any(id => other.endorsement.deletes.has(id))
 }

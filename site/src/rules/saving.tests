@@ -1,5 +1,9 @@
+import unicode
 import ./bakery { bakery }
+import ./comparison { PricedOption }
+import ./fixtures { Choice, Crowded, adding, crowded }
 import ./own_loss { Amount, OwnLoss }
+import ./policy { Policy }
 
 expect read_comparison(write_comparison(bakery())) == bakery()
 
@@ -43,4 +47,42 @@ test "a loss of the broker's own can't be repeated" {
   expect read_comparison(write_comparison(comparison)) == comparison
   comparison.own_losses.push(own)
   expect read_comparison(write_comparison(comparison)) is none
+}
+
+data Offer { price: Choice, adds: (Crowded, Crowded), is_chosen: Bool }
+
+// The drawn scopes list their items in one order, so those that list the same are equal.
+fn clash(a: PricedOption, b: PricedOption) -> Bool {
+  a.id() != b.id()
+    and a.endorsement.adds.any(
+      term => b.endorsement.adds.any(
+        it => it.scope == term.scope and unicode.lower(it.name) == unicode.lower(term.name)
+      )
+    )
+}
+
+test "whatever was saved and is then chosen, no coverage is paid for twice" (
+  offers: List<Offer>,
+  picks: List<Choice>,
+) {
+  options = List.filled_by(min(offers.size, 6), at => {
+    Offer { price, adds, is_chosen } = offers[at]
+    adding(at, price, crowded([adds.0, adds.1], first_id: 10 + 2 * at), is_chosen: is_chosen)
+  })
+
+  saved = Comparison { expiring: Policy {}, renewal: Policy {}, options }
+  var opened = read_comparison(write_comparison(saved)) else panic("such a comparison still opens")
+
+  // An option is only dropped for one that stays, and is dearer or as dear and entered earlier.
+  for at, was in options {
+    is_outbid =
+      opened.chosen_options().any(it => clash(it, was) and (it.price, -it.id()) > (was.price, -at))
+    expect opened.options[at] == PricedOption { ..was, is_chosen: was.is_chosen and not is_outbid }
+  }
+
+  for pick in picks {
+    opened.choose(pick, true)
+    chosen = opened.chosen_options()
+    expect not chosen.any(a => chosen.any(b => clash(a, b)))
+  }
 }
