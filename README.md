@@ -17,9 +17,7 @@ It's written in Stet, whose pages are experimental, and has only been tried in C
 1. **Should a small, narrow coverage pay on top of a broad one?** Today it pays in its place. So a
    blanket limit with $25,000 of Debris removal on one building pays $25,000 when that burns down.
    Only the form's hint warns of it, as the two aren't twins.
-2. **Should two options that only add the same coverage be alternatives?** They delete no term in
-   common, so the client can be charged for both, though only the larger pays.
-3. **Should a file with a coverage on a missing item be refused or mended?** It opens, so that no
+2. **Should a file with a coverage on a missing item be refused or mended?** It opens, so that no
    work is lost, but even an exact copy then reads "It drops a coverage".
 
 ## Using it
@@ -49,8 +47,12 @@ The brief leaves these open, so they're this page's choices. Check them against 
 - A deductible is taken once for each loss, before any limit. A percentage is of the full value of
   the damaged items that it governs, and a waiting period is that share of a year's income.
 - Deductibles and limits are used up in the order that the client's items are listed.
-- An endorsement deletes terms and adds others. An option is an endorsement with a price, and of two
-  that delete the same term, only one can be chosen.
+- An endorsement deletes terms and adds others. An option is an endorsement with a price.
+- Two options are alternatives if they delete the same term, or if each adds a coverage with the same
+  name, ignoring case, and the very same perils and items. Only one of them can be chosen.
+- A comparison that was saved with two chosen options that add the same coverage still opens. Only
+  the dearer stays chosen, or the first entered if they cost the same. Among several, the dearest
+  goes first, and an option is only dropped for one that stays.
 - Two coverages are counterparts if each answers for the same peril's damage to the same item, or
   if they list the very same perils and items. A peril that can't damage the item doesn't count.
   Names play no part, except for twins.
@@ -163,11 +165,13 @@ tested.
 **An id names one term of a policy.** This is checked at run time: when a comparison is loaded,
 before each edit is saved, and when two policies are put side by side. It's proved that nothing is
 settled without that last check. A file is also refused if a term repeats a peril or an item, or if
-it has two alternative options chosen. An edit faces the same check, so that what's saved can be
-loaded again. That a valid file or edit passes is only tested.
+two of its chosen options delete the same term. An edit faces the same check, so that what's saved
+can be loaded again. That a valid file or edit passes is only tested.
 
-**The client never pays for two options that replace the same term.** It's proved that choosing one
-drops its alternatives and no others, and that the premium adds just the chosen ones' prices.
+**The client never pays for two options that are alternatives.** It's proved which options are
+alternatives, that choosing one drops its alternatives and no others, and that the premium adds just
+the chosen ones' prices. The rule is also checked whenever a comparison is opened or saved. Which of
+two stays chosen on opening is only tested.
 
 Everything else is only tested, including the search for any other kind of cut, each
 cut's example, and when an acceptance lapses. Settlements are also compared with a model that pays a

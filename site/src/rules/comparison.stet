@@ -17,19 +17,45 @@ pub fn PricedOption.id(self) -> Id { @endorsement.id }
 // Options that replace the same term are alternatives, such as two sizes of flood limit. So are
 // options that add the same coverage, since only the larger would pay.
 pub fn PricedOption.is_alternative_to(self, other: PricedOption) -> Bool {
-  claim result
-    == (@endorsement.id != other.endorsement.id
-      and ((any id in @endorsement.deletes { other.endorsement.deletes.has(id) })
-        or any a in @endorsement.adds {
-          any b in other.endorsement.adds {
-            a.rule is :coverage(_)
-              and b.rule is :coverage(_)
-              and unicode.name_key(a.name) == unicode.name_key(b.name)
-              and list_the_same(a.scope, b.scope)
-          }
-        }))
+  claim result == are_alternatives(@endorsement, other.endorsement)
 
-  @id() != other.id() and @endorsement.deletes.any(id => other.endorsement.deletes.has(id))
+  @id() != other.id() and (@replaces_same_term_as(other) or @adds_same_coverage_as(other))
+}
+
+spec fn are_alternatives(one: Endorsement, other: Endorsement) -> Bool {
+  opaque
+  one.id != other.id
+    and ((any id in one.deletes { other.deletes.has(id) }) or any a in one.adds {
+      any b in other.adds {
+        a.rule is :coverage(_)
+          and b.rule is :coverage(_)
+          and unicode.name_key(a.name) == unicode.name_key(b.name)
+          and list_the_same(a.scope, b.scope)
+      }
+    })
+}
+
+spec fn pays_for_alternatives(options: [PricedOption]) -> Bool {
+  any a in options {
+    any b in options {
+      a.is_chosen and b.is_chosen and are_alternatives(a.endorsement, b.endorsement)
+    }
+  }
+}
+
+fn PricedOption.replaces_same_term_as(self, other: PricedOption) -> Bool {
+  @endorsement.deletes.any(id => other.endorsement.deletes.has(id))
+}
+
+fn PricedOption.adds_same_coverage_as(self, other: PricedOption) -> Bool {
+  @endorsement.adds.any(
+    a => other.endorsement.adds.any(
+      b => a.is_coverage()
+        and b.is_coverage()
+        and a.scope.lists_same_as(b.scope)
+        and unicode.name_key(a.name) == unicode.name_key(b.name)
+    )
+  )
 }
 
 // A cut as it stood when the broker accepted it.
@@ -138,13 +164,27 @@ pub fn Comparison.with_options(self, options: [PricedOption]) -> Sides {
 }
 
 pub fn Comparison.has_chosen_alternatives(self) -> Bool {
+  claim result == pays_for_alternatives(@options)
+
   @options.any(a => @options.any(b => a.is_chosen and b.is_chosen and a.is_alternative_to(b)))
+}
+
+pub fn Comparison.replaces_a_term_twice(self) -> Bool {
+  chosen = @chosen_options()
+  chosen.any(a => chosen.any(b => a.id() != b.id() and a.replaces_same_term_as(b)))
+}
+
+// Of chosen alternatives this keeps the dearer, or the first entered if they cost the same.
+pub fn Comparison.drop_cheaper_alternatives(edit self) {
+  for id in @chosen_options().sorted_by(option => -option.price).map(option => option.id()) {
+    if @options.any(option => option.id() == id and option.is_chosen) { @choose(id, true) }
+  }
 }
 
 // Choosing an option drops its alternatives, so that the client never pays for both.
 pub fn Comparison.choose(edit self, id: Id, is_chosen: Bool) {
-  claim if (old @options).all_distinct(it => it.id()) and not (old self).has_chosen_alternatives() {
-    not @has_chosen_alternatives()
+  claim if (old @options).all_distinct(it => it.id()) and not pays_for_alternatives(old @options) {
+    not pays_for_alternatives(@options)
   }
 
   claim every option in @options {
@@ -160,12 +200,25 @@ pub fn Comparison.choose(edit self, id: Id, is_chosen: Bool) {
   }
 
   picked = copy (@options.first_where(option => option.id() == id) else return)
+  prove every option in @options {
+    are_alternatives(option.endorsement, picked.endorsement)
+      == are_alternatives(picked.endorsement, option.endorsement)
+  }
+
   for edit option in @options {
     if option.id() == id {
       option.is_chosen = is_chosen
     } else if is_chosen and option.is_alternative_to(picked) {
       option.is_chosen = false
     }
+  }
+
+  prove every at, option in @options {
+    option.endorsement == (old @options)[at].endorsement
+      and if option.is_chosen and option.id() != id {
+        (old @options)[at].is_chosen
+          and not (is_chosen and are_alternatives(option.endorsement, picked.endorsement))
+      }
   }
 }
 

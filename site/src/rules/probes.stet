@@ -76,8 +76,8 @@ pub fn stakes(sides: Sides, items: [Item], removed: [Term], links: [Link]) -> Li
   }))
 }
 
-// Where a coverage has been removed, the cut is put down to that, and not to an exclusion too, or to
-// the coverage that inherits its items.
+// Where a coverage has been removed, the cut is put down to that, and not to an exclusion too, or
+// to the coverage that inherits its items.
 fn Suspect.governs(self, stake: Stake) -> Bool {
   (before, after) = (stake.before, stake.after)
   before.is_covered() and match @cause {

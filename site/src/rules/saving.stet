@@ -5,11 +5,14 @@ import ./entry { Mistake }
 import ./ids { are_distinct }
 import ./terms { Scope }
 
-// Text may have been edited by hand.
+// Text may have been edited by hand. Earlier versions of the page could save two chosen options
+// that add the same coverage, so that's mended, but never two that replace the same term.
 pub fn read_comparison(text: Str) -> Comparison? {
   claim if result is some(comparison) { is_sound(comparison) }
 
-  comparison = try json.try_decode<Comparison>(text)
+  var comparison = try json.try_decode<Comparison>(text)
+  if comparison.replaces_a_term_twice() { return none }
+  comparison.drop_cheaper_alternatives()
   if is_sound(comparison) { comparison } else { none }
 }
 

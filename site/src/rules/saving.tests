@@ -40,6 +40,15 @@ test "two options that replace the same term can't both be chosen in a file" {
   expect read_comparison(write_comparison(comparison)) is none
 }
 
+test "nor can they if they also add the same coverage" {
+  var comparison = bakery()
+  var again = copy comparison.options[1]
+  (again.endorsement.id, again.endorsement.adds[0].id) = (98, 99)
+  comparison.options.push(again)
+  for at in [1, 6] { comparison.options[at].is_chosen = true }
+  expect read_comparison(write_comparison(comparison)) is none
+}
+
 test "a loss of the broker's own can't be repeated" {
   var comparison = bakery()
   own = OwnLoss { peril: :fire, amounts: [Amount { item: 1, amount: 5 }] }

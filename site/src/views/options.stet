@@ -18,7 +18,7 @@ pub view Options() {
   <section class="block">
     <h2>"Priced options"</h2>
     <p class="lead">
-      "Endorsements that the insurer will add to the renewal. Of two that replace the same term, one can be chosen."
+      "Endorsements that the insurer will add to the renewal. Of two that replace the same term or add the same coverage, one can be chosen."
     </p>
     <div class="sheet client-sheet">
       <PlainTable
