@@ -12,14 +12,6 @@ It's written in Stet, whose pages are experimental, and has only been tried in C
     stet prove          # proves the claims
     stet release        # writes the site to site/dist
 
-## Open questions for the owner
-
-1. **Should a small, narrow coverage pay on top of a broad one?** Today it pays in its place. So a
-   blanket limit with $25,000 of Debris removal on one building pays $25,000 when that burns down.
-   Only the form's hint warns of it, as the two aren't twins.
-2. **Should a file with a coverage on a missing item be refused or mended?** It opens, so that no
-   work is lost, but even an exact copy then reads "It drops a coverage".
-
 ## Using it
 
 1. **Policies.** List what the client could lose. Then enter each policy's coverages, shared limits,
@@ -34,7 +26,8 @@ It's written in Stet, whose pages are experimental, and has only been tried in C
 
 The browser keeps one comparison, and Save and Open keep others as files. Names and advice are kept
 as they're typed, a premium when you leave its field, and a form when you save it. Changes can be
-undone until the page is reloaded or another tab makes one.
+undone until the page is reloaded or another tab makes one. A file with a coverage on a missing item
+opens as it is, so that no work is lost, and that coverage has no counterpart.
 
 ## How it reads a policy
 
@@ -44,6 +37,9 @@ The brief leaves these open, so they're this page's choices. Check them against 
   aggregate limits aren't modeled.
 - An exclusion beats every coverage. Where two coverages or two deductibles reach the same damage,
   only the one with fewer perils applies, then the one with fewer items, and then the larger.
+- So a narrow coverage pays in place of a broad one, and not on top of it. Beside each coverage that
+  pays in place of a larger one, for damage that an item can suffer, the Policies tab says so and
+  names the largest. The renewal is read with the chosen options attached.
 - A deductible is taken once for each loss, before any limit. A percentage is of the full value of
   the damaged items that it governs, and a waiting period is that share of a year's income.
 - Deductibles and limits are used up in the order that the client's items are listed.
