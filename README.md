@@ -116,6 +116,7 @@ is proved too, as it's described above:
 
 - Which terms the endorsements and the chosen options leave in force.
 - Which of two overlapping coverages or deductibles applies, and that only one of some twins pays.
+- Which larger coverages a coverage pays in place of, and that the one that's named is the largest.
 - How much a deductible is, that it's taken once, and which items bear it.
 - That nothing excluded or uncovered is paid, and that covered damage is paid in full, apart from
   what's deducted, unless it or an earlier item has used up one of its limits.

@@ -248,6 +248,45 @@ pub proof fn idle_twin_never_pays(terms: [Term], term: Term, peril: Peril, item:
   claim if is_idle_twin(terms, term) { cover_for(terms, peril, item) != :under(term.id) }
 }
 
+// The largest of the larger coverages that this one pays in place of. The Policies tab names it.
+pub fn displaced_by(terms: [Term], items: [Item], term: Term) -> Term? {
+  proved require terms.all_distinct(it => it.id)
+  claim (result is none) == every other in terms { not displaces(terms, items, term, other) }
+  claim if result is some(largest) {
+    terms.has(largest) and displaces(terms, items, term, largest) and every other in terms {
+      if displaces(terms, items, term, other) { size_of(other.rule, 0) <= size_of(largest.rule, 0) }
+    }
+  }
+
+  if not term.is_coverage() or not terms.has(term) { return none }
+  terms
+    .filter(other => other.is_coverage() and not term.is_as_large_as(other))
+    .filter(other => items.any(item => pays_instead(terms, item, term, other)))
+    .min_by(other => -(other.limit() else 0))
+}
+
+fn pays_instead(terms: [Term], item: Item, term: Term, other: Term) -> Bool {
+  Peril.all.any(
+    peril => item.is_at_risk_from(peril)
+      and term.scope.has(peril, item.id)
+      and other.scope.has(peril, item.id)
+      and cover_for(terms, peril, item.id) == :under(term.id)
+  )
+}
+
+spec fn displaces(terms: [Term], items: [Item], term: Term, other: Term) -> Bool {
+  terms.has(term)
+    and other.rule is :coverage(limit)
+    and limit > size_of(term.rule, 0)
+    and any item in items {
+      any peril: Peril {
+        item.is_at_risk_from(peril)
+          and other.scope.has(peril, item.id)
+          and cover_for(terms, peril, item.id) == :under(term.id)
+      }
+    }
+}
+
 // Of several deductibles the narrowest applies, and of equally narrow ones the largest.
 pub fn deductible_for(terms: [Term], peril: Peril, item: Id, value: Dollars) -> Id? {
   claim (result is none) == every term in terms {

@@ -1,4 +1,4 @@
-import ./fixtures { Crowded, building, coverage, crowded, exclusion, flat, signs, stock }
+import ./fixtures { Crowded, building, coverage, crowded, exclusion, flat, items, signs, stock }
 
 test "the narrowest coverage answers, wherever it's listed" {
   listed = [coverage(10, 900, [building, stock]), coverage(11, 5, [stock], perils: [:outage])]
@@ -40,4 +40,16 @@ test "a deductible may be a share of the value, or hours of a year's income" {
   expect Deductible.percent(250, 10_000).amount(2_000_000) == 50_000
   expect Deductible.percent(250, 10_000).amount(100_000) == 10_000
   expect Deductible.waiting(72).amount(365_000) == 3000
+}
+
+test "a coverage names the largest that it pays in place of, for damage that can happen" {
+  small = coverage(10, 5, [signs], perils: [:wind])
+  broad: List<Term> = [coverage(11, 50, [signs]), coverage(12, 90, [signs, stock])]
+  expect displaced_by(broad + [small], items, small)?.id == 12
+  expect displaced_by(broad + [small], items, broad[1]) is none
+  expect displaced_by(broad + [small, exclusion(13, perils: [:wind])], items, small) is none
+
+  as_large = coverage(10, 90, [signs], perils: [:wind])
+  for_fire = coverage(10, 5, [signs], perils: [:fire])
+  for term in [as_large, for_fire] { expect displaced_by(broad + [term], items, term) is none }
 }

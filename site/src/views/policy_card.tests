@@ -1,7 +1,9 @@
-import test_tabs { css }
+import test_tabs { BrowserTab, css }
 import ../rules/bakery { bakery }
 import ../rules/comparison { Comparison }
+import ../rules/fixtures { adding, building, named, stock }
 import ../rules/policy { Policy }
+import ../rules/terms { Item }
 import ./helpers { change_rows, open_at, open_with }
 
 with test_tabs
@@ -109,4 +111,41 @@ test "a form can't save a term on an item that another tab has deleted meanwhile
   first.click(css("dialog label", text: "Stock"))
   first.click("Save")
   expect second.count(css(".policy.expiring .term-name", text: "Petty cash")) == 1
+}
+
+// The names of the terms in one part of the tab that are said to pay in place of another.
+fn in_place(tab: BrowserTab, part: Str) -> List<Text> {
+  tab.texts(css("{part} .term:has(+ .in-place) .term-name"))
+}
+
+test "a narrow coverage says that it pays in place of a larger one, while it's in force" {
+  tab = open_with(Comparison {
+    items: [
+      Item { id: building, name: "Shop", value: 1_000_000 },
+      Item { id: stock, name: "Stock", value: 300_000 },
+    ],
+    expiring: Policy {},
+    renewal: Policy {
+      terms: [
+        named(10, "Blanket", 1_300_000, on: [building, stock]),
+        named(11, "Debris removal", 25_000),
+      ],
+    },
+    options: [adding(20, 100, [named(21, "Spoilage", 5000, on: [stock])])],
+  })
+
+  tab.click("Policies")
+  expect in_place(tab, ".policy.renewal") == ["Debris removal"]
+  expect tab.texts(css(".in-place"))
+    == ["Where both apply, this pays in place of Blanket, and not on top of it."]
+
+  tab.click("Choose Option 20")
+  expect in_place(tab, ".options") == ["Spoilage"]
+}
+
+test "the bakery's spoilage pays in place of its business personal property" {
+  tab = open_at("Policies")
+  expect in_place(tab, ".policy.expiring") == ["Spoilage"]
+  expect tab.texts(css(".in-place"))
+    == ["Where both apply, this pays in place of Business personal property, and not on top of it."]
 }

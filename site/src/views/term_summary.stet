@@ -1,6 +1,6 @@
 import ../desk
 import ../rules/policy { Endorsement }
-import ../rules/terms { Term, is_idle_twin }
+import ../rules/terms { Term, displaced_by, is_idle_twin }
 import ../rules/trial { Side }
 import ../rules/wording { listed, rule_text, scope_text }
 
@@ -34,6 +34,17 @@ pub view WrittenTerm(term: Term, side: Side) {
         "Another coverage pays for the same perils and items, so this one pays nothing in the examples until it has an item of its own."
       </small>
     }
+    <InPlaceOf term={term} side={side}/>
+  }
+}
+
+view InPlaceOf(term: Term, side: Side) {
+  live displaced = displaced_by(desk.sides.of(side), desk.items, term)
+
+  if @displaced is some(larger) {
+    <small class="in-place">
+      "Where both apply, this pays in place of {larger.name}, and not on top of it."
+    </small>
   }
 }
 
