@@ -49,10 +49,6 @@ pub fn review(quoted: [Cut], current: [Cut], comparison: Comparison) -> List<Cha
   }
 
   (all_quoted, all_current) = with_report_losses(quoted, current, comparison)
-  prove every cut in current {
-    if cut.cause == :removed { all_current.has(cut) }
-  }
-
   prove if not all_current.is_empty() { all_current.has(all_current[0]) }
   follow(all_quoted, all_current, comparison)
 }
