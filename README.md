@@ -21,13 +21,14 @@ It's written in Stet, whose pages are experimental, and has only been tried in C
    a worked example. Accept it, or choose an option that restores it. If there's none, "Price an
    option" drafts one. Check a draft against the terms: where deductibles overlap, it may leave some
    of the cut. The coverages are paired underneath, however they've been regrouped.
-3. **Losses.** See every peril against every item, or try a loss of your own and add it to the report.
+3. **Losses.** See every peril against every item, or try a loss of your own and add it to the
+   report.
 4. **Client report.** Add your advice, and print.
 
 The browser keeps one comparison, and Save and Open keep others as files. Names and advice are kept
 as they're typed, a premium when you leave its field, and a form when you save it. Changes can be
 undone until the page is reloaded or another tab makes one. A file with a coverage on a missing item
-opens as it is, so that no work is lost, and that coverage has no counterpart.
+opens as it is, so that no work is lost.
 
 ## How it reads a policy
 
@@ -44,8 +45,8 @@ The brief leaves these open, so they're this page's choices. Check them against 
   the damaged items that it governs, and a waiting period is that share of a year's income.
 - Deductibles and limits are used up in the order that the client's items are listed.
 - An endorsement deletes terms and adds others. An option is an endorsement with a price.
-- Two options are alternatives if they delete the same term, or if each adds a coverage with the same
-  name, ignoring case, and the very same perils and items. Only one of them can be chosen.
+- Two options are alternatives if they delete the same term, or if each adds a coverage with the
+  same name, ignoring case, and the very same perils and items. Only one of them can be chosen.
 - A comparison that was saved with two chosen options that add the same coverage still opens. Only
   the dearer stays chosen, or the first entered if they cost the same. Among several, the dearest
   goes first, and an option is only dropped for one that stays.
@@ -56,11 +57,12 @@ The brief leaves these open, so they're this page's choices. Check them against 
   given as what's left of the cut that the option was for.
 - A coverage whose limit hasn't fallen isn't a cut just because it pays in place of a removed one.
   That shortfall belongs to the removal.
-- If a loss pays less and no one term is to blame, the cut is "Less when several items are hit". It's
-  listed under the expiring coverage whose payout falls the most.
+- If a loss pays less and no one term is to blame, the cut is "Less when several items are hit".
+  It's listed under the expiring coverage whose payout falls the most.
 - A loss that you add to the report is such a cut if the renewal pays less on it, unless the samples
   already give a cut, not restored, for its peril and one of its damaged items. That loss is the
   example, or the costliest of several under one coverage. The cut goes when you leave the loss out.
+  If the loss outlasts a sample's cut that an option restores, it then gets a row of its own.
 - If a cut's own example still pays less with the options, and no other cut is for its peril and
   one of its items, that's listed in the same way, as what's left of the cut.
 - A change that makes no difference at the client's values isn't a cut, unless it removes a coverage
@@ -81,7 +83,8 @@ The entries can't always settle which coverage became which, so twins follow a s
    item in common. Where a name repeats, the largest pair first, one for one.
 3. The twin that pays also pairs as any other coverage does, if it has no namesake, or one whose
    perils or items differ from its own.
-4. Any twin left over is Removed or Added, in the pairs, the list of changes and the client's report.
+4. Any twin left over is Removed or Added, in the pairs, the list of changes and the client's
+   report.
 
 If an expiring twin that doesn't pay has a counterpart with a lower limit, that's one cut, "Lower
 limit", even at $0. The reverse is an improvement, "Higher limit".
@@ -98,12 +101,14 @@ The rule for pairing twins has its limits.
   the order of entry decides which one pairs.
 - A name is trusted. A twin pairs with its namesake even if their perils differ, and can then be
   shown as merged with others that the namesake answers for.
-- A twin pairs with nothing but its namesake if it doesn't pay, or if the two list the same. So if it
-  was also split, or took in another coverage, the other part is shown as Added or Removed, even if
-  that has the same name too.
+- A twin pairs with nothing but its namesake if it doesn't pay, or if the two list the same. So if
+  it was also split, or took in another coverage, the other part is shown as Added or Removed, even
+  if that has the same name too.
 - Two twins can still be in one "Regrouped" row, if other coverages link their two counterparts.
-- If a twin pays in place of a removed one and its own limit has fallen too, both cuts show the whole
-  shortfall.
+- If a twin pays in place of a removed one and its own limit has fallen too, both cuts show the
+  whole shortfall.
+- If the twin that paid is kept but falls below another, the cut is listed under the one that now
+  pays, even if that one's limit is unchanged.
 
 ## The rules that it keeps
 
@@ -116,7 +121,7 @@ is proved too, as it's described above:
 
 - Which terms the endorsements and the chosen options leave in force.
 - Which of two overlapping coverages or deductibles applies, and that only one of some twins pays.
-- Which larger coverages a coverage pays in place of, and that the one that's named is the largest.
+- Whether a coverage pays in place of a larger one, and that the one that's named is the largest.
 - How much a deductible is, that it's taken once, and which items bear it.
 - That nothing excluded or uncovered is paid, and that covered damage is paid in full, apart from
   what's deducted, unless it or an earlier item has used up one of its limits.
@@ -170,9 +175,9 @@ alternatives, that choosing one drops its alternatives and no others, and that t
 the chosen ones' prices. The rule is also checked whenever a comparison is opened or saved. Which of
 two stays chosen on opening is only tested.
 
-Everything else is only tested, including the search for any other kind of cut, each
-cut's example, and when an acceptance lapses. Settlements are also compared with a model that pays a
-dollar at a time. The printout's styles are tested, but not its page breaks.
+Everything else is only tested, including the search for any other kind of cut, each cut's example,
+and when an acceptance lapses. Settlements are also compared with a model that pays a dollar at a
+time. The printout's styles are tested, but not its page breaks.
 
 The search samples losses, and isn't exhaustive. On generated policies, the tests check that every
 loss to a single item that pays less has a cut that names it, and that whenever a cell on the Losses
@@ -187,6 +192,7 @@ site/src/rules has the rules, with no state or views. Read terms, settlement and
 then counterparts, pairing, samples, probes, sweep, cuts, report_losses, review and headline.
 site/src/desk.stet has the state, and site/src/views the screens.
 
-It uses Stet's look, data_table, undo, tabs, dialog, menus, toasts, tooltips, shortcuts, MultiSelect,
-uploads and icons. MultiSelect was left for perils and items, which are checkboxes, since there are
-few and it helps to see those that aren't chosen. The chart is plain SVG, as there's no part for one.
+It uses Stet's look, data_table, undo, tabs, dialog, menus, toasts, tooltips, shortcuts,
+MultiSelect, uploads and icons. MultiSelect was left for perils and items, which are checkboxes,
+since there are few and it helps to see those that aren't chosen. The chart is plain SVG, as there's
+no part for one.
