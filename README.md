@@ -15,8 +15,8 @@ It's written in Stet, whose pages are experimental, and has only been tried in C
 ## Using it
 
 1. **Policies.** List what the client could lose. Then enter each policy's coverages, shared limits,
-   deductibles, exclusions and endorsements, and any options that the insurer has priced. A renewal
-   can start as a copy of the expiring policy.
+   deductibles, exclusions, cash value and coinsurance clauses and endorsements, and any options
+   that the insurer has priced. A renewal can start as a copy of the expiring policy.
 2. **Changes.** Each cut comes with the terms behind it, a chart of both payouts, sample losses and
    a worked example. Accept it, or choose an option that restores it. If there's none, "Price an
    option" drafts one. Check a draft against the terms: where deductibles overlap, it may leave some
@@ -34,8 +34,8 @@ opens as it is, so that no work is lost.
 
 The brief leaves these open, so they're this page's choices. Check them against the real wording.
 
-- A loss is one event, of one of ten perils, in whole dollars. Coinsurance, depreciation and yearly
-  aggregate limits aren't modeled.
+- A loss is one event, of one of ten perils, in whole dollars. Yearly aggregate limits aren't
+  modeled.
 - An exclusion beats every coverage. Where two coverages or two deductibles reach the same damage,
   only the one with fewer perils applies, then the one with fewer items, and then the larger.
 - So a narrow coverage pays in place of a broad one, and not on top of it. Beside each coverage that
@@ -65,9 +65,40 @@ The brief leaves these open, so they're this page's choices. Check them against 
   If the loss outlasts a sample's cut that an option restores, it then gets a row of its own.
 - If a cut's own example still pays less with the options, and no other cut is for its peril and
   one of its items, that's listed in the same way, as what's left of the cut.
-- A change that makes no difference at the client's values isn't a cut, unless it removes a coverage
-  or lowers the limit of a twin that doesn't pay.
+- A change that makes no difference at the client's values isn't a cut, unless it removes a coverage,
+  lowers the limit of a twin that doesn't pay, or makes a clause stricter.
 - An acceptance lapses if the cut's example gets worse, or it spreads to other perils or items.
+
+### Cash value and coinsurance
+
+An item's depreciation is a whole percentage from 0 to 100, and a coinsurance clause's is from 1 to
+100. Forms and files refuse any other. Each item's covered damage goes through three steps, and any
+part of a dollar is dropped from depreciation, required limits and penalties.
+
+1. If any cash value clause reaches it, the item's depreciation comes off, once.
+2. Of the coinsurance clauses that reach it, one applies, chosen as a deductible is. A coverage's
+   required limit is that percentage of the value of all its items, damaged or not, each less its
+   depreciation if a cash value clause reaches it for this peril. A limit that's a quarter short
+   takes a quarter off what's left. Of all the coverages for that peril and item, the one with the
+   smallest penalty is used.
+3. Deductibles and limits follow, on what's left. A percentage deductible is still of full value.
+
+The Policies tab warns beside a coinsurance clause that brings a penalty, and beside a cash value
+clause that reaches an item with no depreciation.
+
+- A renewal's clause is stricter if it brings cash value, or a higher percentage of coinsurance, to
+  damage that an item can suffer and both policies cover. That's one cut, "Now at cash value" or
+  "Stricter coinsurance", even at $0. The reverse is an improvement.
+- A coinsurance clause that's no stricter is a cut, "Larger penalty", if its penalty has grown and a
+  loss pays less. Where that's because a limit fell, there's only the "Lower limit".
+- With coinsurance a total loss may show nothing, so the example is the smallest loss that shows the
+  whole cut. Charts and samples show where the payouts part and meet again.
+- An acceptance also lapses if the clause's percentage rises.
+- "Price an option" drafts the expiring policy's clauses of that kind in its place, or only deletes
+  it if they wouldn't restore the cut.
+- If only such cuts are left, and none has an example, the headline ends "It has a stricter clause,
+  though none of the sample losses pays less." A removed coverage or a twin's lower limit is told
+  first.
 
 ### Twins
 
