@@ -1,7 +1,7 @@
 // Reads what's typed in a form, and says what's wrong with it in words that can be shown.
 import unicode
-import ./money { Dollars, dollars, max_dollars, read_dollars }
-import ./terms { Id, Item, Peril }
+import ./money { Dollars, dollars, max_dollars, read_dollars, read_scaled }
+import ./terms { Id, Item, Percent, Peril }
 
 pub data Mistake { message: Text }
 
@@ -17,6 +17,11 @@ pub fn read_sum(typed: Str, what: Str) -> Dollars {
   }
 }
 
+// Reads a number that may end in a percent sign, and moves its point right by `places`.
+pub fn read_percent(typed: Str, places: Size = 0) -> Int? {
+  read_scaled(typed.trim().strip_suffix("%") else typed, places)
+}
+
 // Turns one choice on or off, and keeps the choices in the order that they're offered.
 pub fn toggled<T: Copy + Equal + Owned>(
   offered: [T],
@@ -27,10 +32,22 @@ pub fn toggled<T: Copy + Equal + Owned>(
   offered.filter(it => if it == choice { is_on } else { chosen.has(it) })
 }
 
-pub data ItemEntry { id: Id, name: Text = "", value: Text = "", perils: List<Peril> = [] }
+pub data ItemEntry {
+  id: Id,
+  name: Text = "",
+  value: Text = "",
+  perils: List<Peril> = [],
+  depreciation: Text = "",
+}
 
 pub fn ItemEntry.of(item: Item) -> ItemEntry {
-  ItemEntry { id: item.id, name: item.name, value: dollars(item.value), perils: item.perils }
+  ItemEntry {
+    id: item.id,
+    name: item.name,
+    value: dollars(item.value),
+    perils: item.perils,
+    depreciation: if item.depreciation == 0 { "" } else { "{item.depreciation}" },
+  }
 }
 
 // Terms and examples show items by name, so no two may share one.
@@ -45,5 +62,13 @@ pub fn ItemEntry.read(self, items: [Item]) -> Item {
     fail Mistake { message: "An item has to be worth something to be lost." }
   }
 
-  Item { id: @id, name, value, perils: @perils }
+  depreciation = read_depreciation(@depreciation) else fail Mistake {
+    message: "Enter the depreciation as a whole percentage from 0 to 100, or leave it blank.",
+  }
+
+  Item { id: @id, name, value, perils: @perils, depreciation }
+}
+
+fn read_depreciation(typed: Str) -> Percent? {
+  if typed.is_blank() { 0 } else { Percent.of(try read_percent(typed)) }
 }

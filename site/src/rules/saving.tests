@@ -17,6 +17,14 @@ test "a negative limit or a repeated id is refused" {
   expect read_comparison(text.replace(`"id":54`, `"id":30`)) is none
 }
 
+test "a depreciation is a whole percentage, and an earlier file has none" {
+  text = write_comparison(bakery())
+  field = `,"depreciation":`
+  expect text.contains(field + "0") and read_comparison(text.replace(field + "0", "")) == bakery()
+  expect read_comparison(text.replace(field + "0", field + "100")) is not none
+  expect read_comparison(text.replace(field + "0", field + each("101", "-1", "12.5"))) is none
+}
+
 // In turn, these are an item, an expiring term and endorsement, a renewal's term, and an option.
 test "an id can't be repeated in any kind of row" {
   (id, repeated) = each((2, 1), (21, 10), (24, 20), (41, 30), (53, 40))

@@ -1,5 +1,5 @@
 // A term as it's being typed.
-import ./entry { Mistake, read_name, read_sum }
+import ./entry { Mistake, read_name, read_percent, read_sum }
 import ./money { dollars, from_hundredths, read_scaled }
 import ./terms { Deductible, Hours, Id, Peril, Rate, Rule, Scope, Term, hours_in_year }
 
@@ -91,8 +91,6 @@ fn TermEntry.read_deductible(self) -> Deductible {
   }
 }
 
-fn read_rate(typed: Str) -> Rate? {
-  Rate.of(try read_scaled(typed.trim().strip_suffix("%") else typed, 2))
-}
+fn read_rate(typed: Str) -> Rate? { Rate.of(try read_percent(typed, places: 2)) }
 
 fn read_hours(typed: Str) -> Hours? { Hours.of(try read_scaled(typed, 0)) }

@@ -17,10 +17,19 @@ pub table Peril | label: Str            | event: Str {
   outage        | "Power outage"        | "a power outage"
 }
 
+pub type Percent = Int where 0 <= it <= 100
+
 // Something that the client could lose, such as a building or a year's income. Both policies name
 // the same items, which is how they can be compared whatever their coverages are called. With no
 // perils listed, any peril can damage it.
-pub data Item { key id: Id, name: Text, value: Dollars, perils: List<Peril> = [] }
+pub data Item {
+  key id: Id,
+  name: Text,
+  value: Dollars,
+  perils: List<Peril> = [],
+  depreciation: Percent = 0,
+}
+
 pub Item is Json
 
 pub fn Item.is_at_risk_from(self, peril: Peril) -> Bool {

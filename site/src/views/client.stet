@@ -39,7 +39,12 @@ pub view Client() {
               {item.name}
             </button>
             "perils" => "{peril_names(item.perils)}"
-            else => "{dollars(item.value)}"
+            else => {
+              "{dollars(item.value)}"
+              if item.depreciation > 0 {
+                " " <small class="reason">"{item.depreciation}% depreciation"</small>
+              }
+            }
           }
         }
       </PlainTable>
@@ -94,6 +99,16 @@ view ItemEditor(start: ItemEntry, on.close) {
         "Full value"
         <input aria-label="Full value" placeholder="1.5m" value={edit @entry.value}/>
         <small>"For income, enter a year's worth."</small>
+      </label>
+      <label>
+        "Depreciation"
+        <input
+          aria-label="Depreciation"
+          inputmode="numeric"
+          placeholder="0%"
+          value={edit @entry.depreciation}
+        />
+        <small>"What a cash value clause takes off."</small>
       </label>
     </div>
     <PerilToggles legend="Can be lost to" perils={edit @entry.perils}/>

@@ -58,3 +58,28 @@ test "an item can only be deleted if no term names it" {
   tab.click("Delete")
   expect tab.count(css(".items tbody tr")) == 6 and tab.count(css("dialog")) == 0
 }
+
+test "an item's depreciation is a whole percentage, and blank means none" {
+  tab = open_at("Policies")
+  tab.click("Edit item Building")
+  expect tab.value("Depreciation") == ""
+  for refused in ["101", "−1", "-1", "12.5", "%"] {
+    tab.type("Depreciation", refused)
+    tab.click("Save")
+    expect tab.texts(css("dialog .alert"))
+      == ["Enter the depreciation as a whole percentage from 0 to 100, or leave it blank."]
+  }
+
+  tab.type("Depreciation", "100%")
+  tab.click("Save")
+  tab.reload()
+  tab.click("Policies")
+  expect tab.texts(css(".items tbody td:last-child"))[..2]
+    == ["$2,400,000 100% depreciation", "$900,000"]
+
+  tab.click("Edit item Building")
+  expect tab.value("Depreciation") == "100"
+  tab.type("Depreciation", " ")
+  tab.click("Save")
+  expect tab.texts(css(".items tbody td:last-child"))[0] == "$2,400,000"
+}
