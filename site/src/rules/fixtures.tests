@@ -2,7 +2,7 @@
 import ./comparison { Comparison, PricedOption }
 import ./money { Dollars }
 import ./policy { Endorsement, Policy }
-import ./terms { Id, Item, Peril, Rule, Scope, Term }
+import ./terms { Id, Item, Percent, Peril, Rule, Scope, Term }
 
 pub const building = 1
 pub const stock = 2
@@ -37,6 +37,15 @@ pub fn flat(id: Id, amount: Dollars, on: List<Id> = [], perils: List<Peril> = []
 
 pub fn exclusion(id: Id, on: List<Id> = [], perils: List<Peril> = []) -> Term {
   Term { id, name: "Exclusion {id}", rule: :exclusion, scope: Scope { perils, items: on } }
+}
+
+pub fn cash_value(id: Id, on: List<Id> = [], perils: List<Peril> = []) -> Term {
+  Term { id, name: "Cash value", rule: :cash_value, scope: Scope { perils, items: on } }
+}
+
+// The ticket's shop, which takes the building's id.
+pub fn shop(depreciation: Percent = 0) -> Item {
+  Item { id: building, name: "Shop", value: 1_000_000, depreciation }
 }
 
 pub fn adding(id: Id, price: Dollars, adds: List<Term>, is_chosen: Bool = false) -> PricedOption {

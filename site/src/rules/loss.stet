@@ -1,9 +1,23 @@
 // A loss is one event and the damage that it does. It knows nothing of either policy.
 import ./money { Dollars }
-import ./terms { Id, Item, Peril }
+import ./terms { Id, Item, Percent, Peril }
 
 // `value` is the item's full value, which a percentage deductible needs.
-pub data Damage { item: Id, value: Dollars, amount: Dollars } where amount <= value
+pub data Damage { item: Id, value: Dollars, amount: Dollars, depreciation: Percent = 0 }
+  where amount <= value
+
+// No item can lose more than it's worth.
+pub fn Damage.to(item: Item, amount: Dollars) -> Damage {
+  claim result.item == item.id and result.amount == min(amount, item.value)
+  claim result.value == item.value and result.depreciation == item.depreciation
+
+  Damage {
+    item: item.id,
+    value: item.value,
+    amount: min(amount, item.value),
+    depreciation: item.depreciation,
+  }
+}
 
 pub data Loss { peril: Peril, damages: List<Damage> }
 
@@ -15,10 +29,7 @@ pub data Event { peril: Peril, ceilings: List<Damage> }
 // The event that can destroy all of these items, but for those that the peril can't damage.
 pub fn Event.new(peril: Peril, items: [Item]) -> Event {
   at_risk = items.filter(item => item.is_at_risk_from(peril))
-  Event {
-    peril,
-    ceilings: at_risk.map(item => Damage { item: item.id, value: item.value, amount: item.value }),
-  }
+  Event { peril, ceilings: at_risk.map(item => Damage.to(item, item.value)) }
 }
 
 pub fn Event.worst(self) -> Int { @ceilings.sum(ceiling => ceiling.amount) }

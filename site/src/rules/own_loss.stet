@@ -32,7 +32,7 @@ pub fn OwnLoss.read(peril: Peril, typed: Map<Id, Text>, items: [Item]) -> OwnLos
 pub fn OwnLoss.to_loss(self, items: [Item]) -> Loss {
   damages = items.filter_map(item => {
     amount = try @amounts.first_where(it => it.item == item.id)?.amount
-    Damage { item: item.id, value: item.value, amount: min(amount, item.value) }
+    Damage.to(item, amount)
   })
 
   Loss { peril: @peril, damages: damages.filter(damage => damage.amount > 0) }

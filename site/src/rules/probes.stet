@@ -45,6 +45,7 @@ pub fn suspects(sides: Sides, removed: [Term]) -> List<Suspect> {
       :exclusion => :excluded
       :deductible(_) => :deductible
       :coverage(_) | :shared_limit(_) => :limit
+      :cash_value => continue
     }
 
     found.push(Suspect { cause, term })

@@ -1,4 +1,5 @@
 // Works out what one policy pays for one loss.
+import ./clauses { cash_value_for, depreciation_of, is_at_cash_value }
 import ./loss { Damage, Loss }
 import ./money { Dollars }
 import ./terms { Cover, Id, Peril, Term, amount_of, cover_for, deductible_for, find, is_covered }
@@ -7,6 +8,8 @@ import ./terms { Cover, Id, Peril, Term, amount_of, cover_for, deductible_for, f
 pub data Line {
   damage: Damage,
   cover: Cover,
+  cash_value: Id? = none,
+  depreciated: Dollars = 0,
   deductible: Id? = none,
   deducted: Dollars = 0,
   paid: Dollars = 0,
@@ -20,7 +23,16 @@ pub fn Line.uncovered(self) -> Int {
   if @is_covered() { 0 } else { @damage.amount }
 }
 
-pub fn Line.over_limit(self) -> Int { @damage.amount - @uncovered() - @deducted - @paid }
+// What the clauses leave of the damage, for a deductible and the limits to work on.
+pub fn Line.net(self) -> Int {
+  claim result == net_of(self)
+
+  @damage.amount - @depreciated
+}
+
+spec fn net_of(line: Line) -> Int { line.damage.amount - line.depreciated }
+
+pub fn Line.over_limit(self) -> Int { @net() - @uncovered() - @deducted - @paid }
 
 // Whether what's paid for this line uses up the term's limit.
 pub fn Line.draws_on(self, term: Term, peril: Peril) -> Bool {
@@ -43,14 +55,14 @@ pub fn deducted_by(lines: [Line], deductible: Id) -> Int {
   lines.sum(line => if line.deductible == deductible { line.deducted } else { 0 })
 }
 
-// A deductible is taken once for the whole loss, and before any limit. Deductibles and limits are
-// both used up in the order of the damages.
+// The clauses come first. Then a deductible is taken once for the whole loss, and before any limit.
+// Deductibles and limits are both used up in the order of the damages.
 pub fn settle(terms: [Term], loss: Loss) -> List<Line> {
   proved require terms.all_distinct(term => term.id)
   claim result.map(line => line.damage) == loss.damages
 
   // The payout never exceeds the loss, for any item or in all.
-  claim every line in result { line.paid + line.deducted <= line.damage.amount }
+  claim every line in result { line.paid + line.deducted <= net_of(line) }
   claim result.sum(line => line.paid) <= loss.damages.sum(damage => damage.amount)
 
   // Nothing is paid unless a coverage answers for it, and no exclusion applies.
@@ -59,10 +71,12 @@ pub fn settle(terms: [Term], loss: Loss) -> List<Line> {
       and (line.paid == 0 or is_covered(terms, loss.peril, line.damage.item))
   }
 
+  claim every line in result { is_depreciated_rightly(line, terms, loss.peril) }
+
   // No coverage pays more than its limit, and nor does all that's within a shared limit.
   claim is_within_limits(result, terms, loss.peril)
 
-  // Covered damage is paid in full after its deductible, unless one of its limits is used up.
+  // Covered damage is paid in full after its clauses and deductible, unless a limit is used up.
   claim every line in result { is_paid_all_it_can_be(line, result, terms, loss.peril) }
 
   // Only covered damage bears a deductible, and then just the one that governs it.
@@ -79,7 +93,7 @@ pub fn settle(terms: [Term], loss: Loss) -> List<Line> {
     if line.deductible is none { line.deducted == 0 }
   }
 
-  // A deductible is taken once for the whole loss: all of it, or all the damage if that's less.
+  // A deductible is taken once for the whole loss: all of it, or all that the clauses leave.
   claim every term in terms {
     taken_by(term, result) == min(owed_to(term, result), damage_under(term, result))
   }
@@ -115,7 +129,7 @@ pub fn settle(terms: [Term], loss: Loss) -> List<Line> {
 
     var line = blank
     if line.cover is :under(_) {
-      line.deducted = min(line.damage.amount, deductible_left(terms, line, unpaid, lines))
+      line.deducted = min(line.net(), deductible_left(terms, line, unpaid, lines))
       (line.paid, line.capped_by) = payable(line, terms, loss.peril, lines)
     }
 
@@ -125,6 +139,16 @@ pub fn settle(terms: [Term], loss: Loss) -> List<Line> {
   lines
 }
 
+// Covered damage loses its item's depreciation once, however many cash value clauses reach it.
+spec fn is_depreciated_rightly(line: Line, terms: [Term], peril: Peril) -> Bool {
+  line.depreciated
+    == if line.cover is :under(_) and is_at_cash_value(terms, peril, line.damage.item) {
+      line.damage.amount * line.damage.depreciation / 100
+    } else {
+      0
+    }
+}
+
 pub spec fn is_within_limits(lines: [Line], terms: [Term], peril: Peril) -> Bool {
   every term in terms {
     if term.rule is :coverage(limit) | :shared_limit(limit) { used_of(term, lines, peril) <= limit }
@@ -132,13 +156,11 @@ pub spec fn is_within_limits(lines: [Line], terms: [Term], peril: Peril) -> Bool
 }
 
 spec fn is_paid_all_it_can_be(line: Line, lines: [Line], terms: [Term], peril: Peril) -> Bool {
-  line.cover is not :under(_)
-    or line.paid + line.deducted == line.damage.amount
-    or any term in terms {
-      counts_toward(term, line, peril)
-        and term.limit() is some(limit)
-        and used_of(term, lines, peril) == limit
-    }
+  line.cover is not :under(_) or line.paid + line.deducted == net_of(line) or any term in terms {
+    counts_toward(term, line, peril)
+      and term.limit() is some(limit)
+      and used_of(term, lines, peril) == limit
+  }
 }
 
 spec fn used_of(term: Term, lines: [Line], peril: Peril) -> Int {
@@ -154,7 +176,7 @@ spec fn bears_its_part(line: Line, earlier: [Line], all_lines: [Line], terms: [T
   every term in terms {
     if line.deductible == term.id {
       unmet = max(0, owed_to(term, all_lines) - damage_under(term, earlier))
-      line.deducted == min(line.damage.amount, unmet)
+      line.deducted == min(net_of(line), unmet)
     }
   }
 }
@@ -169,18 +191,27 @@ spec fn value_under(term: Term, lines: [Line]) -> Int {
 }
 
 spec fn damage_under(term: Term, lines: [Line]) -> Int {
-  lines.sum(line => if line.deductible == term.id { line.damage.amount } else { 0 })
+  lines.sum(line => if line.deductible == term.id { net_of(line) } else { 0 })
 }
 
 spec fn taken_by(term: Term, lines: [Line]) -> Int {
   lines.sum(line => if line.deductible == term.id { line.deducted } else { 0 })
 }
 
-// Finds the terms that govern some damage, and pays nothing yet.
+// Finds the terms that govern some damage and what the clauses take, but pays nothing yet.
 pub fn classify(terms: [Term], peril: Peril, damage: Damage) -> Line {
   cover = cover_for(terms, peril, damage.item)
   if cover is not :under(_) { return Line { damage, cover } }
-  Line { damage, cover, deductible: deductible_for(terms, peril, damage.item, damage.value) }
+
+  cash_value = cash_value_for(terms, peril, damage.item)
+  depreciated: Dollars = if cash_value is none {
+    0
+  } else {
+    depreciation_of(damage.amount, damage.depreciation)
+  }
+
+  deductible = deductible_for(terms, peril, damage.item, damage.value)
+  Line { damage, cover, cash_value, depreciated, deductible }
 }
 
 // The whole of a deductible for this loss, which may depend on the value of all that it governs.
@@ -204,20 +235,20 @@ fn deductible_left(terms: [Term], line: Line, all_lines: [Line], settled: [Line]
 
 // How much of a line can be paid, and the limit that stops it from being more.
 fn payable(line: Line, terms: [Term], peril: Peril, settled: [Line]) -> (Dollars, Id?) {
-  claim result.0 <= line.damage.amount - line.deducted
+  claim result.0 <= net_of(line) - line.deducted
   claim every term in terms {
     if counts_toward(term, line, peril) and term.limit() is some(limit) {
       used_of(term, settled, peril) + result.0 <= limit
     }
   }
 
-  claim result.0 == line.damage.amount - line.deducted or any term in terms {
+  claim result.0 == net_of(line) - line.deducted or any term in terms {
     counts_toward(term, line, peril)
       and term.limit() is some(limit)
       and used_of(term, settled, peril) + result.0 == limit
   }
 
-  var paid: Dollars = line.damage.amount - line.deducted, capped_by: Id? = none
+  var paid: Dollars = line.net() - line.deducted, capped_by: Id? = none
   for term in terms {
     limit = term.limit() else continue
     if not line.draws_on(term, peril) { continue }

@@ -1,6 +1,8 @@
 import ./fixtures {
-  Sketch, building, coverage, exclusion, flat, shared, signs, sketched, small_items, stock,
+  Sketch, building, cash_value, coverage, exclusion, flat, shared, shop, signs, sketched,
+  small_items, stock,
 }
+import ./loss { Event }
 import ./terms { Scope }
 
 fn flood(to_building: Dollars, to_stock: Dollars) -> Loss {
@@ -55,6 +57,14 @@ test "damage that isn't covered uses up no deductible" {
 }
 
 test "a policy with no terms pays nothing" { expect payouts([], flood(1, 1)) == [0, 0] }
+
+test "depreciation comes off once, before the deductible, and only where a clause reaches" {
+  terms = [coverage(10, 1_000_000, [building]), flat(11, 5000), cash_value(12, perils: [:fire])]
+  fire = Event(:fire, [shop(depreciation: 30)]).of_size(200_003)
+  expect payouts(terms, fire) == [135_003]
+  expect payouts(terms + [cash_value(13)], fire) == [135_003]
+  expect payouts(terms, Loss { ..fire, peril: :wind }) == [195_003]
+}
 
 // A slow model, which takes the loss a dollar at a time and keeps a tally for each term.
 fn dollar_by_dollar(terms: [Term], loss: Loss) -> List<Int> {

@@ -3,11 +3,12 @@ import ./entry { Mistake, read_name, read_percent, read_sum }
 import ./money { dollars, from_hundredths, read_scaled }
 import ./terms { Deductible, Hours, Id, Peril, Rate, Rule, Scope, Term, hours_in_year }
 
-pub table Kind | label: Str     | plural: Str     | hint: Str {
-  coverage     | "coverage"     | "Coverages"     | "Where two coverages reach the same damage, only the narrower one pays."
-  shared_limit | "shared limit" | "Shared limits" | "The most that's paid for one loss to these items together, whichever coverages pay."
-  deductible   | "deductible"   | "Deductibles"   | "It's taken once for each loss. Where two reach the same damage, the narrower one applies."
-  exclusion    | "exclusion"    | "Exclusions"    | "Nothing is paid for this, whatever the coverages say."
+pub table Kind | label: Str                 | plural: Str         | hint: Str {
+  coverage     | "coverage"                 | "Coverages"         | "Where two coverages reach the same damage, only the narrower one pays."
+  shared_limit | "shared limit"             | "Shared limits"     | "The most that's paid for one loss to these items together, whichever coverages pay."
+  deductible   | "deductible"               | "Deductibles"       | "It's taken once for each loss. Where two reach the same damage, the narrower one applies."
+  exclusion    | "exclusion"                | "Exclusions"        | "Nothing is paid for this, whatever the coverages say."
+  cash_value   | "actual cash value clause" | "Actual cash value" | "Each item's depreciation comes off its damage, before any deductible."
 }
 
 pub fn Kind.of(rule: Rule) -> Kind {
@@ -16,6 +17,7 @@ pub fn Kind.of(rule: Rule) -> Kind {
     :shared_limit(_) => :shared_limit
     :deductible(_) => :deductible
     :exclusion => :exclusion
+    :cash_value => :cash_value
   }
 }
 
@@ -51,7 +53,7 @@ pub fn TermEntry.of(term: Term) -> TermEntry {
       percent: from_hundredths(rate),
     }
     :deductible(:waiting(hours)) => TermEntry { ..blank, basis: :waiting, hours: "{hours}" }
-    :exclusion => blank
+    :exclusion | :cash_value => blank
   }
 }
 
@@ -62,6 +64,7 @@ pub fn TermEntry.read(self) -> Term {
     :shared_limit => :shared_limit(read_sum(@amount, "limit"))
     :deductible => :deductible(@read_deductible())
     :exclusion => :exclusion
+    :cash_value => :cash_value
   }
 
   if @kind == :coverage and @scope.items.is_empty() {

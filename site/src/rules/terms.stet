@@ -107,6 +107,7 @@ pub type Rule =
   | shared_limit(Dollars)
   | deductible(Deductible)
   | exclusion
+  | cash_value
 
 pub data Term { key id: Id, name: Text, rule: Rule, scope: Scope = Scope {} }
 pub Term is Json
@@ -125,6 +126,8 @@ pub fn Term.is_as_large_as(self, other: Term) -> Bool {
 pub fn Term.is_coverage(self) -> Bool { @rule is :coverage(_) }
 
 pub fn Term.is_deductible(self) -> Bool { @rule is :deductible(_) }
+
+pub fn Term.is_cash_value(self) -> Bool { @rule is :cash_value }
 
 // A deductible's amount for damage to items of this value. Any other term takes nothing.
 pub fn Term.deducts(self, value: Int) -> Int {
@@ -215,7 +218,7 @@ spec fn size_of(rule: Rule, value: Int) -> Int {
   match rule {
     :coverage(limit) | :shared_limit(limit) => limit
     :deductible(deductible) => amount_of(deductible, value)
-    :exclusion => 0
+    :exclusion | :cash_value => 0
   }
 }
 

@@ -43,6 +43,7 @@ pub fn rule_text(rule: Rule) -> Text {
       "{from_hundredths(rate)}% of value, at least {dollars(minimum)}"
     :deductible(:waiting(hours)) => "{hours.with_noun("hour", "hours")} of income"
     :exclusion => "Not covered"
+    :cash_value => "Less depreciation"
   }
 }
 

@@ -5,13 +5,14 @@ import ./terms { Id, Term, find }
 pub table Step | label: Str {
   loss         | "The loss"
   uncovered    | "Not covered"
+  depreciation | "Depreciation"
   deductible   | "Deductible"
   over_limit   | "Over the limit"
   paid         | "The policy pays"
   unpaid       | "The client bears"
 }
 
-pub fn Step.is_subtracted(self) -> Bool { self is :uncovered | :deductible | :over_limit }
+pub fn Step.is_subtracted(self) -> Bool { self is not (:loss | :paid | :unpaid) }
 
 pub fn Step.amount(self, lines: [Line]) -> Int {
   claim if self == :loss { result == lines.sum(line => line.damage.amount) }
@@ -20,6 +21,7 @@ pub fn Step.amount(self, lines: [Line]) -> Int {
   match self {
     :loss => lines.sum(line => line.damage.amount)
     :uncovered => lines.sum(line => line.uncovered())
+    :depreciation => lines.sum(line => line.depreciated)
     :deductible => lines.sum(line => line.deducted)
     :over_limit => lines.sum(line => line.over_limit())
     :paid => total_paid(lines)
@@ -31,6 +33,7 @@ pub fn Step.amount(self, lines: [Line]) -> Int {
 pub proof fn steps_add_up(lines: [Line]) {
   claim Step.loss.amount(lines)
       - Step.uncovered.amount(lines)
+      - Step.depreciation.amount(lines)
       - Step.deductible.amount(lines)
       - Step.over_limit.amount(lines)
     == Step.paid.amount(lines)
@@ -52,6 +55,7 @@ fn Step.reason(self, line: Line, terms: [Term]) -> Text? {
   match (self, line.cover) {
     (:uncovered, :missing) => "No coverage applies"
     (:uncovered, :excluded(id)) => name_of(terms, id)
+    (:depreciation, _) if line.depreciated > 0 => name_of(terms, try line.cash_value)
     (:deductible, _) if line.deducted > 0 => name_of(terms, try line.deductible)
     (:over_limit, _) => name_of(terms, try line.capped_by)
     else => none

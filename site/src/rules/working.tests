@@ -13,7 +13,7 @@ test "each step has its amount and the terms behind it" {
   ]
   lines = settle(terms, Event(:wind, items).of_size(630_000))
   expect Step.all.map(step => step.amount(lines))
-    == [630_000, 130_000, 5000, 195_000, 300_000, 330_000]
+    == [630_000, 130_000, 0, 5000, 195_000, 300_000, 330_000]
   expect Step.all.flat_map(step => step.reasons(lines, terms))
     == ["Exclusion 2", "No coverage applies", "Deductible 3", "Limit 4"]
 }

@@ -96,7 +96,11 @@ fn as_option(term: Term) -> combobox.Option {
 }
 
 fn label_of(term: Term) -> Text {
-  if term.rule is :exclusion { term.name } else { "{term.name} ({rule_text(term.rule)})" }
+  if term.rule is :exclusion | :cash_value {
+    term.name
+  } else {
+    "{term.name} ({rule_text(term.rule)})"
+  }
 }
 
 view TermMenus(terms: [Term], edit entry: EndorsementEntry) {

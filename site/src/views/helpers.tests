@@ -1,6 +1,8 @@
 import test_tabs { BrowserTab, css, open_tab }
 import ../rules/comparison { Comparison }
+import ../rules/policy { Policy }
 import ../rules/saving { write_comparison }
+import ../rules/terms { Item, Term }
 
 pub fn open_at(screen: Str) -> BrowserTab {
   tab = open_tab("/")
@@ -22,3 +24,20 @@ pub fn change_rows(tab: BrowserTab) -> List<Text> {
 }
 
 pub fn headline_of(tab: BrowserTab) -> Text { tab.texts(css(".headline"))[0] }
+
+// The premiums are equal.
+pub fn open_policies(items: List<Item>, expiring: List<Term>, renewal: List<Term>) -> BrowserTab {
+  open_with(Comparison {
+    items,
+    expiring: Policy { terms: expiring },
+    renewal: Policy { terms: renewal },
+  })
+}
+
+// Settles a fire to one item on the Losses tab, and reads each step of the worked example.
+pub fn worked_fire(tab: BrowserTab, item: Str, damage: Str) -> List<Text> {
+  tab.click("Losses")
+  tab.type("Peril", "Fire")
+  tab.type("Damage to {item}", damage)
+  tab.texts(css(".own-loss .worked tbody tr"))
+}

@@ -50,7 +50,7 @@ pub view TermFields(edit entry: TermEntry) {
         "Limit" <input placeholder="250k" value={edit @entry.amount}/>
       </label>
       :deductible => <DeductibleFields entry={edit @entry}/>
-      :exclusion => {}
+      :exclusion | :cash_value => {}
     }
   </div>
   <fieldset class="toggles">
