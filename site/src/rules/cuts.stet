@@ -98,7 +98,7 @@ fn search(sides: Sides, items: [Item], links: [Link]) -> List<Cut> {
   at_stake = stakes(sides, items, removed, links)
   cuts = suspects(sides, removed).filter_map(suspect => {
     twin = lowered_twin(suspect, sides, links)
-    cut_from(suspect, suspect.bites(sides, at_stake), sides, items, twin: twin)
+    cut_from(suspect, suspect.bites(sides, items, at_stake), sides, items, twin: twin)
   })
 
   prove every link in links {

@@ -19,17 +19,23 @@ pub fn Damage.to(item: Item, amount: Dollars) -> Damage {
   }
 }
 
-pub data Loss { peril: Peril, damages: List<Damage> }
+// `items` has all of the client's, since coinsurance counts the undamaged ones too.
+pub data Loss { peril: Peril, damages: List<Damage>, items: List<Item> }
 
 pub fn Loss.total(self) -> Int { @damages.sum(damage => damage.amount) }
 
 // A family of losses: one peril striking the same items, from a scratch up to `ceilings`.
-pub data Event { peril: Peril, ceilings: List<Damage> }
+pub data Event { peril: Peril, ceilings: List<Damage>, items: List<Item> }
 
-// The event that can destroy all of these items, but for those that the peril can't damage.
+// The event that can destroy all of the client's items, but for those that the peril can't damage.
 pub fn Event.new(peril: Peril, items: [Item]) -> Event {
   at_risk = items.filter(item => item.is_at_risk_from(peril))
-  Event { peril, ceilings: at_risk.map(item => Damage.to(item, item.value)) }
+  Event { peril, ceilings: at_risk.map(item => Damage.to(item, item.value)), items }
+}
+
+// The same event, sparing all but some of the items.
+pub fn Event.only(self, is_struck: fn(Id) -> Bool) -> Event {
+  Event { ..self, ceilings: @ceilings.filter(ceiling => is_struck(ceiling.item)) }
 }
 
 pub fn Event.worst(self) -> Int { @ceilings.sum(ceiling => ceiling.amount) }
@@ -39,7 +45,8 @@ pub fn Event.strikes(self, item: Id) -> Bool { @ceilings.any(ceiling => ceiling.
 // Shares a loss among the items in proportion to their ceilings, to the dollar.
 pub fn Event.of_size(self, size: Int) -> Loss {
   require 0 <= size <= @worst()
-  claim result.peril == @peril and result.damages.sum(it => it.amount) == size
+  claim result.peril == @peril and result.items == @items
+  claim result.damages.sum(it => it.amount) == size
 
   var damages = List<Damage>(), size_left = size, room_left = @worst()
   for ceiling in @ceilings {
@@ -51,7 +58,7 @@ pub fn Event.of_size(self, size: Int) -> Loss {
     room_left -= ceiling.amount
   }
 
-  Loss { peril: @peril, damages }
+  Loss { peril: @peril, damages, items: @items }
 }
 
 fn share(size: Int, part: Dollars, whole: Int) -> Dollars {

@@ -16,3 +16,8 @@ test "the largest values don't overflow" {
   huge = [1, 2, 3].map(id => Item { id, name: "Tower", value: 10_000_000_000 })
   expect Event(:fire, huge).of_size(29_999_999_999).total() == 29_999_999_999
 }
+
+test "a loss to some of the items still knows them all" {
+  loss = Event(:wind, items).only(item => item == items[1].id).of_size(500)
+  expect loss.damages == [Damage.to(items[1], 500)] and loss.items == items
+}

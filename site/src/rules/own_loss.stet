@@ -35,5 +35,5 @@ pub fn OwnLoss.to_loss(self, items: [Item]) -> Loss {
     Damage.to(item, amount)
   })
 
-  Loss { peril: @peril, damages: damages.filter(damage => damage.amount > 0) }
+  Loss { peril: @peril, damages: damages.filter(damage => damage.amount > 0), items }
 }

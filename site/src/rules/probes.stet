@@ -99,28 +99,29 @@ pub data Probe { suspect: Suspect, event: Event, governed: List<Id> }
 // A loss on which a suspect costs the client money, and how much of the shortfall is its doing.
 pub data Bite { probe: Probe, trial: Trial, amount: Int }
 
-pub fn Suspect.bites(self, sides: Sides, at_stake: [Stake]) -> List<Bite> {
+pub fn Suspect.bites(self, sides: Sides, items: [Item], at_stake: [Stake]) -> List<Bite> {
   var found = List<Bite>()
   for peril in Peril.all {
+    whole = Event(peril, items)
     exposed = at_stake.filter(stake => stake.peril == peril)
     governed = exposed.filter(stake => @governs(stake)).map(stake => stake.after.damage)
     if not governed.is_empty() {
-      direct = @direct_probes(peril, governed).filter_map(probe => probe.bite(sides))
-      if direct.is_empty() and @wide_probe(peril, governed, exposed)?.bite(sides) is some(bite) {
+      direct = @direct_probes(whole, governed).filter_map(probe => probe.bite(sides))
+      if direct.is_empty() and @wide_probe(whole, governed, exposed)?.bite(sides) is some(bite) {
         found.push(bite)
       }
 
       found.append(direct)
     }
 
-    if @cause == :removed { found.append(crowding(@term, sides, peril, exposed)) }
+    if @cause == :removed { found.append(crowding(@term, sides, whole, exposed)) }
   }
 
   found
 }
 
 // A removed coverage's items can use up an heir's limit that's enough for the heir's own items.
-fn crowding(removed: Term, sides: Sides, peril: Peril, exposed: [Stake]) -> List<Bite> {
+fn crowding(removed: Term, sides: Sides, whole: Event, exposed: [Stake]) -> List<Bite> {
   left = exposed.filter(stake => stake.is_inherited and stake.before.cover == :under(removed.id))
   sides.renewal.filter_map(term => {
     inherited = left.filter(stake => stake.after.cover == :under(term.id))
@@ -128,24 +129,24 @@ fn crowding(removed: Term, sides: Sides, peril: Peril, exposed: [Stake]) -> List
 
     heir = Suspect { cause: :limit, term }
     own = exposed.filter(stake => heir.governs(stake)).map(stake => stake.after.damage)
-    if heir.probe(peril, own, own).bite(sides) is not none { return none }
+    if heir.probe(whole, own, own).bite(sides) is not none { return none }
 
     all = exposed.filter(it => heir.governs(it) or inherited.has(it)).map(it => it.after.damage)
-    heir.probe(peril, all, all).bite(sides)
+    heir.probe(whole, all, all).bite(sides)
   })
 }
 
 // Strikes all the items that the suspect governs, and each of them alone.
-fn Suspect.direct_probes(self, peril: Peril, governed: [Damage]) -> List<Probe> {
-  together = @probe(peril, governed, governed)
+fn Suspect.direct_probes(self, whole: Event, governed: [Damage]) -> List<Probe> {
+  together = @probe(whole, governed, governed)
   if governed.size == 1 { return [together] }
-  [together] + governed.map(damage => @probe(peril, [damage], [damage]))
+  [together] + governed.map(damage => @probe(whole, [damage], [damage]))
 }
 
 // Two kinds of cut only show when other items are struck too. An item that's worth less than the
 // deductible was only ever paid for along with others. And a percentage deductible grows with the
 // value of a newly covered item, however lightly that's damaged.
-fn Suspect.wide_probe(self, peril: Peril, governed: [Damage], exposed: [Stake]) -> Probe? {
+fn Suspect.wide_probe(self, whole: Event, governed: [Damage], exposed: [Stake]) -> Probe? {
   if @cause == :stacked { return none }
   struck = exposed.filter_map(stake => {
     damage = stake.after.damage
@@ -154,13 +155,13 @@ fn Suspect.wide_probe(self, peril: Peril, governed: [Damage], exposed: [Stake]) 
     Damage { ..damage, amount: damage.value.ceil_div(20) }
   })
 
-  if struck.size > governed.size { @probe(peril, struck, governed) } else { none }
+  if struck.size > governed.size { @probe(whole, struck, governed) } else { none }
 }
 
-fn Suspect.probe(self, peril: Peril, struck: [Damage], governed: [Damage]) -> Probe {
+fn Suspect.probe(self, whole: Event, struck: [Damage], governed: [Damage]) -> Probe {
   Probe {
     suspect: self,
-    event: Event { peril, ceilings: struck },
+    event: Event { ..whole, ceilings: struck },
     governed: governed.map(it => it.item),
   }
 }

@@ -56,7 +56,7 @@ fn cut_shown_by(loss: Loss, sides: Sides) -> Cut? {
     perils: [loss.peril],
     items: loss.damages.map(damage => damage.item),
     example: Example {
-      event: Event { peril: loss.peril, ceilings: loss.damages },
+      event: Event { peril: loss.peril, ceilings: loss.damages, items: loss.items },
       size: loss.total(),
     },
     shortfall: trial.shortfall(),

@@ -44,12 +44,13 @@ fn lowest_deductible(terms: [Term], items: [Item]) -> Rule {
 fn raised_limit(cut: Cut, sides: Sides, items: [Item]) -> Rule {
   undeducted = Sides { ..sides, expiring: sides.expiring.filter(term => not term.is_deductible()) }
   payouts = cut.perils.map(peril => {
-    damages = Event(peril, items).ceilings.filter(damage => {
+    event = Event(peril, items)
+    damages = event.ceilings.filter(damage => {
       line = classify(sides.renewal, peril, damage)
       line.is_covered() and line.draws_on(cut.term, peril)
     })
 
-    Trial(undeducted, Loss { peril, damages }).expiring_pays()
+    Trial(undeducted, Loss { peril, damages, items: event.items }).expiring_pays()
   })
 
   limit: Dollars = min(payouts.max() else panic("a lower limit has a peril"), max_dollars)

@@ -76,5 +76,5 @@ test "once a lowered limit's draft is attached, no loss pays less" (
     Damage { item: id, value, amount: value * shares[at] / 12 }
   })
 
-  expect Trial(amended, Loss { peril: :fire, damages }).shortfall() <= 0
+  expect Trial(amended, Loss { peril: :fire, damages, items: small_items }).shortfall() <= 0
 }

@@ -1,5 +1,5 @@
 import ./fixtures {
-  Sketch, building, cash_value, coverage, exclusion, flat, shared, shop, signs, sketched,
+  Sketch, building, cash_value, coverage, exclusion, flat, items, shared, shop, signs, sketched,
   small_items, stock,
 }
 import ./loss { Event }
@@ -10,7 +10,7 @@ fn flood(to_building: Dollars, to_stock: Dollars) -> Loss {
     Damage { item: building, value: 1_000_000, amount: to_building },
     Damage { item: stock, value: 250_000, amount: to_stock },
   ]
-  Loss { peril: :flood, damages: damages.filter(damage => damage.amount > 0) }
+  Loss { peril: :flood, damages: damages.filter(damage => damage.amount > 0), items }
 }
 
 fn payouts(terms: [Term], loss: Loss) -> List<Int> {
@@ -115,6 +115,6 @@ test "a settlement matches paying a dollar at a time" (sketches: List<Sketch>, a
     })
   }
 
-  loss = Loss { peril: :fire, damages }
+  loss = Loss { peril: :fire, damages, items: small_items }
   expect payouts(terms, loss) == dollar_by_dollar(terms, loss)
 }

@@ -11,9 +11,8 @@ import ./trial { Sides, Trial }
 pub fn sweep(sides: Sides, items: [Item], found: [Cut]) -> List<Bite> {
   var bites = List<Bite>(), harmless = List<Event>()
   for peril in Peril.all {
-    unnamed =
-      items.filter(item => not found.any(cut => cut.perils.has(peril) and cut.items.has(item.id)))
-    event = Event(peril, unnamed)
+    event = Event(peril, items)
+      .only(item => not found.any(cut => cut.perils.has(peril) and cut.items.has(item)))
 
     // Sampling is slow with many items, and most perils are treated just like another.
     if harmless.any(it => settle_alike(sides, it, event)) { continue }

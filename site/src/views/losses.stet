@@ -15,7 +15,7 @@ var peril = Peril.flood
 var item: Id? = none
 
 fn event_of(cause: Peril, struck: Id?) -> Event {
-  Event(cause, desk.items.filter(it => struck is none or it.id == struck))
+  Event(cause, desk.items).only(it => struck is none or it == struck)
 }
 
 fn name_of(struck: Id?) -> Text {
