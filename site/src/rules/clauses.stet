@@ -1,6 +1,6 @@
 // What cash value and coinsurance clauses take off a loss, before any deductible or limit.
 import ./money { Dollars }
-import ./terms { Id, Percent, Peril, Term }
+import ./terms { Id, Item, Percent, Peril, Term }
 
 // One clause takes as much as several, so an example names the first.
 pub fn cash_value_for(terms: [Term], peril: Peril, item: Id) -> Id? {
@@ -23,4 +23,92 @@ pub fn depreciation_of(amount: Dollars, depreciation: Percent) -> Dollars {
   claim result == amount * depreciation / 100 and result <= amount
 
   amount * depreciation / 100
+}
+
+// A coverage's limit, against the one that a coinsurance clause requires of it.
+pub data Requirement { coverage: Id, limit: Dollars, required: Int }
+
+pub fn Requirement.is_met(self) -> Bool { @limit >= @required }
+
+pub fn Requirement.penalty(self, left: Dollars) -> Dollars {
+  claim result == penalty_of(left, @limit, @required) and result <= left
+
+  if @is_met() { 0 } else { Int(i128(left) * (@required - @limit) / @required) }
+}
+
+// A limit that's a quarter short takes a quarter off what's left. Any part of a dollar is dropped.
+pub spec fn penalty_of(left: Int, limit: Int, required: Int) -> Int {
+  if limit >= required { 0 } else { left * (required - limit) / required }
+}
+
+// Whether it takes a larger share of a loss.
+pub fn Requirement.is_harsher_than(self, other: Requirement) -> Bool {
+  not @is_met()
+    and (other.is_met() or i128(@limit) * other.required < i128(other.limit) * @required)
+}
+
+// Of all the coverages for some damage, the one that's short by the smallest share is used. So a
+// sublimit isn't penalized for being small.
+pub fn requirement_for(
+  terms: [Term],
+  items: [Item],
+  peril: Peril,
+  item: Id,
+  percent: Percent,
+) -> Requirement? {
+  var mildest: Requirement? = none
+  for term in terms {
+    :coverage(limit) = term.rule else continue
+    if not term.scope.has(peril, item) { continue }
+    own = Requirement {
+      coverage: term.id,
+      limit,
+      required: required_limit(terms, items, peril, term, percent),
+    }
+
+    if mildest is some(rival) and not rival.is_harsher_than(own) { continue }
+    mildest = own
+  }
+
+  mildest
+}
+
+pub fn required_limit(
+  terms: [Term],
+  items: [Item],
+  peril: Peril,
+  coverage: Term,
+  percent: Percent,
+) -> Int {
+  claim result == required_of(terms, items, peril, coverage, percent)
+
+  items.sum(item => if coverage.scope.has_item(item.id) {
+    insurable_value(terms, peril, item)
+  } else {
+    0
+  }) * percent / 100
+}
+
+fn insurable_value(terms: [Term], peril: Peril, item: Item) -> Dollars {
+  if item.depreciation == 0 or cash_value_for(terms, peril, item.id) is none { return item.value }
+  item.value - depreciation_of(item.value, item.depreciation)
+}
+
+// All of the coverage's items count, damaged or not.
+pub spec fn required_of(
+  terms: [Term],
+  items: [Item],
+  peril: Peril,
+  coverage: Term,
+  percent: Int,
+) -> Int {
+  value = items.sum(item => if not coverage.scope.has_item(item.id) {
+    0
+  } else if is_at_cash_value(terms, peril, item.id) {
+    item.value - item.value * item.depreciation / 100
+  } else {
+    item.value
+  })
+
+  value * percent / 100
 }

@@ -2,7 +2,7 @@
 import ./comparison { Comparison, PricedOption }
 import ./money { Dollars }
 import ./policy { Endorsement, Policy }
-import ./terms { Id, Item, Percent, Peril, Rule, Scope, Term }
+import ./terms { Id, Item, Percent, Peril, RequiredPercent, Rule, Scope, Term }
 
 pub const building = 1
 pub const stock = 2
@@ -43,7 +43,16 @@ pub fn cash_value(id: Id, on: List<Id> = [], perils: List<Peril> = []) -> Term {
   Term { id, name: "Cash value", rule: :cash_value, scope: Scope { perils, items: on } }
 }
 
-// The ticket's shop, which takes the building's id.
+pub fn coinsurance(
+  id: Id,
+  percent: RequiredPercent,
+  on: List<Id> = [],
+  perils: List<Peril> = [],
+) -> Term {
+  Term { id, name: "Coinsurance", rule: :coinsurance(percent), scope: Scope { perils, items: on } }
+}
+
+// The shop takes the building's id.
 pub fn shop(depreciation: Percent = 0) -> Item {
   Item { id: building, name: "Shop", value: 1_000_000, depreciation }
 }
@@ -82,8 +91,6 @@ pub const small_items: List<Item> = [
 pub fn sketched(sketches: [Sketch]) -> List<Term> {
   var terms = List<Term>()
   for at, sketch in sketches[..min(sketches.size, 8)] {
-    on = chosen([(sketch.on.0, building), (sketch.on.1, stock), (sketch.on.2, signs)])
-    perils = chosen([(sketch.perils.0, Peril.fire), (sketch.perils.1, Peril.flood)])
     rule: Rule = match sketch.kind {
       :coverage | :also_coverage => :coverage(sketch.amount * 15)
       :shared_limit => :shared_limit(sketch.amount * 15)
@@ -92,10 +99,40 @@ pub fn sketched(sketches: [Sketch]) -> List<Term> {
       :exclusion => :exclusion
     }
 
-    terms.push(Term { id: 10 + at, name: "Term {at}", rule, scope: Scope { perils, items: on } })
+    terms.push(Term {
+      id: 10 + at,
+      name: "Term {at}",
+      rule,
+      scope: drawn_scope(sketch.on, sketch.perils),
+    })
   }
 
   terms
+}
+
+// The small items again, for generated clauses. One of them has no depreciation.
+pub const aged_items: List<Item> = [
+  Item { ..small_items[0], depreciation: 35 },
+  small_items[1],
+  Item { ..small_items[2], depreciation: 50 },
+]
+
+// Generated clauses, to go with sketched terms. With no percentage, it's for cash value.
+pub data Clause { percent: Choice, on: (Bool, Bool, Bool), perils: (Bool, Bool) }
+
+pub fn clauses(drawn: [Clause], first_id: Id = 30) -> List<Term> {
+  List.filled_by(min(drawn.size, 4), at => {
+    Clause { percent, on, perils } = drawn[at]
+    rule: Rule = if percent == 0 { :cash_value } else { :coinsurance(25 + 25 * percent) }
+    Term { id: first_id + at, name: "Clause {at}", rule, scope: drawn_scope(on, perils) }
+  })
+}
+
+fn drawn_scope(on: (Bool, Bool, Bool), perils: (Bool, Bool)) -> Scope {
+  Scope {
+    perils: chosen([(perils.0, Peril.fire), (perils.1, Peril.flood)]),
+    items: chosen([(on.0, building), (on.1, stock), (on.2, signs)]),
+  }
 }
 
 // Generated coverages with so few names, limits and scopes that many are twins, and many tie.

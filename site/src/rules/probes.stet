@@ -45,7 +45,7 @@ pub fn suspects(sides: Sides, removed: [Term]) -> List<Suspect> {
       :exclusion => :excluded
       :deductible(_) => :deductible
       :coverage(_) | :shared_limit(_) => :limit
-      :cash_value => continue
+      :cash_value | :coinsurance(_) => continue
     }
 
     found.push(Suspect { cause, term })
@@ -62,8 +62,8 @@ pub data Stake { peril: Peril, before: Line, after: Line, is_orphaned: Bool, is_
 pub fn stakes(sides: Sides, items: [Item], removed: [Term], links: [Link]) -> List<Stake> {
   fallen = links.filter(link => not link.after.is_as_large_as(link.before))
   Peril.all.flat_map(peril => Event(peril, items).ceilings.map(damage => {
-    before = classify(sides.expiring, peril, damage)
-    after = classify(sides.renewal, peril, damage)
+    before = classify(sides.expiring, items, peril, damage)
+    after = classify(sides.renewal, items, peril, damage)
     is_orphaned = removed.any(
       term => before.cover == :under(term.id)
         and not sides.renewal.any(

@@ -46,7 +46,7 @@ fn raised_limit(cut: Cut, sides: Sides, items: [Item]) -> Rule {
   payouts = cut.perils.map(peril => {
     event = Event(peril, items)
     damages = event.ceilings.filter(damage => {
-      line = classify(sides.renewal, peril, damage)
+      line = classify(sides.renewal, items, peril, damage)
       line.is_covered() and line.draws_on(cut.term, peril)
     })
 

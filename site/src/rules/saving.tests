@@ -1,7 +1,7 @@
 import unicode
 import ./bakery { bakery }
 import ./comparison { PricedOption }
-import ./fixtures { Choice, Crowded, adding, crowded }
+import ./fixtures { Choice, Crowded, adding, coinsurance, crowded }
 import ./own_loss { Amount, OwnLoss }
 import ./policy { Policy }
 
@@ -23,6 +23,14 @@ test "a depreciation is a whole percentage, and an earlier file has none" {
   expect text.contains(field + "0") and read_comparison(text.replace(field + "0", "")) == bakery()
   expect read_comparison(text.replace(field + "0", field + "100")) is not none
   expect read_comparison(text.replace(field + "0", field + each("101", "-1", "12.5"))) is none
+}
+
+test "a coinsurance clause needs a whole percentage from 1 to 100" {
+  var comparison = bakery()
+  comparison.options[0].endorsement.adds.push(coinsurance(99, 77))
+  text = write_comparison(comparison)
+  expect read_comparison(text) == comparison
+  expect read_comparison(text.replace("77", each("0", "101", "80.5"))) is none
 }
 
 // In turn, these are an item, an expiring term and endorsement, a renewal's term, and an option.

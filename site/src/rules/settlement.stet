@@ -1,8 +1,11 @@
 // Works out what one policy pays for one loss.
-import ./clauses { cash_value_for, depreciation_of, is_at_cash_value }
+import ./clauses { Requirement, cash_value_for, depreciation_of, is_at_cash_value, requirement_for }
 import ./loss { Damage, Loss }
 import ./money { Dollars }
-import ./terms { Cover, Id, Peril, Term, amount_of, cover_for, deductible_for, find, is_covered }
+import ./terms {
+  Cover, Id, Item, Peril, Term, amount_of, coinsurance_for, cover_for, deductible_for, find,
+  is_covered,
+}
 
 // What became of the damage to one item.
 pub data Line {
@@ -10,6 +13,9 @@ pub data Line {
   cover: Cover,
   cash_value: Id? = none,
   depreciated: Dollars = 0,
+  coinsurance: Id? = none,
+  requirement: Requirement? = none,
+  penalty: Dollars = 0,
   deductible: Id? = none,
   deducted: Dollars = 0,
   paid: Dollars = 0,
@@ -27,10 +33,10 @@ pub fn Line.uncovered(self) -> Int {
 pub fn Line.net(self) -> Int {
   claim result == net_of(self)
 
-  @damage.amount - @depreciated
+  @damage.amount - @depreciated - @penalty
 }
 
-spec fn net_of(line: Line) -> Int { line.damage.amount - line.depreciated }
+spec fn net_of(line: Line) -> Int { line.damage.amount - line.depreciated - line.penalty }
 
 pub fn Line.over_limit(self) -> Int { @net() - @uncovered() - @deducted - @paid }
 
@@ -106,7 +112,7 @@ pub fn settle(terms: [Term], loss: Loss) -> List<Line> {
     is_paid_all_it_can_be(line, result[..at + 1], terms, loss.peril)
   }
 
-  unpaid = loss.damages.map(damage => classify(terms, loss.peril, damage))
+  unpaid = loss.damages.map(damage => classify(terms, loss.items, loss.peril, damage))
   var lines = List<Line>()
   for done, blank in unpaid {
     // Each line takes only the room that earlier ones left, so a limit that's used up stays so.
@@ -199,19 +205,25 @@ spec fn taken_by(term: Term, lines: [Line]) -> Int {
 }
 
 // Finds the terms that govern some damage and what the clauses take, but pays nothing yet.
-pub fn classify(terms: [Term], peril: Peril, damage: Damage) -> Line {
-  cover = cover_for(terms, peril, damage.item)
-  if cover is not :under(_) { return Line { damage, cover } }
+pub fn classify(terms: [Term], items: [Item], peril: Peril, damage: Damage) -> Line {
+  var line = Line { damage, cover: cover_for(terms, peril, damage.item) }
+  if not line.is_covered() { return line }
 
-  cash_value = cash_value_for(terms, peril, damage.item)
-  depreciated: Dollars = if cash_value is none {
-    0
-  } else {
-    depreciation_of(damage.amount, damage.depreciation)
+  line.cash_value = cash_value_for(terms, peril, damage.item)
+  if line.cash_value is not none {
+    line.depreciated = depreciation_of(damage.amount, damage.depreciation)
   }
 
-  deductible = deductible_for(terms, peril, damage.item, damage.value)
-  Line { damage, cover, cash_value, depreciated, deductible }
+  if coinsurance_for(terms, peril, damage.item) is some(clause) {
+    requirement = requirement_for(terms, items, peril, damage.item, clause.requires())
+      else panic("covered damage has a coverage")
+    line.coinsurance = clause.id
+    line.penalty = requirement.penalty(damage.amount - line.depreciated)
+    line.requirement = requirement
+  }
+
+  line.deductible = deductible_for(terms, peril, damage.item, damage.value)
+  line
 }
 
 // The whole of a deductible for this loss, which may depend on the value of all that it governs.

@@ -1,6 +1,6 @@
 import ./fixtures {
-  Sketch, building, cash_value, coverage, exclusion, flat, items, shared, shop, signs, sketched,
-  small_items, stock,
+  Clause, Sketch, aged_items, building, cash_value, clauses, coinsurance, coverage, exclusion, flat,
+  items, shared, shop, signs, sketched, small_items, stock,
 }
 import ./loss { Event }
 import ./terms { Scope }
@@ -66,6 +66,50 @@ test "depreciation comes off once, before the deductible, and only where a claus
   expect payouts(terms, Loss { ..fire, peril: :wind }) == [195_003]
 }
 
+test "depreciation, the penalty and the deductible come off in turn, each in whole dollars" {
+  percent = Term { id: 13, name: "2%", rule: :deductible(:percent(200, 0)) }
+  rest = [cash_value(11), coinsurance(12, 80), percent][..].list() + [cash_value(14)][..each(0, 1)]
+  fire = Event(:fire, [shop(depreciation: 25)]).of_size(100_003)
+  line = settle(rest + [coverage(10, 450_000, [building])], fire)[0]
+  expect line.requirement == Requirement { coverage: 10, limit: 450_000, required: 600_000 }
+  expect [line.depreciated, line.penalty, line.deducted, line.paid]
+    == [25_000, 18_750, 20_000, 36_253]
+  expect payouts(rest + [coverage(10, 600_000, [building])], fire) == [55_003]
+}
+
+test "undamaged items count toward the required limit, and a sublimit isn't penalized for its size" {
+  (blanket, paid) =
+    each((780_000, [75_000, 30_000, 50_000]), (1_040_000, [100_000, 40_000, 50_000]))
+  owned = [shop(), Item { id: stock, name: "Stock", value: 300_000 }]
+  terms = [
+    coverage(10, blanket, [building, stock]),
+    coverage(11, 50_000, [stock], perils: [:outage]),
+    coinsurance(12, 80),
+  ]
+  losses = [(Peril.fire, 100_000), (Peril.outage, 40_000), (Peril.outage, 100_000)]
+  expect losses.flat_map(
+    ((peril, size)) => payouts(terms, Event(peril, owned).only(item => item == stock).of_size(size))
+  ) == paid
+}
+
+test "the narrower coinsurance clause applies, and of equally narrow ones the higher" {
+  terms = [coverage(10, 500_000, [building]), coinsurance(11, 80), coinsurance(12, 100)]
+  fire = Event(:fire, [shop()]).of_size(1000)
+  expect payouts(terms, fire) == [500]
+  expect payouts(terms + [coinsurance(13, 50, perils: [:fire])], fire) == [1000]
+}
+
+test "a penalty on the largest values is exact" {
+  towers = [1, 2, 3].map(id => Item { id, name: "Tower", value: 10_000_000_000 })
+  terms = [
+    coverage(10, 10_000_000_000, [1, 2, 3]),
+    coverage(11, 3_333_333_333, [1]),
+    coinsurance(12, 100),
+  ]
+  fire = Event(:fire, towers).only(item => item == 1).of_size(9_999_999_998)
+  expect settle(terms, fire)[0].penalty == 6_666_666_665
+}
+
 // A slow model, which takes the loss a dollar at a time and keeps a tally for each term.
 fn dollar_by_dollar(terms: [Term], loss: Loss) -> List<Int> {
   var used = Map<Id, Int>()
@@ -79,7 +123,7 @@ fn dollar_by_dollar(terms: [Term], loss: Loss) -> List<Int> {
         term => term.id == coverage_id
           or (term.rule is :shared_limit(_) and term.scope.has(loss.peril, damage.item))
       )
-      for _ in 0..damage.amount {
+      for _ in 0..after_clauses(terms, loss, damage) {
         if own is some(id) and (used.get(id) else 0) < owed {
           used.get_or_insert(id, 0) += 1
         } else if limits.all(term => (used.get(term.id) else 0) < (term.limit() else 0)) {
@@ -93,6 +137,37 @@ fn dollar_by_dollar(terms: [Term], loss: Loss) -> List<Int> {
   }
 
   payouts_so_far
+}
+
+fn after_clauses(terms: [Term], loss: Loss, damage: Damage) -> Int {
+  left = less_depreciation(terms, loss, damage.item, damage.amount)
+  reaching = terms.filter(term => term.scope.has(loss.peril, damage.item))
+
+  // Written as a deductible, a clause is chosen by the rule for those.
+  as_deductibles = reaching.filter_map(term => {
+    :coinsurance(percent) = term.rule else return none
+    Term { ..term, rule: :deductible(:flat(percent)) }
+  })
+
+  chosen = deductible_for(as_deductibles, loss.peril, damage.item, 0) else return left
+  percent = find(as_deductibles, chosen)?.deducts(0) else panic("it's one of them")
+  penalties = reaching.filter_map(term => {
+    :coverage(limit) = term.rule else return none
+    own = loss.items.filter(item => term.scope.has_item(item.id))
+    required = own.sum(item => less_depreciation(terms, loss, item.id, item.value)) * percent / 100
+    if limit < required { left * (required - limit) / required } else { 0 }
+  })
+
+  left - (penalties.min() else panic("the damage is covered"))
+}
+
+fn less_depreciation(terms: [Term], loss: Loss, id: Id, amount: Int) -> Int {
+  if not terms.any(term => term.rule == :cash_value and term.scope.has(loss.peril, id)) {
+    return amount
+  }
+
+  item = loss.items.first_where(it => it.id == id) else panic("it's one of the client's")
+  amount - amount * item.depreciation / 100
 }
 
 fn owed_under(terms: [Term], loss: Loss, deductible: Id?) -> Int {
@@ -116,5 +191,12 @@ test "a settlement matches paying a dollar at a time" (sketches: List<Sketch>, a
   }
 
   loss = Loss { peril: :fire, damages, items: small_items }
+  expect payouts(terms, loss) == dollar_by_dollar(terms, loss)
+}
+
+test "so does one with clauses" (sketches: List<Sketch>, drawn: List<Clause>, amounts: [u8; 3]) {
+  terms = sketched(sketches) + clauses(drawn) + [coverage(9, 110, [building, stock, signs])]
+  damages = List.filled_by(3, at => Damage.to(aged_items[at], amounts[at]))
+  loss = Loss { peril: :fire, damages: damages.filter(it => it.amount > 0), items: aged_items }
   expect payouts(terms, loss) == dollar_by_dollar(terms, loss)
 }

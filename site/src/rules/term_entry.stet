@@ -1,7 +1,9 @@
 // A term as it's being typed.
 import ./entry { Mistake, read_name, read_percent, read_sum }
 import ./money { dollars, from_hundredths, read_scaled }
-import ./terms { Deductible, Hours, Id, Peril, Rate, Rule, Scope, Term, hours_in_year }
+import ./terms {
+  Deductible, Hours, Id, Peril, Rate, RequiredPercent, Rule, Scope, Term, hours_in_year,
+}
 
 pub table Kind | label: Str                 | plural: Str         | hint: Str {
   coverage     | "coverage"                 | "Coverages"         | "Where two coverages reach the same damage, only the narrower one pays."
@@ -9,6 +11,7 @@ pub table Kind | label: Str                 | plural: Str         | hint: Str {
   deductible   | "deductible"               | "Deductibles"       | "It's taken once for each loss. Where two reach the same damage, the narrower one applies."
   exclusion    | "exclusion"                | "Exclusions"        | "Nothing is paid for this, whatever the coverages say."
   cash_value   | "actual cash value clause" | "Actual cash value" | "Each item's depreciation comes off its damage, before any deductible."
+  coinsurance  | "coinsurance clause"       | "Coinsurance"       | "A limit that's below this share of its items' value takes a penalty off every loss, in proportion."
 }
 
 pub fn Kind.of(rule: Rule) -> Kind {
@@ -18,6 +21,7 @@ pub fn Kind.of(rule: Rule) -> Kind {
     :deductible(_) => :deductible
     :exclusion => :exclusion
     :cash_value => :cash_value
+    :coinsurance(_) => :coinsurance
   }
 }
 
@@ -53,6 +57,7 @@ pub fn TermEntry.of(term: Term) -> TermEntry {
       percent: from_hundredths(rate),
     }
     :deductible(:waiting(hours)) => TermEntry { ..blank, basis: :waiting, hours: "{hours}" }
+    :coinsurance(percent) => TermEntry { ..blank, percent: "{percent}" }
     :exclusion | :cash_value => blank
   }
 }
@@ -65,6 +70,9 @@ pub fn TermEntry.read(self) -> Term {
     :deductible => :deductible(@read_deductible())
     :exclusion => :exclusion
     :cash_value => :cash_value
+    :coinsurance => :coinsurance(read_required(@percent) else fail Mistake {
+      message: "Enter the coinsurance as a whole percentage from 1 to 100, such as 80.",
+    })
   }
 
   if @kind == :coverage and @scope.items.is_empty() {
@@ -95,5 +103,7 @@ fn TermEntry.read_deductible(self) -> Deductible {
 }
 
 fn read_rate(typed: Str) -> Rate? { Rate.of(try read_percent(typed, places: 2)) }
+
+fn read_required(typed: Str) -> RequiredPercent? { RequiredPercent.of(try read_percent(typed)) }
 
 fn read_hours(typed: Str) -> Hours? { Hours.of(try read_scaled(typed, 0)) }

@@ -102,12 +102,16 @@ pub spec fn amount_of(deductible: Deductible, value: Int) -> Int {
   }
 }
 
+// How much of the items' value a coinsurance clause requires a limit to be.
+pub type RequiredPercent = Int where 1 <= it <= 100
+
 pub type Rule =
   | coverage(limit: Dollars)
   | shared_limit(Dollars)
   | deductible(Deductible)
   | exclusion
   | cash_value
+  | coinsurance(RequiredPercent)
 
 pub data Term { key id: Id, name: Text, rule: Rule, scope: Scope = Scope {} }
 pub Term is Json
@@ -128,6 +132,13 @@ pub fn Term.is_coverage(self) -> Bool { @rule is :coverage(_) }
 pub fn Term.is_deductible(self) -> Bool { @rule is :deductible(_) }
 
 pub fn Term.is_cash_value(self) -> Bool { @rule is :cash_value }
+
+pub fn Term.is_coinsurance(self) -> Bool { @rule is :coinsurance(_) }
+
+// A coinsurance clause's percentage. Any other term requires nothing.
+pub fn Term.requires(self) -> Percent {
+  if @rule is :coinsurance(percent) { percent } else { 0 }
+}
 
 // A deductible's amount for damage to items of this value. Any other term takes nothing.
 pub fn Term.deducts(self, value: Int) -> Int {
@@ -194,6 +205,18 @@ pub spec fn is_deducter(terms: [Term], at: Int, peril: Peril, item: Id, value: I
     }
 }
 
+// And the same for a coinsurance clause, whose size is its percentage.
+pub spec fn is_coinsurer(terms: [Term], at: Int, peril: Peril, item: Id) -> Bool {
+  0 <= at < terms.size
+    and terms[at].rule is :coinsurance(_)
+    and terms[at].scope.has(peril, item)
+    and every other, rival in terms {
+      if rival.rule is :coinsurance(_) and rival.scope.has(peril, item) {
+        comes_first(terms, at, other, 0)
+      }
+    }
+}
+
 // Fewer perils come first, then fewer items, then the larger amount, and then the first entered.
 spec fn comes_first(terms: [Term], at: Int, other: Int, value: Int) -> Bool {
   require 0 <= at < terms.size, 0 <= other < terms.size
@@ -218,6 +241,7 @@ spec fn size_of(rule: Rule, value: Int) -> Int {
   match rule {
     :coverage(limit) | :shared_limit(limit) => limit
     :deductible(deductible) => amount_of(deductible, value)
+    :coinsurance(percent) => percent
     :exclusion | :cash_value => 0
   }
 }
@@ -313,6 +337,19 @@ pub fn deductible_for(terms: [Term], peril: Peril, item: Id, value: Dollars) -> 
   terms[at].id
 }
 
+// A coinsurance clause is chosen in the same way.
+pub fn coinsurance_for(terms: [Term], peril: Peril, item: Id) -> read Term? {
+  claim (result is none) == every term in terms {
+    not (term.rule is :coinsurance(_) and term.scope.has(peril, item))
+  }
+
+  claim if result is some(clause) {
+    any at, term in terms { term == clause and is_coinsurer(terms, at, peril, item) }
+  }
+
+  terms[try narrowest(terms, term => term.is_coinsurance() and term.scope.has(peril, item), 0)]
+}
+
 fn narrowest(terms: [Term], applies: fn(Term) -> Bool, value: Dollars) -> Size? {
   claim (result is none) == every term in terms { not applies(term) }
   claim if result is some(at) {
@@ -332,6 +369,11 @@ fn narrowest(terms: [Term], applies: fn(Term) -> Bool, value: Dollars) -> Size? 
 }
 
 fn rank(term: Term, value: Dollars) -> ((Int, Int), Int) {
-  amount: Int = term.limit() else term.deducts(value)
+  amount: Int = if term.is_coinsurance() {
+    term.requires()
+  } else {
+    term.limit() else term.deducts(value)
+  }
+
   (term.scope.breadth(), -amount)
 }

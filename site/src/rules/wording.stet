@@ -44,6 +44,7 @@ pub fn rule_text(rule: Rule) -> Text {
     :deductible(:waiting(hours)) => "{hours.with_noun("hour", "hours")} of income"
     :exclusion => "Not covered"
     :cash_value => "Less depreciation"
+    :coinsurance(percent) => "{percent}% coinsurance"
   }
 }
 

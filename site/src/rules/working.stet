@@ -1,4 +1,6 @@
 // Sets out a settlement as the steps of a worked example.
+import ./clauses { Requirement }
+import ./money { dollars }
 import ./settlement { Line, total_paid }
 import ./terms { Id, Term, find }
 
@@ -6,6 +8,7 @@ pub table Step | label: Str {
   loss         | "The loss"
   uncovered    | "Not covered"
   depreciation | "Depreciation"
+  penalty      | "Coinsurance penalty"
   deductible   | "Deductible"
   over_limit   | "Over the limit"
   paid         | "The policy pays"
@@ -22,6 +25,7 @@ pub fn Step.amount(self, lines: [Line]) -> Int {
     :loss => lines.sum(line => line.damage.amount)
     :uncovered => lines.sum(line => line.uncovered())
     :depreciation => lines.sum(line => line.depreciated)
+    :penalty => lines.sum(line => line.penalty)
     :deductible => lines.sum(line => line.deducted)
     :over_limit => lines.sum(line => line.over_limit())
     :paid => total_paid(lines)
@@ -34,6 +38,7 @@ pub proof fn steps_add_up(lines: [Line]) {
   claim Step.loss.amount(lines)
       - Step.uncovered.amount(lines)
       - Step.depreciation.amount(lines)
+      - Step.penalty.amount(lines)
       - Step.deductible.amount(lines)
       - Step.over_limit.amount(lines)
     == Step.paid.amount(lines)
@@ -56,10 +61,16 @@ fn Step.reason(self, line: Line, terms: [Term]) -> Text? {
     (:uncovered, :missing) => "No coverage applies"
     (:uncovered, :excluded(id)) => name_of(terms, id)
     (:depreciation, _) if line.depreciated > 0 => name_of(terms, try line.cash_value)
+    (:penalty, _) if line.penalty > 0 => "{try name_of(terms, try line.coinsurance)}: {try requirement_text(try line.requirement, terms)}"
     (:deductible, _) if line.deducted > 0 => name_of(terms, try line.deductible)
     (:over_limit, _) => name_of(terms, try line.capped_by)
     else => none
   }
+}
+
+pub fn requirement_text(requirement: Requirement, terms: [Term]) -> Text? {
+  Requirement { coverage, limit, required } = requirement
+  "{try name_of(terms, coverage)} has {dollars(limit)} against a required {dollars(required)}"
 }
 
 fn name_of(terms: [Term], id: Id) -> Text? { find(terms, id)?.name }

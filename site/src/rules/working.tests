@@ -1,5 +1,6 @@
 import ./fixtures {
-  Sketch, building, coverage, exclusion, flat, items, shared, sketched, small_items, stock,
+  Clause, Sketch, aged_items, building, clauses, coverage, exclusion, flat, items, shared, sketched,
+  stock,
 }
 import ./loss { Event }
 import ./settlement { settle }
@@ -13,14 +14,18 @@ test "each step has its amount and the terms behind it" {
   ]
   lines = settle(terms, Event(:wind, items).of_size(630_000))
   expect Step.all.map(step => step.amount(lines))
-    == [630_000, 130_000, 0, 5000, 195_000, 300_000, 330_000]
+    == [630_000, 130_000, 0, 0, 5000, 195_000, 300_000, 330_000]
   expect Step.all.flat_map(step => step.reasons(lines, terms))
     == ["Exclusion 2", "No coverage applies", "Deductible 3", "Limit 4"]
 }
 
-test "the steps add up, and each subtraction has a reason" (sketches: List<Sketch>, size: u8) {
-  terms = sketched(sketches)
-  lines = settle(terms, Event(:fire, small_items).of_size(Int(size) % 181))
+test "the steps add up, and each subtraction has a reason" (
+  sketches: List<Sketch>,
+  drawn: List<Clause>,
+  size: u8,
+) {
+  terms = sketched(sketches) + clauses(drawn)
+  lines = settle(terms, Event(:fire, aged_items).of_size(Int(size) % 181))
   subtractions = Step.all.filter(step => step.is_subtracted())
   expect Step.loss.amount(lines) - subtractions.sum(step => step.amount(lines))
     == Step.paid.amount(lines)

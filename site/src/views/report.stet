@@ -36,7 +36,7 @@ pub view Report() {
     <CutExamples/>
     <OwnLosses/>
     <footer>
-      "These examples illustrate the terms as they were entered, and the policies' own wording decides a claim. Each loss is one event, and both policies face the very same damage. Deductibles come off before limits apply. Coinsurance, depreciation and yearly aggregate limits are left out."
+      "These examples illustrate the terms as they were entered, and the policies' own wording decides a claim. Each loss is one event, and both policies face the very same damage. Any depreciation, coinsurance penalty and deductible come off in that order, before limits apply. Yearly aggregate limits are left out."
     </footer>
   </article>
 }

@@ -50,6 +50,9 @@ pub view TermFields(edit entry: TermEntry) {
         "Limit" <input placeholder="250k" value={edit @entry.amount}/>
       </label>
       :deductible => <DeductibleFields entry={edit @entry}/>
+      :coinsurance => <label>
+        "Percentage" <input inputmode="numeric" placeholder="80" value={edit @entry.percent}/>
+      </label>
       :exclusion | :cash_value => {}
     }
   </div>
