@@ -1,10 +1,10 @@
 import test_tabs { BrowserTab, css }
 import ../rules/bakery { bakery }
 import ../rules/comparison { Comparison }
-import ../rules/fixtures { adding, building, named, stock }
+import ../rules/fixtures { adding, building, cash_value, coinsurance, named, shop, stock }
 import ../rules/policy { Policy }
-import ../rules/terms { Item }
-import ./helpers { change_rows, open_at, open_with }
+import ../rules/terms { Item, Term }
+import ./helpers { change_rows, open_at, open_policies, open_with }
 
 with test_tabs
 
@@ -148,4 +148,25 @@ test "the bakery's spoilage pays in place of its business personal property" {
   expect in_place(tab, ".policy.expiring") == ["Spoilage"]
   expect tab.texts(css(".in-place"))
     == ["Where both apply, this pays in place of Business personal property, and not on top of it."]
+}
+
+test "a clause has a warning beside it if it brings a penalty, or finds no depreciation" {
+  clauses: List<Term> = [cash_value(11), coinsurance(12, 80)]
+  tab = open_policies(
+    [shop()],
+    clauses + [named(10, "Building", 1_000_000)],
+    clauses + [named(10, "Building", 600_000)],
+  )
+  tab.click("Policies")
+  no_depreciation = "Shop has no depreciation, so this takes nothing off it in the examples."
+  expect tab.texts(css(".policy.expiring .clause-warning")) == [no_depreciation]
+  expect tab.texts(css(".policy.renewal .clause-warning")) == [
+    no_depreciation,
+    "This brings a penalty, as Building has $600,000 against a required $800,000.",
+  ]
+
+  tab.click("Edit item Shop")
+  tab.type("Depreciation", "25")
+  tab.click("Save")
+  expect tab.count(css(".clause-warning")) == 0
 }

@@ -2,6 +2,7 @@ import ../desk
 import ../rules/policy { Endorsement }
 import ../rules/terms { Term, displaced_by, is_idle_twin }
 import ../rules/trial { Side }
+import ../rules/warnings { clause_warning }
 import ../rules/wording { listed, rule_text, scope_text }
 
 // A term's name and amount, over what it applies to.
@@ -35,6 +36,7 @@ pub view WrittenTerm(term: Term, side: Side) {
       </small>
     }
     <InPlaceOf term={term} side={side}/>
+    <ClauseWarning term={term} side={side}/>
   }
 }
 
@@ -46,6 +48,12 @@ view InPlaceOf(term: Term, side: Side) {
       "Where both apply, this pays in place of {larger.name}, and not on top of it."
     </small>
   }
+}
+
+view ClauseWarning(term: Term, side: Side) {
+  live warning = clause_warning(desk.sides.of(side), desk.items, term)
+
+  if @warning is some(text) { <small class="clause-warning">{text}</small> }
 }
 
 // What an endorsement does to a policy.
