@@ -1,6 +1,6 @@
 // What cash value and coinsurance clauses take off a loss, before any deductible or limit.
 import ./money { Dollars }
-import ./terms { Id, Item, Percent, Peril, Term }
+import ./terms { Id, Item, Percent, Peril, Term, coinsurance_for }
 
 // One clause takes as much as several, so an example names the first.
 pub fn cash_value_for(terms: [Term], peril: Peril, item: Id) -> Id? {
@@ -23,6 +23,11 @@ pub fn depreciation_of(amount: Dollars, depreciation: Percent) -> Dollars {
   claim result == amount * depreciation / 100 and result <= amount
 
   amount * depreciation / 100
+}
+
+// This is 0 where there's no coinsurance.
+pub fn percent_required(terms: [Term], peril: Peril, item: Id) -> Percent {
+  coinsurance_for(terms, peril, item)?.requires() else 0
 }
 
 // A coverage's limit, against the one that a coinsurance clause requires of it.

@@ -5,6 +5,7 @@ import ./money { Dollars, round_up }
 import ./pairing { is_removed }
 import ./probes { Bite, Cause, Suspect, stakes, suspects }
 import ./samples { first_size }
+import ./stricter { Reach, stricter_reach }
 import ./sweep { sweep }
 import ./terms { Id, Item, Peril, Term, is_idle_twin }
 import ./trial { Sides, Trial }
@@ -22,13 +23,15 @@ pub data Cut {
   // The perils and the items of the losses on which it pays less.
   perils: List<Peril>,
   items: List<Id>,
-  // Only a removed coverage or a twin's lower limit can lack an example, since those are listed
-  // even if they never paid.
+  // Only a removed coverage, a twin's lower limit or a stricter clause can lack an example, since
+  // those are listed even if they cost nothing.
   example: Example?,
   // How much less the renewal pays in the example.
   shortfall: Int,
   // For a lower limit, the expiring twin that doesn't pay and has this term as its counterpart.
   twin: Term? = none,
+  // For a stricter clause, where it's stricter, whether or not that pays less.
+  reach: Reach? = none,
 }
 
 // How far a twin's limit has fallen.
@@ -96,7 +99,7 @@ fn search(sides: Sides, items: [Item], links: [Link]) -> List<Cut> {
 
   removed = sides.expiring.filter(term => is_removed(links, term))
   at_stake = stakes(sides, items, removed, links)
-  cuts = suspects(sides, removed).filter_map(suspect => {
+  cuts = suspects(sides, items, removed).filter_map(suspect => {
     twin = lowered_twin(suspect, sides, links)
     cut_from(suspect, suspect.bites(sides, items, at_stake), sides, items, twin: twin)
   })
@@ -142,13 +145,12 @@ fn cut_from(
   claim if suspect.cause == :removed or twin is not none { result is not none }
   claim if result is some(cut) { cut.cause == suspect.cause and cut.term == suspect.term }
 
-  if bites.is_empty() and suspect.cause != :removed and twin is none { return none }
+  is_always_listed =
+    suspect.cause == :removed or suspect.cause.is_stricter_clause() or twin is not none
+  if bites.is_empty() and not is_always_listed { return none }
 
-  // Of equal bites, the clearest is the one to which other terms add the least.
   var example: Example? = none
-  if bites.min_by(bite => (-bite.amount, bite.trial.shortfall())) is some(clearest) {
-    example = smallest_example(clearest, sides)
-  }
+  if bites.min_by(clearness) is some(clearest) { example = smallest_example(clearest, sides) }
 
   Cut {
     cause: suspect.cause,
@@ -160,7 +162,15 @@ fn cut_from(
     shortfall: example.map(it => it.run(sides).shortfall()) else 0,
     example,
     twin,
+    reach: stricter_reach(sides, items, suspect.term),
   }
+}
+
+// Of equal bites, the clearest is the one to which other terms add the least. A clause can cost as
+// much on one item as on several, so there it's then the smallest.
+fn clearness(bite: Bite) -> (Int, Int, Int) {
+  size = if bite.probe.suspect.cause.is_clause() { bite.trial.loss.total() } else { 0 }
+  (-bite.amount, bite.trial.shortfall(), size)
 }
 
 // A client is more easily persuaded by the smallest loss that shows the whole cut than by a total

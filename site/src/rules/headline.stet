@@ -11,6 +11,7 @@ pub type Headline =
   | pays_less(example: Example, shortfall: Int)
   | drops_coverage
   | lowers_limit
+  | tightens_clause
   | no_cuts
   | all_restored
 
@@ -28,7 +29,7 @@ pub fn headline(changes: [Change]) -> Headline {
   }
 
   // It only names no loss if the costliest cut has no example.
-  claim if result is :drops_coverage | :lowers_limit {
+  claim if result is :drops_coverage | :lowers_limit | :tightens_clause {
     any change in changes {
       any dropped in change.left {
         dropped.example is none
@@ -37,9 +38,14 @@ pub fn headline(changes: [Change]) -> Headline {
     }
   }
 
-  // A dropped coverage is never passed off as a lower limit.
-  claim if result is :drops_coverage | :lowers_limit {
-    (result == :lowers_limit) == changes.all(it => it.left.all(cut => cut.twin is not none))
+  // A dropped coverage is never passed off as a lower limit, and nor is either as a stricter
+  // clause.
+  claim if result is :drops_coverage | :lowers_limit | :tightens_clause {
+    (result != :drops_coverage) == changes.all(
+      it => it.left.all(cut => cut.twin is not none or cut.cause is :cash_value | :coinsurance)
+    )
+      and (result == :tightens_clause)
+        == changes.all(it => it.left.all(cut => cut.cause is :cash_value | :coinsurance))
   }
 
   left = changes.flat_map(change => change.left)
@@ -47,7 +53,9 @@ pub fn headline(changes: [Change]) -> Headline {
     else return if changes.is_empty() { :no_cuts } else { :all_restored }
   if worst.example is some(example) {
     :pays_less(example, worst.shortfall)
-  } else if left.all(cut => cut.twin is not none) {
+  } else if left.all(cut => cut.cause.is_stricter_clause()) {
+    :tightens_clause
+  } else if left.all(cut => cut.twin is not none or cut.cause.is_stricter_clause()) {
     :lowers_limit
   } else {
     :drops_coverage

@@ -3,8 +3,9 @@
 import json { Json }
 import ./counterparts { Link }
 import ./loss { Damage, Event }
-import ./samples { samples }
+import ./samples { first_size, samples }
 import ./settlement { Line, classify, deducted_by, full_deductible, total_paid }
+import ./stricter { stricter_reach }
 import ./terms { Id, Item, Peril, Term }
 import ./trial { Sides, Trial }
 
@@ -18,12 +19,19 @@ pub type Cause =
   | excluded  // An exclusion takes away what was covered.
   | deductible  // A deductible is larger.
   | limit  // A limit is less than what was paid.
+  | cash_value  // A clause takes depreciation off where none did.
+  | coinsurance  // A clause requires a higher percentage.
 
 pub Cause is Json
 
+pub fn Cause.is_stricter_clause(self) -> Bool { self is :cash_value | :coinsurance }
+
+// Whether it's something that comes off the damage before any deductible.
+pub fn Cause.is_clause(self) -> Bool { @is_stricter_clause() }
+
 pub data Suspect { cause: Cause, term: Term }
 
-pub fn suspects(sides: Sides, removed: [Term]) -> List<Suspect> {
+pub fn suspects(sides: Sides, items: [Item], removed: [Term]) -> List<Suspect> {
   claim every term in sides.expiring {
     result.has(Suspect { cause: :removed, term }) == (term.is_coverage() and removed.has(term))
   }
@@ -45,7 +53,9 @@ pub fn suspects(sides: Sides, removed: [Term]) -> List<Suspect> {
       :exclusion => :excluded
       :deductible(_) => :deductible
       :coverage(_) | :shared_limit(_) => :limit
-      :cash_value | :coinsurance(_) => continue
+      _ if stricter_reach(sides, items, term) is none => continue
+      :cash_value => :cash_value
+      :coinsurance(_) => :coinsurance
     }
 
     found.push(Suspect { cause, term })
@@ -90,6 +100,9 @@ fn Suspect.governs(self, stake: Stake) -> Bool {
     :deductible => after.deductible == @term.id
     :limit if @term.is_coverage() and stake.is_inherited => false
     :limit => after.is_covered() and after.draws_on(@term, stake.peril)
+    :cash_value =>
+      @term.scope.has(stake.peril, after.damage.item) and after.depreciated > before.depreciated
+    :coinsurance => after.coinsurance == @term.id and after.is_penalized_more_than(before)
   }
 }
 
@@ -177,15 +190,26 @@ fn Probe.trials(self, sides: Sides) -> List<Trial> {
   total = Trial(sides, @event.of_size(@event.worst()))
   match @suspect.cause {
     // The renewal pays nothing up to its deductible, and keeps pace from there.
-    :deductible => {
-      size = min(full_deductible(@suspect.term, total.renewal), @event.worst())
-      [Trial(sides, @event.of_size(size))]
-    }
+    :deductible => [Trial(sides, @event.of_size(@size_at_deductible(sides, total)))]
     :stacked if total.renewal.all(line => line.deductible == total.renewal[0].deductible) => []
-    :stacked => samples(sides, @event).map(sample => sample.trial)
+    // What a clause takes off a total loss may have been over the limit anyway.
+    :stacked | :cash_value | :coinsurance => samples(sides, @event).map(sample => sample.trial)
     else => [total]
   }
 }
+
+// The largest loss of which neither policy's clauses leave more than the suspect deducts. On a
+// larger one, a clause could pass for a higher deductible.
+fn Probe.size_at_deductible(self, sides: Sides, total: Trial) -> Int {
+  deductible = full_deductible(@suspect.term, total.renewal)
+  if most_left(total) <= deductible { return @event.worst() }
+  if most_left(total) == @event.worst() { return deductible }
+  first_size(@event.worst(), size => most_left(Trial(sides, @event.of_size(size))) > deductible) - 1
+}
+
+fn most_left(trial: Trial) -> Int { max(covered_net(trial.expiring), covered_net(trial.renewal)) }
+
+fn covered_net(lines: [Line]) -> Int { lines.sum(line => line.net() - line.uncovered()) }
 
 // How much of a trial's shortfall the suspect would cause by itself.
 pub fn Probe.blame(self, trial: Trial) -> Int {
@@ -193,10 +217,30 @@ pub fn Probe.blame(self, trial: Trial) -> Int {
   at_most = match @suspect.cause {
     :limit => paid_before - (@suspect.term.limit() else panic("only a limit is suspected as one"))
     :stacked => cost_of_stacking(trial)
+    :cash_value | :coinsurance => @cost_of_clause(trial)
     else => paid_before
   }
 
   min(at_most, trial.shortfall())
+}
+
+// What the suspect takes beyond the expiring policy's clauses, less what that never paid anyway.
+fn Probe.cost_of_clause(self, trial: Trial) -> Int {
+  var cost = 0
+  for at, after in trial.renewal {
+    if not @governed.has(after.damage.item) { continue }
+    before = trial.expiring[at]
+    taken: Int = if @suspect.cause == :cash_value {
+      after.depreciated
+    } else {
+      after.penalty - before.penalty_on(after.damage.amount - after.depreciated)
+    }
+
+    // Depreciation lowers the required limit too, so a smaller penalty may make up for it.
+    cost += max(0, min(taken, before.net() - after.net()) - before.over_limit())
+  }
+
+  cost
 }
 
 // What the renewal deducts beyond the old deductible and beyond the largest of its own.

@@ -15,7 +15,7 @@ pub fn restoring(cut: Cut, sides: Sides, items: [Item], first_id: Id) -> Endorse
     :removed => [cut.term]
     :narrowed => [Term { ..cut.term, scope: Scope { perils: cut.perils, items: cut.items } }]
     :stacked => [cut.term]
-    :combined => behind.expiring
+    :combined | :cash_value | :coinsurance => behind.expiring
     :excluded =>
       behind.expiring.filter(term => term.rule is :shared_limit(_) and not is_kept(term, sides))
     :deductible => [Term { ..cut.term, rule: lowest_deductible(behind.expiring, items) }]

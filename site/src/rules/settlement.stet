@@ -36,6 +36,14 @@ pub fn Line.net(self) -> Int {
   @damage.amount - @depreciated - @penalty
 }
 
+// The penalty that this line's coinsurance takes, or would take, off some amount.
+pub fn Line.penalty_on(self, left: Dollars) -> Dollars { @requirement?.penalty(left) else 0 }
+
+pub fn Line.is_penalized_more_than(self, other: Line) -> Bool {
+  own = @requirement else return false
+  if other.requirement is some(rival) { own.is_harsher_than(rival) } else { not own.is_met() }
+}
+
 spec fn net_of(line: Line) -> Int { line.damage.amount - line.depreciated - line.penalty }
 
 pub fn Line.over_limit(self) -> Int { @net() - @uncovered() - @deducted - @paid }

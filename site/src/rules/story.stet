@@ -7,6 +7,13 @@ import ./trial { Sides, Trial }
 
 pub fn terms_behind(cut: Cut, sides: Sides) -> Sides {
   if cut.twin is some(twin) { return Sides { expiring: [twin], renewal: [cut.term] } }
+  if cut.cause.is_stricter_clause() {
+    return Sides {
+      expiring: sides.expiring.filter(term => is_forerunner_of(term, cut.term)),
+      renewal: [cut.term],
+    }
+  }
+
   example = cut.example else return Sides { expiring: [cut.term], renewal: [] }
   peril = example.event.peril
   total = Trial(sides, example.event.of_size(example.event.worst()))
@@ -24,11 +31,14 @@ pub fn terms_behind(cut: Cut, sides: Sides) -> Sides {
       expiring: [earlier],
       renewal: [cut.term],
     }
-    :excluded | :limit => Sides {
-      expiring: ceilings(sides.expiring, before, peril),
-      renewal: [cut.term],
-    }
+    else => Sides { expiring: ceilings(sides.expiring, before, peril), renewal: [cut.term] }
   }
+}
+
+fn is_forerunner_of(term: Term, clause: Term) -> Bool {
+  term.is_same_kind_of_clause(clause)
+    and Peril.all.any(peril => term.scope.has_peril(peril) and clause.scope.has_peril(peril))
+    and (term.scope.items.is_empty() or term.scope.items.any(item => clause.scope.has_item(item)))
 }
 
 fn exclusions(terms: [Term], lines: [Line]) -> List<Term> {
@@ -90,6 +100,8 @@ pub fn cut_kind(cut: Cut, sides: Sides) -> Text {
     :deductible => "Higher deductible"
     :limit if terms_behind(cut, sides).expiring.size > 1 => "Limit now shared"
     :limit => "Lower limit"
+    :cash_value => "Now at cash value"
+    :coinsurance => "Stricter coinsurance"
   }
 }
 
@@ -104,6 +116,8 @@ pub fn improvement_kind(gain: Cut, sides: Sides) -> Text {
     :deductible => "Lower deductible"
     :limit if gain.twin is none and is_now_shared(gain, sides) => "Higher limit, but shared"
     :limit => "Higher limit"
+    :cash_value => "No longer at cash value"
+    :coinsurance => "Looser coinsurance"
   }
 }
 

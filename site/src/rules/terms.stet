@@ -135,6 +135,12 @@ pub fn Term.is_cash_value(self) -> Bool { @rule is :cash_value }
 
 pub fn Term.is_coinsurance(self) -> Bool { @rule is :coinsurance(_) }
 
+pub fn Term.is_clause(self) -> Bool { @is_cash_value() or @is_coinsurance() }
+
+pub fn Term.is_same_kind_of_clause(self, other: Term) -> Bool {
+  (@is_cash_value() and other.is_cash_value()) or (@is_coinsurance() and other.is_coinsurance())
+}
+
 // A coinsurance clause's percentage. Any other term requires nothing.
 pub fn Term.requires(self) -> Percent {
   if @rule is :coinsurance(percent) { percent } else { 0 }

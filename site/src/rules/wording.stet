@@ -76,6 +76,7 @@ pub fn headline_text(headline: Headline) -> Text {
       "After {event.peril.event} that costs {dollars(size)}, it pays {more_or_less(-shortfall)}."
     :drops_coverage => "It drops a coverage, though none of the sample losses pays less."
     :lowers_limit => "It lowers a limit, though none of the sample losses pays less."
+    :tightens_clause => "It has a stricter clause, though none of the sample losses pays less."
     :no_cuts => "No cuts were found."
     :all_restored => "Every cut that was found is restored."
   }
@@ -85,14 +86,16 @@ pub fn headline_text(headline: Headline) -> Text {
 pub fn what_is_left(cut: Cut) -> Text {
   reason = match cut.cause {
     :removed | :narrowed | :stacked | :combined => "Against the expiring “{cut.term.name}”"
-    :excluded => "With “{cut.term.name}”"
-    :deductible | :limit => "With “{cut.term.name}” at {rule_text(cut.term.rule)}"
+    :excluded | :cash_value => "With “{cut.term.name}”"
+    :deductible | :limit | :coinsurance => "With “{cut.term.name}” at {rule_text(cut.term.rule)}"
   }
 
   if cut.example is not none {
     "{reason}, the renewal can still pay {dollars(cut.shortfall)} less."
   } else if cut.twin is some(twin) {
     "{reason}, the limit is still lower than the expiring {rule_text(twin.rule)}."
+  } else if cut.cause.is_stricter_clause() {
+    "{reason}, the renewal is still stricter than the expiring policy."
   } else {
     "The expiring “{cut.term.name}” now has no counterpart."
   }

@@ -109,7 +109,11 @@ view CutDetail(change: Change) {
   if change.cut.example is some(example) {
     <Explorer example={example}><Decision change={change}/></Explorer>
   } else {
-    what = if change.cut.twin is none { "coverage has no counterpart" } else { "limit is lower" }
+    what = match change.cut.cause {
+      :removed => "coverage has no counterpart"
+      :limit => "limit is lower"
+      else => "clause is stricter"
+    }
     <p class="muted">"This {what}, though none of the sample losses pays less for it."</p>
     <Decision change={change}/>
   }

@@ -1,0 +1,70 @@
+// Follows cuts that come from clauses, from the list of changes to the client's report.
+import test_tabs { BrowserTab, css }
+import ../rules/fixtures { cash_value, coinsurance, flat, named, shop }
+import ../rules/terms { Term }
+import ./helpers { change_rows, headline_of, open_policies }
+
+with test_tabs
+
+fn report_rows(tab: BrowserTab, table: Str) -> List<Text> {
+  tab.click("Client report")
+  tab.texts(css("{table} tbody tr"))
+}
+
+test "a new cash value clause is one cut, and the other way round it's one improvement" {
+  terms: List<Term> = [named(10, "Building", 1_000_000), flat(11, 5000)]
+  tab = open_policies([shop(depreciation: 30)], terms, terms + [cash_value(12)])
+  expect change_rows(tab) == ["Cash value −$300,000 Now at cash value To decide"]
+  expect headline_of(tab)
+    == "The renewal costs the same. After a fire that costs $1,000,000, it pays $300,000 less."
+  expect report_rows(tab, ".summary")
+    == ["Cash value Now at cash value Fire, $1,000,000 Shop −$300,000 To decide"]
+
+  swapped = open_policies([shop(depreciation: 30)], terms + [cash_value(12)], terms)
+  expect change_rows(swapped) == ["Cash value +$300,000 No longer at cash value"]
+  expect headline_of(swapped) == "The renewal costs the same. No cuts were found."
+  expect report_rows(swapped, ".gains")
+    == ["Cash value No longer at cash value Fire, $1,000,000 Shop +$300,000"]
+}
+
+test "new coinsurance is shown where it costs most, though a total loss pays the same" {
+  terms: List<Term> = [named(10, "Building", 600_000)]
+  tab = open_policies([shop()], terms, terms + [coinsurance(11, 80)])
+  expect change_rows(tab) == ["Coinsurance −$150,000 Stricter coinsurance To decide"]
+  expect headline_of(tab).ends_with("After a fire that costs $600,000, it pays $150,000 less.")
+  expect tab.texts(css(".sample"))
+    == ["$300K −$75K", "$600K −$150K", "$700K −$75K", "$800K same", "$900K same", "$1M same"]
+}
+
+test "stricter clauses that cost nothing today are still cuts" {
+  terms: List<Term> = [named(10, "Building", 1_000_000)]
+  tab = open_policies([shop()], terms, terms + [cash_value(11), coinsurance(12, 80)])
+  expect change_rows(tab) == [
+    "Cash value $0 Now at cash value To decide",
+    "Coinsurance $0 Stricter coinsurance To decide",
+  ]
+  expect tab.is_visible(
+    "This clause is stricter, though none of the sample losses pays less for it."
+  )
+  expect headline_of(tab)
+    == "The renewal costs the same. It has a stricter clause, though none of the sample losses pays less."
+  expect tab.count(css(".headline .bad")) == 1
+  expect report_rows(tab, ".summary") == [
+    "Cash value Now at cash value No sample loss pays differently $0 To decide",
+    "Coinsurance Stricter coinsurance No sample loss pays differently $0 To decide",
+  ]
+}
+
+test "the headline tells of a dropped coverage or a twin's lower limit before a stricter clause" {
+  kept: List<Term> = [named(10, "Building", 1_000_000)]
+  (debris, ending) = each<(List<Term>, Text)>(
+    ([], "It drops a coverage"),
+    ([named(11, "Debris", 1000)], "It lowers a limit"),
+  )
+  tab = open_policies(
+    [shop()],
+    kept + [named(11, "Debris", 25_000)],
+    kept + debris + [cash_value(12)],
+  )
+  expect headline_of(tab).ends_with("{ending}, though none of the sample losses pays less.")
+}
