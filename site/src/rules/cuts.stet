@@ -1,5 +1,6 @@
 // Finds the terms that make the renewal pay less, each with a loss that shows it.
 import ./counterparts { Link, counterparts, limit_of }
+import ./drops { Drop }
 import ./loss { Event, Loss }
 import ./money { Dollars, round_up }
 import ./pairing { is_removed }
@@ -30,6 +31,8 @@ pub data Cut {
   shortfall: Int,
   // For a lower limit, the expiring twin that doesn't pay and has this term as its counterpart.
   twin: Term? = none,
+  // For a lower limit that makes a coinsurance penalty larger, the fall that does so.
+  drop: Drop? = none,
   // For a stricter clause, where it's stricter, whether or not that pays less.
   reach: Reach? = none,
 }
@@ -101,7 +104,8 @@ fn search(sides: Sides, items: [Item], links: [Link]) -> List<Cut> {
   at_stake = stakes(sides, items, removed, links)
   cuts = suspects(sides, items, removed).filter_map(suspect => {
     twin = lowered_twin(suspect, sides, links)
-    cut_from(suspect, suspect.bites(sides, items, at_stake), sides, items, twin: twin)
+    bites = suspect.bites(sides, items, at_stake)
+    cut_from(suspect, bites, sides, items, twin: twin, drop: suspect.largest_drop(at_stake))
   })
 
   prove every link in links {
@@ -141,6 +145,7 @@ fn cut_from(
   sides: Sides,
   items: [Item],
   twin: Term? = none,
+  drop: Drop? = none,
 ) -> Cut? {
   claim if suspect.cause == :removed or twin is not none { result is not none }
   claim if result is some(cut) { cut.cause == suspect.cause and cut.term == suspect.term }
@@ -162,6 +167,7 @@ fn cut_from(
     shortfall: example.map(it => it.run(sides).shortfall()) else 0,
     example,
     twin,
+    drop,
     reach: stricter_reach(sides, items, suspect.term),
   }
 }

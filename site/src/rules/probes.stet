@@ -1,7 +1,9 @@
 // Tests one term at a time for a cut, with losses to just the items that it governs. A loss to
 // anything else would bring in other terms, and the wrong one might be blamed.
 import json { Json }
+import ./clauses { percent_required }
 import ./counterparts { Link }
+import ./drops { Drop, drops }
 import ./loss { Damage, Event }
 import ./samples { first_size, samples }
 import ./settlement { Line, classify, deducted_by, full_deductible, total_paid }
@@ -21,13 +23,14 @@ pub type Cause =
   | limit  // A limit is less than what was paid.
   | cash_value  // A clause takes depreciation off where none did.
   | coinsurance  // A clause requires a higher percentage.
+  | penalty  // A coinsurance clause that's no stricter takes more.
 
 pub Cause is Json
 
 pub fn Cause.is_stricter_clause(self) -> Bool { self is :cash_value | :coinsurance }
 
 // Whether it's something that comes off the damage before any deductible.
-pub fn Cause.is_clause(self) -> Bool { @is_stricter_clause() }
+pub fn Cause.is_clause(self) -> Bool { self is :cash_value | :coinsurance | :penalty }
 
 pub data Suspect { cause: Cause, term: Term }
 
@@ -53,8 +56,9 @@ pub fn suspects(sides: Sides, items: [Item], removed: [Term]) -> List<Suspect> {
       :exclusion => :excluded
       :deductible(_) => :deductible
       :coverage(_) | :shared_limit(_) => :limit
-      _ if stricter_reach(sides, items, term) is none => continue
+      :cash_value if stricter_reach(sides, items, term) is none => continue
       :cash_value => :cash_value
+      :coinsurance(_) if stricter_reach(sides, items, term) is none => :penalty
       :coinsurance(_) => :coinsurance
     }
 
@@ -66,8 +70,17 @@ pub fn suspects(sides: Sides, items: [Item], removed: [Term]) -> List<Suspect> {
 
 // The destruction of one item by one peril, with the terms of each policy that govern it. It's
 // orphaned if the coverage that paid for it is removed, and none as large pays in its place. It's
-// inherited if that coverage is removed, and one whose limit hasn't fallen pays in its place.
-pub data Stake { peril: Peril, before: Line, after: Line, is_orphaned: Bool, is_inherited: Bool }
+// inherited if that coverage is removed, and one whose limit hasn't fallen pays in its place. It's
+// penalized if its coinsurance penalty has grown, and not just because of the `drops` in limits.
+pub data Stake {
+  peril: Peril,
+  before: Line,
+  after: Line,
+  is_orphaned: Bool,
+  is_inherited: Bool,
+  is_penalized: Bool,
+  drops: List<Drop>,
+}
 
 pub fn stakes(sides: Sides, items: [Item], removed: [Term], links: [Link]) -> List<Stake> {
   fallen = links.filter(link => not link.after.is_as_large_as(link.before))
@@ -83,7 +96,12 @@ pub fn stakes(sides: Sides, items: [Item], removed: [Term], links: [Link]) -> Li
     is_inherited = removed.any(term => before.cover == :under(term.id))
       and after.is_covered()
       and not fallen.any(link => after.cover == :under(link.after.id))
-    Stake { peril, before, after, is_orphaned, is_inherited }
+    dropped = drops(sides, items, fallen, peril, before, after)
+    is_penalized = after.is_penalized_more_than(before)
+      and (dropped.is_empty()
+        or percent_required(sides.renewal, peril, damage.item)
+          > percent_required(sides.expiring, peril, damage.item))
+    Stake { peril, before, after, is_orphaned, is_inherited, is_penalized, drops: dropped }
   }))
 }
 
@@ -102,7 +120,8 @@ fn Suspect.governs(self, stake: Stake) -> Bool {
     :limit => after.is_covered() and after.draws_on(@term, stake.peril)
     :cash_value =>
       @term.scope.has(stake.peril, after.damage.item) and after.depreciated > before.depreciated
-    :coinsurance => after.coinsurance == @term.id and after.is_penalized_more_than(before)
+    :penalty if @term.is_coverage() => stake.drops.any(drop => drop.link.after == @term)
+    :coinsurance | :penalty => after.coinsurance == @term.id and stake.is_penalized
   }
 }
 
@@ -112,7 +131,21 @@ pub data Probe { suspect: Suspect, event: Event, governed: List<Id> }
 // A loss on which a suspect costs the client money, and how much of the shortfall is its doing.
 pub data Bite { probe: Probe, trial: Trial, amount: Int }
 
+// A lower limit also answers for the penalty that it brings, even where another coverage pays.
 pub fn Suspect.bites(self, sides: Sides, items: [Item], at_stake: [Stake]) -> List<Bite> {
+  own = @own_bites(sides, items, at_stake)
+  if @largest_drop(at_stake) is none { return own }
+  own + Suspect { cause: :penalty, term: @term }.own_bites(sides, items, at_stake)
+}
+
+pub fn Suspect.largest_drop(self, at_stake: [Stake]) -> Drop? {
+  if @cause != :limit { return none }
+  at_stake
+    .flat_map(stake => stake.drops.filter(it => it.link.after == @term))
+    .min_by(drop => -drop.enough)
+}
+
+fn Suspect.own_bites(self, sides: Sides, items: [Item], at_stake: [Stake]) -> List<Bite> {
   var found = List<Bite>()
   for peril in Peril.all {
     whole = Event(peril, items)
@@ -193,7 +226,8 @@ fn Probe.trials(self, sides: Sides) -> List<Trial> {
     :deductible => [Trial(sides, @event.of_size(@size_at_deductible(sides, total)))]
     :stacked if total.renewal.all(line => line.deductible == total.renewal[0].deductible) => []
     // What a clause takes off a total loss may have been over the limit anyway.
-    :stacked | :cash_value | :coinsurance => samples(sides, @event).map(sample => sample.trial)
+    :stacked | :cash_value | :coinsurance | :penalty =>
+      samples(sides, @event).map(sample => sample.trial)
     else => [total]
   }
 }
@@ -217,7 +251,7 @@ pub fn Probe.blame(self, trial: Trial) -> Int {
   at_most = match @suspect.cause {
     :limit => paid_before - (@suspect.term.limit() else panic("only a limit is suspected as one"))
     :stacked => cost_of_stacking(trial)
-    :cash_value | :coinsurance => @cost_of_clause(trial)
+    :cash_value | :coinsurance | :penalty => @cost_of_clause(trial)
     else => paid_before
   }
 

@@ -15,7 +15,7 @@ pub fn restoring(cut: Cut, sides: Sides, items: [Item], first_id: Id) -> Endorse
     :removed => [cut.term]
     :narrowed => [Term { ..cut.term, scope: Scope { perils: cut.perils, items: cut.items } }]
     :stacked => [cut.term]
-    :combined | :cash_value | :coinsurance => behind.expiring
+    :combined | :cash_value | :coinsurance | :penalty => behind.expiring
     :excluded =>
       behind.expiring.filter(term => term.rule is :shared_limit(_) and not is_kept(term, sides))
     :deductible => [Term { ..cut.term, rule: lowest_deductible(behind.expiring, items) }]
@@ -53,7 +53,8 @@ fn raised_limit(cut: Cut, sides: Sides, items: [Item]) -> Rule {
     Trial(undeducted, Loss { peril, damages, items: event.items }).expiring_pays()
   })
 
-  limit: Dollars = min(payouts.max() else panic("a lower limit has a peril"), max_dollars)
+  paid: Dollars = min(payouts.max() else panic("a lower limit has a peril"), max_dollars)
+  limit = max(paid, cut.drop?.enough else 0)
   if cut.term.is_coverage() { :coverage(limit) } else { :shared_limit(limit) }
 }
 

@@ -151,7 +151,7 @@ fn is_aimed_at(option: PricedOption, cut: Cut, amended: Sides, items: [Item]) ->
     :removed => adds.any(term => brings_back(term, cut.term, amended, items))
     :narrowed => adds.any(term => term.is_coverage() and term.scope == cut.term.scope)
     :stacked | :combined => false
-    :excluded | :deductible | :limit | :cash_value | :coinsurance =>
+    :excluded | :deductible | :limit | :cash_value | :coinsurance | :penalty =>
       deletes.has(cut.term.id) or adds.has(cut.term)
   }
 }

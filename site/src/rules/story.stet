@@ -7,6 +7,10 @@ import ./trial { Sides, Trial }
 
 pub fn terms_behind(cut: Cut, sides: Sides) -> Sides {
   if cut.twin is some(twin) { return Sides { expiring: [twin], renewal: [cut.term] } }
+  if cut.drop is some(drop) {
+    return Sides { expiring: [drop.link.before], renewal: [cut.term] }
+  }
+
   if cut.cause.is_stricter_clause() {
     return Sides {
       expiring: sides.expiring.filter(term => is_forerunner_of(term, cut.term)),
@@ -26,6 +30,10 @@ pub fn terms_behind(cut: Cut, sides: Sides) -> Sides {
     }
     :stacked => Sides { expiring: [cut.term], renewal: deductibles(sides.renewal, after) }
     :combined => differences(sides, total)
+    :penalty => Sides {
+      expiring: penalizers(sides.expiring, before),
+      renewal: penalizers(sides.renewal, after),
+    }
     :deductible => Sides { expiring: deductibles(sides.expiring, before), renewal: [cut.term] }
     :limit if forerunner(cut.term, sides.expiring, total) is some(earlier) => Sides {
       expiring: [earlier],
@@ -47,6 +55,13 @@ fn exclusions(terms: [Term], lines: [Line]) -> List<Term> {
 
 fn deductibles(terms: [Term], lines: [Line]) -> List<Term> {
   terms.filter(term => lines.any(line => line.deductible == term.id))
+}
+
+// The coinsurance clauses that apply, and the coverages whose limits they go by.
+fn penalizers(terms: [Term], lines: [Line]) -> List<Term> {
+  terms.filter(
+    term => lines.any(line => line.coinsurance == term.id or line.requirement?.coverage == term.id)
+  )
 }
 
 // The deductibles that differ between the two settlements, or if none does, the limits.
@@ -102,6 +117,7 @@ pub fn cut_kind(cut: Cut, sides: Sides) -> Text {
     :limit => "Lower limit"
     :cash_value => "Now at cash value"
     :coinsurance => "Stricter coinsurance"
+    :penalty => "Larger penalty"
   }
 }
 
@@ -118,6 +134,7 @@ pub fn improvement_kind(gain: Cut, sides: Sides) -> Text {
     :limit => "Higher limit"
     :cash_value => "No longer at cash value"
     :coinsurance => "Looser coinsurance"
+    :penalty => "Smaller penalty"
   }
 }
 

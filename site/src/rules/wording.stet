@@ -87,7 +87,8 @@ pub fn what_is_left(cut: Cut) -> Text {
   reason = match cut.cause {
     :removed | :narrowed | :stacked | :combined => "Against the expiring “{cut.term.name}”"
     :excluded | :cash_value => "With “{cut.term.name}”"
-    :deductible | :limit | :coinsurance => "With “{cut.term.name}” at {rule_text(cut.term.rule)}"
+    :deductible | :limit | :coinsurance | :penalty =>
+      "With “{cut.term.name}” at {rule_text(cut.term.rule)}"
   }
 
   if cut.example is not none {

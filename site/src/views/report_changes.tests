@@ -1,8 +1,8 @@
 // Follows cuts that come from clauses, from the list of changes to the client's report.
 import test_tabs { BrowserTab, css }
-import ../rules/fixtures { cash_value, coinsurance, flat, named, shop }
+import ../rules/fixtures { building, cash_value, coinsurance, flat, items, named, shop, stock }
 import ../rules/terms { Term }
-import ./helpers { change_rows, headline_of, open_policies }
+import ./helpers { change_rows, headline_of, open_policies, worked_fire }
 
 with test_tabs
 
@@ -67,4 +67,37 @@ test "the headline tells of a dropped coverage or a twin's lower limit before a 
     kept + debris + [cash_value(12)],
   )
   expect headline_of(tab).ends_with("{ending}, though none of the sample losses pays less.")
+}
+
+test "a penalty that grows when coverages merge is the clause's cut, told with the limits behind it" {
+  clause = coinsurance(12, 80, on: [building])
+  tab = open_policies(
+    [shop(), items[1]],
+    [named(10, "Building", 800_000), named(11, "Stock", 100_000, on: [stock]), clause],
+    [named(13, "Blanket", 900_000, on: [building, stock]), clause],
+  )
+  expect change_rows(tab).filter(row => row.contains("To decide"))
+    == ["Coinsurance −$80,000 Larger penalty To decide"]
+  expect headline_of(tab).ends_with("After a fire that costs $800,000, it pays $80,000 less.")
+  expect tab.texts(css(".coverages .badge")) == ["Merged"]
+  expect tab.texts(css(".before-after .term-name"))
+    == ["Building", "Coinsurance", "Blanket", "Coinsurance"]
+  expect tab.has_text(css(".worked"), "Blanket has $900,000 against a required $1,000,000")
+}
+
+test "a penalty that grows because a limit fell is only that lower limit" {
+  clause = coinsurance(11, 80)
+  tab = open_policies(
+    [shop()],
+    [named(10, "Building", 800_000), clause],
+    [named(10, "Building", 600_000), clause],
+  )
+  expect change_rows(tab) == ["Building −$200,000 Lower limit To decide"]
+  tab.click("Price an option")
+  expect tab.value("Limit") == "$800,000"
+  tab.type("Price for the year", "100")
+  tab.click("Save")
+  tab.click("Restore Building")
+  expect change_rows(tab) == ["Building $0 Lower limit Restored"]
+  expect worked_fire(tab, "Shop", "100,000").has("The policy pays $100,000 $75,000 $100,000")
 }

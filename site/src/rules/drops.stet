@@ -1,0 +1,40 @@
+// A coinsurance penalty can grow just because a limit fell, and then the cut is the limit's.
+import ./clauses { Requirement, percent_required, required_limit, requirement_for }
+import ./counterparts { Link }
+import ./money { Dollars }
+import ./settlement { Line }
+import ./terms { Item, Peril }
+import ./trial { Sides }
+
+// A limit that has fallen, and one with which the penalty would be no larger than it was.
+pub data Drop { link: Link, enough: Dollars }
+
+// Of the counterparts whose limits have fallen, those whose old limit would have kept the penalty
+// on some damage from growing. A higher percentage is a cut of its own, so that's left out here.
+pub fn drops(
+  sides: Sides,
+  items: [Item],
+  fallen: [Link],
+  peril: Peril,
+  before: Line,
+  after: Line,
+) -> List<Drop> {
+  if not after.is_penalized_more_than(before) { return [] }
+  was = before.requirement else return []
+  item = before.damage.item
+  percent =
+    min(percent_required(sides.expiring, peril, item), percent_required(sides.renewal, peril, item))
+  now = requirement_for(sides.renewal, items, peril, item, percent) else return []
+  if not now.is_harsher_than(was) { return [] }
+
+  fallen.filter(link => link.after.scope.has(peril, item)).filter_map(link => {
+    unfallen = Requirement {
+      coverage: link.after.id,
+      limit: try link.before.limit(),
+      required: required_limit(sides.renewal, items, peril, link.after, percent),
+    }
+
+    if unfallen.is_harsher_than(was) { return none }
+    Drop { link, enough: min(unfallen.limit, unfallen.required) }
+  })
+}
