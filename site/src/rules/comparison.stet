@@ -6,7 +6,8 @@ import ./money { Dollars }
 import ./own_loss { OwnLoss }
 import ./policy { Endorsement, Policy, is_in_force }
 import ./probes { Cause }
-import ./terms { Id, Item, Peril, Term, list_the_same }
+import ./stricter { Reach }
+import ./terms { Id, Item, Percent, Peril, Term, list_the_same }
 import ./trial { Side, Sides }
 
 // An endorsement that the insurer will attach to the renewal for an extra premium.
@@ -66,6 +67,8 @@ pub data Acceptance {
   items: List<Id>,
   shortfall: Int,
   fall: Fall? = none,
+  percent: Percent = 0,
+  reach: Reach? = none,
 }
 
 fn Acceptance.is_about(self, cut: Cut) -> Bool { @cause == cut.cause and @term == cut.term.id }
@@ -75,6 +78,15 @@ fn Acceptance.allows_fall_of(self, cut: Cut) -> Bool {
   fall = cut.fall() else return true
   accepted = @fall else return cut.example is not none
   fall.to >= accepted.to and fall.by <= accepted.by
+}
+
+// A clause may cost nothing today, so its example isn't enough to go by.
+fn Acceptance.allows_clause_of(self, cut: Cut) -> Bool {
+  if cut.term.requires() > @percent { return false }
+  reach = cut.reach else return true
+  accepted = @reach else return false
+  reach.perils.all(peril => accepted.perils.has(peril))
+    and reach.items.all(item => accepted.items.has(item))
 }
 
 pub data Comparison {
@@ -228,6 +240,7 @@ pub fn Comparison.has_accepted(self, cut: Cut) -> Bool {
     it => it.is_about(cut)
       and cut.shortfall <= it.shortfall
       and it.allows_fall_of(cut)
+      and it.allows_clause_of(cut)
       and cut.perils.all(peril => it.perils.has(peril))
       and cut.items.all(item => it.items.has(item))
   )
@@ -242,6 +255,8 @@ pub fn Comparison.accept(edit self, cut: Cut) {
     items: cut.items,
     shortfall: cut.shortfall,
     fall: cut.fall(),
+    percent: cut.term.requires(),
+    reach: cut.reach,
   })
 }
 

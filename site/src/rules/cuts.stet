@@ -45,6 +45,18 @@ pub fn Cut.fall(self) -> Fall? {
   Fall { to: now, by: was - now }
 }
 
+// Whether the two are about a peril and an item in common.
+pub fn Cut.overlaps(self, other: Cut) -> Bool {
+  (own, others) = (@extent(), other.extent())
+  own.perils.any(peril => others.perils.has(peril))
+    and own.items.any(item => others.items.has(item))
+}
+
+fn Cut.extent(self) -> Reach {
+  reach = @reach else return Reach { perils: @perils, items: @items }
+  Reach { perils: @perils + reach.perils, items: @items + reach.items }
+}
+
 pub fn Cut.is_same_as(self, other: Cut) -> Bool {
   @cause == other.cause and @term.id == other.term.id
 }

@@ -1,7 +1,8 @@
 // Drafts the endorsement that would undo a cut, for the broker to take to the insurer.
-import ./cuts { Cut }
+import ./cuts { Cut, find_cuts }
 import ./loss { Event, Loss }
 import ./policy { Endorsement }
+import ./review { continues }
 import ./settlement { classify }
 import ./story { terms_behind }
 import ./terms { Id, Item, Peril, Rule, Scope, Term }
@@ -15,7 +16,8 @@ pub fn restoring(cut: Cut, sides: Sides, items: [Item], first_id: Id) -> Endorse
     :removed => [cut.term]
     :narrowed => [Term { ..cut.term, scope: Scope { perils: cut.perils, items: cut.items } }]
     :stacked => [cut.term]
-    :combined | :cash_value | :coinsurance | :penalty => behind.expiring
+    :combined => behind.expiring
+    :cash_value | :coinsurance | :penalty => return replacing_clause(cut, sides, items, first_id)
     :excluded =>
       behind.expiring.filter(term => term.rule is :shared_limit(_) and not is_kept(term, sides))
     :deductible => [Term { ..cut.term, rule: lowest_deductible(behind.expiring, items) }]
@@ -29,6 +31,27 @@ pub fn restoring(cut: Cut, sides: Sides, items: [Item], first_id: Id) -> Endorse
   for at, edit term in adds { term.id = first_id + 1 + at }
   name = "Restore {behind.expiring.first()?.name else cut.term.name}"
   Endorsement { id: first_id, name, deletes: behind.renewal.map(term => term.id), adds }
+}
+
+// The expiring policy's clauses of that kind go in its place, but for those that the renewal has
+// too. If they wouldn't restore the cut, it's only deleted.
+fn replacing_clause(cut: Cut, sides: Sides, items: [Item], first_id: Id) -> Endorsement {
+  without = Sides { ..sides, renewal: sides.renewal.filter(term => term.id != cut.term.id) }
+  var adds = sides.expiring.filter(
+    term => term.is_same_kind_of_clause(cut.term) and not is_kept(term, without)
+  )
+  for at, edit term in adds { term.id = first_id + 1 + at }
+
+  deletion = Endorsement { id: first_id, name: "Delete {cut.term.name}", deletes: [cut.term.id] }
+  if adds.is_empty() { return deletion }
+
+  quoted = find_cuts(sides, items)
+  left = find_cuts(Sides { ..without, renewal: without.renewal + adds }, items)
+  if left.any(it => continues(it, cut) and not quoted.any(was => was.is_same_as(it))) {
+    return deletion
+  }
+
+  Endorsement { ..deletion, name: "Restore {adds[0].name}", adds }
 }
 
 fn is_kept(term: Term, sides: Sides) -> Bool {

@@ -85,31 +85,33 @@ pub spec fn is_removal_of(change: Change, term: Term) -> Bool {
 
 // A limit is only continued by a limit, and a deductible by a deductible. But cover that's bought
 // back may come with any new term, and taking cover away is no way to restore it. A cut that's put
-// down to no one term may be hidden by any other.
-fn continues(fresh: Cut, replaced: Cut) -> Bool {
+// down to no one term may be hidden by any other. A stricter clause only continues one of its kind.
+pub fn continues(fresh: Cut, replaced: Cut) -> Bool {
   // These may have no loss to go by, but are about the same expiring coverage.
   if lost_coverage(fresh) is some(lost) and lost_coverage(replaced) == lost { return true }
 
   is_like = match (replaced.cause, fresh.cause) {
+    (:cash_value, :cash_value) | (:coinsurance | :penalty, :coinsurance | :penalty) => true
+    (_, :cash_value | :coinsurance) => false
     (:removed | :narrowed | :excluded, _) | (_, :removed | :narrowed | :excluded) => true
     (:combined, _) | (_, :combined) => true
     (:deductible | :stacked, :deductible | :stacked) | (:limit, :limit) => true
     else => false
   }
 
-  is_like
-    and fresh.perils.any(peril => replaced.perils.has(peril))
-    and fresh.items.any(item => replaced.items.has(item))
+  is_like and fresh.overlaps(replaced)
 }
 
 fn lost_coverage(cut: Cut) -> Term? {
   if cut.cause == :removed { cut.term } else { cut.twin }
 }
 
-// With no example to go by, a twin's cut is milder if it leaves more of the limit.
+// With no example to go by, a twin's cut is milder if it leaves more of the limit, and coinsurance
+// if it requires less.
 fn is_milder(left: Cut, cut: Cut) -> Bool {
   left.shortfall < cut.shortfall
     or (left.example is none and (left.fall()?.to else 0) > (cut.fall()?.to else 0))
+    or (left.example is none and 0 < left.term.requires() < cut.term.requires())
 }
 
 fn change(cut: Cut, left: List<Cut>, comparison: Comparison) -> Change {

@@ -1,8 +1,8 @@
 import ./bakery { bakery }
 import ./cuts { find_cuts }
 import ./fixtures {
-  Amount, Sketch, building, coverage, flat, items, named, shared, signs, sketched, small_items,
-  stock, uneven_renewal,
+  Amount, Sketch, building, cash_value, coinsurance, coverage, exclusion, flat, items, named,
+  shared, signs, sketched, small_items, stock, uneven_renewal,
 }
 import ./headline { headline }
 import ./ids { are_distinct }
@@ -344,4 +344,56 @@ test "an acceptance that was saved with no fall only holds for a cut that has an
   expect summary(comparison) == [("Debris", 999_000, :accepted)]
   comparison.renewal.terms[1].scope.perils = []
   expect summary(comparison) == [("Debris", 0, :open)]
+}
+
+// Everything is insured in full and has no depreciation, so no clause costs anything.
+fn with_clauses(
+  expiring: List<Term>,
+  renewal: List<Term>,
+  options: List<PricedOption> = [],
+) -> Comparison {
+  kept: List<Term> = [named(1, "Blanket", 1_260_000, on: [building, stock, signs])]
+  Comparison {
+    items,
+    expiring: Policy { terms: kept + expiring },
+    renewal: Policy { terms: kept + renewal },
+    options: options.map(it => PricedOption { ..it, is_chosen: true }),
+  }
+}
+
+test "an acceptance of a clause that costs nothing lapses when it reaches further, or starts to cost" {
+  var comparison = with_clauses([], [cash_value(2, on: [building, stock], perils: [:fire, :wind])])
+  comparison.accept(changes_in(comparison)[0].cut)
+  (clause, status) = each(
+    (cash_value(2, on: [stock], perils: [:wind]), Status.accepted),
+    (cash_value(2, on: [building, stock]), Status.open),
+    (cash_value(2, perils: [:wind]), Status.open),
+  )
+  comparison.renewal.terms[1] = clause
+  expect summary(comparison) == [("Cash value", 0, status)]
+  comparison.items[1].depreciation = 1
+  expect summary(comparison) == [("Cash value", 2500, :open)]
+}
+
+test "an option with other coinsurance only restores a cut of $0 if that's no stricter than before" {
+  (percent, status) = each((80, Status.restored), (85, Status.reduced), (90, Status.open))
+  comparison = with_clauses([coinsurance(2, 80)], [coinsurance(2, 90)], options: [
+    option(10, coinsurance(11, percent), deletes: [2]),
+  ])
+  expect summary(comparison) == [("Coinsurance", 0, status)] and offers(comparison) == [[10]]
+}
+
+test "a stricter clause that comes with cover that's bought back has a row of its own" {
+  comparison = with_clauses([], [exclusion(2, perils: [:flood])], options: [
+    option(10, cash_value(11, perils: [:flood]), deletes: [2]),
+  ])
+  expect summary(comparison) == [("Exclusion 2", 0, :restored), ("Cash value", 0, :open)]
+  expect headline(changes_in(comparison)) == :tightens_clause
+}
+
+test "a clause's draft puts back the expiring ones of its kind that the renewal lacks" {
+  (lacking, kept) = (coinsurance(2, 80, on: [building]), coinsurance(3, 90, on: [stock]))
+  comparison = with_clauses([lacking, kept, cash_value(4)], [kept, coinsurance(5, 100)])
+  draft = restoring(changes_in(comparison)[0].cut, comparison.as_quoted(), items, 90)
+  expect draft.deletes == [5] and draft.adds == [Term { ..lacking, id: 91 }]
 }

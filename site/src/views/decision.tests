@@ -1,4 +1,9 @@
 import test_tabs { BrowserTab, css, open_tab }
+import ../rules/comparison { Comparison }
+import ../rules/fixtures { building, cash_value, coinsurance, items, named, shop, stock }
+import ../rules/policy { Endorsement, Policy }
+import ../rules/terms { Item, Term }
+import ./helpers { change_rows, headline_of, open_policies, open_with }
 
 with test_tabs
 
@@ -79,4 +84,94 @@ test "an option is drafted for a cut that has none, and only needs its price" {
   tab.click("Restore Outdoor signs")
   expect statuses(tab)[5] == "Restored" and tab.texts(css(".premiums .renewal dd"))[0] == "$26,945"
   expect tab.texts(css(".coverages .badge")).count(badge => badge == "Removed") == 1
+}
+
+fn edit_field(tab: BrowserTab, entry: Str, field: Str, typed: Str) {
+  tab.click("Policies")
+  tab.click(entry)
+  tab.type(field, typed)
+  tab.click("Save")
+  tab.click("Changes")
+}
+
+// Saves the draft that's open, and chooses it.
+fn buy(tab: BrowserTab, price: Str) {
+  title = tab.value("Title")
+  tab.type("Price for the year", price)
+  tab.click("Save")
+  tab.click(title)
+}
+
+test "a cash value clause from an endorsement is accepted, lapses as it costs more, and is deleted" {
+  roof = Item { id: 2, name: "Roof", value: 200_000, depreciation: 50 }
+  policy = Policy { terms: [named(10, "Blanket", 1_200_000, on: [building, roof.id])] }
+  endorsement = Endorsement {
+    id: 11,
+    name: "Roof",
+    adds: [cash_value(12, on: [roof.id], perils: [:wind])],
+  }
+
+  tab = open_with(Comparison {
+    items: [shop(depreciation: 30), roof],
+    expiring: policy,
+    renewal: Policy { ..policy, endorsements: [endorsement] },
+  })
+
+  expect headline_of(tab).ends_with("After a windstorm that costs $200,000, it pays $100,000 less.")
+  tab.click("Losses")
+  expect tab.texts(css("[aria-label^='Fire, ']")) == ["same", "same", "same"]
+
+  tab.click("Changes")
+  tab.click("Accept this cut")
+  edit_field(tab, "Edit item Roof", "Depreciation", "40")
+  expect statuses(tab) == ["Accepted"]
+  edit_field(tab, "Edit item Roof", "Depreciation", "60")
+  expect statuses(tab) == ["To decide"]
+
+  tab.click("Price an option")
+  expect tab.value("Title") == "Delete Cash value" and tab.count(css("dialog .added")) == 0
+  buy(tab, "300")
+  expect headline_of(tab) == "The renewal costs $300 more. Every cut that was found is restored."
+}
+
+test "higher coinsurance is restored by the old percentage, and partly by one in between" {
+  kept = named(10, "Building", 800_000)
+  tab = open_policies([shop()], [kept, coinsurance(11, 80)], [kept, coinsurance(11, 100)])
+  expect change_rows(tab) == ["Coinsurance −$160,000 Stricter coinsurance To decide"]
+  expect headline_of(tab).contains("After a fire that costs $800,000")
+  tab.click("Price an option")
+  expect tab.value("Percentage") == "80"
+  buy(tab, "100")
+  expect change_rows(tab) == ["Coinsurance $0 Stricter coinsurance Restored"]
+
+  edit_field(tab, "Edit option Restore Coinsurance", "Percentage", "90")
+  expect change_rows(tab) == ["Coinsurance −$88,888 Stricter coinsurance Partly restored"]
+  expect tab.texts(css(".standing"))
+    == ["With “Coinsurance” at 90% coinsurance, the renewal can still pay $88,888 less."]
+}
+
+test "a larger penalty's draft only deletes the clause, as the old one would take as much" {
+  clause = coinsurance(12, 80, on: [building])
+  tab = open_policies(
+    [shop(), items[1]],
+    [named(10, "Building", 800_000), named(11, "Stock", 100_000, on: [stock]), clause],
+    [named(13, "Blanket", 900_000, on: [building, stock]), clause],
+  )
+  tab.click("Price an option")
+  expect tab.value("Title") == "Delete Coinsurance" and tab.count(css("dialog .added")) == 0
+  buy(tab, "100")
+  expect statuses(tab) == ["Restored"]
+}
+
+test "an acceptance of coinsurance that costs nothing lapses when its percentage rises" {
+  terms: List<Term> = [named(10, "Building", 1_000_000)]
+  tab = open_policies([shop()], terms, terms + [cash_value(11), coinsurance(12, 80)])
+  tab.click("Accept this cut")
+  tab.click("Stricter coinsurance: Coinsurance")
+  tab.click("Accept this cut")
+  tab.reload()
+  expect statuses(tab) == ["Accepted", "Accepted"]
+  edit_field(tab, "Renewal: edit Coinsurance", "Percentage", "90")
+  expect change_rows(tab)
+    == ["Cash value $0 Now at cash value Accepted", "Coinsurance $0 Stricter coinsurance To decide"]
 }
