@@ -1,6 +1,6 @@
 // The figures behind the chart of payouts against the size of the loss.
 import ./loss { Event }
-import ./samples { turns_of }
+import ./samples { clauses_differ, landmarks, leader, turns_of }
 import ./trial { Sides, Trial }
 
 pub data Point { size: Int, expiring: Int, renewal: Int }
@@ -10,7 +10,7 @@ const even_steps = 60
 // Every turning point is included, so that corners are drawn where they are. The even steps follow
 // the gentler bends, as when a deductible moves from one item to another.
 pub fn plot(sides: Sides, event: Event, span: Int) -> List<Point> {
-  corners = turns_of(sides, event).map(turn => turn.size).filter(size => size < span)
+  corners = landmarks(sides, event, turns_of(sides, event)).filter(size => size < span)
   sizes = List.filled_by(even_steps + 1, step => span * step / even_steps) + corners
   sizes.sorted().map(size => {
     trial = Trial(sides, event.of_size(size))
@@ -33,6 +33,16 @@ fn tick_step(top: Int) -> Int {
 
     unit *= 10
   }
+}
+
+// Where a clause has parted the payouts at this size, the next loss at which they meet again. With
+// a heavy penalty that's far beyond the example, and the chart has to reach it.
+pub fn next_meeting(sides: Sides, event: Event, size: Int) -> Int? {
+  if not clauses_differ(sides, event) { return none }
+  lead = leader(sides, event, size)
+  if lead == 0 { return none }
+  landmarks(sides, event, turns_of(sides, event))
+    .first_where(later => later > size and leader(sides, event, later) != lead)
 }
 
 // How much of an event's range to draw so that a loss of this size is well in view.

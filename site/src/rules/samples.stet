@@ -1,10 +1,11 @@
 // Builds sample losses around the sizes at which the two payouts part or change course.
 //
 // As a loss grows, a payout runs in a straight line until a deductible is met or a limit runs out.
-// So the policies can only begin or cease to diverge at such turning points.
+// So the policies can only begin or cease to diverge at such turning points. Cash value and
+// coinsurance tilt those lines, so with them the payouts can also meet between two turning points.
 import ./loss { Event }
 import ./money { round_up }
-import ./settlement { Line, deducted_by, full_deductible, paid_from, settle, total_paid }
+import ./settlement { Line, classify, deducted_by, full_deductible, paid_from, settle, total_paid }
 import ./terms { Peril, Term }
 import ./trial { Side, Sides, Trial }
 
@@ -18,7 +19,7 @@ pub data Sample { trial: Trial, turns: List<Turn> }
 pub fn samples(sides: Sides, event: Event) -> List<Sample> {
   turns = turns_of(sides, event)
   var sizes = List<Int>(), previous = 0
-  for size in turns.map(turn => turn.size) + [event.worst()] {
+  for size in landmarks(sides, event, turns) {
     if size == previous { continue }
     between = round_up((previous + size) / 2)
     if previous < between < size { sizes.push(between) }
@@ -30,6 +31,40 @@ pub fn samples(sides: Sides, event: Event) -> List<Sample> {
     trial: Trial(sides, event.of_size(size)),
     turns: turns.filter(turn => turn.size == size),
   })
+}
+
+// The sizes of the turning points, of any crossings of tilted lines, and of the total loss, in
+// order.
+pub fn landmarks(sides: Sides, event: Event, turns: [Turn]) -> List<Int> {
+  corners = turns.map(turn => turn.size) + [event.worst()]
+  if not clauses_differ(sides, event) { return corners }
+
+  var sizes = List<Int>(), from = 0
+  for to in corners {
+    lead = leader(sides, event, from)
+    if lead != 0 and leader(sides, event, to) == -lead {
+      sizes.push(from + first_size(to - from, step => leader(sides, event, from + step) != lead))
+    }
+
+    sizes.push(to)
+    from = to
+  }
+
+  sizes
+}
+
+// Whether one policy's clauses take more than the other's off some damage that both cover.
+pub fn clauses_differ(sides: Sides, event: Event) -> Bool {
+  event.ceilings.any(damage => {
+    before = classify(sides.expiring, event.items, event.peril, damage)
+    after = classify(sides.renewal, event.items, event.peril, damage)
+    before.is_covered() and after.is_covered() and before.net() != after.net()
+  })
+}
+
+// This is 1 if the expiring policy pays more, -1 if the renewal does, and 0 if neither does.
+pub fn leader(sides: Sides, event: Event, size: Int) -> Int {
+  Trial(sides, event.of_size(size)).shortfall().clamp(-1, 1)
 }
 
 pub fn turns_of(sides: Sides, event: Event) -> List<Turn> {

@@ -1,4 +1,4 @@
-import ./fixtures { building, coverage, flat, items, shared, stock }
+import ./fixtures { building, cash_value, coinsurance, coverage, flat, items, shared, shop, stock }
 
 fn table_of(sides: Sides, event: Event) -> List<(Int, Int, Int)> {
   samples(sides, event)
@@ -35,4 +35,22 @@ test "a shared limit turns the payout though no coverage has reached its own" {
 
 test "an event that can damage nothing has no samples" {
   expect samples(Sides { expiring: [], renewal: [] }, Event(:fire, [])).is_empty()
+}
+
+test "with coinsurance the payouts part until one limit runs out, and meet when the other does" {
+  kept: List<Term> = [coverage(10, 600_000, [building])]
+  table = table_of(Sides { expiring: kept, renewal: kept + [coinsurance(11, 80)] }, Event(:fire, [
+    shop(),
+  ]))
+  expect table.has((600_000, 600_000, 450_000)) and table.has((799_999, 600_000, 600_000))
+}
+
+test "a clause can make the payouts cross between turning points, and that's a sample too" {
+  sides = Sides {
+    expiring: [coverage(10, 500_000, [building]), flat(11, 10_000)],
+    renewal: [coverage(10, 900_000, [building]), cash_value(12)],
+  }
+
+  meetings = table_of(sides, Event(:fire, [shop(depreciation: 20)])).filter(it => it.1 == it.2)
+  expect meetings == [(50_000, 40_000, 40_000), (624_999, 500_000, 500_000)]
 }

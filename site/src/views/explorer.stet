@@ -3,7 +3,7 @@
 import ../desk
 import ../rules/cuts { Example }
 import ../rules/money { brief, dollars, round_up }
-import ../rules/plot { close_up }
+import ../rules/plot { close_up, next_meeting }
 import ../rules/samples { Sample, samples }
 import ../rules/trial { Trial }
 import ../rules/wording { brief_difference, more_or_less, turn_text }
@@ -16,7 +16,9 @@ data Focus { example: Example, size: Int, span: Int }
 // `children` are drawn beside the chart.
 pub view Explorer(example: Example, children: view()) {
   var picked: Focus? = none
-  live near = close_up(example.event, example.size)
+  live meeting =
+    [desk.quoted, desk.sides].filter_map(it => next_meeting(it, example.event, example.size)).max()
+  live near = close_up(example.event, @meeting else example.size)
 
   // What was picked for one example means nothing for the next.
   live focus = if @picked is some(it) and it.example == example {

@@ -1,4 +1,6 @@
 import test_tabs { BrowserTab, css, open_tab }
+import ../rules/fixtures { coinsurance, named, shop }
+import ./helpers { open_policies }
 
 with test_tabs
 
@@ -57,4 +59,17 @@ test "the shading lies between the lines, and an option lifts the renewal's off 
   tab.click("Separate flood limit for income")
   expect points(tab, "polyline.quoted").ends_with(" 498.0,73.5")
   expect points(tab, "polyline.renewal:not(.quoted)").ends_with(" 498.0,10.0")
+}
+
+// The example is at 200,000, and the payouts meet at 799,997.
+test "the chart of a heavy penalty reaches to where the payouts meet again" {
+  kept = named(10, "Building", 200_000)
+  tab = open_policies([shop()], [kept], [kept, coinsurance(11, 80)])
+  expect tab.texts(css(".chart .gap")) == ["−$150K"]
+    and tab.texts(css(".chart .size")).last() == "$1M"
+  expect points(tab, "polyline.expiring").contains(" 142.8,10.0 ")
+  expect points(tab, "polyline.renewal").contains(" 142.8,200.5 ")
+  expect points(tab, "polyline.renewal").contains(" 409.2,10.0 ")
+  tab.click("Loss of $799,997")
+  expect tab.texts(css(".turn")) == ["At $799,997, the renewal's “Building” runs out."]
 }
