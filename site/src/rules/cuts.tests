@@ -1,11 +1,13 @@
 import ./fixtures {
-  Amount, Choice, Crowded, Sketch, building, coverage, crowded, exclusion, flat, items, named,
-  shared, signs, sketched, small_items, stock,
+  Amount, Choice, Clause, Crowded, Sketch, aged_items, building, clauses, coverage, crowded,
+  exclusion, flat, items, named, shared, signs, sketched, small_items, stock,
 }
 import ./pairing { pair }
+import ./policy { Policy }
 import ./restoring { restoring }
 import ./story { cut_kind, terms_behind }
 import ./survey { survey }
+import ./terms { has_twin }
 
 // Each cut's cause and term, with its example's size and shortfall.
 fn found(expiring: List<Term>, renewal: List<Term>) -> List<(Cause, Id, Int, Int)> {
@@ -258,4 +260,98 @@ test "each removal answers for its own part of an unchanged limit" {
   kept: List<Term> = [named(1, "Blanket", 1_000_000, on: all), named(2, "Debris", 9, on: all)]
   expect found(kept + [coverage(3, 250_000, [stock]), coverage(4, 10_000, [signs])], kept)
     == [(:removed, 3, 1_250_000, 250_000), (:removed, 4, 1_010_000, 10_000)]
+}
+
+// Every item is covered, by a blanket that's often short of what coinsurance requires.
+fn drawn_policy(limit: Amount, sketches: [Sketch], drawn: [Clause]) -> List<Term> {
+  [coverage(1, limit * 15, [building, stock, signs])]
+    + sketched(sketches[..min(sketches.size, 4)])
+    + clauses(drawn)
+}
+
+test "an unchanged policy with clauses has no cuts" (
+  limit: Amount,
+  sketches: List<Sketch>,
+  drawn: List<Clause>,
+) {
+  terms = drawn_policy(limit, sketches, drawn)
+  expect find_cuts(Sides { expiring: terms, renewal: terms }, aged_items).is_empty()
+}
+
+test "with clauses too, every example pays less, and a loss to one item that pays less has a cut" (
+  limits: (Amount, Amount),
+  sketches: (List<Sketch>, List<Sketch>),
+  drawn: (List<Clause>, List<Clause>),
+) {
+  sides = Sides {
+    expiring: drawn_policy(limits.0, sketches.0, drawn.0),
+    renewal: drawn_policy(limits.1, each(sketches.0, sketches.1), drawn.1),
+  }
+
+  cuts = find_cuts(sides, aged_items)
+  for cut in cuts {
+    expect cut.shortfall == (cut.example.map(it => it.run(sides).shortfall()) else 0)
+    expect (cut.shortfall > 0) == (cut.example is not none)
+  }
+
+  for peril in [Peril.fire, :flood] {
+    for item in aged_items {
+      // Dropping parts of a dollar can leave one payout $1 short between samples that pay the same.
+      if most_short(sides, peril, item.id) <= 1 { continue }
+      expect cuts.any(cut => cut.perils.has(peril) and cut.items.has(item.id))
+    }
+  }
+}
+
+// The largest shortfall on any loss to one item.
+fn most_short(sides: Sides, peril: Peril, item: Id) -> Int {
+  event = Event(peril, aged_items).only(it => it == item)
+  List.filled_by(event.worst() + 1, size => Trial(sides, event.of_size(size)).shortfall()).max()
+    else 0
+}
+
+test "if all that changes is that a limit falls, no clause is blamed, and the draft restores it" (
+  limits: (Amount, Amount),
+  sketches: List<Sketch>,
+  drawn: List<Clause>,
+) {
+  sides = Sides {
+    expiring: drawn_policy(max(limits.0, limits.1), sketches, drawn),
+    renewal: drawn_policy(min(limits.0, limits.1), sketches, drawn),
+  }
+
+  // A twin that falls below another is listed under that one.
+  if has_twin(sides.expiring, sides.expiring[0]) { return }
+
+  // With or without clauses, the sweep may list more: an item that's only paid for along with
+  // others, or what a draft leaves where shared limits overlap.
+  for cut in find_cuts(sides, aged_items).filter(it => it.cause != :combined) {
+    expect cut.term.id == 1 and cut_kind(cut, sides) == "Lower limit"
+    expect find_cuts(with_draft(cut, sides), aged_items).all(it => it.cause == :combined)
+  }
+}
+
+fn with_draft(cut: Cut, sides: Sides) -> Sides {
+  draft = restoring(cut, sides, aged_items, 100)
+  Sides { ..sides, renewal: Policy { terms: sides.renewal, endorsements: [draft] }.in_force() }
+}
+
+test "if all that changes is a new clause, no other term is blamed, and its example shows it all" (
+  limit: Amount,
+  sketches: List<Sketch>,
+  added: Clause,
+) {
+  expiring = drawn_policy(limit, sketches, [])
+  sides = Sides { expiring, renewal: expiring + clauses([added]) }
+  cuts = find_cuts(sides, aged_items)
+  expect cuts.size <= 1 and cuts.all(cut => cut.cause.is_stricter_clause())
+  for peril in [Peril.fire, :flood] {
+    for item in aged_items {
+      expect most_short(sides, peril, item.id) <= (cuts.first()?.shortfall else 0)
+    }
+  }
+
+  for cut in cuts {
+    expect find_cuts(with_draft(cut, sides), aged_items).is_empty()
+  }
 }
