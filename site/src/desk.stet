@@ -9,6 +9,7 @@ import ./rules/pairing { added_coverages, removed_coverages }
 import ./rules/policy { Policy }
 import ./rules/review { Change, review }
 import ./rules/saving { check_savable, read_comparison }
+import ./rules/stricter { stricter_reach }
 import ./rules/terms { Id }
 import ./rules/trial { Side, Sides }
 
@@ -47,6 +48,11 @@ tested claim every term in removed_coverages(@sides, @items) {
 
 tested claim every term in added_coverages(@sides, @items) {
   @improvements.any(gain => gain.cause == :removed and gain.term == term)
+}
+
+tested claim every term in @sides.renewal {
+  stricter_reach(@sides, @items, term) is none
+    or @changes.any(it => it.left.any(cut => cut.term == term))
 }
 
 pub live can_undo = @history.can_undo()

@@ -61,6 +61,29 @@ pub fn requirement_for(
   item: Id,
   percent: Percent,
 ) -> Requirement? {
+  claim (result is none) == every term in terms { not is_coverage_for(term, peril, item) }
+  claim if result is some(mildest) {
+    any term in terms {
+      is_coverage_for(term, peril, item)
+        and term.id == mildest.coverage
+        and term.rule == :coverage(mildest.limit)
+        and mildest.required == required_of(terms, items, peril, term, percent)
+    }
+  }
+
+  claim if result is some(mildest) {
+    every term in terms {
+      if term.rule is :coverage(limit) and term.scope.has(peril, item) {
+        is_no_shorter(
+          mildest.limit,
+          mildest.required,
+          limit,
+          required_of(terms, items, peril, term, percent),
+        )
+      }
+    }
+  }
+
   var mildest: Requirement? = none
   for term in terms {
     :coverage(limit) = term.rule else continue
@@ -76,6 +99,43 @@ pub fn requirement_for(
   }
 
   mildest
+}
+
+spec fn is_coverage_for(term: Term, peril: Peril, item: Id) -> Bool {
+  term.rule is :coverage(_) and term.scope.has(peril, item)
+}
+
+// Whether one limit is short by no larger a share than another.
+pub spec fn is_no_shorter(
+  limit: Int,
+  required: Int,
+  other_limit: Int,
+  other_required: Int,
+) -> Bool {
+  limit >= required
+    or (other_limit < other_required and limit * other_required >= other_limit * required)
+}
+
+// The smaller share is the smaller penalty on any loss, even once parts of a dollar are dropped.
+pub proof fn penalty_is_no_larger(
+  left: Dollars,
+  mildest: Requirement,
+  limit: Dollars,
+  required: Int,
+) {
+  require is_no_shorter(mildest.limit, mildest.required, limit, required)
+
+  claim penalty_of(left, mildest.limit, mildest.required) <= penalty_of(left, limit, required)
+
+  if mildest.is_met() { return }
+  (own_gap, gap) = (mildest.required - mildest.limit, required - limit)
+  penalty = left * own_gap / mildest.required
+  prove own_gap * required <= gap * mildest.required
+  prove penalty * mildest.required <= left * own_gap
+  prove penalty * mildest.required * required <= left * own_gap * required
+  prove left * own_gap * required <= left * gap * mildest.required
+  prove penalty * required <= left * gap
+  prove penalty <= left * gap / required
 }
 
 pub fn required_limit(

@@ -236,6 +236,11 @@ pub fn Comparison.choose(edit self, id: Id, is_chosen: Bool) {
 
 // An acceptance lapses if a later edit makes the cut deeper, or spreads it to more perils or items.
 pub fn Comparison.has_accepted(self, cut: Cut) -> Bool {
+  // No coinsurance counts as accepted at a higher percentage than the broker saw.
+  claim if result and cut.term.rule is :coinsurance(percent) {
+    @accepted.any(it => it.term == cut.term.id and it.percent >= percent)
+  }
+
   @accepted.any(
     it => it.is_about(cut)
       and cut.shortfall <= it.shortfall

@@ -6,7 +6,7 @@ import ./money { Dollars, round_up }
 import ./pairing { is_removed }
 import ./probes { Bite, Cause, Suspect, stakes, suspects }
 import ./samples { first_size }
-import ./stricter { Reach, stricter_reach }
+import ./stricter { Reach, is_stricter, stricter_reach }
 import ./sweep { sweep }
 import ./terms { Id, Item, Peril, Term, is_idle_twin }
 import ./trial { Sides, Trial }
@@ -78,6 +78,9 @@ pub fn find_cuts(sides: Sides, items: [Item]) -> List<Cut> {
     }
   }
 
+  // A clause is listed as stricter exactly when it is, however little it costs today.
+  claim lists_stricter_clauses(result, sides, items)
+
   search(sides, items, counterparts(sides, items))
 }
 
@@ -96,8 +99,17 @@ pub fn find_improvements(sides: Sides, items: [Item]) -> List<Cut> {
     }
   }
 
+  claim lists_stricter_clauses(result, sides.swapped(), items)
+
   links = counterparts(sides, items).map(link => Link { before: link.after, after: link.before })
   search(sides.swapped(), items, links)
+}
+
+spec fn lists_stricter_clauses(cuts: [Cut], sides: Sides, items: [Item]) -> Bool {
+  every term in sides.renewal {
+    cuts.any(cut => cut.cause is :cash_value | :coinsurance and cut.term == term)
+      == is_stricter(sides, items, term)
+  }
 }
 
 // The costliest come first.
@@ -111,6 +123,8 @@ fn search(sides: Sides, items: [Item], links: [Link]) -> List<Cut> {
       result.any(cut => cut.cause == :limit and cut.term == link.after)
     }
   }
+
+  claim lists_stricter_clauses(result, sides, items)
 
   removed = sides.expiring.filter(term => is_removed(links, term))
   at_stake = stakes(sides, items, removed, links)
@@ -159,7 +173,10 @@ fn cut_from(
   twin: Term? = none,
   drop: Drop? = none,
 ) -> Cut? {
-  claim if suspect.cause == :removed or twin is not none { result is not none }
+  claim if suspect.cause is :removed | :cash_value | :coinsurance or twin is not none {
+    result is not none
+  }
+
   claim if result is some(cut) { cut.cause == suspect.cause and cut.term == suspect.term }
 
   is_always_listed =

@@ -4,6 +4,7 @@ import ./cuts { Cut, Example, find_cuts, find_improvements }
 import ./pairing { pair }
 import ./report_losses { is_paid, own_losses_are_paid }
 import ./review { Change, is_removal_of, review }
+import ./stricter { is_stricter }
 import ./terms { Item, Term }
 import ./trial { Sides }
 
@@ -83,6 +84,23 @@ pub proof fn removal_is_shown(sides: Sides, quoted: [Cut], comparison: Compariso
       and review(quoted, current, comparison) returns changes
       and headline(changes) returns news {
     changes.any(change => is_removal_of(change, before)) and not news.is_good_news()
+  }
+}
+
+// So does a stricter clause, which is in the list by itself or as what's left of another.
+pub proof fn stricter_clause_is_shown(
+  sides: Sides,
+  quoted: [Cut],
+  comparison: Comparison,
+  clause: Term,
+) {
+  require sides.renewal.has(clause) and is_stricter(sides, comparison.items, clause)
+
+  claim if find_cuts(sides, comparison.items) returns current
+      and review(quoted, current, comparison) returns changes
+      and headline(changes) returns news {
+    changes.any(change => change.status != :restored and change.left.any(cut => cut.term == clause))
+      and not news.is_good_news()
   }
 }
 

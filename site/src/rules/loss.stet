@@ -29,6 +29,11 @@ pub data Event { peril: Peril, ceilings: List<Damage>, items: List<Item> }
 
 // The event that can destroy all of the client's items, but for those that the peril can't damage.
 pub fn Event.new(peril: Peril, items: [Item]) -> Event {
+  claim result.items == items
+  claim every ceiling in result.ceilings {
+    any item in items { ceiling == Damage.to(item, item.value) }
+  }
+
   at_risk = items.filter(item => item.is_at_risk_from(peril))
   Event { peril, ceilings: at_risk.map(item => Damage.to(item, item.value)), items }
 }

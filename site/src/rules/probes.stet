@@ -7,7 +7,7 @@ import ./drops { Drop, drops }
 import ./loss { Damage, Event }
 import ./samples { first_size, samples }
 import ./settlement { Line, classify, deducted_by, full_deductible, total_paid }
-import ./stricter { stricter_reach }
+import ./stricter { is_stricter, stricter_reach }
 import ./terms { Id, Item, Peril, Term }
 import ./trial { Sides, Trial }
 
@@ -41,6 +41,11 @@ pub fn suspects(sides: Sides, items: [Item], removed: [Term]) -> List<Suspect> {
 
   claim every term in sides.renewal {
     if term.is_coverage() { result.has(Suspect { cause: :limit, term }) }
+  }
+
+  claim every term in sides.renewal {
+    result.any(it => it.cause.is_stricter_clause() and it.term == term)
+      == is_stricter(sides, items, term)
   }
 
   var found = List<Suspect>()

@@ -1,5 +1,8 @@
 // Works out what one policy pays for one loss.
-import ./clauses { Requirement, cash_value_for, depreciation_of, is_at_cash_value, requirement_for }
+import ./clauses {
+  Requirement, cash_value_for, depreciation_of, is_at_cash_value, penalty_is_no_larger, penalty_of,
+  percent_required, required_of, requirement_for,
+}
 import ./loss { Damage, Loss }
 import ./money { Dollars }
 import ./terms {
@@ -76,7 +79,10 @@ pub fn settle(terms: [Term], loss: Loss) -> List<Line> {
   claim result.map(line => line.damage) == loss.damages
 
   // The payout never exceeds the loss, for any item or in all.
-  claim every line in result { line.paid + line.deducted <= net_of(line) }
+  claim every line in result {
+    line.paid <= line.damage.amount - line.depreciated - line.penalty - line.deducted
+  }
+
   claim result.sum(line => line.paid) <= loss.damages.sum(damage => damage.amount)
 
   // Nothing is paid unless a coverage answers for it, and no exclusion applies.
@@ -85,7 +91,12 @@ pub fn settle(terms: [Term], loss: Loss) -> List<Line> {
       and (line.paid == 0 or is_covered(terms, loss.peril, line.damage.item))
   }
 
+  // Depreciation comes off first, and then the smallest penalty that any coverage would bring.
   claim every line in result { is_depreciated_rightly(line, terms, loss.peril) }
+  claim every line in result { is_penalized_rightly(line, terms, loss.items, loss.peril) }
+
+  // There's no penalty where a coverage has its required limit.
+  claim every line in result { is_spared_if_insured(line, terms, loss.items, loss.peril) }
 
   // No coverage pays more than its limit, and nor does all that's within a shared limit.
   claim is_within_limits(result, terms, loss.peril)
@@ -163,6 +174,42 @@ spec fn is_depreciated_rightly(line: Line, terms: [Term], peril: Peril) -> Bool 
     }
 }
 
+spec fn is_penalized_rightly(line: Line, terms: [Term], items: [Item], peril: Peril) -> Bool {
+  item = line.damage.item
+  if line.cover is :under(_)
+      and coinsurance_for(terms, peril, item)?.rule is some(:coinsurance(percent)) {
+    left = line.damage.amount - line.depreciated
+    (any term in terms {
+      term.rule is :coverage(limit)
+        and term.scope.has(peril, item)
+        and line.penalty == penalty_of(left, limit, required_of(terms, items, peril, term, percent))
+    })
+      and every term in terms {
+        if term.rule is :coverage(limit) and term.scope.has(peril, item) {
+          line.penalty <= penalty_of(left, limit, required_of(terms, items, peril, term, percent))
+        }
+      }
+  } else {
+    line.penalty == 0
+  }
+}
+
+spec fn is_spared_if_insured(line: Line, terms: [Term], items: [Item], peril: Peril) -> Bool {
+  every term in terms {
+    if term.rule is :coverage(limit)
+        and term.scope.has(peril, line.damage.item)
+        and limit >= required_of(
+          terms,
+          items,
+          peril,
+          term,
+          percent_required(terms, peril, line.damage.item),
+        ) {
+      line.penalty == 0
+    }
+  }
+}
+
 pub spec fn is_within_limits(lines: [Line], terms: [Term], peril: Peril) -> Bool {
   every term in terms {
     if term.rule is :coverage(limit) | :shared_limit(limit) { used_of(term, lines, peril) <= limit }
@@ -214,6 +261,19 @@ spec fn taken_by(term: Term, lines: [Line]) -> Int {
 
 // Finds the terms that govern some damage and what the clauses take, but pays nothing yet.
 pub fn classify(terms: [Term], items: [Item], peril: Peril, damage: Damage) -> Line {
+  claim result.damage == damage and result.cover == cover_for(terms, peril, damage.item)
+  claim result.deducted == 0 and result.paid == 0 and net_of(result) >= 0
+  claim result.deductible
+    == if result.cover is :under(_) {
+      deductible_for(terms, peril, damage.item, damage.value)
+    } else {
+      none
+    }
+
+  claim is_depreciated_rightly(result, terms, peril)
+  claim is_penalized_rightly(result, terms, items, peril)
+  claim is_spared_if_insured(result, terms, items, peril)
+
   var line = Line { damage, cover: cover_for(terms, peril, damage.item) }
   if not line.is_covered() { return line }
 
@@ -227,6 +287,25 @@ pub fn classify(terms: [Term], items: [Item], peril: Peril, damage: Damage) -> L
       else panic("covered damage has a coverage")
     line.coinsurance = clause.id
     line.penalty = requirement.penalty(damage.amount - line.depreciated)
+    prove every term in terms {
+      if term.rule is :coverage(limit) and term.scope.has(peril, damage.item) {
+        line.penalty <= penalty_of(
+          damage.amount - line.depreciated,
+          limit,
+          required_of(terms, items, peril, term, clause.requires()),
+        )
+      }
+    } by {
+      if term.rule is :coverage(limit) and term.scope.has(peril, damage.item) {
+        penalty_is_no_larger(
+          damage.amount - line.depreciated,
+          requirement,
+          limit,
+          required_of(terms, items, peril, term, clause.requires()),
+        )
+      }
+    }
+
     line.requirement = requirement
   }
 
