@@ -4,10 +4,11 @@ import json { Json }
 import ./clauses { percent_required }
 import ./counterparts { Link }
 import ./drops { Drop, drops }
-import ./loss { Damage, Event }
+import ./loss { Damage, Event, Loss }
 import ./samples { first_size, samples }
 import ./settlement { Line, classify, deducted_by, full_deductible, total_paid }
 import ./stricter { is_stricter, stricter_reach }
+import ./sweep { settle_alike }
 import ./terms { Id, Item, Peril, Term }
 import ./trial { Sides, Trial }
 
@@ -151,23 +152,43 @@ pub fn Suspect.largest_drop(self, at_stake: [Stake]) -> Drop? {
 }
 
 fn Suspect.own_bites(self, sides: Sides, items: [Item], at_stake: [Stake]) -> List<Bite> {
-  var found = List<Bite>()
+  var found = List<Bite>(), tried = List<(Event, List<Bite>)>()
   for peril in Peril.all {
     whole = Event(peril, items)
-    exposed = at_stake.filter(stake => stake.peril == peril)
-    governed = exposed.filter(stake => @governs(stake)).map(stake => stake.after.damage)
-    if not governed.is_empty() {
-      direct = @direct_probes(whole, governed).filter_map(probe => probe.bite(sides))
-      if direct.is_empty() and @wide_probe(whole, governed, exposed)?.bite(sides) is some(bite) {
-        found.push(bite)
-      }
 
-      found.append(direct)
+    // A clause is sampled, which is slow with many items, and most perils are treated like another.
+    if tried.first_where(it => settle_alike(sides, it.0, whole)) is some((_, alike)) {
+      found.append(alike.map(bite => bite.with_peril(peril, sides)))
+    } else {
+      bites = @bites_in(whole, sides, at_stake.filter(stake => stake.peril == peril))
+      found.extend(bites)
+      tried.push((whole, bites))
     }
-
-    if @cause == :removed { found.append(crowding(@term, sides, whole, exposed)) }
   }
 
+  found
+}
+
+// The same bite, by a peril that's settled alike.
+fn Bite.with_peril(self, peril: Peril, sides: Sides) -> Bite {
+  Bite {
+    probe: Probe { ..@probe, event: Event { ..@probe.event, peril } },
+    trial: Trial(sides, Loss { ..@trial.loss, peril }),
+    amount: @amount,
+  }
+}
+
+fn Suspect.bites_in(self, whole: Event, sides: Sides, exposed: [Stake]) -> List<Bite> {
+  var found = List<Bite>()
+  governed = exposed.filter(stake => @governs(stake)).map(stake => stake.after.damage)
+  if not governed.is_empty() {
+    found = @direct_probes(whole, governed).filter_map(probe => probe.bite(sides))
+    if found.is_empty() and @wide_probe(whole, governed, exposed)?.bite(sides) is some(bite) {
+      found.push(bite)
+    }
+  }
+
+  if @cause == :removed { found.append(crowding(@term, sides, whole, exposed)) }
   found
 }
 

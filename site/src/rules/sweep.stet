@@ -22,7 +22,7 @@ pub fn sweep(sides: Sides, items: [Item], found: [Cut]) -> List<Bite> {
   bites
 }
 
-fn settle_alike(sides: Sides, a: Event, b: Event) -> Bool {
+pub fn settle_alike(sides: Sides, a: Event, b: Event) -> Bool {
   a.ceilings == b.ceilings
     and (sides.expiring + sides.renewal).all(
       term => term.scope.has_peril(a.peril) == term.scope.has_peril(b.peril)
