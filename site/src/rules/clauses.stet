@@ -1,4 +1,5 @@
 // What cash value and coinsurance clauses take off a loss, before any deductible or limit.
+import ./counterparts { limit_of }
 import ./money { Dollars }
 import ./terms { Id, Item, Percent, Peril, Term, coinsurance_for }
 
@@ -42,7 +43,7 @@ pub fn Requirement.penalty(self, left: Dollars) -> Dollars {
 }
 
 // A limit that's a quarter short takes a quarter off what's left. Any part of a dollar is dropped.
-pub spec fn penalty_of(left: Int, limit: Int, required: Int) -> Int {
+spec fn penalty_of(left: Int, limit: Int, required: Int) -> Int {
   if limit >= required { 0 } else { left * (required - limit) / required }
 }
 
@@ -101,28 +102,58 @@ pub fn requirement_for(
   mildest
 }
 
-spec fn is_coverage_for(term: Term, peril: Peril, item: Id) -> Bool {
+pub spec fn is_coverage_for(term: Term, peril: Peril, item: Id) -> Bool {
   term.rule is :coverage(_) and term.scope.has(peril, item)
 }
 
+// The penalty on what's left of some damage, if this is the coverage that's used.
+pub spec fn penalty_under(
+  terms: [Term],
+  items: [Item],
+  peril: Peril,
+  coverage: Term,
+  percent: Int,
+  left: Int,
+) -> Int {
+  penalty_of(left, limit_of(coverage), required_of(terms, items, peril, coverage, percent))
+}
+
 // Whether one limit is short by no larger a share than another.
-pub spec fn is_no_shorter(
-  limit: Int,
-  required: Int,
-  other_limit: Int,
-  other_required: Int,
-) -> Bool {
+spec fn is_no_shorter(limit: Int, required: Int, other_limit: Int, other_required: Int) -> Bool {
   limit >= required
     or (other_limit < other_required and limit * other_required >= other_limit * required)
 }
 
-// The smaller share is the smaller penalty on any loss, even once parts of a dollar are dropped.
-pub proof fn penalty_is_no_larger(
+// The smallest share is the smallest penalty on any loss, even once parts of a dollar are dropped.
+pub proof fn mildest_takes_least(
+  terms: [Term],
+  items: [Item],
+  peril: Peril,
+  item: Id,
+  percent: Percent,
   left: Dollars,
-  mildest: Requirement,
-  limit: Dollars,
-  required: Int,
 ) {
+  claim if requirement_for(terms, items, peril, item, percent) is some(mildest) {
+    every term in terms {
+      if is_coverage_for(term, peril, item) {
+        mildest.penalty(left) <= penalty_under(terms, items, peril, term, percent, left)
+      }
+    }
+  }
+
+  mildest = requirement_for(terms, items, peril, item, percent) else return
+  prove every term in terms {
+    if is_coverage_for(term, peril, item) {
+      mildest.penalty(left) <= penalty_under(terms, items, peril, term, percent, left)
+    }
+  } by {
+    if term.rule is :coverage(limit) and term.scope.has(peril, item) {
+      penalty_is_no_larger(left, mildest, limit, required_of(terms, items, peril, term, percent))
+    }
+  }
+}
+
+proof fn penalty_is_no_larger(left: Dollars, mildest: Requirement, limit: Dollars, required: Int) {
   require is_no_shorter(mildest.limit, mildest.required, limit, required)
 
   claim penalty_of(left, mildest.limit, mildest.required) <= penalty_of(left, limit, required)

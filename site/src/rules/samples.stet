@@ -55,6 +55,10 @@ pub fn landmarks(sides: Sides, event: Event, turns: [Turn]) -> List<Int> {
 
 // Whether one policy's clauses take more than the other's off some damage that both cover.
 pub fn clauses_differ(sides: Sides, event: Event) -> Bool {
+  if not sides.expiring.any(it => it.is_clause()) and not sides.renewal.any(it => it.is_clause()) {
+    return false
+  }
+
   event.ceilings.any(damage => {
     before = classify(sides.expiring, event.items, event.peril, damage)
     after = classify(sides.renewal, event.items, event.peril, damage)

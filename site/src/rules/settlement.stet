@@ -1,7 +1,7 @@
 // Works out what one policy pays for one loss.
 import ./clauses {
-  Requirement, cash_value_for, depreciation_of, is_at_cash_value, penalty_is_no_larger, penalty_of,
-  percent_required, required_of, requirement_for,
+  Requirement, cash_value_for, depreciation_of, is_at_cash_value, is_coverage_for,
+  mildest_takes_least, penalty_under, percent_required, required_of, requirement_for,
 }
 import ./loss { Damage, Loss }
 import ./money { Dollars }
@@ -179,16 +179,9 @@ spec fn is_penalized_rightly(line: Line, terms: [Term], items: [Item], peril: Pe
   if line.cover is :under(_)
       and coinsurance_for(terms, peril, item)?.rule is some(:coinsurance(percent)) {
     left = line.damage.amount - line.depreciated
-    (any term in terms {
-      term.rule is :coverage(limit)
-        and term.scope.has(peril, item)
-        and line.penalty == penalty_of(left, limit, required_of(terms, items, peril, term, percent))
-    })
-      and every term in terms {
-        if term.rule is :coverage(limit) and term.scope.has(peril, item) {
-          line.penalty <= penalty_of(left, limit, required_of(terms, items, peril, term, percent))
-        }
-      }
+    coverages = terms.filter(term => is_coverage_for(term, peril, item))
+    coverages.any(it => line.penalty == penalty_under(terms, items, peril, it, percent, left))
+      and coverages.all(it => line.penalty <= penalty_under(terms, items, peril, it, percent, left))
   } else {
     line.penalty == 0
   }
@@ -277,6 +270,11 @@ pub fn classify(terms: [Term], items: [Item], peril: Peril, damage: Damage) -> L
   var line = Line { damage, cover: cover_for(terms, peril, damage.item) }
   if not line.is_covered() { return line }
 
+  line.deductible = deductible_for(terms, peril, damage.item, damage.value)
+
+  // The search settles many thousands of lines, and most policies have no clause to look for.
+  if not terms.any(term => term.is_clause()) { return line }
+
   line.cash_value = cash_value_for(terms, peril, damage.item)
   if line.cash_value is not none {
     line.depreciated = depreciation_of(damage.amount, damage.depreciation)
@@ -286,30 +284,18 @@ pub fn classify(terms: [Term], items: [Item], peril: Peril, damage: Damage) -> L
     requirement = requirement_for(terms, items, peril, damage.item, clause.requires())
       else panic("covered damage has a coverage")
     line.coinsurance = clause.id
-    line.penalty = requirement.penalty(damage.amount - line.depreciated)
-    prove every term in terms {
-      if term.rule is :coverage(limit) and term.scope.has(peril, damage.item) {
-        line.penalty <= penalty_of(
-          damage.amount - line.depreciated,
-          limit,
-          required_of(terms, items, peril, term, clause.requires()),
-        )
-      }
-    } by {
-      if term.rule is :coverage(limit) and term.scope.has(peril, damage.item) {
-        penalty_is_no_larger(
-          damage.amount - line.depreciated,
-          requirement,
-          limit,
-          required_of(terms, items, peril, term, clause.requires()),
-        )
-      }
-    }
-
     line.requirement = requirement
+    line.penalty = requirement.penalty(damage.amount - line.depreciated)
+    proof mildest_takes_least(
+      terms,
+      items,
+      peril,
+      damage.item,
+      clause.requires(),
+      damage.amount - line.depreciated,
+    )
   }
 
-  line.deductible = deductible_for(terms, peril, damage.item, damage.value)
   line
 }
 
