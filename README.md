@@ -65,8 +65,8 @@ The brief leaves these open, so they're this page's choices. Check them against 
   If the loss outlasts a sample's cut that an option restores, it then gets a row of its own.
 - If a cut's own example still pays less with the options, and no other cut is for its peril and
   one of its items, that's listed in the same way, as what's left of the cut.
-- A change that makes no difference at the client's values isn't a cut, unless it removes a coverage,
-  lowers the limit of a twin that doesn't pay, or makes a clause stricter.
+- A change that makes no difference at the client's values isn't a cut, unless it removes a
+  coverage, lowers the limit of a twin that doesn't pay, or makes a clause stricter.
 - An acceptance lapses if the cut's example gets worse, or it spreads to other perils or items.
 
 ### Cash value and coinsurance
@@ -99,6 +99,27 @@ clause that reaches an item with no depreciation.
 - If only such cuts are left, and none has an example, the headline ends "It has a stricter clause,
   though none of the sample losses pays less." A removed coverage or a twin's lower limit is told
   first.
+
+These finer points are this page's choices.
+
+- Each of two cash value clauses on the same damage is stricter, since deleting one would leave the
+  other. An example names the first. Of two coinsurance clauses, only the one that applies counts.
+- A warning goes by the terms in force, and leaves out a peril that can't damage the item.
+- A penalty has grown "because a limit fell" if a coverage has a counterpart with a higher limit,
+  and with that limit the penalty would be no larger than it was. That "Lower limit" has the penalty
+  in its example, even where another coverage pays, and its draft is high enough to undo it.
+- Any other growth is a "Larger penalty", beside whatever else is cut. So it is when a coverage is
+  removed, or when coverages merge into one that's larger than each but smaller than their sum.
+- A clause that's stricter for some damage and takes a larger penalty from other damage is one cut.
+- As with any cut, a row has all that its example pays less. So two clauses on the same damage can
+  each show the other's share too.
+- Where less depreciation and a larger penalty cancel out, dropped parts of a dollar can leave a
+  loss $1 short. That's a cut if a sample shows it.
+- A draft leaves out the expiring clauses that the renewal still has. An option whose coinsurance is
+  lower than the quoted one, but still stricter, only partly restores the cut, even at $0.
+- A stricter clause that an option brings has its own row, unless it replaces one of its kind.
+- An acceptance also lapses if the clause becomes stricter for other perils or items, even at $0.
+- The improvements are "No longer at cash value", "Looser coinsurance" and "Smaller penalty".
 
 ### Twins
 
@@ -151,19 +172,25 @@ loss: for each item, for each coverage's limit and for each shared limit. The re
 is proved too, as it's described above:
 
 - Which terms the endorsements and the chosen options leave in force.
-- Which of two overlapping coverages or deductibles applies, and that only one of some twins pays.
+- Which of two overlapping coverages, deductibles or coinsurance clauses applies, and that only one
+  of some twins pays.
 - Whether a coverage pays in place of a larger one, and that the one that's named is the largest.
+- How much the depreciation, each required limit and the penalty are, and that there's no penalty
+  where a coverage has its required limit.
+- That no item is paid more than its damage less its depreciation, penalty and deductible.
 - How much a deductible is, that it's taken once, and which items bear it.
 - That nothing excluded or uncovered is paid, and that covered damage is paid in full, apart from
-  what's deducted, unless it or an earlier item has used up one of its limits.
+  those three, unless it or an earlier item has used up one of its limits.
 - That a worked example's steps add up.
 
-Reading what's typed in a form is only tested, and so is which limit an example names.
+Reading what's typed in a form is only tested, and so are the warnings beside clauses, and which
+limit or clause an example names.
 
 **Both policies always face identical losses.** Payouts are compared through a `Trial`. It's proved
 that both of its settlements are of exactly the damages in its one loss, and that each is its own
-policy's. That a screen runs its trials on the right policies, with or without options, is only
-tested.
+policy's. The loss has the client's items with their values and depreciation, so those are the same
+for both too. That a screen runs its trials on the right policies and items, with or without
+options, is only tested.
 
 **The headline is never good news while a loss in the report pays less** under the renewal with its
 chosen options. This is proved for your own losses and for every cut's example, whatever the samples
@@ -189,6 +216,14 @@ claims check that for removed and added coverages, after each step of the page t
 that counterparts share a row of the pairs. That a merged, split or regrouped row has nothing more
 in it is only tested, and so is every label but Removed, Added and Unchanged.
 
+**A stricter clause is always listed as a cut, however little it costs today.** It's proved that the
+search lists a clause as stricter exactly when it is, and the reverse as an improvement. It's also
+proved that such a clause is in the list to decide, by itself or as what's left of another cut, and
+keeps the headline from being good news. A tested claim checks that past desk.stet. No coinsurance
+counts as accepted at a higher percentage than was accepted, which is proved too. What a clause's
+cut costs is only tested, and so are its draft and whether a penalty is put down to a clause or a
+limit.
+
 **When the renewal is an exact copy, nothing is removed or added, and twins are Unchanged.** This is
 proved of the pairs, even for a copy that's typed in again in another order. It takes each coverage
 to be on at least one of the client's items. The forms check that, but opening a file doesn't, and a
@@ -207,21 +242,22 @@ the chosen ones' prices. The rule is also checked whenever a comparison is opene
 two stays chosen on opening is only tested.
 
 Everything else is only tested, including the search for any other kind of cut, each cut's example,
-and when an acceptance lapses. Settlements are also compared with a model that pays a dollar at a
-time. The printout's styles are tested, but not its page breaks.
+and when else an acceptance lapses. Settlements are also compared with a model that pays a dollar at
+a time. The printout's styles are tested, but not its page breaks.
 
 The search samples losses, and isn't exhaustive. On generated policies, the tests check that every
 loss to a single item that pays less has a cut that names it, and that whenever a cell on the Losses
-tab pays less, some cut names its peril. But a loss to just some of the items, or one that's uneven
-among them, can pay less with no cut listed, when that turns on which item bears a deductible or
-uses up a shared limit. "Try a loss of your own" settles any such loss exactly, and adding it to the
-report makes it a cut.
+tab pays less, some cut names its peril. With clauses they check only the first, and only for a loss
+that pays over $1 less, as rounding can hide $1 between two samples. But a loss to just some of the
+items, or one that's uneven among them, can pay less with no cut listed, when that turns on which
+item bears a deductible or uses up a shared limit. "Try a loss of your own" settles any such loss
+exactly, and adding it to the report makes it a cut.
 
 ## The code
 
-site/src/rules has the rules, with no state or views. Read terms, settlement and trial first, and
-then counterparts, pairing, samples, probes, sweep, cuts, report_losses, review and headline.
-site/src/desk.stet has the state, and site/src/views the screens.
+site/src/rules has the rules, with no state or views. Read terms, clauses, settlement and trial
+first, and then counterparts, pairing, samples, stricter, drops, probes, sweep, cuts, report_losses,
+review and headline. site/src/desk.stet has the state, and site/src/views the screens.
 
 It uses Stet's look, data_table, undo, tabs, dialog, menus, toasts, tooltips, shortcuts,
 MultiSelect, uploads and icons. MultiSelect was left for perils and items, which are checkboxes,

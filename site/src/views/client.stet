@@ -108,7 +108,7 @@ view ItemEditor(start: ItemEntry, on.close) {
           placeholder="0%"
           value={edit @entry.depreciation}
         />
-        <small>"What a cash value clause takes off."</small>
+        <small>"A percentage, for cash value."</small>
       </label>
     </div>
     <PerilToggles legend="Can be lost to" perils={edit @entry.perils}/>
