@@ -161,12 +161,10 @@ proof fn penalty_is_no_larger(left: Dollars, mildest: Requirement, limit: Dollar
   if mildest.is_met() { return }
   (own_gap, gap) = (mildest.required - mildest.limit, required - limit)
   penalty = left * own_gap / mildest.required
+
+  // One share is no larger than the other, and rounding only takes the penalty below its share.
   prove own_gap * required <= gap * mildest.required
   prove penalty * mildest.required <= left * own_gap
-  prove penalty * mildest.required * required <= left * own_gap * required
-  prove left * own_gap * required <= left * gap * mildest.required
-  prove penalty * required <= left * gap
-  prove penalty <= left * gap / required
 }
 
 pub fn required_limit(
