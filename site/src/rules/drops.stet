@@ -3,7 +3,7 @@ import ./clauses { Requirement, percent_required, required_limit, requirement_fo
 import ./counterparts { Link }
 import ./money { Dollars }
 import ./settlement { Line }
-import ./terms { Item, Peril }
+import ./terms { Item, Peril, Term, are_twins, is_idle_twin }
 import ./trial { Sides }
 
 // A limit that has fallen, and one with which the penalty would be no larger than it was.
@@ -35,6 +35,14 @@ pub fn drops(
     }
 
     if unfallen.is_harsher_than(was) { return none }
-    Drop { link, enough: min(unfallen.limit, unfallen.required) }
+    Drop {
+      link: Link { ..link, after: paying_twin(sides.renewal, link.after) },
+      enough: min(unfallen.limit, unfallen.required),
+    }
   })
+}
+
+// If a twin falls below another, the cut is listed under the one that now pays.
+fn paying_twin(terms: [Term], term: Term) -> Term {
+  terms.first_where(it => are_twins(it, term) and not is_idle_twin(terms, it)) else term
 }

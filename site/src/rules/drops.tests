@@ -97,3 +97,12 @@ test "a clause that's stricter for one item isn't blamed for another's lower lim
     ("Coinsurance", "Stricter coinsurance", 0, 0),
   ]
 }
+
+test "a twin that falls below another is still one cut, under the one that now pays" {
+  sides = lowering(
+    [named(1, "Building", 1_000_000), named(2, "Debris", 25_000), coinsurance(3, 80)],
+    10_000,
+  )
+  expect found(sides) == [("Debris", "Lower limit", 1_000_000, 975_000)]
+  expect found(with_draft(sides)).is_empty()
+}
