@@ -69,6 +69,29 @@ The brief leaves these open, so they're this page's choices. Check them against 
   coverage, lowers the limit of a twin that doesn't pay, or makes a clause stricter.
 - An acceptance lapses if the cut's example gets worse, or it spreads to other perils or items.
 
+### The cuts together
+
+One line under the headline, on Changes and in the client report, says what the cuts come to in a
+single loss, with the damage to each item under it. It isn't a cut, so there's nothing to accept or
+restore, and nothing is saved for it.
+
+- The cuts are taken peril by peril, and the line gives the peril for which they come to the most,
+  or the first of equals on the Losses tab. A cut counts for every peril on which it pays less,
+  whichever its example names.
+- The damage is that of those cuts' examples. An item that's in none of them is spared.
+- It goes by the renewal with its chosen options. An accepted cut counts, a restored one doesn't,
+  and a partly restored one counts for what's left of it.
+- If a loss in the Losses tab's "Everything" column falls shorter still, the line gives that loss.
+- The line only shows when its total is more than the headline's figure.
+
+These finer points are this page's choices.
+
+- An item that's in several examples has the largest of their damages, and not their sum.
+- An item is also spared if the peril can't damage it, even though it's in an example.
+- The total is what that one loss pays less, so it needn't be the sum of the rows. A higher
+  deductible adds nothing where the damage is over a lower limit anyway.
+- A cut that only a loss of your own shows counts just for the peril that you gave that loss.
+
 ### Cash value and coinsurance
 
 An item's depreciation is a whole percentage from 0 to 100, and a coinsurance clause's is from 1 to
