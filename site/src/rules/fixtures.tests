@@ -61,6 +61,39 @@ pub fn adding(id: Id, price: Dollars, adds: List<Term>, is_chosen: Bool = false)
   PricedOption { endorsement: Endorsement { id, name: "Option {id}", adds }, price, is_chosen }
 }
 
+pub const income = 4
+
+pub const business: List<Item> = [
+  Item { id: building, name: "Shop", value: 1_000_000 },
+  Item { id: stock, name: "Stock", value: 400_000 },
+  Item { id: income, name: "Income", value: 700_000 },
+]
+
+// A coverage for each of the business's items, at its full value unless it's given a limit.
+pub fn insured(
+  on_shop: Dollars = 1_000_000,
+  on_stock: Dollars = 400_000,
+  on_income: Dollars = 700_000,
+) -> List<Term> {
+  [
+    named(10, "Building", on_shop),
+    named(11, "Contents", on_stock, on: [stock]),
+    named(12, "Earnings", on_income, on: [income]),
+  ]
+}
+
+pub fn business_with(expiring: List<Term>, renewal: List<Term>) -> Comparison {
+  Comparison {
+    items: business,
+    expiring: Policy { terms: expiring },
+    renewal: Policy { terms: renewal },
+  }
+}
+
+pub fn three_lower_limits() -> Comparison {
+  business_with(insured(), insured(on_shop: 800_000, on_stock: 250_000, on_income: 470_000))
+}
+
 // The renewal drops the building's own deductible, which only costs the client anything when the
 // building is damaged far more lightly than the stock. No sample is that uneven.
 pub fn uneven_renewal() -> Comparison {

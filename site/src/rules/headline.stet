@@ -18,6 +18,11 @@ pub type Headline =
 
 pub fn Headline.is_good_news(self) -> Bool { self is :no_cuts | :all_restored }
 
+// How much less it says that the renewal pays.
+pub fn Headline.figure(self) -> Int {
+  if self is :pays_less(_, shortfall) { shortfall } else { 0 }
+}
+
 pub fn headline(changes: [Change]) -> Headline {
   // The client is never told that all is well while any cut is left, even one that's accepted.
   claim result.is_good_news() == every change in changes { change.left.is_empty() }

@@ -1,0 +1,159 @@
+import ./comparison { Comparison, PricedOption }
+import ./cuts { find_cuts }
+import ./fixtures {
+  building, business, business_with, cash_value, coinsurance, exclusion, flat, income, insured,
+  named, shared, stock, three_lower_limits, uneven_renewal,
+}
+import ./own_loss { Amount, OwnLoss }
+import ./policy { Endorsement }
+import ./review { review }
+import ./terms { Id, Term }
+
+fn changes_in(comparison: Comparison) -> List<Change> {
+  quoted = find_cuts(comparison.as_quoted(), comparison.items)
+  review(quoted, find_cuts(comparison.as_chosen(), comparison.items), comparison)
+}
+
+fn line_in(comparison: Comparison) -> Trial? {
+  together(changes_in(comparison), comparison.as_chosen(), comparison.items)
+}
+
+data Told { peril: Peril, damages: List<(Id, Int)>, pays: (Int, Int) }
+
+fn told(comparison: Comparison) -> Told? {
+  trial = try line_in(comparison)
+  Told {
+    peril: trial.loss.peril,
+    damages: trial.loss.damages.map(it => (it.item, Int(it.amount))),
+    pays: (trial.expiring_pays(), trial.renewal_pays()),
+  }
+}
+
+// A chosen option that puts a term in place of the one with this id.
+fn replacing(id: Id, term: Term) -> PricedOption {
+  endorsement = Endorsement { id: term.id + 100, name: term.name, deletes: [id], adds: [term] }
+  PricedOption { endorsement, price: 0, is_chosen: true }
+}
+
+const all_lost: List<(Id, Int)> = [(building, 1_000_000), (stock, 400_000), (income, 700_000)]
+
+test "three lower limits come to their sum, in the first of equal perils" {
+  expect told(three_lower_limits())
+    == Told { peril: :fire, damages: all_lost, pays: (2_100_000, 1_520_000) }
+}
+
+test "a partly restored cut counts for what's left, and a restored one doesn't count" {
+  var comparison = three_lower_limits()
+  comparison.options = [replacing(12, named(20, "Earnings", 600_000, on: [income]))]
+  expect told(comparison) == Told { peril: :fire, damages: all_lost, pays: (2_100_000, 1_650_000) }
+
+  comparison.options = [replacing(12, named(20, "Earnings", 700_000, on: [income]))]
+  expect told(comparison)
+    == Told { peril: :fire, damages: all_lost[..2], pays: (1_400_000, 1_050_000) }
+
+  comparison.options.push(replacing(11, named(21, "Contents", 400_000, on: [stock])))
+  expect told(comparison) is none
+}
+
+test "an improvement on an item that's in no example doesn't shrink the total" {
+  comparison =
+    business_with(insured(on_income: 400_000), insured(on_shop: 800_000, on_stock: 250_000))
+  expect told(comparison)
+    == Told { peril: :fire, damages: all_lost[..2], pays: (1_400_000, 1_050_000) }
+}
+
+test "cuts only add up on a peril that they share" {
+  excluded: List<Term> = [
+    exclusion(20, on: [stock], perils: [:flood]),
+    exclusion(21, on: [income], perils: [:earthquake]),
+  ]
+  apart = business_with(insured(), insured() + excluded)
+  expect headline(changes_in(apart)).figure() == 700_000 and told(apart) is none
+  expect told(business_with(insured(), insured(on_shop: 800_000) + excluded)) == Told {
+    peril: :earthquake,
+    damages: [(building, 1_000_000), (income, 700_000)],
+    pays: (1_700_000, 800_000),
+  }
+}
+
+test "a penalty is counted at its example, since a total loss would hide it" {
+  comparison = business_with(
+    insured(on_shop: 600_000),
+    insured(on_shop: 600_000, on_stock: 300_000) + [coinsurance(20, 80, on: [building])],
+  )
+  expect told(comparison) == Told {
+    peril: :fire,
+    damages: [(building, 600_000), (stock, 400_000)],
+    pays: (1_000_000, 750_000),
+  }
+}
+
+test "two higher deductibles come to their sum in a small loss" {
+  comparison = business_with(
+    insured() + [flat(20, 5000, on: [building]), flat(21, 1000, on: [stock])],
+    insured() + [flat(20, 25_000, on: [building]), flat(21, 10_000, on: [stock])],
+  )
+  expect told(comparison)
+    == Told { peril: :fire, damages: [(building, 25_000), (stock, 10_000)], pays: (29_000, 0) }
+}
+
+test "a cut counts for a peril that its example doesn't name" {
+  var comparison = three_lower_limits()
+  comparison.items[1].perils = [:flood, :theft]
+  expect told(comparison) == Told { peril: :flood, damages: all_lost, pays: (2_100_000, 1_520_000) }
+}
+
+test "there's no line for a copy, or for clauses that cost nothing" {
+  expect told(business_with(insured(), insured())) is none
+  stricter = business_with(insured(), insured() + [cash_value(20), coinsurance(21, 80)])
+  expect changes_in(stricter).size == 2 and told(stricter) is none
+}
+
+// The examples are losses of $25,000 and $605,000 to the shop, and $10,000 to the stock.
+test "an item that's in several examples has the largest of their damages" {
+  before = insured(on_shop: 600_000) + [flat(20, 5000, on: [building])]
+  after =
+    insured(on_shop: 500_000) + [flat(20, 25_000, on: [building]), flat(21, 10_000, on: [stock])]
+  expect told(business_with(before, after)) == Told {
+    peril: :fire,
+    damages: [(building, 605_000), (stock, 10_000)],
+    pays: (610_000, 500_000),
+  }
+}
+
+// The example of the shared limit is a fire that destroys the shop and the stock.
+test "an item in an example is spared by a peril that can't damage it" {
+  var comparison = business_with(
+    insured(),
+    insured() + [
+      shared(20, 900_000, on: [building, stock]),
+      exclusion(21, on: [income], perils: [:earthquake]),
+    ],
+  )
+  comparison.items[1].perils = [:fire]
+  expect told(comparison) == Told {
+    peril: :earthquake,
+    damages: [(building, 1_000_000), (income, 700_000)],
+    pays: (1_700_000, 900_000),
+  }
+}
+
+test "a cut that only the broker's own loss shows counts too, for that loss's peril" {
+  var comparison = uneven_renewal()
+  comparison.items.push(business[2])
+  earnings = named(20, "Earnings", 700_000, on: [income])
+  comparison.expiring.terms.extend([earnings, flat(21, 0, on: [income])])
+  comparison.renewal.terms.extend([earnings, flat(21, 7000, on: [income])])
+  expect told(comparison) is none
+
+  amounts: List<Amount> = [
+    Amount { item: building, amount: 1000 },
+    Amount { item: stock, amount: 60_000 },
+  ]
+  comparison.own_losses.push(OwnLoss { peril: :flood, amounts })
+  expect told(comparison) == Told {
+    peril: :flood,
+    damages: [(building, 1000), (stock, 60_000), (income, 7000)],
+    pays: (62_000, 36_000),
+  }
+}
