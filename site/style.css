@@ -42,8 +42,11 @@ h1, h2, h3 { font-family: var(--font-heading) }
 /* The verdict */
 
 .verdict { display: flex; flex-wrap: wrap; align-items: center; justify-content: space-between; gap: 1rem 2.5rem; margin: 1.5rem 0 }
-.headline { flex: 1 1 28rem; margin: 0; font: 600 clamp(1.35rem, 2.3vw, 1.85rem) / 1.25 var(--font-heading) }
+.news { flex: 1 1 28rem }
+.headline { margin: 0; font: 600 clamp(1.35rem, 2.3vw, 1.85rem) / 1.25 var(--font-heading) }
 .headline span { display: block }
+.together p { margin: 0.5rem 0 0; font: 1.1rem / 1.35 var(--font-heading) }
+.together .muted { margin-top: 0.15rem; font: 0.82rem / 1.5 var(--font-sans); overflow-wrap: anywhere }
 .premiums { display: flex; gap: 1.75rem; margin: 0 }
 .premiums div { padding-left: 0.75rem; border-left: 3px solid var(--side) }
 .premiums dt, .premiums .muted { font-size: 0.8rem; color: var(--muted-foreground) }
@@ -215,7 +218,8 @@ fieldset.toggles { display: flex; flex-flow: row wrap; gap: 0.35rem; min-width: 
 .paper > header { padding-bottom: 0.75rem; border-bottom: 2px solid var(--foreground) }
 .paper h2 { margin: 0; font-size: 1.8rem }
 .paper h3 { margin: 1.9rem 0 0.3rem; font-size: 1.25rem; break-after: avoid }
-.paper .headline { flex-basis: 100%; font-size: 1.3rem }
+.paper .news { flex-basis: 100% }
+.paper .headline { font-size: 1.3rem }
 .paper > footer { margin-top: 2rem; font-size: 0.78rem; color: var(--muted-foreground); break-inside: avoid }
 .byline { margin: 0.25rem 0 0; color: var(--muted-foreground) }
 .advice { margin: 0; white-space: pre-wrap; overflow-wrap: anywhere }

@@ -11,6 +11,7 @@ import ./rules/review { Change, review }
 import ./rules/saving { check_savable, read_comparison }
 import ./rules/stricter { stricter_reach }
 import ./rules/terms { Id }
+import ./rules/together { together }
 import ./rules/trial { Side, Sides }
 
 var history = undo.History<Comparison>.new(max_steps: 200)
@@ -38,6 +39,7 @@ live current_cuts = if @sides == @quoted { @quoted_cuts } else { find_cuts(@side
 pub live improvements = find_improvements(@sides, @items)
 pub live changes = review(@quoted_cuts, @current_cuts, @comparison)
 pub live undecided = @changes.count(change => not change.is_decided())
+pub live cuts_together = together(@changes, @sides, @items)
 
 // The proofs stop at the rules, so these check that each rule is given the right policies.
 tested claim every term in removed_coverages(@sides, @items) {

@@ -1,9 +1,11 @@
 // Puts terms and figures into a client's words.
 import ./cuts { Cut, Example }
 import ./headline { Headline }
+import ./loss { Loss }
 import ./money { brief, dollars, from_hundredths }
 import ./samples { Turn }
 import ./terms { Id, Item, Peril, Rule, Scope }
+import ./trial { Trial }
 
 // Joins names as "A, B and C".
 pub fn listed(names: [Text]) -> Text {
@@ -17,6 +19,10 @@ pub fn item_name(items: [Item], id: Id) -> Text {
 
 pub fn item_names(items: [Item], ids: [Id]) -> Text {
   if ids.is_empty() { "Everything" } else { listed(ids.map(id => item_name(items, id))) }
+}
+
+pub fn damages_text(loss: Loss, items: [Item]) -> Text {
+  loss.damages.map(it => "{item_name(items, it.item)} {dollars(it.amount)}").join(" · ")
 }
 
 pub fn peril_names(perils: [Peril]) -> Text {
@@ -80,6 +86,13 @@ pub fn headline_text(headline: Headline) -> Text {
     :no_cuts => "No cuts were found."
     :all_restored => "Every cut that was found is restored."
   }
+}
+
+pub fn together_text(trial: Trial) -> Text {
+  loss = "{trial.loss.peril.event} that costs {dollars(trial.loss.total())}"
+  (before, after) = (dollars(trial.expiring_pays()), dollars(trial.renewal_pays()))
+  "Together, the cuts come to {dollars(trial.shortfall())} in {loss}. "
+    + "The expiring policy pays {before}, and the renewal pays {after}."
 }
 
 // Describes a cut that remains once an option has replaced the one that was quoted.

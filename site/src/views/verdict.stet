@@ -1,8 +1,8 @@
-// The comparison in two sentences and a few figures.
+// The comparison in a few sentences and figures.
 import ../desk
 import ../rules/headline { headline }
 import ../rules/money { dollars }
-import ../rules/wording { headline_text, more_or_less }
+import ../rules/wording { damages_text, headline_text, more_or_less, together_text }
 
 pub view Verdict() {
   live comparison = desk.comparison
@@ -10,12 +10,20 @@ pub view Verdict() {
   live news = headline(desk.changes)
 
   <section class="verdict">
-    <p class="headline">
-      <span>"The renewal costs {more_or_less(@extra_cost)}. "</span>
-      <span class={if @news.is_good_news() { "good" } else { "bad" }}>
-        {headline_text(@news)}
-      </span>
-    </p>
+    <div class="news">
+      <p class="headline">
+        <span>"The renewal costs {more_or_less(@extra_cost)}. "</span>
+        <span class={if @news.is_good_news() { "good" } else { "bad" }}>
+          {headline_text(@news)}
+        </span>
+      </p>
+      if desk.cuts_together is some(trial) {
+        <div class="together">
+          <p>{together_text(trial)}</p>
+          <p class="muted">{damages_text(trial.loss, desk.items)}</p>
+        </div>
+      }
+    </div>
     <dl class="premiums">
       <div class="expiring">
         <dt>"Expiring premium"</dt>

@@ -5,7 +5,7 @@ import ../rules/money { dollars }
 import ../rules/settlement { Line }
 import ../rules/terms { Term }
 import ../rules/trial { Trial }
-import ../rules/wording { item_name, listed, more_or_less }
+import ../rules/wording { damages_text, listed, more_or_less }
 import ../rules/working { Step }
 import ./plain_table { PlainTable, figures, words }
 
@@ -33,9 +33,7 @@ pub view WorkedExample(loss: Loss) {
       </strong>
       if @is_amended { " with its options." } else { "." }
     </p>
-    <p class="damages">
-      {loss.damages.map(it => "{item_name(desk.items, it.item)} {dollars(it.amount)}").join(" · ")}
-    </p>
+    <p class="damages">{damages_text(loss, desk.items)}</p>
     <PlainTable label="Worked example" size={@steps.size} columns={@columns}>
       view cell(row, field) {
         step = @steps[row]

@@ -1,0 +1,86 @@
+import test_tabs { BrowserTab, css }
+import ../rules/comparison { PricedOption }
+import ../rules/fixtures {
+  business_with, exclusion, income, insured, named, stock, three_lower_limits,
+}
+import ../rules/policy { Endorsement }
+import ../rules/terms { Id, Term }
+import ./helpers { change_rows, headline_of, open_with }
+
+with test_tabs
+
+// Reads the line and the damage under it, which have to be the same on both screens.
+fn line_of(tab: BrowserTab) -> List<Text> {
+  tab.click("Client report")
+  in_report = tab.texts(css(".paper .together p"))
+  tab.click("Changes")
+  expect tab.texts(css(".together p")) == in_report
+  in_report
+}
+
+const all_three: List<Text> = [
+  "Together, the cuts come to $580,000 in a fire that costs $2,100,000. The expiring policy pays $2,100,000, and the renewal pays $1,520,000.",
+  "Shop $1,000,000 · Stock $400,000 · Income $700,000",
+]
+
+test "the total is under the headline, is no cut, and outlasts an acceptance" {
+  tab = open_with(three_lower_limits())
+  expect headline_of(tab).ends_with("After a fire that costs $700,000, it pays $230,000 less.")
+  expect line_of(tab) == all_three
+  tab.click("Lower limit: Building")
+  tab.click("Accept this cut")
+  expect change_rows(tab) == [
+    "Earnings −$230,000 Lower limit To decide",
+    "Building −$200,000 Lower limit Accepted",
+    "Contents −$150,000 Lower limit To decide",
+  ]
+  expect line_of(tab) == all_three
+}
+
+test "the total is printed" {
+  tab = open_with(three_lower_limits())
+  tab.click("Client report")
+  tab.set_printing(true)
+  expect all_three.all(words => tab.is_visible(words))
+}
+
+fn offer(name: Str, replaces: Id, term: Term) -> PricedOption {
+  endorsement = Endorsement { id: term.id + 100, name, deletes: [replaces], adds: [term] }
+  PricedOption { endorsement, price: 100 }
+}
+
+test "the total follows the chosen options, and goes when one cut is left" {
+  var comparison = three_lower_limits()
+  comparison.options = [
+    offer("Some earnings", 12, named(20, "Earnings", 600_000, on: [income])),
+    offer("All earnings", 12, named(21, "Earnings", 700_000, on: [income])),
+    offer("All contents", 11, named(22, "Contents", 400_000, on: [stock])),
+  ]
+  tab = open_with(comparison)
+  tab.click("Some earnings")
+  expect line_of(tab) == [
+    "Together, the cuts come to $450,000 in a fire that costs $2,100,000. The expiring policy pays $2,100,000, and the renewal pays $1,650,000.",
+    "Shop $1,000,000 · Stock $400,000 · Income $700,000",
+  ]
+  tab.click("All earnings")
+  expect line_of(tab) == [
+    "Together, the cuts come to $350,000 in a fire that costs $1,400,000. The expiring policy pays $1,400,000, and the renewal pays $1,050,000.",
+    "Shop $1,000,000 · Stock $400,000",
+  ]
+  tab.click("Lower limit: Contents")
+  tab.click("All contents")
+  expect line_of(tab).is_empty()
+}
+
+test "the total names its own peril, and only shows when it's more than the headline's figure" {
+  excluded: List<Term> = [
+    exclusion(20, on: [stock], perils: [:flood]),
+    exclusion(21, on: [income], perils: [:earthquake]),
+  ]
+  apart = open_with(business_with(insured(), insured() + excluded))
+  expect headline_of(apart).ends_with("$700,000 less.") and line_of(apart).is_empty()
+  expect line_of(open_with(business_with(insured(), insured(on_shop: 800_000) + excluded))) == [
+    "Together, the cuts come to $900,000 in an earthquake that costs $1,700,000. The expiring policy pays $1,700,000, and the renewal pays $800,000.",
+    "Shop $1,000,000 · Income $700,000",
+  ]
+}
