@@ -10,6 +10,7 @@ import ./rules/policy { Policy }
 import ./rules/review { Change, review }
 import ./rules/saving { check_savable, read_comparison }
 import ./rules/stricter { stricter_reach }
+import ./rules/survey { survey_everything }
 import ./rules/terms { Id }
 import ./rules/together { together }
 import ./rules/trial { Side, Sides }
@@ -35,11 +36,12 @@ pub live quoted = @comparison.as_quoted()
 // The searches depend on the terms alone, so a new name or an acceptance doesn't run them again.
 live quoted_cuts = find_cuts(@quoted, @items)
 live current_cuts = if @sides == @quoted { @quoted_cuts } else { find_cuts(@sides, @items) }
+live everything = survey_everything(@sides, @items)
 
 pub live improvements = find_improvements(@sides, @items)
 pub live changes = review(@quoted_cuts, @current_cuts, @comparison)
 pub live undecided = @changes.count(change => not change.is_decided())
-pub live cuts_together = together(@changes, @sides, @items)
+pub live cuts_together = together(@changes, @everything, @sides, @items)
 
 // The proofs stop at the rules, so these check that each rule is given the right policies.
 tested claim every term in removed_coverages(@sides, @items) {

@@ -2,6 +2,7 @@
 import ./cuts { Example }
 import ./loss { Event }
 import ./samples { samples }
+import ./terms { Item, Peril }
 import ./trial { Sides }
 
 // A renewal that pays less on one sample and more on another is reported as paying less.
@@ -9,6 +10,11 @@ pub type Outcome = less(by: Int) | more(by: Int) | same | never_paid
 
 // `example` is the smallest sample with that outcome.
 pub data Finding { outcome: Outcome, example: Example }
+
+// The grid's "Everything" column, without the perils that can damage nothing.
+pub fn survey_everything(sides: Sides, items: [Item]) -> List<Finding> {
+  Peril.all.filter_map(peril => survey(sides, Event(peril, items)))
+}
 
 // This is none if the event can damage nothing.
 pub fn survey(sides: Sides, event: Event) -> Finding? {

@@ -3,13 +3,18 @@ import ./cuts { Cut }
 import ./headline { headline }
 import ./loss { Damage, Loss }
 import ./review { Change }
+import ./survey { Finding }
 import ./terms { Item, Peril }
 import ./trial { Sides, Trial }
 
-// This is none unless it comes to more than the headline's figure.
-pub fn together(changes: [Change], sides: Sides, items: [Item]) -> Trial? {
+// This is none unless it comes to more than the headline's figure. `everything` is that column of
+// the Losses tab.
+pub fn together(changes: [Change], everything: [Finding], sides: Sides, items: [Item]) -> Trial? {
   left = changes.flat_map(change => change.left)
-  trials = Peril.all.map(peril => Trial(sides, joint_loss(left, peril, items)))
+  joint = Peril.all.map(peril => Trial(sides, joint_loss(left, peril, items)))
+
+  // The first of equals is taken, so one of the column's losses has to fall shorter still.
+  trials = joint + everything.map(finding => finding.example.run(sides))
   worst = try trials.max_by(trial => trial.shortfall())
   if worst.shortfall() > headline(changes).figure() { worst } else { none }
 }

@@ -1,12 +1,15 @@
 import ./comparison { Comparison, PricedOption }
 import ./cuts { find_cuts }
 import ./fixtures {
-  building, business, business_with, cash_value, coinsurance, exclusion, flat, income, insured,
-  named, shared, stock, three_lower_limits, uneven_renewal,
+  Clause, Sketch, aged_items, clauses, coverage, signs, sketched, building, business, business_with,
+  cash_value, coinsurance, exclusion, flat, income, insured, named, shared, stock,
+  three_lower_limits, uneven_renewal,
 }
+import ./loss { Event }
 import ./own_loss { Amount, OwnLoss }
-import ./policy { Endorsement }
+import ./policy { Endorsement, Policy }
 import ./review { review }
+import ./survey { survey, survey_everything }
 import ./terms { Id, Term }
 
 fn changes_in(comparison: Comparison) -> List<Change> {
@@ -15,7 +18,8 @@ fn changes_in(comparison: Comparison) -> List<Change> {
 }
 
 fn line_in(comparison: Comparison) -> Trial? {
-  together(changes_in(comparison), comparison.as_chosen(), comparison.items)
+  (sides, items) = (comparison.as_chosen(), comparison.items)
+  together(changes_in(comparison), survey_everything(sides, items), sides, items)
 }
 
 data Told { peril: Peril, damages: List<(Id, Int)>, pays: (Int, Int) }
@@ -155,5 +159,66 @@ test "a cut that only the broker's own loss shows counts too, for that loss's pe
     peril: :flood,
     damages: [(building, 1000), (stock, 60_000), (income, 7000)],
     pays: (62_000, 36_000),
+  }
+}
+
+// In the cut's example the stock bears the deductible, so its lower limit costs only $100,000. The
+// column's loss is the smallest that shows it all, and the stock's share is whole a dollar early.
+test "a loss to everything is given if it falls shorter still, in the first of equal perils" {
+  (perils, first) =
+    each((List<Peril>(), Peril.fire), ([Peril.flood, :theft][..].list(), Peril.flood))
+  var comparison =
+    business_with(insured() + [flat(20, 50_000)], insured(on_stock: 250_000) + [flat(20, 50_000)])
+  comparison.items[1].perils = perils
+  expect headline(changes_in(comparison)).figure() == 100_000
+  expect told(comparison) == Told {
+    peril: first,
+    damages: [(building, 999_999), (stock, 400_000), (income, 700_000)],
+    pays: (2_049_999, 1_899_999),
+  }
+}
+
+// Every item is covered, and the renewal may have a chosen option in place of its first term.
+fn drawn(
+  limits: (u8, u8),
+  sketches: (List<Sketch>, List<Sketch>),
+  added: (List<Clause>, List<Clause>),
+  restores: Bool,
+) -> Comparison {
+  all: List<Id> = [building, stock, signs]
+  Comparison {
+    items: aged_items,
+    expiring: Policy {
+      terms: [coverage(1, limits.0, all)] + sketched(sketches.0) + clauses(added.0),
+    },
+    renewal: Policy {
+      terms: [coverage(1, limits.1, all)] + sketched(sketches.1) + clauses(added.1),
+    },
+    options: [PricedOption { ..replacing(1, coverage(2, limits.0, all)), is_chosen: restores }],
+  }
+}
+
+test "the line is a loss that can happen, and no loss to everything falls shorter than is said" (
+  limits: (u8, u8),
+  sketches: (List<Sketch>, List<Sketch>),
+  added: (List<Clause>, List<Clause>),
+  restores: Bool,
+) {
+  comparison = drawn(limits, sketches, added, restores)
+  news = headline(changes_in(comparison))
+  var most_said = news.figure()
+  if line_in(comparison) is some(trial) {
+    expect trial.shortfall() > most_said and not news.is_good_news()
+    most_said = trial.shortfall()
+    struck = aged_items.filter(item => trial.loss.damages.any(it => it.item == item.id))
+    expect trial.loss.damages.map(it => it.item) == struck.map(item => item.id)
+    expect struck.all(item => item.is_at_risk_from(trial.loss.peril))
+    expect trial.loss.damages.all(it => it.amount > 0)
+  }
+
+  for peril in Peril.all {
+    if survey(comparison.as_chosen(), Event(peril, aged_items))?.outcome is some(:less(amount)) {
+      expect amount <= most_said
+    }
   }
 }

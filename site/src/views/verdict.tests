@@ -1,7 +1,7 @@
 import test_tabs { BrowserTab, css }
 import ../rules/comparison { PricedOption }
 import ../rules/fixtures {
-  business_with, exclusion, income, insured, named, stock, three_lower_limits,
+  business_with, exclusion, flat, income, insured, named, stock, three_lower_limits,
 }
 import ../rules/policy { Endorsement }
 import ../rules/terms { Id, Term }
@@ -83,4 +83,20 @@ test "the total names its own peril, and only shows when it's more than the head
     "Together, the cuts come to $900,000 in an earthquake that costs $1,700,000. The expiring policy pays $1,700,000, and the renewal pays $800,000.",
     "Shop $1,000,000 · Income $700,000",
   ]
+}
+
+test "a loss in the Everything column is given if it falls shorter than the cuts' examples" {
+  deductible = flat(20, 50_000)
+  tab = open_with(
+    business_with(insured() + [deductible], insured(on_stock: 250_000) + [deductible])
+  )
+  expect headline_of(tab).ends_with("After a fire that costs $400,000, it pays $100,000 less.")
+  expect line_of(tab) == [
+    "Together, the cuts come to $150,000 in a fire that costs $2,099,999. The expiring policy pays $2,049,999, and the renewal pays $1,899,999.",
+    "Shop $999,999 · Stock $400,000 · Income $700,000",
+  ]
+  tab.click("Losses")
+  tab.click("Fire, Everything")
+  expect tab.texts(css("#picked-event .outcome"))
+    == ["After a fire that costs $2,099,999, the renewal pays $150,000 less."]
 }
