@@ -2,6 +2,7 @@
 import ./cuts { Example }
 import ./loss { Event }
 import ./samples { samples }
+import ./sweep { settle_alike }
 import ./terms { Item, Peril }
 import ./trial { Sides }
 
@@ -11,9 +12,17 @@ pub type Outcome = less(by: Int) | more(by: Int) | same | never_paid
 // `example` is the smallest sample with that outcome.
 pub data Finding { outcome: Outcome, example: Example }
 
-// The grid's "Everything" column, without the perils that can damage nothing.
+// The grid's "Everything" column. Sampling is slow with many items, so this leaves out a peril
+// that's treated just like an earlier one, as most are.
 pub fn survey_everything(sides: Sides, items: [Item]) -> List<Finding> {
-  Peril.all.filter_map(peril => survey(sides, Event(peril, items)))
+  Peril.all
+    .filter(peril => not is_like_earlier(sides, items, peril))
+    .filter_map(peril => survey(sides, Event(peril, items)))
+}
+
+pub fn is_like_earlier(sides: Sides, items: [Item], peril: Peril) -> Bool {
+  event = Event(peril, items)
+  Peril.all[..Int(peril)].any(earlier => settle_alike(sides, Event(earlier, items), event))
 }
 
 // This is none if the event can damage nothing.

@@ -204,20 +204,27 @@ test "the line is a loss that can happen, and no loss to everything falls shorte
   added: (List<Clause>, List<Clause>),
   restores: Bool,
 ) {
-  comparison = drawn(limits, sketches, added, restores)
+  var comparison = drawn(limits, sketches, added, restores)
+
+  // Where any peril can damage the items, most are treated alike, and only the first is sampled.
+  if each(true, false) {
+    for edit item in comparison.items { item.perils = [] }
+  }
+
   news = headline(changes_in(comparison))
   var most_said = news.figure()
   if line_in(comparison) is some(trial) {
     expect trial.shortfall() > most_said and not news.is_good_news()
     most_said = trial.shortfall()
-    struck = aged_items.filter(item => trial.loss.damages.any(it => it.item == item.id))
+    struck = comparison.items.filter(item => trial.loss.damages.any(it => it.item == item.id))
     expect trial.loss.damages.map(it => it.item) == struck.map(item => item.id)
     expect struck.all(item => item.is_at_risk_from(trial.loss.peril))
     expect trial.loss.damages.all(it => it.amount > 0)
   }
 
   for peril in Peril.all {
-    if survey(comparison.as_chosen(), Event(peril, aged_items))?.outcome is some(:less(amount)) {
+    if survey(comparison.as_chosen(), Event(peril, comparison.items))?.outcome
+        is some(:less(amount)) {
       expect amount <= most_said
     }
   }
