@@ -5,13 +5,15 @@ import ./rules/bakery { bakery }
 import ./rules/comparison { Comparison, Words }
 import ./rules/cuts { find_cuts, find_improvements }
 import ./rules/entry { Mistake }
+import ./rules/headline { headline }
+import ./rules/loss { Event }
 import ./rules/pairing { added_coverages, removed_coverages }
 import ./rules/policy { Policy }
 import ./rules/review { Change, review }
 import ./rules/saving { check_savable, read_comparison }
 import ./rules/stricter { stricter_reach }
-import ./rules/survey { survey_everything }
-import ./rules/terms { Id }
+import ./rules/survey { survey, survey_everything }
+import ./rules/terms { Id, Peril }
 import ./rules/together { together }
 import ./rules/trial { Side, Sides }
 
@@ -57,6 +59,12 @@ tested claim every term in added_coverages(@sides, @items) {
 tested claim every term in @sides.renewal {
   stricter_reach(@sides, @items, term) is none
     or @changes.any(it => it.left.any(cut => cut.term == term))
+}
+
+tested claim every peril in Peril.all {
+  if survey(@sides, Event(peril, @items))?.outcome is some(:less(amount)) {
+    amount <= (@cuts_together?.shortfall() else headline(@changes).figure())
+  }
 }
 
 pub live can_undo = @history.can_undo()

@@ -15,18 +15,32 @@ pub data Finding { outcome: Outcome, example: Example }
 // The grid's "Everything" column. Sampling is slow with many items, so this leaves out a peril
 // that's treated just like an earlier one, as most are.
 pub fn survey_everything(sides: Sides, items: [Item]) -> List<Finding> {
-  Peril.all
-    .filter(peril => not is_like_earlier(sides, items, peril))
-    .filter_map(peril => survey(sides, Event(peril, items)))
+  claim every peril in Peril.all {
+    if not is_like_earlier(sides, items, peril)
+        and survey(sides, Event(peril, items)) is some(finding) {
+      result.has(finding)
+    }
+  }
+
+  distinct = Peril.all.filter(peril => not is_like_earlier(sides, items, peril))
+  distinct.filter_map(peril => survey(sides, Event(peril, items)))
 }
 
 pub fn is_like_earlier(sides: Sides, items: [Item], peril: Peril) -> Bool {
+  claim result == any earlier: Peril {
+    Int(earlier) < Int(peril) and settle_alike(sides, Event(earlier, items), Event(peril, items))
+  }
+
   event = Event(peril, items)
   Peril.all[..Int(peril)].any(earlier => settle_alike(sides, Event(earlier, items), event))
 }
 
 // This is none if the event can damage nothing.
 pub fn survey(sides: Sides, event: Event) -> Finding? {
+  claim if result is some(Finding { outcome: :less(amount), example }) {
+    example.run(sides).shortfall() == amount
+  }
+
   trials = samples(sides, event).map(sample => sample.trial)
   worst = try trials.min_by(trial => -trial.shortfall())
   best = try trials.min_by(trial => trial.shortfall())

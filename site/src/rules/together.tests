@@ -229,3 +229,19 @@ test "the line is a loss that can happen, and no loss to everything falls shorte
     }
   }
 }
+
+// The renewal has its old limit back and at most one more term and clause, so cuts are scarce.
+test "there's no line under good news" (
+  limits: (u8, u8),
+  kept: (List<Sketch>, List<Clause>),
+  added: (Sketch?, Clause?),
+) {
+  (terms, common) = (kept.0[..min(kept.0.size, 7)].list(), kept.1[..min(kept.1.size, 3)].list())
+  comparison = drawn(
+    limits,
+    (terms, terms + [added.0].filter_map(it => it)),
+    (common, common + [added.1].filter_map(it => it)),
+    true,
+  )
+  expect not headline(changes_in(comparison)).is_good_news() or line_in(comparison) is none
+}
