@@ -218,7 +218,22 @@ options, is only tested.
 **The headline is never good news while a loss in the report pays less** under the renewal with its
 chosen options. This is proved for your own losses and for every cut's example, whatever the samples
 found. Which row such a loss is listed in is only tested, and so is that an improvement's example
-pays more.
+pays more, and that good news never has the cuts' total under it.
+
+**The cuts' total is what the expiring policy pays on one loss, less what the renewal pays.** It's
+proved:
+
+- That the line's loss is settled by both policies, and falls shorter than the headline's figure.
+- That it's the cuts' loss for some peril, or one of the "Everything" column's.
+- That the cuts' loss for a peril takes in the example of every cut that's left for it, as far as
+  the peril can damage those items, and has no more damage to an item than one of them has.
+- That the larger of the headline's figure and the line's is never less than the shortfall on any
+  peril's such loss, or than a shortfall in the "Everything" column.
+
+That last proof skips the cell of a peril which damages the same items as an earlier one, and which
+no term tells from it, since only the earlier is sampled. Those cells are only tested, on generated
+policies and by a tested claim in desk.stet. Which of equal losses is given is only tested, and so
+are the line's words, and that Changes and the report have the same line, which one view draws.
 
 **A coverage with no counterpart is shown as removed or added, however small,** even beside a larger
 one on the same items, and even if it's an option that takes it away. It's proved:
@@ -280,7 +295,7 @@ exactly, and adding it to the report makes it a cut.
 
 site/src/rules has the rules, with no state or views. Read terms, clauses, settlement and trial
 first, and then counterparts, pairing, samples, stricter, drops, probes, sweep, cuts, report_losses,
-review and headline. site/src/desk.stet has the state, and site/src/views the screens.
+review, headline and together. site/src/desk.stet has the state, and site/src/views the screens.
 
 It uses Stet's look, data_table, undo, tabs, dialog, menus, toasts, tooltips, shortcuts,
 MultiSelect, uploads and icons. MultiSelect was left for perils and items, which are checkboxes,
