@@ -1,0 +1,92 @@
+# Reviews
+
+## 2027-01-09, at 7e28ebf
+
+### What was tried
+
+- 600 generated comparisons on the built page in Chromium, with values up to $10,000,000,000. Their
+  payouts matched a separate model, which chooses deductibles item by item as the page does (see bug
+  1). The cuts' total kept the ticket's three rules in all of them, and nothing panicked.
+- 8,000 more through the rules, with every "Price an option" draft chosen, and the "Everything"
+  column checked against 300 sizes of loss.
+- Changing earlier entries, two tabs, full storage, Ctrl+Z in a form, a file cut short, and
+  replacing a comparison and getting it back by Open and by Undo. No work was lost without warning.
+- The report's print styles in dark mode, but not its page breaks.
+- Long schedules. With 30 items a tab opens in about 2 s or less. With 100, Changes takes 7 to 11 s,
+  and Losses 19 s.
+
+Unless a case says otherwise, it has the ticket's client: Shop $1,000,000, Stock $400,000 and Income
+$700,000, each with its own coverage at full value. A term is for any peril and for Everything.
+
+### Bugs, worst first
+
+**1. Of a flat and a percentage deductible on the same items, the smaller can be taken, or both.
+That can hide a cut.**
+
+- Input: both policies have a $25,000 deductible, and the renewal adds a second, of 2% of value. Try
+  a fire that does $100,000 of damage to each item.
+- Right: README.md says that of two such deductibles only the larger applies, and that a percentage
+  is of the full value of the damaged items. 2% of $2,100,000 is $42,000, so the renewal pays
+  $258,000 against $275,000. That's a cut of $17,000, which the page does find if the renewal has
+  only the 2%.
+- Seen: "No cuts were found." The renewal takes $25,000 and "pays the same", and the Losses tab's
+  "Everything" cell says "same".
+- The other way: the expiring policy has only the 2%, and the renewal has that and $15,000. A fire
+  does $100,000 each to the Shop and Stock. The larger is the 2%, at $28,000, but the renewal takes
+  $35,000, which is some of each. With $100,000 to Income too, it takes $35,000 in place of $42,000,
+  so adding a deductible makes it pay "$7,000 more".
+
+**2. A loss that can no longer happen stays in the report, and becomes a cut and the headline.**
+
+- Input: the renewal excludes flood on Stock. Add a loss of your own to the report: a flood, with
+  $100,000 to Stock. Then edit Stock so that it can be lost only to fire and theft.
+- Right: "No cuts were found." Flood can't damage Stock now, and README.md says that a change which
+  makes no difference for this client isn't a cut. The form wouldn't take that loss any more.
+- Seen: Changes and the client report say "After a flood that costs $100,000, it pays $100,000
+  less", with no warning. There's a cut to decide, "Contents: Less when several items are hit",
+  for this one item, with "No such term" on both sides. Meanwhile the Losses tab says "same" for
+  flood on Everything, and that flood can't damage Stock.
+
+**3. The cuts' total leaves out a cut that your own loss shows, for every peril but that loss's.**
+
+- Input: both policies have a 2% deductible, and one of $0 on Income. Only the expiring policy has
+  one of $20,000 on the Shop, and only the renewal excludes earthquake on Income. Add a flood to the
+  report, with $1,000 to the Shop and $60,000 to Stock. It's listed as a cut of $19,000.
+- Right: "Together, the cuts come to $719,000 in an earthquake that costs $761,000." That damage
+  pays $19,000 less in an earthquake too, and the ticket says "A cut counts for every peril on which
+  it pays less, whichever its example names." README.md calls this the page's choice, but the ticket
+  had settled it.
+- Seen: no line, under a headline of $700,000. Enter the same damage as an earthquake, and the line
+  appears.
+
+### For the owner to decide
+
+README.md or a claim allows each of these, but each could mislead a client. All were seen.
+
+- **"No cuts were found" when a loss to two of the three items pays $28,000 less.** Both policies
+  have Contents at $240,000 and a 4% deductible. The renewal adds one of $2,500 on Stock, which is
+  listed only as an improvement. The loss is a fire that destroys Stock and Income. Should the
+  search try pairs of items?
+- **The report can show a larger shortfall than the headline or the total.** In that case, also
+  lower Earnings to $671,900, and add a fire with $400,000 to Stock and $600,000 to Income. It pays
+  $28,000 less, under a headline of $100 and a total of $12,100. Should it count?
+- **A waiting period comes off buildings too.** The form starts on Everything. Left so, 72 hours
+  takes $8,219 off a fire to the Shop alone, and the page calls it "72 hours of income". Should the
+  form ask which item is income?
+- **A sublimit that's entered as a coverage adds to the blanket limit.** With $1,000,000 on the Shop
+  and Stock together, and $100,000 on Stock, losing both pays $1,100,000. The note beside it says
+  "in place of Blanket, and not on top of it". Should it point to shared limits?
+- **A draft can make the renewal worse.** Both policies have a $25,000 deductible, and only the
+  expiring one has 5% for flood. The cut is $5,000. Its draft, "Restore Flood", puts 5% on every
+  peril. Once that's chosen, the row says "Restored" and there's a new cut of $80,000.
+- **The total can miss a cut whose example the peril can't damage.** The Shop can be lost only to
+  fire, and Stock only to flood. Their one coverage falls from $1,000,000 to $300,000. The renewal
+  also excludes flood on Income, and newly covers a $200,000 van. A flood to Stock and Income is
+  $800,000 short, but there's no line under the headline's $700,000. Should the cut get an example
+  for that peril?
+- **An "Everything" cell can understate.** Both policies have Contents at $200,000, and $1,000,000
+  shared by the Shop and Stock. The renewal adds 80% coinsurance on Stock. The cell says −$60K, but
+  a fire that takes half of everything pays $75,000 less.
+- **The order of the items changes a payout, and they can't be reordered.** Both policies have
+  Building at $600,000, and the deductible rises from $5,000 to $50,000. A total loss pays the same
+  if the Shop is listed first, and $45,000 less if it's last.
