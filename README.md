@@ -187,109 +187,112 @@ The rule for pairing twins has its limits.
 
 ## The rules that it keeps
 
-Each proof is about the answer that a rule gives, and none says that the page can't panic. No proof
-covers what's drawn, which page tests read back.
+The proofs are about the answers that the rules give. That each screen gives a rule the right
+policies, items and options, and shows its answer, is only tested. So is reading what's typed in a
+form, and that the page doesn't panic. REVIEWS.md has the known bugs.
 
 **A payout never exceeds the loss or any limit that applies.** This is proved for any policy and any
-loss: for each item, for each coverage's limit and for each shared limit. The rest of a settlement
-is proved too, as it's described above:
+loss: for each item, for each coverage's limit and for each shared limit. A coverage's limit holds
+only what that coverage pays, so what a narrower one pays doesn't count against it.
+
+**A loss is settled as "How it reads a policy" describes.** It's proved:
 
 - Which terms the endorsements and the chosen options leave in force.
-- Which of two overlapping coverages, deductibles or coinsurance clauses applies, and that only one
-  of some twins pays.
+- Which of two overlapping coverages or coinsurance clauses applies, and that only one of some twins
+  pays.
 - Whether a coverage pays in place of a larger one, and that the one that's named is the largest.
 - How much the depreciation, each required limit and the penalty are, and that there's no penalty
   where a coverage has its required limit.
-- That no item is paid more than its damage less its depreciation, penalty and deductible.
-- How much a deductible is, that it's taken once, and which items bear it.
-- That nothing excluded or uncovered is paid, and that covered damage is paid in full, apart from
-  those three, unless it or an earlier item has used up one of its limits.
+- How much each deductible is, that it's taken once, and which items bear it.
+- That nothing excluded or uncovered is paid.
+- That an item is paid its covered damage less its depreciation, penalty and deductible. It's never
+  paid more, and only less if it or an earlier item has used up one of its limits.
 - That a worked example's steps add up.
 
-Reading what's typed in a form is only tested, and so are the warnings beside clauses, and which
-limit or clause an example names.
+For deductibles, the proofs say less than the rules do:
 
-**Both policies always face identical losses.** Payouts are compared through a `Trial`. It's proved
-that both of its settlements are of exactly the damages in its one loss, and that each is its own
-policy's. The loss has the client's items with their values and depreciation, so those are the same
-for both too. That a screen runs its trials on the right policies and items, with or without
-options, is only tested.
+- Which of two is the larger is proved for each item by itself, and not for the whole loss. So where
+  a flat and a percentage deductible overlap, a loss to several items can bear the smaller, or both.
+- A waiting period is proved to be a share of the value of the damaged items that it applies to,
+  whether or not they're income. So enter it for the income alone.
 
-**The headline is never good news while a loss in the report pays less** under the renewal with its
-chosen options. This is proved for your own losses and for every cut's example, whatever the samples
-found. Which row such a loss is listed in is only tested, and so is that an improvement's example
-pays more, and that good news never has the cuts' total under it.
+**Both policies always face identical losses.** It's proved that two payouts that are compared are
+for the very same damage, and that each is worked out from its own policy's terms.
 
-**The cuts' total is what the expiring policy pays on one loss, less what the renewal pays.** It's
-proved:
+**The headline is never good news while a cut is left, or a loss in the report pays less** under the
+renewal with its chosen options. This is proved, for your own losses and for every cut's example.
+It's also proved that every cut that's found is in the list to decide, and that the headline gives
+the example of the costliest, if that has one. It needn't be the worst loss in the report. Nothing
+checks that a loss of your own can still happen after you change an item's perils.
 
-- That the line's loss is settled by both policies, and falls shorter than the headline's figure.
-- That it's the cuts' loss for some peril, or one of the "Everything" column's.
-- That the cuts' loss for a peril takes in the example of every cut that's left for it, as far as
-  the peril can damage those items, and has no more damage to an item than one of them has.
-- That the larger of the headline's figure and the line's is never less than the shortfall on any
-  peril's such loss, or than a shortfall in the "Everything" column.
+**The cuts' total is what the expiring policy pays on one loss, less what the renewal pays.** That's
+proved, and so are these:
 
-That last proof skips the cell of a peril which damages the same items as an earlier one, and which
-no term tells from it, since only the earlier is sampled. Those cells are only tested, on generated
-policies and by a tested claim in desk.stet. Which of equal losses is given is only tested, and so
-are the line's words, and that Changes and the report have the same line, which one view draws.
+- The total is only given when it's more than the headline's figure.
+- Its loss is either the one that's built from the cuts' examples for a peril, or one from the
+  "Everything" column.
+- A loss that's built from the examples gives each item the largest of its damages in them, and
+  spares an item that the peril can't damage.
+- The larger of the headline's figure and the total is never less than the shortfall on any of those
+  losses.
+
+Which perils a cut counts for is only tested, and so is which of equal losses is given. The last
+proof covers the first of several perils that the terms and the items treat alike. The others'
+"Everything" cells are only tested.
 
 **A coverage with no counterpart is shown as removed or added, however small,** even beside a larger
 one on the same items, and even if it's an option that takes it away. It's proved:
 
 - Which coverages are counterparts, by the rules above, twins included. Only the last tie-break
-  between namesakes, by order of entry, is left open. Names are compared by Stet's own library.
-- That counterparts both cover a loss that can happen, unless they list the same or share a name.
-- That the pairs set a coverage apart exactly when it has no counterpart.
+  between namesakes, by order of entry, is left open.
+- That counterparts both cover a loss that can happen, unless they share a name or list the same
+  perils and items.
+- That counterparts share a row of the pairs, and that a coverage is Removed or Added there exactly
+  when it has none.
 - That a removed coverage has a row of its own in the list of changes, which isn't "Restored", and
   that an added one is in the list of improvements.
 - That a lower limit on an expiring twin that doesn't pay is a cut, and the reverse an improvement.
-- That every other cut that's found, with or without the chosen options, is in the list to decide.
-- That the headline is never good news while any cut is left, and that it names the example of the
-  costliest, if that has one.
 
-These proofs stop at site/src/desk.stet, which passes each rule's answer to the next. Two tested
-claims check that for removed and added coverages, after each step of the page tests. It's proved
-that counterparts share a row of the pairs. That a merged, split or regrouped row has nothing more
-in it is only tested, and so is every label but Removed, Added and Unchanged.
+Every label but Removed, Added and Unchanged is only tested, and so is that a merged, split or
+regrouped row has no unrelated coverage in it.
 
-**A stricter clause is always listed as a cut, however little it costs today.** It's proved that the
-search lists a clause as stricter exactly when it is, and the reverse as an improvement. It's also
-proved that such a clause is in the list to decide, by itself or as what's left of another cut, and
-keeps the headline from being good news. A tested claim checks that past desk.stet. No coinsurance
-counts as accepted at a higher percentage than was accepted, which is proved too. What a clause's
-cut costs is only tested, and so are its draft and whether a penalty is put down to a clause or a
-limit.
+**A stricter clause is always listed as a cut, however little it costs today.** It's proved that a
+clause is found to be stricter exactly when it is, and that the reverse is an improvement. It's also
+proved that no coinsurance counts as accepted at a higher percentage than was accepted. What the cut
+costs is only tested, and so is whether a penalty is put down to a clause or a limit.
 
 **When the renewal is an exact copy, nothing is removed or added, and twins are Unchanged.** This is
-proved of the pairs, even for a copy that's typed in again in another order. It takes each coverage
-to be on at least one of the client's items. The forms check that, but opening a file doesn't, and a
+proved of the pairs, even for a copy that's typed in again in another order, as long as each
+coverage is on one of the client's items. The forms check that, but opening a file doesn't, and a
 coverage on no item is shown as both Removed and Added. That a copy has no other cuts is only
 tested.
-
-**An id names one term of a policy.** This is checked at run time: when a comparison is loaded,
-before each edit is saved, and when two policies are put side by side. It's proved that nothing is
-settled without that last check. A file is also refused if a term repeats a peril or an item, or if
-two of its chosen options delete the same term. An edit faces the same check, so that what's saved
-can be loaded again. That a valid file or edit passes is only tested.
 
 **The client never pays for two options that are alternatives.** It's proved which options are
 alternatives, that choosing one drops its alternatives and no others, and that the premium adds just
 the chosen ones' prices. The rule is also checked whenever a comparison is opened or saved. Which of
 two stays chosen on opening is only tested.
 
-Everything else is only tested, including the search for any other kind of cut, each cut's example,
-and when else an acceptance lapses. Settlements are also compared with a model that pays a dollar at
-a time. The printout's styles are tested, but not its page breaks.
+**Two terms of a policy are never mistaken for each other.** That their ids differ is checked
+whenever a comparison is opened, saved or worked out, and it's proved that nothing is settled
+without the check. A file or an edit is also refused if a term repeats a peril or an item, and so is
+a file in which two chosen options delete the same term. That a valid file or edit passes is only
+tested.
 
-The search samples losses, and isn't exhaustive. On generated policies, the tests check that every
-loss to a single item that pays less has a cut that names it, and that whenever a cell on the Losses
-tab pays less, some cut names its peril. With clauses they check only the first, and only for a loss
-that pays over $1 less, as rounding can hide $1 between two samples. But a loss to just some of the
-items, or one that's uneven among them, can pay less with no cut listed, when that turns on which
-item bears a deductible or uses up a shared limit. "Try a loss of your own" settles any such loss
-exactly, and adding it to the report makes it a cut.
+Everything else is only tested. That includes the search for any other kind of cut, each cut's
+example and the terms that it names, the drafts, the warnings beside clauses, and when else an
+acceptance lapses. Settlements are also compared with a model that pays a dollar at a time. The
+printout's styles are tested, but not its page breaks.
+
+**The search tries sample losses, so it can miss a cut.** "No cuts were found" isn't a proof that no
+loss pays less, and a cell on the Losses tab has only the worst of its samples. A loss to just some
+of the items, or one that's uneven among them, can pay less with no cut listed, when that turns on
+which item bears a deductible or uses up a shared limit. "Try a loss of your own" settles any such
+loss, and adding it to the report makes it a cut.
+
+On generated policies, the tests check that every loss to a single item that pays less has a cut
+that names it, and that whenever a cell on the Losses tab pays less, some cut names its peril. With
+clauses they check only the first, and only for a loss that pays over $1 less, as rounding can hide
+$1 between two samples.
 
 ## The code
 
