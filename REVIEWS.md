@@ -90,3 +90,78 @@ README.md or a claim allows each of these, but each could mislead a client. All 
 - **The order of the items changes a payout, and they can't be reordered.** Both policies have
   Building at $600,000, and the deductible rises from $5,000 to $50,000. A total loss pays the same
   if the Shop is listed first, and $45,000 less if it's last.
+
+## 2027-01-09, at 8ebff5c
+
+This looked where the review above didn't. The code is the same, so that review's bugs still stand.
+The cases have the same client, and all were seen on the built page in Chromium.
+
+### What was tried
+
+- The report printed to PDF, with up to 60 items, on Letter and A4, and from a phone's width. Apart
+  from bug 1, the pages that were looked at broke cleanly and lost no row.
+- 2,100 generated renewals, each a few edits from the expiring policy, and some with an option. Each
+  cut's label and status were checked against the terms and the example that the report prints.
+- 1,500 "Price an option" drafts, saved through the form and chosen. 29 didn't restore their cut. In
+  those that were read, a second term was behind what was left, and the row wasn't called restored.
+- Revising a quote after an option was chosen or a cut accepted.
+- Double clicks, Escape and Enter in a form's menus, Undo while typing, mistyped sums, odd client
+  names through Save and Open, a coverage on a missing item, and unreadable storage.
+- 30 items with coinsurance, cash value and a deductible for each of several perils. Every step took
+  under a second. Nothing panicked in any of these trials.
+
+### Bugs, worst first
+
+**1. When many coverages merge into a blanket, the report's "Coverages, side by side" can hardly be
+read.**
+
+- Input: 12 items of $500,000, named "Location 1 building", "Location 1 contents", "Location 1
+  income" and so on to Location 4. The expiring policy has a coverage at full value for each, named
+  as its item is. The renewal has one, "Blanket", of $2,000,000 on all 12. Open the client report in
+  a window 1,300 pixels wide, and print it on Letter.
+- Right: names and limits that a client can read, as they are with three items. SPEC.md asks for
+  regrouped coverages to be paired, and for a comparison to print.
+- Seen: on screen, the expiring names run down the page a letter or two to a line. On paper they
+  have two or three, so the one row fills two pages, and its heading is left on the page before.
+  With 18 items the printed limits break too, as "$500,00" over "0", and the report takes 9 pages.
+
+**2. A narrowed coverage is shown as if the renewal didn't have it.**
+
+- Input: the renewal's Building is for every peril but flood. Nothing else changes.
+- Right: README.md says that each cut comes with the terms behind it. Here those are the two Building
+  coverages, and the renewal's is $1,000,000 for "Any peril but flood".
+- Seen: on Changes, "Coverage narrowed" has Building under Expiring and "No such term" under Renewal,
+  just as a removed coverage does. So does the report's worked example, though the same report pairs
+  the two Buildings. With wind and theft left out too, the cut names only wind.
+
+### For the owner to decide
+
+README.md allows each of these, or is silent, but each could mislead a client.
+
+- **The client can pay for an option that does nothing, or twice for the same one.** The deductible
+  rises from $5,000 to $25,000. Choose its draft at $900. Then add an endorsement to the renewal
+  that changes the deductible to $20,000. The option stays chosen and charged, and still says
+  'Deletes “Deductible”', but changes no payout. Changes says "No option has been priced for this."
+  Choose a new draft at $700, and the report bills both. Should an option be flagged once the term
+  that it replaces is gone?
+- **A coverage that an exclusion cancels gets no warning, so its cut is missed.** Both policies have
+  a flood exclusion, and a Flood coverage on the Shop and Stock that falls from $500,000 to $100,000.
+  The report says "No cuts were found", above "Lower limit, −$400,000". Should the Policies tab say
+  that this coverage never pays, as it does of a twin?
+- **A period typed for a comma turns a cut into an improvement.** Enter the renewal's deductible as
+  "25.000", against $5,000. It's saved as $25, and the headline is "No cuts were found." Should it be
+  refused, as "12,50" is?
+- **An acceptance outlives a change that's much worse for most losses.** A $5,000 deductible becomes
+  2%. Accept that, and then change it to a flat $40,000. It stays "Accepted", since the example goes
+  from $37,000 less to $35,000. But a fire to Stock alone goes from $3,000 less to $35,000.
+- **"Change in limits" shows a new sublimit as a gain.** The renewal adds a $50,000 coverage for
+  theft of Stock. That's a cut of $350,000, and the same report pairs it as "Split, +$50,000".
+- **An option that adds a higher limit, without deleting the old, invents an improvement.** Earnings
+  falls to $470,000, and a chosen option adds Earnings at $700,000. The report then lists the cut
+  $470,000 coverage as "Added, +$470,000", and under "Where it pays more".
+- **A deductible on Everything loses to a smaller one that has every item ticked.** Both policies
+  have $1,000 on the Shop, Stock and Income, and the renewal adds $25,000 on Everything. The page
+  says "No cuts were found." Both are on the same three items, so should the larger apply?
+- **A premium that was never entered is reported as a saving.** With an expiring premium of $10,000,
+  start the renewal from a copy, and leave its premium alone. The report opens "The renewal costs
+  $10,000 less", with no warning.
