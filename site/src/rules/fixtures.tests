@@ -2,7 +2,7 @@
 import ./comparison { Comparison, PricedOption }
 import ./money { Dollars }
 import ./policy { Endorsement, Policy }
-import ./terms { Id, Item, Percent, Peril, RequiredPercent, Rule, Scope, Term }
+import ./terms { Id, Item, Percent, Peril, Rate, RequiredPercent, Rule, Scope, Term }
 
 pub const building = 1
 pub const stock = 2
@@ -33,6 +33,10 @@ pub fn flat(id: Id, amount: Dollars, on: List<Id> = [], perils: List<Peril> = []
     rule: :deductible(:flat(amount)),
     scope: Scope { perils, items: on },
   }
+}
+
+pub fn of_value(id: Id, rate: Rate, on: List<Id> = []) -> Term {
+  Term { ..flat(id, 0, on: on), rule: :deductible(:percent(rate, 0)) }
 }
 
 pub fn exclusion(id: Id, on: List<Id> = [], perils: List<Peril> = []) -> Term {

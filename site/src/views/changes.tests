@@ -1,4 +1,6 @@
-import test_tabs { css, open_tab }
+import test_tabs { BrowserTab, css, open_tab }
+import ../rules/fixtures { business_with, flat, income, insured, of_value }
+import ./helpers { change_rows, open_with }
 
 with test_tabs
 
@@ -42,4 +44,40 @@ test "an improvement shows each policy's term on its own side" {
   expect tab.texts(css(".before-after .renewal .term-amount")) == ["$2,500"]
   expect tab.texts(css(".outcome"))
     == ["After a fire that costs $5,000, the renewal pays $2,500 more."]
+}
+
+// What each policy pays for a fire that does $100,000 of damage to each of these items.
+fn fire_pays(tab: BrowserTab, struck: [Str]) -> List<Text> {
+  tab.click("Losses")
+  tab.type("Peril", "Fire")
+  for item in ["Shop", "Stock", "Income"] {
+    tab.type("Damage to {item}", if struck.has(item) { "100k" } else { "" })
+  }
+
+  tab.texts(css(".own-loss .figure.total"))
+}
+
+test "a percentage that's only the larger deductible for several items together is a cut" {
+  kept = insured() + [flat(20, 25_000)]
+  tab = open_with(business_with(kept, kept + [of_value(21, 200)]))
+  expect change_rows(tab) == ["Deductible 21 −$17,000 Higher deductible To decide"]
+  expect tab.texts(css(".before-after .term-amount")) == ["$25,000", "2% of value"]
+  expect fire_pays(tab, ["Shop", "Stock", "Income"]) == ["$275,000", "$258,000"]
+  expect fire_pays(tab, ["Stock"]) == ["$75,000", "$75,000"]
+}
+
+test "an item with a narrower deductible doesn't count toward that percentage" {
+  kept = insured() + [flat(20, 25_000), flat(22, 0, on: [income])]
+  tab = open_with(business_with(kept, kept + [of_value(21, 200)]))
+  expect change_rows(tab) == ["Deductible 21 −$3,000 Higher deductible To decide"]
+  expect fire_pays(tab, ["Shop", "Stock", "Income"]) == ["$275,000", "$272,000"]
+}
+
+test "a flat deductible beside a percentage is only taken where it's the larger for the whole loss" {
+  kept = insured() + [of_value(20, 200)]
+  tab = open_with(business_with(kept, kept + [flat(21, 15_000)]))
+  expect fire_pays(tab, ["Shop", "Stock"]) == ["$172,000", "$172,000"]
+  expect fire_pays(tab, ["Shop", "Stock", "Income"]) == ["$258,000", "$258,000"]
+  expect fire_pays(tab, ["Stock"]) == ["$92,000", "$85,000"]
+  expect change_rows(tab) == ["Deductible 21 −$7,000 Higher deductible To decide"]
 }
