@@ -194,6 +194,23 @@ pub fn crowded(drawn: [Crowded], first_id: Id = 10) -> List<Term> {
   })
 }
 
+// Generated deductibles with so few scopes that most are as narrow as another. Which of a flat one
+// and a percentage is the larger depends on the items that are damaged.
+pub data Rival { is_flat: Bool, amount: Amount, scope: Choice }
+
+const rival_scopes: List<List<Id>> = [[], [], [building, stock], [stock, signs]]
+
+pub fn rivals(drawn: [Rival], first_id: Id = 40) -> List<Term> {
+  List.filled_by(min(drawn.size, 4), at => {
+    Rival { is_flat, amount, scope } = drawn[at]
+    if is_flat {
+      flat(first_id + at, amount * 2, on: rival_scopes[scope])
+    } else {
+      of_value(first_id + at, amount * 200, on: rival_scopes[scope])
+    }
+  })
+}
+
 fn chosen<T: Copy + Owned>(choices: [(Bool, T)]) -> List<T> {
   choices.filter(choice => choice.0).map(choice => choice.1)
 }

@@ -6,8 +6,8 @@ import ./clauses {
 import ./loss { Damage, Loss }
 import ./money { Dollars }
 import ./terms {
-  Cover, Id, Item, Peril, Term, amount_of, coinsurance_for, cover_for, deductible_for, find,
-  is_covered,
+  Cover, Id, Item, Peril, Scope, Term, amount_of, coinsurance_for, cover_for, deductible_for, find,
+  is_covered, is_narrower, is_narrowest_deductible, list_the_same,
 }
 
 // What became of the damage to one item.
@@ -105,14 +105,7 @@ pub fn settle(terms: [Term], loss: Loss) -> List<Line> {
   claim every line in result { is_paid_all_it_can_be(line, result, terms, loss.peril) }
 
   // Only covered damage bears a deductible, and then just the one that governs it.
-  claim every line in result {
-    line.deductible
-      == if line.cover is :under(_) {
-        deductible_for(terms, loss.peril, line.damage.item, line.damage.value)
-      } else {
-        none
-      }
-  }
+  claim every line in result { bears_the_right_deductible(line, terms, loss) }
 
   claim every line in result {
     if line.deductible is none { line.deducted == 0 }
@@ -162,6 +155,61 @@ pub fn settle(terms: [Term], loss: Loss) -> List<Line> {
   }
 
   lines
+}
+
+// No loss bears two deductibles that list the same perils and items. Forms and files refuse a term
+// that repeats a peril or an item.
+pub proof fn like_deductibles_never_stack(terms: [Term], loss: Loss, one: Term, other: Term) {
+  require terms.all_distinct(term => term.id), terms.has(one), terms.has(other)
+  require repeats_nothing(one.scope), repeats_nothing(other.scope)
+
+  claim if list_the_same(one.scope, other.scope)
+      and settle(terms, loss) returns lines
+      and lines.any(line => line.deductible == one.id)
+      and lines.any(line => line.deductible == other.id) {
+    one == other
+  }
+}
+
+spec fn repeats_nothing(scope: Scope) -> Bool {
+  scope.perils.all_distinct(peril => peril) and scope.items.all_distinct(item => item)
+}
+
+spec fn bears_the_right_deductible(line: Line, terms: [Term], loss: Loss) -> Bool {
+  item = line.damage.item
+  if line.cover is :under(_)
+      and terms.any(term => term.rule is :deductible(_) and term.scope.has(loss.peril, item)) {
+    any at, term in terms {
+      line.deductible == term.id and is_deducter(terms, at, loss, item)
+    }
+  } else {
+    line.deductible is none
+  }
+}
+
+// Of the narrowest deductibles it's the largest for the whole loss, or the first entered of equals.
+spec fn is_deducter(terms: [Term], at: Int, loss: Loss, item: Id) -> Bool {
+  0 <= at < terms.size
+    and is_narrowest_deductible(terms, terms[at], loss.peril, item)
+    and every other, rival in terms {
+      if is_narrowest_deductible(terms, rival, loss.peril, item) {
+        (own, rivals) = (whole_size(terms, terms[at], loss), whole_size(terms, rival, loss))
+        own > rivals or (own == rivals and at <= other)
+      }
+    }
+}
+
+spec fn whole_size(terms: [Term], term: Term, loss: Loss) -> Int {
+  value = loss.damages.sum(
+    damage => if is_covered(terms, loss.peril, damage.item)
+        and is_narrowest_deductible(terms, term, loss.peril, damage.item) {
+      damage.value
+    } else {
+      0
+    }
+  )
+
+  if term.rule is :deductible(kind) { amount_of(kind, value) } else { 0 }
 }
 
 // Covered damage loses its item's depreciation once, however many cash value clauses reach it.

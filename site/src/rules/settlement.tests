@@ -1,6 +1,6 @@
 import ./fixtures {
-  Clause, Sketch, aged_items, building, cash_value, clauses, coinsurance, coverage, exclusion, flat,
-  items, shared, shop, signs, sketched, small_items, stock,
+  Clause, Rival, Sketch, rivals, aged_items, building, cash_value, clauses, coinsurance, coverage,
+  exclusion, flat, items, shared, shop, signs, sketched, small_items, stock,
 }
 import ./loss { Event }
 import ./terms { Scope }
@@ -117,7 +117,7 @@ fn dollar_by_dollar(terms: [Term], loss: Loss) -> List<Int> {
   for damage in loss.damages {
     var paid = 0
     if cover_for(terms, loss.peril, damage.item) is :under(coverage_id) {
-      own = deductible_for(terms, loss.peril, damage.item, damage.value)
+      own = deductible_on(terms, loss, damage.item)
       owed = owed_under(terms, loss, own)
       limits = terms.filter(
         term => term.id == coverage_id
@@ -149,7 +149,7 @@ fn after_clauses(terms: [Term], loss: Loss, damage: Damage) -> Int {
     Term { ..term, rule: :deductible(:flat(percent)) }
   })
 
-  chosen = deductible_for(as_deductibles, loss.peril, damage.item, 0) else return left
+  chosen = deductible_on(as_deductibles, loss, damage.item) else return left
   percent = find(as_deductibles, chosen)?.deducts(0) else panic("it's one of them")
   penalties = reaching.filter_map(term => {
     :coverage(limit) = term.rule else return none
@@ -170,11 +170,32 @@ fn less_depreciation(terms: [Term], loss: Loss, id: Id, amount: Int) -> Int {
   amount - amount * item.depreciation / 100
 }
 
+fn narrowest_on(terms: [Term], peril: Peril, item: Id) -> List<Term> {
+  reaching = terms.filter(term => term.is_deductible() and term.scope.has(peril, item))
+  reaching.filter(term => reaching.all(other => width(term.scope) <= width(other.scope)))
+}
+
+fn width(scope: Scope) -> (Int, Bool, Int) {
+  (Peril.all.count(peril => scope.has_peril(peril)), scope.items.is_empty(), scope.items.size)
+}
+
+fn deductible_on(terms: [Term], loss: Loss, item: Id) -> Id? {
+  covered = loss.damages.filter(it => cover_for(terms, loss.peril, it.item) is :under(_))
+  var chosen: Id? = none, largest = -1
+  for term in narrowest_on(terms, loss.peril, item) {
+    reached = covered.filter(it => narrowest_on(terms, loss.peril, it.item).has(term))
+    size = term.deducts(reached.sum(damage => damage.value))
+    if size > largest { (chosen, largest) = (term.id, size) }
+  }
+
+  chosen
+}
+
 fn owed_under(terms: [Term], loss: Loss, deductible: Id?) -> Int {
   term = terms.first_where(it => it.id == deductible) else return 0
   governed = loss.damages.filter(
     damage => cover_for(terms, loss.peril, damage.item) is :under(_)
-      and deductible_for(terms, loss.peril, damage.item, damage.value) == deductible
+      and deductible_on(terms, loss, damage.item) == deductible
   )
   term.deducts(governed.sum(damage => damage.value))
 }
@@ -198,5 +219,17 @@ test "so does one with clauses" (sketches: List<Sketch>, drawn: List<Clause>, am
   terms = sketched(sketches) + clauses(drawn) + [coverage(9, 110, [building, stock, signs])]
   damages = List.filled_by(3, at => Damage.to(aged_items[at], amounts[at]))
   loss = Loss { peril: :fire, damages: damages.filter(it => it.amount > 0), items: aged_items }
+  expect payouts(terms, loss) == dollar_by_dollar(terms, loss)
+}
+
+test "so does one whose deductibles are often equally narrow" (
+  drawn: List<Rival>,
+  excluded: (Bool, Bool),
+  amounts: [u8; 3],
+) {
+  var terms = rivals(drawn) + [coverage(9, 180, [building, stock, signs])]
+  if excluded == (true, true) { terms.push(exclusion(8, on: [stock])) }
+  damages = List.filled_by(3, at => Damage.to(small_items[at], amounts[at]))
+  loss = Loss { peril: :fire, damages: damages.filter(it => it.amount > 0), items: small_items }
   expect payouts(terms, loss) == dollar_by_dollar(terms, loss)
 }

@@ -211,6 +211,23 @@ pub spec fn is_deducter(terms: [Term], at: Int, peril: Peril, item: Id, value: I
     }
 }
 
+// Whether a deductible reaches some damage, and no narrower one does.
+pub spec fn is_narrowest_deductible(terms: [Term], term: Term, peril: Peril, item: Id) -> Bool {
+  term.rule is :deductible(_) and term.scope.has(peril, item) and every rival in terms {
+    if rival.rule is :deductible(_) and rival.scope.has(peril, item) {
+      not is_narrower(rival.scope, term.scope)
+    }
+  }
+}
+
+pub spec fn is_narrower(a: Scope, b: Scope) -> Bool {
+  if peril_count(a) != peril_count(b) {
+    peril_count(a) < peril_count(b)
+  } else {
+    a.items.size > 0 and (b.items.size == 0 or a.items.size < b.items.size)
+  }
+}
+
 // And the same for a coinsurance clause, whose size is its percentage.
 pub spec fn is_coinsurer(terms: [Term], at: Int, peril: Peril, item: Id) -> Bool {
   0 <= at < terms.size
