@@ -41,8 +41,11 @@ The brief leaves these open, so they're this page's choices. Check them against 
 - So a narrow coverage pays in place of a broad one, and not on top of it. Beside each coverage that
   pays in place of a larger one, for damage that an item can suffer, the Policies tab says so and
   names the largest. The renewal is read with the chosen options attached.
+- Equally narrow deductibles are each sized for the whole loss: on the value of all the damaged,
+  covered items that it reaches and no narrower one does. The larger applies, or the first entered
+  of equals. If they only share some items, that settles which one each shared item bears.
 - A deductible is taken once for each loss, before any limit. A percentage is of the full value of
-  the damaged items that it governs, and a waiting period is that share of a year's income.
+  the damaged items that bear it, and a waiting period is that share of a year's income.
 - Deductibles and limits are used up in the order that the client's items are listed.
 - An endorsement deletes terms and adds others. An option is an endorsement with a price.
 - Two options are alternatives if they delete the same term, or if each adds a coverage with the
@@ -203,18 +206,15 @@ only what that coverage pays, so what a narrower one pays doesn't count against 
 - Whether a coverage pays in place of a larger one, and that the one that's named is the largest.
 - How much the depreciation, each required limit and the penalty are, and that there's no penalty
   where a coverage has its required limit.
-- How much each deductible is, that it's taken once, and which items bear it.
+- Which deductible each item bears, sized for the whole loss, how much it is, and that it's taken
+  once. No loss bears two deductibles that list the same perils and items.
 - That nothing excluded or uncovered is paid.
 - That an item is paid its covered damage less its depreciation, penalty and deductible. It's never
   paid more, and only less if it or an earlier item has used up one of its limits.
 - That a worked example's steps add up.
 
-For deductibles, the proofs say less than the rules do:
-
-- Which of two is the larger is proved for each item by itself, and not for the whole loss. So where
-  a flat and a percentage deductible overlap, a loss to several items can bear the smaller, or both.
-- A waiting period is proved to be a share of the value of the damaged items that it applies to,
-  whether or not they're income. So enter it for the income alone.
+A waiting period is proved to be a share of the value of the damaged items that it applies to,
+whether or not they're income. So enter it for the income alone.
 
 **Both policies always face identical losses.** It's proved that two payouts that are compared are
 for the very same damage, and that each is worked out from its own policy's terms.

@@ -1,6 +1,6 @@
 import ./fixtures {
-  Amount, Choice, Clause, Crowded, Sketch, aged_items, building, clauses, coverage, crowded,
-  exclusion, flat, items, named, shared, signs, sketched, small_items, stock,
+  Amount, Choice, Clause, Crowded, Rival, Sketch, of_value, rivals, aged_items, building, clauses,
+  coverage, crowded, exclusion, flat, items, named, shared, signs, sketched, small_items, stock,
 }
 import ./pairing { pair }
 import ./policy { Policy }
@@ -354,4 +354,59 @@ test "if all that changes is a new clause, no other term is blamed, and its exam
   for cut in cuts {
     expect find_cuts(with_draft(cut, sides), aged_items).is_empty()
   }
+}
+
+const in_full: List<Term> = [coverage(1, 180, [building, stock, signs])]
+
+test "a deductible that's added beside others of its scope is the one cut, if it's ever the larger" (
+  first: Rival,
+  others: List<Rival>,
+  added: Rival,
+) {
+  expiring = in_full + rivals(([first] + others).map(it => Rival { ..it, scope: added.scope }))
+  sides = Sides { expiring, renewal: expiring + rivals([added], first_id: 50) }
+  var pays_less = false
+  for chosen in 1..8 {
+    event = Event(:fire, small_items).only(item => ((chosen >> (item - 1)) & 1) == 1)
+    for size in 1..=event.worst() {
+      if Trial(sides, event.of_size(size)).shortfall() > 0 { pays_less = true }
+    }
+  }
+
+  cuts = find_cuts(sides, small_items)
+  expect cuts.map(cut => (cut.cause, cut.term.id))
+    == if pays_less { [(Cause.deductible, 50)][..].list() } else { [] }
+  expect find_improvements(sides, small_items).is_empty()
+  for cut in cuts {
+    expect find_cuts(with_draft(cut, sides), small_items).is_empty()
+  }
+}
+
+test "among equally narrow deductibles, no sample is missed, and only one that's borne is blamed" (
+  before: List<Rival>,
+  after: List<Rival>,
+) {
+  sides = Sides { expiring: in_full + rivals(before), renewal: in_full + rivals(after) }
+  expect_no_sample_is_missed(sides)
+  for cut in find_cuts(sides, small_items).filter(it => it.cause is :deductible | :stacked) {
+    event = cut.example?.event else panic("a deductible's cut has an example")
+    total = Trial(sides, event.of_size(event.worst()))
+    lines = if cut.cause == :stacked { total.expiring } else { total.renewal }
+    expect lines.all(line => line.deductible == cut.term.id)
+  }
+}
+
+// The building's 2% is $20,000, so the new deductible is only the larger without it.
+test "a flat deductible is shown on all the items that together stay under a percentage" {
+  small: List<Item> = [items[0], Item { ..items[1], value: 5000 }, Item { ..items[2], value: 5000 }]
+  kept = apart + [coverage(3, 5000, [signs]), of_value(4, 200)]
+  cuts = find_cuts(Sides { expiring: kept, renewal: kept + [flat(5, 15_000)] }, small)
+  expect cuts.map(cut => (cut.term.id, cut.items, cut.shortfall)) == [(5, [stock, signs], 9800)]
+}
+
+test "deductibles that are split are set against the one that applied to the whole loss" {
+  split: List<Term> = [flat(5, 22_000, on: [building]), flat(6, 22_000, on: [stock])]
+  expect found(apart + [flat(3, 22_000), of_value(4, 200)], apart + split)
+      .map(it => (it.0, it.1, it.3))
+    == [(:stacked, 4, 19_000)]
 }

@@ -6,7 +6,7 @@ import ./counterparts { Link }
 import ./drops { Drop, drops }
 import ./loss { Damage, Event, Loss }
 import ./samples { first_size, samples }
-import ./settlement { Line, classify, deducted_by, full_deductible, total_paid }
+import ./settlement { Line, classify, deducted_by, full_deductible, total_paid, unpaid_lines }
 import ./stricter { is_stricter, stricter_reach }
 import ./sweep { settle_alike }
 import ./terms { Id, Item, Peril, Term }
@@ -118,10 +118,10 @@ fn Suspect.governs(self, stake: Stake) -> Bool {
   before.is_covered() and match @cause {
     :removed => before.cover == :under(@term.id) and stake.is_orphaned
     :narrowed => before.cover == :under(@term.id) and after.cover == :missing
-    :stacked => before.deductible == @term.id and after.is_covered()
+    :stacked => before.contenders.has(@term.id) and after.is_covered()
     :combined => panic("only the sweep suspects this")
     :excluded => after.cover == :excluded(@term.id) and not stake.is_orphaned
-    :deductible => after.deductible == @term.id
+    :deductible => after.contenders.has(@term.id)
     :limit if @term.is_coverage() and stake.is_inherited => false
     :limit => after.is_covered() and after.draws_on(@term, stake.peril)
     :cash_value =>
@@ -223,7 +223,7 @@ fn Suspect.wide_probe(self, whole: Event, governed: [Damage], exposed: [Stake]) 
   struck = exposed.filter_map(stake => {
     damage = stake.after.damage
     if governed.has(damage) or @cause != :deductible { return damage }
-    if stake.after.deductible != @term.id { return none }
+    if not stake.after.contenders.has(@term.id) { return none }
     Damage { ..damage, amount: damage.value.ceil_div(20) }
   })
 
@@ -239,9 +239,27 @@ fn Suspect.probe(self, whole: Event, struck: [Damage], governed: [Damage]) -> Pr
 }
 
 fn Probe.bite(self, sides: Sides) -> Bite? {
-  trial = try @trials(sides).min_by(trial => -@blame(trial))
-  amount = @blame(trial)
-  if amount > 0 { Bite { probe: self, trial, amount } } else { none }
+  probe = try @without_rivals(sides)
+  trial = try probe.trials(sides).min_by(trial => -probe.blame(trial))
+  amount = probe.blame(trial)
+  if amount > 0 { Bite { probe, trial, amount } } else { none }
+}
+
+// A deductible mustn't be blamed for what a larger one takes, so this spares items until all that
+// are left bear it. The most valuable go first, since a percentage may then cease to be the larger.
+fn Probe.without_rivals(self, sides: Sides) -> Probe? {
+  if @suspect.cause is not (:deductible | :stacked) { return self }
+  terms = sides.of(if @suspect.cause == :stacked { :expiring } else { :renewal })
+  var event = @event
+  while unpaid_lines(terms, event.of_size(event.worst()))
+        .filter(line => line.deductible != @suspect.term.id)
+        .max_by(line => line.damage.value)?.damage.item
+      is some(spared) {
+    event.ceilings.retain(ceiling => ceiling.item != spared)
+  }
+
+  governed = @governed.filter(item => event.strikes(item))
+  if governed.is_empty() { none } else { Probe { ..self, event, governed } }
 }
 
 // The losses on which the suspect would do the most harm.

@@ -6,8 +6,8 @@ import ./clauses {
 import ./loss { Damage, Loss }
 import ./money { Dollars }
 import ./terms {
-  Cover, Id, Item, Peril, Scope, Term, amount_of, coinsurance_for, cover_for, deductible_for, find,
-  is_covered, is_narrower, is_narrowest_deductible, list_the_same,
+  Cover, Id, Item, Peril, Scope, Term, amount_of, coinsurance_for, cover_for, find, is_covered,
+  is_narrower, is_narrowest_deductible, list_the_same, narrowest_deductibles,
 }
 
 // What became of the damage to one item.
@@ -19,6 +19,8 @@ pub data Line {
   coinsurance: Id? = none,
   requirement: Requirement? = none,
   penalty: Dollars = 0,
+  // The narrowest deductibles that reach it. The whole loss decides which of them it bears.
+  contenders: List<Id> = [],
   deductible: Id? = none,
   deducted: Dollars = 0,
   paid: Dollars = 0,
@@ -124,7 +126,7 @@ pub fn settle(terms: [Term], loss: Loss) -> List<Line> {
     is_paid_all_it_can_be(line, result[..at + 1], terms, loss.peril)
   }
 
-  unpaid = loss.damages.map(damage => classify(terms, loss.items, loss.peril, damage))
+  unpaid = unpaid_lines(terms, loss)
   var lines = List<Line>()
   for done, blank in unpaid {
     // Each line takes only the room that earlier ones left, so a limit that's used up stays so.
@@ -300,16 +302,54 @@ spec fn taken_by(term: Term, lines: [Line]) -> Int {
   lines.sum(line => if line.deductible == term.id { line.deducted } else { 0 })
 }
 
+// The lines of a loss, each with the deductible that it bears, before any is taken.
+pub fn unpaid_lines(terms: [Term], loss: Loss) -> List<Line> {
+  proved require terms.all_distinct(term => term.id)
+  claim every line in result { bears_the_right_deductible(line, terms, loss) }
+
+  classified = loss.damages.map(damage => classify(terms, loss.items, loss.peril, damage))
+  prove every term in terms { size_in(classified, term) == whole_size(terms, term, loss) }
+  classified.map(line => Line { ..line, deductible: largest_contender(terms, line, classified) })
+}
+
+// Each is sized on the value of all the lines that it contends for. The first of equals is taken.
+fn largest_contender(terms: [Term], line: Line, lines: [Line]) -> Id? {
+  proved require terms.all_distinct(term => term.id)
+  proved require every id in line.contenders { terms.any(term => term.id == id) }
+  claim (result is none) == line.contenders.is_empty()
+  claim if result is some(id) {
+    any at, term in terms { term.id == id and leads(terms, at, line, lines) }
+  }
+
+  if line.contenders.size <= 1 { return line.contenders.first() }
+  contending = terms.filter(term => line.contenders.has(term.id))
+  contending.max_by(term => term.deducts(value_contended(term, lines)))?.id
+}
+
+fn value_contended(term: Term, lines: [Line]) -> Int {
+  lines.sum(line => if line.contenders.has(term.id) { line.damage.value } else { 0 })
+}
+
+spec fn leads(terms: [Term], at: Int, line: Line, lines: [Line]) -> Bool {
+  0 <= at < terms.size and line.contenders.has(terms[at].id) and every other, rival in terms {
+    (own, rivals) = (size_in(lines, terms[at]), size_in(lines, rival))
+    if line.contenders.has(rival.id) { own > rivals or (own == rivals and at <= other) }
+  }
+}
+
+spec fn size_in(lines: [Line], term: Term) -> Int {
+  value = lines.sum(line => if line.contenders.has(term.id) { line.damage.value } else { 0 })
+  if term.rule is :deductible(kind) { amount_of(kind, value) } else { 0 }
+}
+
 // Finds the terms that govern some damage and what the clauses take, but pays nothing yet.
 pub fn classify(terms: [Term], items: [Item], peril: Peril, damage: Damage) -> Line {
   claim result.damage == damage and result.cover == cover_for(terms, peril, damage.item)
   claim result.deducted == 0 and result.paid == 0 and net_of(result) >= 0
-  claim result.deductible
-    == if result.cover is :under(_) {
-      deductible_for(terms, peril, damage.item, damage.value)
-    } else {
-      none
-    }
+  claim result.cover is :under(_) or result.contenders.is_empty()
+  claim if result.cover is :under(_) {
+    result.contenders == narrowest_deductibles(terms, peril, damage.item)
+  }
 
   claim is_depreciated_rightly(result, terms, peril)
   claim is_penalized_rightly(result, terms, items, peril)
@@ -318,7 +358,7 @@ pub fn classify(terms: [Term], items: [Item], peril: Peril, damage: Damage) -> L
   var line = Line { damage, cover: cover_for(terms, peril, damage.item) }
   if not line.is_covered() { return line }
 
-  line.deductible = deductible_for(terms, peril, damage.item, damage.value)
+  line.contenders = narrowest_deductibles(terms, peril, damage.item)
 
   // The search settles many thousands of lines, and most policies have no clause to look for.
   if not terms.any(term => term.is_clause()) { return line }

@@ -1,6 +1,6 @@
 import ./fixtures {
-  Clause, Rival, Sketch, rivals, aged_items, building, cash_value, clauses, coinsurance, coverage,
-  exclusion, flat, items, shared, shop, signs, sketched, small_items, stock,
+  Clause, of_value, Rival, Sketch, rivals, aged_items, building, cash_value, clauses, coinsurance,
+  coverage, exclusion, flat, items, shared, shop, signs, sketched, small_items, stock,
 }
 import ./loss { Event }
 import ./terms { Scope }
@@ -40,6 +40,18 @@ test "a percentage is of the value of just the items that are damaged and covere
   expect payouts(separate + [percent], flood(50_000, 10_000)) == [25_000, 10_000]
   expect payouts(separate + [percent], flood(0, 10_000)) == [5000]
   expect payouts(separate + [percent, exclusion(13, on: [building])], flood(1, 10_000)) == [0, 5000]
+}
+
+// The stock is under both. The first is sized on $1,250,000 and the second on $260,000.
+test "of deductibles that only share some items, each is taken on the items that bear it" {
+  terms = [
+    coverage(10, 2_000_000, [building, stock, signs]),
+    of_value(11, 200, on: [building, stock]),
+    of_value(12, 500, on: [stock, signs]),
+  ]
+  lines = settle(terms, Event(:wind, items).of_size(1_260_000))
+  expect lines.map(line => (line.deductible, Int(line.deducted)))
+    == [(some(11), 25_000), (some(11), 0), (some(12), 500)]
 }
 
 test "a shared limit is used up across coverages, for its own perils alone" {

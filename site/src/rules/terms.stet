@@ -174,7 +174,7 @@ pub fn cover_for(terms: [Term], peril: Peril, item: Id) -> Cover {
     return :excluded(ban.id)
   }
 
-  found = narrowest(terms, term => term.is_coverage() and term.scope.has(peril, item), 0)
+  found = narrowest(terms, term => term.is_coverage() and term.scope.has(peril, item))
   if found is some(at) { :under(terms[at].id) } else { :missing }
 }
 
@@ -194,63 +194,32 @@ pub spec fn is_payer(terms: [Term], at: Int, peril: Peril, item: Id) -> Bool {
     and terms[at].scope.has(peril, item)
     and every other, rival in terms {
       if rival.rule is :coverage(_) and rival.scope.has(peril, item) {
-        comes_first(terms, at, other, 0)
+        comes_first(terms, at, other)
       }
     }
 }
 
-// The same for a deductible, whose size is taken at the item's value.
-pub spec fn is_deducter(terms: [Term], at: Int, peril: Peril, item: Id, value: Int) -> Bool {
-  0 <= at < terms.size
-    and terms[at].rule is :deductible(_)
-    and terms[at].scope.has(peril, item)
-    and every other, rival in terms {
-      if rival.rule is :deductible(_) and rival.scope.has(peril, item) {
-        comes_first(terms, at, other, value)
-      }
-    }
-}
-
-// Whether a deductible reaches some damage, and no narrower one does.
-pub spec fn is_narrowest_deductible(terms: [Term], term: Term, peril: Peril, item: Id) -> Bool {
-  term.rule is :deductible(_) and term.scope.has(peril, item) and every rival in terms {
-    if rival.rule is :deductible(_) and rival.scope.has(peril, item) {
-      not is_narrower(rival.scope, term.scope)
-    }
-  }
-}
-
-pub spec fn is_narrower(a: Scope, b: Scope) -> Bool {
-  if peril_count(a) != peril_count(b) {
-    peril_count(a) < peril_count(b)
-  } else {
-    a.items.size > 0 and (b.items.size == 0 or a.items.size < b.items.size)
-  }
-}
-
-// And the same for a coinsurance clause, whose size is its percentage.
+// The same for a coinsurance clause, whose size is its percentage.
 pub spec fn is_coinsurer(terms: [Term], at: Int, peril: Peril, item: Id) -> Bool {
   0 <= at < terms.size
     and terms[at].rule is :coinsurance(_)
     and terms[at].scope.has(peril, item)
     and every other, rival in terms {
       if rival.rule is :coinsurance(_) and rival.scope.has(peril, item) {
-        comes_first(terms, at, other, 0)
+        comes_first(terms, at, other)
       }
     }
 }
 
 // Fewer perils come first, then fewer items, then the larger amount, and then the first entered.
-spec fn comes_first(terms: [Term], at: Int, other: Int, value: Int) -> Bool {
+spec fn comes_first(terms: [Term], at: Int, other: Int) -> Bool {
   require 0 <= at < terms.size, 0 <= other < terms.size
 
   (a, b) = (terms[at], terms[other])
-  if peril_count(a.scope) != peril_count(b.scope) {
-    peril_count(a.scope) < peril_count(b.scope)
-  } else if a.scope.items.size != b.scope.items.size {
-    b.scope.items.size == 0 or 0 < a.scope.items.size < b.scope.items.size
-  } else if size_of(a.rule, value) != size_of(b.rule, value) {
-    size_of(a.rule, value) > size_of(b.rule, value)
+  if is_narrower(a.scope, b.scope) or is_narrower(b.scope, a.scope) {
+    is_narrower(a.scope, b.scope)
+  } else if size_of(a.rule) != size_of(b.rule) {
+    size_of(a.rule) > size_of(b.rule)
   } else {
     at <= other
   }
@@ -260,12 +229,11 @@ spec fn peril_count(scope: Scope) -> Int {
   if scope.perils.size == 0 { Peril.all.size } else { scope.perils.size }
 }
 
-spec fn size_of(rule: Rule, value: Int) -> Int {
+spec fn size_of(rule: Rule) -> Int {
   match rule {
     :coverage(limit) | :shared_limit(limit) => limit
-    :deductible(deductible) => amount_of(deductible, value)
     :coinsurance(percent) => percent
-    :exclusion | :cash_value => 0
+    :deductible(_) | :exclusion | :cash_value => 0
   }
 }
 
@@ -289,15 +257,14 @@ pub fn has_twin(terms: [Term], term: Term) -> Bool {
 // Only the largest of some twins ever pays, or the first of those that are equally large.
 pub fn is_idle_twin(terms: [Term], term: Term) -> Bool {
   claim if terms.find(term) is some(own) {
-    result
-      == any other, twin in terms { are_twins(twin, term) and comes_first(terms, other, own, 0) }
+    result == any other, twin in terms { are_twins(twin, term) and comes_first(terms, other, own) }
   }
 
   claim if result { has_twin(terms, term) }
 
   at = terms.find(term) else return false
-  terms[..at].any(earlier => are_twins(earlier, term) and rank(earlier, 0) <= rank(term, 0))
-    or terms[at..].any(later => are_twins(later, term) and rank(later, 0) < rank(term, 0))
+  terms[..at].any(earlier => are_twins(earlier, term) and rank(earlier) <= rank(term))
+    or terms[at..].any(later => are_twins(later, term) and rank(later) < rank(term))
 }
 
 // The Policies tab says so beside it.
@@ -313,7 +280,7 @@ pub fn displaced_by(terms: [Term], items: [Item], term: Term) -> Term? {
   claim (result is none) == every other in terms { not displaces(terms, items, term, other) }
   claim if result is some(largest) {
     terms.has(largest) and displaces(terms, items, term, largest) and every other in terms {
-      if displaces(terms, items, term, other) { size_of(other.rule, 0) <= size_of(largest.rule, 0) }
+      if displaces(terms, items, term, other) { size_of(other.rule) <= size_of(largest.rule) }
     }
   }
 
@@ -336,7 +303,7 @@ fn pays_instead(terms: [Term], item: Item, term: Term, other: Term) -> Bool {
 spec fn displaces(terms: [Term], items: [Item], term: Term, other: Term) -> Bool {
   terms.has(term)
     and other.rule is :coverage(limit)
-    and limit > size_of(term.rule, 0)
+    and limit > size_of(term.rule)
     and any item in items {
       any peril: Peril {
         item.is_at_risk_from(peril)
@@ -346,21 +313,59 @@ spec fn displaces(terms: [Term], items: [Item], term: Term, other: Term) -> Bool
     }
 }
 
-// Of several deductibles the narrowest applies, and of equally narrow ones the largest.
-pub fn deductible_for(terms: [Term], peril: Peril, item: Id, value: Dollars) -> Id? {
-  claim (result is none) == every term in terms {
+// Damage bears one of these. Which of them is the largest depends on the rest of the loss.
+pub fn narrowest_deductibles(terms: [Term], peril: Peril, item: Id) -> List<Id> {
+  claim result.is_empty() == every term in terms {
     not (term.rule is :deductible(_) and term.scope.has(peril, item))
   }
 
-  claim if result is some(id) {
-    any at, term in terms { term.id == id and is_deducter(terms, at, peril, item, value) }
+  claim every id: Id {
+    result.has(id) == any term in terms {
+      term.id == id and is_narrowest_deductible(terms, term, peril, item)
+    }
   }
 
-  at = try narrowest(terms, term => term.is_deductible() and term.scope.has(peril, item), value)
-  terms[at].id
+  // The search asks this of many thousands of lines, so it's done in one pass.
+  var found = List<Id>(), least = (0, 0)
+  for at, term in terms {
+    spec seen = terms[..at].filter(it => it.is_deductible() and it.scope.has(peril, item))
+
+    invariant found.is_empty() == seen.is_empty()
+    invariant seen.all(it => least <= it.scope.breadth())
+    invariant every id: Id {
+      found.has(id) == seen.any(it => it.id == id and it.scope.breadth() == least)
+    }
+
+    if not term.is_deductible() or not term.scope.has(peril, item) { continue }
+    breadth = term.scope.breadth()
+    if found.is_empty() or breadth < least {
+      (found, least) = ([term.id], breadth)
+    } else if breadth == least {
+      found.push(term.id)
+    }
+  }
+
+  found
 }
 
-// A coinsurance clause is chosen in the same way.
+// Whether a deductible reaches some damage, and no narrower one does.
+pub spec fn is_narrowest_deductible(terms: [Term], term: Term, peril: Peril, item: Id) -> Bool {
+  term.rule is :deductible(_) and term.scope.has(peril, item) and every rival in terms {
+    if rival.rule is :deductible(_) and rival.scope.has(peril, item) {
+      not is_narrower(rival.scope, term.scope)
+    }
+  }
+}
+
+pub spec fn is_narrower(a: Scope, b: Scope) -> Bool {
+  if peril_count(a) != peril_count(b) {
+    peril_count(a) < peril_count(b)
+  } else {
+    a.items.size > 0 and (b.items.size == 0 or a.items.size < b.items.size)
+  }
+}
+
+// Of several coinsurance clauses the narrowest applies, and of equally narrow ones the highest.
 pub fn coinsurance_for(terms: [Term], peril: Peril, item: Id) -> read Term? {
   claim (result is none) == every term in terms {
     not (term.rule is :coinsurance(_) and term.scope.has(peril, item))
@@ -370,33 +375,28 @@ pub fn coinsurance_for(terms: [Term], peril: Peril, item: Id) -> read Term? {
     any at, term in terms { term == clause and is_coinsurer(terms, at, peril, item) }
   }
 
-  terms[try narrowest(terms, term => term.is_coinsurance() and term.scope.has(peril, item), 0)]
+  terms[try narrowest(terms, term => term.is_coinsurance() and term.scope.has(peril, item))]
 }
 
-fn narrowest(terms: [Term], applies: fn(Term) -> Bool, value: Dollars) -> Size? {
+fn narrowest(terms: [Term], applies: fn(Term) -> Bool) -> Size? {
   claim (result is none) == every term in terms { not applies(term) }
   claim if result is some(at) {
     at < terms.size and applies(terms[at]) and every other, rival in terms {
-      if applies(rival) { comes_first(terms, at, other, value) }
+      if applies(rival) { comes_first(terms, at, other) }
     }
   }
 
   var best: Size? = none
   for at, term in terms {
     if not applies(term) { continue }
-    if best is some(rival) and rank(terms[rival], value) <= rank(term, value) { continue }
+    if best is some(rival) and rank(terms[rival]) <= rank(term) { continue }
     best = at
   }
 
   best
 }
 
-fn rank(term: Term, value: Dollars) -> ((Int, Int), Int) {
-  amount: Int = if term.is_coinsurance() {
-    term.requires()
-  } else {
-    term.limit() else term.deducts(value)
-  }
-
+fn rank(term: Term) -> ((Int, Int), Int) {
+  amount: Int = term.limit() else term.requires()
   (term.scope.breadth(), -amount)
 }

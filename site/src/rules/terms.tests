@@ -31,9 +31,9 @@ test "an exclusion beats even a coverage that names the peril" {
 
 test "a deductible for a peril beats one for an item, even if it's smaller" {
   policy = [flat(10, 5000), flat(11, 250, on: [signs]), flat(12, 100, perils: [:wind])]
-  expect deductible_for(policy, :fire, stock, 1) == 10
-  expect deductible_for(policy, :fire, signs, 1) == 11
-  expect deductible_for(policy, :wind, signs, 1) == 12
+  expect narrowest_deductibles(policy, :fire, stock) == [10]
+  expect narrowest_deductibles(policy, :fire, signs) == [11]
+  expect narrowest_deductibles(policy, :wind, signs) == [12]
 }
 
 test "a deductible may be a share of the value, or hours of a year's income" {
