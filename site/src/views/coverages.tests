@@ -1,9 +1,10 @@
 import test_tabs { BrowserTab, css }
 import ../rules/bakery { bakery }
 import ../rules/comparison { Comparison, PricedOption }
-import ../rules/fixtures { building, coverage, exclusion, named, stock }
+import ../rules/money { Dollars }
+import ../rules/fixtures { building, business_with, insured, coverage, exclusion, named, stock }
 import ../rules/policy { Endorsement, Policy }
-import ../rules/terms { Item, Term }
+import ../rules/terms { Id, Item, Term }
 import ./helpers { change_rows, headline_of, open_with }
 
 with test_tabs
@@ -309,4 +310,80 @@ test "an unchanged limit isn't a cut for paying in place of a removed coverage" 
   expect pairs(tab)
     == ["Building: Removed −$1,000,000", "Debris removal, Debris removal: Unchanged $0"]
   expect headline_of(tab).ends_with("After a fire that costs $1,000,000, it pays $975,000 less.")
+}
+
+// Both policies have a coverage for flood, and exclude flood on these items.
+fn flood_limits(was: Dollars, now: Dollars, excluded: List<Id> = []) -> Comparison {
+  kept = insured() + [exclusion(20, on: excluded, perils: [:flood])]
+  flood = Term { ..coverage(21, was, [building, stock], perils: [:flood]), name: "Flood" }
+  business_with(kept + [flood], kept + [Term { ..flood, rule: :coverage(now) }])
+}
+
+// Goes to the Policies tab, and reads the coverages that are said to be excluded in one part of it.
+fn canceled_in(tab: BrowserTab, part: Str) -> List<Text> {
+  tab.click("Policies")
+  tab.texts(css("{part} .term:has(+ .canceled) .term-name"))
+}
+
+test "a coverage that an exclusion cancels says so, and names the exclusion" {
+  tab = open_with(flood_limits(500_000, 100_000))
+  expect canceled_in(tab, ".policy.expiring") == ["Flood"]
+  expect canceled_in(tab, ".policy.renewal") == ["Flood"]
+  expect tab.texts(css(".policy.renewal .canceled"))
+    == ["This pays nothing in the examples, as all that it covers is excluded. See “Exclusion 20”."]
+}
+
+test "its lower limit is a cut, which is accepted and restored as a twin's is" {
+  tab = open_with(flood_limits(500_000, 100_000))
+  expect change_rows(tab) == ["Flood $0 Lower limit To decide"]
+  expect tab.texts(css(".before-after .term-amount")) == ["$500,000", "$100,000"]
+  expect headline_of(tab)
+    .ends_with("It lowers a limit, though none of the sample losses pays less.")
+
+  tab.click("Accept this cut")
+  for (limit, status) in [("200k", "Accepted"), ("50k", "To decide")] {
+    tab.click("Policies")
+    tab.click("Renewal: edit Flood")
+    tab.type("Limit", limit)
+    tab.click("Save")
+    expect change_rows(tab) == ["Flood $0 Lower limit {status}"]
+  }
+
+  tab.click("Price an option")
+  expect tab.value("Limit") == "$500,000"
+  tab.type("Price for the year", "100")
+  tab.click("Save")
+  tab.click("Restore Flood")
+  expect change_rows(tab) == ["Flood $0 Lower limit Restored"]
+}
+
+test "its higher limit is an improvement" {
+  tab = open_with(flood_limits(100_000, 500_000))
+  expect change_rows(tab) == ["Flood $0 Higher limit"]
+  expect headline_of(tab).ends_with("No cuts were found.")
+}
+
+test "a coverage isn't canceled by an exclusion that's deleted, or that spares one of its items" {
+  var lifted = flood_limits(500_000, 100_000)
+  lifted.expiring.endorsements = [Endorsement { id: 30, name: "Flood back", deletes: [20] }]
+  lifted.renewal.endorsements = lifted.expiring.endorsements
+  (comparison, loss, cut) = each(
+    (lifted, "$500,000", "$400,000"),
+    (flood_limits(500_000, 100_000, excluded: [building]), "$400,000", "$300,000"),
+  )
+  tab = open_with(comparison)
+  expect change_rows(tab) == ["Flood −{cut} Lower limit To decide"]
+  expect headline_of(tab).ends_with("After a flood that costs {loss}, it pays {cut} less.")
+  expect canceled_in(tab, ".policies").is_empty()
+}
+
+test "the renewal's coverage is only canceled until an option that deletes the exclusion is chosen" {
+  var comparison = flood_limits(500_000, 500_000)
+  endorsement = Endorsement { id: 30, name: "Flood back", deletes: [20] }
+  comparison.options = [PricedOption { endorsement, price: 100 }]
+  tab = open_with(comparison)
+  expect canceled_in(tab, ".policy.renewal") == ["Flood"]
+  tab.click("Choose Flood back")
+  expect canceled_in(tab, ".policy.renewal").is_empty()
+  expect canceled_in(tab, ".policy.expiring") == ["Flood"]
 }
