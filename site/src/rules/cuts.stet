@@ -8,7 +8,7 @@ import ./probes { Bite, Cause, Suspect, stakes, suspects }
 import ./samples { first_size }
 import ./stricter { Reach, is_stricter, stricter_reach }
 import ./sweep { sweep }
-import ./terms { Id, Item, Peril, Term, is_idle_twin }
+import ./terms { Id, Item, Peril, Term, is_canceled, is_idle_twin }
 import ./trial { Sides, Trial }
 
 // One loss out of an event's range.
@@ -70,10 +70,11 @@ pub fn find_cuts(sides: Sides, items: [Item]) -> List<Cut> {
     }
   }
 
-  // No loss can show that a twin which doesn't pay has lost some of its limit, so that's listed
+  // No loss can show that a coverage which never pays has lost some of its limit, so that's listed
   // too.
   claim every link in counterparts(sides, items) {
-    if is_idle_twin(sides.expiring, link.before) and limit_of(link.after) < limit_of(link.before) {
+    if never_pays(sides.expiring, items, link.before)
+        and limit_of(link.after) < limit_of(link.before) {
       result.any(cut => cut.cause == :limit and cut.term == link.after)
     }
   }
@@ -94,7 +95,8 @@ pub fn find_improvements(sides: Sides, items: [Item]) -> List<Cut> {
   }
 
   claim every link in counterparts(sides, items) {
-    if is_idle_twin(sides.renewal, link.after) and limit_of(link.before) < limit_of(link.after) {
+    if never_pays(sides.renewal, items, link.after)
+        and limit_of(link.before) < limit_of(link.after) {
       result.any(gain => gain.cause == :limit and gain.term == link.before)
     }
   }
@@ -103,6 +105,10 @@ pub fn find_improvements(sides: Sides, items: [Item]) -> List<Cut> {
 
   links = counterparts(sides, items).map(link => Link { before: link.after, after: link.before })
   search(sides.swapped(), items, links)
+}
+
+spec fn never_pays(terms: [Term], items: [Item], coverage: Term) -> Bool {
+  is_idle_twin(terms, coverage) or is_canceled(terms, items, coverage)
 }
 
 spec fn lists_stricter_clauses(cuts: [Cut], sides: Sides, items: [Item]) -> Bool {

@@ -7,7 +7,7 @@ import ./policy { Policy }
 import ./restoring { restoring }
 import ./story { cut_kind, terms_behind }
 import ./survey { survey }
-import ./terms { has_twin }
+import ./terms { cover_for, has_twin }
 
 // Each cut's cause and term, with its example's size and shortfall.
 fn found(expiring: List<Term>, renewal: List<Term>) -> List<(Cause, Id, Int, Int)> {
@@ -229,6 +229,34 @@ test "a twin that doesn't pay and whose limit falls is one cut, told and drafted
     draft = restoring(listed[0], sides, small_items, 100)
     expect draft.deletes == [link.after.id] and draft.adds.map(it => it.rule) == [link.before.rule]
   }
+}
+
+// The exclusions may cancel it singly or between them, and the signs can't be flooded.
+test "a lower limit on a coverage whose every loss is excluded is one cut, which its draft restores" (
+  listed: Sketch,
+  others: List<Sketch>,
+  fall: Amount,
+) {
+  kept = sketched(others) + each<List<Term>>(
+    [exclusion(2, perils: [:flood])],
+    [exclusion(2, on: [building]), exclusion(3, on: [stock])],
+    [exclusion(2, perils: [:fire]), exclusion(3, on: [building, stock])],
+  )
+  after = Term { ..sketched([listed])[0], id: 1, name: "Lowered", rule: :coverage(listed.amount) }
+  before = Term { ..after, rule: :coverage(listed.amount + fall + 1) }
+  sides = Sides { expiring: kept + [before], renewal: kept + [after] }
+  covers = Peril.all.flat_map(
+    peril => Event(peril, small_items).ceilings
+      .filter(damage => before.scope.has(peril, damage.item))
+      .map(damage => cover_for(sides.expiring, peril, damage.item))
+  )
+  if covers.is_empty() or not covers.all(cover => cover is :excluded(_)) { return }
+
+  cuts = find_cuts(sides, small_items)
+  expect cuts.map(cut => (cut.term, cut_kind(cut, sides), cut.shortfall))
+    == [(after, "Lower limit", 0)]
+  expect find_improvements(sides.swapped(), small_items) == cuts
+  expect find_cuts(with_draft(cuts[0], sides), small_items).is_empty()
 }
 
 test "if all that changes is that one coverage is removed, that's the one cut for all that's lost" (

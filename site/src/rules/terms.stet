@@ -274,6 +274,27 @@ pub proof fn idle_twin_never_pays(terms: [Term], term: Term, peril: Peril, item:
   claim if is_idle_twin(terms, term) { cover_for(terms, peril, item) != :under(term.id) }
 }
 
+// A coverage is canceled if it lists some damage that can happen, and exclusions reach all of that.
+pub spec fn is_canceled(terms: [Term], items: [Item], term: Term) -> Bool {
+  terms.has(term)
+    and term.rule is :coverage(_)
+    and (any item in items {
+      any peril: Peril { term.is_exposed_to(peril, item) }
+    })
+    and every item in items {
+      every peril: Peril {
+        if term.is_exposed_to(peril, item) { terms.any(it => excludes(it, peril, item.id)) }
+      }
+    }
+}
+
+// Whether it lists this damage, and the item can suffer it.
+fn Term.is_exposed_to(self, peril: Peril, item: Item) -> Bool {
+  claim result == (item.is_at_risk_from(peril) and @scope.has(peril, item.id))
+
+  @scope.has(peril, item.id) and item.is_at_risk_from(peril)
+}
+
 // The largest of the larger coverages that this one pays in place of. The Policies tab names it.
 pub fn displaced_by(terms: [Term], items: [Item], term: Term) -> Term? {
   proved require terms.all_distinct(it => it.id)
