@@ -69,7 +69,8 @@ The brief leaves these open, so they're this page's choices. Check them against 
 - If a cut's own example still pays less with the options, and no other cut is for its peril and
   one of its items, that's listed in the same way, as what's left of the cut.
 - A change that makes no difference at the client's values isn't a cut, unless it removes a
-  coverage, lowers the limit of a twin that doesn't pay, or makes a clause stricter.
+  coverage, lowers the limit of a canceled coverage or a twin that doesn't pay, or makes a clause
+  stricter.
 - An acceptance lapses if the cut's example gets worse, or it spreads to other perils or items.
 
 ### The cuts together
@@ -123,8 +124,7 @@ clause that reaches an item with no depreciation.
 - "Price an option" drafts the expiring policy's clauses of that kind in its place, or only deletes
   it if they wouldn't restore the cut.
 - If only such cuts are left, and none has an example, the headline ends "It has a stricter clause,
-  though none of the sample losses pays less." A removed coverage or a twin's lower limit is told
-  first.
+  though none of the sample losses pays less." A removed coverage or a lower limit is told first.
 
 These finer points are this page's choices.
 
@@ -188,6 +188,25 @@ The rule for pairing twins has its limits.
 - If the twin that paid is kept but falls below another, the cut is listed under the one that now
   pays, even if that one's limit is unchanged.
 
+### Canceled coverages
+
+A coverage is canceled if exclusions in force reach all the damage that it lists and its items can
+suffer. The Policies tab says beside it that it pays nothing in the examples, and names an
+exclusion. The renewal is read with the chosen options attached.
+
+If a canceled expiring coverage has a counterpart with a lower limit, that's one cut, "Lower limit",
+even at $0. The reverse is an improvement. Its draft, acceptance and headline go as for a twin that
+doesn't pay.
+
+These finer points are this page's choices.
+
+- Of several exclusions, the note names the one that reaches the most of that damage, or the first
+  entered of equals.
+- A coverage that lists no damage that its items can suffer isn't canceled, as no exclusion is to
+  blame.
+- The reverse goes by the renewal's coverage. So one that's canceled and has a higher limit is a
+  "Higher limit" of $0, even beside the cut for a new exclusion.
+
 ## The rules that it keeps
 
 The proofs are about the answers that the rules give. That each screen gives a rule the right
@@ -204,6 +223,7 @@ only what that coverage pays, so what a narrower one pays doesn't count against 
 - Which of two overlapping coverages or coinsurance clauses applies, and that only one of some twins
   pays.
 - Whether a coverage pays in place of a larger one, and that the one that's named is the largest.
+- Whether a coverage is canceled, and that the exclusion that's named reaches some of its damage.
 - How much the depreciation, each required limit and the penalty are, and that there's no penalty
   where a coverage has its required limit.
 - Which deductible each item bears, sized for the whole loss, how much it is, and that it's taken
@@ -251,7 +271,8 @@ one on the same items, and even if it's an option that takes it away. It's prove
   when it has none.
 - That a removed coverage has a row of its own in the list of changes, which isn't "Restored", and
   that an added one is in the list of improvements.
-- That a lower limit on an expiring twin that doesn't pay is a cut, and the reverse an improvement.
+- That a lower limit on an expiring coverage that's canceled, or is a twin that doesn't pay, is a
+  cut, and the reverse an improvement.
 
 Every label but Removed, Added and Unchanged is only tested, and so is that a merged, split or
 regrouped row has no unrelated coverage in it.

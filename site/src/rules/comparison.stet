@@ -73,7 +73,7 @@ pub data Acceptance {
 
 fn Acceptance.is_about(self, cut: Cut) -> Bool { @cause == cut.cause and @term == cut.term.id }
 
-// One that was given before the cut was a twin's has no fall, and can only go by the example.
+// One that was given before the coverage was idle has no fall, and can only go by the example.
 fn Acceptance.allows_fall_of(self, cut: Cut) -> Bool {
   fall = cut.fall() else return true
   accepted = @fall else return cut.example is not none

@@ -24,24 +24,25 @@ pub data Cut {
   // The perils and the items of the losses on which it pays less.
   perils: List<Peril>,
   items: List<Id>,
-  // Only a removed coverage, a twin's lower limit or a stricter clause can lack an example, since
-  // those are listed even if they cost nothing.
+  // Only a removed coverage, an idle one's lower limit or a stricter clause can lack an example,
+  // since those are listed even if they cost nothing.
   example: Example?,
   // How much less the renewal pays in the example.
   shortfall: Int,
-  // For a lower limit, the expiring twin that doesn't pay and has this term as its counterpart.
-  twin: Term? = none,
+  // For a lower limit, the expiring coverage that has this term as its counterpart, if that's idle:
+  // a twin that doesn't pay, or one that's canceled by exclusions.
+  idle: Term? = none,
   // For a lower limit that makes a coinsurance penalty larger, the fall that does so.
   drop: Drop? = none,
   // For a stricter clause, where it's stricter, whether or not that pays less.
   reach: Reach? = none,
 }
 
-// How far a twin's limit has fallen.
+// How far an idle coverage's limit has fallen.
 pub data Fall { to: Dollars, by: Int }
 
 pub fn Cut.fall(self) -> Fall? {
-  (was, now) = (try @twin?.limit(), try @term.limit())
+  (was, now) = (try @idle?.limit(), try @term.limit())
   Fall { to: now, by: was - now }
 }
 
@@ -125,7 +126,9 @@ fn search(sides: Sides, items: [Item], links: [Link]) -> List<Cut> {
   }
 
   claim every link in links {
-    if sides.renewal.has(link.after) and link.after.is_coverage() and is_lowered_twin(link, sides) {
+    if sides.renewal.has(link.after)
+        and link.after.is_coverage()
+        and is_idle_and_lowered(link, sides, items) {
       result.any(cut => cut.cause == :limit and cut.term == link.after)
     }
   }
@@ -135,14 +138,16 @@ fn search(sides: Sides, items: [Item], links: [Link]) -> List<Cut> {
   removed = sides.expiring.filter(term => is_removed(links, term))
   at_stake = stakes(sides, items, removed, links)
   cuts = suspects(sides, items, removed).filter_map(suspect => {
-    twin = lowered_twin(suspect, sides, links)
+    idle = lowered_idle(suspect, sides, items, links)
     bites = suspect.bites(sides, items, at_stake)
-    cut_from(suspect, bites, sides, items, twin: twin, drop: suspect.largest_drop(at_stake))
+    cut_from(suspect, bites, sides, items, idle: idle, drop: suspect.largest_drop(at_stake))
   })
 
   prove every link in links {
-    if sides.renewal.has(link.after) and link.after.is_coverage() and is_lowered_twin(link, sides) {
-      lowered_twin(Suspect { cause: :limit, term: link.after }, sides, links) is not none
+    if sides.renewal.has(link.after)
+        and link.after.is_coverage()
+        and is_idle_and_lowered(link, sides, items) {
+      lowered_idle(Suspect { cause: :limit, term: link.after }, sides, items, links) is not none
         and cuts.any(cut => cut.cause == :limit and cut.term == link.after)
     }
   }
@@ -150,17 +155,21 @@ fn search(sides: Sides, items: [Item], links: [Link]) -> List<Cut> {
   (cuts + combined_cuts(sides, items, cuts)).sorted_by(cut => -cut.shortfall)
 }
 
-fn lowered_twin(suspect: Suspect, sides: Sides, links: [Link]) -> Term? {
+fn lowered_idle(suspect: Suspect, sides: Sides, items: [Item], links: [Link]) -> Term? {
   claim (result is not none)
     == (suspect.cause == :limit
-      and links.any(link => link.after == suspect.term and is_lowered_twin(link, sides)))
+      and links.any(link => link.after == suspect.term and is_idle_and_lowered(link, sides, items)))
 
   if suspect.cause != :limit { return none }
-  links.first_where(link => link.after == suspect.term and is_lowered_twin(link, sides))?.before
+  links.first_where(
+    link => link.after == suspect.term and is_idle_and_lowered(link, sides, items)
+  )?.before
 }
 
-fn is_lowered_twin(link: Link, sides: Sides) -> Bool {
-  not link.after.is_as_large_as(link.before) and is_idle_twin(sides.expiring, link.before)
+fn is_idle_and_lowered(link: Link, sides: Sides, items: [Item]) -> Bool {
+  not link.after.is_as_large_as(link.before)
+    and (is_idle_twin(sides.expiring, link.before)
+      or is_canceled(sides.expiring, items, link.before))
 }
 
 fn combined_cuts(sides: Sides, items: [Item], found: [Cut]) -> List<Cut> {
@@ -176,17 +185,17 @@ fn cut_from(
   bites: [Bite],
   sides: Sides,
   items: [Item],
-  twin: Term? = none,
+  idle: Term? = none,
   drop: Drop? = none,
 ) -> Cut? {
-  claim if suspect.cause is :removed | :cash_value | :coinsurance or twin is not none {
+  claim if suspect.cause is :removed | :cash_value | :coinsurance or idle is not none {
     result is not none
   }
 
   claim if result is some(cut) { cut.cause == suspect.cause and cut.term == suspect.term }
 
   is_always_listed =
-    suspect.cause == :removed or suspect.cause.is_stricter_clause() or twin is not none
+    suspect.cause == :removed or suspect.cause.is_stricter_clause() or idle is not none
   if bites.is_empty() and not is_always_listed { return none }
 
   var example: Example? = none
@@ -201,7 +210,7 @@ fn cut_from(
       .map(item => item.id),
     shortfall: example.map(it => it.run(sides).shortfall()) else 0,
     example,
-    twin,
+    idle,
     drop,
     reach: stricter_reach(sides, items, suspect.term),
   }

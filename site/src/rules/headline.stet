@@ -48,7 +48,7 @@ pub fn headline(changes: [Change]) -> Headline {
   // clause.
   claim if result is :drops_coverage | :lowers_limit | :tightens_clause {
     (result != :drops_coverage) == changes.all(
-      it => it.left.all(cut => cut.twin is not none or cut.cause is :cash_value | :coinsurance)
+      it => it.left.all(cut => cut.idle is not none or cut.cause is :cash_value | :coinsurance)
     )
       and (result == :tightens_clause)
         == changes.all(it => it.left.all(cut => cut.cause is :cash_value | :coinsurance))
@@ -61,7 +61,7 @@ pub fn headline(changes: [Change]) -> Headline {
     :pays_less(example, worst.shortfall)
   } else if left.all(cut => cut.cause.is_stricter_clause()) {
     :tightens_clause
-  } else if left.all(cut => cut.twin is not none or cut.cause.is_stricter_clause()) {
+  } else if left.all(cut => cut.idle is not none or cut.cause.is_stricter_clause()) {
     :lowers_limit
   } else {
     :drops_coverage

@@ -21,7 +21,7 @@ pub fn restoring(cut: Cut, sides: Sides, items: [Item], first_id: Id) -> Endorse
     :excluded =>
       behind.expiring.filter(term => term.rule is :shared_limit(_) and not is_kept(term, sides))
     :deductible => [Term { ..cut.term, rule: lowest_deductible(behind.expiring, items) }]
-    :limit => [Term { ..cut.term, rule: cut.twin?.rule else raised_limit(cut, sides, items) }]
+    :limit => [Term { ..cut.term, rule: cut.idle?.rule else raised_limit(cut, sides, items) }]
   }
 
   for term in behind.renewal {

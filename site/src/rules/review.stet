@@ -103,11 +103,11 @@ pub fn continues(fresh: Cut, replaced: Cut) -> Bool {
 }
 
 fn lost_coverage(cut: Cut) -> Term? {
-  if cut.cause == :removed { cut.term } else { cut.twin }
+  if cut.cause == :removed { cut.term } else { cut.idle }
 }
 
-// With no example to go by, a twin's cut is milder if it leaves more of the limit, and coinsurance
-// if it requires less.
+// With no example to go by, an idle coverage's cut is milder if it leaves more of the limit, and
+// coinsurance if it requires less.
 fn is_milder(left: Cut, cut: Cut) -> Bool {
   left.shortfall < cut.shortfall
     or (left.example is none and (left.fall()?.to else 0) > (cut.fall()?.to else 0))
@@ -148,7 +148,7 @@ pub fn remedies(comparison: Comparison, cut: Cut) -> List<Remedy> {
 // Another cut can keep an option from paying anything more, until that one is restored too.
 fn is_aimed_at(option: PricedOption, cut: Cut, amended: Sides, items: [Item]) -> Bool {
   Endorsement { deletes, adds, .. } = option.endorsement
-  if cut.twin is some(twin) and adds.any(term => are_namesakes(items, twin, term)) { return true }
+  if cut.idle is some(idle) and adds.any(term => are_namesakes(items, idle, term)) { return true }
   match cut.cause {
     :removed => adds.any(term => brings_back(term, cut.term, amended, items))
     :narrowed => adds.any(term => term.is_coverage() and term.scope == cut.term.scope)

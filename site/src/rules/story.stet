@@ -6,7 +6,7 @@ import ./terms { Peril, Term }
 import ./trial { Sides, Trial }
 
 pub fn terms_behind(cut: Cut, sides: Sides) -> Sides {
-  if cut.twin is some(twin) { return Sides { expiring: [twin], renewal: [cut.term] } }
+  if cut.idle is some(idle) { return Sides { expiring: [idle], renewal: [cut.term] } }
   if cut.drop is some(drop) {
     return Sides { expiring: [drop.link.before], renewal: [cut.term] }
   }
@@ -130,7 +130,7 @@ pub fn improvement_kind(gain: Cut, sides: Sides) -> Text {
     :combined => "More when several items are hit"
     :excluded => "No longer excluded"
     :deductible => "Lower deductible"
-    :limit if gain.twin is none and is_now_shared(gain, sides) => "Higher limit, but shared"
+    :limit if gain.idle is none and is_now_shared(gain, sides) => "Higher limit, but shared"
     :limit => "Higher limit"
     :cash_value => "No longer at cash value"
     :coinsurance => "Looser coinsurance"

@@ -106,8 +106,8 @@ pub fn what_is_left(cut: Cut) -> Text {
 
   if cut.example is not none {
     "{reason}, the renewal can still pay {dollars(cut.shortfall)} less."
-  } else if cut.twin is some(twin) {
-    "{reason}, the limit is still lower than the expiring {rule_text(twin.rule)}."
+  } else if cut.idle is some(idle) {
+    "{reason}, the limit is still lower than the expiring {rule_text(idle.rule)}."
   } else if cut.cause.is_stricter_clause() {
     "{reason}, the renewal is still stricter than the expiring policy."
   } else {

@@ -1,6 +1,6 @@
 import ../desk
 import ../rules/policy { Endorsement }
-import ../rules/terms { Term, displaced_by, is_idle_twin }
+import ../rules/terms { Term, canceled_by, displaced_by, is_idle_twin }
 import ../rules/trial { Side }
 import ../rules/warnings { clause_warning }
 import ../rules/wording { listed, rule_text, scope_text }
@@ -35,8 +35,19 @@ pub view WrittenTerm(term: Term, side: Side) {
         "Another coverage pays for the same perils and items, so this one pays nothing in the examples until it has an item of its own."
       </small>
     }
+    <Canceled term={term} side={side}/>
     <InPlaceOf term={term} side={side}/>
     <ClauseWarning term={term} side={side}/>
+  }
+}
+
+view Canceled(term: Term, side: Side) {
+  live exclusion = canceled_by(desk.sides.of(side), desk.items, term)
+
+  if @exclusion is some(ban) {
+    <small class="canceled">
+      "This pays nothing in the examples, as all that it covers is excluded. See “{ban.name}”."
+    </small>
   }
 }
 
