@@ -1,6 +1,8 @@
-import test_tabs { BrowserTab, css }
+import test_tabs { BrowserTab, css, open_tab }
 import ../rules/comparison { PricedOption }
-import ../rules/fixtures { building, flat, uneven_renewal }
+import ../rules/fixtures {
+  building, business_with, exclusion, flat, insured, stock, uneven_renewal,
+}
 import ../rules/policy { Endorsement }
 import ./helpers { change_rows, headline_of, open_at, open_with }
 
@@ -81,4 +83,74 @@ test "losses under one coverage are one cut, which can be accepted or restored" 
   tab.click("Flat")
   expect change_rows(tab) == ["Stock $0 Less when several items are hit Restored"]
   expect headline_of(tab) == "The renewal costs $200 more. Every cut that was found is restored."
+}
+
+// The renewal excludes flood on the stock, and the report has two floods that damage it.
+fn with_two_floods() -> BrowserTab {
+  excluded = exclusion(20, on: [stock], perils: [:flood])
+  tab = open_with(business_with(insured(), insured() + [excluded]))
+  tab.click("Losses")
+  for (item, damage) in [("Stock", "100k"), ("Shop", "200k")] {
+    tab.type("Damage to {item}", damage)
+    tab.click("Add to the report")
+  }
+
+  tab
+}
+
+fn toggle_stock_perils(tab: BrowserTab, perils: [Str]) {
+  tab.click("Policies")
+  tab.click("Edit item Stock")
+  for peril in perils { tab.click(css("dialog label", text: peril)) }
+  tab.click("Save")
+}
+
+fn own_losses_in(tab: BrowserTab) -> List<Text> {
+  tab.click("Client report")
+  tab.texts(css(".case.own :is(.outcome, .damages, .figure.total)"))
+}
+
+const shop_alone: List<Text> = [
+  "After a flood that costs $200,000, the renewal pays the same.",
+  "Shop $200,000",
+  "$200,000",
+  "$200,000",
+]
+
+test "a loss of the broker's spares an item for as long as its peril can't damage it" {
+  tab = with_two_floods()
+  toggle_stock_perils(tab, ["Fire", "Theft"])
+  expect own_losses_in(tab) == shop_alone
+  expect headline_of(tab).ends_with("No cuts were found.") and change_rows(tab).is_empty()
+
+  tab.click("Save as a file")
+  opened = open_tab("/", browser: "another")
+  opened.add_file("saved.json", "application/json", tab.downloads()[0].body)
+  opened.type(css("input[type=file]"), "saved.json")
+  expect own_losses_in(opened) == shop_alone
+  expect headline_of(opened).ends_with("No cuts were found.")
+
+  toggle_stock_perils(opened, ["Any peril"])
+  expect own_losses_in(opened) == [
+    "After a flood that costs $100,000, the renewal pays $100,000 less.",
+    "Stock $100,000",
+    "$100,000",
+    "$0",
+    "After a flood that costs $300,000, the renewal pays $100,000 less.",
+    "Shop $200,000 · Stock $100,000",
+    "$300,000",
+    "$200,000",
+  ]
+}
+
+test "what's left of such a loss isn't added twice, and with no loss left there's no heading" {
+  tab = with_two_floods()
+  toggle_stock_perils(tab, ["Fire", "Theft"])
+  tab.click("Losses")
+  expect tab.is_disabled("It's in the report")
+
+  tab.click("Client report")
+  expect tab.is_visible("Other losses to consider")
+  tab.click("Leave this out")
+  expect not tab.is_visible("Other losses to consider")
 }
