@@ -30,6 +30,18 @@ pub fn OwnLoss.read(peril: Peril, typed: Map<Id, Text>, items: [Item]) -> OwnLos
 // An item may have been deleted or marked down since the loss was saved. A hand-written file may
 // list one with no damage, whose value mustn't swell a percentage deductible.
 pub fn OwnLoss.to_loss(self, items: [Item]) -> Loss {
+  claim result.peril == @peril and result.items == items
+
+  // It damages just those items that its peril can damage now, by what was entered for each.
+  claim every damage: Damage {
+    result.damages.has(damage) == any item in items {
+      item.is_at_risk_from(@peril)
+        and @amounts.first_where(it => it.item == item.id) is some(entered)
+        and entered.amount > 0
+        and damage == Damage.to(item, entered.amount)
+    }
+  }
+
   damages = items.filter_map(item => {
     amount = try @amounts.first_where(it => it.item == item.id)?.amount
     Damage.to(item, amount)

@@ -1,5 +1,5 @@
 import ./comparison { Comparison, PricedOption }
-import ./cuts { find_cuts }
+import ./cuts { find_cuts, find_improvements }
 import ./fixtures {
   Clause, Sketch, aged_items, clauses, coverage, signs, sketched, building, business, business_with,
   cash_value, coinsurance, exclusion, flat, income, insured, named, shared, stock,
@@ -227,6 +227,29 @@ test "the line is a loss that can happen, and no loss to everything falls shorte
         is some(:less(amount)) {
       expect amount <= most_said
     }
+  }
+}
+
+// The broker's loss was entered for every item, whichever perils can damage them now.
+test "no loss in the report damages an item that its peril can't damage" (
+  limits: (u8, u8),
+  sketches: (List<Sketch>, List<Sketch>),
+  added: (List<Clause>, List<Clause>),
+  restores: Bool,
+  entered: [u8; 3],
+) {
+  var comparison = drawn(limits, sketches, added, restores)
+  amounts = List.filled_by(3, at => Amount { item: aged_items[at].id, amount: entered[at] })
+  comparison.own_losses = [Peril.fire, :flood, :theft].map(peril => OwnLoss { peril, amounts })
+
+  cuts = changes_in(comparison).flat_map(change => [change.cut] + change.left)
+    + find_improvements(comparison.as_chosen(), aged_items)
+  losses = cuts.filter_map(cut => cut.example?.loss())
+    + [line_in(comparison)].filter_map(line => line?.loss)
+    + comparison.own_losses.map(own => own.to_loss(aged_items))
+  for loss in losses {
+    at_risk = aged_items.filter(item => item.perils.has(loss.peril))
+    expect loss.damages.all(damage => at_risk.any(item => item.id == damage.item))
   }
 }
 
