@@ -66,6 +66,8 @@ The brief leaves these open, so they're this page's choices. Check them against 
   already give a cut, not restored, for its peril and one of its damaged items. That loss is the
   example, or the costliest of several under one coverage. The cut goes when you leave the loss out.
   If the loss outlasts a sample's cut that an option restores, it then gets a row of its own.
+- A loss of your own spares any item that its peril can't damage now, and with no damage left it's
+  out of the report. What you entered is kept, so it's back if the item can suffer that peril again.
 - If a cut's own example still pays less with the options, and no other cut is for its peril and
   one of its items, that's listed in the same way, as what's left of the cut.
 - A change that makes no difference at the client's values isn't a cut, unless it removes a
@@ -242,8 +244,12 @@ for the very same damage, and that each is worked out from its own policy's term
 **The headline is never good news while a cut is left, or a loss in the report pays less** under the
 renewal with its chosen options. This is proved, for your own losses and for every cut's example.
 It's also proved that every cut that's found is in the list to decide, and that the headline gives
-the example of the costliest, if that has one. It needn't be the worst loss in the report. Nothing
-checks that a loss of your own can still happen after you change an item's perils.
+the example of the costliest, if that has one. It needn't be the worst loss in the report.
+
+**No loss in the report damages an item that its peril can't damage.** It's proved that a loss of
+your own damages just the items that its peril can damage now, by what you entered, up to their
+value. For the examples of cuts and improvements it's only tested, and so is that a loss with no
+damage left is out of the report.
 
 **The cuts' total is what the expiring policy pays on one loss, less what the renewal pays.** That's
 proved, and so are these:

@@ -136,6 +136,11 @@ pub fn Comparison.all_terms(self) -> List<Term> {
   @expiring.written() + @renewal.written() + @options.flat_map(option => option.endorsement.adds)
 }
 
+// A loss with no damage left is kept, in case its items can suffer that peril again.
+pub fn Comparison.own_losses_in_report(self) -> List<OwnLoss> {
+  @own_losses.filter(own => not own.to_loss(@items).damages.is_empty())
+}
+
 pub fn Comparison.chosen_options(self) -> List<PricedOption> {
   @options.filter(option => option.is_chosen)
 }

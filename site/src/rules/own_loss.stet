@@ -27,8 +27,8 @@ pub fn OwnLoss.read(peril: Peril, typed: Map<Id, Text>, items: [Item]) -> OwnLos
   OwnLoss { peril, amounts }
 }
 
-// An item may have been deleted or marked down since the loss was saved. A hand-written file may
-// list one with no damage, whose value mustn't swell a percentage deductible.
+// Since the loss was saved, an item may have been deleted, marked down or given other perils. A
+// hand-written file may list one with no damage, whose value mustn't swell a percentage deductible.
 pub fn OwnLoss.to_loss(self, items: [Item]) -> Loss {
   claim result.peril == @peril and result.items == items
 
@@ -42,7 +42,7 @@ pub fn OwnLoss.to_loss(self, items: [Item]) -> Loss {
     }
   }
 
-  damages = items.filter_map(item => {
+  damages = items.filter(item => item.is_at_risk_from(@peril)).filter_map(item => {
     amount = try @amounts.first_where(it => it.item == item.id)?.amount
     Damage.to(item, amount)
   })

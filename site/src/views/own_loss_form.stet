@@ -51,8 +51,9 @@ pub view OwnLossForm() {
       </p>
       :mistaken(message) => <p class="alert danger" role="status">{message}</p>
       :ready(own) => {
-        is_added = desk.comparison.own_losses.has(own)
-        <WorkedExample loss={own.to_loss(desk.items)}/>
+        loss = own.to_loss(desk.items)
+        is_added = desk.comparison.own_losses.any(it => it.to_loss(desk.items) == loss)
+        <WorkedExample loss={loss}/>
         <div>
           <button disabled={is_added} on.click={add_to_report(own)}>
             if is_added {

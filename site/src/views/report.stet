@@ -103,10 +103,12 @@ view Price() {
 }
 
 view OwnLosses() {
-  if desk.comparison.own_losses.is_empty() { return }
+  live losses = desk.comparison.own_losses_in_report()
+
+  if @losses.is_empty() { return }
   <section>
     <h3>"Other losses to consider"</h3>
-    for own in desk.comparison.own_losses key own {
+    for own in @losses key own {
       <div class="case own">
         <WorkedExample loss={own.to_loss(desk.items)}/>
         <button
