@@ -1,5 +1,8 @@
 import test_tabs { BrowserTab, css, open_tab }
-import ./helpers { open_at }
+import ../rules/fixtures { named }
+import ../rules/money { Dollars }
+import ../rules/terms { Item }
+import ./helpers { open_at, open_policies }
 
 with test_tabs
 
@@ -114,4 +117,56 @@ test "a printout has the report and none of the controls" {
   tab.set_printing(true)
   expect not ["Print", "Policies", "Undo"].any(control => tab.is_visible(control))
   expect tab.is_visible("Worked examples")
+}
+
+// One policy has a coverage at full value for each item, and the other has a blanket on them all.
+fn blanket_report(items: List<Item>, limit: Dollars, is_split: Bool) -> BrowserTab {
+  apart = items.map(item => named(100 + item.id, item.name, item.value, on: [item.id]))
+  blanket = [named(100, "Blanket", limit, on: items.map(item => item.id))][..].list()
+  tab = if is_split {
+    open_policies(items, blanket, apart)
+  } else {
+    open_policies(items, apart, blanket)
+  }
+
+  tab.click("Client report")
+  tab
+}
+
+// What's inside the margins of a Letter page, in pixels.
+const letter_width = 695
+const letter_height = 935
+
+fn print_on_letter(tab: BrowserTab) {
+  tab.resize(letter_width, letter_height)
+  tab.set_printing(true)
+}
+
+// The most lines that any of these takes. A line is about a third taller than its letters.
+fn most_lines(tab: BrowserTab, selector: Str) -> F64 {
+  letters = tab.bounding_boxes(css(".coverages .figure"))[0].height
+  tallest = tab.bounding_boxes(css(selector)).map(box => box.height).max()
+    else panic("the report has no {selector}")
+  (tallest / (letters * 1.3)).round()
+}
+
+test "a dozen coverages can be read beside their blanket, on screen and on one page" {
+  (count, is_split) = (each(12, 18), each(false, true))
+  items = List.filled_by(count, at => Item {
+    id: at + 1,
+    name: "Location {at / 3 + 1} {["building", "contents", "income"][at % 3]}",
+    value: 500_000,
+  })
+
+  tab = blanket_report(items, 2_000_000, is_split)
+  tab.resize(1300, 900)
+  for is_printed in [false, true] {
+    if is_printed { print_on_letter(tab) }
+
+    // A column that's too narrow for one of these words would take three lines for a name.
+    expect most_lines(tab, ".coverages .term-name") <= 2.0
+    expect most_lines(tab, ".coverages .term-amount") == 1.0
+    expect not tab.overflows_horizontally(css(".coverages :has(> table)"))
+    expect count > 12 or tab.bounding_box(css(".coverages")).height <= F64(letter_height)
+  }
 }
