@@ -1,6 +1,6 @@
 import test_tabs { BrowserTab, css, open_tab }
 import ../rules/fixtures { named }
-import ../rules/money { Dollars }
+import ../rules/money { Dollars, max_dollars }
 import ../rules/terms { Item }
 import ./helpers { open_at, open_policies }
 
@@ -168,5 +168,20 @@ test "a dozen coverages can be read beside their blanket, on screen and on one p
     expect most_lines(tab, ".coverages .term-amount") == 1.0
     expect not tab.overflows_horizontally(css(".coverages :has(> table)"))
     expect count > 12 or tab.bounding_box(css(".coverages")).height <= F64(letter_height)
+  }
+}
+
+// Each name is one word, so it's broken if it takes a second line.
+test "no term in the report breaks a word or a sum, however many items a coverage lists" {
+  set_time_limit(2m)
+  (count, value) = each<(Int, Dollars)>((2, max_dollars), (7, 5000), (40, max_dollars))
+  words = ["Telecommunications", "Stock", "Improvements"]
+  items = List.filled_by(count, at => Item { id: at + 1, name: words[at % 3], value })
+  tab = blanket_report(items, value, each(false, true))
+  for width in [1300, 900, 700, 375, letter_width] {
+    if width == letter_width { print_on_letter(tab) } else { tab.resize(width, 900) }
+    expect most_lines(tab, ".paper :is(.term-name, .term-amount)") == 1.0
+    expect not tab.overflows_horizontally(css(".coverages :has(> table)"))
+    expect not tab.overflows_horizontally(css(".paper"))
   }
 }
