@@ -308,7 +308,8 @@ tested.
 Everything else is only tested. That includes the search for any other kind of cut, each cut's
 example and the terms that it names, the drafts, the warnings beside clauses, and when else an
 acceptance lapses. Settlements are also compared with a model that pays a dollar at a time. The
-printout's styles are tested, but not its page breaks.
+printout's styles are tested, and so is that a term's name only wraps between words and its sum
+never breaks, however many items it lists. Page breaks aren't tested.
 
 **The search tries sample losses, so it can miss a cut.** "No cuts were found" isn't a proof that no
 loss pays less, and a cell on the Losses tab has only the worst of its samples. A loss to just some

@@ -55,11 +55,13 @@ h1, h2, h3 { font-family: var(--font-heading) }
 
 /* Terms */
 
-.terms { display: grid; gap: 0.5rem }
-.term { display: grid; grid-template-columns: 1fr auto; gap: 0 0.75rem; text-align: left; overflow-wrap: anywhere }
-.term-name { font-weight: 550 }
-.term-amount { text-align: right; font-variant-numeric: tabular-nums }
-.term small { grid-column: 1 / -1; font-weight: 400; color: var(--muted-foreground); font-size: 0.8rem }
+.terms { display: grid; grid-template-columns: minmax(0, 1fr); gap: 0.5rem }
+/* An amount moves to the next line before a name's word breaks, so only one that can't fit does. */
+.term { display: flex; flex-wrap: wrap; align-items: baseline; gap: 0 0.75rem; text-align: left; overflow-wrap: break-word }
+.term > * { min-width: 0 }
+.term-name { flex: 1 1 min-content; font-weight: 550 }
+.term-amount { margin-left: auto; text-align: right; font-variant-numeric: tabular-nums }
+.term small { flex-basis: 100%; font-weight: 400; color: var(--muted-foreground); font-size: 0.8rem }
 
 .before-after { display: grid; grid-template-columns: 1fr 1fr; gap: 0.75rem 1.5rem; font-size: 0.9rem }
 .before-after > div { padding-left: 0.75rem; border-left: 3px solid var(--side) }
@@ -206,6 +208,8 @@ fieldset.toggles { display: flex; flex-flow: row wrap; gap: 0.35rem; min-width: 
 .reason { display: block; font-size: 0.75rem; color: var(--muted-foreground) }
 .total { font-weight: 700 }
 :is(.worked, .items, .paper) :is(td, th) { min-width: 0; white-space: normal }
+/* The policies' columns are equal, or one with a long list of items would squeeze the other. */
+.coverages th:nth-child(odd) { width: 38% }
 .coverages .terms { padding-right: 1rem }
 
 /* The client's report */

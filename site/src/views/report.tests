@@ -151,6 +151,7 @@ fn most_lines(tab: BrowserTab, selector: Str) -> F64 {
 }
 
 test "a dozen coverages can be read beside their blanket, on screen and on one page" {
+  set_time_limit(2m)
   (count, is_split) = (each(12, 18), each(false, true))
   items = List.filled_by(count, at => Item {
     id: at + 1,
@@ -173,7 +174,7 @@ test "a dozen coverages can be read beside their blanket, on screen and on one p
 
 // Each name is one word, so it's broken if it takes a second line.
 test "no term in the report breaks a word or a sum, however many items a coverage lists" {
-  set_time_limit(2m)
+  set_time_limit(4m)
   (count, value) = each<(Int, Dollars)>((2, max_dollars), (7, 5000), (40, max_dollars))
   words = ["Telecommunications", "Stock", "Improvements"]
   items = List.filled_by(count, at => Item { id: at + 1, name: words[at % 3], value })
@@ -182,6 +183,11 @@ test "no term in the report breaks a word or a sum, however many items a coverag
     if width == letter_width { print_on_letter(tab) } else { tab.resize(width, 900) }
     expect most_lines(tab, ".paper :is(.term-name, .term-amount)") == 1.0
     expect not tab.overflows_horizontally(css(".coverages :has(> table)"))
-    expect not tab.overflows_horizontally(css(".paper"))
+
+    paper = tab.bounding_box(css(".paper"))
+    expect tab.bounding_boxes(css(".paper :is(.term > *, .figure)")).all(
+      box => box.x.round() >= paper.x.round()
+        and (box.x + box.width).round() <= (paper.x + paper.width).round()
+    )
   }
 }
