@@ -1,5 +1,6 @@
 import test_tabs { BrowserTab, css, open_tab }
-import ../rules/fixtures { business_with, flat, income, insured, of_value }
+import ../rules/fixtures { building, business_with, flat, income, insured, named, of_value, stock }
+import ../rules/terms { Peril, Term }
 import ./helpers { change_rows, open_with }
 
 with test_tabs
@@ -80,4 +81,58 @@ test "a flat deductible beside a percentage is only taken where it's the larger 
   expect fire_pays(tab, ["Shop", "Stock", "Income"]) == ["$258,000", "$258,000"]
   expect fire_pays(tab, ["Stock"]) == ["$92,000", "$85,000"]
   expect change_rows(tab) == ["Deductible 21 −$7,000 Higher deductible To decide"]
+}
+
+// Reads the terms on each side of the one cut, which have to be the same in the report.
+fn terms_of_cut(tab: BrowserTab) -> List<Text> {
+  tab.click("Client report")
+  in_report = tab.texts(css(".case .before-after .terms"))
+  tab.click("Changes")
+  expect tab.texts(css(".before-after .terms")) == in_report
+  in_report
+}
+
+fn without_flood() -> List<Term> {
+  var terms = insured()
+  terms[0].scope.perils = Peril.all.filter(peril => peril != :flood)
+  terms
+}
+
+const any_peril = "Building $1,000,000 Any peril · Shop"
+const but_flood = "Building $1,000,000 Any peril but flood · Shop"
+
+test "a narrowed or widened coverage is shown against its counterpart, and a removed one isn't" {
+  narrowed = open_with(business_with(insured(), without_flood()))
+  expect change_rows(narrowed) == ["Building −$1,000,000 Coverage narrowed To decide"]
+  expect terms_of_cut(narrowed) == [any_peril, but_flood]
+
+  widened = open_with(business_with(without_flood(), insured()))
+  expect change_rows(widened) == ["Building +$1,000,000 Coverage widened"]
+  expect widened.texts(css(".before-after .terms")) == [but_flood, any_peril]
+
+  removed = open_with(business_with(insured(), insured()[1..]))
+  expect change_rows(removed) == ["Building −$1,000,000 Coverage removed To decide"]
+  expect terms_of_cut(removed) == [any_peril, "No such term"]
+}
+
+test "so is a coverage that loses an item" {
+  property = named(10, "Property", 1_400_000, on: [building, stock])
+  tab = open_with(
+    business_with([property, insured()[2]], [named(10, "Property", 1_400_000), insured()[2]])
+  )
+  expect change_rows(tab) == ["Property −$400,000 Coverage narrowed To decide"]
+  expect terms_of_cut(tab)
+    == ["Property $1,400,000 Any peril · Shop and Stock", "Property $1,400,000 Any peril · Shop"]
+}
+
+test "a narrowed coverage's draft adds what was lost, and leaves its counterpart in force" {
+  tab = open_with(business_with(insured(), without_flood()))
+  tab.click("Price an option")
+  tab.type("Price for the year", "100")
+  tab.click("Save")
+  tab.click("Restore Building")
+  expect change_rows(tab) == ["Building $0 Coverage narrowed Restored"]
+  expect terms_of_cut(tab) == [any_peril, but_flood]
+  tab.click("Policies")
+  expect tab.texts(css(".options .amendments")) == ["Building $1,000,000 Flood · Shop"]
 }
