@@ -3,6 +3,7 @@ import storage
 import extra/undo
 import ./rules/bakery { bakery }
 import ./rules/comparison { Comparison, Words }
+import ./rules/counterparts { counterparts }
 import ./rules/cuts { find_cuts, find_improvements }
 import ./rules/entry { Mistake }
 import ./rules/headline { headline }
@@ -11,6 +12,7 @@ import ./rules/pairing { added_coverages, removed_coverages }
 import ./rules/policy { Policy }
 import ./rules/review { Change, review }
 import ./rules/saving { check_savable, read_comparison }
+import ./rules/story { cut_terms }
 import ./rules/stricter { stricter_reach }
 import ./rules/survey { survey, survey_everything }
 import ./rules/terms { Id, Peril }
@@ -38,6 +40,8 @@ pub live quoted = @comparison.as_quoted()
 // The searches depend on the terms alone, so a new name or an acceptance doesn't run them again.
 live quoted_cuts = find_cuts(@quoted, @items)
 live current_cuts = if @sides == @quoted { @quoted_cuts } else { find_cuts(@sides, @items) }
+pub live links = counterparts(@sides, @items)
+live quoted_links = if @sides == @quoted { @links } else { counterparts(@quoted, @items) }
 live everything = survey_everything(@sides, @items)
 
 pub live improvements = find_improvements(@sides, @items)
@@ -73,6 +77,10 @@ pub live can_redo = @history.can_redo()
 // The policies in which a change's cut was found.
 pub fn sides_of(change: Change) -> Sides {
   if change.is_quoted { @quoted } else { @sides }
+}
+
+pub fn terms_of(change: Change) -> Sides {
+  cut_terms(change.cut, sides_of(change), if change.is_quoted { @quoted_links } else { @links })
 }
 
 // Ids are drawn at random, so that two tabs never hand out the same one.

@@ -1,9 +1,33 @@
 // Tells a cut as the terms that it's between: what the expiring policy said, and what the renewal
 // does.
+import ./counterparts { Link, joins_coverages }
 import ./cuts { Cut }
 import ./settlement { Line }
 import ./terms { Peril, Term }
 import ./trial { Sides, Trial }
+
+// The terms that are shown on each side of a cut. `links` has the two policies' counterparts.
+pub fn cut_terms(cut: Cut, sides: Sides, links: [Link]) -> Sides {
+  claim shows_counterparts(result, sides, links)
+
+  terms_behind(cut, sides)
+}
+
+pub fn improvement_terms(gain: Cut, sides: Sides, links: [Link]) -> Sides {
+  claim shows_counterparts(result, sides, links)
+
+  terms_behind(gain, sides.swapped()).swapped()
+}
+
+// No coverage that has a counterpart is shown against nothing, whatever the change.
+spec fn shows_counterparts(shown: Sides, sides: Sides, links: [Link]) -> Bool {
+  every link in links {
+    (has_before, has_after) = (shown.expiring.has(link.before), shown.renewal.has(link.after))
+    if joins_coverages(link, sides) and (has_before or has_after) {
+      not shown.expiring.is_empty() and not shown.renewal.is_empty()
+    }
+  }
+}
 
 pub fn terms_behind(cut: Cut, sides: Sides) -> Sides {
   if cut.idle is some(idle) { return Sides { expiring: [idle], renewal: [cut.term] } }

@@ -1,4 +1,5 @@
 import ./bakery { bakery }
+import ./counterparts { counterparts }
 import ./cuts { find_cuts, find_improvements }
 import ./fixtures {
   Amount, Sketch, building, coverage, flat, items, shared, signs, sketched, small_items, stock,
@@ -82,4 +83,22 @@ test "a higher limit that crowds out other items is told by that limit" {
   cuts = find_cuts(sides, items)
   expect cuts.map(cut => (cut.cause, cut.perils, cut.shortfall)) == [(:combined, [:wind], 9000)]
   expect terms_behind(cuts[0], sides) == Sides { expiring: [before], renewal: [after] }
+}
+
+test "a narrowed or widened coverage is shown against all its counterparts, and no other coverage" (
+  before: List<Sketch>,
+  after: List<Sketch>,
+) {
+  blanket = coverage(1, 100, [building, stock, signs])
+  sides = Sides { expiring: sketched(before) + [blanket], renewal: sketched(after) }
+  links = counterparts(sides, small_items)
+  for cut in find_cuts(sides, small_items).filter(it => it.cause == :narrowed) {
+    shown = cut_terms(cut, sides, links)
+    kept = links.filter(link => link.before == cut.term).map(link => link.after)
+    expect shown.expiring == [cut.term] and not kept.is_empty()
+    expect shown.renewal.filter(term => term.is_coverage()) == kept
+
+    back = sides.swapped()
+    expect improvement_terms(cut, back, counterparts(back, small_items)) == shown.swapped()
+  }
 }

@@ -4,7 +4,7 @@ import ../rules/cuts { Cut }
 import ../rules/money { signed }
 import ../rules/probes { Cause }
 import ../rules/review { Change, Status }
-import ../rules/story { cut_kind, improvement_kind, terms_behind }
+import ../rules/story { cut_kind, improvement_kind, improvement_terms }
 import ../rules/terms { Id }
 import ../rules/trial { Sides }
 import ./decision { Decision }
@@ -105,7 +105,7 @@ pub fn kind_of(change: Change) -> Text { cut_kind(change.cut, desk.sides_of(chan
 
 view CutDetail(change: Change) {
   <h2>"{change.cut.term.name} " <small>{kind_of(change)}</small></h2>
-  <BeforeAndAfter terms={terms_behind(change.cut, desk.sides_of(change))}/>
+  <BeforeAndAfter terms={desk.terms_of(change)}/>
   if change.cut.example is some(example) {
     <Explorer example={example}><Decision change={change}/></Explorer>
   } else {
@@ -121,7 +121,7 @@ view CutDetail(change: Change) {
 
 view ImprovementDetail(gain: Cut) {
   <h2>"{gain.term.name} " <small>{improvement_kind(gain, desk.sides)}</small></h2>
-  <BeforeAndAfter terms={terms_behind(gain, desk.sides.swapped()).swapped()}/>
+  <BeforeAndAfter terms={improvement_terms(gain, desk.sides, desk.links)}/>
   if gain.example is some(example) {
     <Explorer example={example}>
       <h3>"Nothing to decide"</h3>

@@ -3,7 +3,7 @@ import ../desk
 import ../rules/cuts { Example }
 import ../rules/money { dollars, signed }
 import ../rules/review { Change, remedies }
-import ../rules/story { improvement_kind, terms_behind }
+import ../rules/story { improvement_kind }
 import ../rules/wording { item_names, what_is_left }
 import ./changes { BeforeAndAfter, StatusBadge, kind_of }
 import ./plain_table { PlainTable, figures, words }
@@ -102,7 +102,7 @@ pub view CutExamples() {
           "{at + 1}. {change.cut.term.name} " <small>{kind_of(change)}</small> " "
           <StatusBadge status={change.status}/>
         </h4>
-        <BeforeAndAfter terms={terms_behind(change.cut, desk.sides_of(change))}/>
+        <BeforeAndAfter terms={desk.terms_of(change)}/>
         if change.cut.example is some(example) {
           <WorkedExample loss={example.loss()}/>
         }
