@@ -56,6 +56,8 @@ The brief leaves these open, so they're this page's choices. Check them against 
 - Two coverages are counterparts if each answers for the same peril's damage to the same item, or
   if they list the very same perils and items. A peril that can't damage the item doesn't count.
   Names play no part, except for twins.
+- A narrowed or widened coverage is shown against its counterparts, each with its limit, perils and
+  items, on Changes and in the report. So is any other that would have "No such term" against it.
 - A coverage that a chosen option takes away has its own row in the list of changes. It may also be
   given as what's left of the cut that the option was for.
 - A coverage whose limit hasn't fallen isn't a cut just because it pays in place of a removed one.
@@ -277,6 +279,8 @@ one on the same items, and even if it's an option that takes it away. It's prove
   when it has none.
 - That a removed coverage has a row of its own in the list of changes, which isn't "Restored", and
   that an added one is in the list of improvements.
+- That a change never shows a coverage that has a counterpart against "No such term". That a narrowed
+  or widened one is shown against all of its counterparts is only tested.
 - That a lower limit on an expiring coverage that's canceled, or is a twin that doesn't pay, is a
   cut, and the reverse an improvement.
 

@@ -2,6 +2,7 @@
 // does.
 import ./counterparts { Link, joins_coverages }
 import ./cuts { Cut }
+import ./probes { Cause }
 import ./settlement { Line }
 import ./terms { Peril, Term }
 import ./trial { Sides, Trial }
@@ -10,25 +11,46 @@ import ./trial { Sides, Trial }
 pub fn cut_terms(cut: Cut, sides: Sides, links: [Link]) -> Sides {
   claim shows_counterparts(result, sides, links)
 
-  terms_behind(cut, sides)
+  with_counterparts(terms_behind(cut, sides), cut.cause, sides, links)
 }
 
 pub fn improvement_terms(gain: Cut, sides: Sides, links: [Link]) -> Sides {
   claim shows_counterparts(result, sides, links)
 
-  terms_behind(gain, sides.swapped()).swapped()
+  with_counterparts(terms_behind(gain, sides.swapped()).swapped(), gain.cause, sides, links)
 }
 
-// No coverage that has a counterpart is shown against nothing, whatever the change.
-spec fn shows_counterparts(shown: Sides, sides: Sides, links: [Link]) -> Bool {
-  every link in links {
-    (has_before, has_after) = (shown.expiring.has(link.before), shown.renewal.has(link.after))
-    if joins_coverages(link, sides) and (has_before or has_after) {
-      not shown.expiring.is_empty() and not shown.renewal.is_empty()
-    }
+// A side with no term reads as if the cover were gone. A narrowed coverage may have an exclusion
+// against it, and would read the same with only that.
+fn with_counterparts(behind: Sides, cause: Cause, sides: Sides, links: [Link]) -> Sides {
+  claim shows_counterparts(result, sides, links)
+
+  has_both_sides = not behind.expiring.is_empty() and not behind.renewal.is_empty()
+  if has_both_sides and cause != :narrowed { return behind }
+
+  own = links.filter(link => behind.expiring.has(link.before) or behind.renewal.has(link.after))
+  Sides {
+    expiring: sides.expiring.filter(
+      term => behind.expiring.has(term) or own.any(it => it.before == term)
+    ),
+    renewal: sides.renewal.filter(
+      term => behind.renewal.has(term) or own.any(it => it.after == term)
+    ),
   }
 }
 
+// No coverage that has a counterpart is shown against nothing, whatever the change. The links
+// have to be those of these two policies.
+spec fn shows_counterparts(shown: Sides, sides: Sides, links: [Link]) -> Bool {
+  if links.all(link => joins_coverages(link, sides))
+      and links.any(link => shown.expiring.has(link.before) or shown.renewal.has(link.after)) {
+    not shown.expiring.is_empty() and not shown.renewal.is_empty()
+  } else {
+    true
+  }
+}
+
+// A draft deletes the renewal's, so they leave out a narrowed coverage's counterparts.
 pub fn terms_behind(cut: Cut, sides: Sides) -> Sides {
   if cut.idle is some(idle) { return Sides { expiring: [idle], renewal: [cut.term] } }
   if cut.drop is some(drop) {

@@ -1,5 +1,6 @@
 import test_tabs { BrowserTab, css, open_tab }
 import ../rules/fixtures { building, business_with, flat, income, insured, named, of_value, stock }
+import ../rules/own_loss { Amount, OwnLoss }
 import ../rules/terms { Peril, Term }
 import ./helpers { change_rows, open_with }
 
@@ -135,4 +136,24 @@ test "a narrowed coverage's draft adds what was lost, and leaves its counterpart
   expect terms_of_cut(tab) == [any_peril, but_flood]
   tab.click("Policies")
   expect tab.texts(css(".options .amendments")) == ["Building $1,000,000 Flood · Shop"]
+}
+
+// The stock is worth less than the deductible, and in the samples that also strike the shop the
+// higher limit on income makes up for it. So only the broker's loss shows what was narrowed.
+test "a narrowed coverage has its counterpart against it in another kind of cut too" {
+  var narrowed = insured()
+  narrowed[1].scope.perils = [:fire]
+  deductible = flat(20, 5000)
+  var comparison = business_with(insured(on_income: 1000) + [deductible], narrowed + [deductible])
+  comparison.items[1].value = 1000
+  comparison.items[2].value = 10_000_000
+  amounts: List<Amount> = [
+    Amount { item: building, amount: 10_000 },
+    Amount { item: stock, amount: 1000 },
+  ]
+  comparison.own_losses = [OwnLoss { peril: :theft, amounts }]
+  tab = open_with(comparison)
+  expect change_rows(tab)[0] == "Contents −$1,000 Less when several items are hit To decide"
+  expect terms_of_cut(tab)
+    == ["Contents $400,000 Any peril · Stock", "Contents $400,000 Fire · Stock"]
 }
