@@ -43,7 +43,7 @@ The brief leaves these open, so they're this page's choices. Check them against 
   names the largest. The renewal is read with the chosen options attached.
 - Equally narrow deductibles are each sized for the whole loss: on the value of all the damaged,
   covered items that it reaches and no narrower one does. The larger applies, or the first entered
-  of equals. If they only share some items, that settles which one each shared item bears.
+  of equals. If two share only some items, the smaller still applies to the rest of its own.
 - A deductible is taken once for each loss, before any limit. A percentage is of the full value of
   the damaged items that bear it, and a waiting period is that share of a year's income.
 - Deductibles and limits are used up in the order that the client's items are listed.
@@ -107,7 +107,7 @@ An item's depreciation is a whole percentage from 0 to 100, and a coinsurance cl
 part of a dollar is dropped from depreciation, required limits and penalties.
 
 1. If any cash value clause reaches it, the item's depreciation comes off, once.
-2. Of the coinsurance clauses that reach it, one applies, chosen as a deductible is. A coverage's
+2. Of the coinsurance clauses that reach it, the narrowest applies, then the highest. A coverage's
    required limit is that percentage of the value of all its items, damaged or not, each less its
    depreciation if a cash value clause reaches it for this peril. A limit that's a quarter short
    takes a quarter off what's left. Of all the coverages for that peril and item, the one with the
@@ -279,8 +279,8 @@ one on the same items, and even if it's an option that takes it away. It's prove
   when it has none.
 - That a removed coverage has a row of its own in the list of changes, which isn't "Restored", and
   that an added one is in the list of improvements.
-- That a change never shows a coverage that has a counterpart against "No such term". That a narrowed
-  or widened one is shown against all of its counterparts is only tested.
+- That a change never shows a coverage that has a counterpart against "No such term". That a
+  narrowed or widened one is shown against all of its counterparts is only tested.
 - That a lower limit on an expiring coverage that's canceled, or is a twin that doesn't pay, is a
   cut, and the reverse an improvement.
 

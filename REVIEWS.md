@@ -1,5 +1,7 @@
 # Reviews
 
+Findings that are marked "Fixed" no longer happen. The rest are still open.
+
 ## 2027-01-09, at 7e28ebf
 
 ### What was tried
@@ -21,7 +23,7 @@ $700,000, each with its own coverage at full value. A term is for any peril and 
 ### Bugs, worst first
 
 **1. Of a flat and a percentage deductible on the same items, the smaller can be taken, or both.
-That can hide a cut.**
+That can hide a cut.** Fixed.
 
 - Input: both policies have a $25,000 deductible, and the renewal adds a second, of 2% of value. Try
   a fire that does $100,000 of damage to each item.
@@ -37,6 +39,7 @@ That can hide a cut.**
   so adding a deductible makes it pay "$7,000 more".
 
 **2. A loss that can no longer happen stays in the report, and becomes a cut and the headline.**
+Fixed.
 
 - Input: the renewal excludes flood on Stock. Add a loss of your own to the report: a flood, with
   $100,000 to Stock. Then edit Stock so that it can be lost only to fire and theft.
@@ -113,7 +116,7 @@ The cases have the same client, and all were seen on the built page in Chromium.
 ### Bugs, worst first
 
 **1. When many coverages merge into a blanket, the report's "Coverages, side by side" can hardly be
-read.**
+read.** Fixed.
 
 - Input: 12 items of $500,000, named "Location 1 building", "Location 1 contents", "Location 1
   income" and so on to Location 4. The expiring policy has a coverage at full value for each, named
@@ -125,7 +128,7 @@ read.**
   have two or three, so the one row fills two pages, and its heading is left on the page before.
   With 18 items the printed limits break too, as "$500,00" over "0", and the report takes 9 pages.
 
-**2. A narrowed coverage is shown as if the renewal didn't have it.**
+**2. A narrowed coverage is shown as if the renewal didn't have it.** Fixed.
 
 - Input: the renewal's Building is for every peril but flood. Nothing else changes.
 - Right: README.md says that each cut comes with the terms behind it. Here those are the two Building
@@ -147,7 +150,7 @@ README.md allows each of these, or is silent, but each could mislead a client.
 - **A coverage that an exclusion cancels gets no warning, so its cut is missed.** Both policies have
   a flood exclusion, and a Flood coverage on the Shop and Stock that falls from $500,000 to $100,000.
   The report says "No cuts were found", above "Lower limit, −$400,000". Should the Policies tab say
-  that this coverage never pays, as it does of a twin?
+  that this coverage never pays, as it does of a twin? Fixed.
 - **A period typed for a comma turns a cut into an improvement.** Enter the renewal's deductible as
   "25.000", against $5,000. It's saved as $25, and the headline is "No cuts were found." Should it be
   refused, as "12,50" is?

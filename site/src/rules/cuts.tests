@@ -1,6 +1,6 @@
 import ./fixtures {
-  Amount, Choice, Clause, Crowded, Rival, Sketch, of_value, rivals, aged_items, building, clauses,
-  coverage, crowded, exclusion, flat, items, named, shared, signs, sketched, small_items, stock,
+  Amount, Choice, Clause, Crowded, Rival, Sketch, aged_items, building, clauses, coverage, crowded,
+  exclusion, flat, items, named, of_value, rivals, shared, signs, sketched, small_items, stock,
 }
 import ./pairing { pair }
 import ./policy { Policy }

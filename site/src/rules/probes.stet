@@ -251,11 +251,11 @@ fn Probe.without_rivals(self, sides: Sides) -> Probe? {
   if @suspect.cause is not (:deductible | :stacked) { return self }
   terms = sides.of(if @suspect.cause == :stacked { :expiring } else { :renewal })
   var event = @event
-  while unpaid_lines(terms, event.of_size(event.worst()))
-        .filter(line => line.deductible != @suspect.term.id)
-        .max_by(line => line.damage.value)?.damage.item
-      is some(spared) {
-    event.ceilings.retain(ceiling => ceiling.item != spared)
+  loop {
+    lines = unpaid_lines(terms, event.of_size(event.worst()))
+    under_rivals = lines.filter(line => line.deductible != @suspect.term.id)
+    spared = under_rivals.max_by(line => line.damage.value) else break
+    event.ceilings.retain(ceiling => ceiling.item != spared.damage.item)
   }
 
   governed = @governed.filter(item => event.strikes(item))

@@ -7,7 +7,7 @@ import ./loss { Damage, Loss }
 import ./money { Dollars }
 import ./terms {
   Cover, Id, Item, Peril, Scope, Term, amount_of, coinsurance_for, cover_for, find, is_covered,
-  is_narrower, is_narrowest_deductible, list_the_same, narrowest_deductibles,
+  is_narrowest_deductible, list_the_same, narrowest_deductibles,
 }
 
 // What became of the damage to one item.

@@ -1,6 +1,6 @@
 import ./fixtures {
-  Clause, of_value, Rival, Sketch, rivals, aged_items, building, cash_value, clauses, coinsurance,
-  coverage, exclusion, flat, items, shared, shop, signs, sketched, small_items, stock,
+  Clause, Rival, Sketch, aged_items, building, cash_value, clauses, coinsurance, coverage,
+  exclusion, flat, items, of_value, rivals, shared, shop, signs, sketched, small_items, stock,
 }
 import ./loss { Event }
 import ./terms { Scope }

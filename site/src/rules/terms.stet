@@ -414,7 +414,7 @@ pub spec fn is_narrowest_deductible(terms: [Term], term: Term, peril: Peril, ite
   }
 }
 
-pub spec fn is_narrower(a: Scope, b: Scope) -> Bool {
+spec fn is_narrower(a: Scope, b: Scope) -> Bool {
   if peril_count(a) != peril_count(b) {
     peril_count(a) < peril_count(b)
   } else {

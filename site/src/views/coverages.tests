@@ -2,7 +2,7 @@ import test_tabs { BrowserTab, css }
 import ../rules/bakery { bakery }
 import ../rules/comparison { Comparison, PricedOption }
 import ../rules/money { Dollars }
-import ../rules/fixtures { building, business_with, insured, coverage, exclusion, named, stock }
+import ../rules/fixtures { building, business_with, coverage, exclusion, insured, named, stock }
 import ../rules/policy { Endorsement, Policy }
 import ../rules/terms { Id, Item, Term }
 import ./helpers { change_rows, headline_of, open_with }
