@@ -307,6 +307,18 @@ pub fn unpaid_lines(terms: [Term], loss: Loss) -> List<Line> {
   proved require terms.all_distinct(term => term.id)
   claim every line in result { bears_the_right_deductible(line, terms, loss) }
 
+  // All that `classify` claims of each line still holds.
+  claim result.map(line => line.damage) == loss.damages
+  claim every line in result {
+    line.cover == cover_for(terms, loss.peril, line.damage.item)
+      and line.deducted == 0
+      and line.paid == 0
+      and net_of(line) >= 0
+      and is_depreciated_rightly(line, terms, loss.peril)
+      and is_penalized_rightly(line, terms, loss.items, loss.peril)
+      and is_spared_if_insured(line, terms, loss.items, loss.peril)
+  }
+
   classified = loss.damages.map(damage => classify(terms, loss.items, loss.peril, damage))
   prove every term in terms { size_in(classified, term) == whole_size(terms, term, loss) }
   classified.map(line => Line { ..line, deductible: largest_contender(terms, line, classified) })
