@@ -320,6 +320,16 @@ pub fn unpaid_lines(terms: [Term], loss: Loss) -> List<Line> {
   }
 
   classified = loss.damages.map(damage => classify(terms, loss.items, loss.peril, damage))
+
+  // A line's contenders are the deductibles that the rule sizes for it, and they're sized alike.
+  prove every line in classified {
+    every term in terms {
+      line.contenders.has(term.id)
+        == (line.cover is :under(_)
+          and is_narrowest_deductible(terms, term, loss.peril, line.damage.item))
+    }
+  }
+
   prove every term in terms { size_in(classified, term) == whole_size(terms, term, loss) }
   classified.map(line => Line { ..line, deductible: largest_contender(terms, line, classified) })
 }
