@@ -1,73 +1,71 @@
 import ./fixtures {
-  Amount, Choice, Clause, Crowded, Rival, Sketch, aged_items, building, clauses, coverage, crowded,
-  exclusion, flat, items, named, of_value, rivals, shared, signs, sketched, small_items, stock,
+  Amount, Choice, Clause, Crowded, Rival, Sketch, aged_items, between, building, clauses, coverage,
+  crowded, exclusion, flat, items, named, of_value, rivals, shared, signs, sketched, small_items,
+  stock,
 }
+import ./helpers { found, with_draft }
 import ./pairing { pair }
-import ./policy { Policy }
 import ./restoring { restoring }
 import ./story { cut_kind, terms_behind }
 import ./survey { survey }
 import ./terms { cover_for, has_twin }
 
-// Each cut's cause and term, with its example's size and shortfall.
-fn found(expiring: List<Term>, renewal: List<Term>) -> List<(Cause, Id, Int, Int)> {
-  find_cuts(Sides { expiring, renewal }, items).map(cut => {
-    (cut.cause, cut.term.id, cut.example?.size else 0, cut.shortfall)
-  })
-}
-
 const apart: List<Term> = [coverage(1, 1_000_000, [building]), coverage(2, 250_000, [stock])]
 
 test "regrouping is no cut unless the new limit is short of what was paid" {
-  expect found(apart, [coverage(3, 1_250_000, [building, stock])]).is_empty()
-  expect found(apart, [coverage(3, 1_100_000, [building, stock])])
-    == [(:limit, 3, 1_250_000, 150_000)]
+  expect found(between(apart, [coverage(3, 1_250_000, [building, stock])])).is_empty()
+  expect found(between(apart, [coverage(3, 1_100_000, [building, stock])]))
+    == [("Coverage 3", "Limit now shared", 1_250_000, 150_000)]
 }
 
 test "a limit that keeps its amount is a cut once more has to share it" {
   before = apart + [shared(3, 100_000, on: [building], perils: [:flood])]
   after = apart + [shared(3, 100_000, perils: [:flood])]
-  expect found(before, after) == [(:limit, 3, 1_250_000, 250_000)]
+  expect found(between(before, after)) == [("Limit 3", "Limit now shared", 1_250_000, 250_000)]
   expect find_cuts(Sides { expiring: before, renewal: after }, items)[0].perils == [:flood]
 }
 
 test "a percentage deductible is shown at its size in dollars" {
   percent = Term { id: 4, name: "2%", rule: :deductible(:percent(200, 0)) }
-  expect found(apart + [flat(3, 5000)], apart + [percent]) == [(:deductible, 4, 25_000, 20_000)]
+  expect found(between(apart + [flat(3, 5000)], apart + [percent]))
+    == [("2%", "Higher deductible", 25_000, 20_000)]
 }
 
 test "two deductibles in place of one are a cut, though neither is larger" {
   after = apart + [flat(3, 5000), flat(4, 5000, on: [stock])]
-  expect found(apart + [flat(3, 5000)], after) == [(:stacked, 3, 25_000, 5000)]
+  expect found(between(apart + [flat(3, 5000)], after))
+    == [("Deductible 3", "Extra deductible", 25_000, 5000)]
 }
 
 test "an exclusion is blamed, and not the deductible that now falls on another item" {
   before = apart + [flat(3, 5000)]
   after = before + [exclusion(4, on: [building], perils: [:sewer])]
-  expect found(before, after) == [(:excluded, 4, 1_000_000, 995_000)]
+  expect found(between(before, after)) == [("Exclusion 4", "Now excluded", 1_000_000, 995_000)]
 }
 
 test "a coverage that lists fewer perils is narrowed" {
   after: List<Term> = [apart[0], coverage(2, 250_000, [stock], perils: [:fire])]
-  expect found(apart, after) == [(:narrowed, 2, 250_000, 250_000)]
+  expect found(between(apart, after)) == [("Coverage 2", "Coverage narrowed", 250_000, 250_000)]
 }
 
 test "a removed coverage is a cut even if it could never have paid" {
-  expect found(apart + [coverage(3, 1, [signs])], apart) == [(:removed, 3, 1, 1)]
-  expect found(apart + [coverage(3, 0, [signs])], apart) == [(:removed, 3, 0, 0)]
+  expect found(between(apart + [coverage(3, 1, [signs])], apart))
+    == [("Coverage 3", "Coverage removed", 1, 1)]
+  expect found(between(apart + [coverage(3, 0, [signs])], apart))
+    == [("Coverage 3", "Coverage removed", 0, 0)]
 }
 
 test "a removed twin isn't blamed for a deductible when one as large takes its place" {
   (papers, accounts) = (named(1, "Papers", 1_000_000), named(2, "Accounts", 1_000_000))
   before: List<Term> = if each(true, false) { [papers, accounts] } else { [accounts, papers] }
-  expect found(before, [accounts, flat(3, 5000)])
-    == [(:deductible, 3, 5000, 5000), (:removed, 1, 0, 0)]
+  expect found(between(before, [accounts, flat(3, 5000)]))
+    == [("Deductible 3", "Higher deductible", 5000, 5000), ("Papers", "Coverage removed", 0, 0)]
 }
 
 test "removing the twin that pays costs what the smaller one can't" {
   debris = named(2, "Debris", 25_000)
-  expect found([named(1, "Building", 1_000_000), debris], [debris])
-    == [(:removed, 1, 1_000_000, 975_000)]
+  expect found(between([named(1, "Building", 1_000_000), debris], [debris]))
+    == [("Building", "Coverage removed", 1_000_000, 975_000)]
 }
 
 // The blanket is larger than what's removed, so it only runs out when both items are lost.
@@ -76,12 +74,12 @@ test "a removal answers for using up an unchanged limit that pays in its place" 
     named(1, "Blanket", 1_000_000, on: [building, stock]),
     named(2, "Debris", 25_000, on: [building, stock]),
   ]
-  expect found(kept + [named(3, "Stock", 250_000, on: [stock])], kept)
-    == [(:removed, 3, 1_250_000, 250_000)]
+  expect found(between(kept + [named(3, "Stock", 250_000, on: [stock])], kept))
+    == [("Stock", "Coverage removed", 1_250_000, 250_000)]
 }
 
 test "a lower limit is no cut while the item is worth less" {
-  expect found([coverage(1, 900_000, [stock])], [coverage(1, 250_000, [stock])]).is_empty()
+  expect found(between([coverage(1, 900_000, [stock])], [coverage(1, 250_000, [stock])])).is_empty()
 }
 
 test "an unchanged policy has no cuts" (sketches: List<Sketch>) {
@@ -99,12 +97,14 @@ test "every example really pays less" (before: List<Sketch>, after: List<Sketch>
 
 test "excluding an item that's worth less than the deductible is still a cut" {
   before = apart + [coverage(3, 10_000, [signs]), flat(4, 20_000)]
-  expect found(before, before + [exclusion(5, on: [signs])]) == [(:excluded, 5, 1_260_000, 10_000)]
+  expect found(between(before, before + [exclusion(5, on: [signs])]))
+    == [("Exclusion 5", "Now excluded", 1_260_000, 10_000)]
 }
 
 test "covering one more item is a cut if its value swells a percentage deductible" {
   percent = Term { id: 4, name: "10%", rule: :deductible(:percent(1000, 0)) }
-  expect found([apart[0], percent], apart + [percent]).map(it => (it.0, it.1)) == [(:deductible, 4)]
+  expect found(between([apart[0], percent], apart + [percent])).map(it => (it.0, it.1))
+    == [("10%", "Higher deductible")]
 }
 
 // The renewal keeps all the expiring terms but one, so that cuts are scarce and one can't stand in
@@ -256,7 +256,7 @@ test "a lower limit on a coverage whose every loss is excluded is one cut, which
   expect cuts.map(cut => (cut.term, cut_kind(cut, sides), cut.shortfall))
     == [(after, "Lower limit", 0)]
   expect find_improvements(sides.swapped(), small_items) == cuts
-  expect find_cuts(with_draft(cuts[0], sides), small_items).is_empty()
+  expect find_cuts(with_draft(sides, owned: small_items), small_items).is_empty()
 }
 
 test "if all that changes is that one coverage is removed, that's the one cut for all that's lost" (
@@ -279,15 +279,18 @@ test "if all that changes is that one coverage is removed, that's the one cut fo
 
 test "a twin whose limit has fallen is still one cut when it pays in place of a removed one" {
   expiring: List<Term> = [named(1, "Building", 1_000_000), named(2, "Debris", 25_000)]
-  expect found(expiring, [named(2, "Debris", 1000)]).map(it => (it.0, it.1))
-    == [(:removed, 1), (:limit, 2)]
+  expect found(between(expiring, [named(2, "Debris", 1000)])).map(it => (it.0, it.1))
+    == [("Building", "Coverage removed"), ("Debris", "Lower limit")]
 }
 
 test "each removal answers for its own part of an unchanged limit" {
   all: List<Id> = [building, stock, signs]
   kept: List<Term> = [named(1, "Blanket", 1_000_000, on: all), named(2, "Debris", 9, on: all)]
-  expect found(kept + [coverage(3, 250_000, [stock]), coverage(4, 10_000, [signs])], kept)
-    == [(:removed, 3, 1_250_000, 250_000), (:removed, 4, 1_010_000, 10_000)]
+  expect found(between(kept + [coverage(3, 250_000, [stock]), coverage(4, 10_000, [signs])], kept))
+    == [
+      ("Coverage 3", "Coverage removed", 1_250_000, 250_000),
+      ("Coverage 4", "Coverage removed", 1_010_000, 10_000),
+    ]
 }
 
 // Every item is covered, by a blanket that's often short of what coinsurance requires.
@@ -355,13 +358,9 @@ test "if all that changes is that a limit falls, no clause is blamed, and the dr
   // others, or what a draft leaves where shared limits overlap.
   for cut in find_cuts(sides, aged_items).filter(it => it.cause != :combined) {
     expect cut.term.id == 1 and cut_kind(cut, sides) == "Lower limit"
-    expect find_cuts(with_draft(cut, sides), aged_items).all(it => it.cause == :combined)
+    expect find_cuts(with_draft(sides, owned: aged_items, cut: cut), aged_items)
+      .all(it => it.cause == :combined)
   }
-}
-
-fn with_draft(cut: Cut, sides: Sides) -> Sides {
-  draft = restoring(cut, sides, aged_items, 100)
-  Sides { ..sides, renewal: Policy { terms: sides.renewal, endorsements: [draft] }.in_force() }
 }
 
 test "if all that changes is a new clause, no other term is blamed, and its example shows it all" (
@@ -380,7 +379,7 @@ test "if all that changes is a new clause, no other term is blamed, and its exam
   }
 
   for cut in cuts {
-    expect find_cuts(with_draft(cut, sides), aged_items).is_empty()
+    expect find_cuts(with_draft(sides, owned: aged_items, cut: cut), aged_items).is_empty()
   }
 }
 
@@ -406,7 +405,7 @@ test "a deductible that's added beside others of its scope is the one cut, if it
     == if pays_less { [(Cause.deductible, 50)][..].list() } else { [] }
   expect find_improvements(sides, small_items).is_empty()
   for cut in cuts {
-    expect find_cuts(with_draft(cut, sides), small_items).is_empty()
+    expect find_cuts(with_draft(sides, owned: small_items, cut: cut), small_items).is_empty()
   }
 }
 
@@ -434,7 +433,7 @@ test "a flat deductible is shown on all the items that together stay under a per
 
 test "deductibles that are split are set against the one that applied to the whole loss" {
   split: List<Term> = [flat(5, 22_000, on: [building]), flat(6, 22_000, on: [stock])]
-  expect found(apart + [flat(3, 22_000), of_value(4, 200)], apart + split)
+  expect found(between(apart + [flat(3, 22_000), of_value(4, 200)], apart + split))
       .map(it => (it.0, it.1, it.3))
-    == [(:stacked, 4, 19_000)]
+    == [("Deductible 4", "Extra deductible", 19_000)]
 }

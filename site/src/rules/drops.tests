@@ -2,25 +2,12 @@ import ./cuts { find_cuts }
 import ./fixtures {
   building, cash_value, coinsurance, coverage, flat, items, named, shared, shop, stock,
 }
-import ./policy { Policy }
-import ./restoring { restoring }
-import ./story { cut_kind }
+import ./helpers { found, with_draft }
 import ./terms { Term }
-
-// Each cut's name and kind, with its example's size and shortfall.
-fn found(sides: Sides, owned: [Item] = items) -> List<(Text, Text, Int, Int)> {
-  find_cuts(sides, owned)
-    .map(cut => (cut.term.name, cut_kind(cut, sides), cut.example?.size else 0, cut.shortfall))
-}
 
 // Only the limit of the first term differs.
 fn lowering(terms: List<Term>, to: Dollars) -> Sides {
   Sides { expiring: terms, renewal: [Term { ..terms[0], rule: :coverage(to) }] + terms[1..].list() }
-}
-
-fn with_draft(sides: Sides) -> Sides {
-  draft = restoring(find_cuts(sides, items)[0], sides, items, 100)
-  Sides { ..sides, renewal: Policy { terms: sides.renewal, endorsements: [draft] }.in_force() }
 }
 
 test "a limit that still covers all that was paid is a cut if it brings a penalty" {

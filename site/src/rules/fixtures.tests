@@ -3,6 +3,7 @@ import ./comparison { Comparison, PricedOption }
 import ./money { Dollars }
 import ./policy { Endorsement, Policy }
 import ./terms { Id, Item, Percent, Peril, Rate, RequiredPercent, Rule, Scope, Term }
+import ./trial { Sides }
 
 pub const building = 1
 pub const stock = 2
@@ -60,6 +61,8 @@ pub fn coinsurance(
 pub fn shop(depreciation: Percent = 0) -> Item {
   Item { id: building, name: "Shop", value: 1_000_000, depreciation }
 }
+
+pub fn between(expiring: List<Term>, renewal: List<Term>) -> Sides { Sides { expiring, renewal } }
 
 pub fn adding(id: Id, price: Dollars, adds: List<Term>, is_chosen: Bool = false) -> PricedOption {
   PricedOption { endorsement: Endorsement { id, name: "Option {id}", adds }, price, is_chosen }

@@ -1,10 +1,10 @@
 import ./bakery { bakery }
-import ./cuts { find_cuts }
 import ./fixtures {
   Amount, Sketch, building, cash_value, coinsurance, coverage, exclusion, flat, items, named,
   shared, signs, sketched, small_items, stock, uneven_renewal,
 }
 import ./headline { headline }
+import ./helpers { changes_in }
 import ./ids { are_distinct }
 import ./money { Dollars }
 import ./own_loss { OwnLoss }
@@ -13,11 +13,6 @@ import ./restoring { restoring }
 import ./terms { Peril }
 import ./trial { Trial }
 import ./wording { what_is_left }
-
-fn changes_in(comparison: Comparison) -> List<Change> {
-  quoted = find_cuts(comparison.as_quoted(), comparison.items)
-  review(quoted, find_cuts(comparison.as_chosen(), comparison.items), comparison)
-}
 
 // Each change's term, with the shortfall that's left and its status.
 fn summary(comparison: Comparison) -> List<(Text, Int, Status)> {

@@ -1,8 +1,8 @@
 import ./cuts { find_cuts, find_improvements }
 import ./fixtures {
-  building, cash_value, coinsurance, exclusion, flat, items, named, shop, signs, stock,
+  between, building, cash_value, coinsurance, exclusion, flat, items, named, shop, signs, stock,
 }
-import ./story { cut_kind }
+import ./helpers { found }
 
 const insured: List<Term> = [named(1, "Blanket", 1_260_000, on: [building, stock, signs])]
 
@@ -35,40 +35,37 @@ test "coinsurance is only stricter where it applies, in place of a lower percent
     == Reach { perils: [:fire], items: [stock] }
 }
 
-// Each cut's kind, with its example's size and shortfall.
-fn found(owned: [Item], expiring: List<Term>, renewal: List<Term>) -> List<(Text, Int, Int)> {
-  sides = Sides { expiring, renewal }
-  find_cuts(sides, owned)
-    .map(cut => (cut_kind(cut, sides), cut.example?.size else 0, cut.shortfall))
-}
-
 const full: List<Term> = [named(1, "Building", 1_000_000)]
 
 test "a clause's example leaves out the items that it costs nothing, and stops where it costs most" {
   owned = [shop(depreciation: 30), items[1]]
   blanket: List<Term> = [named(1, "Blanket", 800_000, on: [building, stock])]
-  expect found(owned, blanket, blanket + [cash_value(2)])
-    == [("Now at cash value", 800_000, 240_000)]
+  expect found(between(blanket, blanket + [cash_value(2)]), owned: owned)
+    == [("Cash value", "Now at cash value", 800_000, 240_000)]
 }
 
 test "each of two cash value clauses on the same damage is a cut" {
-  expect found([shop()], full, full + [cash_value(2), cash_value(3, on: [building])]).size == 2
+  sides = between(full, full + [cash_value(2), cash_value(3, on: [building])])
+  expect found(sides, owned: [shop()]).size == 2
 }
 
 test "a higher deductible is shown in full, whichever policy takes depreciation off first" {
   (low, high) = (full + [flat(2, 5000)], full + [flat(2, 25_000)])
   owned = [shop(depreciation: 30)]
-  expect found(owned, low + [cash_value(3)], high + [cash_value(3)])
-    == [("Higher deductible", 36_000, 20_000)]
-  expect found(owned, low + [cash_value(3)], high) == [("Higher deductible", 25_000, 12_500)]
-  expect found(owned, low, high + [cash_value(3)])
-    == [("Now at cash value", 1_000_000, 320_000), ("Higher deductible", 25_000, 20_000)]
+  expect found(between(low + [cash_value(3)], high + [cash_value(3)]), owned: owned)
+    == [("Deductible 2", "Higher deductible", 36_000, 20_000)]
+  expect found(between(low + [cash_value(3)], high), owned: owned)
+    == [("Deductible 2", "Higher deductible", 25_000, 12_500)]
+  expect found(between(low, high + [cash_value(3)]), owned: owned) == [
+    ("Cash value", "Now at cash value", 1_000_000, 320_000),
+    ("Deductible 2", "Higher deductible", 25_000, 20_000),
+  ]
 }
 
 test "a clause that costs nothing doesn't hide a cut that only several items show" {
   kept: List<Term> = [named(1, "Building", 900_000), named(2, "Stock", 250_000, on: [stock])]
   split: List<Term> = [flat(4, 5000, on: [building]), flat(5, 5000, on: [stock]), cash_value(6)]
-  expect found(items, kept + [flat(3, 10_000)], kept + split).map(it => (it.0, it.2))
+  expect found(between(kept + [flat(3, 10_000)], kept + split)).map(it => (it.1, it.3))
     == [("Less when several items are hit", 5000), ("Now at cash value", 0)]
 }
 

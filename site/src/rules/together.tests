@@ -1,21 +1,16 @@
 import ./comparison { Comparison, PricedOption }
-import ./cuts { find_cuts, find_improvements }
+import ./cuts { find_improvements }
 import ./fixtures {
   Clause, Sketch, aged_items, clauses, coverage, signs, sketched, building, business, business_with,
   cash_value, coinsurance, exclusion, flat, income, insured, named, shared, stock,
   three_lower_limits, uneven_renewal,
 }
+import ./helpers { changes_in }
 import ./loss { Event }
 import ./own_loss { Amount, OwnLoss }
 import ./policy { Endorsement, Policy }
-import ./review { review }
 import ./survey { survey, survey_everything }
 import ./terms { Id, Term }
-
-fn changes_in(comparison: Comparison) -> List<Change> {
-  quoted = find_cuts(comparison.as_quoted(), comparison.items)
-  review(quoted, find_cuts(comparison.as_chosen(), comparison.items), comparison)
-}
 
 fn line_in(comparison: Comparison) -> Trial? {
   (sides, items) = (comparison.as_chosen(), comparison.items)
