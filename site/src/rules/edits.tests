@@ -19,14 +19,14 @@ fn apply(edit comparison: Comparison, change: Edit) {
     :save_term(side, id) => put_term(edit comparison, side, flat(id, 1))
     :delete_term(side, id) => remove_term(edit comparison.policy(side), id)
     :save_endorsement(place, id, adds, deletes) =>
-      put_endorsement(edit comparison, place, replacing(id, deletes, adds))
+      put_endorsement(edit comparison, place, swap_entry(id, deletes, adds))
     :delete_endorsement(place, id) => remove_endorsement(edit comparison, place, id)
     :choose(id, is_chosen) => comparison.choose(id, is_chosen)
     :start_from_copy => copy_expiring(edit comparison)
   }
 }
 
-fn replacing(id: Id, deleted: Id, added: Id) -> EndorsementEntry {
+fn swap_entry(id: Id, deleted: Id, added: Id) -> EndorsementEntry {
   adds: List<TermEntry> = [TermEntry.of(flat(added, 1))]
   EndorsementEntry { id, name: "Added", price: "1", deletes: [deleted], adds }
 }
@@ -65,7 +65,7 @@ test "an edit can't repeat an id of its own policy, where options count as the r
 }
 
 test "an endorsement can't add a term on an item that's gone" {
-  var comparison = bakery(), entry = replacing(98, 30, 99)
+  var comparison = bakery(), entry = swap_entry(98, 30, 99)
   entry.adds[0].scope.items = [1, 77]
   place = each(Place.options, :policy(:expiring))
   expect put_endorsement(edit comparison, place, entry) fails Mistake { .. }

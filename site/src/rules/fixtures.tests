@@ -64,8 +64,36 @@ pub fn shop(depreciation: Percent = 0) -> Item {
 
 pub fn between(expiring: List<Term>, renewal: List<Term>) -> Sides { Sides { expiring, renewal } }
 
-pub fn adding(id: Id, price: Dollars, adds: List<Term>, is_chosen: Bool = false) -> PricedOption {
-  PricedOption { endorsement: Endorsement { id, name: "Option {id}", adds }, price, is_chosen }
+// With no name given, it's called "Option" and its id.
+pub fn option(
+  id: Id,
+  adds: List<Term>,
+  deletes: List<Id> = [],
+  price: Dollars = 0,
+  name: Text? = none,
+  is_chosen: Bool = false,
+) -> PricedOption {
+  endorsement = Endorsement { id, name: name else "Option {id}", deletes, adds }
+  PricedOption { endorsement, price, is_chosen }
+}
+
+// The premiums are equal.
+pub fn comparing(
+  owned: List<Item>,
+  expiring: List<Term>,
+  renewal: List<Term>,
+  options: List<PricedOption> = [],
+) -> Comparison {
+  Comparison {
+    items: owned,
+    expiring: Policy { premium: 5000, terms: expiring },
+    renewal: Policy { premium: 5000, terms: renewal },
+    options,
+  }
+}
+
+pub fn swapped(comparison: Comparison) -> Comparison {
+  Comparison { ..comparison, expiring: comparison.renewal, renewal: comparison.expiring }
 }
 
 pub const income = 4
@@ -90,15 +118,27 @@ pub fn insured(
 }
 
 pub fn business_with(expiring: List<Term>, renewal: List<Term>) -> Comparison {
-  Comparison {
-    items: business,
-    expiring: Policy { terms: expiring },
-    renewal: Policy { terms: renewal },
-  }
+  comparing(business, expiring, renewal)
 }
 
 pub fn three_lower_limits() -> Comparison {
   business_with(insured(), insured(on_shop: 800_000, on_stock: 250_000, on_income: 470_000))
+}
+
+// Both policies have a coverage for flood, and exclude flood on these items.
+pub fn flood_limits(was: Dollars, now: Dollars, excluded: List<Id> = []) -> Comparison {
+  kept = insured() + [exclusion(20, on: excluded, perils: [:flood])]
+  flood = Term { ..coverage(21, was, [building, stock], perils: [:flood]), name: "Flood" }
+  business_with(kept + [flood], kept + [Term { ..flood, rule: :coverage(now) }])
+}
+
+pub const main_cover = named(10, "Building", 1_000_000)
+pub const debris = named(11, "Debris removal", 25_000)
+pub const less_debris = named(11, "Debris removal", 1000)
+
+// In the expiring policy, Debris removal is a twin of Building, and so doesn't pay.
+pub fn twins_renewed_as(renewal: List<Term>) -> Comparison {
+  comparing([shop()], [main_cover, debris], renewal)
 }
 
 // The renewal drops the building's own deductible, which only costs the client anything when the
@@ -107,14 +147,10 @@ pub fn uneven_renewal() -> Comparison {
   kept: List<Term> = [
     named(10, "Building", 1_000_000),
     named(11, "Stock", 250_000, on: [stock]),
-    Term { id: 12, name: "2% of value", rule: :deductible(:percent(200, 0)) },
+    of_value(12, 200),
   ]
 
-  Comparison {
-    items: items[..2],
-    expiring: Policy { terms: kept + [flat(13, 20_000, on: [building])] },
-    renewal: Policy { terms: kept },
-  }
+  comparing(items[..2], kept + [flat(13, 20_000, on: [building])], kept)
 }
 
 // Generated terms have few items, perils and amounts to choose from, so that they often overlap.

@@ -1,7 +1,7 @@
 import ./bakery { bakery }
 import ./fixtures {
-  Amount, Sketch, building, cash_value, coinsurance, coverage, exclusion, flat, items, named,
-  shared, signs, sketched, small_items, stock, uneven_renewal,
+  Amount, Sketch, building, cash_value, coinsurance, comparing, coverage, exclusion, flat, items,
+  named, option, shared, signs, sketched, small_items, stock, uneven_renewal,
 }
 import ./headline { headline }
 import ./helpers { changes_in }
@@ -86,44 +86,36 @@ test "a cut is offered just the options that bear on it" {
   ]
 }
 
-fn option(id: Int, adds: Term, deletes: List<Int> = []) -> PricedOption {
-  PricedOption { endorsement: Endorsement { id, name: "Option", deletes, adds: [adds] }, price: 1 }
-}
-
 test "a removed twin isn't offered the options that are for its twins" {
   kept = named(1, "Building", 1_000_000)
-  comparison = Comparison {
+  comparison = comparing(
     items,
-    expiring: Policy { terms: [kept, named(2, "Debris", 25_000), named(3, "Ordinance", 9000)] },
-    renewal: Policy { terms: [kept] },
+    [kept, named(2, "Debris", 25_000), named(3, "Ordinance", 9000)],
+    [kept],
     options: [
-      option(10, named(11, "Building", 2_000_000), deletes: [1]),
-      option(12, named(13, "DEBRIS", 25_000)),
-      option(14, named(15, "Ordinance", 9000, on: [building, stock])),
+      option(10, [named(11, "Building", 2_000_000)], deletes: [1]),
+      option(12, [named(13, "DEBRIS", 25_000)]),
+      option(14, [named(15, "Ordinance", 9000, on: [building, stock])]),
     ],
-  }
+  )
 
   expect offers(comparison) == [[12], [14]]
 }
 
 test "a removed twin is offered a copy of itself, even if a larger namesake would pair with it first" {
-  comparison = Comparison {
+  comparison = comparing(
     items,
-    expiring: Policy { terms: [named(1, "Debris", 25_000), named(2, "Debris", 9000)] },
-    renewal: Policy {},
-    options: [option(10, named(11, "Debris", 9000))],
-  }
+    [named(1, "Debris", 25_000), named(2, "Debris", 9000)],
+    [],
+    options: [option(10, [named(11, "Debris", 9000)])],
+  )
 
   expect offers(comparison).all(it => it == [10]) and offers(comparison).size == 2
 }
 
 test "a removed coverage is offered one of its scope under another name, if that would pair" {
-  comparison = Comparison {
-    items,
-    expiring: Policy { terms: [named(1, "Debris", 0)] },
-    renewal: Policy {},
-    options: [option(10, named(11, "Cleanup", 0))],
-  }
+  comparison =
+    comparing(items, [named(1, "Debris", 0)], [], options: [option(10, [named(11, "Cleanup", 0)])])
 
   expect offers(comparison) == [[10]]
 }
@@ -135,12 +127,12 @@ fn offers(comparison: Comparison) -> List<List<Int>> {
 test "a cut that only shows once another is restored is what's left of that one" {
   (premises, contents) = (named(1, "Building", 900_000), named(2, "Stock", 250_000, on: [stock]))
   split: List<Term> = [flat(4, 5000, on: [building]), flat(5, 5000, on: [stock])]
-  comparison = Comparison {
+  comparison = comparing(
     items,
-    expiring: Policy { terms: [premises, contents, flat(3, 10_000)] },
-    renewal: Policy { terms: split + [named(6, "Building", 800_000), contents] },
-    options: [PricedOption { ..option(10, premises, deletes: [6]), is_chosen: true }],
-  }
+    [premises, contents, flat(3, 10_000)],
+    split + [named(6, "Building", 800_000), contents],
+    options: [option(10, [premises], deletes: [6], is_chosen: true)],
+  )
 
   expect summary(comparison) == [("Building", 5000, :reduced)]
 }
@@ -183,12 +175,11 @@ test "the headline is never good news above a loss in the report that pays less"
   kept: List<Term> = [coverage(1, limits.0 * 10, [building]), coverage(2, limits.1 * 10, [stock])]
   split: List<Term> = [flat(5, parts.0, on: [building]), flat(6, parts.1, on: [stock, signs])]
   extra = each(sketched([quirk])[0], shared(10, quirk.amount * 10, on: [building, stock]))
-  offer = PricedOption { endorsement: Endorsement { id: 20, name: "Off", deletes: [10] }, price: 1 }
   comparison = Comparison {
     items: small_items,
     expiring: Policy { terms: kept + [flat(4, parts.0 + parts.1)] },
     renewal: Policy { terms: kept + split + [coverage(3, 20, [signs]), extra] },
-    options: [PricedOption { ..offer, is_chosen: each(true, false) }],
+    options: [option(20, [], deletes: [10], is_chosen: each(true, false))],
     own_losses: drawn[..min(drawn.size, each(0, 4))].map(it => it.own()),
   }
 
@@ -210,9 +201,7 @@ test "a cut isn't restored while its own example pays less for no cut that's lis
     items: small_items.map(item => Item { ..item, perils: [:fire] }),
     expiring: Policy { terms: kept + [flat(4, 10)] },
     renewal: Policy { terms: kept + split + [shared(7, 90, on: [building, stock])] },
-    options: [
-      PricedOption { ..option(10, coverage(11, 20, [signs]), deletes: [7]), is_chosen: true },
-    ],
+    options: [option(10, [coverage(11, 20, [signs])], deletes: [7], is_chosen: true)],
   }
 
   expect summary(comparison) == [("Limit 7", 5, :reduced)]
@@ -230,7 +219,7 @@ test "the broker's loss is only a cut of its own once the samples' cut for it is
   var comparison = uneven_renewal()
   comparison.own_losses = [own(:fire, 1000, 60_000)]
   comparison.renewal.terms[0].rule = :coverage(500_000)
-  comparison.options = [option(20, named(21, "Building", 1_000_000), deletes: [10])]
+  comparison.options = [option(20, [named(21, "Building", 1_000_000)], deletes: [10])]
   expect summary(comparison) == [("Building", 480_000, :open)]
 
   comparison.choose(20, true)
@@ -274,22 +263,22 @@ test "an item with no damage is no part of the broker's loss" {
   expect summary(comparison).is_empty()
 }
 
-// Debris removal was $25,000, as a twin of Building.
-fn with_debris(limit: Dollars?, options: List<PricedOption> = []) -> Comparison {
+// Debris removal was $25,000, as a twin of Building. The options are all chosen.
+fn debris_renewed_at(limit: Dollars?, options: List<PricedOption> = []) -> Comparison {
   kept: List<Term> = [named(1, "Building", 1_000_000)]
   var renewal = copy kept
   if limit is some(lower) { renewal.push(named(2, "Debris", lower)) }
-  Comparison {
+  comparing(
     items,
-    expiring: Policy { terms: kept + [named(2, "Debris", 25_000)] },
-    renewal: Policy { terms: renewal },
+    kept + [named(2, "Debris", 25_000)],
+    renewal,
     options: options.map(it => PricedOption { ..it, is_chosen: true }),
-  }
+  )
 }
 
 test "an option that brings back only some of a twin's limit hasn't restored it" {
-  comparison = with_debris(each(some(1000), none), options: [
-    option(10, named(11, "Debris", 10_000), deletes: [2]),
+  comparison = debris_renewed_at(each(some(1000), none), options: [
+    option(10, [named(11, "Debris", 10_000)], deletes: [2]),
   ])
   expect summary(comparison) == [("Debris", 0, :reduced)]
   expect changes_in(comparison)[0].left.map(what_is_left)
@@ -297,28 +286,28 @@ test "an option that brings back only some of a twin's limit hasn't restored it"
 }
 
 test "nor has one that lowers it further, or takes the coverage away" {
-  lower = with_debris(1000, options: [option(10, named(11, "Debris", 500), deletes: [2])])
+  lower = debris_renewed_at(1000, options: [option(10, [named(11, "Debris", 500)], deletes: [2])])
   expect summary(lower) == [("Debris", 0, :open)] and headline(changes_in(lower)) == :lowers_limit
 
-  gone = changes_in(with_debris(1000, options: [option(10, flat(11, 0), deletes: [2])]))
+  gone = changes_in(debris_renewed_at(1000, options: [option(10, [flat(11, 0)], deletes: [2])]))
   expect gone.map(it => (it.cut.cause, it.status)) == [(:limit, :open), (:removed, :open)]
   expect gone[0].left.map(what_is_left) == ["The expiring “Debris” now has no counterpart."]
   expect headline(gone) == :drops_coverage
 }
 
 test "a twin's lower limit is offered an option that only adds its namesake" {
-  comparison = with_debris(1000, options: [option(10, named(11, "DEBRIS", 25_000))])
+  comparison = debris_renewed_at(1000, options: [option(10, [named(11, "DEBRIS", 25_000)])])
   expect offers(comparison) == [[10]] and summary(comparison) == [("Debris", 0, :restored)]
 }
 
 test "the headline tells of a dropped coverage before a lower limit" {
-  var comparison = with_debris(1000)
+  var comparison = debris_renewed_at(1000)
   comparison.expiring.terms.push(named(3, "Ordinance", 9000))
   expect headline(changes_in(comparison)) == :drops_coverage
 }
 
 test "a twin's acceptance lapses when its limit ends lower, or falls by more" {
-  var comparison = with_debris(1000)
+  var comparison = debris_renewed_at(1000)
   comparison.accept(changes_in(comparison)[0].cut)
   (was, now, status) = each(
     (25_000, 1000, Status.accepted),
@@ -332,7 +321,7 @@ test "a twin's acceptance lapses when its limit ends lower, or falls by more" {
 }
 
 test "an acceptance that was saved with no fall only holds for a cut that has an example" {
-  var comparison = with_debris(1000)
+  var comparison = debris_renewed_at(1000)
   comparison.renewal.terms[1].scope.perils = [:flood]
   comparison.accept(changes_in(comparison)[0].cut)
   comparison.accepted[0].fall = none
@@ -341,19 +330,18 @@ test "an acceptance that was saved with no fall only holds for a cut that has an
   expect summary(comparison) == [("Debris", 0, :open)]
 }
 
-// Everything is insured in full and has no depreciation, so no clause costs anything.
+// Everything is insured in full and has no depreciation, so no clause costs anything. The options
+// are all chosen.
 fn with_clauses(
   expiring: List<Term>,
   renewal: List<Term>,
   options: List<PricedOption> = [],
 ) -> Comparison {
   kept: List<Term> = [named(1, "Blanket", 1_260_000, on: [building, stock, signs])]
-  Comparison {
-    items,
-    expiring: Policy { terms: kept + expiring },
-    renewal: Policy { terms: kept + renewal },
-    options: options.map(it => PricedOption { ..it, is_chosen: true }),
-  }
+  comparing(items, kept + expiring, kept + renewal, options: options.map(it => PricedOption {
+    ..it,
+    is_chosen: true,
+  }))
 }
 
 test "an acceptance of a clause that costs nothing lapses when it reaches further, or starts to cost" {
@@ -373,14 +361,14 @@ test "an acceptance of a clause that costs nothing lapses when it reaches furthe
 test "an option with other coinsurance only restores a cut of $0 if that's no stricter than before" {
   (percent, status) = each((80, Status.restored), (85, Status.reduced), (90, Status.open))
   comparison = with_clauses([coinsurance(2, 80)], [coinsurance(2, 90)], options: [
-    option(10, coinsurance(11, percent), deletes: [2]),
+    option(10, [coinsurance(11, percent)], deletes: [2]),
   ])
   expect summary(comparison) == [("Coinsurance", 0, status)] and offers(comparison) == [[10]]
 }
 
 test "a stricter clause that comes with cover that's bought back has a row of its own" {
   comparison = with_clauses([], [exclusion(2, perils: [:flood])], options: [
-    option(10, cash_value(11, perils: [:flood]), deletes: [2]),
+    option(10, [cash_value(11, perils: [:flood])], deletes: [2]),
   ])
   expect summary(comparison) == [("Exclusion 2", 0, :restored), ("Cash value", 0, :open)]
   expect headline(changes_in(comparison)) == :tightens_clause

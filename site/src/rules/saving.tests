@@ -1,7 +1,7 @@
 import unicode
 import ./bakery { bakery }
 import ./comparison { PricedOption }
-import ./fixtures { Choice, Crowded, adding, coinsurance, crowded }
+import ./fixtures { Choice, Crowded, coinsurance, crowded, option }
 import ./own_loss { Amount, OwnLoss }
 import ./policy { Policy }
 
@@ -92,7 +92,7 @@ test "whatever was saved and is then chosen, no coverage is paid for twice" (
 ) {
   options = List.filled_by(min(offers.size, 6), at => {
     Offer { price, adds, is_chosen } = offers[at]
-    adding(at, price, crowded([adds.0, adds.1], first_id: 10 + 2 * at), is_chosen: is_chosen)
+    option(at, crowded([adds.0, adds.1], first_id: 10 + 2 * at), price: price, is_chosen: is_chosen)
   })
 
   saved = Comparison { expiring: Policy {}, renewal: Policy {}, options }

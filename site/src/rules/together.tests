@@ -1,14 +1,14 @@
-import ./comparison { Comparison, PricedOption }
+import ./comparison { Comparison }
 import ./cuts { find_improvements }
 import ./fixtures {
-  Clause, Sketch, aged_items, clauses, coverage, signs, sketched, building, business, business_with,
-  cash_value, coinsurance, exclusion, flat, income, insured, named, shared, stock,
+  Clause, Sketch, aged_items, building, business, business_with, cash_value, clauses, coinsurance,
+  coverage, exclusion, flat, income, insured, named, option, shared, signs, sketched, stock,
   three_lower_limits, uneven_renewal,
 }
 import ./helpers { changes_in }
 import ./loss { Event }
 import ./own_loss { Amount, OwnLoss }
-import ./policy { Endorsement, Policy }
+import ./policy { Policy }
 import ./survey { survey, survey_everything }
 import ./terms { Id, Term }
 
@@ -28,12 +28,6 @@ fn told(comparison: Comparison) -> Told? {
   }
 }
 
-// A chosen option that puts a term in place of the one with this id.
-fn replacing(id: Id, term: Term) -> PricedOption {
-  endorsement = Endorsement { id: term.id + 100, name: term.name, deletes: [id], adds: [term] }
-  PricedOption { endorsement, price: 0, is_chosen: true }
-}
-
 const all_lost: List<(Id, Int)> = [(building, 1_000_000), (stock, 400_000), (income, 700_000)]
 
 test "three lower limits come to their sum, in the first of equal perils" {
@@ -43,14 +37,20 @@ test "three lower limits come to their sum, in the first of equal perils" {
 
 test "a partly restored cut counts for what's left, and a restored one doesn't count" {
   var comparison = three_lower_limits()
-  comparison.options = [replacing(12, named(20, "Earnings", 600_000, on: [income]))]
+  comparison.options = [
+    option(30, [named(20, "Earnings", 600_000, on: [income])], deletes: [12], is_chosen: true),
+  ]
   expect told(comparison) == Told { peril: :fire, damages: all_lost, pays: (2_100_000, 1_650_000) }
 
-  comparison.options = [replacing(12, named(20, "Earnings", 700_000, on: [income]))]
+  comparison.options = [
+    option(30, [named(20, "Earnings", 700_000, on: [income])], deletes: [12], is_chosen: true),
+  ]
   expect told(comparison)
     == Told { peril: :fire, damages: all_lost[..2], pays: (1_400_000, 1_050_000) }
 
-  comparison.options.push(replacing(11, named(21, "Contents", 400_000, on: [stock])))
+  comparison.options.push(
+    option(31, [named(21, "Contents", 400_000, on: [stock])], deletes: [11], is_chosen: true)
+  )
   expect told(comparison) is none
 }
 
@@ -189,7 +189,7 @@ fn drawn(
     renewal: Policy {
       terms: [coverage(1, limits.1, all)] + sketched(sketches.1) + clauses(added.1),
     },
-    options: [PricedOption { ..replacing(1, coverage(2, limits.0, all)), is_chosen: restores }],
+    options: [option(50, [coverage(2, limits.0, all)], deletes: [1], is_chosen: restores)],
   }
 }
 

@@ -1,24 +1,15 @@
 import test_tabs { BrowserTab, css }
 import ../rules/bakery { bakery }
-import ../rules/comparison { Comparison, PricedOption }
-import ../rules/money { Dollars }
-import ../rules/fixtures { building, business_with, coverage, exclusion, insured, named, stock }
+import ../rules/comparison { Comparison }
+import ../rules/fixtures {
+  building, coverage, debris, exclusion, flood_limits, less_debris, main_cover, named, option,
+  stock, swapped, twins_renewed_as,
+}
 import ../rules/policy { Endorsement, Policy }
-import ../rules/terms { Id, Item, Term }
+import ../rules/terms { Item, Term }
 import ./helpers { change_rows, headline_of, open_with }
 
 with test_tabs
-
-const main_cover = named(10, "Building", 1_000_000)
-const debris = named(11, "Debris removal", 25_000)
-
-fn shop(renewal: List<Term>) -> Comparison {
-  Comparison {
-    items: [Item { id: building, name: "Shop", value: 1_000_000 }],
-    expiring: Policy { premium: 5000, terms: [main_cover, debris] },
-    renewal: Policy { premium: 5000, terms: renewal },
-  }
-}
 
 // Reads each row of the pairs: its coverages, what happened, and the change in limits.
 fn pairs(tab: BrowserTab) -> List<Text> {
@@ -33,7 +24,7 @@ fn pairs(tab: BrowserTab) -> List<Text> {
 }
 
 test "a coverage that's dropped from beside a larger one is removed, and is a cut to decide" {
-  tab = open_with(shop([main_cover]))
+  tab = open_with(twins_renewed_as([main_cover]))
   shown: List<Text> = ["Debris removal: Removed −$25,000", "Building, Building: Unchanged $0"]
   expect pairs(tab) == shown
   expect change_rows(tab) == ["Debris removal $0 Coverage removed To decide"]
@@ -57,7 +48,7 @@ test "a coverage that's dropped from beside a larger one is removed, and is a cu
 }
 
 test "a drafted option restores a dropped twin" {
-  tab = open_with(shop([main_cover]))
+  tab = open_with(twins_renewed_as([main_cover]))
   tab.click("Price an option")
   tab.type("Price for the year", "100")
   tab.click("Save")
@@ -68,7 +59,7 @@ test "a drafted option restores a dropped twin" {
 }
 
 test "twins pair by name, in any case" {
-  tab = open_with(shop([]))
+  tab = open_with(twins_renewed_as([]))
   tab.click("Policies")
   tab.click("Start from a copy of the expiring terms")
   expect change_rows(tab).is_empty()
@@ -86,7 +77,9 @@ test "twins pair by name, in any case" {
 }
 
 test "with no name in common, only the twins that pay are paired" {
-  tab = open_with(shop([named(20, "Premises", 1_000_000), named(21, "Pollutant cleanup", 25_000)]))
+  tab = open_with(twins_renewed_as([
+    named(20, "Premises", 1_000_000), named(21, "Pollutant cleanup", 25_000),
+  ]))
   expect pairs(tab) == [
     "Debris removal: Removed −$25,000",
     "Pollutant cleanup: Added +$25,000",
@@ -97,7 +90,7 @@ test "with no name in common, only the twins that pay are paired" {
 }
 
 test "a twin that an endorsement brings is added" {
-  var comparison = shop([main_cover, debris])
+  var comparison = twins_renewed_as([main_cover, debris])
   comparison.renewal.endorsements = [
     Endorsement { id: 20, name: "Codes", adds: [named(21, "Ordinance or law", 100_000)] },
   ]
@@ -157,7 +150,7 @@ fn idle_in(tab: BrowserTab, part: Str) -> List<Text> {
 }
 
 test "a twin that doesn't pay says so, in the policy where it has a twin" {
-  tab = open_with(shop([debris]))
+  tab = open_with(twins_renewed_as([debris]))
   tab.click("Policies")
   expect idle_in(tab, ".policy.expiring") == ["Debris removal"]
   expect tab.texts(css(".idle")) == [
@@ -176,14 +169,12 @@ test "a twin that doesn't pay says so, in the policy where it has a twin" {
 }
 
 test "only the twins in force are said to pay nothing, whatever brings them" {
-  var comparison = shop([main_cover, debris])
+  var comparison = twins_renewed_as([main_cover, debris])
   comparison.renewal.endorsements = [
     Endorsement { id: 20, name: "Codes", deletes: [11], adds: [named(21, "Ordinance", 100_000)] },
   ]
   adds: List<Term> = [named(31, "Premises", 2_000_000), named(32, "Cleanup", 5000)]
-  comparison.options = [
-    PricedOption { endorsement: Endorsement { id: 30, name: "More", adds }, price: 100 },
-  ]
+  comparison.options = [option(30, adds, price: 100, name: "More")]
   tab = open_with(comparison)
   tab.click("Policies")
   expect idle_in(tab, ".policy.renewal") == ["Ordinance"] and idle_in(tab, ".options").is_empty()
@@ -211,10 +202,9 @@ test "coverages that an option takes away are each listed as removed" {
 }
 
 test "the headline tells of a coverage that only an option takes away" {
-  var comparison = shop([main_cover])
+  var comparison = twins_renewed_as([main_cover])
   comparison.expiring.terms = [main_cover]
-  endorsement = Endorsement { id: 20, name: "No shop", deletes: [10], adds: [exclusion(21)] }
-  comparison.options.push(PricedOption { endorsement, price: 0, is_chosen: true })
+  comparison.options = [option(20, [exclusion(21)], deletes: [10], is_chosen: true)]
   tab = open_with(comparison)
   expect tab.texts(css(".headline .bad"))
     == ["After a fire that costs $1,000,000, it pays $1,000,000 less."]
@@ -231,14 +221,8 @@ test "a dropped coverage isn't paired with one for a peril that can't damage its
   expect change_rows(tab).has("Outdoor signs −$2,500 Coverage removed To decide")
 }
 
-const less_debris = named(11, "Debris removal", 1000)
-
-fn swapped(comparison: Comparison) -> Comparison {
-  Comparison { ..comparison, expiring: comparison.renewal, renewal: comparison.expiring }
-}
-
 test "a lower limit on a twin that doesn't pay is a cut to decide" {
-  tab = open_with(shop([main_cover, less_debris]))
+  tab = open_with(twins_renewed_as([main_cover, less_debris]))
   expect change_rows(tab) == ["Debris removal $0 Lower limit To decide"]
   expect tab.texts(css(".before-after .term-amount")) == ["$25,000", "$1,000"]
   expect tab.is_visible("This limit is lower, though none of the sample losses pays less for it.")
@@ -253,14 +237,14 @@ test "a lower limit on a twin that doesn't pay is a cut to decide" {
 }
 
 test "a higher limit on a twin that doesn't pay is an improvement" {
-  tab = open_with(swapped(shop([main_cover, less_debris])))
+  tab = open_with(swapped(twins_renewed_as([main_cover, less_debris])))
   expect change_rows(tab) == ["Debris removal $0 Higher limit"]
   expect tab.texts(css(".before-after .term-amount")) == ["$1,000", "$25,000"]
   expect headline_of(tab) == "The renewal costs the same. No cuts were found."
 }
 
 test "a twin's lower limit stays accepted until it falls further, and its draft restores it" {
-  tab = open_with(shop([main_cover, less_debris]))
+  tab = open_with(twins_renewed_as([main_cover, less_debris]))
   tab.click("Accept this cut")
   for (limit, status) in [("2,000", "Accepted"), ("500", "To decide")] {
     tab.click("Policies")
@@ -281,7 +265,7 @@ test "a twin's lower limit stays accepted until it falls further, and its draft 
 }
 
 fn merged_into_twins() -> Comparison {
-  var comparison = shop([
+  var comparison = twins_renewed_as([
     named(10, "Building", 1_300_000, on: [building, stock]),
     named(11, "Debris removal", 25_000, on: [building, stock]),
   ])
@@ -305,18 +289,11 @@ test "a coverage that's split from the twin that pays isn't added" {
 }
 
 test "an unchanged limit isn't a cut for paying in place of a removed coverage" {
-  tab = open_with(shop([debris]))
+  tab = open_with(twins_renewed_as([debris]))
   expect change_rows(tab) == ["Building −$975,000 Coverage removed To decide"]
   expect pairs(tab)
     == ["Building: Removed −$1,000,000", "Debris removal, Debris removal: Unchanged $0"]
   expect headline_of(tab).ends_with("After a fire that costs $1,000,000, it pays $975,000 less.")
-}
-
-// Both policies have a coverage for flood, and exclude flood on these items.
-fn flood_limits(was: Dollars, now: Dollars, excluded: List<Id> = []) -> Comparison {
-  kept = insured() + [exclusion(20, on: excluded, perils: [:flood])]
-  flood = Term { ..coverage(21, was, [building, stock], perils: [:flood]), name: "Flood" }
-  business_with(kept + [flood], kept + [Term { ..flood, rule: :coverage(now) }])
 }
 
 // Goes to the Policies tab, and reads the coverages that are said to be excluded in one part of it.
@@ -379,8 +356,7 @@ test "a coverage isn't canceled by an exclusion that's deleted, or that spares o
 
 test "the renewal's coverage is only canceled until an option that deletes the exclusion is chosen" {
   var comparison = flood_limits(500_000, 500_000)
-  endorsement = Endorsement { id: 30, name: "Flood back", deletes: [20] }
-  comparison.options = [PricedOption { endorsement, price: 100 }]
+  comparison.options = [option(30, [], deletes: [20], price: 100, name: "Flood back")]
   tab = open_with(comparison)
   expect canceled_in(tab, ".policy.renewal") == ["Flood"]
   tab.click("Choose Flood back")

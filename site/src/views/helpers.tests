@@ -1,6 +1,6 @@
 import test_tabs { BrowserTab, css, open_tab }
 import ../rules/comparison { Comparison }
-import ../rules/policy { Policy }
+import ../rules/fixtures { comparing }
 import ../rules/saving { write_comparison }
 import ../rules/terms { Item, Term }
 
@@ -25,13 +25,8 @@ pub fn change_rows(tab: BrowserTab) -> List<Text> {
 
 pub fn headline_of(tab: BrowserTab) -> Text { tab.texts(css(".headline"))[0] }
 
-// The premiums are equal.
 pub fn open_policies(items: List<Item>, expiring: List<Term>, renewal: List<Term>) -> BrowserTab {
-  open_with(Comparison {
-    items,
-    expiring: Policy { terms: expiring },
-    renewal: Policy { terms: renewal },
-  })
+  open_with(comparing(items, expiring, renewal))
 }
 
 // Settles a fire to one item on the Losses tab, and reads each step of the worked example.

@@ -1,7 +1,6 @@
 import test_tabs { BrowserTab, css }
 import ../rules/comparison { Comparison }
-import ../rules/fixtures { building, flat, items, named, stock }
-import ../rules/policy { Policy }
+import ../rules/fixtures { building, comparing, flat, items, named, stock }
 import ../rules/terms { Term }
 import ./helpers { change_rows, open_at, open_with }
 
@@ -35,11 +34,8 @@ test "the grid follows the chosen options" {
 // The building is worth $1,000,000, so the damage that's over its limit absorbs a deductible.
 fn split_deductible() -> Comparison {
   kept: List<Term> = [named(10, "Building", 900_000), named(11, "Stock", 250_000, on: [stock])]
-  Comparison {
-    items: items[..2],
-    expiring: Policy { terms: kept + [flat(12, 10_000)] },
-    renewal: Policy { terms: kept + [flat(13, 5000, on: [building]), flat(14, 5000, on: [stock])] },
-  }
+  split: List<Term> = [flat(13, 5000, on: [building]), flat(14, 5000, on: [stock])]
+  comparing(items[..2], kept + [flat(12, 10_000)], kept + split)
 }
 
 test "a split deductible that only pays less when everything is hit is a cut" {

@@ -1,30 +1,26 @@
 import test_tabs { BrowserTab, css, open_tab }
 import ../rules/comparison { Comparison }
-import ../rules/fixtures { adding, building, named, stock }
-import ../rules/policy { Policy }
+import ../rules/fixtures { comparing, named, option, shop, stock }
 import ../rules/saving { write_comparison }
 import ../rules/terms { Item, Term }
 import ./helpers { headline_of, open_with }
 
 with test_tabs
 
-// The renewal drops Stock, and two options each add it back without deleting anything.
-fn shop(is_chosen: Bool) -> Comparison {
+// The renewal removes Stock, and two options each add it back without deleting anything.
+fn stock_offered_twice(is_chosen: Bool) -> Comparison {
   kept: List<Term> = [named(10, "Building", 1_000_000)]
-  Comparison {
-    items: [
-      Item { id: building, name: "Shop", value: 1_000_000 },
-      Item { id: stock, name: "Stock", value: 300_000 },
-    ],
-    expiring: Policy { terms: kept + [named(11, "Stock", 300_000, on: [stock])] },
-    renewal: Policy { terms: kept },
+  comparing(
+    [shop(), Item { id: stock, name: "Stock", value: 300_000 }],
+    kept + [named(11, "Stock", 300_000, on: [stock])],
+    kept,
     options: [
-      adding(20, 400, [named(21, "Stock", 100_000, on: [stock])], is_chosen: is_chosen),
-      adding(22, 900, [named(23, "STOCK", 300_000, on: [stock])], is_chosen: is_chosen),
-      adding(24, 50, [named(25, "Debris removal", 25_000)]),
-      adding(26, 60, [named(27, "Ordinance or law", 25_000)]),
+      option(20, [named(21, "Stock", 100_000, on: [stock])], price: 400, is_chosen: is_chosen),
+      option(22, [named(23, "STOCK", 300_000, on: [stock])], price: 900, is_chosen: is_chosen),
+      option(24, [named(25, "Debris removal", 25_000)], price: 50),
+      option(26, [named(27, "Ordinance or law", 25_000)], price: 60),
     ],
-  }
+  )
 }
 
 fn expect_only_the_larger(tab: BrowserTab) {
@@ -34,14 +30,14 @@ fn expect_only_the_larger(tab: BrowserTab) {
 }
 
 test "of two options that add the same coverage, only the last that's chosen is charged for" {
-  tab = open_with(shop(false))
+  tab = open_with(stock_offered_twice(false))
   tab.click("Option 20")
   tab.click("Option 22")
   expect_only_the_larger(tab)
 }
 
 test "a comparison that the browser kept with both chosen opens with the dearer, and can be edited" {
-  tab = open_with(shop(true))
+  tab = open_with(stock_offered_twice(true))
   expect_only_the_larger(tab)
   tab.click("Policies")
   tab.type("Client", "The shop")
@@ -52,13 +48,13 @@ test "a comparison that the browser kept with both chosen opens with the dearer,
 
 test "a file with both chosen opens with the dearer" {
   tab = open_tab("/")
-  tab.add_file("shop.json", "application/json", write_comparison(shop(true)).bytes)
+  tab.add_file("shop.json", "application/json", write_comparison(stock_offered_twice(true)).bytes)
   tab.type(css("input[type=file]"), "shop.json")
   expect_only_the_larger(tab)
 }
 
 test "options that add twins of different names can be chosen together" {
-  tab = open_with(shop(false))
+  tab = open_with(stock_offered_twice(false))
   tab.click("Policies")
   tab.click("Choose Option 24")
   tab.click("Choose Option 26")

@@ -1,9 +1,7 @@
 import test_tabs { BrowserTab, css, open_tab }
-import ../rules/comparison { PricedOption }
 import ../rules/fixtures {
-  building, business_with, exclusion, flat, insured, stock, uneven_renewal,
+  building, business_with, exclusion, flat, insured, option, stock, uneven_renewal,
 }
-import ../rules/policy { Endorsement }
 import ./helpers { change_rows, headline_of, open_at, open_with }
 
 with test_tabs
@@ -66,8 +64,7 @@ test "a loss in the report that pays less is a cut, until it's left out" {
 
 test "losses under one coverage are one cut, which can be accepted or restored" {
   var comparison = uneven_renewal()
-  endorsement = Endorsement { id: 20, name: "Flat", adds: [flat(21, 20_000, on: [building])] }
-  comparison.options.push(PricedOption { endorsement, price: 200 })
+  comparison.options = [option(20, [flat(21, 20_000, on: [building])], price: 200, name: "Flat")]
   tab = open_with(comparison)
   add_fire(tab, "1,000", "60,000")
   add_fire(tab, "10,000", "60,000")

@@ -1,7 +1,7 @@
 import test_tabs { BrowserTab, css }
 import ../rules/bakery { bakery }
 import ../rules/comparison { Comparison }
-import ../rules/fixtures { adding, building, cash_value, coinsurance, named, shop, stock }
+import ../rules/fixtures { building, cash_value, coinsurance, named, option, shop, stock }
 import ../rules/policy { Policy }
 import ../rules/terms { Item, Term }
 import ./helpers { change_rows, open_at, open_policies, open_with }
@@ -131,7 +131,7 @@ test "a narrow coverage says that it pays in place of a larger one, while it's i
         named(11, "Debris removal", 25_000),
       ],
     },
-    options: [adding(20, 100, [named(21, "Spoilage", 5000, on: [stock])])],
+    options: [option(20, [named(21, "Spoilage", 5000, on: [stock])], price: 100)],
   })
 
   tab.click("Policies")

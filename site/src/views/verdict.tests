@@ -1,10 +1,8 @@
 import test_tabs { BrowserTab, css }
-import ../rules/comparison { PricedOption }
 import ../rules/fixtures {
-  business_with, exclusion, flat, income, insured, named, stock, three_lower_limits,
+  business_with, exclusion, flat, income, insured, named, option, stock, three_lower_limits,
 }
-import ../rules/policy { Endorsement }
-import ../rules/terms { Id, Term }
+import ../rules/terms { Term }
 import ./helpers { change_rows, headline_of, open_with }
 
 with test_tabs
@@ -44,17 +42,17 @@ test "the total is printed" {
   expect all_three.all(words => tab.is_visible(words))
 }
 
-fn offer(name: Str, replaces: Id, term: Term) -> PricedOption {
-  endorsement = Endorsement { id: term.id + 100, name, deletes: [replaces], adds: [term] }
-  PricedOption { endorsement, price: 100 }
-}
-
 test "the total follows the chosen options, and goes when one cut is left" {
   var comparison = three_lower_limits()
   comparison.options = [
-    offer("Some earnings", 12, named(20, "Earnings", 600_000, on: [income])),
-    offer("All earnings", 12, named(21, "Earnings", 700_000, on: [income])),
-    offer("All contents", 11, named(22, "Contents", 400_000, on: [stock])),
+    option(
+      30,
+      [named(20, "Earnings", 600_000, on: [income])],
+      deletes: [12],
+      name: "Some earnings",
+    ),
+    option(31, [named(21, "Earnings", 700_000, on: [income])], deletes: [12], name: "All earnings"),
+    option(32, [named(22, "Contents", 400_000, on: [stock])], deletes: [11], name: "All contents"),
   ]
   tab = open_with(comparison)
   tab.click("Some earnings")
