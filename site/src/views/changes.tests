@@ -2,7 +2,7 @@ import test_tabs { BrowserTab, css, open_tab }
 import ../rules/fixtures { building, business_with, flat, income, insured, named, of_value, stock }
 import ../rules/own_loss { Amount, OwnLoss }
 import ../rules/terms { Peril, Term }
-import ./helpers { change_rows, open_with }
+import ./helpers { buy, change_rows, open_with }
 
 with test_tabs
 
@@ -129,9 +129,7 @@ test "so is a coverage that loses an item" {
 test "a narrowed coverage's draft adds what was lost, and leaves its counterpart in force" {
   tab = open_with(business_with(insured(), without_flood()))
   tab.click("Price an option")
-  tab.type("Price for the year", "100")
-  tab.click("Save")
-  tab.click("Restore Building")
+  buy(tab, "Restore Building", "100")
   expect change_rows(tab) == ["Building $0 Coverage narrowed Restored"]
   expect terms_of_cut(tab) == [any_peril, but_flood]
   tab.click("Policies")

@@ -1,5 +1,5 @@
 import test_tabs { css }
-import ./helpers { open_at }
+import ./helpers { add_item, edit_field, open_at }
 
 with test_tabs
 
@@ -35,10 +35,7 @@ test "a mistake is explained, and Cancel keeps nothing" {
 
 test "a lower value shrinks the cuts that depend on it" {
   tab = open_at("Policies")
-  tab.click("Edit item Building")
-  tab.type("Full value", "2.2m")
-  tab.click("Save")
-  tab.click("Changes")
+  edit_field(tab, "Edit item Building", "Full value", "2.2m")
   expect tab.texts(css(".change-amount"))[..4]
     == ["−$500,000", "−$119,000", "−$100,000", "−$95,000"]
 }
@@ -50,10 +47,7 @@ test "an item can only be deleted if no term names it" {
   expect tab.has_text(css("dialog .alert"), "“Outdoor signs” names this item.")
   tab.click("Cancel")
 
-  tab.click("Add an item")
-  tab.type("Name", "Cash")
-  tab.type("Full value", "1")
-  tab.click("Save")
+  add_item(tab, "Cash", "1")
   tab.click("Edit item Cash")
   tab.click("Delete")
   expect tab.count(css(".items tbody tr")) == 6 and tab.count(css("dialog")) == 0

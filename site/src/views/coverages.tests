@@ -7,21 +7,11 @@ import ../rules/fixtures {
 }
 import ../rules/policy { Endorsement, Policy }
 import ../rules/terms { Item, Term }
-import ./helpers { change_rows, headline_of, open_with }
+import ./helpers {
+  add_item, buy, change_rows, edit_field, headline_of, noted_in, open_with, pairs, report_rows,
+}
 
 with test_tabs
-
-// Reads each row of the pairs: its coverages, what happened, and the change in limits.
-fn pairs(tab: BrowserTab) -> List<Text> {
-  figures = tab.texts(css(".coverages .figure"))
-  var rows = List<Text>()
-  for at, badge in tab.texts(css(".coverages .badge")) {
-    names = tab.texts(css(".coverages tbody tr:nth-child({at + 1}) .term-name"))
-    rows.push("{names.join(", ")}: {badge} {figures[at]}")
-  }
-
-  rows
-}
 
 test "a coverage that's dropped from beside a larger one is removed, and is a cut to decide" {
   tab = open_with(twins_renewed_as([main_cover]))
@@ -50,9 +40,7 @@ test "a coverage that's dropped from beside a larger one is removed, and is a cu
 test "a drafted option restores a dropped twin" {
   tab = open_with(twins_renewed_as([main_cover]))
   tab.click("Price an option")
-  tab.type("Price for the year", "100")
-  tab.click("Save")
-  tab.click("Restore Debris removal")
+  buy(tab, "Restore Debris removal", "100")
   expect change_rows(tab) == ["Debris removal $0 Coverage removed Restored"]
   expect pairs(tab)
     == ["Building, Building: Unchanged $0", "Debris removal, Debris removal: Unchanged $0"]
@@ -102,8 +90,7 @@ test "a twin that an endorsement brings is added" {
   ]
   expect change_rows(tab) == ["Ordinance or law $0 Coverage added"]
 
-  tab.click("Client report")
-  expect tab.texts(css(".gains tbody tr"))
+  expect report_rows(tab, ".gains")
     == ["Ordinance or law Coverage added No sample loss pays differently $0"]
 }
 
@@ -144,23 +131,14 @@ test "a dropped twin leaves the bakery's other pairs and its headline as they we
   ]
 }
 
-// The names of the terms in one part of the Policies tab that are said to pay nothing.
-fn idle_in(tab: BrowserTab, part: Str) -> List<Text> {
-  tab.texts(css("{part} .term:has(+ .idle) .term-name"))
-}
-
 test "a twin that doesn't pay says so, in the policy where it has a twin" {
   tab = open_with(twins_renewed_as([debris]))
-  tab.click("Policies")
-  expect idle_in(tab, ".policy.expiring") == ["Debris removal"]
+  expect noted_in(tab, ".policy.expiring", ".idle") == ["Debris removal"]
   expect tab.texts(css(".idle")) == [
     "Another coverage pays for the same perils and items, so this one pays nothing in the examples until it has an item of its own.",
   ]
 
-  tab.click("Add an item")
-  tab.type("Name", "Rubble")
-  tab.type("Full value", "50k")
-  tab.click("Save")
+  add_item(tab, "Rubble", "50k")
   tab.click("Expiring policy: edit Debris removal")
   tab.click(css("dialog label", text: "Rubble"))
   tab.click(css("dialog label", text: "Shop"))
@@ -176,12 +154,12 @@ test "only the twins in force are said to pay nothing, whatever brings them" {
   adds: List<Term> = [named(31, "Premises", 2_000_000), named(32, "Cleanup", 5000)]
   comparison.options = [option(30, adds, price: 100, name: "More")]
   tab = open_with(comparison)
-  tab.click("Policies")
-  expect idle_in(tab, ".policy.renewal") == ["Ordinance"] and idle_in(tab, ".options").is_empty()
+  expect noted_in(tab, ".policy.renewal", ".idle") == ["Ordinance"]
+    and noted_in(tab, ".options", ".idle").is_empty()
 
   tab.click("Choose More")
-  expect idle_in(tab, ".policy.renewal") == ["Building", "Ordinance"]
-  expect idle_in(tab, ".options") == ["Cleanup"]
+  expect noted_in(tab, ".policy.renewal", ".idle") == ["Building", "Ordinance"]
+  expect noted_in(tab, ".options", ".idle") == ["Cleanup"]
 }
 
 // These used to be shown only as what was left of the blanket's lower limit.
@@ -197,8 +175,7 @@ test "coverages that an option takes away are each listed as removed" {
     "Business personal property −$1,195,000 Coverage removed To decide",
   ]
 
-  tab.click("Client report")
-  expect tab.texts(css(".summary tbody tr")).count(row => row.contains("Coverage removed")) == 4
+  expect report_rows(tab, ".summary").count(row => row.contains("Coverage removed")) == 4
 }
 
 test "the headline tells of a coverage that only an option takes away" {
@@ -230,8 +207,7 @@ test "a lower limit on a twin that doesn't pay is a cut to decide" {
     == "The renewal costs the same. It lowers a limit, though none of the sample losses pays less."
   expect tab.count(css(".headline .bad")) == 1
 
-  tab.click("Client report")
-  expect tab.texts(css(".summary tbody tr"))
+  expect report_rows(tab, ".summary")
     == ["Debris removal Lower limit No sample loss pays differently $0 To decide"]
   expect tab.texts(css(".case .term-amount")) == ["$25,000", "$1,000"]
 }
@@ -247,18 +223,13 @@ test "a twin's lower limit stays accepted until it falls further, and its draft 
   tab = open_with(twins_renewed_as([main_cover, less_debris]))
   tab.click("Accept this cut")
   for (limit, status) in [("2,000", "Accepted"), ("500", "To decide")] {
-    tab.click("Policies")
-    tab.click("Renewal: edit Debris removal")
-    tab.type("Limit", limit)
-    tab.click("Save")
+    edit_field(tab, "Renewal: edit Debris removal", "Limit", limit)
     expect change_rows(tab) == ["Debris removal $0 Lower limit {status}"]
   }
 
   tab.click("Price an option")
   expect tab.value("Limit") == "$25,000"
-  tab.type("Price for the year", "100")
-  tab.click("Save")
-  tab.click("Restore Debris removal")
+  buy(tab, "Restore Debris removal", "100")
   expect change_rows(tab) == ["Debris removal $0 Lower limit Restored"]
   expect pairs(tab)
     == ["Building, Building: Unchanged $0", "Debris removal, Debris removal: Unchanged $0"]
@@ -296,16 +267,10 @@ test "an unchanged limit isn't a cut for paying in place of a removed coverage" 
   expect headline_of(tab).ends_with("After a fire that costs $1,000,000, it pays $975,000 less.")
 }
 
-// Goes to the Policies tab, and reads the coverages that are said to be excluded in one part of it.
-fn canceled_in(tab: BrowserTab, part: Str) -> List<Text> {
-  tab.click("Policies")
-  tab.texts(css("{part} .term:has(+ .canceled) .term-name"))
-}
-
 test "a coverage that an exclusion cancels says so, and names the exclusion" {
   tab = open_with(flood_limits(500_000, 100_000))
-  expect canceled_in(tab, ".policy.expiring") == ["Flood"]
-  expect canceled_in(tab, ".policy.renewal") == ["Flood"]
+  expect noted_in(tab, ".policy.expiring", ".canceled") == ["Flood"]
+  expect noted_in(tab, ".policy.renewal", ".canceled") == ["Flood"]
   expect tab.texts(css(".policy.renewal .canceled"))
     == ["This pays nothing in the examples, as all that it covers is excluded. See “Exclusion 20”."]
 }
@@ -319,18 +284,13 @@ test "its lower limit is a cut, which is accepted and restored as a twin's is" {
 
   tab.click("Accept this cut")
   for (limit, status) in [("200k", "Accepted"), ("50k", "To decide")] {
-    tab.click("Policies")
-    tab.click("Renewal: edit Flood")
-    tab.type("Limit", limit)
-    tab.click("Save")
+    edit_field(tab, "Renewal: edit Flood", "Limit", limit)
     expect change_rows(tab) == ["Flood $0 Lower limit {status}"]
   }
 
   tab.click("Price an option")
   expect tab.value("Limit") == "$500,000"
-  tab.type("Price for the year", "100")
-  tab.click("Save")
-  tab.click("Restore Flood")
+  buy(tab, "Restore Flood", "100")
   expect change_rows(tab) == ["Flood $0 Lower limit Restored"]
 }
 
@@ -351,15 +311,15 @@ test "a coverage isn't canceled by an exclusion that's deleted, or that spares o
   tab = open_with(comparison)
   expect change_rows(tab) == ["Flood −{cut} Lower limit To decide"]
   expect headline_of(tab).ends_with("After a flood that costs {loss}, it pays {cut} less.")
-  expect canceled_in(tab, ".policies").is_empty()
+  expect noted_in(tab, ".policies", ".canceled").is_empty()
 }
 
 test "the renewal's coverage is only canceled until an option that deletes the exclusion is chosen" {
   var comparison = flood_limits(500_000, 500_000)
   comparison.options = [option(30, [], deletes: [20], price: 100, name: "Flood back")]
   tab = open_with(comparison)
-  expect canceled_in(tab, ".policy.renewal") == ["Flood"]
+  expect noted_in(tab, ".policy.renewal", ".canceled") == ["Flood"]
   tab.click("Choose Flood back")
-  expect canceled_in(tab, ".policy.renewal").is_empty()
-  expect canceled_in(tab, ".policy.expiring") == ["Flood"]
+  expect noted_in(tab, ".policy.renewal", ".canceled").is_empty()
+  expect noted_in(tab, ".policy.expiring", ".canceled") == ["Flood"]
 }

@@ -3,11 +3,9 @@ import ../rules/comparison { Comparison }
 import ../rules/fixtures { building, cash_value, coinsurance, items, named, shop, stock }
 import ../rules/policy { Endorsement, Policy }
 import ../rules/terms { Item, Term }
-import ./helpers { change_rows, headline_of, open_policies, open_with }
+import ./helpers { buy, change_rows, edit_field, headline_of, open_policies, open_with, statuses }
 
 with test_tabs
-
-fn statuses(tab: BrowserTab) -> List<Text> { tab.texts(css(".change .badge")) }
 
 test "an option restores its cut, raises the premium, and leaves the next worst in the headline" {
   tab = open_tab("/")
@@ -79,27 +77,9 @@ test "an option is drafted for a cut that has none, and only needs its price" {
   expect tab.is_visible("No option has been priced for this.")
   tab.click("Price an option")
   expect tab.value("Limit") == "$2,500"
-  tab.type("Price for the year", "45")
-  tab.click("Save")
-  tab.click("Restore Outdoor signs")
+  buy(tab, "Restore Outdoor signs", "45")
   expect statuses(tab)[5] == "Restored" and tab.texts(css(".premiums .renewal dd"))[0] == "$26,945"
   expect tab.texts(css(".coverages .badge")).count(badge => badge == "Removed") == 1
-}
-
-fn edit_field(tab: BrowserTab, entry: Str, field: Str, typed: Str) {
-  tab.click("Policies")
-  tab.click(entry)
-  tab.type(field, typed)
-  tab.click("Save")
-  tab.click("Changes")
-}
-
-// Saves the draft that's open, and chooses it.
-fn buy(tab: BrowserTab, price: Str) {
-  title = tab.value("Title")
-  tab.type("Price for the year", price)
-  tab.click("Save")
-  tab.click(title)
 }
 
 test "a cash value clause from an endorsement is accepted, lapses as it costs more, and is deleted" {
@@ -130,7 +110,7 @@ test "a cash value clause from an endorsement is accepted, lapses as it costs mo
 
   tab.click("Price an option")
   expect tab.value("Title") == "Delete Cash value" and tab.count(css("dialog .added")) == 0
-  buy(tab, "300")
+  buy(tab, "Delete Cash value", "300")
   expect headline_of(tab) == "The renewal costs $300 more. Every cut that was found is restored."
 }
 
@@ -141,7 +121,7 @@ test "higher coinsurance is restored by the old percentage, and partly by one in
   expect headline_of(tab).contains("After a fire that costs $800,000")
   tab.click("Price an option")
   expect tab.value("Percentage") == "80"
-  buy(tab, "100")
+  buy(tab, "Restore Coinsurance", "100")
   expect change_rows(tab) == ["Coinsurance $0 Stricter coinsurance Restored"]
 
   edit_field(tab, "Edit option Restore Coinsurance", "Percentage", "90")
@@ -159,7 +139,7 @@ test "a larger penalty's draft only deletes the clause, as the old one would tak
   )
   tab.click("Price an option")
   expect tab.value("Title") == "Delete Coinsurance" and tab.count(css("dialog .added")) == 0
-  buy(tab, "100")
+  buy(tab, "Delete Coinsurance", "100")
   expect statuses(tab) == ["Restored"]
 }
 

@@ -2,7 +2,7 @@ import test_tabs { BrowserTab, css }
 import ../rules/comparison { Comparison }
 import ../rules/fixtures { building, comparing, flat, items, named, stock }
 import ../rules/terms { Term }
-import ./helpers { change_rows, open_at, open_with }
+import ./helpers { buy, change_rows, open_at, open_with, statuses }
 
 with test_tabs
 
@@ -51,10 +51,8 @@ test "such a cut shows the deductibles behind it, and can be accepted or restore
   expect tab.texts(css(".before-after .term-amount")) == ["$10,000", "$5,000", "$5,000"]
   tab.click("Accept this cut")
   tab.reload()
-  expect tab.texts(css(".change .badge")) == ["Accepted"]
+  expect statuses(tab) == ["Accepted"]
   tab.click("Price an option")
-  tab.type("Price for the year", "45")
-  tab.click("Save")
-  tab.click("Restore Deductible 12")
-  expect tab.texts(css(".change .badge")) == ["Restored"]
+  buy(tab, "Restore Deductible 12", "45")
+  expect statuses(tab) == ["Restored"]
 }

@@ -4,7 +4,7 @@ import ../rules/comparison { Comparison }
 import ../rules/fixtures { building, cash_value, coinsurance, named, option, shop, stock }
 import ../rules/policy { Policy }
 import ../rules/terms { Item, Term }
-import ./helpers { change_rows, open_at, open_policies, open_with }
+import ./helpers { add_item, change_rows, edit_field, noted_in, open_at, open_policies, open_with }
 
 with test_tabs
 
@@ -35,10 +35,7 @@ test "a waiting period is found as a higher deductible, and as an extra one" {
 
 test "a coverage needs its items, and a coverage of $1 is shown as removed" {
   tab = open_at("Policies")
-  tab.click("Add an item")
-  tab.type("Name", "Cash")
-  tab.type("Full value", "100")
-  tab.click("Save")
+  add_item(tab, "Cash", "100")
   tab.click("Expiring policy: add coverage")
   tab.type("Name", "Petty cash")
   tab.type("Limit", "1")
@@ -92,10 +89,7 @@ test "a copy that would repeat an id from a hand-written file is refused, and th
 // Such a coverage paid for nothing, and was both Removed and Added in an exact copy.
 test "a form can't save a term on an item that another tab has deleted meanwhile" {
   first = open_at("Policies")
-  first.click("Add an item")
-  first.type("Name", "Cash")
-  first.type("Full value", "100")
-  first.click("Save")
+  add_item(first, "Cash", "100")
   first.click("Expiring policy: add coverage")
   first.type("Name", "Petty cash")
   first.type("Limit", "1")
@@ -111,11 +105,6 @@ test "a form can't save a term on an item that another tab has deleted meanwhile
   first.click(css("dialog label", text: "Stock"))
   first.click("Save")
   expect second.count(css(".policy.expiring .term-name", text: "Petty cash")) == 1
-}
-
-// The names of the terms in one part of the tab that are said to pay in place of another.
-fn in_place(tab: BrowserTab, part: Str) -> List<Text> {
-  tab.texts(css("{part} .term:has(+ .in-place) .term-name"))
 }
 
 test "a narrow coverage says that it pays in place of a larger one, while it's in force" {
@@ -134,18 +123,17 @@ test "a narrow coverage says that it pays in place of a larger one, while it's i
     options: [option(20, [named(21, "Spoilage", 5000, on: [stock])], price: 100)],
   })
 
-  tab.click("Policies")
-  expect in_place(tab, ".policy.renewal") == ["Debris removal"]
+  expect noted_in(tab, ".policy.renewal", ".in-place") == ["Debris removal"]
   expect tab.texts(css(".in-place"))
     == ["Where both apply, this pays in place of Blanket, and not on top of it."]
 
   tab.click("Choose Option 20")
-  expect in_place(tab, ".options") == ["Spoilage"]
+  expect noted_in(tab, ".options", ".in-place") == ["Spoilage"]
 }
 
 test "the bakery's spoilage pays in place of its business personal property" {
   tab = open_at("Policies")
-  expect in_place(tab, ".policy.expiring") == ["Spoilage"]
+  expect noted_in(tab, ".policy.expiring", ".in-place") == ["Spoilage"]
   expect tab.texts(css(".in-place"))
     == ["Where both apply, this pays in place of Business personal property, and not on top of it."]
 }
@@ -165,8 +153,7 @@ test "a clause has a warning beside it if it brings a penalty, or finds no depre
     "This brings a penalty, as Building has $600,000 against a required $800,000.",
   ]
 
-  tab.click("Edit item Shop")
-  tab.type("Depreciation", "25")
-  tab.click("Save")
+  edit_field(tab, "Edit item Shop", "Depreciation", "25")
+  tab.click("Policies")
   expect tab.count(css(".clause-warning")) == 0
 }

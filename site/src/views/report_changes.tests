@@ -2,14 +2,9 @@
 import test_tabs { BrowserTab, css }
 import ../rules/fixtures { building, cash_value, coinsurance, flat, items, named, shop, stock }
 import ../rules/terms { Term }
-import ./helpers { change_rows, headline_of, open_policies, worked_fire }
+import ./helpers { buy, change_rows, headline_of, open_policies, report_rows, worked_fire }
 
 with test_tabs
-
-fn report_rows(tab: BrowserTab, table: Str) -> List<Text> {
-  tab.click("Client report")
-  tab.texts(css("{table} tbody tr"))
-}
 
 test "a new cash value clause is one cut, and the other way round it's one improvement" {
   terms: List<Term> = [named(10, "Building", 1_000_000), flat(11, 5000)]
@@ -95,9 +90,7 @@ test "a penalty that grows because a limit fell is only that lower limit" {
   expect change_rows(tab) == ["Building −$200,000 Lower limit To decide"]
   tab.click("Price an option")
   expect tab.value("Limit") == "$800,000"
-  tab.type("Price for the year", "100")
-  tab.click("Save")
-  tab.click("Restore Building")
+  buy(tab, "Restore Building", "100")
   expect change_rows(tab) == ["Building $0 Lower limit Restored"]
   expect worked_fire(tab, "Shop", "100,000").has("The policy pays $100,000 $75,000 $100,000")
 }

@@ -1,5 +1,5 @@
 import test_tabs { BrowserTab, css, open_tab }
-import ./helpers { change_rows }
+import ./helpers { add_item, change_rows, edit_field }
 
 with test_tabs
 
@@ -20,10 +20,7 @@ test "a comparison is built from nothing, with the renewal as an edited copy" {
   }
 
   tab.click("Enter the policies")
-  tab.click("Add an item")
-  tab.type("Name", "Shop")
-  tab.type("Full value", "500k")
-  tab.click("Save")
+  add_item(tab, "Shop", "500k")
   add_coverage(tab, "Expiring policy", "500k")
   expect change_rows(tab) == ["Premises −$500,000 Coverage removed To decide"]
 
@@ -32,10 +29,7 @@ test "a comparison is built from nothing, with the renewal as an edited copy" {
   expect change_rows(tab).is_empty()
   expect tab.texts(css(".headline")) == ["The renewal costs the same. No cuts were found."]
 
-  tab.click("Policies")
-  tab.click("Renewal: edit Premises")
-  tab.type("Limit", "450k")
-  tab.click("Save")
+  edit_field(tab, "Renewal: edit Premises", "Limit", "450k")
   expect change_rows(tab) == ["Premises −$50,000 Lower limit To decide"]
 }
 
