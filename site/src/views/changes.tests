@@ -1,8 +1,11 @@
 import test_tabs { BrowserTab, css, open_tab }
-import ../rules/fixtures { building, business_with, flat, income, insured, named, of_value, stock }
+import ../rules/fixtures {
+  building, business_with, debris, flat, flood_limits, income, insured, less_debris, main_cover,
+  named, of_value, stock, swapped, twins_renewed_as,
+}
 import ../rules/own_loss { Amount, OwnLoss }
 import ../rules/terms { Peril, Term }
-import ./helpers { buy, change_rows, open_with }
+import ./helpers { buy, change_rows, headline_of, open_with, pairs, report_rows }
 
 with test_tabs
 
@@ -68,7 +71,7 @@ test "a percentage that's only the larger deductible for several items together 
   expect fire_pays(tab, ["Stock"]) == ["$75,000", "$75,000"]
 }
 
-test "an item with a narrower deductible doesn't count toward that percentage" {
+test "an item with a narrower deductible doesn't count toward a broader one's percentage" {
   kept = insured() + [flat(20, 25_000), flat(22, 0, on: [income])]
   tab = open_with(business_with(kept, kept + [of_value(21, 200)]))
   expect change_rows(tab) == ["Deductible 21 −$3,000 Higher deductible To decide"]
@@ -116,7 +119,7 @@ test "a narrowed or widened coverage is shown against its counterpart, and a rem
   expect terms_of_cut(removed) == [any_peril, "No such term"]
 }
 
-test "so is a coverage that loses an item" {
+test "a coverage that loses an item is shown against its counterpart" {
   property = named(10, "Property", 1_400_000, on: [building, stock])
   tab = open_with(
     business_with([property, insured()[2]], [named(10, "Property", 1_400_000), insured()[2]])
@@ -138,7 +141,7 @@ test "a narrowed coverage's draft adds what was lost, and leaves its counterpart
 
 // The stock is worth less than the deductible, and in the samples that also strike the shop the
 // higher limit on income makes up for it. So only the broker's loss shows what was narrowed.
-test "a narrowed coverage has its counterpart against it in another kind of cut too" {
+test "a narrowed coverage is shown against its counterpart when only the broker's loss pays less" {
   var narrowed = insured()
   narrowed[1].scope.perils = [:fire]
   deductible = flat(20, 5000)
@@ -154,4 +157,39 @@ test "a narrowed coverage has its counterpart against it in another kind of cut 
   expect change_rows(tab)[0] == "Contents −$1,000 Less when several items are hit To decide"
   expect terms_of_cut(tab)
     == ["Contents $400,000 Any peril · Stock", "Contents $400,000 Fire · Stock"]
+}
+
+test "a lower limit on a twin that doesn't pay is a cut to decide" {
+  tab = open_with(twins_renewed_as([main_cover, less_debris]))
+  expect change_rows(tab) == ["Debris removal $0 Lower limit To decide"]
+  expect tab.texts(css(".before-after .term-amount")) == ["$25,000", "$1,000"]
+  expect tab.is_visible("This limit is lower, though none of the sample losses pays less for it.")
+  expect headline_of(tab)
+    == "The renewal costs the same. It lowers a limit, though none of the sample losses pays less."
+  expect tab.count(css(".headline .bad")) == 1
+
+  expect report_rows(tab, ".summary")
+    == ["Debris removal Lower limit No sample loss pays differently $0 To decide"]
+  expect tab.texts(css(".case .term-amount")) == ["$25,000", "$1,000"]
+}
+
+test "a higher limit on a twin that doesn't pay is an improvement" {
+  tab = open_with(swapped(twins_renewed_as([main_cover, less_debris])))
+  expect change_rows(tab) == ["Debris removal $0 Higher limit"]
+  expect tab.texts(css(".before-after .term-amount")) == ["$1,000", "$25,000"]
+  expect headline_of(tab) == "The renewal costs the same. No cuts were found."
+}
+
+test "a higher limit on a canceled coverage is an improvement" {
+  tab = open_with(flood_limits(100_000, 500_000))
+  expect change_rows(tab) == ["Flood $0 Higher limit"]
+  expect headline_of(tab).ends_with("No cuts were found.")
+}
+
+test "an unchanged limit isn't a cut for paying in place of a removed coverage" {
+  tab = open_with(twins_renewed_as([debris]))
+  expect change_rows(tab) == ["Building −$975,000 Coverage removed To decide"]
+  expect pairs(tab)
+    == ["Building: Removed −$1,000,000", "Debris removal, Debris removal: Unchanged $0"]
+  expect headline_of(tab).ends_with("After a fire that costs $1,000,000, it pays $975,000 less.")
 }

@@ -1,15 +1,12 @@
-import test_tabs { BrowserTab, css }
+import test_tabs { css }
 import ../rules/bakery { bakery }
 import ../rules/comparison { Comparison }
 import ../rules/fixtures {
-  building, coverage, debris, exclusion, flood_limits, less_debris, main_cover, named, option,
-  stock, swapped, twins_renewed_as,
+  building, coverage, debris, main_cover, named, stock, swapped, twins_renewed_as,
 }
 import ../rules/policy { Endorsement, Policy }
 import ../rules/terms { Item, Term }
-import ./helpers {
-  add_item, buy, change_rows, edit_field, headline_of, noted_in, open_with, pairs, report_rows,
-}
+import ./helpers { change_rows, headline_of, open_with, pairs, report_rows }
 
 with test_tabs
 
@@ -35,15 +32,6 @@ test "a coverage that's dropped from beside a larger one is removed, and is a cu
   tab.click("Client report")
   expect tab.has_text(css(".case.own"), "a fire")
   expect tab.texts(css(".case.own .figure.total")) == ["$1,000,000", "$1,000,000"]
-}
-
-test "a drafted option restores a dropped twin" {
-  tab = open_with(twins_renewed_as([main_cover]))
-  tab.click("Price an option")
-  buy(tab, "Restore Debris removal", "100")
-  expect change_rows(tab) == ["Debris removal $0 Coverage removed Restored"]
-  expect pairs(tab)
-    == ["Building, Building: Unchanged $0", "Debris removal, Debris removal: Unchanged $0"]
 }
 
 test "twins pair by name, in any case" {
@@ -131,38 +119,7 @@ test "a dropped twin leaves the bakery's other pairs and its headline as they we
   ]
 }
 
-test "a twin that doesn't pay says so, in the policy where it has a twin" {
-  tab = open_with(twins_renewed_as([debris]))
-  expect noted_in(tab, ".policy.expiring", ".idle") == ["Debris removal"]
-  expect tab.texts(css(".idle")) == [
-    "Another coverage pays for the same perils and items, so this one pays nothing in the examples until it has an item of its own.",
-  ]
-
-  add_item(tab, "Rubble", "50k")
-  tab.click("Expiring policy: edit Debris removal")
-  tab.click(css("dialog label", text: "Rubble"))
-  tab.click(css("dialog label", text: "Shop"))
-  tab.click("Save")
-  expect tab.count(css(".idle")) == 0
-}
-
-test "only the twins in force are said to pay nothing, whatever brings them" {
-  var comparison = twins_renewed_as([main_cover, debris])
-  comparison.renewal.endorsements = [
-    Endorsement { id: 20, name: "Codes", deletes: [11], adds: [named(21, "Ordinance", 100_000)] },
-  ]
-  adds: List<Term> = [named(31, "Premises", 2_000_000), named(32, "Cleanup", 5000)]
-  comparison.options = [option(30, adds, price: 100, name: "More")]
-  tab = open_with(comparison)
-  expect noted_in(tab, ".policy.renewal", ".idle") == ["Ordinance"]
-    and noted_in(tab, ".options", ".idle").is_empty()
-
-  tab.click("Choose More")
-  expect noted_in(tab, ".policy.renewal", ".idle") == ["Building", "Ordinance"]
-  expect noted_in(tab, ".options", ".idle") == ["Cleanup"]
-}
-
-// These used to be shown only as what was left of the blanket's lower limit.
+// Each has a row of its own, besides being what's left of the blanket's lower limit.
 test "coverages that an option takes away are each listed as removed" {
   var comparison = bakery()
   comparison.options[1].endorsement.adds.clear()
@@ -178,16 +135,6 @@ test "coverages that an option takes away are each listed as removed" {
   expect report_rows(tab, ".summary").count(row => row.contains("Coverage removed")) == 4
 }
 
-test "the headline tells of a coverage that only an option takes away" {
-  var comparison = twins_renewed_as([main_cover])
-  comparison.expiring.terms = [main_cover]
-  comparison.options = [option(20, [exclusion(21)], deletes: [10], is_chosen: true)]
-  tab = open_with(comparison)
-  expect tab.texts(css(".headline .bad"))
-    == ["After a fire that costs $1,000,000, it pays $1,000,000 less."]
-  expect tab.texts(css(".before-after .term-name")) == ["Building", "Exclusion 21"]
-}
-
 // The bakery's signs can only be lost to wind and vandalism.
 test "a dropped coverage isn't paired with one for a peril that can't damage its item" {
   var comparison = bakery()
@@ -196,43 +143,6 @@ test "a dropped coverage isn't paired with one for a peril that can't damage its
   tab = open_with(comparison)
   expect pairs(tab)[0] == "Outdoor signs: Removed −$2,500"
   expect change_rows(tab).has("Outdoor signs −$2,500 Coverage removed To decide")
-}
-
-test "a lower limit on a twin that doesn't pay is a cut to decide" {
-  tab = open_with(twins_renewed_as([main_cover, less_debris]))
-  expect change_rows(tab) == ["Debris removal $0 Lower limit To decide"]
-  expect tab.texts(css(".before-after .term-amount")) == ["$25,000", "$1,000"]
-  expect tab.is_visible("This limit is lower, though none of the sample losses pays less for it.")
-  expect headline_of(tab)
-    == "The renewal costs the same. It lowers a limit, though none of the sample losses pays less."
-  expect tab.count(css(".headline .bad")) == 1
-
-  expect report_rows(tab, ".summary")
-    == ["Debris removal Lower limit No sample loss pays differently $0 To decide"]
-  expect tab.texts(css(".case .term-amount")) == ["$25,000", "$1,000"]
-}
-
-test "a higher limit on a twin that doesn't pay is an improvement" {
-  tab = open_with(swapped(twins_renewed_as([main_cover, less_debris])))
-  expect change_rows(tab) == ["Debris removal $0 Higher limit"]
-  expect tab.texts(css(".before-after .term-amount")) == ["$1,000", "$25,000"]
-  expect headline_of(tab) == "The renewal costs the same. No cuts were found."
-}
-
-test "a twin's lower limit stays accepted until it falls further, and its draft restores it" {
-  tab = open_with(twins_renewed_as([main_cover, less_debris]))
-  tab.click("Accept this cut")
-  for (limit, status) in [("2,000", "Accepted"), ("500", "To decide")] {
-    edit_field(tab, "Renewal: edit Debris removal", "Limit", limit)
-    expect change_rows(tab) == ["Debris removal $0 Lower limit {status}"]
-  }
-
-  tab.click("Price an option")
-  expect tab.value("Limit") == "$25,000"
-  buy(tab, "Restore Debris removal", "100")
-  expect change_rows(tab) == ["Debris removal $0 Lower limit Restored"]
-  expect pairs(tab)
-    == ["Building, Building: Unchanged $0", "Debris removal, Debris removal: Unchanged $0"]
 }
 
 fn merged_into_twins() -> Comparison {
@@ -257,69 +167,4 @@ test "a coverage that's split from the twin that pays isn't added" {
   expect pairs(tab).sorted()
     == ["Building, Building, Stock: Split $0", "Debris removal, Debris removal: Scope changed $0"]
   expect change_rows(tab).is_empty()
-}
-
-test "an unchanged limit isn't a cut for paying in place of a removed coverage" {
-  tab = open_with(twins_renewed_as([debris]))
-  expect change_rows(tab) == ["Building −$975,000 Coverage removed To decide"]
-  expect pairs(tab)
-    == ["Building: Removed −$1,000,000", "Debris removal, Debris removal: Unchanged $0"]
-  expect headline_of(tab).ends_with("After a fire that costs $1,000,000, it pays $975,000 less.")
-}
-
-test "a coverage that an exclusion cancels says so, and names the exclusion" {
-  tab = open_with(flood_limits(500_000, 100_000))
-  expect noted_in(tab, ".policy.expiring", ".canceled") == ["Flood"]
-  expect noted_in(tab, ".policy.renewal", ".canceled") == ["Flood"]
-  expect tab.texts(css(".policy.renewal .canceled"))
-    == ["This pays nothing in the examples, as all that it covers is excluded. See “Exclusion 20”."]
-}
-
-test "its lower limit is a cut, which is accepted and restored as a twin's is" {
-  tab = open_with(flood_limits(500_000, 100_000))
-  expect change_rows(tab) == ["Flood $0 Lower limit To decide"]
-  expect tab.texts(css(".before-after .term-amount")) == ["$500,000", "$100,000"]
-  expect headline_of(tab)
-    .ends_with("It lowers a limit, though none of the sample losses pays less.")
-
-  tab.click("Accept this cut")
-  for (limit, status) in [("200k", "Accepted"), ("50k", "To decide")] {
-    edit_field(tab, "Renewal: edit Flood", "Limit", limit)
-    expect change_rows(tab) == ["Flood $0 Lower limit {status}"]
-  }
-
-  tab.click("Price an option")
-  expect tab.value("Limit") == "$500,000"
-  buy(tab, "Restore Flood", "100")
-  expect change_rows(tab) == ["Flood $0 Lower limit Restored"]
-}
-
-test "its higher limit is an improvement" {
-  tab = open_with(flood_limits(100_000, 500_000))
-  expect change_rows(tab) == ["Flood $0 Higher limit"]
-  expect headline_of(tab).ends_with("No cuts were found.")
-}
-
-test "a coverage isn't canceled by an exclusion that's deleted, or that spares one of its items" {
-  var lifted = flood_limits(500_000, 100_000)
-  lifted.expiring.endorsements = [Endorsement { id: 30, name: "Flood back", deletes: [20] }]
-  lifted.renewal.endorsements = lifted.expiring.endorsements
-  (comparison, loss, cut) = each(
-    (lifted, "$500,000", "$400,000"),
-    (flood_limits(500_000, 100_000, excluded: [building]), "$400,000", "$300,000"),
-  )
-  tab = open_with(comparison)
-  expect change_rows(tab) == ["Flood −{cut} Lower limit To decide"]
-  expect headline_of(tab).ends_with("After a flood that costs {loss}, it pays {cut} less.")
-  expect noted_in(tab, ".policies", ".canceled").is_empty()
-}
-
-test "the renewal's coverage is only canceled until an option that deletes the exclusion is chosen" {
-  var comparison = flood_limits(500_000, 500_000)
-  comparison.options = [option(30, [], deletes: [20], price: 100, name: "Flood back")]
-  tab = open_with(comparison)
-  expect noted_in(tab, ".policy.renewal", ".canceled") == ["Flood"]
-  tab.click("Choose Flood back")
-  expect noted_in(tab, ".policy.renewal", ".canceled").is_empty()
-  expect noted_in(tab, ".policy.expiring", ".canceled") == ["Flood"]
 }

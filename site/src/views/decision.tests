@@ -1,9 +1,14 @@
-import test_tabs { BrowserTab, css, open_tab }
+import test_tabs { css, open_tab }
 import ../rules/comparison { Comparison }
-import ../rules/fixtures { building, cash_value, coinsurance, items, named, shop, stock }
+import ../rules/fixtures {
+  building, cash_value, coinsurance, flood_limits, items, less_debris, main_cover, named, shop,
+  stock, twins_renewed_as,
+}
 import ../rules/policy { Endorsement, Policy }
 import ../rules/terms { Item, Term }
-import ./helpers { buy, change_rows, edit_field, headline_of, open_policies, open_with, statuses }
+import ./helpers {
+  buy, change_rows, edit_field, headline_of, open_policies, open_with, pairs, statuses,
+}
 
 with test_tabs
 
@@ -154,4 +159,48 @@ test "an acceptance of coinsurance that costs nothing lapses when its percentage
   edit_field(tab, "Renewal: edit Coinsurance", "Percentage", "90")
   expect change_rows(tab)
     == ["Cash value $0 Now at cash value Accepted", "Coinsurance $0 Stricter coinsurance To decide"]
+}
+
+test "a drafted option restores a removed twin" {
+  tab = open_with(twins_renewed_as([main_cover]))
+  tab.click("Price an option")
+  buy(tab, "Restore Debris removal", "100")
+  expect change_rows(tab) == ["Debris removal $0 Coverage removed Restored"]
+  expect pairs(tab)
+    == ["Building, Building: Unchanged $0", "Debris removal, Debris removal: Unchanged $0"]
+}
+
+test "a twin's lower limit stays accepted until it falls further, and its draft restores it" {
+  tab = open_with(twins_renewed_as([main_cover, less_debris]))
+  tab.click("Accept this cut")
+  for (limit, status) in [("2,000", "Accepted"), ("500", "To decide")] {
+    edit_field(tab, "Renewal: edit Debris removal", "Limit", limit)
+    expect change_rows(tab) == ["Debris removal $0 Lower limit {status}"]
+  }
+
+  tab.click("Price an option")
+  expect tab.value("Limit") == "$25,000"
+  buy(tab, "Restore Debris removal", "100")
+  expect change_rows(tab) == ["Debris removal $0 Lower limit Restored"]
+  expect pairs(tab)
+    == ["Building, Building: Unchanged $0", "Debris removal, Debris removal: Unchanged $0"]
+}
+
+test "a canceled coverage's lower limit stays accepted until it falls further, and its draft restores it" {
+  tab = open_with(flood_limits(500_000, 100_000))
+  expect change_rows(tab) == ["Flood $0 Lower limit To decide"]
+  expect tab.texts(css(".before-after .term-amount")) == ["$500,000", "$100,000"]
+  expect headline_of(tab)
+    .ends_with("It lowers a limit, though none of the sample losses pays less.")
+
+  tab.click("Accept this cut")
+  for (limit, status) in [("200k", "Accepted"), ("50k", "To decide")] {
+    edit_field(tab, "Renewal: edit Flood", "Limit", limit)
+    expect change_rows(tab) == ["Flood $0 Lower limit {status}"]
+  }
+
+  tab.click("Price an option")
+  expect tab.value("Limit") == "$500,000"
+  buy(tab, "Restore Flood", "100")
+  expect change_rows(tab) == ["Flood $0 Lower limit Restored"]
 }

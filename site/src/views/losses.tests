@@ -46,7 +46,7 @@ test "a split deductible that only pays less when everything is hit is a cut" {
   expect tab.count(css(".headline .bad")) == 1
 }
 
-test "such a cut shows the deductibles behind it, and can be accepted or restored" {
+test "a split deductible's cut shows the deductibles behind it, and can be accepted or restored" {
   tab = open_with(split_deductible())
   expect tab.texts(css(".before-after .term-amount")) == ["$10,000", "$5,000", "$5,000"]
   tab.click("Accept this cut")

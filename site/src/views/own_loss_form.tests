@@ -140,7 +140,7 @@ test "a loss of the broker's spares an item for as long as its peril can't damag
   ]
 }
 
-test "what's left of such a loss isn't added twice, and with no loss left there's no heading" {
+test "a loss that now spares an item isn't added twice, and with no loss left there's no heading" {
   tab = with_two_floods()
   toggle_stock_perils(tab, ["Fire", "Theft"])
   tab.click("Losses")

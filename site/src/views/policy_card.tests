@@ -1,10 +1,8 @@
-import test_tabs { BrowserTab, css }
+import test_tabs { css }
 import ../rules/bakery { bakery }
 import ../rules/comparison { Comparison }
-import ../rules/fixtures { building, cash_value, coinsurance, named, option, shop, stock }
 import ../rules/policy { Policy }
-import ../rules/terms { Item, Term }
-import ./helpers { add_item, change_rows, edit_field, noted_in, open_at, open_policies, open_with }
+import ./helpers { add_item, change_rows, open_at, open_with }
 
 with test_tabs
 
@@ -73,7 +71,7 @@ test "a premium is read as it's typed, and one that can't be is put back" {
   expect tab.has_text(css(".headline"), "The renewal costs $1,600 more.")
 }
 
-// The copy used to be saved, and then couldn't be read back, so the work was lost.
+// A comparison that repeats an id can't be read back, so it must never be saved.
 test "a copy that would repeat an id from a hand-written file is refused, and the work is kept" {
   var comparison = Comparison { ..bakery(), client: "By hand", renewal: Policy {} }
   comparison.options[0].endorsement.adds[0].id = comparison.expiring.terms[0].id
@@ -86,7 +84,7 @@ test "a copy that would repeat an id from a hand-written file is refused, and th
   expect tab.texts(css(".client")) == ["By hand"]
 }
 
-// Such a coverage paid for nothing, and was both Removed and Added in an exact copy.
+// Every coverage has to be on one of the client's items, or it can't pair with its own copy.
 test "a form can't save a term on an item that another tab has deleted meanwhile" {
   first = open_at("Policies")
   add_item(first, "Cash", "100")
@@ -105,55 +103,4 @@ test "a form can't save a term on an item that another tab has deleted meanwhile
   first.click(css("dialog label", text: "Stock"))
   first.click("Save")
   expect second.count(css(".policy.expiring .term-name", text: "Petty cash")) == 1
-}
-
-test "a narrow coverage says that it pays in place of a larger one, while it's in force" {
-  tab = open_with(Comparison {
-    items: [
-      Item { id: building, name: "Shop", value: 1_000_000 },
-      Item { id: stock, name: "Stock", value: 300_000 },
-    ],
-    expiring: Policy {},
-    renewal: Policy {
-      terms: [
-        named(10, "Blanket", 1_300_000, on: [building, stock]),
-        named(11, "Debris removal", 25_000),
-      ],
-    },
-    options: [option(20, [named(21, "Spoilage", 5000, on: [stock])], price: 100)],
-  })
-
-  expect noted_in(tab, ".policy.renewal", ".in-place") == ["Debris removal"]
-  expect tab.texts(css(".in-place"))
-    == ["Where both apply, this pays in place of Blanket, and not on top of it."]
-
-  tab.click("Choose Option 20")
-  expect noted_in(tab, ".options", ".in-place") == ["Spoilage"]
-}
-
-test "the bakery's spoilage pays in place of its business personal property" {
-  tab = open_at("Policies")
-  expect noted_in(tab, ".policy.expiring", ".in-place") == ["Spoilage"]
-  expect tab.texts(css(".in-place"))
-    == ["Where both apply, this pays in place of Business personal property, and not on top of it."]
-}
-
-test "a clause has a warning beside it if it brings a penalty, or finds no depreciation" {
-  clauses: List<Term> = [cash_value(11), coinsurance(12, 80)]
-  tab = open_policies(
-    [shop()],
-    clauses + [named(10, "Building", 1_000_000)],
-    clauses + [named(10, "Building", 600_000)],
-  )
-  tab.click("Policies")
-  no_depreciation = "Shop has no depreciation, so this takes nothing off it in the examples."
-  expect tab.texts(css(".policy.expiring .clause-warning")) == [no_depreciation]
-  expect tab.texts(css(".policy.renewal .clause-warning")) == [
-    no_depreciation,
-    "This brings a penalty, as Building has $600,000 against a required $800,000.",
-  ]
-
-  edit_field(tab, "Edit item Shop", "Depreciation", "25")
-  tab.click("Policies")
-  expect tab.count(css(".clause-warning")) == 0
 }

@@ -1,5 +1,5 @@
 // Follows cuts that come from clauses, from the list of changes to the client's report.
-import test_tabs { BrowserTab, css }
+import test_tabs { css }
 import ../rules/fixtures { building, cash_value, coinsurance, flat, items, named, shop, stock }
 import ../rules/terms { Term }
 import ./helpers { buy, change_rows, headline_of, open_policies, report_rows, worked_fire }
@@ -48,20 +48,6 @@ test "stricter clauses that cost nothing today are still cuts" {
     "Cash value Now at cash value No sample loss pays differently $0 To decide",
     "Coinsurance Stricter coinsurance No sample loss pays differently $0 To decide",
   ]
-}
-
-test "the headline tells of a dropped coverage or a twin's lower limit before a stricter clause" {
-  kept: List<Term> = [named(10, "Building", 1_000_000)]
-  (debris, ending) = each<(List<Term>, Text)>(
-    ([], "It drops a coverage"),
-    ([named(11, "Debris", 1000)], "It lowers a limit"),
-  )
-  tab = open_policies(
-    [shop()],
-    kept + [named(11, "Debris", 25_000)],
-    kept + debris + [cash_value(12)],
-  )
-  expect headline_of(tab).ends_with("{ending}, though none of the sample losses pays less.")
 }
 
 test "a penalty that grows when coverages merge is the clause's cut, told with the limits behind it" {

@@ -1,9 +1,10 @@
 import test_tabs { BrowserTab, css }
 import ../rules/fixtures {
-  business_with, exclusion, flat, income, insured, named, option, stock, three_lower_limits,
+  business_with, cash_value, exclusion, flat, income, insured, main_cover, named, option, shop,
+  stock, three_lower_limits, twins_renewed_as,
 }
 import ../rules/terms { Term }
-import ./helpers { change_rows, headline_of, open_with }
+import ./helpers { change_rows, headline_of, open_policies, open_with }
 
 with test_tabs
 
@@ -21,7 +22,7 @@ const all_three: List<Text> = [
   "Shop $1,000,000 · Stock $400,000 · Income $700,000",
 ]
 
-test "the total is under the headline, is no cut, and outlasts an acceptance" {
+test "the cuts' total is under the headline, is no cut, and outlasts an acceptance" {
   tab = open_with(three_lower_limits())
   expect headline_of(tab).ends_with("After a fire that costs $700,000, it pays $230,000 less.")
   expect line_of(tab) == all_three
@@ -35,14 +36,14 @@ test "the total is under the headline, is no cut, and outlasts an acceptance" {
   expect line_of(tab) == all_three
 }
 
-test "the total is printed" {
+test "the cuts' total is printed" {
   tab = open_with(three_lower_limits())
   tab.click("Client report")
   tab.set_printing(true)
   expect all_three.all(words => tab.is_visible(words))
 }
 
-test "the total follows the chosen options, and goes when one cut is left" {
+test "the cuts' total follows the chosen options, and goes when one cut is left" {
   var comparison = three_lower_limits()
   comparison.options = [
     option(
@@ -70,7 +71,7 @@ test "the total follows the chosen options, and goes when one cut is left" {
   expect line_of(tab).is_empty()
 }
 
-test "the total names its own peril, and only shows when it's more than the headline's figure" {
+test "the cuts' total names its own peril, and only shows when it's more than the headline's figure" {
   excluded: List<Term> = [
     exclusion(20, on: [stock], perils: [:flood]),
     exclusion(21, on: [income], perils: [:earthquake]),
@@ -97,4 +98,28 @@ test "a loss in the Everything column is given if it falls shorter than the cuts
   tab.click("Fire, Everything")
   expect tab.texts(css("#picked-event .outcome"))
     == ["After a fire that costs $2,099,999, the renewal pays $150,000 less."]
+}
+
+test "the headline tells of a coverage that only an option takes away" {
+  var comparison = twins_renewed_as([main_cover])
+  comparison.expiring.terms = [main_cover]
+  comparison.options = [option(20, [exclusion(21)], deletes: [10], is_chosen: true)]
+  tab = open_with(comparison)
+  expect tab.texts(css(".headline .bad"))
+    == ["After a fire that costs $1,000,000, it pays $1,000,000 less."]
+  expect tab.texts(css(".before-after .term-name")) == ["Building", "Exclusion 21"]
+}
+
+test "the headline tells of a removed coverage or a twin's lower limit before a stricter clause" {
+  kept: List<Term> = [named(10, "Building", 1_000_000)]
+  (debris, ending) = each<(List<Term>, Text)>(
+    ([], "It drops a coverage"),
+    ([named(11, "Debris", 1000)], "It lowers a limit"),
+  )
+  tab = open_policies(
+    [shop()],
+    kept + [named(11, "Debris", 25_000)],
+    kept + debris + [cash_value(12)],
+  )
+  expect headline_of(tab).ends_with("{ending}, though none of the sample losses pays less.")
 }
