@@ -149,7 +149,7 @@ test "no sample in the grid pays less without a cut for its peril" (
   expect_no_sample_is_missed(sides.swapped())
 }
 
-test "nor does one pay less without a cut when any one term is replaced" (
+test "no sample in the grid pays less without a cut when any one term is replaced" (
   kept: List<Sketch>,
   dropped: Sketch,
   added: Sketch,
@@ -171,7 +171,7 @@ fn expect_no_sample_is_missed(sides: Sides) {
   }
 }
 
-test "a coverage that's dropped from beside one of the same scope is removed, and is a cut" (
+test "a coverage that's left out from beside one of the same scope is removed, and is a cut" (
   first: Crowded,
   others: List<Crowded>,
   limit: Choice,
@@ -309,7 +309,7 @@ test "an unchanged policy with clauses has no cuts" (
   expect find_cuts(Sides { expiring: terms, renewal: terms }, aged_items).is_empty()
 }
 
-test "with clauses too, every example pays less, and a loss to one item that pays less has a cut" (
+test "with clauses, every example pays less, and a loss to one item that pays less has a cut" (
   limits: (Amount, Amount),
   sketches: (List<Sketch>, List<Sketch>),
   drawn: (List<Clause>, List<Clause>),

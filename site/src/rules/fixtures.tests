@@ -1,4 +1,5 @@
 // Short ways to write terms in tests.
+import ./bakery { bakery }
 import ./comparison { Comparison, PricedOption }
 import ./money { Dollars }
 import ./policy { Endorsement, Policy }
@@ -96,6 +97,12 @@ pub fn swapped(comparison: Comparison) -> Comparison {
   Comparison { ..comparison, expiring: comparison.renewal, renewal: comparison.expiring }
 }
 
+pub fn bakery_choosing(ids: [Int]) -> Comparison {
+  var comparison = bakery()
+  for id in ids { comparison.choose(id, true) }
+  comparison
+}
+
 pub const income = 4
 
 pub const business: List<Item> = [
@@ -151,6 +158,20 @@ pub fn uneven_renewal() -> Comparison {
   ]
 
   comparing(items[..2], kept + [flat(13, 20_000, on: [building])], kept)
+}
+
+// Everything is insured in full and has no depreciation, so no clause costs anything. The options
+// are all chosen.
+pub fn with_clauses(
+  expiring: List<Term>,
+  renewal: List<Term>,
+  options: List<PricedOption> = [],
+) -> Comparison {
+  kept: List<Term> = [named(1, "Blanket", 1_260_000, on: [building, stock, signs])]
+  comparing(items, kept + expiring, kept + renewal, options: options.map(it => PricedOption {
+    ..it,
+    is_chosen: true,
+  }))
 }
 
 // Generated terms have few items, perils and amounts to choose from, so that they often overlap.
@@ -248,6 +269,26 @@ pub fn rivals(drawn: [Rival], first_id: Id = 40) -> List<Term> {
       of_value(first_id + at, amount * 200, on: rival_scopes[scope])
     }
   })
+}
+
+// Every item is covered, and the renewal may have a chosen option in place of its first term.
+pub fn drawn_comparison(
+  limits: (u8, u8),
+  sketches: (List<Sketch>, List<Sketch>),
+  added: (List<Clause>, List<Clause>),
+  restores: Bool,
+) -> Comparison {
+  all: List<Id> = [building, stock, signs]
+  Comparison {
+    items: aged_items,
+    expiring: Policy {
+      terms: [coverage(1, limits.0, all)] + sketched(sketches.0) + clauses(added.0),
+    },
+    renewal: Policy {
+      terms: [coverage(1, limits.1, all)] + sketched(sketches.1) + clauses(added.1),
+    },
+    options: [option(50, [coverage(2, limits.0, all)], deletes: [1], is_chosen: restores)],
+  }
 }
 
 fn chosen<T: Copy + Owned>(choices: [(Bool, T)]) -> List<T> {

@@ -4,10 +4,12 @@ import ./cuts { Cut, find_cuts }
 import ./fixtures { items }
 import ./policy { Policy }
 import ./restoring { restoring }
-import ./review { Change, review }
+import ./review { Change, Status, review }
 import ./story { cut_kind }
+import ./survey { survey_everything }
 import ./terms { Item }
-import ./trial { Sides }
+import ./together { together }
+import ./trial { Sides, Trial }
 
 // Each cut's name and kind, with its example's size and shortfall.
 pub fn found(sides: Sides, owned: [Item] = items) -> List<(Text, Text, Int, Int)> {
@@ -24,4 +26,15 @@ pub fn with_draft(sides: Sides, owned: [Item] = items, cut: Cut? = none) -> Side
 pub fn changes_in(comparison: Comparison) -> List<Change> {
   quoted = find_cuts(comparison.as_quoted(), comparison.items)
   review(quoted, find_cuts(comparison.as_chosen(), comparison.items), comparison)
+}
+
+// Each change's term, with the shortfall that's left and its status.
+pub fn summary(comparison: Comparison) -> List<(Text, Int, Status)> {
+  changes_in(comparison).map(it => (it.cut.term.name, it.shortfall_left(), it.status))
+}
+
+// The loss that the line under the headline gives.
+pub fn total_in(comparison: Comparison) -> Trial? {
+  (sides, owned) = (comparison.as_chosen(), comparison.items)
+  together(changes_in(comparison), survey_everything(sides, owned), sides, owned)
 }

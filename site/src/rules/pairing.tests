@@ -65,7 +65,7 @@ test "where a name repeats, the largest pair first" {
     == ["1>4 raised", "2>3 raised"]
 }
 
-test "a dropped twin isn't merged into a larger namesake that has its own counterpart" {
+test "a removed twin isn't merged into a larger namesake that has its own counterpart" {
   for_flood = Term { ..coverage(3, 50, [building], perils: [:flood]), name: "Débris" }
   expect pairs(twins + [for_flood], [twins[0], for_flood])[0] == "2> removed"
 }

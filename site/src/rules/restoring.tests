@@ -2,9 +2,10 @@ import ./bakery { bakery }
 import ./comparison { PricedOption }
 import ./cuts { find_cuts }
 import ./fixtures {
-  Amount, between, building, coverage, exclusion, flat, items, shared, signs, small_items, stock,
+  Amount, between, building, cash_value, coinsurance, coverage, exclusion, flat, items, shared,
+  signs, small_items, stock, with_clauses,
 }
-import ./helpers { found, with_draft }
+import ./helpers { changes_in, found, with_draft }
 import ./loss { Damage, Loss }
 import ./trial { Trial }
 
@@ -33,7 +34,7 @@ test "narrowed coverages and extra deductibles are restored" {
 }
 
 // When the building burns too, it bears the deductible, and the stock is paid in full.
-test "a lowered limit is drafted at all that it used to pay, with no deductible taken off" {
+test "a lowered limit is drafted at all that the expiring one paid, with no deductible taken off" {
   kept: List<Term> = [coverage(1, 1_000_000, [building]), flat(2, 5000)]
   before = kept + [coverage(3, 250_000, [stock])]
   sides = with_draft(between(before, kept + [coverage(3, 100_000, [stock])]))
@@ -66,4 +67,11 @@ test "once a lowered limit's draft is attached, no loss pays less" (
   })
 
   expect Trial(amended, Loss { peril: :fire, damages, items: small_items }).shortfall() <= 0
+}
+
+test "a clause's draft puts back the expiring ones of its kind that the renewal lacks" {
+  (lacking, kept) = (coinsurance(2, 80, on: [building]), coinsurance(3, 90, on: [stock]))
+  comparison = with_clauses([lacking, kept, cash_value(4)], [kept, coinsurance(5, 100)])
+  draft = restoring(changes_in(comparison)[0].cut, comparison.as_quoted(), items, 90)
+  expect draft.deletes == [5] and draft.adds == [Term { ..lacking, id: 91 }]
 }

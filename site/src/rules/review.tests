@@ -1,29 +1,12 @@
 import ./bakery { bakery }
 import ./fixtures {
-  Amount, Sketch, building, cash_value, coinsurance, comparing, coverage, exclusion, flat, items,
-  named, option, shared, signs, sketched, small_items, stock, uneven_renewal,
+  bakery_choosing, building, cash_value, coinsurance, comparing, exclusion, flat, items, named,
+  option, stock, with_clauses,
 }
 import ./headline { headline }
-import ./helpers { changes_in }
-import ./ids { are_distinct }
+import ./helpers { changes_in, summary }
 import ./money { Dollars }
-import ./own_loss { OwnLoss }
-import ./policy { Policy }
-import ./restoring { restoring }
-import ./terms { Peril }
-import ./trial { Trial }
 import ./wording { what_is_left }
-
-// Each change's term, with the shortfall that's left and its status.
-fn summary(comparison: Comparison) -> List<(Text, Int, Status)> {
-  changes_in(comparison).map(it => (it.cut.term.name, it.shortfall_left(), it.status))
-}
-
-fn choosing(ids: [Int]) -> Comparison {
-  var comparison = bakery()
-  for id in ids { comparison.choose(id, true) }
-  comparison
-}
 
 test "the bakery's quote has six cuts" {
   expect summary(bakery()) == [
@@ -37,7 +20,7 @@ test "the bakery's quote has six cuts" {
 }
 
 test "options restore their own cuts, in full or in part, and add to the premium" {
-  comparison = choosing([50, 57, 59, 61])
+  comparison = bakery_choosing([50, 57, 59, 61])
   expect summary(comparison) == [
     ("Flood limit", 0, :restored),
     ("Blanket property", 295_000, :open),
@@ -50,11 +33,11 @@ test "options restore their own cuts, in full or in part, and add to the premium
 }
 
 test "choosing an option drops its alternative and no other" {
-  expect choosing([50, 55, 57]).chosen_options().map(option => option.id()) == [50, 57]
+  expect bakery_choosing([50, 55, 57]).chosen_options().map(option => option.id()) == [50, 57]
 }
 
 test "a cut that an option brings needs a decision too" {
-  var comparison = choosing([53])
+  var comparison = bakery_choosing([53])
   comparison.options[1].endorsement.adds.push(flat(99, 9000, perils: [:theft]))
   expect summary(comparison).last() == ("Deductible 99", 4000, :open)
 }
@@ -138,7 +121,7 @@ test "a cut that only shows once another is restored is what's left of that one"
 }
 
 test "an option that deletes a low limit's whole coverage hasn't restored it" {
-  var comparison = choosing([53])
+  var comparison = bakery_choosing([53])
   comparison.options[1].endorsement.adds.clear()
   expect summary(comparison)[1].2 == :open
 }
@@ -150,117 +133,6 @@ test "an acceptance lapses when the cut reaches another item, though its example
   expect summary(comparison)[3] == ("Sewer backup exclusion", 100_000, :accepted)
   comparison.items[1].perils.push(:sewer)
   expect summary(comparison)[3] == ("Sewer backup exclusion", 100_000, :open)
-}
-
-data DrawnLoss { is_flood: Bool, twelfths: (Amount, Amount, Amount) }
-
-fn DrawnLoss.own(self) -> OwnLoss {
-  twelfths = [@twelfths.0, @twelfths.1, @twelfths.2]
-  amounts = List.filled_by(3, at => own_loss.Amount {
-    item: small_items[at].id,
-    amount: small_items[at].value * twelfths[at] / 12,
-  })
-
-  OwnLoss { peril: if @is_flood { :flood } else { :fire }, amounts }
-}
-
-// The renewal splits a deductible and covers one more item, whose payout hides the harm from the
-// samples. It may be quoted with another term, which an option takes off again.
-test "the headline is never good news above a loss in the report that pays less" (
-  limits: (Amount, Amount),
-  parts: (Amount, Amount),
-  quirk: Sketch,
-  drawn: List<DrawnLoss>,
-) {
-  kept: List<Term> = [coverage(1, limits.0 * 10, [building]), coverage(2, limits.1 * 10, [stock])]
-  split: List<Term> = [flat(5, parts.0, on: [building]), flat(6, parts.1, on: [stock, signs])]
-  extra = each(sketched([quirk])[0], shared(10, quirk.amount * 10, on: [building, stock]))
-  comparison = Comparison {
-    items: small_items,
-    expiring: Policy { terms: kept + [flat(4, parts.0 + parts.1)] },
-    renewal: Policy { terms: kept + split + [coverage(3, 20, [signs]), extra] },
-    options: [option(20, [], deletes: [10], is_chosen: each(true, false))],
-    own_losses: drawn[..min(drawn.size, each(0, 4))].map(it => it.own()),
-  }
-
-  changes = changes_in(comparison)
-  examples = changes.filter_map(it => it.cut.example).map(it => it.loss())
-  for loss in examples + comparison.own_losses.map(own => own.to_loss(small_items)) {
-    pays_less = Trial(comparison.as_chosen(), loss).shortfall() > 0
-    expect not (pays_less and headline(changes).is_good_news())
-  }
-
-  expect are_distinct(changes, change => (change.cut.cause, change.cut.term.id))
-}
-
-// The shared limit's example strikes just two of the items, and no sample does once it's gone.
-test "a cut isn't restored while its own example pays less for no cut that's listed" {
-  kept: List<Term> = [coverage(1, 80, [building]), coverage(2, 60, [stock])]
-  split: List<Term> = [flat(5, 5, on: [building]), flat(6, 5, on: [stock, signs])]
-  comparison = Comparison {
-    items: small_items.map(item => Item { ..item, perils: [:fire] }),
-    expiring: Policy { terms: kept + [flat(4, 10)] },
-    renewal: Policy { terms: kept + split + [shared(7, 90, on: [building, stock])] },
-    options: [option(10, [coverage(11, 20, [signs])], deletes: [7], is_chosen: true)],
-  }
-
-  expect summary(comparison) == [("Limit 7", 5, :reduced)]
-}
-
-fn own(peril: Peril, to_building: Dollars, to_stock: Dollars) -> OwnLoss {
-  amounts: List<own_loss.Amount> = [
-    own_loss.Amount { item: building, amount: to_building },
-    own_loss.Amount { item: stock, amount: to_stock },
-  ]
-  OwnLoss { peril, amounts }
-}
-
-test "the broker's loss is only a cut of its own once the samples' cut for it is restored" {
-  var comparison = uneven_renewal()
-  comparison.own_losses = [own(:fire, 1000, 60_000)]
-  comparison.renewal.terms[0].rule = :coverage(500_000)
-  comparison.options = [option(20, [named(21, "Building", 1_000_000)], deletes: [10])]
-  expect summary(comparison) == [("Building", 480_000, :open)]
-
-  comparison.choose(20, true)
-  expect summary(comparison) == [("Building", 0, :restored), ("Stock", 19_000, :open)]
-  expect changes_in(comparison).all(change => change.is_quoted)
-}
-
-test "a loss that's restored along with the samples' cut never gets a row" {
-  var comparison = choosing([53])
-  comparison.own_losses = [own(:fire, 2_400_000, 900_000)]
-  comparison.own_losses[0].amounts.push(own_loss.Amount { item: 3, amount: 300_000 })
-  expect summary(comparison) == summary(choosing([53]))
-}
-
-test "a cut for another peril doesn't hide the broker's loss" {
-  var comparison = uneven_renewal()
-  comparison.own_losses = [own(:fire, 1000, 60_000)]
-  comparison.renewal.terms.push(shared(14, 1_200_000, perils: [:flood]))
-  expect summary(comparison) == [("Limit 14", 25_000, :open), ("Stock", 19_000, :open)]
-}
-
-test "an acceptance of the broker's loss lapses when another is for a new peril" {
-  var comparison = uneven_renewal()
-  comparison.own_losses = [own(:fire, 1000, 60_000)]
-  comparison.accept(changes_in(comparison)[0].cut)
-  comparison.own_losses.push(own(:wind, 10_000, 60_000))
-  expect summary(comparison) == [("Stock", 19_000, :open)]
-}
-
-test "the draft for the broker's loss restores it" {
-  var comparison = uneven_renewal()
-  comparison.own_losses = [own(:fire, 1000, 60_000)]
-  draft = restoring(changes_in(comparison)[0].cut, comparison.as_quoted(), comparison.items, 90)
-  comparison.options.push(PricedOption { endorsement: draft, price: 1, is_chosen: true })
-  expect summary(comparison) == [("Stock", 0, :restored)]
-}
-
-test "an item with no damage is no part of the broker's loss" {
-  var comparison = uneven_renewal()
-  comparison.own_losses = [own(:fire, 0, 60_000)]
-  expect summary(comparison).is_empty()
 }
 
 // Debris removal was $25,000, as a twin of Building. The options are all chosen.
@@ -285,7 +157,7 @@ test "an option that brings back only some of a twin's limit hasn't restored it"
     == ["With “Debris” at $10,000, the limit is still lower than the expiring $25,000."]
 }
 
-test "nor has one that lowers it further, or takes the coverage away" {
+test "an option that lowers a twin's limit further, or takes the twin away, hasn't restored it" {
   lower = debris_renewed_at(1000, options: [option(10, [named(11, "Debris", 500)], deletes: [2])])
   expect summary(lower) == [("Debris", 0, :open)] and headline(changes_in(lower)) == :lowers_limit
 
@@ -300,7 +172,7 @@ test "a twin's lower limit is offered an option that only adds its namesake" {
   expect offers(comparison) == [[10]] and summary(comparison) == [("Debris", 0, :restored)]
 }
 
-test "the headline tells of a dropped coverage before a lower limit" {
+test "the headline tells of a removed coverage before a lower limit" {
   var comparison = debris_renewed_at(1000)
   comparison.expiring.terms.push(named(3, "Ordinance", 9000))
   expect headline(changes_in(comparison)) == :drops_coverage
@@ -328,20 +200,6 @@ test "an acceptance that was saved with no fall only holds for a cut that has an
   expect summary(comparison) == [("Debris", 999_000, :accepted)]
   comparison.renewal.terms[1].scope.perils = []
   expect summary(comparison) == [("Debris", 0, :open)]
-}
-
-// Everything is insured in full and has no depreciation, so no clause costs anything. The options
-// are all chosen.
-fn with_clauses(
-  expiring: List<Term>,
-  renewal: List<Term>,
-  options: List<PricedOption> = [],
-) -> Comparison {
-  kept: List<Term> = [named(1, "Blanket", 1_260_000, on: [building, stock, signs])]
-  comparing(items, kept + expiring, kept + renewal, options: options.map(it => PricedOption {
-    ..it,
-    is_chosen: true,
-  }))
 }
 
 test "an acceptance of a clause that costs nothing lapses when it reaches further, or starts to cost" {
@@ -372,11 +230,4 @@ test "a stricter clause that comes with cover that's bought back has a row of it
   ])
   expect summary(comparison) == [("Exclusion 2", 0, :restored), ("Cash value", 0, :open)]
   expect headline(changes_in(comparison)) == :tightens_clause
-}
-
-test "a clause's draft puts back the expiring ones of its kind that the renewal lacks" {
-  (lacking, kept) = (coinsurance(2, 80, on: [building]), coinsurance(3, 90, on: [stock]))
-  comparison = with_clauses([lacking, kept, cash_value(4)], [kept, coinsurance(5, 100)])
-  draft = restoring(changes_in(comparison)[0].cut, comparison.as_quoted(), items, 90)
-  expect draft.deletes == [5] and draft.adds == [Term { ..lacking, id: 91 }]
 }

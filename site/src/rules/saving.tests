@@ -56,7 +56,7 @@ test "two options that replace the same term can't both be chosen in a file" {
   expect read_comparison(write_comparison(comparison)) is none
 }
 
-test "nor can they if they also add the same coverage" {
+test "two chosen options that replace the same term are refused even if they add the same coverage" {
   var comparison = bakery()
   var again = copy comparison.options[1]
   (again.endorsement.id, again.endorsement.adds[0].id) = (98, 99)

@@ -227,14 +227,18 @@ test "a settlement matches paying a dollar at a time" (sketches: List<Sketch>, a
   expect payouts(terms, loss) == dollar_by_dollar(terms, loss)
 }
 
-test "so does one with clauses" (sketches: List<Sketch>, drawn: List<Clause>, amounts: [u8; 3]) {
+test "a settlement with clauses matches paying a dollar at a time" (
+  sketches: List<Sketch>,
+  drawn: List<Clause>,
+  amounts: [u8; 3],
+) {
   terms = sketched(sketches) + clauses(drawn) + [coverage(9, 110, [building, stock, signs])]
   damages = List.filled_by(3, at => Damage.to(aged_items[at], amounts[at]))
   loss = Loss { peril: :fire, damages: damages.filter(it => it.amount > 0), items: aged_items }
   expect payouts(terms, loss) == dollar_by_dollar(terms, loss)
 }
 
-test "so does one whose deductibles are often equally narrow" (
+test "a settlement with equally narrow deductibles matches paying a dollar at a time" (
   drawn: List<Rival>,
   excluded: (Bool, Bool),
   amounts: [u8; 3],

@@ -43,7 +43,7 @@ test "a blanket limit that's lowered beside a sublimit isn't said to be newly sh
 }
 
 // The example is a fire in which the building, under its own coverage, bears the deductible.
-test "nor is one whose items aren't all paid by it for every peril" {
+test "a lower blanket limit isn't said to be newly shared where another coverage pays for one peril" {
   kept: List<Term> = [flat(2, 30), coverage(3, 0, [building], perils: [:fire])]
   sides = Sides {
     expiring: kept + [coverage(1, 45, [building, stock])],

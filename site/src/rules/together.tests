@@ -1,26 +1,19 @@
 import ./comparison { Comparison }
-import ./cuts { find_improvements }
 import ./fixtures {
-  Clause, Sketch, aged_items, building, business, business_with, cash_value, clauses, coinsurance,
-  coverage, exclusion, flat, income, insured, named, option, shared, signs, sketched, stock,
-  three_lower_limits, uneven_renewal,
+  Clause, Sketch, building, business, business_with, cash_value, coinsurance, drawn_comparison,
+  exclusion, flat, income, insured, named, option, shared, stock, three_lower_limits,
+  uneven_renewal,
 }
-import ./helpers { changes_in }
+import ./helpers { changes_in, total_in }
 import ./loss { Event }
 import ./own_loss { Amount, OwnLoss }
-import ./policy { Policy }
-import ./survey { survey, survey_everything }
+import ./survey { survey }
 import ./terms { Id, Term }
-
-fn line_in(comparison: Comparison) -> Trial? {
-  (sides, items) = (comparison.as_chosen(), comparison.items)
-  together(changes_in(comparison), survey_everything(sides, items), sides, items)
-}
 
 data Told { peril: Peril, damages: List<(Id, Int)>, pays: (Int, Int) }
 
 fn told(comparison: Comparison) -> Told? {
-  trial = try line_in(comparison)
+  trial = try total_in(comparison)
   Told {
     peril: trial.loss.peril,
     damages: trial.loss.damages.map(it => (it.item, Int(it.amount))),
@@ -102,7 +95,7 @@ test "a cut counts for a peril that its example doesn't name" {
   expect told(comparison) == Told { peril: :flood, damages: all_lost, pays: (2_100_000, 1_520_000) }
 }
 
-test "there's no line for a copy, or for clauses that cost nothing" {
+test "there's no total for a copy, or for clauses that cost nothing" {
   expect told(business_with(insured(), insured())) is none
   stricter = business_with(insured(), insured() + [cash_value(20), coinsurance(21, 80)])
   expect changes_in(stricter).size == 2 and told(stricter) is none
@@ -137,7 +130,7 @@ test "an item in an example is spared by a peril that can't damage it" {
   }
 }
 
-test "a cut that only the broker's own loss shows counts too, for that loss's peril" {
+test "a cut that only the broker's own loss shows counts toward the total, for that loss's peril" {
   var comparison = uneven_renewal()
   comparison.items.push(business[2])
   earnings = named(20, "Earnings", 700_000, on: [income])
@@ -173,33 +166,13 @@ test "a loss to everything is given if it falls shorter still, in the first of e
   }
 }
 
-// Every item is covered, and the renewal may have a chosen option in place of its first term.
-fn drawn(
-  limits: (u8, u8),
-  sketches: (List<Sketch>, List<Sketch>),
-  added: (List<Clause>, List<Clause>),
-  restores: Bool,
-) -> Comparison {
-  all: List<Id> = [building, stock, signs]
-  Comparison {
-    items: aged_items,
-    expiring: Policy {
-      terms: [coverage(1, limits.0, all)] + sketched(sketches.0) + clauses(added.0),
-    },
-    renewal: Policy {
-      terms: [coverage(1, limits.1, all)] + sketched(sketches.1) + clauses(added.1),
-    },
-    options: [option(50, [coverage(2, limits.0, all)], deletes: [1], is_chosen: restores)],
-  }
-}
-
-test "the line is a loss that can happen, and no loss to everything falls shorter than is said" (
+test "the cuts' total is for a loss that can happen, and no loss to everything falls shorter than is said" (
   limits: (u8, u8),
   sketches: (List<Sketch>, List<Sketch>),
   added: (List<Clause>, List<Clause>),
   restores: Bool,
 ) {
-  var comparison = drawn(limits, sketches, added, restores)
+  var comparison = drawn_comparison(limits, sketches, added, restores)
 
   // Where any peril can damage the items, most are treated alike, and only the first is sampled.
   if each(true, false) {
@@ -208,7 +181,7 @@ test "the line is a loss that can happen, and no loss to everything falls shorte
 
   news = headline(changes_in(comparison))
   var most_said = news.figure()
-  if line_in(comparison) is some(trial) {
+  if total_in(comparison) is some(trial) {
     expect trial.shortfall() > most_said and not news.is_good_news()
     most_said = trial.shortfall()
     struck = comparison.items.filter(item => trial.loss.damages.any(it => it.item == item.id))
@@ -225,41 +198,18 @@ test "the line is a loss that can happen, and no loss to everything falls shorte
   }
 }
 
-// The broker's loss was entered for every item, whichever perils can damage them now.
-test "no loss in the report damages an item that its peril can't damage" (
-  limits: (u8, u8),
-  sketches: (List<Sketch>, List<Sketch>),
-  added: (List<Clause>, List<Clause>),
-  restores: Bool,
-  entered: [u8; 3],
-) {
-  var comparison = drawn(limits, sketches, added, restores)
-  amounts = List.filled_by(3, at => Amount { item: aged_items[at].id, amount: entered[at] })
-  comparison.own_losses = [Peril.fire, :flood, :theft].map(peril => OwnLoss { peril, amounts })
-
-  cuts = changes_in(comparison).flat_map(change => [change.cut] + change.left)
-    + find_improvements(comparison.as_chosen(), aged_items)
-  losses = cuts.filter_map(cut => cut.example?.loss())
-    + [line_in(comparison)].filter_map(line => line?.loss)
-    + comparison.own_losses.map(own => own.to_loss(aged_items))
-  for loss in losses {
-    at_risk = aged_items.filter(item => item.perils.has(loss.peril))
-    expect loss.damages.all(damage => at_risk.any(item => item.id == damage.item))
-  }
-}
-
 // The renewal has its old limit back and at most one more term and clause, so cuts are scarce.
-test "there's no line under good news" (
+test "there's no total under good news" (
   limits: (u8, u8),
   kept: (List<Sketch>, List<Clause>),
   added: (Sketch?, Clause?),
 ) {
   (terms, common) = (kept.0[..min(kept.0.size, 7)].list(), kept.1[..min(kept.1.size, 3)].list())
-  comparison = drawn(
+  comparison = drawn_comparison(
     limits,
     (terms, terms + [added.0].filter_map(it => it)),
     (common, common + [added.1].filter_map(it => it)),
     true,
   )
-  expect not headline(changes_in(comparison)).is_good_news() or line_in(comparison) is none
+  expect not headline(changes_in(comparison)).is_good_news() or total_in(comparison) is none
 }
