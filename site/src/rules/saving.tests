@@ -2,6 +2,7 @@ import unicode
 import ./bakery { bakery }
 import ./comparison { PricedOption }
 import ./fixtures { Choice, Crowded, coinsurance, crowded, option }
+import ./helpers { summary }
 import ./own_loss { Amount, OwnLoss }
 import ./policy { Policy }
 
@@ -31,6 +32,24 @@ test "a coinsurance clause needs a whole percentage from 1 to 100" {
   text = write_comparison(comparison)
   expect read_comparison(text) == comparison
   expect read_comparison(text.replace("77", each("0", "101", "80.5"))) is none
+}
+
+// This is written out, so that a change to the types can't change it too.
+const with_acceptances = `{"items":[{"id":1,"name":"Shop","value":1000000}],"expiring":{"terms":[`
+  + `{"id":10,"name":"Building","rule":{"coverage":1000000},"scope":{"items":[1]}},`
+  + `{"id":11,"name":"Debris","rule":{"coverage":25000},"scope":{"items":[1]}}]},`
+  + `"renewal":{"terms":[`
+  + `{"id":10,"name":"Building","rule":{"coverage":1000000},"scope":{"items":[1]}},`
+  + `{"id":11,"name":"Debris","rule":{"coverage":1000},"scope":{"items":[1]}},`
+  + `{"id":12,"name":"Coinsurance","rule":{"coinsurance":80},"scope":{"perils":["fire"]}}]},`
+  + `"accepted":[{"cause":"limit","term":11,"perils":[],"items":[],"shortfall":0,`
+  + `"fall":{"to":1000,"by":24000},"percent":0},`
+  + `{"cause":"coinsurance","term":12,"perils":[],"items":[],"shortfall":0,`
+  + `"percent":80,"reach":{"perils":["fire"],"items":[1]}}]}`
+
+test "a saved comparison opens with its acceptances of a twin's lower limit and a stricter clause" {
+  opened = read_comparison(with_acceptances) else panic("it was saved by the page")
+  expect summary(opened) == [("Debris", 0, :accepted), ("Coinsurance", 0, :accepted)]
 }
 
 // In turn, these are an item, an expiring term and endorsement, a renewal's term, and an option.

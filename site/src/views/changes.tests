@@ -1,7 +1,7 @@
 import test_tabs { BrowserTab, css, open_tab }
 import ../rules/fixtures {
-  building, business_with, debris, flat, flood_limits, income, insured, less_debris, main_cover,
-  named, of_value, stock, swapped, twins_renewed_as,
+  building, business_with, coinsurance, debris, exclusion, flat, flood_limits, income, insured,
+  less_debris, main_cover, named, of_value, stock, swapped, twins_renewed_as,
 }
 import ../rules/own_loss { Amount, OwnLoss }
 import ../rules/terms { Peril, Term }
@@ -49,6 +49,33 @@ test "an improvement shows each policy's term on its own side" {
   expect tab.texts(css(".before-after .renewal .term-amount")) == ["$2,500"]
   expect tab.texts(css(".outcome"))
     == ["After a fire that costs $5,000, the renewal pays $2,500 more."]
+}
+
+test "a lifted exclusion, joined deductibles and looser coinsurance are each one improvement" {
+  (full, short) = (insured(), insured(on_shop: 800_000))
+  (comparison, gain) = each(
+    (
+      business_with(full + [exclusion(20, on: [stock], perils: [:flood])], full),
+      "Exclusion 20 No longer excluded Flood, $400,000 Stock +$400,000",
+    ),
+    (
+      business_with(
+        full + [flat(20, 5000, on: [building]), flat(21, 5000, on: [stock])],
+        full + [flat(22, 5000, on: [building, stock])],
+      ),
+      "Deductible 22 Fewer deductibles Fire, $18,000 Shop and Stock +$5,000",
+    ),
+    (
+      business_with(
+        short + [coinsurance(20, 100, on: [building])],
+        short + [coinsurance(20, 80, on: [building])],
+      ),
+      "Coinsurance Looser coinsurance Fire, $800,000 Shop +$160,000",
+    ),
+  )
+  tab = open_with(comparison)
+  expect headline_of(tab) == "The renewal costs the same. No cuts were found."
+  expect report_rows(tab, ".gains") == [gain]
 }
 
 // What each policy pays for a fire that does $100,000 of damage to each of these items.
@@ -184,6 +211,16 @@ test "a higher limit on a canceled coverage is an improvement" {
   tab = open_with(flood_limits(100_000, 500_000))
   expect change_rows(tab) == ["Flood $0 Higher limit"]
   expect headline_of(tab).ends_with("No cuts were found.")
+}
+
+test "a canceled coverage's lower limit is still a cut when the renewal lifts the exclusion" {
+  var comparison = flood_limits(500_000, 100_000)
+  comparison.renewal.terms.retain(term => term.rule != :exclusion)
+  tab = open_with(comparison)
+  expect change_rows(tab)
+    == ["Flood $0 Lower limit To decide", "Exclusion 20 +$800,000 No longer excluded"]
+  expect report_rows(tab, ".gains")
+    == ["Exclusion 20 No longer excluded Flood, $2,100,000 Shop, Stock and Income +$800,000"]
 }
 
 test "an unchanged limit isn't a cut for paying in place of a removed coverage" {

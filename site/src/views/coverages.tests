@@ -2,7 +2,8 @@ import test_tabs { css }
 import ../rules/bakery { bakery }
 import ../rules/comparison { Comparison }
 import ../rules/fixtures {
-  building, coverage, debris, main_cover, named, stock, swapped, twins_renewed_as,
+  building, business_with, coverage, debris, income, insured, main_cover, named, stock, swapped,
+  twins_renewed_as,
 }
 import ../rules/policy { Endorsement, Policy }
 import ../rules/terms { Item, Term }
@@ -167,4 +168,16 @@ test "a coverage that's split from the twin that pays isn't added" {
   expect pairs(tab).sorted()
     == ["Building, Building, Stock: Split $0", "Debris removal, Debris removal: Scope changed $0"]
   expect change_rows(tab).is_empty()
+}
+
+test "coverages that trade an item are one regrouped row, and the limit that's now shared is the cut" {
+  tab = open_with(
+    business_with(
+      [named(20, "Property", 1_400_000, on: [building, stock]), insured()[2]],
+      [insured()[0], named(21, "Stock and income", 1_000_000, on: [stock, income])],
+    )
+  )
+  expect pairs(tab) == ["Property, Earnings, Building, Stock and income: Regrouped −$100,000"]
+  expect report_rows(tab, ".summary")
+    == ["Stock and income Limit now shared Fire, $1,100,000 Stock and Income −$100,000 To decide"]
 }

@@ -204,3 +204,19 @@ test "a canceled coverage's lower limit stays accepted until it falls further, a
   buy(tab, "Restore Flood", "100")
   expect change_rows(tab) == ["Flood $0 Lower limit Restored"]
 }
+
+test "a canceled coverage's acceptance lapses once it can pay, and holds again after Undo" {
+  tab = open_with(flood_limits(500_000, 100_000))
+  tab.click("Accept this cut")
+  tab.reload()
+  tab.click("Policies")
+  for side in ["Expiring policy", "Renewal"] {
+    tab.click("{side}: edit Exclusion 20")
+    tab.click("Delete")
+  }
+
+  expect change_rows(tab) == ["Flood −$400,000 Lower limit To decide"]
+  tab.click("Undo")
+  tab.click("Undo")
+  expect change_rows(tab) == ["Flood $0 Lower limit Accepted"]
+}

@@ -1,8 +1,13 @@
-// Follows cuts that come from clauses, from the list of changes to the client's report.
+// Follows cuts from the list of changes to the client's report.
 import test_tabs { css }
-import ../rules/fixtures { building, cash_value, coinsurance, flat, items, named, shop, stock }
+import ../rules/fixtures {
+  building, business_with, cash_value, coinsurance, flat, insured, items, named, option, shop,
+  stock,
+}
 import ../rules/terms { Term }
-import ./helpers { buy, change_rows, headline_of, open_policies, report_rows, worked_fire }
+import ./helpers {
+  buy, change_rows, headline_of, open_policies, open_with, report_rows, worked_fire,
+}
 
 with test_tabs
 
@@ -79,4 +84,33 @@ test "a penalty that grows because a limit fell is only that lower limit" {
   buy(tab, "Restore Building", "100")
   expect change_rows(tab) == ["Building $0 Lower limit Restored"]
   expect worked_fire(tab, "Shop", "100,000").has("The policy pays $100,000 $75,000 $100,000")
+}
+
+test "a cut that an option brings is said to be from an option, beside the one that it restores" {
+  var comparison = business_with(insured(), insured(on_shop: 800_000))
+  adds: List<Term> = [named(21, "Building", 1_000_000), flat(22, 9000, perils: [:theft])]
+  comparison.options = [option(20, adds, deletes: [10], price: 300, is_chosen: true)]
+  tab = open_with(comparison)
+  expect headline_of(tab)
+    == "The renewal costs $300 more. After a theft that costs $9,000, it pays $9,000 less."
+  expect report_rows(tab, ".summary") == [
+    "Building Lower limit Fire, $1,000,000 Shop −$200,000 Restored",
+    "Deductible 22 Higher deductible Theft, $9,000 Shop, Stock and Income From an option To decide Can still pay $9,000 less",
+  ]
+}
+
+test "the report says that an option's coinsurance is still stricter, though it costs nothing" {
+  var comparison = business_with(
+    insured() + [coinsurance(20, 80, on: [building])],
+    insured() + [coinsurance(20, 100, on: [building])],
+  )
+  comparison.options = [
+    option(30, [coinsurance(31, 90, on: [building])], deletes: [20], is_chosen: true),
+  ]
+  tab = open_with(comparison)
+  expect change_rows(tab) == ["Coinsurance $0 Stricter coinsurance Partly restored"]
+  tab.click("Client report")
+  expect tab.texts(css(".aftermath:not(.chosen)")) == [
+    "With “Coinsurance” at 90% coinsurance, the renewal is still stricter than the expiring policy.",
+  ]
 }

@@ -1,8 +1,8 @@
 // The notes beside a term on the Policies tab.
-import test_tabs { css }
+import test_tabs { BrowserTab, css }
 import ../rules/fixtures {
-  building, cash_value, coinsurance, comparing, debris, flood_limits, main_cover, named, option,
-  shop, stock, twins_renewed_as,
+  building, business_with, cash_value, coinsurance, comparing, coverage, debris, exclusion,
+  flood_limits, income, insured, main_cover, named, option, shop, stock, twins_renewed_as,
 }
 import ../rules/terms { Item, Term }
 import ./helpers {
@@ -112,4 +112,31 @@ test "a clause has a warning beside it if it brings a penalty, or finds no depre
   edit_field(tab, "Edit item Shop", "Depreciation", "25")
   tab.click("Policies")
   expect tab.count(css(".clause-warning")) == 0
+}
+
+// Goes to the Policies tab, and reads the notes beside one of the renewal's terms, in order.
+fn notes_on(tab: BrowserTab, name: Str) -> List<Text> {
+  tab.click("Policies")
+  tab.texts(css("[aria-label='Renewal: edit {name}'] > small"))
+}
+
+test "a canceled coverage no longer pays in place of another, and a canceled twin has both notes" {
+  renewal: List<Term> = [
+    named(20, "Blanket", 2_100_000, on: [building, stock, income]),
+    Term { ..coverage(21, 50_000, [stock], perils: [:outage]), name: "Spoilage" },
+    Term { ..coverage(22, 10_000, [stock], perils: [:outage]), name: "Food" },
+  ]
+  twin = "Another coverage pays for the same perils and items, so this one pays nothing in the examples until it has an item of its own."
+  in_place = "Where both apply, this pays in place of Blanket, and not on top of it."
+  canceled =
+    "This pays nothing in the examples, as all that it covers is excluded. See “Exclusion 23”."
+
+  tab = open_with(business_with(insured(), renewal))
+  expect notes_on(tab, "Spoilage") == [in_place] and notes_on(tab, "Food") == [twin]
+  expect notes_on(tab, "Blanket").is_empty()
+
+  excluded = open_with(business_with(insured(), renewal + [exclusion(23, perils: [:outage])]))
+  expect notes_on(excluded, "Spoilage") == [canceled]
+  expect notes_on(excluded, "Food") == [twin, canceled]
+  expect notes_on(excluded, "Blanket").is_empty()
 }
