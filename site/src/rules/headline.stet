@@ -55,7 +55,7 @@ pub fn headline(changes: [Change]) -> Headline {
   }
 
   left = changes.flat_map(change => change.left)
-  worst = left.min_by(cut => -cut.shortfall)
+  worst = left.max_by(cut => cut.shortfall)
     else return if changes.is_empty() { :no_cuts } else { :all_restored }
   if worst.example is some(example) {
     :pays_less(example, worst.shortfall)

@@ -148,7 +148,7 @@ pub fn Suspect.largest_drop(self, at_stake: [Stake]) -> Drop? {
   if @cause != :limit { return none }
   at_stake
     .flat_map(stake => stake.drops.filter(it => it.link.after == @term))
-    .min_by(drop => -drop.enough)
+    .max_by(drop => drop.enough)
 }
 
 fn Suspect.own_bites(self, sides: Sides, items: [Item], at_stake: [Stake]) -> List<Bite> {
@@ -240,7 +240,7 @@ fn Suspect.probe(self, whole: Event, struck: [Damage], governed: [Damage]) -> Pr
 
 fn Probe.bite(self, sides: Sides) -> Bite? {
   probe = try @without_rivals(sides)
-  trial = try probe.trials(sides).min_by(trial => -probe.blame(trial))
+  trial = try probe.trials(sides).max_by(trial => probe.blame(trial))
   amount = probe.blame(trial)
   if amount > 0 { Bite { probe, trial, amount } } else { none }
 }

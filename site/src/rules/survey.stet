@@ -42,7 +42,7 @@ pub fn survey(sides: Sides, event: Event) -> Finding? {
   }
 
   trials = samples(sides, event).map(sample => sample.trial)
-  worst = try trials.min_by(trial => -trial.shortfall())
+  worst = try trials.max_by(trial => trial.shortfall())
   best = try trials.min_by(trial => trial.shortfall())
   (outcome, size) = if worst.shortfall() > 0 {
     (Outcome.less(worst.shortfall()), worst.loss.total())

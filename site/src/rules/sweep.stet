@@ -30,7 +30,7 @@ pub fn settle_alike(sides: Sides, a: Event, b: Event) -> Bool {
 }
 
 fn worst_bite(sides: Sides, event: Event) -> Bite? {
-  trial = try samples(sides, event).map(sample => sample.trial).min_by(it => -it.shortfall())
+  trial = try samples(sides, event).map(sample => sample.trial).max_by(it => it.shortfall())
   if trial.shortfall() <= 0 { return none }
 
   suspect = Suspect { cause: :combined, term: hardest_hit(sides, trial) }

@@ -345,7 +345,7 @@ pub fn displaced_by(terms: [Term], items: [Item], term: Term) -> Term? {
   terms
     .filter(other => other.is_coverage() and not term.is_as_large_as(other))
     .filter(other => items.any(item => pays_instead(terms, item, term, other)))
-    .min_by(other => -(other.limit() else 0))
+    .max_by(other => other.limit() else 0)
 }
 
 fn pays_instead(terms: [Term], item: Item, term: Term, other: Term) -> Bool {

@@ -37,6 +37,6 @@ fn penalty_warning(terms: [Term], items: [Item], clause: Term) -> Text? {
   )
   worst = try lines
     .filter(line => line.coinsurance == clause.id and line.penalty > 0)
-    .min_by(line => -line.penalty)
+    .max_by(line => line.penalty)
   "This brings a penalty, as {try requirement_text(try worst.requirement, terms)}."
 }
