@@ -1,7 +1,7 @@
 // What cash value and coinsurance clauses take off a loss, before any deductible or limit.
-import ./counterparts { limit_of }
 import ./money { Dollars }
-import ./terms { Id, Item, Percent, Peril, Term, coinsurance_for }
+import ./precedence { coinsurance_for }
+import ./terms { Id, Item, Percent, Peril, Term, limit_of }
 
 // One clause takes as much as several, so an example names the first.
 pub fn cash_value_for(terms: [Term], peril: Peril, item: Id) -> Id? {

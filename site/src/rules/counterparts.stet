@@ -2,10 +2,10 @@
 // apart, so they go by their names first.
 import unicode
 import ./money { max_dollars }
-import ./terms {
-  Id, Item, Peril, Term, are_twins, cover_for, has_twin, is_idle_twin, list_the_same,
-}
+import ./precedence { cover_for }
+import ./terms { Id, Item, Peril, Term, limit_of, list_the_same }
 import ./trial { Sides }
+import ./twins { are_twins, has_twin, is_idle_twin }
 
 part proofs/exact_copy
 
@@ -214,10 +214,6 @@ spec fn is_as_good(a: Link, b: Link) -> Bool {
   } else {
     a.before.name == a.after.name or b.before.name != b.after.name
   }
-}
-
-pub spec fn limit_of(term: Term) -> Int {
-  if term.rule is :coverage(limit) | :shared_limit(limit) { limit } else { 0 }
 }
 
 // Names never join two coverages that have no twins. But if those pair anyway, they take their turn

@@ -1,5 +1,6 @@
 // Finds the terms that make the renewal pay less, each with a loss that shows it.
-import ./counterparts { Link, counterparts, limit_of }
+import ./canceled { is_canceled }
+import ./counterparts { Link, counterparts }
 import ./drops { Drop }
 import ./loss { Event, Loss }
 import ./money { Dollars, round_up }
@@ -8,8 +9,9 @@ import ./probes { Bite, Cause, Suspect, stakes, suspects }
 import ./samples { first_size }
 import ./stricter { Reach, is_stricter, stricter_reach }
 import ./sweep { sweep }
-import ./terms { Id, Item, Peril, Term, is_canceled, is_idle_twin }
+import ./terms { Id, Item, Peril, Term, limit_of }
 import ./trial { Sides, Trial }
+import ./twins { is_idle_twin }
 
 // One loss out of an event's range.
 pub data Example { event: Event, size: Int }

@@ -5,10 +5,11 @@ import ./fixtures {
 }
 import ./helpers { found, with_draft }
 import ./pairing { pair }
+import ./precedence { cover_for }
 import ./restoring { restoring }
 import ./story { cut_kind, terms_behind }
 import ./survey { survey }
-import ./terms { cover_for, has_twin }
+import ./twins { has_twin }
 
 const apart: List<Term> = [coverage(1, 1_000_000, [building]), coverage(2, 250_000, [stock])]
 

@@ -3,8 +3,9 @@ import ./clauses { Requirement, percent_required, required_limit, requirement_fo
 import ./counterparts { Link }
 import ./money { Dollars }
 import ./settlement { Line }
-import ./terms { Item, Peril, Term, are_twins, is_idle_twin }
+import ./terms { Item, Peril, Term }
 import ./trial { Sides }
+import ./twins { are_twins, is_idle_twin }
 
 // A limit that has fallen, and one with which the penalty would be no larger than it was.
 pub data Drop { link: Link, enough: Dollars }

@@ -1,10 +1,11 @@
 // Sets out the two policies' coverages in rows, each with its counterparts.
 import ./counterparts {
   Link, counterparts, has_copy_after, have_copies, is_exact_copy, is_exclusive, joins_coverages,
-  limit_of, read_the_same, twins_have_only_copies,
+  read_the_same, twins_have_only_copies,
 }
-import ./terms { Item, Term, has_twin }
+import ./terms { Item, Term, limit_of }
 import ./trial { Sides }
+import ./twins { has_twin }
 
 // Coverages that stand for each other. One side is empty for a coverage with no counterpart.
 pub data Group { expiring: List<Term>, renewal: List<Term> }

@@ -48,13 +48,13 @@ test "a single pair says what changed" {
   expect pairs(before, [coverage(1, 900, [building], perils: [:fire])]) == ["1>1 rescoped"]
 }
 
-const twins: List<Term> = [named(1, "Building", 900), named(2, "Débris", 25)]
+const debris_twins: List<Term> = [named(1, "Building", 900), named(2, "Débris", 25)]
 
 test "a twin pairs by name, in any case, with a coverage that has an item in common" {
-  expect pairs(twins, [named(3, "DÉBRIS", 25)]) == ["1> removed", "2>3 renamed"]
-  expect pairs(twins, [twins[0], named(3, "Débris", 25, on: [building, stock])])
+  expect pairs(debris_twins, [named(3, "DÉBRIS", 25)]) == ["1> removed", "2>3 renamed"]
+  expect pairs(debris_twins, [debris_twins[0], named(3, "Débris", 25, on: [building, stock])])
     == ["1>1 unchanged", "2>3 rescoped"]
-  expect pairs(twins, [twins[0], named(3, "Débris", 25, on: [stock])])
+  expect pairs(debris_twins, [debris_twins[0], named(3, "Débris", 25, on: [stock])])
     == ["2> removed", ">3 added", "1>1 unchanged"]
 }
 
@@ -67,21 +67,21 @@ test "where a name repeats, the largest pair first" {
 
 test "a removed twin isn't merged into a larger namesake that has its own counterpart" {
   for_flood = Term { ..coverage(3, 50, [building], perils: [:flood]), name: "Débris" }
-  expect pairs(twins + [for_flood], [twins[0], for_flood])[0] == "2> removed"
+  expect pairs(debris_twins + [for_flood], [debris_twins[0], for_flood])[0] == "2> removed"
 }
 
 test "a namesake that has no twin, and wouldn't pair, doesn't keep a twin from pairing" {
   for_flood = Term { ..coverage(3, 50, [building], perils: [:flood]), name: "Débris" }
   for_fire = Term { ..coverage(4, 25, [building], perils: [:fire]), name: "Débris" }
-  expect pairs(twins + [for_flood], [twins[0], for_fire]).has("2>4 rescoped")
+  expect pairs(debris_twins + [for_flood], [debris_twins[0], for_fire]).has("2>4 rescoped")
 }
 
 test "the twin that pays may merge or split, unless it has a namesake that lists the same" {
   contents = named(3, "Contents", 200, on: [stock])
-  expect pairs(twins + [contents], [named(4, "Blanket", 1100, on: [building, stock])])
+  expect pairs(debris_twins + [contents], [named(4, "Blanket", 1100, on: [building, stock])])
     == ["2> removed", "1+3>4 merged"]
 
-  wide = twins.map(term => Term { ..term, scope: blanket[0].scope })
+  wide = debris_twins.map(term => Term { ..term, scope: blanket[0].scope })
   expect pairs(wide, [named(4, "Premises", 700), contents]) == ["2> removed", "1>4+3 split"]
   expect pairs(wide, [named(4, "Building", 700), contents]) == ["2> removed", "1>4+3 split"]
   expect pairs(wide, [named(4, "Building", 700, on: [stock, building]), contents])
@@ -90,12 +90,12 @@ test "the twin that pays may merge or split, unless it has a namesake that lists
 
 test "a twin's namesake can still take in a coverage that has no twin" {
   contents = named(3, "Contents", 200, on: [stock])
-  expect pairs(twins + [contents], [named(4, "Building", 1100, on: [building, stock])])
+  expect pairs(debris_twins + [contents], [named(4, "Building", 1100, on: [building, stock])])
     == ["2> removed", "1+3>4 merged"]
 }
 
 test "a twin that doesn't pay isn't paired by scope, even once the one that pays has a namesake" {
-  expect pairs(twins, [twins[0], named(3, "Cleanup", 25)])
+  expect pairs(debris_twins, [debris_twins[0], named(3, "Cleanup", 25)])
     == ["2> removed", ">3 added", "1>1 unchanged"]
 }
 

@@ -4,8 +4,9 @@ import ./counterparts { Link, are_namesakes, counterparts }
 import ./cuts { Cut }
 import ./policy { Endorsement }
 import ./report_losses { is_paid, own_losses_are_paid, stands_for, with_report_losses }
-import ./terms { Item, Term, has_twin, is_idle_twin }
+import ./terms { Item, Term }
 import ./trial { Sides }
+import ./twins { has_twin, is_idle_twin }
 
 pub table Status | label: Str {
   open           | "To decide"

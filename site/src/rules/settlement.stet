@@ -5,10 +5,10 @@ import ./clauses {
 }
 import ./loss { Damage, Loss }
 import ./money { Dollars }
-import ./terms {
-  Cover, Id, Item, Peril, Scope, Term, amount_of, coinsurance_for, cover_for, find, is_covered,
-  is_narrowest_deductible, list_the_same, narrowest_deductibles,
+import ./precedence {
+  Cover, coinsurance_for, cover_for, is_covered, is_narrowest_deductible, narrowest_deductibles,
 }
+import ./terms { Id, Item, Peril, Scope, Term, amount_of, find_term, list_the_same }
 
 // What became of the damage to one item.
 pub data Line {
@@ -424,7 +424,7 @@ fn deductible_left(terms: [Term], line: Line, all_lines: [Line], settled: [Line]
   }
 
   id = line.deductible else return 0
-  term = find(terms, id) else panic("a line's deductible is one of the terms")
+  term = find_term(terms, id) else panic("a line's deductible is one of the terms")
   max(0, full_deductible(term, all_lines) - deducted_by(settled, id))
 }
 

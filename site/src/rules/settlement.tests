@@ -162,7 +162,7 @@ fn after_clauses(terms: [Term], loss: Loss, damage: Damage) -> Int {
   })
 
   chosen = deductible_on(as_deductibles, loss, damage.item) else return left
-  percent = find(as_deductibles, chosen)?.deducts(0) else panic("it's one of them")
+  percent = find_term(as_deductibles, chosen)?.deducts(0) else panic("it's one of them")
   penalties = reaching.filter_map(term => {
     :coverage(limit) = term.rule else return none
     own = loss.items.filter(item => term.scope.has_item(item.id))

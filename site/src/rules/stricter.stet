@@ -1,7 +1,8 @@
 // Decides which of the renewal's clauses are stricter. That goes by the terms alone, and not by
 // what they cost, since values change.
 import ./clauses { cash_value_for, is_at_cash_value, percent_required }
-import ./terms { Id, Item, Peril, Term, coinsurance_for, cover_for, is_covered }
+import ./precedence { coinsurance_for, cover_for, is_covered }
+import ./terms { Id, Item, Peril, Term }
 import ./trial { Sides }
 
 // The perils and the items for which a clause is stricter.

@@ -5,7 +5,7 @@ import ./cuts { Cut }
 import ./loss { Event }
 import ./probes { Bite, Probe, Suspect }
 import ./samples { samples }
-import ./terms { Item, Peril, Term, find }
+import ./terms { Item, Peril, Term, find_term }
 import ./trial { Sides, Trial }
 
 pub fn sweep(sides: Sides, items: [Item], found: [Cut]) -> List<Bite> {
@@ -45,5 +45,5 @@ pub fn hardest_hit(sides: Sides, trial: Trial) -> Term {
   })
 
   some((_, :under(id))) = falls.max_by(it => it.0) else panic("a payout that falls was covered")
-  find(sides.expiring, id) else panic("a line's coverage is one of the terms")
+  find_term(sides.expiring, id) else panic("a line's coverage is one of the terms")
 }

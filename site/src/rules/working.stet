@@ -2,7 +2,7 @@
 import ./clauses { Requirement }
 import ./money { dollars }
 import ./settlement { Line, total_paid }
-import ./terms { Id, Term, find }
+import ./terms { Id, Term, find_term }
 
 pub table Step | label: Str {
   loss         | "The loss"
@@ -73,4 +73,4 @@ pub fn requirement_text(requirement: Requirement, terms: [Term]) -> Text? {
   "{try name_of(terms, coverage)} has {dollars(limit)} against a required {dollars(required)}"
 }
 
-fn name_of(terms: [Term], id: Id) -> Text? { find(terms, id)?.name }
+fn name_of(terms: [Term], id: Id) -> Text? { find_term(terms, id)?.name }

@@ -1,7 +1,10 @@
 import ../desk
+import ../rules/canceled { canceled_by }
+import ../rules/displacing { displaced_by }
 import ../rules/policy { Endorsement }
-import ../rules/terms { Term, canceled_by, displaced_by, is_idle_twin }
+import ../rules/terms { Term }
 import ../rules/trial { Side }
+import ../rules/twins { is_idle_twin }
 import ../rules/warnings { clause_warning }
 import ../rules/wording { listed, rule_text, scope_text }
 
