@@ -174,7 +174,7 @@ h3 small { margin-left: 0.4rem; font: 400 0.78rem var(--font-sans); color: var(-
 .entry { display: block; width: calc(100% + 1rem); margin: 0 -0.5rem; padding: 0.4rem 0.5rem; border-radius: 8px; font-size: 0.92rem; text-align: left }
 .entry:hover { background: var(--secondary) }
 .entry del { display: block; color: var(--muted-foreground); background: none }
-.deleter, .idle, .canceled, .in-place, .clause-warning { display: block; font-size: 0.8rem; color: var(--warning) }
+.deleter, .term-note { display: block; font-size: 0.8rem; color: var(--warning) }
 .amendments { gap: 0.25rem }
 .entry .amendments { margin-top: 0.2rem; padding-left: 0.75rem; border-left: 2px solid var(--border) }
 

@@ -2,6 +2,7 @@
 import test_tabs { BrowserTab, css, open_tab }
 import ../rules/comparison { Comparison }
 import ../rules/fixtures { comparing }
+import ../rules/notes { Topic }
 import ../rules/saving { write_comparison }
 import ../rules/terms { Item, Term }
 
@@ -71,11 +72,10 @@ pub fn report_rows(tab: BrowserTab, table: Str) -> List<Text> {
   tab.texts(css("{table} tbody tr"))
 }
 
-// Goes to the Policies tab, and names the terms in one part of it whose first note is of this
-// class.
-pub fn noted_in(tab: BrowserTab, part: Str, note: Str) -> List<Text> {
+// Goes to the Policies tab, and names the terms in one part of it whose first note is on a topic.
+pub fn noted_in(tab: BrowserTab, part: Str, topic: Topic) -> List<Text> {
   tab.click("Policies")
-  tab.texts(css("{part} .term:has(+ {note}) .term-name"))
+  tab.texts(css("{part} .term:has(+ .{topic.name}) .term-name"))
 }
 
 pub fn headline_of(tab: BrowserTab) -> Text { tab.texts(css(".headline"))[0] }

@@ -1,11 +1,8 @@
 import ../desk
-import ../rules/canceled { canceled_by }
-import ../rules/displacing { displaced_by }
+import ../rules/notes { notes_beside }
 import ../rules/policy { Endorsement }
 import ../rules/terms { Term }
 import ../rules/trial { Side }
-import ../rules/twins { is_idle_twin }
-import ../rules/warnings { clause_warning }
 import ../rules/wording { listed, rule_text, scope_text }
 
 // A term's name and amount, over what it applies to.
@@ -33,41 +30,16 @@ pub view WrittenTerm(term: Term, side: Side) {
     <small class="deleter">"Deleted by “{endorsement.name}”"</small>
   } else {
     <TermSummary term={term}/>
-    if is_idle_twin(desk.sides.of(side), term) {
-      <small class="idle">
-        "Another coverage pays for the same perils and items, so this one pays nothing in the examples until it has an item of its own."
-      </small>
-    }
-    <Canceled term={term} side={side}/>
-    <InPlaceOf term={term} side={side}/>
-    <ClauseWarning term={term} side={side}/>
+    <Notes term={term} side={side}/>
   }
 }
 
-view Canceled(term: Term, side: Side) {
-  live exclusion = canceled_by(desk.sides.of(side), desk.items, term)
+view Notes(term: Term, side: Side) {
+  live beside = notes_beside(desk.sides.of(side), desk.items, term)
 
-  if @exclusion is some(ban) {
-    <small class="canceled">
-      "This pays nothing in the examples, as all that it covers is excluded. See “{ban.name}”."
-    </small>
+  for note in @beside {
+    <small class="term-note {note.topic.name}">{note.text}</small>
   }
-}
-
-view InPlaceOf(term: Term, side: Side) {
-  live displaced = displaced_by(desk.sides.of(side), desk.items, term)
-
-  if @displaced is some(larger) {
-    <small class="in-place">
-      "Where both apply, this pays in place of {larger.name}, and not on top of it."
-    </small>
-  }
-}
-
-view ClauseWarning(term: Term, side: Side) {
-  live warning = clause_warning(desk.sides.of(side), desk.items, term)
-
-  if @warning is some(text) { <small class="clause-warning">{text}</small> }
 }
 
 // What an endorsement does to a policy.

@@ -13,8 +13,8 @@ with test_tabs
 
 test "a twin that doesn't pay says so, in the policy where it has a twin" {
   tab = open_with(twins_renewed_as([debris]))
-  expect noted_in(tab, ".policy.expiring", ".idle") == ["Debris removal"]
-  expect tab.texts(css(".idle")) == [
+  expect noted_in(tab, ".policy.expiring", :idle_twin) == ["Debris removal"]
+  expect tab.texts(css(".idle_twin")) == [
     "Another coverage pays for the same perils and items, so this one pays nothing in the examples until it has an item of its own.",
   ]
 
@@ -23,7 +23,7 @@ test "a twin that doesn't pay says so, in the policy where it has a twin" {
   tab.click(css("dialog label", text: "Rubble"))
   tab.click(css("dialog label", text: "Shop"))
   tab.click("Save")
-  expect tab.count(css(".idle")) == 0
+  expect tab.count(css(".idle_twin")) == 0
 }
 
 test "only the twins in force are said to pay nothing, whatever brings them" {
@@ -34,18 +34,18 @@ test "only the twins in force are said to pay nothing, whatever brings them" {
   adds: List<Term> = [named(31, "Premises", 2_000_000), named(32, "Cleanup", 5000)]
   comparison.options = [option(30, adds, price: 100, name: "More")]
   tab = open_with(comparison)
-  expect noted_in(tab, ".policy.renewal", ".idle") == ["Ordinance"]
-    and noted_in(tab, ".options", ".idle").is_empty()
+  expect noted_in(tab, ".policy.renewal", :idle_twin) == ["Ordinance"]
+    and noted_in(tab, ".options", :idle_twin).is_empty()
 
   tab.click("Choose More")
-  expect noted_in(tab, ".policy.renewal", ".idle") == ["Building", "Ordinance"]
-  expect noted_in(tab, ".options", ".idle") == ["Cleanup"]
+  expect noted_in(tab, ".policy.renewal", :idle_twin) == ["Building", "Ordinance"]
+  expect noted_in(tab, ".options", :idle_twin) == ["Cleanup"]
 }
 
 test "a coverage that an exclusion cancels says so, and names the exclusion" {
   tab = open_with(flood_limits(500_000, 100_000))
-  expect noted_in(tab, ".policy.expiring", ".canceled") == ["Flood"]
-  expect noted_in(tab, ".policy.renewal", ".canceled") == ["Flood"]
+  expect noted_in(tab, ".policy.expiring", :canceled) == ["Flood"]
+  expect noted_in(tab, ".policy.renewal", :canceled) == ["Flood"]
   expect tab.texts(css(".policy.renewal .canceled"))
     == ["This pays nothing in the examples, as all that it covers is excluded. See “Exclusion 20”."]
 }
@@ -61,17 +61,17 @@ test "a coverage isn't canceled by an exclusion that's deleted, or that spares o
   tab = open_with(comparison)
   expect change_rows(tab) == ["Flood −{cut} Lower limit To decide"]
   expect headline_of(tab).ends_with("After a flood that costs {loss}, it pays {cut} less.")
-  expect noted_in(tab, ".policies", ".canceled").is_empty()
+  expect noted_in(tab, ".policies", :canceled).is_empty()
 }
 
 test "the renewal's coverage is only canceled until an option that deletes the exclusion is chosen" {
   var comparison = flood_limits(500_000, 500_000)
   comparison.options = [option(30, [], deletes: [20], price: 100, name: "Flood back")]
   tab = open_with(comparison)
-  expect noted_in(tab, ".policy.renewal", ".canceled") == ["Flood"]
+  expect noted_in(tab, ".policy.renewal", :canceled) == ["Flood"]
   tab.click("Choose Flood back")
-  expect noted_in(tab, ".policy.renewal", ".canceled").is_empty()
-  expect noted_in(tab, ".policy.expiring", ".canceled") == ["Flood"]
+  expect noted_in(tab, ".policy.renewal", :canceled).is_empty()
+  expect noted_in(tab, ".policy.expiring", :canceled) == ["Flood"]
 }
 
 test "a narrow coverage says that it pays in place of a larger one, while it's in force" {
@@ -79,18 +79,18 @@ test "a narrow coverage says that it pays in place of a larger one, while it's i
   renewal: List<Term> = [named(10, "Blanket", 1_300_000, on: [building, stock]), debris]
   spoilage = option(20, [named(21, "Spoilage", 5000, on: [stock])], price: 100)
   tab = open_with(comparing(owned, [], renewal, options: [spoilage]))
-  expect noted_in(tab, ".policy.renewal", ".in-place") == ["Debris removal"]
-  expect tab.texts(css(".in-place"))
+  expect noted_in(tab, ".policy.renewal", :in_place) == ["Debris removal"]
+  expect tab.texts(css(".in_place"))
     == ["Where both apply, this pays in place of Blanket, and not on top of it."]
 
   tab.click("Choose Option 20")
-  expect noted_in(tab, ".options", ".in-place") == ["Spoilage"]
+  expect noted_in(tab, ".options", :in_place) == ["Spoilage"]
 }
 
 test "the bakery's spoilage pays in place of its business personal property" {
   tab = open_at("Policies")
-  expect noted_in(tab, ".policy.expiring", ".in-place") == ["Spoilage"]
-  expect tab.texts(css(".in-place"))
+  expect noted_in(tab, ".policy.expiring", :in_place) == ["Spoilage"]
+  expect tab.texts(css(".in_place"))
     == ["Where both apply, this pays in place of Business personal property, and not on top of it."]
 }
 
@@ -103,15 +103,15 @@ test "a clause has a warning beside it if it brings a penalty, or finds no depre
   )
   tab.click("Policies")
   no_depreciation = "Shop has no depreciation, so this takes nothing off it in the examples."
-  expect tab.texts(css(".policy.expiring .clause-warning")) == [no_depreciation]
-  expect tab.texts(css(".policy.renewal .clause-warning")) == [
+  expect tab.texts(css(".policy.expiring .clause")) == [no_depreciation]
+  expect tab.texts(css(".policy.renewal .clause")) == [
     no_depreciation,
     "This brings a penalty, as Building has $600,000 against a required $800,000.",
   ]
 
   edit_field(tab, "Edit item Shop", "Depreciation", "25")
   tab.click("Policies")
-  expect tab.count(css(".clause-warning")) == 0
+  expect tab.count(css(".clause")) == 0
 }
 
 // Goes to the Policies tab, and reads the notes beside one of the renewal's terms, in order.
