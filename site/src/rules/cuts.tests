@@ -1,7 +1,7 @@
 import ./fixtures {
-  Amount, Choice, Clause, Crowded, Rival, Sketch, aged_items, between, building, clauses, coverage,
-  crowded, exclusion, flat, items, named, of_value, rivals, shared, signs, sketched, small_items,
-  stock,
+  Amount, Choice, Clause, Crowded, Rival, Sketch, aged_items, between, building, coverage, crowded,
+  drawn_clauses, exclusion, flat, items, named, of_value, rivals, shared, signs, sketched,
+  small_items, stock,
 }
 import ./helpers { found, with_draft }
 import ./pairing { pair }
@@ -298,7 +298,7 @@ test "each removal answers for its own part of an unchanged limit" {
 fn drawn_policy(limit: Amount, sketches: [Sketch], drawn: [Clause]) -> List<Term> {
   [coverage(1, limit * 15, [building, stock, signs])]
     + sketched(sketches[..min(sketches.size, 4)])
-    + clauses(drawn)
+    + drawn_clauses(drawn)
 }
 
 test "an unchanged policy with clauses has no cuts" (
@@ -370,7 +370,7 @@ test "if all that changes is a new clause, no other term is blamed, and its exam
   added: Clause,
 ) {
   expiring = drawn_policy(limit, sketches, [])
-  sides = Sides { expiring, renewal: expiring + clauses([added]) }
+  sides = Sides { expiring, renewal: expiring + drawn_clauses([added]) }
   cuts = find_cuts(sides, aged_items)
   expect cuts.size <= 1 and cuts.all(cut => cut.cause.is_stricter_clause())
   for peril in [Peril.fire, :flood] {

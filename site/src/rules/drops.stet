@@ -1,8 +1,8 @@
 // A coinsurance penalty can grow just because a limit fell, and then the cut is the limit's.
+import ./assessment { Assessment }
 import ./clauses { Requirement, percent_required, required_limit, requirement_for }
 import ./counterparts { Link }
 import ./money { Dollars }
-import ./settlement { Line }
 import ./terms { Item, Peril, Term }
 import ./trial { Sides }
 import ./twins { are_twins, is_idle_twin }
@@ -17,8 +17,8 @@ pub fn drops(
   items: [Item],
   fallen: [Link],
   peril: Peril,
-  before: Line,
-  after: Line,
+  before: Assessment,
+  after: Assessment,
 ) -> List<Drop> {
   if not after.is_penalized_more_than(before) { return [] }
   was = before.requirement else return []

@@ -217,7 +217,7 @@ pub const aged_items: List<Item> = [
 // Generated clauses, to go with sketched terms. With no percentage, it's for cash value.
 pub data Clause { percent: Choice, on: (Bool, Bool, Bool), perils: (Bool, Bool) }
 
-pub fn clauses(drawn: [Clause], first_id: Id = 30) -> List<Term> {
+pub fn drawn_clauses(drawn: [Clause], first_id: Id = 30) -> List<Term> {
   List.filled_by(min(drawn.size, 4), at => {
     Clause { percent, on, perils } = drawn[at]
     rule: Rule = if percent == 0 { :cash_value } else { :coinsurance(25 + 25 * percent) }
@@ -282,10 +282,10 @@ pub fn drawn_comparison(
   Comparison {
     items: aged_items,
     expiring: Policy {
-      terms: [coverage(1, limits.0, all)] + sketched(sketches.0) + clauses(added.0),
+      terms: [coverage(1, limits.0, all)] + sketched(sketches.0) + drawn_clauses(added.0),
     },
     renewal: Policy {
-      terms: [coverage(1, limits.1, all)] + sketched(sketches.1) + clauses(added.1),
+      terms: [coverage(1, limits.1, all)] + sketched(sketches.1) + drawn_clauses(added.1),
     },
     options: [option(50, [coverage(2, limits.0, all)], deletes: [1], is_chosen: restores)],
   }

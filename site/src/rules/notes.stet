@@ -1,8 +1,8 @@
 // What the Policies tab says beside a term that may not work as the broker expects.
+import ./assessment { assess }
 import ./canceled { canceled_by }
 import ./displacing { displaced_by }
 import ./loss { Event }
-import ./settlement { classify }
 import ./terms { Item, Peril, Term }
 import ./twins { is_idle_twin }
 import ./wording { listed }
@@ -64,13 +64,13 @@ fn depreciation_warning(items: [Item], clause: Term) -> Text? {
 
 // Of several coverages that are short, it names the one behind the largest penalty.
 fn penalty_warning(terms: [Term], items: [Item], clause: Term) -> Text? {
-  lines = Peril.all.flat_map(
+  assessments = Peril.all.flat_map(
     peril => Event(peril, items).ceilings
       .filter(damage => clause.scope.has(peril, damage.item))
-      .map(damage => classify(terms, items, peril, damage))
+      .map(damage => assess(terms, items, peril, damage))
   )
-  worst = try lines
-    .filter(line => line.coinsurance == clause.id and line.penalty > 0)
-    .max_by(line => line.penalty)
+  worst = try assessments
+    .filter(it => it.coinsurance == clause.id and it.penalty > 0)
+    .max_by(it => it.penalty)
   "This brings a penalty, as {try requirement_text(try worst.requirement, terms)}."
 }

@@ -65,7 +65,7 @@ pub fn rank(term: Term) -> ((Int, Int), Int) {
 
 // Perils count before items, so a flood deductible on everything is narrower than an all-peril
 // deductible on signs.
-fn breadth(scope: Scope) -> (Int, Int) {
+pub fn breadth(scope: Scope) -> (Int, Int) {
   perils = if scope.perils.is_empty() { Peril.all.size } else { scope.perils.size }
   items = if scope.items.is_empty() { Int.max_value() } else { scope.items.size }
   (perils, items)
@@ -118,7 +118,7 @@ pub spec fn comes_first(terms: [Term], at: Int, other: Int) -> Bool {
   }
 }
 
-spec fn is_narrower(a: Scope, b: Scope) -> Bool {
+pub spec fn is_narrower(a: Scope, b: Scope) -> Bool {
   if peril_count(a) != peril_count(b) {
     peril_count(a) < peril_count(b)
   } else {
@@ -135,49 +135,5 @@ pub spec fn size_of(rule: Rule) -> Int {
     :coverage(limit) | :shared_limit(limit) => limit
     :coinsurance(percent) => percent
     :deductible(_) | :exclusion | :cash_value => 0
-  }
-}
-
-// Damage bears one of these. Which of them is the largest depends on the rest of the loss.
-pub fn narrowest_deductibles(terms: [Term], peril: Peril, item: Id) -> List<Id> {
-  claim result.is_empty() == every term in terms {
-    not (term.rule is :deductible(_) and term.scope.has(peril, item))
-  }
-
-  claim every id: Id {
-    result.has(id) == any term in terms {
-      term.id == id and is_narrowest_deductible(terms, term, peril, item)
-    }
-  }
-
-  // The search asks this of many thousands of lines, so it's done in one pass.
-  var found = List<Id>(), least = (0, 0)
-  for at, term in terms {
-    spec seen = terms[..at].filter(it => it.is_deductible() and it.scope.has(peril, item))
-
-    invariant found.is_empty() == seen.is_empty()
-    invariant seen.all(it => least <= breadth(it.scope))
-    invariant every id: Id {
-      found.has(id) == seen.any(it => it.id == id and breadth(it.scope) == least)
-    }
-
-    if not term.is_deductible() or not term.scope.has(peril, item) { continue }
-    own = breadth(term.scope)
-    if found.is_empty() or own < least {
-      (found, least) = ([term.id], own)
-    } else if own == least {
-      found.push(term.id)
-    }
-  }
-
-  found
-}
-
-// Whether a deductible reaches some damage, and no narrower one does.
-pub spec fn is_narrowest_deductible(terms: [Term], term: Term, peril: Peril, item: Id) -> Bool {
-  term.rule is :deductible(_) and term.scope.has(peril, item) and every rival in terms {
-    if rival.rule is :deductible(_) and rival.scope.has(peril, item) {
-      not is_narrower(rival.scope, term.scope)
-    }
   }
 }

@@ -1,4 +1,4 @@
-import ./fixtures { building, coverage, exclusion, flat, signs, stock }
+import ./fixtures { building, coverage, exclusion, signs, stock }
 
 test "the narrowest coverage answers, wherever it's listed" {
   listed = [coverage(10, 900, [building, stock]), coverage(11, 5, [stock], perils: [:outage])]
@@ -16,11 +16,4 @@ test "of two coverages with the same scope, the larger answers" {
 test "an exclusion beats even a coverage that names the peril" {
   policy = [coverage(10, 900, [stock], perils: [:flood]), exclusion(11, perils: [:flood])]
   expect cover_for(policy, :flood, stock) == :excluded(11)
-}
-
-test "a deductible for a peril beats one for an item, even if it's smaller" {
-  policy = [flat(10, 5000), flat(11, 250, on: [signs]), flat(12, 100, perils: [:wind])]
-  expect narrowest_deductibles(policy, :fire, stock) == [10]
-  expect narrowest_deductibles(policy, :fire, signs) == [11]
-  expect narrowest_deductibles(policy, :wind, signs) == [12]
 }

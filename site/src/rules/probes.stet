@@ -1,12 +1,14 @@
 // Tests one term at a time for a cut, with losses to just the items that it governs. A loss to
 // anything else would bring in other terms, and the wrong one might be blamed.
 import json { Json }
+import ./assessment { Assessment, assess }
 import ./clauses { percent_required }
 import ./counterparts { Link }
+import ./deductibles { bearers_of, contenders_for }
 import ./drops { Drop, drops }
 import ./loss { Damage, Event, Loss }
 import ./samples { first_size, samples }
-import ./settlement { Line, classify, deducted_by, full_deductible, total_paid, unpaid_lines }
+import ./settlement { Line, deducted_by, full_deductible, total_paid }
 import ./stricter { is_stricter, stricter_reach }
 import ./sweep { settle_alike }
 import ./terms { Id, Item, Peril, Term }
@@ -80,8 +82,10 @@ pub fn suspects(sides: Sides, items: [Item], removed: [Term]) -> List<Suspect> {
 // penalized if its coinsurance penalty has grown, and not just because of the `drops` in limits.
 pub data Stake {
   peril: Peril,
-  before: Line,
-  after: Line,
+  before: Assessment,
+  after: Assessment,
+  contenders_before: List<Id>,
+  contenders_after: List<Id>,
   is_orphaned: Bool,
   is_inherited: Bool,
   is_penalized: Bool,
@@ -91,8 +95,8 @@ pub data Stake {
 pub fn stakes(sides: Sides, items: [Item], removed: [Term], links: [Link]) -> List<Stake> {
   fallen = links.filter(link => not link.after.is_as_large_as(link.before))
   Peril.all.flat_map(peril => Event(peril, items).ceilings.map(damage => {
-    before = classify(sides.expiring, items, peril, damage)
-    after = classify(sides.renewal, items, peril, damage)
+    before = assess(sides.expiring, items, peril, damage)
+    after = assess(sides.renewal, items, peril, damage)
     is_orphaned = removed.any(
       term => before.cover == :under(term.id)
         and not sides.renewal.any(
@@ -107,7 +111,17 @@ pub fn stakes(sides: Sides, items: [Item], removed: [Term], links: [Link]) -> Li
       and (dropped.is_empty()
         or percent_required(sides.renewal, peril, damage.item)
           > percent_required(sides.expiring, peril, damage.item))
-    Stake { peril, before, after, is_orphaned, is_inherited, is_penalized, drops: dropped }
+    Stake {
+      peril,
+      before,
+      after,
+      contenders_before: contenders_for(before, sides.expiring, peril),
+      contenders_after: contenders_for(after, sides.renewal, peril),
+      is_orphaned,
+      is_inherited,
+      is_penalized,
+      drops: dropped,
+    }
   }))
 }
 
@@ -118,10 +132,10 @@ fn Suspect.governs(self, stake: Stake) -> Bool {
   before.is_covered() and match @cause {
     :removed => before.cover == :under(@term.id) and stake.is_orphaned
     :narrowed => before.cover == :under(@term.id) and after.cover == :missing
-    :stacked => before.contenders.has(@term.id) and after.is_covered()
+    :stacked => stake.contenders_before.has(@term.id) and after.is_covered()
     :combined => panic("only the sweep suspects this")
     :excluded => after.cover == :excluded(@term.id) and not stake.is_orphaned
-    :deductible => after.contenders.has(@term.id)
+    :deductible => stake.contenders_after.has(@term.id)
     :limit if @term.is_coverage() and stake.is_inherited => false
     :limit => after.is_covered() and after.draws_on(@term, stake.peril)
     :cash_value =>
@@ -223,7 +237,7 @@ fn Suspect.wide_probe(self, whole: Event, governed: [Damage], exposed: [Stake]) 
   struck = exposed.filter_map(stake => {
     damage = stake.after.damage
     if governed.has(damage) or @cause != :deductible { return damage }
-    if not stake.after.contenders.has(@term.id) { return none }
+    if not stake.contenders_after.has(@term.id) { return none }
     Damage { ..damage, amount: damage.value.ceil_div(20) }
   })
 
@@ -252,10 +266,10 @@ fn Probe.without_rivals(self, sides: Sides) -> Probe? {
   terms = sides.of(if @suspect.cause == :stacked { :expiring } else { :renewal })
   var event = @event
   loop {
-    lines = unpaid_lines(terms, event.of_size(event.worst()))
-    under_rivals = lines.filter(line => line.deductible != @suspect.term.id)
-    spared = under_rivals.max_by(line => line.damage.value) else break
-    event.ceilings.retain(ceiling => ceiling.item != spared.damage.item)
+    bearers = bearers_of(terms, event.of_size(event.worst()))
+    under_rivals = bearers.filter(it => it.deductible != @suspect.term.id)
+    spared = under_rivals.max_by(it => it.assessed.damage.value) else break
+    event.ceilings.retain(ceiling => ceiling.item != spared.assessed.damage.item)
   }
 
   governed = @governed.filter(item => event.strikes(item))
@@ -287,11 +301,13 @@ fn Probe.size_at_deductible(self, sides: Sides, total: Trial) -> Int {
 
 fn most_left(trial: Trial) -> Int { max(covered_net(trial.expiring), covered_net(trial.renewal)) }
 
-fn covered_net(lines: [Line]) -> Int { lines.sum(line => line.net() - line.uncovered()) }
+fn covered_net(lines: [Line]) -> Int {
+  lines.sum(line => line.assessed.net() - line.assessed.uncovered())
+}
 
 // How much of a trial's shortfall the suspect would cause by itself.
 pub fn Probe.blame(self, trial: Trial) -> Int {
-  paid_before = total_paid(trial.expiring.filter(line => @governed.has(line.damage.item)))
+  paid_before = total_paid(trial.expiring.filter(line => @governed.has(line.assessed.damage.item)))
   at_most = match @suspect.cause {
     :limit => paid_before - (@suspect.term.limit() else panic("only a limit is suspected as one"))
     :stacked => cost_of_stacking(trial)
@@ -305,9 +321,9 @@ pub fn Probe.blame(self, trial: Trial) -> Int {
 // What the suspect takes beyond the expiring policy's clauses, less what that never paid anyway.
 fn Probe.cost_of_clause(self, trial: Trial) -> Int {
   var cost = 0
-  for at, after in trial.renewal {
+  for at, line in trial.expiring {
+    (before, after) = (line.assessed, trial.renewal[at].assessed)
     if not @governed.has(after.damage.item) { continue }
-    before = trial.expiring[at]
     taken: Int = if @suspect.cause == :cash_value {
       after.depreciated
     } else {
@@ -315,7 +331,7 @@ fn Probe.cost_of_clause(self, trial: Trial) -> Int {
     }
 
     // Depreciation lowers the required limit too, so a smaller penalty may make up for it.
-    cost += max(0, min(taken, before.net() - after.net()) - before.over_limit())
+    cost += max(0, min(taken, before.net() - after.net()) - line.over_limit())
   }
 
   cost

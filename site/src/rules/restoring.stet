@@ -1,9 +1,9 @@
 // Drafts the endorsement that would undo a cut, for the broker to take to the insurer.
+import ./assessment { assess }
 import ./cuts { Cut, find_cuts }
 import ./loss { Event, Loss }
 import ./policy { Endorsement }
 import ./review { continues }
-import ./settlement { classify }
 import ./story { terms_behind }
 import ./terms { Id, Item, Peril, Rule, Scope, Term }
 import ./money { Dollars, max_dollars }
@@ -69,8 +69,8 @@ fn raised_limit(cut: Cut, sides: Sides, items: [Item]) -> Rule {
   payouts = cut.perils.map(peril => {
     event = Event(peril, items)
     damages = event.ceilings.filter(damage => {
-      line = classify(sides.renewal, items, peril, damage)
-      line.is_covered() and line.draws_on(cut.term, peril)
+      assessed = assess(sides.renewal, items, peril, damage)
+      assessed.is_covered() and assessed.draws_on(cut.term, peril)
     })
 
     Trial(undeducted, Loss { peril, damages, items: event.items }).expiring_pays()

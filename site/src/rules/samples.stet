@@ -3,9 +3,10 @@
 // As a loss grows, a payout runs in a straight line until a deductible is met or a limit runs out.
 // So the policies can only begin or cease to diverge at such turning points. Cash value and
 // coinsurance tilt those lines, so with them the payouts can also meet between two turning points.
+import ./assessment { assess }
 import ./loss { Event }
 import ./money { round_up }
-import ./settlement { Line, classify, deducted_by, full_deductible, paid_from, settle, total_paid }
+import ./settlement { Line, deducted_by, full_deductible, paid_from, settle, total_paid }
 import ./terms { Peril, Term }
 import ./trial { Side, Sides, Trial }
 
@@ -60,8 +61,8 @@ pub fn clauses_differ(sides: Sides, event: Event) -> Bool {
   }
 
   event.ceilings.any(damage => {
-    before = classify(sides.expiring, event.items, event.peril, damage)
-    after = classify(sides.renewal, event.items, event.peril, damage)
+    before = assess(sides.expiring, event.items, event.peril, damage)
+    after = assess(sides.renewal, event.items, event.peril, damage)
     before.is_covered() and after.is_covered() and before.net() != after.net()
   })
 }

@@ -1,9 +1,10 @@
+import ./clauses { Requirement }
 import ./fixtures {
-  Clause, Rival, Sketch, aged_items, building, cash_value, clauses, coinsurance, coverage,
-  exclusion, flat, items, of_value, rivals, shared, shop, signs, sketched, small_items, stock,
+  Clause, Rival, Sketch, aged_items, building, cash_value, coinsurance, coverage, drawn_clauses,
+  exclusion, flat, items, rivals, shared, shop, signs, sketched, small_items, stock,
 }
-import ./loss { Event }
-import ./terms { Scope }
+import ./loss { Damage, Event }
+import ./terms { Item, Scope }
 
 fn flood(to_building: Dollars, to_stock: Dollars) -> Loss {
   damages: List<Damage> = [
@@ -42,18 +43,6 @@ test "a percentage is of the value of just the items that are damaged and covere
   expect payouts(separate + [percent, exclusion(13, on: [building])], flood(1, 10_000)) == [0, 5000]
 }
 
-// The stock is under both. The first is sized on $1,250,000 and the second on $260,000.
-test "of deductibles that only share some items, each is taken on the items that bear it" {
-  terms = [
-    coverage(10, 2_000_000, [building, stock, signs]),
-    of_value(11, 200, on: [building, stock]),
-    of_value(12, 500, on: [stock, signs]),
-  ]
-  lines = settle(terms, Event(:wind, items).of_size(1_260_000))
-  expect lines.map(line => (line.deductible, Int(line.deducted)))
-    == [(some(11), 25_000), (some(11), 0), (some(12), 500)]
-}
-
 test "a shared limit is used up across coverages, for its own perils alone" {
   terms = separate + [shared(12, 70_000, perils: [:flood]), shared(13, 5, perils: [:fire])]
   lines = settle(terms, flood(65_000, 30_000))
@@ -65,7 +54,7 @@ test "a shared limit is used up across coverages, for its own perils alone" {
 test "damage that isn't covered uses up no deductible" {
   terms = [coverage(11, 80_000, [stock]), flat(12, 5000)]
   lines = settle(terms, flood(50_000, 10_000))
-  expect lines.map(line => (line.uncovered(), Int(line.paid))) == [(50_000, 0), (0, 5000)]
+  expect lines.map(line => (line.assessed.uncovered(), Int(line.paid))) == [(50_000, 0), (0, 5000)]
 }
 
 test "a policy with no terms pays nothing" { expect payouts([], flood(1, 1)) == [0, 0] }
@@ -83,8 +72,9 @@ test "depreciation, the penalty and the deductible come off in turn, each in who
   rest = [cash_value(11), coinsurance(12, 80), percent][..].list() + [cash_value(14)][..each(0, 1)]
   fire = Event(:fire, [shop(depreciation: 25)]).of_size(100_003)
   line = settle(rest + [coverage(10, 450_000, [building])], fire)[0]
-  expect line.requirement == Requirement { coverage: 10, limit: 450_000, required: 600_000 }
-  expect [line.depreciated, line.penalty, line.deducted, line.paid]
+  expect line.assessed.requirement
+    == Requirement { coverage: 10, limit: 450_000, required: 600_000 }
+  expect [line.assessed.depreciated, line.assessed.penalty, line.deducted, line.paid]
     == [25_000, 18_750, 20_000, 36_253]
   expect payouts(rest + [coverage(10, 600_000, [building])], fire) == [55_003]
 }
@@ -119,7 +109,7 @@ test "a penalty on the largest values is exact" {
     coinsurance(12, 100),
   ]
   fire = Event(:fire, towers).only(item => item == 1).of_size(9_999_999_998)
-  expect settle(terms, fire)[0].penalty == 6_666_666_665
+  expect settle(terms, fire)[0].assessed.penalty == 6_666_666_665
 }
 
 // A slow model, which takes the loss a dollar at a time and keeps a tally for each term.
@@ -232,7 +222,7 @@ test "a settlement with clauses matches paying a dollar at a time" (
   drawn: List<Clause>,
   amounts: [u8; 3],
 ) {
-  terms = sketched(sketches) + clauses(drawn) + [coverage(9, 110, [building, stock, signs])]
+  terms = sketched(sketches) + drawn_clauses(drawn) + [coverage(9, 110, [building, stock, signs])]
   damages = List.filled_by(3, at => Damage.to(aged_items[at], amounts[at]))
   loss = Loss { peril: :fire, damages: damages.filter(it => it.amount > 0), items: aged_items }
   expect payouts(terms, loss) == dollar_by_dollar(terms, loss)

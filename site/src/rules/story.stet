@@ -67,8 +67,8 @@ pub fn terms_behind(cut: Cut, sides: Sides) -> Sides {
   example = cut.example else return Sides { expiring: [cut.term], renewal: [] }
   peril = example.event.peril
   total = Trial(sides, example.event.of_size(example.event.worst()))
-  before = total.expiring.filter(line => cut.items.has(line.damage.item))
-  after = total.renewal.filter(line => cut.items.has(line.damage.item))
+  before = total.expiring.filter(line => cut.items.has(line.assessed.damage.item))
+  after = total.renewal.filter(line => cut.items.has(line.assessed.damage.item))
   match cut.cause {
     :removed | :narrowed => Sides {
       expiring: [cut.term],
@@ -96,7 +96,7 @@ fn is_forerunner_of(term: Term, clause: Term) -> Bool {
 }
 
 fn exclusions(terms: [Term], lines: [Line]) -> List<Term> {
-  terms.filter(term => lines.any(line => line.cover == :excluded(term.id)))
+  terms.filter(term => lines.any(line => line.assessed.cover == :excluded(term.id)))
 }
 
 fn deductibles(terms: [Term], lines: [Line]) -> List<Term> {
@@ -106,7 +106,9 @@ fn deductibles(terms: [Term], lines: [Line]) -> List<Term> {
 // The coinsurance clauses that apply, and the coverages whose limits they go by.
 fn penalizers(terms: [Term], lines: [Line]) -> List<Term> {
   terms.filter(
-    term => lines.any(line => line.coinsurance == term.id or line.requirement?.coverage == term.id)
+    term => lines.any(
+      line => line.assessed.coinsurance == term.id or line.assessed.requirement?.coverage == term.id
+    )
   )
 }
 
@@ -125,7 +127,9 @@ fn differences(sides: Sides, trial: Trial) -> Sides {
 }
 
 fn limits(terms: [Term], lines: [Line], peril: Peril) -> List<Term> {
-  terms.filter(term => lines.any(line => line.is_covered() and line.draws_on(term, peril)))
+  terms.filter(
+    term => lines.any(line => line.assessed.is_covered() and line.assessed.draws_on(term, peril))
+  )
 }
 
 fn unmatched(terms: [Term], others: [Term]) -> List<Term> {
@@ -135,20 +139,26 @@ fn unmatched(terms: [Term], others: [Term]) -> List<Term> {
 // An expiring limit that already held together what the renewal's does, whether or not it ran out.
 fn forerunner(limit: Term, expiring: [Term], trial: Trial) -> Term? {
   peril = trial.loss.peril
-  held = trial.renewal.filter(line => line.is_covered() and line.draws_on(limit, peril))
-  before =
-    trial.expiring.filter(line => line.is_covered() and held.any(it => it.damage == line.damage))
+  held = trial.renewal.filter(
+    line => line.assessed.is_covered() and line.assessed.draws_on(limit, peril)
+  )
+  before = trial.expiring.filter(
+    line => line.assessed.is_covered()
+      and held.any(it => it.assessed.damage == line.assessed.damage)
+  )
   expiring
     .filter(term => term.scope.lists_same_as(limit.scope))
-    .filter(term => before.all(line => line.draws_on(term, peril)))
+    .filter(term => before.all(line => line.assessed.draws_on(term, peril)))
     .min_by(term => (term.name != limit.name, term.limit() else 0))
 }
 
 // For each line, that's a limit that ran out, or else the coverage that paid it.
 fn ceilings(terms: [Term], lines: [Line], peril: Peril) -> List<Term> {
   ran_out = terms.filter(term => lines.any(line => line.capped_by == term.id))
-  unlimited = lines.filter(line => not ran_out.any(term => line.draws_on(term, peril)))
-  terms.filter(term => ran_out.has(term) or unlimited.any(line => line.cover == :under(term.id)))
+  unlimited = lines.filter(line => not ran_out.any(term => line.assessed.draws_on(term, peril)))
+  terms.filter(
+    term => ran_out.has(term) or unlimited.any(line => line.assessed.cover == :under(term.id))
+  )
 }
 
 pub fn cut_kind(cut: Cut, sides: Sides) -> Text {
@@ -192,6 +202,8 @@ fn is_now_shared(gain: Cut, sides: Sides) -> Bool {
       and (term.scope.items.is_empty()
         or term.scope.items.any(it => not gain.term.scope.has_item(it)))
     is_new = not sides.expiring.any(it => it.limit() is not none and it.scope == term.scope)
-    is_wider and is_new and trial.renewal.any(line => line.draws_on(term, trial.loss.peril))
+    is_wider
+      and is_new
+      and trial.renewal.any(line => line.assessed.draws_on(term, trial.loss.peril))
   })
 }

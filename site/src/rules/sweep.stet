@@ -41,7 +41,7 @@ fn worst_bite(sides: Sides, event: Event) -> Bite? {
 // The expiring coverage that paid for the item whose payout falls the most.
 pub fn hardest_hit(sides: Sides, trial: Trial) -> Term {
   falls = List.filled_by(trial.expiring.size, at => {
-    (trial.expiring[at].paid - trial.renewal[at].paid, trial.expiring[at].cover)
+    (trial.expiring[at].paid - trial.renewal[at].paid, trial.expiring[at].assessed.cover)
   })
 
   some((_, :under(id))) = falls.max_by(it => it.0) else panic("a payout that falls was covered")

@@ -32,8 +32,8 @@ pub type Trial {
   pub readonly expiring: List<Line>,
   pub readonly renewal: List<Line>,
 }
-  claim @expiring.map(line => line.damage) == @loss.damages
-  claim @renewal.map(line => line.damage) == @loss.damages
+  claim @expiring.map(line => line.assessed.damage) == @loss.damages
+  claim @renewal.map(line => line.assessed.damage) == @loss.damages
   claim @expiring.sum(line => line.paid) <= @loss.damages.sum(damage => damage.amount)
   claim @renewal.sum(line => line.paid) <= @loss.damages.sum(damage => damage.amount)
 

@@ -18,18 +18,18 @@ pub table Step | label: Str {
 pub fn Step.is_subtracted(self) -> Bool { self is not (:loss | :paid | :unpaid) }
 
 pub fn Step.amount(self, lines: [Line]) -> Int {
-  claim if self == :loss { result == lines.sum(line => line.damage.amount) }
+  claim if self == :loss { result == lines.sum(line => line.assessed.damage.amount) }
   claim if self == :paid { result == lines.sum(line => line.paid) }
 
   match self {
-    :loss => lines.sum(line => line.damage.amount)
-    :uncovered => lines.sum(line => line.uncovered())
-    :depreciation => lines.sum(line => line.depreciated)
-    :penalty => lines.sum(line => line.penalty)
+    :loss => lines.sum(line => line.assessed.damage.amount)
+    :uncovered => lines.sum(line => line.assessed.uncovered())
+    :depreciation => lines.sum(line => line.assessed.depreciated)
+    :penalty => lines.sum(line => line.assessed.penalty)
     :deductible => lines.sum(line => line.deducted)
     :over_limit => lines.sum(line => line.over_limit())
     :paid => total_paid(lines)
-    :unpaid => lines.sum(line => line.damage.amount - line.paid)
+    :unpaid => lines.sum(line => line.assessed.damage.amount - line.paid)
   }
 }
 
@@ -57,11 +57,12 @@ pub fn Step.reasons(self, lines: [Line], terms: [Term]) -> List<Text> {
 }
 
 fn Step.reason(self, line: Line, terms: [Term]) -> Text? {
-  match (self, line.cover) {
+  match (self, line.assessed.cover) {
     (:uncovered, :missing) => "No coverage applies"
     (:uncovered, :excluded(id)) => name_of(terms, id)
-    (:depreciation, _) if line.depreciated > 0 => name_of(terms, try line.cash_value)
-    (:penalty, _) if line.penalty > 0 => "{try name_of(terms, try line.coinsurance)}: {try requirement_text(try line.requirement, terms)}"
+    (:depreciation, _) if line.assessed.depreciated > 0 =>
+      name_of(terms, try line.assessed.cash_value)
+    (:penalty, _) if line.assessed.penalty > 0 => "{try name_of(terms, try line.assessed.coinsurance)}: {try requirement_text(try line.assessed.requirement, terms)}"
     (:deductible, _) if line.deducted > 0 => name_of(terms, try line.deductible)
     (:over_limit, _) => name_of(terms, try line.capped_by)
     else => none

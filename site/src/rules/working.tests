@@ -1,6 +1,6 @@
 import ./fixtures {
-  Clause, Sketch, aged_items, building, clauses, coverage, exclusion, flat, items, shared, sketched,
-  stock,
+  Clause, Sketch, aged_items, building, coverage, drawn_clauses, exclusion, flat, items, shared,
+  sketched, stock,
 }
 import ./loss { Event }
 import ./settlement { settle }
@@ -24,7 +24,7 @@ test "the steps add up, and each subtraction has a reason" (
   drawn: List<Clause>,
   size: u8,
 ) {
-  terms = sketched(sketches) + clauses(drawn)
+  terms = sketched(sketches) + drawn_clauses(drawn)
   lines = settle(terms, Event(:fire, aged_items).of_size(Int(size) % 181))
   subtractions = Step.all.filter(step => step.is_subtracted())
   expect Step.loss.amount(lines) - subtractions.sum(step => step.amount(lines))
