@@ -1,11 +1,11 @@
 // All that a broker enters and decides for one client. Everything else is worked out from it.
 import json { Json }
 import unicode
+import ./causes { Cause }
 import ./cuts { Cut, Fall }
 import ./money { Dollars }
 import ./own_loss { OwnLoss }
 import ./policy { Endorsement, Policy, is_in_force }
-import ./probes { Cause }
 import ./stricter { Reach }
 import ./terms { Id, Item, Percent, Peril, Term, list_the_same }
 import ./trial { Side, Sides }

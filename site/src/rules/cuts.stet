@@ -1,13 +1,16 @@
 // Finds the terms that make the renewal pay less, each with a loss that shows it.
 import ./canceled { is_canceled }
+import ./causes { Cause }
 import ./counterparts { Link, counterparts }
 import ./drops { Drop }
 import ./loss { Event, Loss }
 import ./money { Dollars, round_up }
 import ./pairing { is_removed }
-import ./probes { Bite, Cause, Suspect, stakes, suspects }
+import ./probes { Bite }
 import ./samples { first_size }
+import ./stakes { exposures_of }
 import ./stricter { Reach, is_stricter, stricter_reach }
+import ./suspects { Suspect, suspects }
 import ./sweep { sweep }
 import ./terms { Id, Item, Peril, Term, limit_of }
 import ./trial { Sides, Trial }
@@ -138,11 +141,11 @@ fn search(sides: Sides, items: [Item], links: [Link]) -> List<Cut> {
   claim lists_stricter_clauses(result, sides, items)
 
   removed = sides.expiring.filter(term => is_removed(links, term))
-  at_stake = stakes(sides, items, removed, links)
+  exposures = exposures_of(sides, items, removed, links)
   cuts = suspects(sides, items, removed).filter_map(suspect => {
     idle = lowered_idle(suspect, sides, items, links)
-    bites = suspect.bites(sides, items, at_stake)
-    cut_from(suspect, bites, sides, items, idle: idle, drop: suspect.largest_drop(at_stake))
+    bites = suspect.bites(sides, exposures)
+    cut_from(suspect, bites, sides, items, idle: idle, drop: suspect.largest_drop(exposures))
   })
 
   prove every link in links {
@@ -175,10 +178,14 @@ fn is_idle_and_lowered(link: Link, sides: Sides, items: [Item]) -> Bool {
 }
 
 fn combined_cuts(sides: Sides, items: [Item], found: [Cut]) -> List<Cut> {
-  bites = sweep(sides, items, found)
+  bites = sweep(
+    sides,
+    items,
+    (peril, item) => found.any(cut => cut.perils.has(peril) and cut.items.has(item)),
+  )
   sides.expiring.filter_map(term => {
     suspect = Suspect { cause: :combined, term }
-    cut_from(suspect, bites.filter(bite => bite.probe.suspect == suspect), sides, items)
+    cut_from(suspect, bites.filter(bite => bite.probe.charge.term == term), sides, items)
   })
 }
 
@@ -206,7 +213,7 @@ fn cut_from(
   Cut {
     cause: suspect.cause,
     term: suspect.term,
-    perils: Peril.all.filter(peril => bites.any(bite => bite.probe.event.peril == peril)),
+    perils: Peril.all.filter(peril => bites.any(bite => bite.probe.perils.has(peril))),
     items: items
       .filter(item => bites.any(bite => bite.probe.governed.has(item.id)))
       .map(item => item.id),
@@ -221,7 +228,7 @@ fn cut_from(
 // Of equal bites, the clearest is the one to which other terms add the least. A clause can cost as
 // much on one item as on several, so there it's then the smallest.
 fn clearness(bite: Bite) -> (Int, Int, Int) {
-  size = if bite.probe.suspect.cause.is_clause() { bite.trial.loss.total() } else { 0 }
+  size = if bite.probe.charge.harm.is_from_a_clause() { bite.trial.loss.total() } else { 0 }
   (-bite.amount, bite.trial.shortfall(), size)
 }
 

@@ -1,8 +1,8 @@
 // Tells a cut as the terms that it's between: what the expiring policy said, and what the renewal
 // does.
+import ./causes { Cause }
 import ./counterparts { Link, joins_coverages }
 import ./cuts { Cut }
-import ./probes { Cause }
 import ./settlement { Line }
 import ./terms { Peril, Term }
 import ./trial { Sides, Trial }

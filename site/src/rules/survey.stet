@@ -1,8 +1,8 @@
 // Sums up an event's sample losses in one finding, for the grid of every peril against every item.
+import ./alike { group_alike, settle_alike }
 import ./cuts { Example }
 import ./loss { Event }
 import ./samples { samples }
-import ./sweep { settle_alike }
 import ./terms { Item, Peril }
 import ./trial { Sides }
 
@@ -12,8 +12,7 @@ pub type Outcome = less(by: Int) | more(by: Int) | same | never_paid
 // `example` is the smallest sample with that outcome.
 pub data Finding { outcome: Outcome, example: Example }
 
-// The grid's "Everything" column. Sampling is slow with many items, so this leaves out a peril
-// that's treated just like an earlier one, as most are.
+// The grid's "Everything" column, but for the perils that are settled just like an earlier one.
 pub fn survey_everything(sides: Sides, items: [Item]) -> List<Finding> {
   claim every peril in Peril.all {
     if not is_like_earlier(sides, items, peril)
@@ -22,17 +21,14 @@ pub fn survey_everything(sides: Sides, items: [Item]) -> List<Finding> {
     }
   }
 
-  distinct = Peril.all.filter(peril => not is_like_earlier(sides, items, peril))
-  distinct.filter_map(peril => survey(sides, Event(peril, items)))
+  events = Peril.all.map(peril => Event(peril, items))
+  group_alike(sides, events).filter_map(group => survey(sides, group.event))
 }
 
-pub fn is_like_earlier(sides: Sides, items: [Item], peril: Peril) -> Bool {
-  claim result == any earlier: Peril {
+pub spec fn is_like_earlier(sides: Sides, items: [Item], peril: Peril) -> Bool {
+  any earlier: Peril {
     Int(earlier) < Int(peril) and settle_alike(sides, Event(earlier, items), Event(peril, items))
   }
-
-  event = Event(peril, items)
-  Peril.all[..Int(peril)].any(earlier => settle_alike(sides, Event(earlier, items), event))
 }
 
 // This is none if the event can damage nothing.

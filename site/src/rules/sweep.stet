@@ -1,40 +1,26 @@
 // Terms that are each harmless can pay less together, as when a deductible that was lost in the
 // damage over one item's limit now comes off another item's payout. No probe of one term shows
 // that, so the search ends by striking at once all the items that no cut names.
-import ./cuts { Cut }
+import ./alike { Alike, group_alike }
 import ./loss { Event }
-import ./probes { Bite, Probe, Suspect }
+import ./probes { Bite, Charge, Probe }
 import ./samples { samples }
-import ./terms { Item, Peril, Term, find_term }
+import ./terms { Id, Item, Peril, Term, find_term }
 import ./trial { Sides, Trial }
 
-pub fn sweep(sides: Sides, items: [Item], found: [Cut]) -> List<Bite> {
-  var bites = List<Bite>(), harmless = List<Event>()
-  for peril in Peril.all {
-    event = Event(peril, items)
-      .only(item => not found.any(cut => cut.perils.has(peril) and cut.items.has(item)))
-
-    // Sampling is slow with many items, and most perils are treated just like another.
-    if harmless.any(it => settle_alike(sides, it, event)) { continue }
-    if worst_bite(sides, event) is some(bite) { bites.push(bite) } else { harmless.push(event) }
-  }
-
-  bites
+// `is_named` says whether a cut that's already found is for this peril and item.
+pub fn sweep(sides: Sides, items: [Item], is_named: fn(Peril, Id) -> Bool) -> List<Bite> {
+  events = Peril.all.map(peril => Event(peril, items).only(item => not is_named(peril, item)))
+  group_alike(sides, events).filter_map(group => worst_bite(sides, group))
 }
 
-pub fn settle_alike(sides: Sides, a: Event, b: Event) -> Bool {
-  a.ceilings == b.ceilings
-    and (sides.expiring + sides.renewal).all(
-      term => term.scope.has_peril(a.peril) == term.scope.has_peril(b.peril)
-    )
-}
-
-fn worst_bite(sides: Sides, event: Event) -> Bite? {
+fn worst_bite(sides: Sides, group: Alike) -> Bite? {
+  Alike { event, perils } = group
   trial = try samples(sides, event).map(sample => sample.trial).max_by(it => it.shortfall())
   if trial.shortfall() <= 0 { return none }
 
-  suspect = Suspect { cause: :combined, term: hardest_hit(sides, trial) }
-  probe = Probe { suspect, event, governed: event.ceilings.map(it => it.item) }
+  charge = Charge { term: hardest_hit(sides, trial), harm: :lost_payout }
+  probe = Probe { charge, event, perils, governed: event.ceilings.map(it => it.item) }
   Bite { probe, trial, amount: trial.shortfall() }
 }
 

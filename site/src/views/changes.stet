@@ -1,8 +1,8 @@
 // The list of what the renewal changes, beside the one that's open.
 import ../desk
+import ../rules/causes { Cause }
 import ../rules/cuts { Cut }
 import ../rules/money { signed }
-import ../rules/probes { Cause }
 import ../rules/review { Change, Status }
 import ../rules/story { cut_kind, improvement_kind, improvement_terms }
 import ../rules/terms { Id }
