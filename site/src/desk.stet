@@ -52,12 +52,12 @@ pub live cuts_together = together(@changes, @everything, @sides, @items)
 // The proofs stop at the rules, so these check that each rule is given the right policies.
 tested claim every term in removed_coverages(@sides, @items) {
   @changes.any(
-    it => it.cut.cause == :removed and it.cut.term.id == term.id and it.status != :restored
+    it => it.cut.cause() == :removed and it.cut.term.id == term.id and it.status != :restored
   )
 }
 
 tested claim every term in added_coverages(@sides, @items) {
-  @improvements.any(gain => gain.cause == :removed and gain.term == term)
+  @improvements.any(gain => gain.cause() == :removed and gain.term == term)
 }
 
 tested claim every term in @sides.renewal {

@@ -2,7 +2,8 @@
 import json { Json }
 import unicode
 import ./causes { Cause }
-import ./cuts { Cut, Fall }
+import ./cuts { Cut }
+import ./falls { Fall }
 import ./money { Dollars }
 import ./own_loss { OwnLoss }
 import ./policy { Endorsement, Policy, is_in_force }
@@ -71,9 +72,9 @@ pub data Acceptance {
   reach: Reach? = none,
 }
 
-fn Acceptance.is_about(self, cut: Cut) -> Bool { @cause == cut.cause and @term == cut.term.id }
+fn Acceptance.is_about(self, cut: Cut) -> Bool { @cause == cut.cause() and @term == cut.term.id }
 
-// One that was given before the coverage was idle has no fall, and can only go by the example.
+// One that was given while the coverage could pay has no fall, and can only go by the example.
 fn Acceptance.allows_fall_of(self, cut: Cut) -> Bool {
   fall = cut.fall() else return true
   accepted = @fall else return cut.example is not none
@@ -83,7 +84,7 @@ fn Acceptance.allows_fall_of(self, cut: Cut) -> Bool {
 // A clause may cost nothing today, so its example isn't enough to go by.
 fn Acceptance.allows_clause_of(self, cut: Cut) -> Bool {
   if cut.term.requires() > @percent { return false }
-  reach = cut.reach else return true
+  reach = cut.reach() else return true
   accepted = @reach else return false
   reach.perils.all(peril => accepted.perils.has(peril))
     and reach.items.all(item => accepted.items.has(item))
@@ -259,14 +260,14 @@ pub fn Comparison.has_accepted(self, cut: Cut) -> Bool {
 pub fn Comparison.accept(edit self, cut: Cut) {
   @reopen(cut)
   @accepted.push(Acceptance {
-    cause: cut.cause,
+    cause: cut.cause(),
     term: cut.term.id,
     perils: cut.perils,
     items: cut.items,
     shortfall: cut.shortfall,
     fall: cut.fall(),
     percent: cut.term.requires(),
-    reach: cut.reach,
+    reach: cut.reach(),
   })
 }
 

@@ -1,16 +1,16 @@
 // Finds the terms that make the renewal pay less, each with a loss that shows it.
 import ./canceled { is_canceled }
-import ./causes { Cause }
+import ./causes { Cause, Reason }
 import ./counterparts { Link, counterparts }
-import ./drops { Drop }
+import ./falls { Fall }
 import ./loss { Event, Loss }
-import ./money { Dollars, round_up }
+import ./money { round_up }
 import ./pairing { is_removed }
 import ./probes { Bite }
 import ./samples { first_size }
 import ./stakes { exposures_of }
-import ./stricter { Reach, is_stricter, stricter_reach }
-import ./suspects { Suspect, suspects }
+import ./stricter { Reach, is_stricter }
+import ./suspects { Suspect, is_unused_and_fallen, suspects }
 import ./sweep { sweep }
 import ./terms { Id, Item, Peril, Term, limit_of }
 import ./trial { Sides, Trial }
@@ -24,31 +24,29 @@ pub fn Example.loss(self) -> Loss { @event.of_size(@size) }
 pub fn Example.run(self, sides: Sides) -> Trial { Trial(sides, @loss()) }
 
 pub data Cut {
-  cause: Cause,
+  reason: Reason,
   term: Term,
   // The perils and the items of the losses on which it pays less.
   perils: List<Peril>,
   items: List<Id>,
-  // Only a removed coverage, an idle one's lower limit or a stricter clause can lack an example,
-  // since those are listed even if they cost nothing.
+  // It can only lack an example if its reason is one that's always listed.
   example: Example?,
   // How much less the renewal pays in the example.
   shortfall: Int,
-  // For a lower limit, the expiring coverage that has this term as its counterpart, if that's idle:
-  // a twin that doesn't pay, or one that's canceled by exclusions.
-  idle: Term? = none,
-  // For a lower limit that makes a coinsurance penalty larger, the fall that does so.
-  drop: Drop? = none,
-  // For a stricter clause, where it's stricter, whether or not that pays less.
-  reach: Reach? = none,
 }
 
-// How far an idle coverage's limit has fallen.
-pub data Fall { to: Dollars, by: Int }
+pub fn Cut.cause(self) -> Cause { @reason.cause() }
 
+// How far an unused limit has fallen, since there may be no example to measure that by.
 pub fn Cut.fall(self) -> Fall? {
-  (was, now) = (try @idle?.limit(), try @term.limit())
-  Fall { to: now, by: was - now }
+  :unused_limit(was) = @reason else return none
+  (from, to) = (try was.limit(), try @term.limit())
+  Fall { to, by: from - to }
+}
+
+// Where a clause is stricter, whether or not that pays less.
+pub fn Cut.reach(self) -> Reach? {
+  if @reason is :cash_value(reach) | :coinsurance(reach) { reach } else { none }
 }
 
 // Whether the two are about a peril and an item in common.
@@ -59,19 +57,19 @@ pub fn Cut.overlaps(self, other: Cut) -> Bool {
 }
 
 fn Cut.extent(self) -> Reach {
-  reach = @reach else return Reach { perils: @perils, items: @items }
+  reach = @reach() else return Reach { perils: @perils, items: @items }
   Reach { perils: @perils + reach.perils, items: @items + reach.items }
 }
 
 pub fn Cut.is_same_as(self, other: Cut) -> Bool {
-  @cause == other.cause and @term.id == other.term.id
+  @cause() == other.cause() and @term.id == other.term.id
 }
 
 pub fn find_cuts(sides: Sides, items: [Item]) -> List<Cut> {
   // A coverage is listed as removed exactly when it has no counterpart, even if it never paid.
   claim every before in sides.expiring {
     if before.is_coverage() {
-      result.any(cut => cut.cause == :removed and cut.term == before)
+      result.any(cut => cut.cause() == :removed and cut.term == before)
         == every link in counterparts(sides, items) { link.before != before }
     }
   }
@@ -81,7 +79,7 @@ pub fn find_cuts(sides: Sides, items: [Item]) -> List<Cut> {
   claim every link in counterparts(sides, items) {
     if never_pays(sides.expiring, items, link.before)
         and limit_of(link.after) < limit_of(link.before) {
-      result.any(cut => cut.cause == :limit and cut.term == link.after)
+      result.any(cut => cut.cause() == :limit and cut.term == link.after)
     }
   }
 
@@ -95,7 +93,7 @@ pub fn find_cuts(sides: Sides, items: [Item]) -> List<Cut> {
 pub fn find_improvements(sides: Sides, items: [Item]) -> List<Cut> {
   claim every after in sides.renewal {
     if after.is_coverage() {
-      result.any(gain => gain.cause == :removed and gain.term == after)
+      result.any(gain => gain.cause() == :removed and gain.term == after)
         == every link in counterparts(sides, items) { link.after != after }
     }
   }
@@ -103,7 +101,7 @@ pub fn find_improvements(sides: Sides, items: [Item]) -> List<Cut> {
   claim every link in counterparts(sides, items) {
     if never_pays(sides.renewal, items, link.after)
         and limit_of(link.before) < limit_of(link.after) {
-      result.any(gain => gain.cause == :limit and gain.term == link.before)
+      result.any(gain => gain.cause() == :limit and gain.term == link.before)
     }
   }
 
@@ -119,7 +117,7 @@ spec fn never_pays(terms: [Term], items: [Item], coverage: Term) -> Bool {
 
 spec fn lists_stricter_clauses(cuts: [Cut], sides: Sides, items: [Item]) -> Bool {
   every term in sides.renewal {
-    cuts.any(cut => cut.cause is :cash_value | :coinsurance and cut.term == term)
+    cuts.any(cut => cut.cause() is :cash_value | :coinsurance and cut.term == term)
       == is_stricter(sides, items, term)
   }
 }
@@ -127,14 +125,14 @@ spec fn lists_stricter_clauses(cuts: [Cut], sides: Sides, items: [Item]) -> Bool
 // The costliest come first.
 fn search(sides: Sides, items: [Item], links: [Link]) -> List<Cut> {
   claim every term in sides.expiring {
-    result.any(cut => cut.cause == :removed and cut.term == term) == is_removed(links, term)
+    result.any(cut => cut.cause() == :removed and cut.term == term) == is_removed(links, term)
   }
 
   claim every link in links {
     if sides.renewal.has(link.after)
         and link.after.is_coverage()
-        and is_idle_and_lowered(link, sides, items) {
-      result.any(cut => cut.cause == :limit and cut.term == link.after)
+        and is_unused_and_fallen(link, sides, items) {
+      result.any(cut => cut.cause() == :limit and cut.term == link.after)
     }
   }
 
@@ -142,39 +140,9 @@ fn search(sides: Sides, items: [Item], links: [Link]) -> List<Cut> {
 
   removed = sides.expiring.filter(term => is_removed(links, term))
   exposures = exposures_of(sides, items, removed, links)
-  cuts = suspects(sides, items, removed).filter_map(suspect => {
-    idle = lowered_idle(suspect, sides, items, links)
-    bites = suspect.bites(sides, exposures)
-    cut_from(suspect, bites, sides, items, idle: idle, drop: suspect.largest_drop(exposures))
-  })
-
-  prove every link in links {
-    if sides.renewal.has(link.after)
-        and link.after.is_coverage()
-        and is_idle_and_lowered(link, sides, items) {
-      lowered_idle(Suspect { cause: :limit, term: link.after }, sides, items, links) is not none
-        and cuts.any(cut => cut.cause == :limit and cut.term == link.after)
-    }
-  }
-
+  cuts = suspects(sides, items, removed, links, exposures)
+    .filter_map(suspect => cut_from(suspect, suspect.bites(sides, exposures), sides, items))
   (cuts + combined_cuts(sides, items, cuts)).sorted_by(cut => -cut.shortfall)
-}
-
-fn lowered_idle(suspect: Suspect, sides: Sides, items: [Item], links: [Link]) -> Term? {
-  claim (result is not none)
-    == (suspect.cause == :limit
-      and links.any(link => link.after == suspect.term and is_idle_and_lowered(link, sides, items)))
-
-  if suspect.cause != :limit { return none }
-  links.first_where(
-    link => link.after == suspect.term and is_idle_and_lowered(link, sides, items)
-  )?.before
-}
-
-fn is_idle_and_lowered(link: Link, sides: Sides, items: [Item]) -> Bool {
-  not link.after.is_as_large_as(link.before)
-    and (is_idle_twin(sides.expiring, link.before)
-      or is_canceled(sides.expiring, items, link.before))
 }
 
 fn combined_cuts(sides: Sides, items: [Item], found: [Cut]) -> List<Cut> {
@@ -184,34 +152,25 @@ fn combined_cuts(sides: Sides, items: [Item], found: [Cut]) -> List<Cut> {
     (peril, item) => found.any(cut => cut.perils.has(peril) and cut.items.has(item)),
   )
   sides.expiring.filter_map(term => {
-    suspect = Suspect { cause: :combined, term }
+    suspect = Suspect { reason: :combined, term }
     cut_from(suspect, bites.filter(bite => bite.probe.charge.term == term), sides, items)
   })
 }
 
-fn cut_from(
-  suspect: Suspect,
-  bites: [Bite],
-  sides: Sides,
-  items: [Item],
-  idle: Term? = none,
-  drop: Drop? = none,
-) -> Cut? {
-  claim if suspect.cause is :removed | :cash_value | :coinsurance or idle is not none {
+fn cut_from(suspect: Suspect, bites: [Bite], sides: Sides, items: [Item]) -> Cut? {
+  claim if suspect.reason is :removed | :unused_limit(_) | :cash_value(_) | :coinsurance(_) {
     result is not none
   }
 
-  claim if result is some(cut) { cut.cause == suspect.cause and cut.term == suspect.term }
+  claim if result is some(cut) { cut.reason == suspect.reason and cut.term == suspect.term }
 
-  is_always_listed =
-    suspect.cause == :removed or suspect.cause.is_stricter_clause() or idle is not none
-  if bites.is_empty() and not is_always_listed { return none }
+  if bites.is_empty() and not suspect.reason.is_always_listed() { return none }
 
   var example: Example? = none
   if bites.min_by(clearness) is some(clearest) { example = smallest_example(clearest, sides) }
 
   Cut {
-    cause: suspect.cause,
+    reason: suspect.reason,
     term: suspect.term,
     perils: Peril.all.filter(peril => bites.any(bite => bite.probe.perils.has(peril))),
     items: items
@@ -219,9 +178,6 @@ fn cut_from(
       .map(item => item.id),
     shortfall: example.map(it => it.run(sides).shortfall()) else 0,
     example,
-    idle,
-    drop,
-    reach: stricter_reach(sides, items, suspect.term),
   }
 }
 

@@ -208,7 +208,7 @@ test "what's an improvement one way round is a cut the other" (
 }
 
 fn removed_in(sides: Sides) -> List<Term> {
-  cuts = find_cuts(sides, small_items).filter(cut => cut.cause == :removed)
+  cuts = find_cuts(sides, small_items).filter(cut => cut.cause() == :removed)
   cuts.map(cut => cut.term).sorted_by(term => term.id)
 }
 
@@ -223,7 +223,7 @@ test "a twin that doesn't pay and whose limit falls is one cut, told and drafted
       continue
     }
 
-    listed = cuts.filter(cut => cut.cause == :limit and cut.term == link.after)
+    listed = cuts.filter(cut => cut.cause() == :limit and cut.term == link.after)
     expect listed.map(cut => cut_kind(cut, sides)) == ["Lower limit"]
     expect terms_behind(listed[0], sides)
       == Sides { expiring: [link.before], renewal: [link.after] }
@@ -357,10 +357,10 @@ test "if all that changes is that a limit falls, no clause is blamed, and the dr
 
   // With or without clauses, the sweep may list more: an item that's only paid for along with
   // others, or what a draft leaves where shared limits overlap.
-  for cut in find_cuts(sides, aged_items).filter(it => it.cause != :combined) {
+  for cut in find_cuts(sides, aged_items).filter(it => it.cause() != :combined) {
     expect cut.term.id == 1 and cut_kind(cut, sides) == "Lower limit"
     expect find_cuts(with_draft(sides, owned: aged_items, cut: cut), aged_items)
-      .all(it => it.cause == :combined)
+      .all(it => it.cause() == :combined)
   }
 }
 
@@ -372,7 +372,7 @@ test "if all that changes is a new clause, no other term is blamed, and its exam
   expiring = drawn_policy(limit, sketches, [])
   sides = Sides { expiring, renewal: expiring + drawn_clauses([added]) }
   cuts = find_cuts(sides, aged_items)
-  expect cuts.size <= 1 and cuts.all(cut => cut.cause.is_stricter_clause())
+  expect cuts.size <= 1 and cuts.all(cut => cut.reason.is_stricter_clause())
   for peril in [Peril.fire, :flood] {
     for item in aged_items {
       expect most_short(sides, peril, item.id) <= (cuts.first()?.shortfall else 0)
@@ -402,7 +402,7 @@ test "a deductible that's added beside others of its scope is the one cut, if it
   }
 
   cuts = find_cuts(sides, small_items)
-  expect cuts.map(cut => (cut.cause, cut.term.id))
+  expect cuts.map(cut => (cut.cause(), cut.term.id))
     == if pays_less { [(Cause.deductible, 50)][..].list() } else { [] }
   expect find_improvements(sides, small_items).is_empty()
   for cut in cuts {
@@ -416,10 +416,10 @@ test "among equally narrow deductibles, no sample is missed, and only one that's
 ) {
   sides = Sides { expiring: in_full + rivals(before), renewal: in_full + rivals(after) }
   expect_no_sample_is_missed(sides)
-  for cut in find_cuts(sides, small_items).filter(it => it.cause is :deductible | :stacked) {
+  for cut in find_cuts(sides, small_items).filter(it => it.cause() is :deductible | :stacked) {
     event = cut.example?.event else panic("a deductible's cut has an example")
     total = Trial(sides, event.of_size(event.worst()))
-    lines = if cut.cause == :stacked { total.expiring } else { total.renewal }
+    lines = if cut.cause() == :stacked { total.expiring } else { total.renewal }
     expect lines.all(line => line.deductible == cut.term.id)
   }
 }

@@ -1,4 +1,5 @@
 // What the headline says about cover, on the Changes screen and in the client's report.
+import ./causes { Reason }
 import ./comparison { Comparison }
 import ./cuts { Cut, Example, find_cuts, find_improvements }
 import ./pairing { pair }
@@ -10,7 +11,7 @@ import ./trial { Sides }
 
 pub type Headline =
   | pays_less(example: Example, shortfall: Int)
-  | drops_coverage
+  | removes_coverage
   | lowers_limit
   | tightens_clause
   | no_cuts
@@ -35,36 +36,41 @@ pub fn headline(changes: [Change]) -> Headline {
   }
 
   // It only names no loss if the costliest cut has no example.
-  claim if result is :drops_coverage | :lowers_limit | :tightens_clause {
+  claim if result is :removes_coverage | :lowers_limit | :tightens_clause {
     any change in changes {
-      any dropped in change.left {
-        dropped.example is none
-          and changes.all(it => it.left.all(cut => cut.shortfall <= dropped.shortfall))
+      any unshown in change.left {
+        unshown.example is none
+          and changes.all(it => it.left.all(cut => cut.shortfall <= unshown.shortfall))
       }
     }
   }
 
-  // A dropped coverage is never passed off as a lower limit, and nor is either as a stricter
+  // A removed coverage is never passed off as a lower limit, and nor is either as a stricter
   // clause.
-  claim if result is :drops_coverage | :lowers_limit | :tightens_clause {
-    (result != :drops_coverage) == changes.all(
-      it => it.left.all(cut => cut.idle is not none or cut.cause is :cash_value | :coinsurance)
+  claim if result is :removes_coverage | :lowers_limit | :tightens_clause {
+    (result != :removes_coverage) == changes.all(
+      it => it.left.all(cut => cut.reason is :unused_limit(_) | :cash_value(_) | :coinsurance(_))
     )
       and (result == :tightens_clause)
-        == changes.all(it => it.left.all(cut => cut.cause is :cash_value | :coinsurance))
+        == changes.all(it => it.left.all(cut => cut.cause() is :cash_value | :coinsurance))
   }
 
   left = changes.flat_map(change => change.left)
   worst = left.max_by(cut => cut.shortfall)
     else return if changes.is_empty() { :no_cuts } else { :all_restored }
-  if worst.example is some(example) {
-    :pays_less(example, worst.shortfall)
-  } else if left.all(cut => cut.cause.is_stricter_clause()) {
-    :tightens_clause
-  } else if left.all(cut => cut.idle is not none or cut.cause.is_stricter_clause()) {
-    :lowers_limit
-  } else {
-    :drops_coverage
+  if worst.example is some(example) { return :pays_less(example, worst.shortfall) }
+
+  // A removed coverage is told before a lower limit, and that before a stricter clause.
+  told = left.map(cut => without_example(cut.reason))
+  if told.has(:removes_coverage) { return :removes_coverage }
+  if told.has(:lowers_limit) { :lowers_limit } else { :tightens_clause }
+}
+
+fn without_example(reason: Reason) -> Headline {
+  match reason {
+    :cash_value(_) | :coinsurance(_) => :tightens_clause
+    :unused_limit(_) => :lowers_limit
+    else => :removes_coverage
   }
 }
 
@@ -115,6 +121,6 @@ pub proof fn addition_is_shown(sides: Sides, items: [Item], after: Term) {
   claim if pair(sides, items) returns groups
       and groups.any(group => group.expiring.is_empty() and group.renewal.has(after))
       and find_improvements(sides, items) returns gains {
-    gains.any(gain => gain.cause == :removed and gain.term == after)
+    gains.any(gain => gain.cause() == :removed and gain.term == after)
   }
 }

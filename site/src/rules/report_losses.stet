@@ -51,7 +51,7 @@ fn cut_shown_by(loss: Loss, sides: Sides) -> Cut? {
   trial = Trial(sides, loss)
   if trial.shortfall() <= 0 { return none }
   Cut {
-    cause: :combined,
+    reason: :combined,
     term: hardest_hit(sides, trial),
     perils: [loss.peril],
     items: loss.damages.map(damage => damage.item),
@@ -65,7 +65,7 @@ fn cut_shown_by(loss: Loss, sides: Sides) -> Cut? {
 
 // Those that fall under one coverage are one cut. The costliest still come first.
 fn merged(found: [Cut], more: [Cut]) -> List<Cut> {
-  proved require every cut in more { cut.cause == :combined }
+  proved require every cut in more { cut.cause() == :combined }
   claim keeps_all(result, found)
   claim result.is_empty() == (found.is_empty() and more.is_empty())
 
@@ -98,7 +98,7 @@ spec fn keeps_all(cuts: [Cut], found: [Cut]) -> Bool {
 // A cut is listed as it was found, unless it's one of several under the same coverage.
 pub spec fn stands_for(listed: Cut, found: Cut) -> Bool {
   listed == found
-    or (found.cause == :combined
+    or (found.cause() == :combined
       and listed.is_same_as(found)
       and listed.shortfall >= found.shortfall
       and found.perils.all(peril => listed.perils.has(peril))

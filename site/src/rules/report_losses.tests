@@ -51,7 +51,7 @@ test "the headline is never good news above a loss in the report that pays less"
     expect not (pays_less and headline(changes).is_good_news())
   }
 
-  expect are_distinct(changes, change => (change.cut.cause, change.cut.term.id))
+  expect are_distinct(changes, change => (change.cut.cause(), change.cut.term.id))
 }
 
 // The shared limit's example strikes just two of the items, and no sample does once it's gone.

@@ -12,16 +12,19 @@ import ./trial { Sides, Trial }
 // The endorsement takes the id `first_id`, and its terms take those that follow.
 pub fn restoring(cut: Cut, sides: Sides, items: [Item], first_id: Id) -> Endorsement {
   behind = terms_behind(cut, sides)
-  var adds: List<Term> = match cut.cause {
+  var adds: List<Term> = match cut.reason {
     :removed => [cut.term]
     :narrowed => [Term { ..cut.term, scope: Scope { perils: cut.perils, items: cut.items } }]
     :stacked => [cut.term]
     :combined => behind.expiring
-    :cash_value | :coinsurance | :penalty => return replacing_clause(cut, sides, items, first_id)
+    :cash_value(_) | :coinsurance(_) | :penalty =>
+      return replacing_clause(cut, sides, items, first_id)
     :excluded =>
       behind.expiring.filter(term => term.rule is :shared_limit(_) and not is_kept(term, sides))
     :deductible => [Term { ..cut.term, rule: lowest_deductible(behind.expiring, items) }]
-    :limit => [Term { ..cut.term, rule: cut.idle?.rule else raised_limit(cut, sides, items) }]
+    :limit => [raised_limit(cut, sides, items)]
+    :penalized_limit(_, enough) => [raised_limit(cut, sides, items, at_least: enough)]
+    :unused_limit(was) => [Term { ..cut.term, rule: was.rule }]
   }
 
   for term in behind.renewal {
@@ -64,7 +67,7 @@ fn lowest_deductible(terms: [Term], items: [Item]) -> Rule {
 }
 
 // No deductible is taken off what the expiring policy paid, since another item could have borne it.
-fn raised_limit(cut: Cut, sides: Sides, items: [Item]) -> Rule {
+fn raised_limit(cut: Cut, sides: Sides, items: [Item], at_least: Dollars = 0) -> Term {
   undeducted = Sides { ..sides, expiring: sides.expiring.filter(term => not term.is_deductible()) }
   payouts = cut.perils.map(peril => {
     event = Event(peril, items)
@@ -77,8 +80,11 @@ fn raised_limit(cut: Cut, sides: Sides, items: [Item]) -> Rule {
   })
 
   paid: Dollars = min(payouts.max() else panic("a lower limit has a peril"), max_dollars)
-  limit = max(paid, cut.drop?.enough else 0)
-  if cut.term.is_coverage() { :coverage(limit) } else { :shared_limit(limit) }
+  limit = max(paid, at_least)
+  Term {
+    ..cut.term,
+    rule: if cut.term.is_coverage() { :coverage(limit) } else { :shared_limit(limit) },
+  }
 }
 
 // Deleting an exclusion could buy more than was lost, so this puts back the parts that weren't a

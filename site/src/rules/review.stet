@@ -36,7 +36,7 @@ pub fn review(quoted: [Cut], current: [Cut], comparison: Comparison) -> List<Cha
 
   // A removed coverage has a row under its own name, and isn't just what's left of another cut.
   claim every cut in current {
-    if cut.cause == :removed { result.any(change => is_removal_of(change, cut.term)) }
+    if cut.cause() == :removed { result.any(change => is_removal_of(change, cut.term)) }
   }
 
   // What's left of a cut is never called accepted unless the broker has accepted all of it.
@@ -60,7 +60,7 @@ fn follow(quoted: [Cut], current: [Cut], comparison: Comparison) -> List<Change>
   claim every cut in quoted { result.any(change => change.cut == cut) }
   claim every cut in current { result.any(change => change.left.has(cut)) }
   claim every cut in current {
-    if cut.cause == :removed { result.any(change => is_removal_of(change, cut.term)) }
+    if cut.cause() == :removed { result.any(change => is_removal_of(change, cut.term)) }
   }
 
   claim if current.is_empty() { result.all(change => quoted.has(change.cut)) }
@@ -75,13 +75,13 @@ fn follow(quoted: [Cut], current: [Cut], comparison: Comparison) -> List<Change>
     )
   })
 
-  apart = fresh.filter(cut => cut.cause == :removed or not followed.any(it => it.left.has(cut)))
+  apart = fresh.filter(cut => cut.cause() == :removed or not followed.any(it => it.left.has(cut)))
   followed + apart.map(cut => Change { ..change(cut, [cut], comparison), is_quoted: false })
 }
 
 // Whether this row says "Coverage removed" of a term, and doesn't say that it's restored.
 pub spec fn is_removal_of(change: Change, term: Term) -> Bool {
-  change.cut.cause == :removed and change.cut.term.id == term.id and change.status != :restored
+  change.cut.cause() == :removed and change.cut.term.id == term.id and change.status != :restored
 }
 
 // A limit is only continued by a limit, and a deductible by a deductible. But cover that's bought
@@ -91,7 +91,7 @@ pub fn continues(fresh: Cut, replaced: Cut) -> Bool {
   // These may have no loss to go by, but are about the same expiring coverage.
   if lost_coverage(fresh) is some(lost) and lost_coverage(replaced) == lost { return true }
 
-  is_like = match (replaced.cause, fresh.cause) {
+  is_like = match (replaced.cause(), fresh.cause()) {
     (:cash_value, :cash_value) | (:coinsurance | :penalty, :coinsurance | :penalty) => true
     (_, :cash_value | :coinsurance) => false
     (:removed | :narrowed | :excluded, _) | (_, :removed | :narrowed | :excluded) => true
@@ -104,15 +104,22 @@ pub fn continues(fresh: Cut, replaced: Cut) -> Bool {
 }
 
 fn lost_coverage(cut: Cut) -> Term? {
-  if cut.cause == :removed { cut.term } else { cut.idle }
+  match cut.reason {
+    :removed => cut.term
+    :unused_limit(was) => was
+    else => none
+  }
 }
 
-// With no example to go by, an idle coverage's cut is milder if it leaves more of the limit, and
-// coinsurance if it requires less.
+// With no example to go by, an unused limit is milder if more of it is left, and coinsurance if it
+// requires less.
 fn is_milder(left: Cut, cut: Cut) -> Bool {
-  left.shortfall < cut.shortfall
-    or (left.example is none and (left.fall()?.to else 0) > (cut.fall()?.to else 0))
-    or (left.example is none and 0 < left.term.requires() < cut.term.requires())
+  if left.shortfall < cut.shortfall { return true }
+  left.example is none and match left.reason {
+    :unused_limit(_) => (left.term.limit() else 0) > (cut.fall()?.to else 0)
+    :coinsurance(_) => left.term.requires() < cut.term.requires()
+    else => false
+  }
 }
 
 fn change(cut: Cut, left: List<Cut>, comparison: Comparison) -> Change {
@@ -149,13 +156,14 @@ pub fn remedies(comparison: Comparison, cut: Cut) -> List<Remedy> {
 // Another cut can keep an option from paying anything more, until that one is restored too.
 fn is_aimed_at(option: PricedOption, cut: Cut, amended: Sides, items: [Item]) -> Bool {
   Endorsement { deletes, adds, .. } = option.endorsement
-  if cut.idle is some(idle) and adds.any(term => are_namesakes(items, idle, term)) { return true }
-  match cut.cause {
+  names_its_term = deletes.has(cut.term.id) or adds.has(cut.term)
+  match cut.reason {
     :removed => adds.any(term => brings_back(term, cut.term, amended, items))
     :narrowed => adds.any(term => term.is_coverage() and term.scope == cut.term.scope)
     :stacked | :combined => false
-    :excluded | :deductible | :limit | :cash_value | :coinsurance | :penalty =>
-      deletes.has(cut.term.id) or adds.has(cut.term)
+    :unused_limit(was) => names_its_term or adds.any(term => are_namesakes(items, was, term))
+    :excluded | :deductible | :limit | :penalized_limit(_, _) => names_its_term
+    :cash_value(_) | :coinsurance(_) | :penalty => names_its_term
   }
 }
 

@@ -162,9 +162,9 @@ test "an option that lowers a twin's limit further, or takes the twin away, hasn
   expect summary(lower) == [("Debris", 0, :open)] and headline(changes_in(lower)) == :lowers_limit
 
   gone = changes_in(debris_renewed_at(1000, options: [option(10, [flat(11, 0)], deletes: [2])]))
-  expect gone.map(it => (it.cut.cause, it.status)) == [(:limit, :open), (:removed, :open)]
+  expect gone.map(it => (it.cut.cause(), it.status)) == [(:limit, :open), (:removed, :open)]
   expect gone[0].left.map(what_is_left) == ["The expiring “Debris” now has no counterpart."]
-  expect headline(gone) == :drops_coverage
+  expect headline(gone) == :removes_coverage
 }
 
 test "a twin's lower limit is offered an option that only adds its namesake" {
@@ -175,7 +175,7 @@ test "a twin's lower limit is offered an option that only adds its namesake" {
 test "the headline tells of a removed coverage before a lower limit" {
   var comparison = debris_renewed_at(1000)
   comparison.expiring.terms.push(named(3, "Ordinance", 9000))
-  expect headline(changes_in(comparison)) == :drops_coverage
+  expect headline(changes_in(comparison)) == :removes_coverage
 }
 
 test "a twin's acceptance lapses when its limit ends lower, or falls by more" {

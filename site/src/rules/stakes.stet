@@ -5,7 +5,7 @@ import ./assessment { Assessment, assess }
 import ./clauses { percent_required }
 import ./counterparts { Link }
 import ./deductibles { contenders_for }
-import ./drops { Drop, drops }
+import ./falls { PenalizingFall, penalizing_falls }
 import ./loss { Damage, Event }
 import ./terms { Id, Item, Peril, Term }
 import ./trial { Sides }
@@ -22,8 +22,8 @@ pub data Stake {
   contenders_after: List<Id>,
   is_orphaned: Bool,
   is_inherited: Bool,
-  // The lower limits that have made its coinsurance penalty larger.
-  drops: List<Drop>,
+  // The falls in limits that have made its coinsurance penalty larger.
+  falls: List<PenalizingFall>,
   is_penalized: Bool,
 }
 
@@ -46,7 +46,7 @@ fn stake_in(whole: Event, damage: Damage, sides: Sides, removed: [Term], fallen:
   Event { peril, items, .. } = whole
   before = assess(sides.expiring, items, peril, damage)
   after = assess(sides.renewal, items, peril, damage)
-  lowered = drops(sides, items, fallen, peril, before, after)
+  falls = penalizing_falls(sides, items, fallen, peril, before, after)
   Stake {
     peril,
     before,
@@ -55,8 +55,8 @@ fn stake_in(whole: Event, damage: Damage, sides: Sides, removed: [Term], fallen:
     contenders_after: contenders_for(after, sides.renewal, peril),
     is_orphaned: is_orphaned(before, after, removed, sides.renewal),
     is_inherited: is_inherited(before, after, removed, fallen),
-    is_penalized: is_penalized(before, after, lowered, sides, peril),
-    drops: lowered,
+    is_penalized: is_penalized(before, after, falls, sides, peril),
+    falls,
   }
 }
 
@@ -77,12 +77,12 @@ fn is_inherited(before: Assessment, after: Assessment, removed: [Term], fallen: 
 fn is_penalized(
   before: Assessment,
   after: Assessment,
-  lowered: [Drop],
+  falls: [PenalizingFall],
   sides: Sides,
   peril: Peril,
 ) -> Bool {
   if not after.is_penalized_more_than(before) { return false }
   item = after.damage.item
-  lowered.is_empty()
+  falls.is_empty()
     or percent_required(sides.renewal, peril, item) > percent_required(sides.expiring, peril, item)
 }

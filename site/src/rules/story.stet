@@ -3,7 +3,8 @@
 import ./causes { Cause }
 import ./counterparts { Link, joins_coverages }
 import ./cuts { Cut }
-import ./settlement { Line }
+import ./loss { Loss }
+import ./settlement { Line, settle }
 import ./terms { Peril, Term }
 import ./trial { Sides, Trial }
 
@@ -11,13 +12,13 @@ import ./trial { Sides, Trial }
 pub fn cut_terms(cut: Cut, sides: Sides, links: [Link]) -> Sides {
   claim shows_counterparts(result, sides, links)
 
-  with_counterparts(terms_behind(cut, sides), cut.cause, sides, links)
+  with_counterparts(terms_behind(cut, sides), cut.cause(), sides, links)
 }
 
 pub fn improvement_terms(gain: Cut, sides: Sides, links: [Link]) -> Sides {
   claim shows_counterparts(result, sides, links)
 
-  with_counterparts(terms_behind(gain, sides.swapped()).swapped(), gain.cause, sides, links)
+  with_counterparts(terms_behind(gain, sides.swapped()).swapped(), gain.cause(), sides, links)
 }
 
 // A side with no term reads as if the cover were gone. A narrowed coverage may have an exclusion
@@ -52,41 +53,42 @@ spec fn shows_counterparts(shown: Sides, sides: Sides, links: [Link]) -> Bool {
 
 // A draft deletes the renewal's, so they leave out a narrowed coverage's counterparts.
 pub fn terms_behind(cut: Cut, sides: Sides) -> Sides {
-  if cut.idle is some(idle) { return Sides { expiring: [idle], renewal: [cut.term] } }
-  if cut.drop is some(drop) {
-    return Sides { expiring: [drop.link.before], renewal: [cut.term] }
-  }
-
-  if cut.cause.is_stricter_clause() {
-    return Sides {
-      expiring: sides.expiring.filter(term => is_forerunner_of(term, cut.term)),
-      renewal: [cut.term],
-    }
-  }
-
-  example = cut.example else return Sides { expiring: [cut.term], renewal: [] }
-  peril = example.event.peril
-  total = Trial(sides, example.event.of_size(example.event.worst()))
-  before = total.expiring.filter(line => cut.items.has(line.assessed.damage.item))
-  after = total.renewal.filter(line => cut.items.has(line.assessed.damage.item))
-  match cut.cause {
+  Sides { expiring, renewal } = sides
+  own: List<Term> = [cut.term]
+  match cut.reason {
+    :removed if cut.example is none => Sides { expiring: own, renewal: [] }
     :removed | :narrowed => Sides {
-      expiring: [cut.term],
-      renewal: exclusions(sides.renewal, after),
+      expiring: own,
+      renewal: exclusions(renewal, lines_of(cut, renewal)),
     }
-    :stacked => Sides { expiring: [cut.term], renewal: deductibles(sides.renewal, after) }
-    :combined => differences(sides, total)
+    :stacked => Sides { expiring: own, renewal: deductibles(renewal, lines_of(cut, renewal)) }
+    :combined => differences(sides, Trial(sides, total_loss(cut)))
+    :deductible => Sides { expiring: deductibles(expiring, lines_of(cut, expiring)), renewal: own }
+    :excluded => Sides { expiring: ceilings(cut, expiring), renewal: own }
+    :limit => Sides { expiring: earlier_limits(cut, sides), renewal: own }
+    :penalized_limit(was, _) | :unused_limit(was) => Sides { expiring: [was], renewal: own }
+    :cash_value(_) | :coinsurance(_) => Sides {
+      expiring: expiring.filter(term => is_forerunner_of(term, cut.term)),
+      renewal: own,
+    }
     :penalty => Sides {
-      expiring: penalizers(sides.expiring, before),
-      renewal: penalizers(sides.renewal, after),
+      expiring: penalizers(expiring, lines_of(cut, expiring)),
+      renewal: penalizers(renewal, lines_of(cut, renewal)),
     }
-    :deductible => Sides { expiring: deductibles(sides.expiring, before), renewal: [cut.term] }
-    :limit if forerunner(cut.term, sides.expiring, total) is some(earlier) => Sides {
-      expiring: [earlier],
-      renewal: [cut.term],
-    }
-    else => Sides { expiring: ceilings(sides.expiring, before, peril), renewal: [cut.term] }
   }
+}
+
+// The worst loss of the event that a cut's example is from.
+fn total_loss(cut: Cut) -> Loss {
+  event = cut.example?.event else panic("a cut with this reason has an example")
+  event.of_size(event.worst())
+}
+
+// How one policy settles the cut's own items in that loss.
+fn lines_of(cut: Cut, terms: [Term]) -> List<Line> {
+  proved require terms.all_distinct(term => term.id)
+
+  settle(terms, total_loss(cut)).filter(line => cut.items.has(line.assessed.damage.item))
 }
 
 fn is_forerunner_of(term: Term, clause: Term) -> Bool {
@@ -136,6 +138,11 @@ fn unmatched(terms: [Term], others: [Term]) -> List<Term> {
   terms.filter(term => not others.any(it => it.rule == term.rule and it.scope == term.scope))
 }
 
+fn earlier_limits(cut: Cut, sides: Sides) -> List<Term> {
+  earlier = forerunner(cut.term, sides.expiring, Trial(sides, total_loss(cut)))
+  if earlier is some(limit) { [limit] } else { ceilings(cut, sides.expiring) }
+}
+
 // An expiring limit that already held together what the renewal's does, whether or not it ran out.
 fn forerunner(limit: Term, expiring: [Term], trial: Trial) -> Term? {
   peril = trial.loss.peril
@@ -152,8 +159,11 @@ fn forerunner(limit: Term, expiring: [Term], trial: Trial) -> Term? {
     .min_by(term => (term.name != limit.name, term.limit() else 0))
 }
 
-// For each line, that's a limit that ran out, or else the coverage that paid it.
-fn ceilings(terms: [Term], lines: [Line], peril: Peril) -> List<Term> {
+// For each of a cut's items, that's a limit that ran out, or else the coverage that paid it.
+fn ceilings(cut: Cut, terms: [Term]) -> List<Term> {
+  proved require terms.all_distinct(term => term.id)
+
+  (lines, peril) = (lines_of(cut, terms), total_loss(cut).peril)
   ran_out = terms.filter(term => lines.any(line => line.capped_by == term.id))
   unlimited = lines.filter(line => not ran_out.any(term => line.assessed.draws_on(term, peril)))
   terms.filter(
@@ -162,7 +172,7 @@ fn ceilings(terms: [Term], lines: [Line], peril: Peril) -> List<Term> {
 }
 
 pub fn cut_kind(cut: Cut, sides: Sides) -> Text {
-  match cut.cause {
+  match cut.cause() {
     :removed => "Coverage removed"
     :narrowed => "Coverage narrowed"
     :stacked => "Extra deductible"
@@ -179,17 +189,17 @@ pub fn cut_kind(cut: Cut, sides: Sides) -> Text {
 
 // An improvement is a cut that's found with the sides swapped.
 pub fn improvement_kind(gain: Cut, sides: Sides) -> Text {
-  match gain.cause {
+  match gain.reason {
     :removed => "Coverage added"
     :narrowed => "Coverage widened"
     :stacked => "Fewer deductibles"
     :combined => "More when several items are hit"
     :excluded => "No longer excluded"
     :deductible => "Lower deductible"
-    :limit if gain.idle is none and is_now_shared(gain, sides) => "Higher limit, but shared"
-    :limit => "Higher limit"
-    :cash_value => "No longer at cash value"
-    :coinsurance => "Looser coinsurance"
+    :limit | :penalized_limit(_, _) if is_now_shared(gain, sides) => "Higher limit, but shared"
+    :limit | :penalized_limit(_, _) | :unused_limit(_) => "Higher limit"
+    :cash_value(_) => "No longer at cash value"
+    :coinsurance(_) => "Looser coinsurance"
     :penalty => "Smaller penalty"
   }
 }

@@ -81,7 +81,7 @@ test "a higher limit that crowds out other items is told by that limit" {
   (before, after) = (coverage(4, 1000, [building]), coverage(5, 10_000, [building]))
   sides = Sides { expiring: kept + [before], renewal: kept + [after] }
   cuts = find_cuts(sides, items)
-  expect cuts.map(cut => (cut.cause, cut.perils, cut.shortfall)) == [(:combined, [:wind], 9000)]
+  expect cuts.map(cut => (cut.cause(), cut.perils, cut.shortfall)) == [(:combined, [:wind], 9000)]
   expect terms_behind(cuts[0], sides) == Sides { expiring: [before], renewal: [after] }
 }
 
@@ -92,7 +92,7 @@ test "a narrowed or widened coverage is shown against all its counterparts, and 
   blanket = coverage(1, 100, [building, stock, signs])
   sides = Sides { expiring: sketched(before) + [blanket], renewal: sketched(after) }
   links = counterparts(sides, small_items)
-  for cut in find_cuts(sides, small_items).filter(it => it.cause == :narrowed) {
+  for cut in find_cuts(sides, small_items).filter(it => it.cause() == :narrowed) {
     shown = cut_terms(cut, sides, links)
     kept = links.filter(link => link.before == cut.term).map(link => link.after)
     expect shown.expiring == [cut.term] and not kept.is_empty()

@@ -1,75 +1,107 @@
 // Lists the terms that may make the renewal pay less, and says what each has to answer for.
-import ./causes { Cause }
-import ./drops { Drop }
+import ./canceled { is_canceled }
+import ./causes { Cause, Reason }
+import ./counterparts { Link }
 import ./probes { Bite, Charge, Harm }
 import ./stakes { Exposure, Stake }
 import ./stricter { is_stricter, stricter_reach }
 import ./terms { Item, Term }
 import ./trial { Sides }
+import ./twins { is_idle_twin }
 
-pub data Suspect { cause: Cause, term: Term }
+pub data Suspect { reason: Reason, term: Term }
 
-pub fn suspects(sides: Sides, items: [Item], removed: [Term]) -> List<Suspect> {
+pub fn suspects(
+  sides: Sides,
+  items: [Item],
+  removed: [Term],
+  links: [Link],
+  exposures: [Exposure],
+) -> List<Suspect> {
   claim every term in sides.expiring {
-    result.has(Suspect { cause: :removed, term }) == (term.is_coverage() and removed.has(term))
+    result.has(Suspect { reason: :removed, term }) == (term.is_coverage() and removed.has(term))
   }
 
   claim every term in sides.renewal {
-    if term.is_coverage() { result.has(Suspect { cause: :limit, term }) }
+    if term.is_coverage() {
+      result.has(Suspect { reason: limit_reason(term, sides, items, links, exposures), term })
+    }
   }
 
   claim every term in sides.renewal {
-    result.any(it => it.cause.is_stricter_clause() and it.term == term)
+    result.any(it => it.reason.is_stricter_clause() and it.term == term)
       == is_stricter(sides, items, term)
   }
 
   var found = List<Suspect>()
   for term in sides.expiring {
-    if term.is_deductible() { found.push(Suspect { cause: :stacked, term }) }
+    if term.is_deductible() { found.push(Suspect { reason: :stacked, term }) }
     if term.is_coverage() {
-      found.push(Suspect { cause: if removed.has(term) { :removed } else { :narrowed }, term })
+      found.push(Suspect { reason: if removed.has(term) { :removed } else { :narrowed }, term })
     }
   }
 
   for term in sides.renewal {
-    cause: Cause = match term.rule {
+    reason: Reason = match term.rule {
       :exclusion => :excluded
       :deductible(_) => :deductible
-      :coverage(_) | :shared_limit(_) => :limit
-      :cash_value if stricter_reach(sides, items, term) is none => continue
-      :cash_value => :cash_value
-      :coinsurance(_) if stricter_reach(sides, items, term) is none => :penalty
-      :coinsurance(_) => :coinsurance
+      :coverage(_) | :shared_limit(_) => limit_reason(term, sides, items, links, exposures)
+      :cash_value if stricter_reach(sides, items, term) is some(reach) => :cash_value(reach)
+      :cash_value => continue
+      :coinsurance(_) if stricter_reach(sides, items, term) is some(reach) => :coinsurance(reach)
+      :coinsurance(_) => :penalty
     }
 
-    found.push(Suspect { cause, term })
+    found.push(Suspect { reason, term })
   }
 
   found
 }
 
+// An unused limit that also brings a penalty counts as unused. Of several penalties, the one that
+// takes the highest limit to undo is kept.
+fn limit_reason(
+  limit: Term,
+  sides: Sides,
+  items: [Item],
+  links: [Link],
+  exposures: [Exposure],
+) -> Reason {
+  claim result.cause() == :limit
+  claim (result is :unused_limit(_))
+    == links.any(link => link.after == limit and is_unused_and_fallen(link, sides, items))
+
+  if links.first_where(link => link.after == limit and is_unused_and_fallen(link, sides, items))
+      is some(unused) {
+    return :unused_limit(unused.before)
+  }
+
+  falls = exposures.flat_map(
+    exposure => exposure.stakes.flat_map(
+      stake => stake.falls.filter(fall => fall.link.after == limit)
+    )
+  )
+  worst = falls.max_by(fall => fall.enough) else return :limit
+  :penalized_limit(worst.link.before, worst.enough)
+}
+
+pub fn is_unused_and_fallen(link: Link, sides: Sides, items: [Item]) -> Bool {
+  not link.after.is_as_large_as(link.before)
+    and (is_idle_twin(sides.expiring, link.before)
+      or is_canceled(sides.expiring, items, link.before))
+}
+
 // The losses on which it costs the client money.
 pub fn Suspect.bites(self, sides: Sides, exposures: [Exposure]) -> List<Bite> {
   own = exposures.flat_map(exposure => @own_bites(exposure, sides))
-  if @cause != :limit { return own }
+  if @reason.cause() != :limit { return own }
   own + exposures.flat_map(exposure => penalty_bites(@term, exposure, sides))
 }
 
-pub fn Suspect.largest_drop(self, exposures: [Exposure]) -> Drop? {
-  if @cause != :limit { return none }
-  exposures
-    .flat_map(
-      exposure => exposure.stakes.flat_map(
-        stake => stake.drops.filter(it => it.link.after == @term)
-      )
-    )
-    .max_by(drop => drop.enough)
-}
-
 fn Suspect.own_bites(self, exposure: Exposure, sides: Sides) -> List<Bite> {
-  charge = Charge { term: @term, harm: harm_of(@cause) }
+  charge = Charge { term: @term, harm: harm_of(@reason.cause()) }
   found = charge.bites(exposure, sides, stake => @governs(stake))
-  if @cause == :removed { found + crowding(@term, exposure, sides) } else { found }
+  if @reason == :removed { found + crowding(@term, exposure, sides) } else { found }
 }
 
 table harm_of(cause: Cause) -> Harm {
@@ -85,7 +117,7 @@ table harm_of(cause: Cause) -> Harm {
 // to the coverage that inherits its items.
 fn Suspect.governs(self, stake: Stake) -> Bool {
   (before, after) = (stake.before, stake.after)
-  before.is_covered() and match @cause {
+  before.is_covered() and match @reason.cause() {
     :removed => before.cover == :under(@term.id) and stake.is_orphaned
     :narrowed => before.cover == :under(@term.id) and after.cover == :missing
     :stacked => stake.contenders_before.has(@term.id) and after.is_covered()
@@ -109,7 +141,7 @@ fn is_limited_by(limit: Term, stake: Stake) -> Bool {
 // A lower limit also answers for the penalty that it brings, even where another coverage pays.
 fn penalty_bites(limit: Term, exposure: Exposure, sides: Sides) -> List<Bite> {
   charge = Charge { term: limit, harm: :penalty }
-  charge.bites(exposure, sides, stake => stake.drops.any(drop => drop.link.after == limit))
+  charge.bites(exposure, sides, stake => stake.falls.any(fall => fall.link.after == limit))
 }
 
 // A removed coverage's items can use up an heir's limit that's enough for the heir's own items.

@@ -80,7 +80,7 @@ pub fn headline_text(headline: Headline) -> Text {
   match headline {
     :pays_less(Example { event, size }, shortfall) =>
       "After {event.peril.event} that costs {dollars(size)}, it pays {more_or_less(-shortfall)}."
-    :drops_coverage => "It drops a coverage, though none of the sample losses pays less."
+    :removes_coverage => "It drops a coverage, though none of the sample losses pays less."
     :lowers_limit => "It lowers a limit, though none of the sample losses pays less."
     :tightens_clause => "It has a stricter clause, though none of the sample losses pays less."
     :no_cuts => "No cuts were found."
@@ -97,20 +97,23 @@ pub fn together_text(trial: Trial) -> Text {
 
 // Describes a cut that remains once an option has replaced the one that was quoted.
 pub fn what_is_left(cut: Cut) -> Text {
-  reason = match cut.cause {
+  opening = naming(cut)
+  match cut.reason {
+    _ if cut.example is not none =>
+      "{opening}, the renewal can still pay {dollars(cut.shortfall)} less."
+    :unused_limit(was) =>
+      "{opening}, the limit is still lower than the expiring {rule_text(was.rule)}."
+    :cash_value(_) | :coinsurance(_) =>
+      "{opening}, the renewal is still stricter than the expiring policy."
+    else => "The expiring “{cut.term.name}” now has no counterpart."
+  }
+}
+
+fn naming(cut: Cut) -> Text {
+  match cut.cause() {
     :removed | :narrowed | :stacked | :combined => "Against the expiring “{cut.term.name}”"
     :excluded | :cash_value => "With “{cut.term.name}”"
     :deductible | :limit | :coinsurance | :penalty =>
       "With “{cut.term.name}” at {rule_text(cut.term.rule)}"
-  }
-
-  if cut.example is not none {
-    "{reason}, the renewal can still pay {dollars(cut.shortfall)} less."
-  } else if cut.idle is some(idle) {
-    "{reason}, the limit is still lower than the expiring {rule_text(idle.rule)}."
-  } else if cut.cause.is_stricter_clause() {
-    "{reason}, the renewal is still stricter than the expiring policy."
-  } else {
-    "The expiring “{cut.term.name}” now has no counterpart."
   }
 }

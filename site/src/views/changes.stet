@@ -16,9 +16,9 @@ type Choice = cut(Cause, Id) | improvement(Cause, Id)
 
 var choice: Choice? = none
 
-fn as_cut(cut: Cut) -> Choice { :cut(cut.cause, cut.term.id) }
+fn as_cut(cut: Cut) -> Choice { :cut(cut.cause(), cut.term.id) }
 
-fn as_improvement(gain: Cut) -> Choice { :improvement(gain.cause, gain.term.id) }
+fn as_improvement(gain: Cut) -> Choice { :improvement(gain.cause(), gain.term.id) }
 
 live rows = desk.changes.map(change => as_cut(change.cut)) + desk.improvements.map(as_improvement)
 live open = @rows.first_where(row => row == @choice) else @rows.first()
@@ -109,7 +109,7 @@ view CutDetail(change: Change) {
   if change.cut.example is some(example) {
     <Explorer example={example}><Decision change={change}/></Explorer>
   } else {
-    what = match change.cut.cause {
+    what = match change.cut.cause() {
       :removed => "coverage has no counterpart"
       :limit => "limit is lower"
       else => "clause is stricter"

@@ -66,7 +66,7 @@ view Standing(change: Change) {
     if change.status == :restored {
       <p class="good">"Restored. Any gap that's left on the chart comes from another cut."</p>
     }
-    for cut in change.left key (cut.cause, cut.term.id) {
+    for cut in change.left key (cut.cause(), cut.term.id) {
       if not cut.is_same_as(change.cut) { <p class="bad">{what_is_left(cut)}</p> }
     }
     if change.status == :accepted { <p>"Accepted. The client's report will say so."</p> }

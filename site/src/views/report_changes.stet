@@ -96,7 +96,7 @@ pub view CutExamples() {
   if desk.changes.is_empty() { return }
   <section>
     <h3>"Worked examples"</h3>
-    for at, change in desk.changes key (change.cut.cause, change.cut.term.id) {
+    for at, change in desk.changes key (change.cut.cause(), change.cut.term.id) {
       <div class="case">
         <h4>
           "{at + 1}. {change.cut.term.name} " <small>{kind_of(change)}</small> " "
@@ -121,7 +121,7 @@ view Aftermath(change: Change) {
       </p>
     }
   }
-  for cut in change.left key (cut.cause, cut.term.id) {
+  for cut in change.left key (cut.cause(), cut.term.id) {
     if not cut.is_same_as(change.cut) { <p class="aftermath">{what_is_left(cut)}</p> }
   }
   if change.status == :restored

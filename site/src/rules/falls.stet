@@ -1,4 +1,5 @@
-// A coinsurance penalty can grow just because a limit fell, and then the cut is the limit's.
+// A limit falls when a coverage's counterpart has a lower one. Besides paying less, that can make a
+// coinsurance penalty larger, and then the cut is the limit's.
 import ./assessment { Assessment }
 import ./clauses { Requirement, percent_required, required_limit, requirement_for }
 import ./counterparts { Link }
@@ -7,19 +8,22 @@ import ./terms { Item, Peril, Term }
 import ./trial { Sides }
 import ./twins { are_twins, is_idle_twin }
 
-// A limit that has fallen, and one with which the penalty would be no larger than it was.
-pub data Drop { link: Link, enough: Dollars }
+// The new limit, and how much lower it is.
+pub data Fall { to: Dollars, by: Int }
+
+// With a limit of `enough`, the penalty would be no larger than it was.
+pub data PenalizingFall { link: Link, enough: Dollars }
 
 // Of the counterparts whose limits have fallen, those whose old limit would have kept the penalty
 // on some damage from growing. A higher percentage is a cut of its own, so that's left out here.
-pub fn drops(
+pub fn penalizing_falls(
   sides: Sides,
   items: [Item],
   fallen: [Link],
   peril: Peril,
   before: Assessment,
   after: Assessment,
-) -> List<Drop> {
+) -> List<PenalizingFall> {
   if not after.is_penalized_more_than(before) { return [] }
   was = before.requirement else return []
   item = before.damage.item
@@ -36,7 +40,7 @@ pub fn drops(
     }
 
     if unfallen.is_harsher_than(was) { return none }
-    Drop {
+    PenalizingFall {
       link: Link { ..link, after: paying_twin(sides.renewal, link.after) },
       enough: min(unfallen.limit, unfallen.required),
     }
