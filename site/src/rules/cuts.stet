@@ -142,6 +142,15 @@ fn search(sides: Sides, items: [Item], links: [Link]) -> List<Cut> {
   exposures = exposures_of(sides, items, removed, links)
   cuts = suspects(sides, items, removed, links, exposures)
     .filter_map(suspect => cut_from(suspect, suspect.bites(sides, exposures), sides, items))
+
+  prove every link in links {
+    if sides.renewal.has(link.after)
+        and link.after.is_coverage()
+        and is_unused_and_fallen(link, sides, items) {
+      cuts.any(cut => cut.reason is :unused_limit(_) and cut.term == link.after)
+    }
+  }
+
   (cuts + combined_cuts(sides, items, cuts)).sorted_by(cut => -cut.shortfall)
 }
 

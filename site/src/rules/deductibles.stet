@@ -48,9 +48,12 @@ pub fn bearers_of(terms: [Term], loss: Loss) -> List<Bearer> {
   })
 }
 
-// The full value of the damaged items that bear a deductible, on which it's then taken.
-pub fn value_bearing(term: Term, bearers: [Bearer]) -> Int {
-  bearers.sum(it => if it.deductible == term.id { it.assessed.damage.value } else { 0 })
+// The whole of a deductible, which is taken on the full value of the damaged items that bear it.
+pub fn deductible_owed(term: Term, bearers: [Bearer]) -> Int {
+  claim result == owed_on(term, bearers)
+
+  value = bearers.sum(it => if it.deductible == term.id { it.assessed.damage.value } else { 0 })
+  term.deducts(value)
 }
 
 pub fn contenders_for(assessed: Assessment, terms: [Term], peril: Peril) -> List<Id> {
@@ -174,4 +177,12 @@ spec fn leads(terms: [Term], at: Int, contest: Contest, contests: [Contest]) -> 
 spec fn size_in(contests: [Contest], term: Term) -> Int {
   value = contests.sum(it => if it.contenders.has(term.id) { it.assessed.damage.value } else { 0 })
   if term.rule is :deductible(kind) { amount_of(kind, value) } else { 0 }
+}
+
+pub spec fn owed_on(term: Term, bearers: [Bearer]) -> Int {
+  if term.rule is :deductible(kind) { amount_of(kind, value_bearing(term, bearers)) } else { 0 }
+}
+
+pub spec fn value_bearing(term: Term, bearers: [Bearer]) -> Int {
+  bearers.sum(it => if it.deductible == term.id { it.assessed.damage.value } else { 0 })
 }

@@ -3,7 +3,9 @@
 import ./assessment {
   Assessment, is_depreciated_rightly, is_penalized_rightly, is_spared_if_insured, net_of,
 }
-import ./deductibles { Bearer, bearers_of, bears_the_right_deductible, value_bearing }
+import ./deductibles {
+  Bearer, bearers_of, bears_the_right_deductible, deductible_owed, owed_on, value_bearing,
+}
 import ./loss { Loss }
 import ./money { Dollars }
 import ./precedence { cover_for, is_covered }
@@ -118,13 +120,12 @@ pub fn settle(terms: [Term], loss: Loss) -> List<Line> {
     }
 
     invariant every term in terms {
-      taken_by(term, lines)
-        == min(term.deducts(value_bearing(term, bearers)), damage_under(term, lines))
+      taken_by(term, lines) == min(owed_on(term, bearers), damage_under(term, lines))
     }
 
     invariant every at, line in lines {
       every term in terms {
-        bears_its_part(line, lines[..at], term, term.deducts(value_bearing(term, bearers)))
+        bears_its_part(line, lines[..at], term, owed_on(term, bearers))
       }
     }
 
@@ -147,13 +148,13 @@ fn deductible_left(terms: [Term], deductible: Id?, bearers: [Bearer], settled: [
   claim if deductible is none { result == 0 }
   claim every term in terms {
     if deductible == term.id {
-      result == max(0, term.deducts(value_bearing(term, bearers)) - taken_by(term, settled))
+      result == max(0, owed_on(term, bearers) - taken_by(term, settled))
     }
   }
 
   id = deductible else return 0
   term = find_term(terms, id) else panic("a line's deductible is one of the terms")
-  max(0, term.deducts(value_bearing(term, bearers)) - deducted_by(settled, id))
+  max(0, deductible_owed(term, bearers) - deducted_by(settled, id))
 }
 
 // How much of some damage can be paid, and the limit that stops it from being more.

@@ -24,7 +24,15 @@ pub fn suspects(
 
   claim every term in sides.renewal {
     if term.is_coverage() {
-      result.has(Suspect { reason: limit_reason(term, sides, items, links, exposures), term })
+      result.any(it => it.reason.cause() == :limit and it.term == term)
+    }
+  }
+
+  claim every link in links {
+    if sides.renewal.has(link.after)
+        and link.after.is_coverage()
+        and is_unused_and_fallen(link, sides, items) {
+      result.any(it => it.reason is :unused_limit(_) and it.term == link.after)
     }
   }
 
