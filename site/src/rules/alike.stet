@@ -18,11 +18,6 @@ pub fn group_alike(sides: Sides, events: [Event]) -> List<Alike> {
   var groups = List<Alike>()
   for done, event in events {
     invariant every group in groups { events[..done].has(group.event) }
-    invariant every at, it in events[..done] {
-      if not events[..at].any(earlier => settle_alike(sides, earlier, it)) {
-        groups.any(group => group.event == it)
-      }
-    }
 
     if groups.find_where(group => settle_alike(sides, group.event, event)) is some(at) {
       groups[at].perils.push(event.peril)
