@@ -1,6 +1,8 @@
 import test_tabs { css, open_tab }
 import ./rules/money { max_dollars }
-import ./views/helpers { open_with }
+import ./views/helpers {
+  add_item, add_term, buy, change_rows, edit_field, headline_of, open_with, statuses,
+}
 
 with test_tabs
 
@@ -12,6 +14,40 @@ test "the first screen sets the saving against the worst cut" {
   expect tab.count(css(".headline .bad")) == 1
   expect tab.texts(css(".premiums dd"))
     == ["$31,400", "Harbor Mutual", "$26,900", "Keystone Casualty"]
+}
+
+test "README.md's first comparison gives the figures that it shows" {
+  tab = open_tab("/")
+  tab.click("New comparison")
+  add_item(tab, "Shop", "500,000")
+
+  tab.type("Expiring policy: yearly premium", "6,000")
+  add_term(tab, "Expiring policy: add coverage", "Building", "Limit", "500,000", ticked: ["Shop"])
+  add_term(tab, "Expiring policy: add deductible", "Standard", "Amount", "5,000")
+
+  tab.type("Renewal: yearly premium", "5,000")
+  tab.click("Start from a copy of the expiring terms")
+  edit_field(tab, "Renewal: edit Standard", "Amount", "25,000")
+  tab.click("Policies")
+  add_term(tab, "Renewal: add shared limit", "Flood limit", "Limit", "100,000", ticked: ["Flood"])
+  expect change_rows(tab) == [
+    "Flood limit −$395,000 Lower limit To decide",
+    "Standard −$20,000 Higher deductible To decide",
+  ]
+  expect headline_of(tab)
+    == "The renewal costs $1,000 less. After a flood that costs $500,000, it pays $395,000 less."
+
+  tab.click("Price an option")
+  expect tab.value("Limit") == "$500,000"
+  buy(tab, "Restore Building", "400")
+  tab.click("Higher deductible: Standard")
+  tab.click("Accept this cut")
+  expect statuses(tab) == ["Restored", "Accepted"]
+
+  tab.click("Client report")
+  expect headline_of(tab)
+    == "The renewal costs $600 less. After a fire that costs $25,000, it pays $20,000 less."
+  expect tab.is_visible("Print")
 }
 
 test "coverages are paired, and those with no counterpart come first" {

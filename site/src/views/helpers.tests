@@ -30,6 +30,22 @@ pub fn add_item(tab: BrowserTab, name: Str, value: Str) {
   tab.click("Save")
 }
 
+// Presses one of a policy's Add buttons, and gives the new term a name and one amount.
+pub fn add_term(
+  tab: BrowserTab,
+  button: Str,
+  name: Str,
+  field: Str,
+  typed: Str,
+  ticked: List<Text> = [],
+) {
+  tab.click(button)
+  tab.type("Name", name)
+  tab.type(field, typed)
+  for label in ticked { tab.click(css("dialog label", text: label)) }
+  tab.click("Save")
+}
+
 // Changes one field of an entry on the Policies tab, and goes to the list of changes.
 pub fn edit_field(tab: BrowserTab, entry: Str, field: Str, typed: Str) {
   tab.click("Policies")

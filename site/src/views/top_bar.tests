@@ -1,15 +1,7 @@
-import test_tabs { BrowserTab, css, open_tab }
-import ./helpers { add_item, change_rows, edit_field }
+import test_tabs { css, open_tab }
+import ./helpers { add_item, add_term, change_rows, edit_field }
 
 with test_tabs
-
-fn add_coverage(tab: BrowserTab, side: Str, limit: Str) {
-  tab.click("{side}: add coverage")
-  tab.type("Name", "Premises")
-  tab.type("Limit", limit)
-  tab.click(css("dialog label", text: "Shop"))
-  tab.click("Save")
-}
 
 test "a comparison is built from nothing, with the renewal as an edited copy" {
   tab = open_tab("/")
@@ -21,7 +13,7 @@ test "a comparison is built from nothing, with the renewal as an edited copy" {
 
   tab.click("Enter the policies")
   add_item(tab, "Shop", "500k")
-  add_coverage(tab, "Expiring policy", "500k")
+  add_term(tab, "Expiring policy: add coverage", "Premises", "Limit", "500k", ticked: ["Shop"])
   expect change_rows(tab) == ["Premises −$500,000 Coverage removed To decide"]
 
   tab.click("Policies")
